@@ -1,0 +1,2 @@
+# Shared Score Correction Server
+A TCP server on which several engravers correct one musical score at once.

@@ -1,0 +1,44 @@
+// A server on which several engravers correct one score.
+import cli
+import net
+import system
+import tasks
+import server/listener
+import server/saved_state
+import ./session
+import ./state { database }
+
+// Lets several engravers correct one score at once.
+type Command = | serve(ServeOptions)  // run the server
+
+Command is cli.Cli
+
+data ServeOptions {
+  listen: net.Address,  // where clients connect
+  data: cli.File?,      // the folder that holds the score (data by default)
+}
+
+// The exit code is 2 for a bad option, 3 if the data is in use, 4 if it's damaged, and 1 for any
+// other failure.
+fn main() {
+  match cli.read<Command>("score") {
+    :serve(options) => serve(options.listen, options.data?.path() else "data")
+  }
+}
+
+fn serve(address: net.Address, folder: Path) {
+  system.private_file_modes()
+  with saved_state.Store = database.open_in(folder) { database.upkeep().run(() => listen(address)) }
+}
+
+fn listen(address: net.Address) {
+  has_listened = listener.serve(
+    address.host,
+    address.port,
+    session.options,
+    port => Console.line("listening on {address.line_with_port(port)}"),
+    connection => session.handle_connection(edit connection),
+    session.send_goodbye,
+  )
+  if not has_listened { tasks.quit(1) }
+}

@@ -1,0 +1,12 @@
+// Why an edit was refused.
+import json { Json }
+
+pub type Refusal = | no_such_bar
+
+pub Refusal is Json
+
+pub fn Refusal.explain(self) -> Text {
+  match self {
+    :no_such_bar => "there's no such bar"
+  }
+}

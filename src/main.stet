@@ -4,6 +4,7 @@ import net
 import system
 import tasks
 import server/listener
+import server/rules
 import server/saved_state
 import ./session
 import ./state { database }
@@ -28,7 +29,10 @@ fn main() {
 
 fn serve(address: net.Address, folder: Path) {
   system.private_file_modes()
-  with saved_state.Store = database.open_in(folder) { database.upkeep().run(() => listen(address)) }
+  with saved_state.Store = database.open_in(folder) {
+    database.change(rules.no_caller(), (state, _) => state.rebuild_score())
+    database.upkeep().run(() => listen(address))
+  }
 }
 
 fn listen(address: net.Address) {

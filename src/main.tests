@@ -20,7 +20,8 @@ test "a confirmed edit survives a power failure" {
     expect send_line("before", first_bar) == `{"type":"applied","revision":1}`
     power_loss()
     start([])
-    expect send_line("after", first_bar) == `{"type":"applied","revision":2}`
+    expect send_line("after", `{"type":"submit","action":{"op":"delete_bar","bar":0}}`)
+      == `{"type":"applied","revision":2}`
   })
 }
 

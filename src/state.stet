@@ -1,11 +1,19 @@
-// What the server keeps, and the rules for every change to it.
+// What the server keeps, and the rules for every change to it. The history of edits is saved, and
+// the score is rebuilt from it at each start, so that an edit writes very little to the disk.
 import server/saved_state
 import server/store
 import ./edits { Edit }
 import ./protocol { Revision, Submission }
-import ./refusals { Refusal }
+import ./score { Score }
 
-pub type State { history: store.Table<Revision, Edit> = store.Table() }
+const score_key = 0
+
+pub type State {
+  history: store.Table<Revision, Edit> = store.Table(),
+
+  // Its one row is the latest score. It's in a table so that it's rolled back with the history.
+  cache: store.Table<Int, Frozen<Score>, store.Unsaved> = store.Table(),
+}
 
 pub State is store.Tables
 
@@ -18,12 +26,27 @@ pub State is saved_state.Stored {
   }
 }
 
+// Call this once the store is open, before anything else.
+pub fn State.rebuild_score(edit self) {
+  var rebuilt = Score.new()
+  for row in @history.all() {
+    rebuilt.apply(row.value()) catch _ { panic("each edit in the history has applied before") }
+  }
+
+  @cache.put(score_key, Frozen.of(rebuilt))
+}
+
+pub fn State.score(self) -> Frozen<Score> {
+  @cache.get(score_key) else panic("the score is rebuilt at startup")
+}
+
 pub fn State.revision(self) -> Revision { @history.size() }
 
 // Returns the revision that the edit became.
 pub fn State.submit(edit self, submission: Submission) -> Revision {
-  :insert_bar(inserted) = submission.action
-  if inserted.bar > @history.size() { fail Refusal.no_such_bar }  // Each edit has added one bar.
+  var edited = @score().into_owned()
+  edited.apply(submission.action)
+  @cache.put(score_key, Frozen.of(edited))
   @history.insert(@revision() + 1, submission.action)
   @revision()
 }

@@ -1,0 +1,17 @@
+// Lets the tests write edits and scores in shorthand.
+import ./edits { Edit }
+import ./score { Score }
+import ./shorthand
+
+pub fn edit_of(line: Str) -> Edit { shorthand.parse_edit(line) else panic("that isn't an edit") }
+
+pub fn score_of(lines: [Str]) -> Score {
+  var built = Score.new()
+  for line in lines {
+    built.apply(edit_of(line)) catch _ { panic("the edit was refused") }
+  }
+
+  built
+}
+
+pub fn shown(given: Score) -> Text { shorthand.score_lines(given).join("; ") }

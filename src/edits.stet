@@ -1,13 +1,24 @@
-// The edits that can be made to a score. Bars count from 0.
+// The edits that can be made to a score. Bars count from 0, and so do the notes in each bar.
 import json { Json }
-import ./notation { Meter }
+import ./notation { Meter, Pitch, Ticks }
 
 pub type Edit =
   | insert_bar(BarMeter)  // The new bar is empty, and takes this position.
   | delete_bar(AtBar)
   | set_meter(BarMeter)
+  | insert_note(NewNote)  // The new note takes this position.
+  | delete_note(AtNote)
+  | set_pitch(NewPitch)
+  | set_length(NewLength)
 
 pub Edit is Json { tag = :member("op") }
 
+// The position of a note or a rest.
+pub data Place is Json { bar: Size, note: Size }
+
 pub data AtBar is Json { bar: Size }
 pub data BarMeter is Json { bar: Size, meter: Meter }
+pub data AtNote is Json { at: Place }
+pub data NewNote is Json { at: Place, pitch: Pitch, ticks: Ticks }
+pub data NewPitch is Json { at: Place, pitch: Pitch }
+pub data NewLength is Json { at: Place, ticks: Ticks }

@@ -1,13 +1,21 @@
 // Why an edit was refused.
 import json { Json }
+import ./notation { length_text }
 
-pub type Refusal = no_such_bar | too_many_bars
+pub type Refusal = overflow(Overflow) | no_such_bar | no_such_note | too_many_bars | too_many_notes
 
-pub Refusal is Json
+pub Refusal is Json { tag = :member("code") }
+
+// The bar's length, and what its notes would have added up to, in ticks.
+pub data Overflow is Json { length: Size, needed: Size }
 
 pub fn Refusal.explain(self) -> Text {
   match self {
+    :overflow(Overflow { length, needed }) =>
+      "the bar would overflow by {length_text(needed - length)} of a whole note"
     :no_such_bar => "there's no such bar"
+    :no_such_note => "there's no such note"
     :too_many_bars => "the score has as many bars as it may"
+    :too_many_notes => "the bar has as many notes as it may"
   }
 }

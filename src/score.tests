@@ -25,3 +25,35 @@ test "a score has room for 10,000 bars" {
   for bar in 0..10_000 { long.apply(edit_of("insert_bar {bar} 4/4")) }
   expect long.apply(edit_of("insert_bar 0 4/4")) fails :too_many_bars
 }
+
+fn two_notes() -> Score {
+  score_of(["insert_bar 0 3/4", "insert_note 0.0 C4 1/4", "insert_note 0.1 D4 1/4"])
+}
+
+test "notes are inserted, deleted and corrected" {
+  expect after(two_notes(), "insert_note 0.1 rest 1/8") == "bar 0 3/4 C4:1/4 rest:1/8 D4:1/4"
+  expect after(two_notes(), "delete_note 0.0") == "bar 0 3/4 D4:1/4"
+  expect after(two_notes(), "set_pitch 0.1 Db4") == "bar 0 3/4 C4:1/4 Db4:1/4"
+  expect after(two_notes(), "set_length 0.0 1/12") == "bar 0 3/4 C4:1/12 D4:1/4"
+  expect after(two_notes(), each("insert_note 1.0 C4 1/4", "delete_note 1.0"))
+    == "there's no such bar"
+
+  line = each("insert_note 0.3 C4 1/4", "delete_note 0.2", "set_pitch 0.2 C4", "set_length 0.2 1/8")
+  expect after(two_notes(), line) == "there's no such note"
+}
+
+test "a bar can be filled exactly, and no further" {
+  expect after(two_notes(), "insert_note 0.2 E4 1/4") == "bar 0 3/4 C4:1/4 D4:1/4 E4:1/4"
+  expect after(two_notes(), "set_length 0.0 1/2") == "bar 0 3/4 C4:1/2 D4:1/4"
+  expect after(two_notes(), "set_meter 0 2/4") == "bar 0 2/4 C4:1/4 D4:1/4"
+  expect after(
+    two_notes(),
+    each("insert_note 0.0 rest 3/8", "set_length 0.0 5/8", "set_meter 0 3/8"),
+  ) == "the bar would overflow by 1/8 of a whole note"
+}
+
+test "a bar has room for 256 notes" {
+  var busy = score_of(["insert_bar 0 8/4"])
+  for _ in 0..256 { busy.apply(edit_of("insert_note 0.0 C4 1/256")) }
+  expect busy.apply(edit_of("insert_note 0.0 C4 1/256")) fails :too_many_notes
+}

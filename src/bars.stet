@@ -1,0 +1,23 @@
+// One bar of a score. Only `Bar.new` makes one, so every edit passes its checks.
+import ./notation { Meter, Note }
+import ./refusals { Overflow, Refusal }
+
+pub const max_notes = 256
+
+// Any time that the notes don't fill is silence at the end of the bar.
+pub type Bar { pub readonly meter: Meter, pub readonly notes: List<Note> }
+  // **No overflow.** A bar never holds more than its length.
+  claim @notes.sum(note => note.ticks) <= @meter.length()
+  claim @notes.size <= max_notes
+
+pub Bar is Equal
+
+pub fn Bar.new(meter: Meter, take notes: List<Note>) -> Bar fails Refusal {
+  needed = notes.sum(note => note.ticks)
+  if needed > meter.length() {
+    fail Refusal.overflow(Overflow { length: meter.length(), needed })
+  }
+
+  if notes.size > max_notes { fail Refusal.too_many_notes }
+  Bar { meter, notes }
+}

@@ -10,11 +10,20 @@ pub type Edit =
   | delete_note(AtNote)
   | set_pitch(NewPitch)
   | set_length(NewLength)
+  | add_slur(Slur)
+  | remove_slur(Slur)
 
 pub Edit is Json { tag = :member("op") }
 
 // The position of a note or a rest.
 pub data Place is Json { bar: Size, note: Size }
+
+pub fn Place.is_before(self, other: Place) -> Bool {
+  @bar < other.bar or (@bar == other.bar and @note < other.note)
+}
+
+// A slur is known by its two notes, so no two slurs have the same pair.
+pub data Slur is Json { from: Place, to: Place }
 
 pub data AtBar is Json { bar: Size }
 pub data BarMeter is Json { bar: Size, meter: Meter }

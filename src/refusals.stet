@@ -2,7 +2,17 @@
 import json { Json }
 import ./notation { length_text }
 
-pub type Refusal = overflow(Overflow) | no_such_bar | no_such_note | too_many_bars | too_many_notes
+pub type Refusal =
+  | overflow(Overflow)
+  | no_such_bar
+  | no_such_note
+  | no_such_slur
+  | slur_exists
+  | slur_on_rest
+  | slur_out_of_order
+  | too_many_bars
+  | too_many_notes
+  | too_many_slurs
 
 pub Refusal is Json { tag = :member("code") }
 
@@ -15,7 +25,12 @@ pub fn Refusal.explain(self) -> Text {
       "the bar would overflow by {length_text(needed - length)} of a whole note"
     :no_such_bar => "there's no such bar"
     :no_such_note => "there's no such note"
+    :no_such_slur => "no slur joins those notes"
+    :slur_exists => "a slur already joins those notes"
+    :slur_on_rest => "a slur can't begin or end on a rest"
+    :slur_out_of_order => "a slur has to join a note to a later one"
     :too_many_bars => "the score has as many bars as it may"
     :too_many_notes => "the bar has as many notes as it may"
+    :too_many_slurs => "the score has as many slurs as it may"
   }
 }

@@ -1,20 +1,67 @@
 // A score, and what each edit does to it.
 import ./bars { Bar }
-import ./edits { AtBar, AtNote, BarMeter, Edit, NewLength, NewNote, NewPitch, Place }
-import ./notation { Note }
+import ./edits { AtBar, AtNote, BarMeter, Edit, NewLength, NewNote, NewPitch, Place, Slur }
+import ./notation { Note, rest }
+import ./positions { follow_note }
 import ./refusals { Refusal }
 
 pub const max_bars = 10_000
+pub const max_slurs = 20_000
 
-// The server copies the score for each edit, and the copies share their bars.
-pub type Score { pub readonly bars: List<Frozen<Bar>> = [] }
+pub type Score {
+  pub readonly bars: List<Frozen<Bar>> = [],  // Copies of a score share their bars.
+  pub readonly slurs: List<Slur> = [],        // in the order that they were drawn
+}
 
 pub Score is Equal
 
 pub fn Score.new() -> Score { Score {} }
 
 // An edit that's refused changes nothing.
-pub fn Score.apply(edit self, action: Edit) fails Refusal { edit_bars(edit @bars, action) }
+pub fn Score.apply(edit self, action: Edit) fails Refusal {
+  match action {
+    :add_slur(slur) => {
+      check_slur(@bars, slur)
+      if @slurs.has(slur) { fail Refusal.slur_exists }
+      if @slurs.size >= max_slurs { fail Refusal.too_many_slurs }
+      @slurs.push(slur)
+    }
+    :remove_slur(slur) => {
+      index = @slurs.find(slur) else fail Refusal.no_such_slur
+      _ = @slurs.remove(index)
+    }
+    else => {
+      edit_bars(edit @bars, action)
+      @slurs = @slurs.filter_map(slur => follow_slur(slur, action))
+    }
+  }
+}
+
+// ## Slurs
+
+fn check_slur(all: [Frozen<Bar>], slur: Slur) fails Refusal {
+  check_slur_end(all, slur.from)
+  check_slur_end(all, slur.to)
+  if not slur.from.is_before(slur.to) { fail Refusal.slur_out_of_order }
+}
+
+fn check_slur_end(all: [Frozen<Bar>], at: Place) fails Refusal {
+  check_note(all, at)
+  if all[at.bar].notes[at.note].pitch == rest { fail Refusal.slur_on_rest }
+}
+
+// A slur goes when either of its notes is deleted or becomes a rest.
+fn follow_slur(slur: Slur, applied: Edit) -> Slur? {
+  if applied is :set_pitch(NewPitch { at, pitch })
+      and pitch == rest
+      and (at == slur.from or at == slur.to) {
+    return none
+  }
+
+  Slur { from: try follow_note(slur.from, applied), to: try follow_note(slur.to, applied) }
+}
+
+// ## Bars and notes
 
 fn edit_bars(edit all: List<Frozen<Bar>>, action: Edit) fails Refusal {
   match action {
@@ -48,6 +95,7 @@ fn edit_bars(edit all: List<Frozen<Bar>>, action: Edit) fails Refusal {
       check_note(all, at)
       edit_notes(edit all[at.bar], notes => { notes[at.note].ticks = ticks })
     }
+    :add_slur(_) | :remove_slur(_) => {}
   }
 }
 

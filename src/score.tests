@@ -57,3 +57,55 @@ test "a bar has room for 256 notes" {
   for _ in 0..256 { busy.apply(edit_of("insert_note 0.0 C4 1/256")) }
   expect busy.apply(edit_of("insert_note 0.0 C4 1/256")) fails :too_many_notes
 }
+
+// A slur joins the D to the E, across an empty bar.
+fn slurred() -> Score {
+  score_of([
+    "insert_bar 0 4/4",
+    "insert_bar 1 4/4",
+    "insert_bar 2 4/4",
+    "insert_note 0.0 C4 1/4",
+    "insert_note 0.1 D4 1/4",
+    "insert_note 2.0 E4 1/4",
+    "insert_note 2.1 rest 1/4",
+    "add_slur 0.1 2.0",
+  ])
+}
+
+fn slurs_after(line: Str) -> Text {
+  after(slurred(), line).split_text("; ").filter(part => part.starts_with("slur")).join("; ")
+}
+
+test "a slur joins a note to a later one, once" {
+  expect slurs_after("add_slur 0.0 0.1") == "slur 0.1 2.0; slur 0.0 0.1"
+  expect after(slurred(), "add_slur 0.1 2.0") == "a slur already joins those notes"
+  expect after(slurred(), "add_slur 0.0 2.1") == "a slur can't begin or end on a rest"
+  expect after(slurred(), "add_slur 0.0 1.0") == "there's no such note"
+  expect after(slurred(), "remove_slur 0.0 2.0") == "no slur joins those notes"
+  expect after(slurred(), each("add_slur 0.0 0.0", "add_slur 2.0 0.1"))
+    == "a slur has to join a note to a later one"
+}
+
+test "a slur moves with its notes" {
+  expect slurs_after("insert_bar 0 2/4") == "slur 1.1 3.0"
+  expect slurs_after("delete_bar 1") == "slur 0.1 1.0"
+  expect slurs_after("insert_note 2.0 G4 1/4") == "slur 0.1 2.1"
+  expect slurs_after("delete_note 0.0") == "slur 0.0 2.0"
+  expect slurs_after(each("set_pitch 0.1 D#4", "set_pitch 0.0 rest", "insert_note 0.2 G4 1/4"))
+    == "slur 0.1 2.0"
+}
+
+test "a slur goes when either of its notes does" {
+  line = each(
+    "delete_note 0.1",
+    "delete_note 2.0",
+    "delete_bar 0",
+    "delete_bar 2",
+    "set_pitch 0.1 rest",
+    "set_pitch 2.0 rest",
+    "remove_slur 0.1 2.0",
+  )
+  var edited = slurred()
+  edited.apply(edit_of(line))
+  expect edited.slurs.is_empty()
+}

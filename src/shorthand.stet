@@ -1,5 +1,5 @@
 // A short way to write edits and scores, for people to type and read.
-import ./edits { AtBar, AtNote, BarMeter, Edit, NewLength, NewNote, NewPitch, Place }
+import ./edits { AtBar, AtNote, BarMeter, Edit, NewLength, NewNote, NewPitch, Place, Slur }
 import ./notation { BeatUnit, Beats, Meter, Pitch, Ticks, length_text, ticks_per_whole }
 import ./score { Score }
 
@@ -22,6 +22,8 @@ pub fn parse_edit(line: Str) -> Edit? {
       :set_pitch(NewPitch { at: try parse_place(at), pitch: try Pitch.of(pitch) })
     ["set_length", at, length] =>
       :set_length(NewLength { at: try parse_place(at), ticks: try parse_length(length) })
+    ["add_slur", from, to] => :add_slur(try parse_slur(from, to))
+    ["remove_slur", from, to] => :remove_slur(try parse_slur(from, to))
     else => none
   }
 }
@@ -36,6 +38,10 @@ fn parse_pair(word: Str, separator: Str) -> (Size, Size)? {
 fn parse_place(word: Str) -> Place? {
   (bar, note) = try parse_pair(word, ".")
   Place { bar, note }
+}
+
+fn parse_slur(from: Str, to: Str) -> Slur? {
+  Slur { from: try parse_place(from), to: try parse_place(to) }
 }
 
 // Reads a fraction of a whole note, which has to be an exact number of ticks.
@@ -63,10 +69,12 @@ pub fn edit_text(action: Edit) -> Text {
     :delete_note(AtNote { at }) => "delete_note {place_text(at)}"
     :set_pitch(NewPitch { at, pitch }) => "set_pitch {place_text(at)} {pitch}"
     :set_length(NewLength { at, ticks }) => "set_length {place_text(at)} {length_text(ticks)}"
+    :add_slur(slur) => "add_slur {slur_text(slur)}"
+    :remove_slur(slur) => "remove_slur {slur_text(slur)}"
   }
 }
 
-// Returns a line for each bar.
+// Returns a line for each bar, and then one for each slur.
 pub fn score_lines(shown: Score) -> List<Text> {
   var lines = List<Text>()
   for index, bar in shown.bars {
@@ -74,8 +82,11 @@ pub fn score_lines(shown: Score) -> List<Text> {
     lines.push("bar {index} {meter_text(bar.meter)}{notes}")
   }
 
+  for slur in shown.slurs { lines.push("slur {slur_text(slur)}") }
   lines
 }
+
+fn slur_text(slur: Slur) -> Text { "{place_text(slur.from)} {place_text(slur.to)}" }
 
 fn place_text(at: Place) -> Text { "{at.bar}.{at.note}" }
 

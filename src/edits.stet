@@ -31,3 +31,18 @@ pub data AtNote is Json { at: Place }
 pub data NewNote is Json { at: Place, pitch: Pitch, ticks: Ticks }
 pub data NewPitch is Json { at: Place, pitch: Pitch }
 pub data NewLength is Json { at: Place, ticks: Ticks }
+
+// Returns the largest bar or note number that the edit names.
+pub fn Edit.largest_position(self) -> Size {
+  match self {
+    :insert_bar(BarMeter { bar, .. })
+      | :set_meter(BarMeter { bar, .. })
+      | :delete_bar(AtBar { bar }) => bar
+    :insert_note(NewNote { at, .. })
+      | :delete_note(AtNote { at })
+      | :set_pitch(NewPitch { at, .. })
+      | :set_length(NewLength { at, .. }) => max(at.bar, at.note)
+    :add_slur(Slur { from, to }) | :remove_slur(Slur { from, to }) =>
+      max(max(from.bar, from.note), max(to.bar, to.note))
+  }
+}

@@ -1,5 +1,6 @@
-// Where a bar or a note is after an edit has been applied. Slurs follow their notes by these rules.
-import ./edits { AtBar, AtNote, BarMeter, Edit, NewNote, Place }
+// Where a bar or a note is after an edit has been applied. Slurs follow their notes by these rules,
+// and so do edits that were made before their authors had seen that one.
+import ./edits { AtBar, AtNote, BarMeter, Edit, NewNote, Place, Slur }
 
 // Returns none if the edit deleted the bar.
 pub fn follow_bar(bar: Size, applied: Edit) -> Size? {
@@ -28,6 +29,26 @@ pub fn follow_note(place: Place, applied: Edit) -> Place? {
   }
 
   Place { bar, note }
+}
+
+// Returns none if the edit deleted either of the slur's notes.
+pub fn follow_ends(slur: Slur, applied: Edit) -> Slur? {
+  Slur { from: try follow_note(slur.from, applied), to: try follow_note(slur.to, applied) }
+}
+
+// A gap is where something can be inserted, and has the position of what comes after it. It
+// outlives its neighbors, and stays after anything that's inserted into it.
+pub fn follow_bar_gap(gap: Size, applied: Edit) -> Size {
+  match applied {
+    :insert_bar(BarMeter { bar, .. }) => past_insertion(gap, bar)
+    :delete_bar(AtBar { bar }) => past_deletion(gap, bar)
+    else => gap
+  }
+}
+
+// Returns none if the edit deleted the gap's bar.
+pub fn follow_note_gap(gap: Place, applied: Edit) -> Place? {
+  if applied is :delete_note(AtNote { at }) and at == gap { gap } else { follow_note(gap, applied) }
 }
 
 fn past_insertion(position: Size, inserted: Size) -> Size {

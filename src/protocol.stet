@@ -2,6 +2,7 @@
 import json { Json }
 import ./edits { Edit }
 import ./refusals { Refusal }
+import ./score { max_bars }
 
 pub const max_request_size = 1_024
 
@@ -14,7 +15,9 @@ pub type Request = | submit(Submission)
 
 pub Request is Json { tag = :member("type") }
 
-pub data Submission { action: Edit }
+// The edit's positions are those of the score at revision `base`.
+pub data Submission { base: Revision, action: Edit }
+  where action.largest_position() <= max_bars, "has a position that's beyond any score"
 
 // ## From the server
 

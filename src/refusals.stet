@@ -4,6 +4,9 @@ import ./notation { length_text }
 
 pub type Refusal =
   | overflow(Overflow)
+  | bar_deleted(Deletion)
+  | note_deleted(Deletion)
+  | no_such_revision
   | no_such_bar
   | no_such_note
   | no_such_slur
@@ -19,10 +22,15 @@ pub Refusal is Json { tag = :member("code") }
 // The bar's length, and what its notes would have added up to, in ticks.
 pub data Overflow is Json { length: Size, needed: Size }
 
+pub data Deletion is Json { revision: Size }
+
 pub fn Refusal.explain(self) -> Text {
   match self {
     :overflow(Overflow { length, needed }) =>
       "the bar would overflow by {length_text(needed - length)} of a whole note"
+    :bar_deleted(Deletion { revision }) => "the bar was deleted in revision {revision}"
+    :note_deleted(Deletion { revision }) => "the note was deleted in revision {revision}"
+    :no_such_revision => "there's no such revision"
     :no_such_bar => "there's no such bar"
     :no_such_note => "there's no such note"
     :no_such_slur => "no slur joins those notes"

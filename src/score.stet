@@ -2,7 +2,7 @@
 import ./bars { Bar }
 import ./edits { AtBar, AtNote, BarMeter, Edit, NewLength, NewNote, NewPitch, Place, Slur }
 import ./notation { Note, rest }
-import ./positions { follow_note }
+import ./positions { follow_ends }
 import ./refusals { Refusal }
 
 pub const max_bars = 10_000
@@ -58,7 +58,7 @@ fn follow_slur(slur: Slur, applied: Edit) -> Slur? {
     return none
   }
 
-  Slur { from: try follow_note(slur.from, applied), to: try follow_note(slur.to, applied) }
+  follow_ends(slur, applied)
 }
 
 // ## Bars and notes

@@ -4,7 +4,9 @@ import server/saved_state
 import server/store
 import ./edits { Edit }
 import ./protocol { Revision, Submission }
+import ./refusals { Deletion, Refusal }
 import ./score { Score }
+import ./transform { transform }
 
 const score_key = 0
 
@@ -44,9 +46,29 @@ pub fn State.revision(self) -> Revision { @history.size() }
 
 // Returns the revision that the edit became.
 pub fn State.submit(edit self, submission: Submission) -> Revision {
+  action = @bring_up_to_date(submission.action, submission.base)
   var edited = @score().into_owned()
-  edited.apply(submission.action)
+  edited.apply(action)
   @cache.put(score_key, Frozen.of(edited))
-  @history.insert(@revision() + 1, submission.action)
+  @history.insert(@revision() + 1, action)
   @revision()
+}
+
+// Transforms an edit past each revision since `base`.
+fn State.bring_up_to_date(self, original: Edit, base: Revision) -> Edit fails Refusal {
+  if base > @revision() { fail Refusal.no_such_revision }
+  var action = original
+  for row in @history.all().after(base) {
+    applied = row.value()
+    action = transform(action, applied) else {
+      deletion = Deletion { revision: row.key() }
+      fail if applied is :delete_bar(_) {
+        Refusal.bar_deleted(deletion)
+      } else {
+        Refusal.note_deleted(deletion)
+      }
+    }
+  }
+
+  action
 }

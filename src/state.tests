@@ -1,0 +1,81 @@
+import ./helpers { edit_of, shown }
+
+const opening = [
+  "insert_bar 0 3/4",
+  "insert_note 0.0 C4 1/4",
+  "insert_note 0.1 D4 1/4",
+  "insert_bar 1 3/4",
+  "insert_note 1.0 E4 1/4",
+  "insert_note 1.1 F4 1/4",
+]
+
+fn empty_state() -> State {
+  var state = State {}
+  state.rebuild_score()
+  state
+}
+
+// Returns why the edit was refused, if it was.
+fn State.refusal_of(edit self, base: Revision, line: Str) -> Text? {
+  _ = @submit(Submission { base, action: edit_of(line) }) catch reason { return reason.explain() }
+  none
+}
+
+// Submits edits that were all made while looking at the opening, which is revision 6. Returns the
+// score, or else why the last edit was refused.
+fn race(lines: [Str]) -> Text {
+  var state = empty_state()
+  for line in opening { expect state.refusal_of(state.revision(), line) is none }
+  for line in lines[..lines.size - 1] { expect state.refusal_of(6, line) is none }
+  state.refusal_of(6, lines[lines.size - 1]) else shown(state.score().value)
+}
+
+test "an edit lands on the note that its author was looking at" {
+  expect race(["insert_bar 0 2/4", "insert_note 1.0 G4 1/4", "delete_bar 0", "set_pitch 1.1 F#4"])
+    == "bar 0 2/4; bar 1 3/4 G4:1/4 E4:1/4 F#4:1/4"
+  expect race(["delete_note 0.0", "add_slur 0.1 1.0"])
+    == "bar 0 3/4 D4:1/4; bar 1 3/4 E4:1/4 F4:1/4; slur 0.0 1.0"
+}
+
+test "insertions into one gap go in the order that they arrived" {
+  expect race(["delete_bar 1", "insert_note 0.1 A4 1/8", "insert_note 0.1 B4 1/8"])
+    == "bar 0 3/4 C4:1/4 A4:1/8 B4:1/8 D4:1/4"
+  expect race(["delete_bar 0", "delete_bar 1", "insert_bar 2 2/4", "insert_bar 2 6/8"])
+    == "bar 0 2/4; bar 1 6/8"
+}
+
+test "a pitch and a length both apply, and the later of two pitches wins" {
+  expect race(["delete_bar 1", "set_pitch 0.0 A4", "set_length 0.0 1/8", "set_pitch 0.0 B4"])
+    == "bar 0 3/4 B4:1/8 D4:1/4"
+}
+
+test "deleting a note twice doesn't take its neighbor" {
+  expect race(["delete_note 0.0", "delete_note 0.0"]) == "the note was deleted in revision 7"
+  expect race(["delete_bar 0", "delete_bar 0"]) == "the bar was deleted in revision 7"
+}
+
+test "of two edits that overfill a bar together, the later is refused" {
+  first = each("insert_note 0.0 G4 1/4", "set_length 0.0 1/2", "set_meter 0 2/4")
+  second = each("insert_note 0.2 A4 1/8", "set_length 0.1 3/8")
+  expect race([second]).starts_with("bar 0")
+  expect race([first, second]) == "the bar would overflow by 1/8 of a whole note"
+}
+
+test "a slur that's drawn while its bar is being removed doesn't survive, in either order" {
+  expect race(["delete_bar 1", "add_slur 0.0 1.1"]) == "the bar was deleted in revision 7"
+  expect race(["add_slur 0.0 1.1", "delete_bar 1"]) == "bar 0 3/4 C4:1/4 D4:1/4"
+}
+
+test "a slur doesn't attach to a note that took the deleted one's place" {
+  expect race(["delete_note 1.0", "insert_note 1.0 E4 1/4", "add_slur 0.0 1.0"])
+    == "the note was deleted in revision 7"
+}
+
+test "an edit can't reach a note that its author hadn't seen" {
+  expect race(["insert_note 0.2 G4 1/4", "delete_note 0.2"]) == "there's no such note"
+}
+
+test "an edit can't be based on a revision that doesn't exist yet" {
+  var state = empty_state()
+  expect state.refusal_of(1, "insert_bar 0 4/4") == "there's no such revision"
+}

@@ -9,15 +9,28 @@ pub const max_request_size = 1_024
 // The number of edits that have been applied. The empty score is revision 0.
 pub type Revision = Size
 
+// An engraver's name, or the id that they gave to an edit.
+pub type Name = Text where is_name(it), "must be 1 to 64 letters, digits, dashes or underscores"
+
+fn is_name(text: Str) -> Bool {
+  1 <= text.size <= 64
+    and text.bytes.all(byte => byte.is_letter() or byte.is_digit() or byte is '-' | '_')
+}
+
 // ## From a client
 
-pub type Request = | submit(Submission)
+pub type Request = hello(Hello) | submit(Submission)
 
 pub Request is Json { tag = :member("type") }
 
+// This comes first on each connection.
+pub data Hello { name: Name }
+
 // The edit's positions are those of the score at revision `base`.
-pub data Submission { base: Revision, action: Edit }
+pub data Submission { id: Name, base: Revision, action: Edit }
   where action.largest_position() <= max_bars, "has a position that's beyond any score"
+
+pub Submission is Json { action as "edit" }
 
 // ## From the server
 
@@ -25,8 +38,8 @@ pub type Message = applied(Applied) | refused(Refused) | error(Problem)
 
 pub Message is Json { tag = :member("type") }
 
-pub data Applied { revision: Revision }
-pub data Refused { reason: Refusal, message: Text }
+pub data Applied { id: Name, revision: Revision }
+pub data Refused { id: Name, reason: Refusal, message: Text }
 
 // The server closes the connection after this.
 pub data Problem { code: ProblemCode, message: Text }

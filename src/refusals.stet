@@ -6,6 +6,7 @@ pub type Refusal =
   | overflow(Overflow)
   | bar_deleted(Deletion)
   | note_deleted(Deletion)
+  | id_reused
   | no_such_revision
   | no_such_bar
   | no_such_note
@@ -30,6 +31,7 @@ pub fn Refusal.explain(self) -> Text {
       "the bar would overflow by {length_text(needed - length)} of a whole note"
     :bar_deleted(Deletion { revision }) => "the bar was deleted in revision {revision}"
     :note_deleted(Deletion { revision }) => "the note was deleted in revision {revision}"
+    :id_reused => "you've used that id for a different edit"
     :no_such_revision => "there's no such revision"
     :no_such_bar => "there's no such bar"
     :no_such_note => "there's no such note"

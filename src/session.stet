@@ -1,11 +1,11 @@
 // Serves one client. Nobody hears of an edit until it's on disk.
-import error
 import json
 import net
 import server/listener
 import server/rules
-import ./protocol { Applied, Message, Problem, Refused, Request, Submission }
-import ./refusals { Refusal }
+import ./protocol {
+  Applied, Message, Name, Problem, Refused, Request, Submission, max_request_size,
+}
 import ./state { database }
 
 pub const options: listener.Options = listener.Options {
@@ -21,10 +21,14 @@ pub fn handle_connection(edit connection: listener.Connection) {
 }
 
 fn converse(edit connection: listener.Connection) {
+  connection.mark_idle()
+  :hello(hello) = parse(connection.read_line(max_request_size))
+    else fail Problem { code: :bad_request, message: "the first request has to be hello" }
+
   loop {
     connection.mark_idle()
-    :submit(submission) = parse(connection.read_line(protocol.max_request_size))
-    connection.send(submit(submission).line())
+    reply = respond(hello.name, parse(connection.read_line(max_request_size)))
+    connection.send(reply.line())
   }
 }
 
@@ -33,18 +37,29 @@ fn parse(line: [u8]) -> Request {
   json.decode_strict<Request>(line) catch e { fail Problem { code: :bad_request, message: "{e}" } }
 }
 
-fn submit(submission: Submission) -> Message {
-  revision = database.change(rules.no_caller(), (state, _) => state.submit(submission)) catch e {
-    match e {
-      Refusal(reason) => return :refused(Refused { reason, message: reason.explain() })
-      error.Error(failure) => {
-        Log.line("can't save an edit: {failure}")
-        fail Problem { code: :unavailable, message: "the edit may not have been saved" }
-      }
+fn respond(author: Name, request: Request) -> Message {
+  match request {
+    :hello(_) => fail Problem { code: :bad_request, message: "you've already said hello" }
+    :submit(submission) => submit(author, submission)
+  }
+}
+
+fn submit(author: Name, submission: Submission) -> Message {
+  outcome = database.change(
+    rules.no_caller(),
+    (state, _) => state.submit(author, submission),
+  ) catch e {
+    Log.line("can't save an edit: {e}")
+    fail Problem {
+      code: :unavailable,
+      message: "the edit may not have been saved, so send it again",
     }
   }
 
-  :applied(Applied { revision })
+  match outcome {
+    :applied(revision) => :applied(Applied { id: submission.id, revision })
+    :refused(reason) => :refused(Refused { id: submission.id, reason, message: reason.explain() })
+  }
 }
 
 // The listener calls this when it ends a connection.

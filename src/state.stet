@@ -3,15 +3,24 @@
 import server/saved_state
 import server/store
 import ./edits { Edit }
-import ./protocol { Revision, Submission }
+import ./protocol { Name, Revision, Submission }
 import ./refusals { Deletion, Refusal }
 import ./score { Score }
 import ./transform { transform }
 
 const score_key = 0
 
+// An edit as it was applied, after it was transformed.
+pub data Entry { author: Name, id: Name, action: Edit }
+
+pub type Outcome = applied(Revision) | refused(Refusal)
+
+// An edit as it was sent, and what became of it.
+data Receipt { base: Revision, action: Edit, outcome: Outcome }
+
 pub type State {
-  history: store.Table<Revision, Edit> = store.Table(),
+  history: store.Table<Revision, Entry> = store.Table(),
+  receipts: store.Table<(Name, Name), Receipt> = store.Table(),  // by author and id
 
   // Its one row is the latest score. It's in a table so that it's rolled back with the history.
   cache: store.Table<Int, Frozen<Score>, store.Unsaved> = store.Table(),
@@ -25,6 +34,17 @@ pub State is saved_state.Stored {
   fn rules(before: State, after: State, edit tx: saved_state.Tx) {
     history_is_fixed = after.history.all_old_rows(before.history, _ => false)
     tx.guard_rule("a revision is never changed or removed", history_is_fixed)
+
+    receipts_are_fixed = after.receipts.all_old_rows(before.receipts, _ => false)
+    tx.guard_rule("a receipt is never changed or removed", receipts_are_fixed)
+
+    // A receipt names one revision, so with the rules above, no edit can have two.
+    each_has_receipt = after.history.all_changes(before.history, (revision, _, added) => {
+      added is some(entry)
+        and after.receipts.get((entry.author, entry.id))?.outcome == some(:applied(revision))
+    })
+
+    tx.guard_rule("an edit is applied only once", each_has_receipt)
   }
 }
 
@@ -32,7 +52,9 @@ pub State is saved_state.Stored {
 pub fn State.rebuild_score(edit self) {
   var rebuilt = Score.new()
   for row in @history.all() {
-    rebuilt.apply(row.value()) catch _ { panic("each edit in the history has applied before") }
+    rebuilt.apply(row.value().action) catch _ {
+      panic("each edit in the history has applied before")
+    }
   }
 
   @cache.put(score_key, Frozen.of(rebuilt))
@@ -44,13 +66,26 @@ pub fn State.score(self) -> Frozen<Score> {
 
 pub fn State.revision(self) -> Revision { @history.size() }
 
-// Returns the revision that the edit became.
-pub fn State.submit(edit self, submission: Submission) -> Revision {
+// Decides an edit the first time that it's sent, and repeats that answer from then on. A refusal is
+// kept too, or a late copy could apply after its author had been told that it didn't.
+pub fn State.submit(edit self, author: Name, submission: Submission) -> Outcome {
+  Submission { id, base, action } = submission
+  if @receipts.get((author, id)) is some(receipt) {
+    is_resent = receipt.base == base and receipt.action == action
+    return if is_resent { receipt.outcome } else { :refused(:id_reused) }
+  }
+
+  outcome = Outcome.applied(@add_revision(author, submission)) catch reason { :refused(reason) }
+  @receipts.insert((author, id), Receipt { base, action, outcome })
+  outcome
+}
+
+fn State.add_revision(edit self, author: Name, submission: Submission) -> Revision fails Refusal {
   action = @bring_up_to_date(submission.action, submission.base)
   var edited = @score().into_owned()
   edited.apply(action)
   @cache.put(score_key, Frozen.of(edited))
-  @history.insert(@revision() + 1, action)
+  @history.insert(@revision() + 1, Entry { author, id: submission.id, action })
   @revision()
 }
 
@@ -59,7 +94,7 @@ fn State.bring_up_to_date(self, original: Edit, base: Revision) -> Edit fails Re
   if base > @revision() { fail Refusal.no_such_revision }
   var action = original
   for row in @history.all().after(base) {
-    applied = row.value()
+    applied = row.value().action
     action = transform(action, applied) else {
       deletion = Deletion { revision: row.key() }
       fail if applied is :delete_bar(_) {

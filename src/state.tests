@@ -15,17 +15,26 @@ fn empty_state() -> State {
   state
 }
 
-// Returns why the edit was refused, if it was.
+fn submission(id: Name, base: Revision, line: Str) -> Submission {
+  Submission { id, base, action: edit_of(line) }
+}
+
+// Submits an edit under a new id, and returns why it was refused, if it was.
 fn State.refusal_of(edit self, base: Revision, line: Str) -> Text? {
-  _ = @submit(Submission { base, action: edit_of(line) }) catch reason { return reason.explain() }
-  none
+  :refused(reason) = @submit("ann", submission("e{@receipts.size()}", base, line)) else return none
+  reason.explain()
+}
+
+fn opened_state() -> State {
+  var state = empty_state()
+  for line in opening { expect state.refusal_of(state.revision(), line) is none }
+  state
 }
 
 // Submits edits that were all made while looking at the opening, which is revision 6. Returns the
 // score, or else why the last edit was refused.
 fn race(lines: [Str]) -> Text {
-  var state = empty_state()
-  for line in opening { expect state.refusal_of(state.revision(), line) is none }
+  var state = opened_state()
   for line in lines[..lines.size - 1] { expect state.refusal_of(6, line) is none }
   state.refusal_of(6, lines[lines.size - 1]) else shown(state.score().value)
 }
@@ -78,4 +87,47 @@ test "an edit can't reach a note that its author hadn't seen" {
 test "an edit can't be based on a revision that doesn't exist yet" {
   var state = empty_state()
   expect state.refusal_of(1, "insert_bar 0 4/4") == "there's no such revision"
+}
+
+test "a resent edit gets its first answer, and isn't applied again" {
+  var state = opened_state()
+  for _ in 0..2 {
+    expect state.submit("bob", submission("x", 6, "insert_bar 0 2/4")) == :applied(7)
+  }
+
+  expect state.revision() == 7
+}
+
+test "a refused edit stays refused when it's resent, even if it would now fit" {
+  var state = opened_state()
+  too_long = submission("x", 6, "insert_note 0.0 G4 1/2")
+  first = state.submit("bob", too_long)
+  expect first is :refused(:overflow(_))
+  expect state.refusal_of(6, "delete_note 0.0") is none
+  expect state.submit("bob", too_long) == first
+}
+
+test "an id belongs to one edit by one author" {
+  var state = opened_state()
+  expect state.submit("bob", submission("x", 6, "delete_bar 0")) == :applied(7)
+  expect state.submit("bob", submission("x", 6, "delete_bar 1")) == :refused(:id_reused)
+  expect state.submit("bob", submission("x", 7, "delete_bar 0")) == :refused(:id_reused)
+  expect state.submit("cy", submission("x", 6, "delete_bar 1")) == :applied(8)
+}
+
+fn is_allowed(change: fn(edit State)) -> Bool {
+  before = opened_state()
+  var after = copy before, tx = saved_state.fake_tx("", Moment.epoch())
+  change(edit after)
+  saved_state.run_rules(before, after, edit tx)
+  tx.broken_rule is none
+}
+
+test "the store refuses a change that forgets an edit or repeats one" {
+  expect is_allowed(state => { _ = state.refusal_of(6, "delete_bar 0") })
+  expect not is_allowed(state => state.history.remove(6))
+  expect not is_allowed(state => state.receipts.remove(("ann", "e0")))
+  expect not is_allowed(state => {
+    state.history.insert(7, Entry { author: "ann", id: "e0", action: edit_of(opening[0]) })
+  })
 }

@@ -1,9 +1,10 @@
 // These tests run the real main on a simulated network, disk and clock.
 import json
 import tasks
-import server/scenarios { power_loss, start, write_bytes }
+import server/scenarios { power_loss, set_disk_fault, start, write_bytes }
 import ./helpers { edit_of }
 import ./protocol { Hello, Message, Name, Request, Revision, Submission }
+import ./shorthand { edit_text }
 
 with scenarios
 
@@ -19,6 +20,11 @@ fn send(connection: Str, text: Str) -> List<Text> {
 
 fn summary(message: Message) -> Text {
   match message {
+    :bar(bar) => "bar of {bar.notes.size}"
+    :slur(_) => "slur"
+    :snapshot(version) => "snapshot {version.revision}"
+    :change(change) => "{change.revision} {change.author}: {edit_text(change.action)}"
+    :synced(version) => "synced {version.revision}"
     :applied(applied) => "applied {applied.id} as {applied.revision}"
     :refused(refused) => "refused {refused.id}: {refused.message}"
     :error(problem) => "error {problem.code.name}"
@@ -31,20 +37,114 @@ fn submit(id: Name, base: Revision, line: Str) -> Text {
   "{json.encode(Request.submit(Submission { id, base, action: edit_of(line) }))}\n"
 }
 
+fn receive(connection: Str) -> List<Text> { send(connection, "") }
+
+// Connects as the engraver of that name, and discards the greeting.
+fn join(name: Name) { _ = send(name, hello(name)) }
+
+// Has Ann write two bars, each with one quarter note and room for another. That's revision 4.
+fn write_opening() {
+  join("ann")
+  lines = [
+    "insert_bar 0 2/4",
+    "insert_bar 1 2/4",
+    "insert_note 0.0 C4 1/4",
+    "insert_note 1.0 D4 1/4",
+  ]
+  for base, line in lines {
+    expect send("ann", submit("opening-{base}", base, line)).last()
+      == "applied opening-{base} as {base + 1}"
+  }
+}
+
+test "a new client is sent the score, and then each change as it was transformed" {
+  with_server(() => {
+    write_opening()
+    expect send("ann", submit("a", 4, "add_slur 0.0 1.0"))
+      == ["5 ann: add_slur 0.0 1.0", "applied a as 5"]
+    expect send("bob", hello("bob")) == ["bar of 1", "bar of 1", "slur", "snapshot 5", "synced 5"]
+
+    _ = send("ann", submit("b", 5, "insert_bar 0 4/4"))
+    expect receive("bob") == ["6 ann: insert_bar 0 4/4"]
+    expect send("bob", submit("a", 5, "set_pitch 1.0 E4"))
+      == ["7 bob: set_pitch 2.0 E4", "applied a as 7"]
+    expect receive("ann") == ["7 bob: set_pitch 2.0 E4"]
+  })
+}
+
+test "when two clients fill the same space at once, one is refused and told why" {
+  with_server(() => {
+    write_opening()
+    names: List<Name> = ["bob", "cy"]
+    for name in names { join(name) }
+    replies = simulate(
+      only: [],
+      () => tasks.map(names, name => send(name, submit("a", 4, "insert_note 0.1 G4 1/4"))),
+    )
+    [change] = receive("ann") else panic("Ann should hear of exactly one change")
+    expect replies.sorted() == [
+      [change, "applied a as 5"],
+      [change, "refused a: the bar would overflow by 1/4 of a whole note"],
+    ]
+  })
+}
+
+test "a slur that's drawn while its bar is removed is never left behind" {
+  with_server(() => {
+    write_opening()
+    join("bob")
+    _ = simulate(
+      only: [],
+      () => tasks.all(
+        () => send("ann", submit("a", 4, "add_slur 0.0 1.0")),
+        () => send("bob", submit("a", 4, "delete_bar 1")),
+      ),
+    )
+    expect send("cy", hello("cy")).filter(line => line.starts_with("bar") or line == "slur")
+      == ["bar of 1"]
+  })
+}
+
+test "a client that only listens stays connected" {
+  with_server(() => {
+    join("bob")
+    scenarios.wait(1h, jumps: 10)
+    write_opening()
+    expect receive("bob").size == 4
+  })
+}
+
 test "a confirmed edit survives a power failure" {
   with_server(() => {
-    expect send("before", hello("ann") + submit("a", 0, "insert_bar 0 4/4")) == ["applied a as 1"]
+    write_opening()
     power_loss()
     start([])
-    expect send("after", hello("ann") + submit("b", 1, "delete_bar 0")) == ["applied b as 2"]
+    expect send("bob", hello("bob")) == ["bar of 1", "bar of 1", "snapshot 4", "synced 4"]
+  })
+}
+
+test "nobody hears of an edit that couldn't be saved, and it can be sent again" {
+  with_server(() => {
+    write_opening()
+    join("bob")
+    request = submit("a", 4, "delete_bar 0")
+    set_disk_fault(:full)
+    expect send("ann", request) == ["error unavailable"]
+    expect receive("bob") == []
+
+    set_disk_fault(:ok)
+    expect send("again", hello("ann") + request)
+      == ["bar of 1", "bar of 1", "snapshot 4", "synced 4", "5 ann: delete_bar 0", "applied a as 5"]
   })
 }
 
 test "an edit that's sent on several connections at once applies once" {
   with_server(() => {
+    join("bob")
     request = hello("ann") + submit("a", 0, "insert_bar 0 4/4")
     replies = simulate(only: [], () => tasks.map_index(3, i => send("ann-{i}", request)))
-    expect replies.all(reply => reply == ["applied a as 1"])
+    expect replies.all(reply => reply.last() == "applied a as 1")
+    expect receive("bob") == ["1 ann: insert_bar 0 4/4"]
   })
 }
 
@@ -53,7 +153,8 @@ test "whatever fails, an edit that's sent again applies exactly once" {
   with_server(() => {
     request = hello("ann") + submit("a", 0, "insert_bar 0 4/4")
     _ = simulate(() => send("first", request))
-    expect send("second", request) == ["applied a as 1"]
+    expect send("second", request).last() == "applied a as 1"
+    expect send("bob", hello("bob")) == ["bar of 0", "snapshot 1", "synced 1"]
   })
 }
 
@@ -72,6 +173,6 @@ test "a line that isn't a request closes the connection, and the lines after it 
     reply = write_bytes("stranger", bad + good, 1s)
     expect reply.bytes().contains(`{"type":"error","code":"bad_request"`)
     expect reply.is_closed()
-    expect send("bob", hello("bob") + good) == ["applied a as 1"]
+    expect send("bob", hello("bob")) == ["snapshot 0", "synced 0"]
   })
 }

@@ -1,6 +1,7 @@
 // The messages that clients and the server send, each as one line of JSON.
 import json { Json }
-import ./edits { Edit }
+import ./edits { Edit, Slur }
+import ./notation { Meter, Note }
 import ./refusals { Refusal }
 import ./score { max_bars }
 
@@ -19,7 +20,7 @@ fn is_name(text: Str) -> Bool {
 
 // ## From a client
 
-pub type Request = hello(Hello) | submit(Submission)
+pub type Request = hello(Hello) | submit(Submission) | sync
 
 pub Request is Json { tag = :member("type") }
 
@@ -34,9 +35,25 @@ pub Submission is Json { action as "edit" }
 
 // ## From the server
 
-pub type Message = applied(Applied) | refused(Refused) | error(Problem)
+pub type Message =
+  | bar(BarContents)   // A new client is sent each bar in order,
+  | slur(Slur)         // then each slur,
+  | snapshot(Version)  // and then the version that they make up.
+  | change(Change)
+  | synced(Version)  // This ends the answer to `hello` or `sync`.
+  | applied(Applied)
+  | refused(Refused)
+  | error(Problem)
 
 pub Message is Json { tag = :member("type") }
+
+pub data Version { revision: Revision }
+pub data BarContents { meter: Meter, notes: List<Note> }
+
+// An edit as it was applied. Its positions are those of the revision before it.
+pub data Change { revision: Revision, author: Name, id: Name, action: Edit }
+
+pub Change is Json { action as "edit" }
 
 pub data Applied { id: Name, revision: Revision }
 pub data Refused { id: Name, reason: Refusal, message: Text }

@@ -1,18 +1,28 @@
 // Serves one client. Nobody hears of an edit until it's on disk.
+//
+// A session has no outbox. It reads what its client hasn't yet been sent from the history, so every
+// client gets the same changes in the same order, and a slow one holds up nobody else.
 import json
 import net
 import server/listener
 import server/rules
 import ./protocol {
-  Applied, Message, Name, Problem, Refused, Request, Submission, max_request_size,
+  Applied, BarContents, Change, Message, Name, Problem, Refused, Request, Revision, Submission,
+  Version, max_request_size,
 }
 import ./state { database }
+
+const changes_per_write = 50
 
 pub const options: listener.Options = listener.Options {
   request_read_timeout: 30s,
   shutdown_timeout: 4s,
   files_per_connection: 0,
+  memory_per_connection: 64 << 10,
 }
+
+// `sent` is the latest revision that the client has been sent.
+type Session { author: Name, sent: Revision }
 
 pub fn handle_connection(edit connection: listener.Connection) {
   converse(edit connection) catch Problem(problem) {
@@ -21,15 +31,28 @@ pub fn handle_connection(edit connection: listener.Connection) {
 }
 
 fn converse(edit connection: listener.Connection) {
+  var session = greet(edit connection)
+  connection.idle_timeout = forever  // A client may only listen. TCP keepalive drops a dead one.
+  session.respond(edit connection, :sync)
+  loop {
+    session.send_changes(edit connection)
+    sent = session.sent
+    news = database.watch(state => state.history.has(sent + 1)) catch _ {
+      fail listener.EndReason.aborted
+    }
+
+    connection.mark_idle()
+    line = connection.read_line_or(max_request_size, news.key, () => news.is_due()) else continue
+    session.respond(edit connection, parse(line))
+  }
+}
+
+fn greet(edit connection: listener.Connection) -> Session {
   connection.mark_idle()
   :hello(hello) = parse(connection.read_line(max_request_size))
     else fail Problem { code: :bad_request, message: "the first request has to be hello" }
 
-  loop {
-    connection.mark_idle()
-    reply = respond(hello.name, parse(connection.read_line(max_request_size)))
-    connection.send(reply.line())
-  }
+  Session { author: hello.name, sent: send_score(edit connection) }
 }
 
 fn parse(line: [u8]) -> Request {
@@ -37,10 +60,19 @@ fn parse(line: [u8]) -> Request {
   json.decode_strict<Request>(line) catch e { fail Problem { code: :bad_request, message: "{e}" } }
 }
 
-fn respond(author: Name, request: Request) -> Message {
+// A reply comes after every change that it could refer to.
+fn Session.respond(edit self, edit connection: listener.Connection, request: Request) {
   match request {
     :hello(_) => fail Problem { code: :bad_request, message: "you've already said hello" }
-    :submit(submission) => submit(author, submission)
+    :submit(submission) => {
+      reply = submit(@author, submission)
+      @send_changes(edit connection)
+      connection.send(reply.line())
+    }
+    :sync => {
+      @send_changes(edit connection)
+      connection.send(Message.synced(Version { revision: @sent }).line())
+    }
   }
 }
 
@@ -60,6 +92,46 @@ fn submit(author: Name, submission: Submission) -> Message {
     :applied(revision) => :applied(Applied { id: submission.id, revision })
     :refused(reason) => :refused(Refused { id: submission.id, reason, message: reason.explain() })
   }
+}
+
+// Sends the whole score, and returns its revision.
+fn send_score(edit connection: listener.Connection) -> Revision {
+  (revision, latest) = database.state().read(state => (state.revision(), state.score()))
+  for bar in latest.bars {
+    connection.send(Message.bar(BarContents { meter: bar.meter, notes: bar.notes }).line())
+  }
+
+  for slur in latest.slurs { connection.send(Message.slur(slur).line()) }
+  connection.send(Message.snapshot(Version { revision }).line())
+  revision
+}
+
+// Sends the changes that had been saved when it was called.
+fn Session.send_changes(edit self, edit connection: listener.Connection) {
+  latest = database.state().revision()
+  while @sent < latest {
+    last = min(@sent + changes_per_write, latest)
+    connection.send(change_lines(@sent, last))
+    @sent = last
+  }
+}
+
+fn change_lines(after: Revision, last: Revision) -> Text {
+  saved = database.state()
+  var lines = ""
+  for row in saved.history.all().after(after).through(last) {
+    entry = row.value()
+    change = Change {
+      revision: row.key(),
+      author: entry.author,
+      id: entry.id,
+      action: entry.action,
+    }
+
+    lines.add(Message.change(change).line())
+  }
+
+  lines
 }
 
 // The listener calls this when it ends a connection.

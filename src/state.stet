@@ -19,7 +19,7 @@ pub type Outcome = applied(Revision) | refused(Refusal)
 data Receipt { base: Revision, action: Edit, outcome: Outcome }
 
 pub type State {
-  history: store.Table<Revision, Entry> = store.Table(),
+  pub readonly history: store.Table<Revision, Entry> = store.Table(),
   receipts: store.Table<(Name, Name), Receipt> = store.Table(),  // by author and id
 
   // Its one row is the latest score. It's in a table so that it's rolled back with the history.

@@ -1,9 +1,9 @@
 // These tests run the real main on a simulated network, disk and clock.
 import json
 import tasks
-import server/scenarios { power_loss, set_disk_fault, start, write_bytes }
+import server/scenarios { Reply, power_loss, set_disk_fault, start, write_bytes, write_bytes_until }
 import ./helpers { edit_of }
-import ./protocol { Hello, Message, Name, Request, Revision, Submission }
+import ./protocol { Hello, Message, Name, Request, Revision, Submission, Version }
 import ./shorthand { edit_text }
 
 with scenarios
@@ -13,9 +13,16 @@ fn with_server(scenario: fn()) {
 }
 
 // Writes to the named connection, which stays open. Returns a summary of each message that arrives.
-fn send(connection: Str, text: Str) -> List<Text> {
-  received = write_bytes(connection, text, 5s).bytes().utf8_lossy()
-  received.lines().map(line => summary(json.try_decode<Message>(line) else panic("not a message")))
+fn send(connection: Str, text: Str) -> List<Text> { summaries(write_bytes(connection, text, 5s)) }
+
+// Like `send`, but reads on through pauses, such as a slow disk's, until an edit is confirmed.
+fn send_until_applied(connection: Str, text: Str) -> List<Text> {
+  summaries(write_bytes_until(connection, text, 10s, reply => reply.bytes().contains(`"applied"`)))
+}
+
+fn summaries(reply: Reply) -> List<Text> {
+  lines = reply.bytes().utf8_lossy()
+  lines.lines().map(line => summary(json.try_decode<Message>(line) else panic("not a message")))
 }
 
 fn summary(message: Message) -> Text {
@@ -31,7 +38,9 @@ fn summary(message: Message) -> Text {
   }
 }
 
-fn hello(name: Name) -> Text { "{json.encode(Request.hello(Hello { name }))}\n" }
+fn hello(name: Name, seen: Version? = none) -> Text {
+  "{json.encode(Request.hello(Hello { name, seen }))}\n"
+}
 
 fn submit(id: Name, base: Revision, line: Str) -> Text {
   "{json.encode(Request.submit(Submission { id, base, action: edit_of(line) }))}\n"
@@ -105,6 +114,53 @@ test "a slur that's drawn while its bar is removed is never left behind" {
   })
 }
 
+fn latest_version(connection: Str) -> Version {
+  reply = write_bytes(connection, `{"type":"sync"}` + "\n", 1s).bytes().utf8_lossy()
+  some(:synced(version)) =
+    json.try_decode<Message>(reply) else panic("the reply should be `synced`")
+  version
+}
+
+test "a returning client is sent just what it missed, even after a restart" {
+  with_server(() => {
+    write_opening()
+    seen = latest_version("ann")
+    join("bob")
+    _ = send("bob", submit("a", 4, "delete_bar 0") + submit("b", 4, "set_pitch 1.0 rest"))
+    power_loss()
+    start([])
+    expect send("back", hello("ann", seen))
+      == ["5 bob: delete_bar 0", "6 bob: set_pitch 0.0 rest", "synced 6"]
+    expect send("back", submit("a", 4, "set_length 1.0 1/8"))
+      == ["7 ann: set_length 0.0 1/8", "applied a as 7"]
+  })
+}
+
+test "a client that last saw some other history is turned away before it can edit" {
+  with_server(() => {
+    write_opening()
+    seen = Version { ..latest_version("ann"), revision: each(3, 5) }
+    expect send("bob", hello("bob", seen) + submit("a", 3, "delete_bar 0"))
+      == ["error unknown_version"]
+    expect receive("ann") == []
+  })
+}
+
+test "a client that stops reading holds up nobody, and misses nothing" {
+  with_server(() => {
+    join("ann")
+    join("bob")
+
+    // That's more than the network will hold for Bob.
+    for batch in 0..6 {
+      edits = List.filled_by(100, i => submit("e{batch}-{i}", 0, "insert_bar 0 4/4"))
+      expect send("ann", edits.join("")).last() == "applied e{batch}-99 as {100 * (batch + 1)}"
+    }
+
+    expect receive("bob") == List.filled_by(600, i => "{i + 1} ann: insert_bar {i} 4/4")
+  })
+}
+
 test "a client that only listens stays connected" {
   with_server(() => {
     join("bob")
@@ -152,8 +208,8 @@ test "an edit that's sent on several connections at once applies once" {
 test "whatever fails, an edit that's sent again applies exactly once" {
   with_server(() => {
     request = hello("ann") + submit("a", 0, "insert_bar 0 4/4")
-    _ = simulate(() => send("first", request))
-    expect send("second", request).last() == "applied a as 1"
+    _ = simulate(() => send_until_applied("first", request))
+    expect send_until_applied("second", request).last() == "applied a as 1"
     expect send("bob", hello("bob")) == ["bar of 0", "snapshot 1", "synced 1"]
   })
 }

@@ -10,6 +10,10 @@ pub const max_request_size = 1_024
 // The number of edits that have been applied. The empty score is revision 0.
 pub type Revision = Size
 
+// The digest is a hash of the history up to that revision. It tells a returning client's revision 7
+// from another score's, or from the one that a server reached after it was restored from a backup.
+pub data Version { revision: Revision, digest: Text }
+
 // An engraver's name, or the id that they gave to an edit.
 pub type Name = Text where is_name(it), "must be 1 to 64 letters, digits, dashes or underscores"
 
@@ -24,8 +28,8 @@ pub type Request = hello(Hello) | submit(Submission) | sync
 
 pub Request is Json { tag = :member("type") }
 
-// This comes first on each connection.
-pub data Hello { name: Name }
+// This comes first on each connection. A returning client says which version it last saw.
+pub data Hello { name: Name, seen: Version? = none }
 
 // The edit's positions are those of the score at revision `base`.
 pub data Submission { id: Name, base: Revision, action: Edit }
@@ -47,11 +51,10 @@ pub type Message =
 
 pub Message is Json { tag = :member("type") }
 
-pub data Version { revision: Revision }
 pub data BarContents { meter: Meter, notes: List<Note> }
 
 // An edit as it was applied. Its positions are those of the revision before it.
-pub data Change { revision: Revision, author: Name, id: Name, action: Edit }
+pub data Change { revision: Revision, digest: Text, author: Name, id: Name, action: Edit }
 
 pub Change is Json { action as "edit" }
 
@@ -62,7 +65,8 @@ pub data Refused { id: Name, reason: Refusal, message: Text }
 pub data Problem { code: ProblemCode, message: Text }
 
 pub type ProblemCode =
-  | bad_request  // The line isn't a request that's allowed here.
-  | unavailable  // The server is full, is stopping or can't save. Connect again later.
+  | bad_request      // The line isn't a request that's allowed here.
+  | unknown_version  // The version in `hello` isn't in this server's history.
+  | unavailable      // The server is full, is stopping or can't save. Connect again later.
 
 pub fn Message.line(self) -> Text { "{json.encode(self)}\n" }

@@ -52,7 +52,12 @@ fn greet(edit connection: listener.Connection) -> Session {
   :hello(hello) = parse(connection.read_line(max_request_size))
     else fail Problem { code: :bad_request, message: "the first request has to be hello" }
 
-  Session { author: hello.name, sent: send_score(edit connection) }
+  seen = hello.seen else return Session { author: hello.name, sent: send_score(edit connection) }
+  if database.state().version(seen.revision) != seen {
+    fail Problem { code: :unknown_version, message: "that version isn't in this score's history" }
+  }
+
+  Session { author: hello.name, sent: seen.revision }
 }
 
 fn parse(line: [u8]) -> Request {
@@ -65,13 +70,14 @@ fn Session.respond(edit self, edit connection: listener.Connection, request: Req
   match request {
     :hello(_) => fail Problem { code: :bad_request, message: "you've already said hello" }
     :submit(submission) => {
+      connection.flush()  // Earlier replies shouldn't wait for the disk.
       reply = submit(@author, submission)
       @send_changes(edit connection)
       connection.send(reply.line())
     }
     :sync => {
       @send_changes(edit connection)
-      connection.send(Message.synced(Version { revision: @sent }).line())
+      connection.send(Message.synced(version_at(@sent)).line())
     }
   }
 }
@@ -102,7 +108,7 @@ fn send_score(edit connection: listener.Connection) -> Revision {
   }
 
   for slur in latest.slurs { connection.send(Message.slur(slur).line()) }
-  connection.send(Message.snapshot(Version { revision }).line())
+  connection.send(Message.snapshot(version_at(revision)).line())
   revision
 }
 
@@ -123,6 +129,7 @@ fn change_lines(after: Revision, last: Revision) -> Text {
     entry = row.value()
     change = Change {
       revision: row.key(),
+      digest: version_at(row.key()).digest,
       author: entry.author,
       id: entry.id,
       action: entry.action,
@@ -132,6 +139,10 @@ fn change_lines(after: Revision, last: Revision) -> Text {
   }
 
   lines
+}
+
+fn version_at(revision: Revision) -> Version {
+  database.state().version(revision) else panic("a session only reaches revisions that are saved")
 }
 
 // The listener calls this when it ends a connection.

@@ -1,9 +1,11 @@
 // What the server keeps, and the rules for every change to it. The history of edits is saved, and
 // the score is rebuilt from it at each start, so that an edit writes very little to the disk.
+import json
+import xxh
 import server/saved_state
 import server/store
 import ./edits { Edit }
-import ./protocol { Name, Revision, Submission }
+import ./protocol { Name, Revision, Submission, Version }
 import ./refusals { Deletion, Refusal }
 import ./score { Score }
 import ./transform { transform }
@@ -11,7 +13,7 @@ import ./transform { transform }
 const score_key = 0
 
 // An edit as it was applied, after it was transformed.
-pub data Entry { author: Name, id: Name, action: Edit }
+pub data Entry { author: Name, id: Name, action: Edit, digest: u64 }
 
 pub type Outcome = applied(Revision) | refused(Refusal)
 
@@ -66,6 +68,17 @@ pub fn State.score(self) -> Frozen<Score> {
 
 pub fn State.revision(self) -> Revision { @history.size() }
 
+// Returns none if there's no such revision yet.
+pub fn State.version(self, revision: Revision) -> Version? {
+  if revision > @revision() { return none }
+  Version { revision, digest: @digest(revision).hex(16) }
+}
+
+fn State.digest(self, revision: Revision) -> u64 {
+  if revision == 0 { return 0 }
+  @history.get(revision)?.digest else panic("the history has no gaps")
+}
+
 // Decides an edit the first time that it's sent, and repeats that answer from then on. A refusal is
 // kept too, or a late copy could apply after its author had been told that it didn't.
 pub fn State.submit(edit self, author: Name, submission: Submission) -> Outcome {
@@ -85,7 +98,9 @@ fn State.add_revision(edit self, author: Name, submission: Submission) -> Revisi
   var edited = @score().into_owned()
   edited.apply(action)
   @cache.put(score_key, Frozen.of(edited))
-  @history.insert(@revision() + 1, Entry { author, id: submission.id, action })
+
+  digest = xxh.xxh64("{@digest(@revision())} {author} {submission.id} {json.encode(action)}")
+  @history.insert(@revision() + 1, Entry { author, id: submission.id, action, digest })
   @revision()
 }
 

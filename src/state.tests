@@ -1,4 +1,6 @@
+import random
 import ./helpers { edit_of, shown }
+import ./model { Model, random_edit }
 
 const opening = [
   "insert_bar 0 3/4",
@@ -128,6 +130,57 @@ test "the store refuses a change that forgets an edit or repeats one" {
   expect not is_allowed(state => state.history.remove(6))
   expect not is_allowed(state => state.receipts.remove(("ann", "e0")))
   expect not is_allowed(state => {
-    state.history.insert(7, Entry { author: "ann", id: "e0", action: edit_of(opening[0]) })
+    state.history.insert(7, Entry {
+      author: "ann",
+      id: "e0",
+      action: edit_of(opening[0]),
+      digest: 0,
+    })
   })
+}
+
+test "two histories that differ anywhere have different digests from then on" {
+  var first = opened_state(), second = opened_state()
+  expect first.refusal_of(6, "delete_bar 0") is none
+  expect second.refusal_of(6, "delete_bar 1") is none
+  expect first.refusal_of(7, "delete_bar 0") is none
+  expect second.refusal_of(7, "delete_bar 0") is none
+  expect first.version(6) == second.version(6)
+  expect first.version(8) != second.version(8)
+  expect first.version(9) is none
+}
+
+// Returns where an edit that applied put its new bar or note.
+fn State.insertion_point(self, outcome: Outcome) -> Size? {
+  :applied(revision) = outcome else return none
+  match try @history.get(revision)?.action {
+    :insert_bar(inserted) => inserted.bar
+    :insert_note(inserted) => inserted.at.note
+    else => none
+  }
+}
+
+test "edits from any past revision do what they do in a model that gives each note an id" (
+  seed: u64,
+) {
+  var rng = random.new(seed), state = empty_state()
+  var models: List<Model> = [Model.new()], scores: List<Frozen<Score>> = [state.score()]
+  for step in 0..300 {
+    latest = state.revision()
+    base = latest - rng.below(min(latest, 8) + 1)
+    action = random_edit(scores[base].value, edit rng)
+    outcome = state.submit("ann", Submission { id: "e{step}", base, action })
+
+    expected = models[latest].after(models[base], action, state.insertion_point(outcome))
+    expect (outcome is :applied(_)) == (expected is not none)
+    if expected is some(next) {
+      models.push(next)
+      scores.push(state.score())
+    }
+
+    expect models[state.revision()].matches(state.score().value)
+  }
+
+  state.rebuild_score()
+  expect models[state.revision()].matches(state.score().value)
 }

@@ -1,0 +1,136 @@
+// A slow, plain model of a score, written from the spec. Every bar and note has an id that never
+// changes, so nothing has to be transformed or moved. It shares only types with the real code.
+import random
+import ./edits { AtBar, AtNote, BarMeter, Edit, NewLength, NewNote, NewPitch, Place, Slur }
+import ./notation { Beats, Meter, Note, Pitch, Ticks }
+import ./score { Score }
+
+const quarter = 20_160
+
+data ModelNote { id: Int, pitch: Pitch, ticks: Ticks }
+data ModelBar { id: Int, meter: Meter, notes: List<ModelNote> = [] }
+pub type Model { bars: List<ModelBar> = [], slurs: List<(Int, Int)> = [], last_id: Int = 0 }
+
+pub fn Model.new() -> Model { Model {} }
+
+// Returns the model after an edit whose author was looking at `seen`, or none if it's refused. The
+// spec doesn't order insertions into the same gap, so `proposed` is where the server put this one.
+pub fn Model.after(self, seen: Model, action: Edit, proposed: Size?) -> Model? {
+  var next = Model { ..self, last_id: @last_id + 1 }
+  match action {
+    :insert_bar(BarMeter { bar, meter }) => {
+      at = try gap(seen.bars.map(it => it.id), bar, @bars.map(it => it.id), proposed)
+      next.bars.insert(at, ModelBar { id: next.last_id, meter })
+    }
+    :delete_bar(AtBar { bar }) => _ = next.bars.remove(try @find_bar(seen, bar))
+    :set_meter(BarMeter { bar, meter }) => next.bars[try @find_bar(seen, bar)].meter = meter
+    :insert_note(NewNote { at, pitch, ticks }) => {
+      bar = try @find_bar(seen, at.bar)
+      seen_ids = seen.bars[at.bar].notes.map(it => it.id)
+      note = try gap(seen_ids, at.note, @bars[bar].notes.map(it => it.id), proposed)
+      next.bars[bar].notes.insert(note, ModelNote { id: next.last_id, pitch, ticks })
+    }
+    :delete_note(AtNote { at }) => {
+      now = try @place_of(try seen.id_at(at))
+      _ = next.bars[now.bar].notes.remove(now.note)
+    }
+    :set_pitch(NewPitch { at, pitch }) => {
+      now = try @place_of(try seen.id_at(at))
+      next.bars[now.bar].notes[now.note].pitch = pitch
+    }
+    :set_length(NewLength { at, ticks }) => {
+      now = try @place_of(try seen.id_at(at))
+      next.bars[now.bar].notes[now.note].ticks = ticks
+    }
+    :add_slur(Slur { from, to }) => {
+      ends = (try seen.id_at(from), try seen.id_at(to))
+      if not @can_join(ends) or @slurs.has(ends) { return none }
+      next.slurs.push(ends)
+    }
+    :remove_slur(Slur { from, to }) =>
+      _ = next.slurs.remove(try @slurs.find((try seen.id_at(from), try seen.id_at(to))))
+  }
+
+  next.slurs = next.slurs.filter(ends => next.can_join(ends))
+  overflows = next.bars.any(bar => {
+    bar.notes.sum(note => note.ticks) * bar.meter.unit > 4 * quarter * bar.meter.beats
+  })
+
+  if overflows { none } else { next }
+}
+
+// Expects an insertion to go after all that its author put it after, and before all the rest.
+fn gap(seen_ids: [Int], at: Size, ids: [Int], proposed: Size?) -> Size? {
+  if at > seen_ids.size { return none }
+  chosen = proposed else return 0  // The server refused, and any position shows whether it fits.
+  expect not ids[chosen..].any(id => seen_ids[..at].has(id))
+  expect not ids[..chosen].any(id => seen_ids[at..].has(id))
+  chosen
+}
+
+fn Model.find_bar(self, seen: Model, bar: Size) -> Size? {
+  id = try seen.bars.get(bar)?.id
+  @bars.find_where(it => it.id == id)
+}
+
+fn Model.id_at(self, at: Place) -> Int? { (try @bars.get(at.bar)).notes.get(at.note)?.id }
+
+fn Model.place_of(self, id: Int) -> Place? {
+  for bar, contents in @bars {
+    if contents.notes.find_where(it => it.id == id) is some(note) { return Place { bar, note } }
+  }
+
+  none
+}
+
+fn Model.can_join(self, ends: (Int, Int)) -> Bool {
+  sounding = @bars.flat_map(bar => bar.notes.filter(it => it.pitch != "rest").map(it => it.id))
+  sounding.find(ends.0) is some(from) and sounding.find(ends.1) is some(to) and from < to
+}
+
+fn Model.slur_of(self, ends: (Int, Int)) -> Slur {
+  Slur {
+    from: @place_of(ends.0) else panic("no note"),
+    to: @place_of(ends.1) else panic("no note"),
+  }
+}
+
+pub fn Model.matches(self, real: Score) -> Bool {
+  notes = @bars.map(bar => bar.notes.map(it => Note { pitch: it.pitch, ticks: it.ticks }))
+  real.bars.map(bar => copy bar.notes) == notes
+    and real.bars.map(bar => bar.meter) == @bars.map(bar => bar.meter)
+    and real.slurs == @slurs.map(ends => @slur_of(ends))
+}
+
+// ## Random edits
+
+// Returns an edit that usually makes sense in this score. Scores stay small, so that edits collide.
+pub fn random_edit(seen: Score, edit rng: random.Rng) -> Edit {
+  at = random_place(seen, edit rng)
+  meter = Meter { beats: Beats(2 + rng.below(3)), unit: 4 }
+  pitch =
+    Pitch(if rng.below(6) == 0 { "rest" } else { "{Char(u8('A' + rng.below(7)))}{rng.below(10)}" })
+  ticks = Ticks(quarter / 2 * (1 + rng.below(3)))
+  slur = Slur { from: at, to: random_place(seen, edit rng) }
+  match rng.below(20) {
+    0 | 1 if seen.bars.size < 4 =>
+      :insert_bar(BarMeter { bar: rng.below(seen.bars.size + 2), meter })
+    2 => :delete_bar(AtBar { bar: at.bar })
+    3 => :set_meter(BarMeter { bar: at.bar, meter })
+    4 | 5 => :delete_note(AtNote { at })
+    6 | 7 => :set_pitch(NewPitch { at, pitch })
+    8 => :set_length(NewLength { at, ticks })
+    9..=13 => :add_slur(slur)
+    14 => :remove_slur(rng.choice(seen.slurs) else slur)
+    else => :insert_note(NewNote { at, pitch, ticks })
+  }
+}
+
+fn random_place(seen: Score, edit rng: random.Rng) -> Place {
+  if seen.bars.is_empty() or rng.below(20) == 0 {
+    return Place { bar: rng.below(5), note: rng.below(5) }
+  }
+
+  bar = rng.below(seen.bars.size)
+  Place { bar, note: rng.below(seen.bars[bar].notes.size + 1) }
+}

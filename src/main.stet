@@ -1,16 +1,21 @@
-// A server on which several engravers correct one score.
+// A server on which several engravers correct one score, and a client for trying it.
 import cli
 import net
+import settings
 import system
 import tasks
 import server/listener
 import server/rules
 import server/saved_state
+import ./client
+import ./protocol { Name }
 import ./session
 import ./state { database }
 
 // Lets several engravers correct one score at once.
-type Command = | serve(ServeOptions)  // run the server
+type Command =
+  | serve(ServeOptions)    // run the server
+  | client(ClientOptions)  // edit the score by commands on standard input
 
 Command is cli.Cli
 
@@ -19,11 +24,17 @@ data ServeOptions {
   data: cli.File?,      // the folder that holds the score (data by default)
 }
 
-// The exit code is 2 for a bad option, 3 if the data is in use, 4 if it's damaged, and 1 for any
-// other failure.
+data ClientOptions {
+  server: settings.Peer,  // where the server listens
+  name: Name,             // who is editing
+}
+
+// The exit code is 2 for a bad option or command, 3 if the data is in use, 4 if it's damaged, and 1
+// for any other failure.
 fn main() {
   match cli.read<Command>("score") {
     :serve(options) => serve(options.listen, options.data?.path() else "data")
+    :client(options) => if not client.run(options.server, options.name) { tasks.quit(2) }
   }
 }
 

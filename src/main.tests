@@ -1,7 +1,10 @@
 // These tests run the real main on a simulated network, disk and clock.
 import json
 import tasks
-import server/scenarios { Reply, power_loss, set_disk_fault, start, write_bytes, write_bytes_until }
+import server/scenarios {
+  CommandResult, HostProcess, Reply, power_loss, set_disk_fault, start, write_bytes,
+  write_bytes_until,
+}
 import ./helpers { edit_of }
 import ./protocol { Hello, Message, Name, Request, Revision, Submission, Version }
 import ./shorthand { edit_text }
@@ -9,7 +12,7 @@ import ./shorthand { edit_text }
 with scenarios
 
 fn with_server(scenario: fn()) {
-  scenarios.run(main, settings: ["serve", "--listen", "127.0.0.1:8090"], scenario)
+  scenarios.run(main, settings: ["serve", "--listen", ":8090"], scenario)
 }
 
 // Writes to the named connection, which stays open. Returns a summary of each message that arrives.
@@ -230,5 +233,66 @@ test "a line that isn't a request closes the connection, and the lines after it 
     expect reply.bytes().contains(`{"type":"error","code":"bad_request"`)
     expect reply.is_closed()
     expect send("bob", hello("bob")) == ["snapshot 0", "synced 0"]
+  })
+}
+
+// ## The test client
+
+fn client_arguments(name: Str) -> Text {
+  "client --server {scenarios.main_host().address()}:8090 --name {name}"
+}
+
+// Runs a client on a machine of its own, until its input ends.
+fn run_client(name: Str, input: Str) -> CommandResult {
+  scenarios.host(name).run_command(client_arguments(name), input)
+}
+
+// Starts a client that waits for `type_text`.
+fn start_client(name: Str) -> HostProcess {
+  started = scenarios.host(name).start_command(client_arguments(name))
+  scenarios.wait(1s)
+  started
+}
+
+// Returns all that the client printed.
+fn finish(process: HostProcess, input: Str) -> Text {
+  process.type_text(input)
+  process.close_input()
+  expect process.wait_for_exit(5m) == 0
+  process.stdout()
+}
+
+test "the client edits from the revision that it last saw, and ends with the same score as a new one" {
+  with_server(() => {
+    write_opening()
+    bob = start_client("bob")
+    _ = send("ann", submit("a", 4, "delete_bar 0"))
+    score_text = "revision 6\nbar 0 2/4 D4:1/4 E4:1/8\n"
+    expect finish(bob, "add_slur 0.0 1.0\ninsert_note 0.1 E4 1/8\nshow\n") == """
+      5 ann: delete_bar 0
+      refused add_slur 0.0 1.0: the bar was deleted in revision 5
+      6 bob: insert_note 0.1 E4 1/8
+      applied as revision 6
+      {score_text}
+      """
+    expect run_client("cy", "show\n") == CommandResult { stdout: score_text }
+  })
+}
+
+test "the client waits for a revision, however long that takes" {
+  with_server(() => {
+    bob = start_client("bob")
+    bob.type_text("wait 1\n")
+    scenarios.wait(2m)
+    write_opening()
+    expect finish(bob, "show\n") == "1 ann: insert_bar 0 2/4\nrevision 1\nbar 0 2/4\n"
+  })
+}
+
+test "the client reports a line that isn't a command, and carries on" {
+  with_server(() => {
+    outcome = run_client("bob", "{each("transpose", "delete_bar 10001")}\n\nsync\nshow\n")
+    expect outcome.exit_code == 2 and outcome.stdout == "revision 0\n"
+    expect outcome.stderr.contains("that isn't a command")
   })
 }

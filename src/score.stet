@@ -17,6 +17,14 @@ pub Score is Equal
 
 pub fn Score.new() -> Score { Score {} }
 
+// Puts a score together from the parts of a snapshot.
+pub fn Score.of(take all: List<Frozen<Bar>>, slurs: [Slur]) -> Score fails Refusal {
+  if all.size > max_bars { fail Refusal.too_many_bars }
+  if slurs.size > max_slurs { fail Refusal.too_many_slurs }
+  for slur in slurs { check_slur(all, slur) }
+  Score { bars: all, slurs }
+}
+
 // An edit that's refused changes nothing.
 pub fn Score.apply(edit self, action: Edit) fails Refusal {
   match action {

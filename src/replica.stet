@@ -1,0 +1,30 @@
+// A client's copy of the score. It changes only as the server says, and never by the client's own
+// unconfirmed edits, so there's nothing to undo when one is transformed or refused.
+import ./bars { Bar }
+import ./edits { Slur }
+import ./protocol { BarContents, Change, Version }
+import ./score { Score }
+
+pub type Replica { pub readonly version: Version, pub readonly score: Score }
+
+// The server sent something that doesn't follow from what it had sent before.
+pub data OutOfStep {}
+
+pub OutOfStep is Shown {
+  fn text(self) -> LogLine { "the server's messages don't fit this copy of the score" }
+}
+
+pub fn Replica.new(version: Version, contents: [BarContents], slurs: [Slur]) -> Replica
+    fails OutOfStep {
+  built = Score.of(contents.map(bar => Frozen.of(Bar(bar.meter, bar.notes))), slurs) catch _ {
+    fail OutOfStep {}
+  }
+
+  Replica { version, score: built }
+}
+
+pub fn Replica.apply(edit self, change: Change) fails OutOfStep {
+  if change.revision != @version.revision + 1 { fail OutOfStep {} }
+  @score.apply(change.action) catch _ { fail OutOfStep {} }
+  @version = Version { revision: change.revision, digest: change.digest }
+}

@@ -1,17 +1,32 @@
 // The test client, which runs a command from each line of its input. It reads from the server only
 // while a command is waiting for something, so that it's easy to make edits from an old revision.
+import backoff { Backoff }
 import io
 import settings
 import ./edits { Edit, Slur }
-import ./link { Link, Rejected }
-import ./protocol { BarContents, Hello, Message, Name, Revision, Submission }
+import ./link { Disconnected, Link, Rejected }
+import ./protocol { BarContents, Change, Hello, Message, Name, Revision, Submission }
 import ./replica { Replica }
 import ./score { max_bars }
 import ./shorthand { edit_text }
 
-type Command = submit(Edit) | show | sync | wait_for(Revision)
+const max_attempts = 60  // That's a few minutes, which is time for the server to restart.
+const max_silence = 10s
 
-unique type Client { link: Link, replica: Replica }
+type Command = submit(Edit) | resend | show | offline | sync | wait_for(Revision)
+
+// What to wait for, once each edit has been answered.
+type Goal = answered | synced | revision(Revision)
+
+unique type Client {
+  server: settings.Peer,
+  name: Name,
+  replica: Replica,
+  link: Link? = none,
+  is_offline: Bool = false,
+  unanswered: Deque<Submission> = Deque(),
+  last_submission: Submission? = none,
+}
 
 // Returns whether every line was understood.
 pub fn run(server: settings.Peer, name: Name) -> Bool {
@@ -27,35 +42,20 @@ pub fn run(server: settings.Peer, name: Name) -> Bool {
     }
   })
 
+  if not client.unanswered.is_empty() { client.reach(:answered) }
   is_understood
 }
 
 fn parse_command(line: Str) -> Command? {
   match line.words().list() {
+    ["resend"] => :resend
     ["show"] => :show
+    ["offline"] => :offline
     ["sync"] => :sync
     ["wait", revision] => :wait_for(try shorthand.parse_number(revision))
     else => {
       action = try shorthand.parse_edit(line)
       if action.largest_position() <= max_bars { :submit(action) } else { none }
-    }
-  }
-}
-
-// Connects as a new client, and downloads the score.
-fn Client.join(server: settings.Peer, name: Name) -> Client {
-  var opened = Link.open(server), contents = List<BarContents>(), slurs = List<Slur>()
-  opened.send(:hello(Hello { name }))
-  loop {
-    match opened.receive() {
-      :bar(bar) => contents.push(bar)
-      :slur(slur) => slurs.push(slur)
-      :snapshot(version) => {
-        var client = Client { link: opened, replica: Replica(version, contents, slurs) }
-        client.read_until_synced()
-        return client
-      }
-      else => fail unexpected()
     }
   }
 }
@@ -66,24 +66,94 @@ fn Client.run(edit self, command: Command) {
       id = Name(Random.bytes(12).map(byte => byte.hex(2)).join(""))
       @submit(Submission { id, base: @replica.version.revision, action })
     }
+    :resend => match copy @last_submission {
+      some(submission) => @submit(submission)
+      none => Console.print("there's no edit to resend")
+    }
     :show => {
       Console.print("revision {@replica.version.revision}")
       for line in shorthand.score_lines(@replica.score) { Console.print(line) }
     }
-    :sync => {
-      @link.send(:sync)
-      @read_until_synced()
+    :offline => {
+      @is_offline = true
+      @link = none
     }
-    :wait_for(revision) => while @replica.version.revision < revision {
-      :change(change) = @link.receive(forever) else fail unexpected()
-      @apply(change)
-    }
+    :sync => @reach(:synced)
+    :wait_for(revision) => @reach(:revision(revision))
   }
 }
 
 fn Client.submit(edit self, submission: Submission) {
-  @link.send(:submit(submission))
-  match @next_reply() {
+  @last_submission = submission
+  @unanswered.push_back(submission)
+  if not @is_offline { @reach(:answered) }
+}
+
+// ## Talking to the server
+
+// Connects as a new client, and downloads the score.
+fn Client.join(server: settings.Peer, name: Name) -> Client {
+  var opened = Link.open(server), contents = List<BarContents>(), slurs = List<Slur>()
+  opened.send(:hello(Hello { name }))
+  loop {
+    match opened.receive() {
+      :bar(bar) => contents.push(bar)
+      :slur(slur) => slurs.push(slur)
+      :snapshot(version) => {
+        var client = Client { server, name, replica: Replica(version, contents, slurs) }
+        client.read_until_synced(edit opened)
+        client.link = opened
+        return client
+      }
+      else => fail unexpected()
+    }
+  }
+}
+
+// Connects as a returning client, and catches up.
+fn Client.rejoin(edit self) -> Link {
+  var opened = Link.open(@server)
+  opened.send(:hello(Hello { name: @name, seen: @replica.version }))
+  @read_until_synced(edit opened)
+  opened
+}
+
+// Goes online, and reconnects as often as it takes while there's progress.
+fn Client.reach(edit self, goal: Goal) {
+  @is_offline = false
+  var retries = Backoff.new(max_attempts, max_delay: 5s)
+  loop {
+    before = @replica.version.revision
+    @attempt(goal) catch Disconnected(failure) {
+      if @replica.version.revision > before { retries.reset() }
+      if retries.wait() { continue }
+      fail failure
+    }
+
+    return
+  }
+}
+
+// An edit stays in `unanswered` until its answer arrives, so a later attempt sends it again.
+fn Client.attempt(edit self, goal: Goal) {
+  var current = @link.take() else @rejoin()
+  while @unanswered.first() is some(submission) {
+    @exchange(edit current, submission)
+    _ = @unanswered.pop_front()
+  }
+
+  match goal {
+    :answered => {}
+    :synced => @sync(edit current)
+    :revision(revision) => while @replica.version.revision < revision { @listen(edit current) }
+  }
+
+  @link = current
+}
+
+fn Client.exchange(edit self, edit current: Link, submission: Submission) {
+  current.send(:submit(submission))
+  match @next_reply(edit current) {
     :applied(applied) if applied.id == submission.id =>
       Console.print("applied as revision {applied.revision}")
     :refused(refused) if refused.id == submission.id =>
@@ -92,21 +162,33 @@ fn Client.submit(edit self, submission: Submission) {
   }
 }
 
-fn Client.read_until_synced(edit self) {
-  reply = @next_reply()
+// Waits for the next change. If none comes, checks that the connection hasn't gone dead.
+fn Client.listen(edit self, edit current: Link) {
+  if not current.wait_for_message(max_silence) { return @sync(edit current) }
+  :change(change) = current.receive() else fail unexpected()
+  @apply(change)
+}
+
+fn Client.sync(edit self, edit current: Link) {
+  current.send(:sync)
+  @read_until_synced(edit current)
+}
+
+fn Client.read_until_synced(edit self, edit current: Link) {
+  reply = @next_reply(edit current)
   if reply != :synced(@replica.version) { fail unexpected() }
 }
 
 // Applies the changes that come before the next reply, and returns that reply.
-fn Client.next_reply(edit self) -> Message {
+fn Client.next_reply(edit self, edit current: Link) -> Message {
   loop {
-    message = @link.receive()
+    message = current.receive()
     :change(change) = message else return message
     @apply(change)
   }
 }
 
-fn Client.apply(edit self, change: protocol.Change) {
+fn Client.apply(edit self, change: Change) {
   @replica.apply(change)
   Console.print("{change.revision} {change.author}: {edit_text(change.action)}")
 }

@@ -2,10 +2,12 @@
 import json
 import net
 import settings
+import tasks
 import server/listener
 import ./protocol { Message, Problem, Request }
 
 const reply_timeout = 30s
+const never_woken = tasks.Notify.new()
 const max_message_size = 64 << 10  // The longest message, a full bar, is about 9 KB.
 
 // `socket` keeps the connection open until the Link is dropped.
@@ -35,10 +37,17 @@ pub fn Link.send(edit self, request: Request) fails Disconnected {
   @connection.send("{json.encode(request)}\n") catch e { fail Disconnected { why: "{e}" } }
 }
 
+// Returns false if the server has sent nothing by the end of that time.
+pub fn Link.wait_for_message(edit self, timeout: Duration) -> Bool fails Disconnected {
+  outcome = @connection.wait_for_input_or(never_woken, timeout, () => false) catch e {
+    fail Disconnected { why: "{e}" }
+  }
+
+  outcome is not :timed_out
+}
+
 // Returns the next message. An `error` from the server becomes a failure.
-pub fn Link.receive(edit self, timeout: Duration = reply_timeout) -> Message
-    fails Disconnected | Rejected {
-  @connection.idle_timeout = timeout
+pub fn Link.receive(edit self) -> Message fails Disconnected | Rejected {
   line = @connection.read_line(max_message_size) catch e { fail Disconnected { why: "{e}" } }
 
   // allow(mass-assignment): the client saves nothing.

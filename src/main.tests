@@ -296,3 +296,77 @@ test "the client reports a line that isn't a command, and carries on" {
     expect outcome.stderr.contains("that isn't a command")
   })
 }
+
+test "the client keeps edits while it's offline, and catches up when it returns" {
+  with_server(() => {
+    write_opening()
+    bob = start_client("bob")
+    bob.type_text("offline\nset_pitch 1.0 F#4\n")
+    expect send("ann", submit("a", 4, "delete_bar 0")) == ["5 ann: delete_bar 0", "applied a as 5"]
+
+    // The end of the input takes the client online too.
+    expect finish(bob, each("sync\n", ""))
+      == "5 ann: delete_bar 0\n6 bob: set_pitch 0.0 F#4\napplied as revision 6\n"
+  })
+}
+
+test "the client resends an edit on request, and gets the same answer" {
+  with_server(() => {
+    expect run_client("bob", "insert_bar 0 4/4\nresend\nshow\n").stdout == """
+      1 bob: insert_bar 0 4/4
+      applied as revision 1
+      applied as revision 1
+      revision 1
+      bar 0 4/4
+
+      """
+  })
+}
+
+test "the client gives up if the server stays away" {
+  with_server(() => {
+    bob = start_client("bob")
+    power_loss()
+    bob.type_text("insert_bar 0 4/4\n")
+    expect bob.wait_for_exit(8m) == 1
+    expect bob.stderr().contains("can't reach the server")
+  })
+}
+
+// The simulation can end a client by SIGKILL or SIGTERM.
+fn was_killed(process: HostProcess) -> Bool { process.exit_code() is some(137 | 143) }
+
+// The clients have read their commands before the faults begin, and Ann's first edit sets them off.
+test "whatever fails, each client's edit applies once, and they end with the same score" {
+  with_server(() => {
+    write_opening()
+    opening = latest_version("ann")
+    clients = ["bob", "cy"].map(name => (name, start_client(name)))
+    for (_, process) in clients { process.type_text("wait 5\ninsert_bar 0 3/4\nwait 8\n") }
+    scenarios.wait(1s)
+
+    signal = hello("ann") + submit("go", 4, "set_length 1.0 1/8")
+    simulate(() => {
+      _ = send("first", signal)
+      scenarios.wait(1s)
+    })
+
+    expect send_until_applied("second", signal).has("applied go as 5")
+    scenarios.wait(1m)
+    _ = send("third", hello("ann"))
+    for id in 0..3 { _ = send("third", submit("end-{id}", 4, "set_pitch 0.0 A4")) }
+
+    history = send("reader", hello("dee", opening))
+    final_score = run_client("dee", "show\n").stdout
+    expect final_score.ends_with("2/4 D4:1/8\n")
+    for (name, process) in clients {
+      times_applied = history.count(line => line.contains(" {name}: "))
+      if was_killed(process) {
+        expect times_applied <= 1  // A fault may have killed it before it sent its edit.
+      } else {
+        expect times_applied == 1
+        expect finish(process, "sync\nshow\n").ends_with(final_score)
+      }
+    }
+  })
+}

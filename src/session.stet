@@ -36,8 +36,8 @@ fn converse(edit connection: listener.Connection) {
   session.respond(edit connection, :sync)
   loop {
     session.send_changes(edit connection)
-    sent = session.sent
-    news = database.watch(state => state.history.has(sent + 1)) catch _ {
+    next = Revision(session.sent + 1)
+    news = database.watch(state => state.history.has(next)) catch _ {
       fail listener.EndReason.aborted
     }
 

@@ -1,0 +1,95 @@
+#!/usr/bin/env python3
+"""Sixteen engravers edit a few bars at once, dropping connections, while the server is killed."""
+import random
+import sys
+import time
+from concurrent.futures import ThreadPoolExecutor
+
+sys.dont_write_bytecode = True
+from wire import WHOLE, Client, place, start_server
+
+ENGRAVERS = 16
+EDITS_EACH = 150
+
+
+def random_edit(client, rng):
+    def somewhere():
+        bar = rng.randrange(len(client.bars))
+        return place(bar, rng.randint(0, len(client.bars[bar]["notes"])))
+
+    meter = {"beats": rng.randint(2, 4), "unit": 4}
+    if len(client.bars) < 4:
+        return {"op": "insert_bar", "bar": rng.randint(0, len(client.bars)), "meter": meter}
+
+    at, pitch = somewhere(), rng.choice(["C4", "F#4", "Bb3", "E5", "rest"])
+    ticks = WHOLE // rng.choice([4, 8, 12])
+    slur = {"from": at, "to": somewhere()}
+    return rng.choice(
+        6 * [{"op": "insert_note", "at": at, "pitch": pitch, "ticks": ticks}]
+        + 6 * [{"op": "add_slur", **slur}]
+        + [
+            {"op": "remove_slur", **rng.choice(client.slur_places() or [slur])},
+            {"op": "delete_note", "at": at},
+            {"op": "set_pitch", "at": at, "pitch": pitch},
+            {"op": "set_length", "at": at, "ticks": ticks},
+            {"op": "set_meter", "bar": at["bar"], "meter": meter},
+            {"op": "delete_bar", "bar": at["bar"]},
+        ]
+    )
+
+
+def until_answered(client, request):
+    deadline = time.monotonic() + 60
+    while time.monotonic() < deadline:
+        try:
+            if client.socket is None:
+                client.connect()
+            return client.submit(**request)
+        except ConnectionError:
+            client.hang_up()
+            time.sleep(0.05)
+    raise TimeoutError("the server didn't come back")
+
+
+def engrave(client):
+    """Returns the revision of each edit that the client was told had applied."""
+    rng, applied = random.Random(client.name), {}
+    for number in range(EDITS_EACH):
+        request = dict(id=f"e{number}", base=client.seen["revision"], edit=random_edit(client, rng))
+        reply = until_answered(client, request)
+        if rng.random() < 0.1:
+            client.hang_up()
+            assert until_answered(client, request) == reply, "a resent edit got another answer"
+        if reply["type"] == "applied":
+            applied[reply["revision"]] = (client.name, request["id"])
+        else:
+            assert reply["type"] == "refused" and reply["message"], reply
+        for bar in client.bars:
+            used = sum(note["ticks"] for note in bar["notes"])
+            assert used * bar["meter"]["unit"] <= WHOLE * bar["meter"]["beats"], bar
+    return applied
+
+
+server = start_server()
+try:
+    clients = [Client(f"engraver-{number}") for number in range(ENGRAVERS)]
+    with ThreadPoolExecutor(ENGRAVERS) as pool:
+        work = [pool.submit(engrave, client) for client in clients]
+        while clients[0].seen["revision"] < 200 and not work[0].done():
+            time.sleep(0.005)
+        server.kill()
+        server.wait()
+        server = start_server()
+        applied = {revision: edit for each in work for revision, edit in each.result().items()}
+
+    newcomer = Client("newcomer")
+    for client in clients:
+        client.connect()
+        assert client.score() == newcomer.score(), f"{client.name} has a different score"
+        assert client.changes == [applied[revision] for revision in sorted(applied)]
+
+    server.terminate()
+    assert server.wait(10) == 0, "the server didn't stop cleanly"
+    print(f"{len(applied)} edits applied, and everyone has the same score")
+finally:
+    server.kill()

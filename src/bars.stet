@@ -12,7 +12,15 @@ pub type Bar { pub readonly meter: Meter, pub readonly notes: List<Note> }
 
 pub Bar is Equal
 
-pub fn Bar.new(meter: Meter, take notes: List<Note>) -> Bar fails Refusal {
+pub fn Bar.new(meter: Meter, notes: List<Note>) -> Bar fails Refusal {
+  // Notes that fit are always accepted, and those that don't are refused with the right figures.
+  spec total = notes.sum(note => note.ticks)
+  claim succeeds == (total <= meter.length() and notes.size <= max_notes)
+  claim if succeeds { result.meter == meter and result.notes == notes }
+  claim if total > meter.length() {
+    fails Refusal.overflow(why) and why.length == meter.length() and why.needed == total
+  }
+
   needed = notes.sum(note => note.ticks)
   if needed > meter.length() {
     fail Refusal.overflow(Overflow { length: meter.length(), needed })

@@ -63,6 +63,7 @@ fn parse_command(line: Str) -> Command? {
 fn Client.run(edit self, command: Command) {
   match command {
     :submit(action) => {
+      // allow(slow-guard): an id is 24 bytes.
       id = Name(Random.bytes(12).map(byte => byte.hex(2)).join(""))
       @submit(Submission { id, base: @replica.version.revision, action })
     }

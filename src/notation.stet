@@ -24,7 +24,11 @@ pub type BeatUnit = Int where it is 1 | 2 | 4 | 8 | 16 | 32 | 64, "must be a pow
 pub data Meter is Json { beats: Beats, unit: BeatUnit }
 
 // Returns the number of ticks that a bar in this meter holds.
-pub fn Meter.length(self) -> Int { @beats * (ticks_per_whole / @unit) }
+pub fn Meter.length(self) -> Int {
+  claim result * @unit == @beats * ticks_per_whole
+
+  @beats * (ticks_per_whole / @unit)
+}
 
 expect Meter { beats: 3, unit: 4 }.length() == 60_480
 expect Meter { beats: 6, unit: 8 }.length() == 60_480

@@ -33,6 +33,11 @@ pub fn follow_note(place: Place, applied: Edit) -> Place? {
 
 // Returns none if the edit deleted either of the slur's notes.
 pub fn follow_ends(slur: Slur, applied: Edit) -> Slur? {
+  claim match (follow_note(slur.from, applied), follow_note(slur.to, applied)) {
+    (some(from), some(to)) => result == Slur { from, to }
+    else => result is none
+  }
+
   Slur { from: try follow_note(slur.from, applied), to: try follow_note(slur.to, applied) }
 }
 

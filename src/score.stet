@@ -2,7 +2,7 @@
 import ./bars { Bar }
 import ./edits { AtBar, AtNote, BarMeter, Edit, NewLength, NewNote, NewPitch, Place, Slur }
 import ./notation { Note, rest }
-import ./positions { follow_ends }
+import ./positions { follow_ends, follow_note }
 import ./refusals { Refusal }
 
 pub const max_bars = 10_000
@@ -12,6 +12,8 @@ pub type Score {
   pub readonly bars: List<Frozen<Bar>> = [],  // Copies of a score share their bars.
   pub readonly slurs: List<Slur> = [],        // in the order that they were drawn
 }
+  // **No hanging slurs.** Each slur joins a note that's in the score to a later one.
+  claim every slur in @slurs { is_attached(@bars, slur) }
 
 pub Score is Equal
 
@@ -25,8 +27,34 @@ pub fn Score.of(take all: List<Frozen<Bar>>, slurs: [Slur]) -> Score fails Refus
   Score { bars: all, slurs }
 }
 
-// An edit that's refused changes nothing.
 pub fn Score.apply(edit self, action: Edit) fails Refusal {
+  // An edit that's refused changes nothing.
+  claim if fails { identical(self, old self) }
+
+  // **Positions follow their notes.** Slurs and transformed edits both rely on this.
+  claim if succeeds {
+    every place: Place { is_followed(place, action, old @bars, @bars) }
+  }
+
+  // **No slur slips.** Each is the one that was just drawn, or an old one on the same two notes.
+  claim if succeeds {
+    every slur in @slurs {
+      action == :add_slur(slur)
+        or any earlier in old @slurs { follow_ends(earlier, action) == slur }
+    }
+  }
+
+  // No slur is lost, unless it's removed or it would be left hanging.
+  claim if succeeds {
+    every earlier in old @slurs {
+      if action != :remove_slur(earlier)
+          and follow_ends(earlier, action) is some(moved)
+          and is_attached(@bars, moved) {
+        @slurs.has(moved)
+      }
+    }
+  }
+
   match action {
     :add_slur(slur) => {
       check_slur(@bars, slur)
@@ -84,7 +112,7 @@ fn edit_bars(edit all: List<Frozen<Bar>>, action: Edit) fails Refusal {
     }
     :set_meter(BarMeter { bar, meter }) => {
       check_bar(all, bar)
-      all[bar] = Frozen.of(Bar(meter, copy all[bar].notes))
+      all[bar] = Frozen.of(Bar(meter, all[bar].notes))
     }
     :insert_note(NewNote { at, pitch, ticks }) => {
       check_bar(all, at.bar)
@@ -120,4 +148,53 @@ fn check_bar(all: [Frozen<Bar>], bar: Size) fails Refusal {
 fn check_note(all: [Frozen<Bar>], at: Place) fails Refusal {
   check_bar(all, at.bar)
   if at.note >= all[at.bar].notes.size { fail Refusal.no_such_note }
+}
+
+// ## Terms for the claims
+
+spec fn has_note(all: [Frozen<Bar>], at: Place) -> Bool {
+  at.bar < all.size and at.note < all[at.bar].notes.size
+}
+
+spec fn is_sounding(all: [Frozen<Bar>], at: Place) -> Bool {
+  has_note(all, at) and all[at.bar].notes[at.note].pitch != rest
+}
+
+spec fn is_attached(all: [Frozen<Bar>], slur: Slur) -> Bool {
+  is_sounding(all, slur.from)
+    and is_sounding(all, slur.to)
+    and (slur.from.bar < slur.to.bar
+      or (slur.from.bar == slur.to.bar and slur.from.note < slur.to.note))
+}
+
+spec fn is_deleted_by(place: Place, action: Edit) -> Bool {
+  match action {
+    :delete_bar(deleted) => deleted.bar == place.bar
+    :delete_note(deleted) => deleted.at == place
+    else => false
+  }
+}
+
+spec fn corrected(note: Note, place: Place, action: Edit) -> Note {
+  match action {
+    :set_pitch(NewPitch { at, pitch }) if at == place => Note { ..note, pitch }
+    :set_length(NewLength { at, ticks }) if at == place => Note { ..note, ticks }
+    else => note
+  }
+}
+
+// `follow_note` loses a note only if the edit deleted it. Otherwise it finds that same note, which
+// has changed only if the edit was a correction to it.
+spec fn is_followed(
+  place: Place,
+  action: Edit,
+  before: [Frozen<Bar>],
+  after: [Frozen<Bar>],
+) -> Bool {
+  if not has_note(before, place) { return true }
+  moved = follow_note(place, action) else return is_deleted_by(place, action)
+  not is_deleted_by(place, action)
+    and has_note(after, moved)
+    and after[moved.bar].notes[moved.note]
+      == corrected(before[place.bar].notes[place.note], place, action)
 }

@@ -82,6 +82,30 @@ fn State.digest(self, revision: Revision) -> u64 {
 // Decides an edit the first time that it's sent, and repeats that answer from then on. A refusal is
 // kept too, or a late copy could apply after its author had been told that it didn't.
 pub fn State.submit(edit self, author: Name, submission: Submission) -> Outcome {
+  spec key = (author, submission.id)
+
+  // **At most once.** An id that's been used changes nothing, and the same edit gets the same
+  // answer.
+  claim if (old @receipts).row(key) is some(first) {
+    identical(self, old self)
+      and if first.base == submission.base and first.action == submission.action {
+        result == first.outcome
+      }
+  }
+
+  // A new id is recorded with its answer, and no other receipt changes.
+  claim if (old @receipts).row(key) is none {
+    @receipts.row(key)
+      == Receipt { base: submission.base, action: submission.action, outcome: result }
+  }
+
+  claim @receipts.differs_only_at(old @receipts, key)
+
+  // An edit that's refused leaves the score and its history as they were.
+  claim if result is :refused(_) {
+    identical(@history, old @history) and identical(@cache, old @cache)
+  }
+
   Submission { id, base, action } = submission
   if @receipts.get((author, id)) is some(receipt) {
     is_resent = receipt.base == base and receipt.action == action

@@ -41,7 +41,11 @@ fn main() {
 fn serve(address: net.Address, folder: Path) {
   system.private_file_modes()
   with saved_state.Store = database.open_in(folder) {
-    database.change(rules.no_caller(), (state, _) => state.rebuild_score())
+    database.change(rules.no_caller(), (state, tx) => {
+      tx.allow_when_full()  // A server with no room for more edits can still send the score.
+      state.rebuild_score()
+    })
+
     database.upkeep().run(() => listen(address))
   }
 }

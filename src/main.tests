@@ -182,6 +182,18 @@ test "a confirmed edit survives a power failure" {
   })
 }
 
+test "a server whose disk is full still starts, and sends the score" {
+  with_server(() => {
+    write_opening()
+    scenarios.send_sigterm()
+    expect receive("ann") == ["error unavailable"]
+
+    set_disk_fault(:full, optional: true)
+    start([])
+    expect send("bob", hello("bob")) == ["bar of 1", "bar of 1", "snapshot 4", "synced 4"]
+  })
+}
+
 test "nobody hears of an edit that couldn't be saved, and it can be sent again" {
   with_server(() => {
     write_opening()

@@ -13,3 +13,15 @@
 4. No slur hangs from a deleted note, or slips onto a different one.
 5. My edit lands on the note or bar that I was looking at, or else it's refused.
 6. An edit that I was told about is never lost, even if the server crashes.
+
+## Other rules
+- A score may have 10,000 bars and 20,000 slurs, and a bar 256 notes. An edit that would pass one of these is refused.
+- A meter has 1 to 64 beats, and its unit is a power of two up to 64. A length has to be a whole number of ticks, so triplets, quintuplets and septuplets can be written, but not elevenths.
+- A position over 10,000 is a bad request, and not a refusal.
+- Slurs may overlap and nest, but no two join the same pair of notes.
+- A refusal is final for that id. To try again, send the edit under a new one.
+- Using an id again for a different edit or base is refused as `id_reused`.
+- Several connections may use one name, and they then share its ids.
+- An edit may be based on any past revision, because no history or answer is ever dropped. Once they fill the memory or the disk, new edits get `unavailable`, and clients can still read.
+- A client has a minute to say hello, and after that may be silent for as long as it likes. One that reads nothing for a minute while messages are waiting is disconnected.
+- The test client exits with 2 if any line wasn't a command, after it has run the others.

@@ -1,2 +1,102 @@
 # Shared Score Correction Server
-A TCP server on which several engravers correct one musical score at once.
+A TCP server on which several engravers correct one musical score at once. Each edit names the revision that its author last saw. The server adjusts it for what has happened since, saves it, and sends the result to everyone. The same program is also a test client.
+
+## Running it
+Build it with `stet build`, which writes tmp/main, and start a server. It keeps the score in the folder that `--data` names, or else in ./data. There's no sign-in or encryption, so keep it on a network that you trust.
+
+    tmp/main serve --listen 127.0.0.1:7000
+
+Then run a client. Here it goes offline, so that its last three edits are all made from revision 4:
+
+    tmp/main client --server 127.0.0.1:7000 --name ann <<'END'
+    insert_bar 0 2/4
+    insert_bar 1 2/4
+    insert_note 0.0 C4 1/4
+    insert_note 1.0 D4 1/4
+    offline
+    delete_bar 0
+    add_slur 0.0 1.0
+    set_length 1.0 3/4
+    sync
+    show
+    END
+
+Its output ends with:
+
+    5 ann: delete_bar 0
+    applied as revision 5
+    refused add_slur 0.0 1.0: the bar was deleted in revision 5
+    refused set_length 1.0 3/4: the bar would overflow by 1/4 of a whole note
+    revision 5
+    bar 0 2/4 D4:1/4
+
+Besides the edits below, the client takes these commands. It only reads from the server when a command needs to. If the connection fails, it reconnects and resends for a few minutes, and then exits with 1. It keeps nothing on disk.
+
+| Command | What it does |
+|-|-|
+| `show` | Prints the score as the client last saw it |
+| `offline` | Disconnects, and keeps later edits until `sync`, `wait` or the end of the input |
+| `sync` | Sends those edits, and catches up |
+| `wait 9` | Sends those edits, and prints each change until revision 9 |
+| `resend` | Sends the last edit again, with the same id |
+
+## Edits
+Bars count from 0, and so do the notes in a bar, so `1.0` is the second bar's first note. On the wire that's `{"bar":1,"note":0}`, a meter is `{"beats":3,"unit":4}`, and a length is in ticks, of which a whole note has 80,640. A pitch is text such as `C4`, `F#5`, `Bbb3` or `rest`.
+
+| In the client | Fields on the wire, besides `op` |
+|-|-|
+| `insert_bar 1 3/4`, `set_meter 1 3/4` | `bar`, `meter` |
+| `delete_bar 1` | `bar` |
+| `insert_note 1.0 C4 1/8` | `at`, `pitch`, `ticks` |
+| `delete_note 1.0` | `at` |
+| `set_pitch 1.0 rest` | `at`, `pitch` |
+| `set_length 1.0 3/8` | `at`, `ticks` |
+| `add_slur 0.2 1.0`, `remove_slur 0.2 1.0` | `from`, `to` |
+
+A slur stays on its two notes as they move. It goes when either is deleted, loses its bar or becomes a rest. That's part of the same change, so each client does it to its own copy.
+
+The server applies edits in the order that they arrive, and transforms each by these rules:
+- An edit follows the note or bar that its author was looking at. If that has been deleted, the edit is refused.
+- An insertion stays between the same neighbors, or where they were. Insertions that end up in the same gap go in order of arrival.
+- A new pitch and a new length for one note both apply. Of two pitches, two lengths or two meters, the later wins.
+- Deleting a bar deletes all that's in it, even notes that the author hadn't seen.
+- Whether an edit fits its bar is judged on the latest score.
+
+## The protocol
+Each message is one line of JSON. A request may take 1,024 bytes, and needn't wait for the last one's answer. This is a first session on an empty score:
+
+    > {"type":"hello","name":"ann"}
+    < {"type":"snapshot","revision":0,"digest":"0000000000000000"}
+    < {"type":"synced","revision":0,"digest":"0000000000000000"}
+    > {"type":"submit","id":"a","base":0,"edit":{"op":"insert_bar","bar":0,"meter":{"beats":4,"unit":4}}}
+    < {"type":"change","revision":1,"digest":"21b8dadf8cdacde2","author":"ann","id":"a","edit":{"op":"insert_bar","bar":0,"meter":{"beats":4,"unit":4}}}
+    < {"type":"applied","id":"a","revision":1}
+    > {"type":"submit","id":"b","base":1,"edit":{"op":"insert_note","at":{"bar":0,"note":0},"pitch":"C4","ticks":120960}}
+    < {"type":"refused","id":"b","reason":{"code":"overflow","length":80640,"needed":120960},"message":"the bar would overflow by 1/2 of a whole note"}
+
+- **`hello`** comes first. A new client gets a `bar` (`meter`, `notes`) for each bar, a `slur` (`from`, `to`) for each slur, and then `snapshot`. A returning one adds `"seen":{"revision":…,"digest":…}` from the last `snapshot` or `change` that it got, and is sent the changes that it missed instead. Both then get `synced`.
+- **`change`** goes to every client, including its author, once and in order. Apply these, and nothing else, to your copy of the score.
+- **`submit`** has an edit whose positions are those of revision `base`. They don't include your own unanswered edits. The answer is `applied` or `refused`, and comes after any change that it refers to. If you get none, send the same request again under the same name. Names and ids are 1 to 64 letters, digits, dashes or underscores. src/refusals.stet lists the reasons' codes.
+- **`sync`** is answered by `synced`, after all the changes so far.
+- **`error`** (`code`, `message`) ends the connection. The code is `bad_request`, `unknown_version` if `seen` isn't in this server's history, or `unavailable`, after which you can reconnect and resend.
+
+## What's proved
+These hold for every score, on the server and in the test client:
+- No bar holds more than its length. Notes that add up to more are refused with the right figures.
+- Every slur joins a note that's in the score to a later one, and neither is a rest.
+- An edit leaves each slur on the same two notes. It loses a slur only if it removes it, or one of its notes is deleted or becomes a rest.
+- The rule that follows a note through an edit finds that same note, unless the edit deleted it. An edit changes the pitch or length of no note but the one that it names.
+- An edit that's refused changes nothing in the score.
+- Once an edit has been answered, sending its id again changes nothing, and the same edit gets the same answer. This takes the store's tables on trust.
+
+Each save also checks that no revision or answer is changed or removed, and that no edit has two revisions.
+
+The rest is only tested. That includes the transformation as a whole and which edits are accepted, which are compared with a model that gives each note an id. It also includes that clients converge and catch up, and that confirmed edits survive a crash, which are tried under simulated faults, and by a second client in test/. slow/largest.py tries the largest number of bars and slurs.
+
+## The code
+| In src/ | |
+|-|-|
+| notation, bars, edits, refusals, score | A score, and what each edit does to it |
+| positions, transform | How an edit is adjusted for an earlier one |
+| protocol, state, session | The messages, the saved history and one client's connection |
+| shorthand, replica, link, client | The test client |

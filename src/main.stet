@@ -5,7 +5,6 @@ import settings
 import system
 import tasks
 import server/listener
-import server/rules
 import server/saved_state
 import ./client
 import ./protocol { Name }
@@ -41,11 +40,7 @@ fn main() {
 fn serve(address: net.Address, folder: Path) {
   system.private_file_modes()
   with saved_state.Store = database.open_in(folder) {
-    database.change(rules.no_caller(), (state, tx) => {
-      tx.allow_when_full()  // A server with no room for more edits can still send the score.
-      state.rebuild_score()
-    })
-
+    state.load_score()
     database.upkeep().run(() => listen(address))
   }
 }

@@ -2,6 +2,7 @@
 // the score is rebuilt from it at each start, so that an edit writes very little to the disk.
 import json
 import xxh
+import server/rules
 import server/saved_state
 import server/store
 import ./edits { Edit }
@@ -50,8 +51,17 @@ pub State is saved_state.Stored {
   }
 }
 
-// Call this once the store is open, before anything else.
-pub fn State.rebuild_score(edit self) {
+// Call this once the store is open, before anything else. A long history takes seconds to replay,
+// which is too long for a change.
+pub fn load_score() {
+  rebuilt = Frozen.of(database.state().replay_history())
+  database.change(rules.no_caller(), (state, tx) => {
+    tx.allow_when_full()  // A server with no room for more edits can still send the score.
+    state.cache.put(score_key, rebuilt)
+  })
+}
+
+fn State.replay_history(self) -> Score {
   var rebuilt = Score.new()
   for row in @history.all() {
     rebuilt.apply(row.value().action) catch _ {
@@ -59,7 +69,7 @@ pub fn State.rebuild_score(edit self) {
     }
   }
 
-  @cache.put(score_key, Frozen.of(rebuilt))
+  rebuilt
 }
 
 pub fn State.score(self) -> Frozen<Score> {

@@ -13,7 +13,7 @@ const opening = [
 
 fn empty_state() -> State {
   var state = State {}
-  state.rebuild_score()
+  state.cache.put(score_key, Frozen.of(Score.new()))
   state
 }
 
@@ -181,6 +181,5 @@ test "edits from any past revision do what they do in a model that gives each no
     expect models[state.revision()].matches(state.score().value)
   }
 
-  state.rebuild_score()
-  expect models[state.revision()].matches(state.score().value)
+  expect models[state.revision()].matches(state.replay_history())
 }

@@ -19,6 +19,7 @@
 - A meter has 1 to 64 beats, and its unit is a power of two up to 64. A length has to be a whole number of ticks, so triplets, quintuplets and septuplets can be written, but not elevenths.
 - A position over 10,000 is a bad request, and not a refusal.
 - Slurs may overlap and nest, but no two join the same pair of notes.
+- If an edit could be refused for several reasons, the earliest deletion of something that it names comes first. A slur's first note is checked before its second, and an overflow comes before the limit on notes.
 - A refusal is final for that id. To try again, send the edit under a new one.
 - Using an id again for a different edit or base is refused as `id_reused`.
 - Several connections may use one name, and they then share its ids.

@@ -3,60 +3,103 @@
 import random
 import ./edits { AtBar, AtNote, BarMeter, Edit, NewLength, NewNote, NewPitch, Place, Slur }
 import ./notation { Beats, Meter, Note, Pitch, Ticks }
+import ./refusals { Deletion, Overflow, Refusal }
 import ./score { Score }
 
 const quarter = 20_160
 
 data ModelNote { id: Int, pitch: Pitch, ticks: Ticks }
 data ModelBar { id: Int, meter: Meter, notes: List<ModelNote> = [] }
-pub type Model { bars: List<ModelBar> = [], slurs: List<(Int, Int)> = [], last_id: Int = 0 }
+
+pub type Model {
+  revision: Size = 0,  // A bar's or a note's id is the revision that added it.
+  bars: List<ModelBar> = [],
+  slurs: List<(Int, Int)> = [],
+  deleted: List<(Int, Refusal)> = [],  // each id that has gone and why, oldest first
+}
 
 pub fn Model.new() -> Model { Model {} }
 
-// Returns the model after an edit whose author was looking at `seen`, or none if it's refused. The
-// spec doesn't order insertions into the same gap, so `proposed` is where the server put this one.
-pub fn Model.after(self, seen: Model, action: Edit, proposed: Size?) -> Model? {
-  var next = Model { ..self, last_id: @last_id + 1 }
+// Returns the model after an edit whose author was looking at `seen`. The spec doesn't order
+// insertions into the same gap, so `proposed` is where the server put this one.
+pub fn Model.after(self, seen: Model, action: Edit, proposed: Size?) -> Model fails Refusal {
+  named = seen.ids_named_by(action)
+  if @deleted.first_where(((id, _)) => named.has(id)) is some((_, reason)) { fail reason }
+
+  var next = Model { ..self, revision: @revision + 1 }
+  deletion = Deletion { revision: next.revision }
   match action {
     :insert_bar(BarMeter { bar, meter }) => {
-      at = try gap(seen.bars.map(it => it.id), bar, @bars.map(it => it.id), proposed)
-      next.bars.insert(at, ModelBar { id: next.last_id, meter })
+      at = gap(seen.bars.map(it => it.id), bar, @bars.map(it => it.id), proposed)
+        else fail Refusal.no_such_bar
+      next.bars.insert(at, ModelBar { id: next.revision, meter })
     }
-    :delete_bar(AtBar { bar }) => _ = next.bars.remove(try @find_bar(seen, bar))
-    :set_meter(BarMeter { bar, meter }) => next.bars[try @find_bar(seen, bar)].meter = meter
+    :delete_bar(AtBar { bar }) => {
+      gone = next.bars.remove(@find_bar(seen, bar))
+      next.deleted.push((gone.id, :bar_deleted(deletion)))
+      for note in gone.notes { next.deleted.push((note.id, :bar_deleted(deletion))) }
+    }
+    :set_meter(BarMeter { bar, meter }) => next.bars[@find_bar(seen, bar)].meter = meter
     :insert_note(NewNote { at, pitch, ticks }) => {
-      bar = try @find_bar(seen, at.bar)
+      bar = @find_bar(seen, at.bar)
       seen_ids = seen.bars[at.bar].notes.map(it => it.id)
-      note = try gap(seen_ids, at.note, @bars[bar].notes.map(it => it.id), proposed)
-      next.bars[bar].notes.insert(note, ModelNote { id: next.last_id, pitch, ticks })
+      note = gap(seen_ids, at.note, @bars[bar].notes.map(it => it.id), proposed)
+        else fail Refusal.no_such_note
+      next.bars[bar].notes.insert(note, ModelNote { id: next.revision, pitch, ticks })
     }
     :delete_note(AtNote { at }) => {
-      now = try @place_of(try seen.id_at(at))
-      _ = next.bars[now.bar].notes.remove(now.note)
+      now = @find_note(seen, at)
+      gone = next.bars[now.bar].notes.remove(now.note)
+      next.deleted.push((gone.id, :note_deleted(deletion)))
     }
     :set_pitch(NewPitch { at, pitch }) => {
-      now = try @place_of(try seen.id_at(at))
+      now = @find_note(seen, at)
       next.bars[now.bar].notes[now.note].pitch = pitch
     }
     :set_length(NewLength { at, ticks }) => {
-      now = try @place_of(try seen.id_at(at))
+      now = @find_note(seen, at)
       next.bars[now.bar].notes[now.note].ticks = ticks
     }
     :add_slur(Slur { from, to }) => {
-      ends = (try seen.id_at(from), try seen.id_at(to))
-      if not @can_join(ends) or @slurs.has(ends) { return none }
+      ends = (@sounding_id(seen, from), @sounding_id(seen, to))
+      if not @can_join(ends) { fail Refusal.slur_out_of_order }
+      if @slurs.has(ends) { fail Refusal.slur_exists }
       next.slurs.push(ends)
     }
-    :remove_slur(Slur { from, to }) =>
-      _ = next.slurs.remove(try @slurs.find((try seen.id_at(from), try seen.id_at(to))))
+    :remove_slur(Slur { from, to }) => {
+      index = @slurs.find_where(ends => seen.id_at(from) == ends.0 and seen.id_at(to) == ends.1)
+      _ = next.slurs.remove(index else fail Refusal.no_such_slur)
+    }
   }
 
   next.slurs = next.slurs.filter(ends => next.can_join(ends))
-  overflows = next.bars.any(bar => {
-    bar.notes.sum(note => note.ticks) * bar.meter.unit > 4 * quarter * bar.meter.beats
-  })
+  for bar in next.bars {
+    length = 4 * quarter * bar.meter.beats / bar.meter.unit
+    needed = bar.notes.sum(note => note.ticks)
+    if needed > length { fail Refusal.overflow(Overflow { length, needed }) }
+  }
 
-  if overflows { none } else { next }
+  next
+}
+
+// Returns the ids of the bars and notes that an edit can't do without.
+fn Model.ids_named_by(self, action: Edit) -> List<Int> {
+  ids: List<Int?> = match action {
+    :insert_bar(_) => []
+    :delete_bar(AtBar { bar }) | :set_meter(BarMeter { bar, .. }) => [@bar_id(bar)]
+    :insert_note(NewNote { at, .. }) => [@bar_id(at.bar)]
+    :delete_note(AtNote { at })
+      | :set_pitch(NewPitch { at, .. })
+      | :set_length(NewLength { at, .. }) => [@bar_id(at.bar), @id_at(at)]
+    :add_slur(Slur { from, to }) | :remove_slur(Slur { from, to }) => [
+      @bar_id(from.bar),
+      @id_at(from),
+      @bar_id(to.bar),
+      @id_at(to),
+    ]
+  }
+
+  ids.filter_map(id => id)
 }
 
 // Expects an insertion to go after all that its author put it after, and before all the rest.
@@ -68,10 +111,25 @@ fn gap(seen_ids: [Int], at: Size, ids: [Int], proposed: Size?) -> Size? {
   chosen
 }
 
-fn Model.find_bar(self, seen: Model, bar: Size) -> Size? {
-  id = try seen.bars.get(bar)?.id
-  @bars.find_where(it => it.id == id)
+fn Model.find_bar(self, seen: Model, bar: Size) -> Size fails Refusal {
+  id = seen.bar_id(bar) else fail Refusal.no_such_bar
+  @bars.find_where(it => it.id == id) else panic("the bar hasn't been deleted")
 }
+
+fn Model.find_note(self, seen: Model, at: Place) -> Place fails Refusal {
+  _ = @find_bar(seen, at.bar)
+  id = seen.id_at(at) else fail Refusal.no_such_note
+  @place_of(id) else panic("the note hasn't been deleted")
+}
+
+fn Model.sounding_id(self, seen: Model, at: Place) -> Int fails Refusal {
+  now = @find_note(seen, at)
+  note = @bars[now.bar].notes[now.note]
+  if note.pitch == "rest" { fail Refusal.slur_on_rest }
+  note.id
+}
+
+fn Model.bar_id(self, bar: Size) -> Int? { @bars.get(bar)?.id }
 
 fn Model.id_at(self, at: Place) -> Int? { (try @bars.get(at.bar)).notes.get(at.note)?.id }
 

@@ -160,10 +160,10 @@ fn State.insertion_point(self, outcome: Outcome) -> Size? {
   }
 }
 
-test "edits from any past revision do what they do in a model that gives each note an id" (
-  seed: u64,
-) {
-  var rng = random.new(seed), state = empty_state()
+// Submits random edits from recent revisions, and expects each to get the model's answer and leave
+// its score. Returns the reasons that were given for refusals.
+fn compare_with_model(seed: u64) -> List<Refusal> {
+  var rng = random.new(seed), state = empty_state(), reasons = List<Refusal>()
   var models: List<Model> = [Model.new()], scores: List<Frozen<Score>> = [state.score()]
   for step in 0..300 {
     latest = state.revision()
@@ -171,15 +171,34 @@ test "edits from any past revision do what they do in a model that gives each no
     action = random_edit(scores[base].value, edit rng)
     outcome = state.submit("ann", Submission { id: "e{step}", base, action })
 
-    expected = models[latest].after(models[base], action, state.insertion_point(outcome))
-    expect (outcome is :applied(_)) == (expected is not none)
-    if expected is some(next) {
-      models.push(next)
+    expected = {
+      models.push(models[latest].after(models[base], action, state.insertion_point(outcome)))
       scores.push(state.score())
+      Outcome.applied(latest + 1)
+    } catch reason {
+      reasons.push(reason)
+      :refused(reason)
     }
 
+    expect outcome == expected
     expect models[state.revision()].matches(state.score().value)
   }
 
   expect models[state.revision()].matches(state.replay_history())
+  reasons
+}
+
+test "edits from any past revision do what they do in a model that gives each note an id" (
+  seed: u64,
+) {
+  _ = compare_with_model(seed)
+}
+
+test "the random edits meet each reason that a small score can give for a refusal" {
+  reasons = [1, 2, 3, 4, 5].flat_map(seed => compare_with_model(u64(seed)))
+  expect reasons.any(it => it is :overflow(_))
+  expect reasons.any(it => it is :bar_deleted(_)) and reasons.any(it => it is :note_deleted(_))
+  expect reasons.has(:no_such_bar) and reasons.has(:no_such_note) and reasons.has(:no_such_slur)
+  expect reasons.has(:slur_exists) and reasons.has(:slur_on_rest)
+  expect reasons.has(:slur_out_of_order)
 }

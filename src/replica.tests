@@ -31,3 +31,7 @@ test "a change that's repeated, early or impossible isn't applied" {
 test "a snapshot with an overfull bar or a hanging slur isn't accepted" {
   expect Replica(seventh, [bar_of(each(1, 3))], [first_two]) fails OutOfStep {}
 }
+
+test "a snapshot that has the same slur twice isn't accepted" {
+  expect Replica(seventh, [bar_of(2)], [first_two, first_two]) fails OutOfStep {}
+}

@@ -1,4 +1,6 @@
 // A score, and what each edit does to it.
+part proofs/score
+
 import ./bars { Bar }
 import ./edits { AtBar, AtNote, BarMeter, Edit, NewLength, NewNote, NewPitch, Place, Slur }
 import ./notation { Note, rest }
@@ -15,6 +17,12 @@ pub type Score {
   // **No hanging slurs.** Each slur joins a note that's in the score to a later one.
   claim every slur in @slurs { is_attached(@bars, slur) }
 
+  // No two slurs join the same pair of notes.
+  claim @slurs.all_distinct(slur => slur)
+
+  // The claims spell out the limits in NOTES.md, so that a slip in a constant is caught.
+  claim @bars.size <= 10_000 and @slurs.size <= 20_000
+
 pub Score is Equal
 
 pub fn Score.new() -> Score { Score {} }
@@ -24,6 +32,7 @@ pub fn Score.of(take all: List<Frozen<Bar>>, slurs: [Slur]) -> Score fails Refus
   if all.size > max_bars { fail Refusal.too_many_bars }
   if slurs.size > max_slurs { fail Refusal.too_many_slurs }
   for slur in slurs { check_slur(all, slur) }
+  if Set.of(slurs).size < slurs.size { fail Refusal.slur_exists }
   Score { bars: all, slurs }
 }
 
@@ -67,6 +76,7 @@ pub fn Score.apply(edit self, action: Edit) fails Refusal {
       _ = @slurs.remove(index)
     }
     else => {
+      proof slurs_stay_distinct(@slurs, action)
       edit_bars(edit @bars, action)
       @slurs = @slurs.filter_map(slur => follow_slur(slur, action))
     }

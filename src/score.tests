@@ -1,4 +1,5 @@
 import ./helpers { edit_of, score_of, shown }
+import ./notation { Meter }
 
 // Returns the score after the edit, or else why the edit was refused.
 fn after(before: Score, line: Str) -> Text {
@@ -108,4 +109,28 @@ test "a slur goes when either of its notes does" {
   var edited = slurred()
   edited.apply(edit_of(line))
   expect edited.slurs.is_empty()
+}
+
+// Returns two bars of 256 notes, with that many slurs from the first bar to the second.
+fn with_slurs(count: Size) -> Score {
+  full =
+    Frozen.of(Bar(Meter { beats: 4, unit: 4 }, List.filled(256, Note { pitch: "C4", ticks: 1 })))
+  slurs = List.filled_by(count, i => Slur {
+    from: Place { bar: 0, note: i / 256 },
+    to: Place { bar: 1, note: i % 256 },
+  })
+
+  Score.of([full, full], slurs)
+}
+
+test "a score has room for 20,000 slurs" {
+  var busy = with_slurs(19_999)
+  busy.apply(edit_of("add_slur 0.0 0.1"))
+  expect busy.apply(edit_of("add_slur 0.0 0.2")) fails :too_many_slurs
+  expect busy.apply(edit_of("add_slur 0.0 0.1")) fails :slur_exists
+
+  busy.apply(edit_of("remove_slur 0.0 1.0"))
+  busy.apply(edit_of("add_slur 0.0 0.2"))
+  expect with_slurs(20_000).slurs.size == 20_000
+  expect with_slurs(20_001) fails :too_many_slurs
 }

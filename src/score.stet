@@ -3,8 +3,9 @@ part proofs/score
 
 import ./bars { Bar }
 import ./edits { AtBar, AtNote, BarMeter, Edit, NewLength, NewNote, NewPitch, Place, Slur }
+import ./meaning { is_allowed, is_attached, is_carried_out, is_followed, is_true_reason }
 import ./notation { Note, rest }
-import ./positions { follow_ends, follow_note }
+import ./positions { follow_ends }
 import ./refusals { Refusal }
 
 pub const max_bars = 10_000
@@ -37,6 +38,15 @@ pub fn Score.of(take all: List<Frozen<Bar>>, slurs: [Slur]) -> Score fails Refus
 }
 
 pub fn Score.apply(edit self, action: Edit) fails Refusal {
+  // **Every valid edit is accepted,** and any other is refused for a reason that's true.
+  claim succeeds == is_allowed(action, old @bars, old @slurs)
+  claim if fails reason { is_true_reason(reason, action, old @bars, old @slurs) }
+
+  // **An edit does what it asked, and no more.**
+  claim if succeeds { is_carried_out(action, old @bars, @bars) }
+  claim if succeeds and action is :add_slur(slur) { @slurs == old @slurs + [slur] }
+  claim if succeeds and action is :remove_slur(slur) { not @slurs.has(slur) }
+
   // An edit that's refused changes nothing.
   claim if fails { identical(self, old self) }
 
@@ -158,53 +168,4 @@ fn check_bar(all: [Frozen<Bar>], bar: Size) fails Refusal {
 fn check_note(all: [Frozen<Bar>], at: Place) fails Refusal {
   check_bar(all, at.bar)
   if at.note >= all[at.bar].notes.size { fail Refusal.no_such_note }
-}
-
-// ## Terms for the claims
-
-spec fn has_note(all: [Frozen<Bar>], at: Place) -> Bool {
-  at.bar < all.size and at.note < all[at.bar].notes.size
-}
-
-spec fn is_sounding(all: [Frozen<Bar>], at: Place) -> Bool {
-  has_note(all, at) and all[at.bar].notes[at.note].pitch != rest
-}
-
-spec fn is_attached(all: [Frozen<Bar>], slur: Slur) -> Bool {
-  is_sounding(all, slur.from)
-    and is_sounding(all, slur.to)
-    and (slur.from.bar < slur.to.bar
-      or (slur.from.bar == slur.to.bar and slur.from.note < slur.to.note))
-}
-
-spec fn is_deleted_by(place: Place, action: Edit) -> Bool {
-  match action {
-    :delete_bar(deleted) => deleted.bar == place.bar
-    :delete_note(deleted) => deleted.at == place
-    else => false
-  }
-}
-
-spec fn corrected(note: Note, place: Place, action: Edit) -> Note {
-  match action {
-    :set_pitch(NewPitch { at, pitch }) if at == place => Note { ..note, pitch }
-    :set_length(NewLength { at, ticks }) if at == place => Note { ..note, ticks }
-    else => note
-  }
-}
-
-// `follow_note` loses a note only if the edit deleted it. Otherwise it finds that same note, which
-// has changed only if the edit was a correction to it.
-spec fn is_followed(
-  place: Place,
-  action: Edit,
-  before: [Frozen<Bar>],
-  after: [Frozen<Bar>],
-) -> Bool {
-  if not has_note(before, place) { return true }
-  moved = follow_note(place, action) else return is_deleted_by(place, action)
-  not is_deleted_by(place, action)
-    and has_note(after, moved)
-    and after[moved.bar].notes[moved.note]
-      == corrected(before[place.bar].notes[place.note], place, action)
 }

@@ -1,0 +1,190 @@
+// What each edit means, in terms for the claims. Nothing here runs. It's written apart from the
+// code that it judges, down to the limits, so that one slip can't change both.
+import ./bars { Bar }
+import ./edits { AtBar, AtNote, BarMeter, Edit, NewLength, NewNote, NewPitch, Place, Slur }
+import ./notation { Meter, Note, rest }
+import ./positions { follow_note }
+import ./refusals { Overflow, Refusal }
+
+// ## Notes and slurs
+
+pub spec fn has_note(all: [Frozen<Bar>], at: Place) -> Bool {
+  at.bar < all.size and at.note < all[at.bar].notes.size
+}
+
+spec fn is_sounding(all: [Frozen<Bar>], at: Place) -> Bool {
+  has_note(all, at) and all[at.bar].notes[at.note].pitch != rest
+}
+
+pub spec fn is_attached(all: [Frozen<Bar>], slur: Slur) -> Bool {
+  is_sounding(all, slur.from) and is_sounding(all, slur.to) and runs_forward(slur)
+}
+
+spec fn runs_forward(slur: Slur) -> Bool {
+  slur.from.bar < slur.to.bar or (slur.from.bar == slur.to.bar and slur.from.note < slur.to.note)
+}
+
+// ## What an edit asks for
+
+// What one bar would hold after an edit, whether or not that fits.
+spec data Draft { bar: Int, meter: Meter, notes: List<Note> }
+
+// Returns none unless the edit changes what's in a bar, at a position that exists.
+spec fn draft_of(action: Edit, all: [Frozen<Bar>]) -> Draft? {
+  match action {
+    :set_meter(BarMeter { bar, meter }) if bar < all.size => Draft {
+      bar,
+      meter,
+      notes: all[bar].notes,
+    }
+    :insert_note(NewNote { at, pitch, ticks })
+        if at.bar < all.size and at.note <= all[at.bar].notes.size => {
+      notes = all[at.bar].notes
+      with_notes(all, at.bar, notes[..at.note] + [Note { pitch, ticks }] + notes[at.note..])
+    }
+    :delete_note(AtNote { at }) if has_note(all, at) =>
+      with_notes(all, at.bar, all[at.bar].notes.without(at.note))
+    :set_pitch(NewPitch { at, .. }) | :set_length(NewLength { at, .. }) if has_note(all, at) => {
+      notes = all[at.bar].notes
+      with_notes(all, at.bar, notes.with_item_at(at.note, corrected(notes[at.note], at, action)))
+    }
+    else => none
+  }
+}
+
+spec fn with_notes(all: [Frozen<Bar>], bar: Int, notes: [Note]) -> Draft? {
+  Draft { bar, meter: (try all.get(bar)).meter, notes }
+}
+
+spec fn Draft.needed(self) -> Int { @notes.sum(note => note.ticks) }
+
+spec fn Draft.fits(self) -> Bool { @needed() <= @meter.length() }
+
+// The bars are as the edit asked, and every other bar is as it was.
+pub spec fn is_carried_out(action: Edit, before: [Frozen<Bar>], after: [Frozen<Bar>]) -> Bool {
+  match action {
+    :insert_bar(BarMeter { bar, meter }) => bar < after.size
+      and after.without(bar) == before
+      and after[bar].meter == meter
+      and after[bar].notes.is_empty()
+    :delete_bar(AtBar { bar }) => bar < before.size and after == before.without(bar)
+    :add_slur(_) | :remove_slur(_) => after == before
+    :set_meter(_) | :insert_note(_) | :delete_note(_) | :set_pitch(_) | :set_length(_) => draft_of(
+      action, before,
+    ) is some(draft)
+      and after.size == before.size
+      and every i, bar in after {
+        if i == draft.bar {
+          bar.meter == draft.meter and bar.notes == draft.notes
+        } else {
+          bar == before[i]
+        }
+      }
+  }
+}
+
+// ## Which edits are refused, and why
+
+pub spec fn is_allowed(action: Edit, all: [Frozen<Bar>], slurs: [Slur]) -> Bool {
+  match action {
+    :insert_bar(BarMeter { bar, .. }) => bar <= all.size and all.size < 10_000
+    :delete_bar(AtBar { bar }) => bar < all.size
+    :add_slur(slur) => is_attached(all, slur) and not slurs.has(slur) and slurs.size < 20_000
+    :remove_slur(slur) => slurs.has(slur)
+    :set_meter(_) | :insert_note(_) | :delete_note(_) | :set_pitch(_) | :set_length(_) =>
+      draft_of(action, all) is some(draft) and draft.fits() and draft.notes.size <= 256
+  }
+}
+
+// Of an edit that would overfill a bar, the only true reason is `overflow` with the right figures.
+pub spec fn is_true_reason(
+  reason: Refusal,
+  action: Edit,
+  all: [Frozen<Bar>],
+  slurs: [Slur],
+) -> Bool {
+  match reason {
+    :overflow(Overflow { length, needed }) => draft_of(action, all) is some(draft)
+      and not draft.fits()
+      and length == draft.meter.length()
+      and needed == draft.needed()
+    :too_many_notes =>
+      draft_of(action, all) is some(draft) and draft.fits() and draft.notes.size > 256
+    :too_many_bars => action is :insert_bar(_) and all.size >= 10_000
+    :too_many_slurs => action is :add_slur(_) and slurs.size >= 20_000
+    :no_such_bar => lacks_bar(action, all)
+    :no_such_note => lacks_note(action, all)
+    :no_such_slur => action is :remove_slur(slur) and not slurs.has(slur)
+    :slur_exists => action is :add_slur(slur) and slurs.has(slur)
+    :slur_on_rest =>
+      action is :add_slur(Slur { from, to }) and (is_rest(all, from) or is_rest(all, to))
+    :slur_out_of_order => action is :add_slur(slur) and not runs_forward(slur)
+    :bar_deleted(_) | :note_deleted(_) | :id_reused | :no_such_revision => false
+  }
+}
+
+spec fn lacks_bar(action: Edit, all: [Frozen<Bar>]) -> Bool {
+  match action {
+    :insert_bar(BarMeter { bar, .. }) => bar > all.size
+    :delete_bar(AtBar { bar }) | :set_meter(BarMeter { bar, .. }) => bar >= all.size
+    :insert_note(NewNote { at, .. })
+      | :delete_note(AtNote { at })
+      | :set_pitch(NewPitch { at, .. })
+      | :set_length(NewLength { at, .. }) => at.bar >= all.size
+    :add_slur(Slur { from, to }) => from.bar >= all.size or to.bar >= all.size
+    :remove_slur(_) => false
+  }
+}
+
+spec fn lacks_note(action: Edit, all: [Frozen<Bar>]) -> Bool {
+  match action {
+    :insert_note(NewNote { at, .. }) => at.bar < all.size and at.note > all[at.bar].notes.size
+    :delete_note(AtNote { at })
+      | :set_pitch(NewPitch { at, .. })
+      | :set_length(NewLength { at, .. }) => is_past_last_note(all, at)
+    :add_slur(Slur { from, to }) => is_past_last_note(all, from) or is_past_last_note(all, to)
+    :insert_bar(_) | :delete_bar(_) | :set_meter(_) | :remove_slur(_) => false
+  }
+}
+
+spec fn is_past_last_note(all: [Frozen<Bar>], at: Place) -> Bool {
+  at.bar < all.size and not has_note(all, at)
+}
+
+spec fn is_rest(all: [Frozen<Bar>], at: Place) -> Bool {
+  has_note(all, at) and not is_sounding(all, at)
+}
+
+// ## Following a note
+
+spec fn is_deleted_by(place: Place, action: Edit) -> Bool {
+  match action {
+    :delete_bar(deleted) => deleted.bar == place.bar
+    :delete_note(deleted) => deleted.at == place
+    else => false
+  }
+}
+
+spec fn corrected(note: Note, place: Place, action: Edit) -> Note {
+  match action {
+    :set_pitch(NewPitch { at, pitch }) if at == place => Note { ..note, pitch }
+    :set_length(NewLength { at, ticks }) if at == place => Note { ..note, ticks }
+    else => note
+  }
+}
+
+// `follow_note` loses a note only if the edit deleted it. Otherwise it finds that same note, which
+// has changed only if the edit was a correction to it.
+pub spec fn is_followed(
+  place: Place,
+  action: Edit,
+  before: [Frozen<Bar>],
+  after: [Frozen<Bar>],
+) -> Bool {
+  if not has_note(before, place) { return true }
+  moved = follow_note(place, action) else return is_deleted_by(place, action)
+  not is_deleted_by(place, action)
+    and has_note(after, moved)
+    and after[moved.bar].notes[moved.note]
+      == corrected(before[place.bar].notes[place.note], place, action)
+}

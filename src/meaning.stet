@@ -165,7 +165,7 @@ spec fn is_deleted_by(place: Place, action: Edit) -> Bool {
   }
 }
 
-spec fn corrected(note: Note, place: Place, action: Edit) -> Note {
+pub spec fn corrected(note: Note, place: Place, action: Edit) -> Note {
   match action {
     :set_pitch(NewPitch { at, pitch }) if at == place => Note { ..note, pitch }
     :set_length(NewLength { at, ticks }) if at == place => Note { ..note, ticks }

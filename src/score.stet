@@ -5,6 +5,7 @@ import ./bars { Bar }
 import ./edits { AtBar, AtNote, BarMeter, Edit, NewLength, NewNote, NewPitch, Place, Slur }
 import ./meaning { is_allowed, is_attached, is_carried_out, is_followed, is_true_reason }
 import ./notation { Note, rest }
+import ./origins { is_bar_traced, is_note_traced }
 import ./positions { follow_ends }
 import ./refusals { Refusal }
 
@@ -53,6 +54,15 @@ pub fn Score.apply(edit self, action: Edit) fails Refusal {
   // **Positions follow their notes.** Slurs and transformed edits both rely on this.
   claim if succeeds {
     every place: Place { is_followed(place, action, old @bars, @bars) }
+  }
+
+  // Tracing a position back finds the same bar or note. That gives `transform`'s claims their
+  // meaning.
+  claim if succeeds {
+    every place: Place {
+      is_bar_traced(place.bar, action, old @bars, @bars)
+        and is_note_traced(place, action, old @bars, @bars)
+    }
   }
 
   // **No slur slips.** Each is the one that was just drawn, or an old one on the same two notes.

@@ -1,0 +1,155 @@
+// What it means to be the same bar or note in two revisions, in terms for the claims. Nothing here
+// runs. The code follows a position forward, so these trace one back, and share nothing with it.
+import ./bars { Bar }
+import ./edits { AtBar, AtNote, BarMeter, Edit, NewLength, NewNote, NewPitch, Place, Slur }
+import ./meaning { corrected, has_note }
+
+// Positions with no limit, so that tracing one can't overflow.
+pub spec data BarIndex { bar: Int }
+pub spec data Spot { bar: Int, note: Int }
+
+spec fn spot_of(place: Place) -> Spot { Spot { bar: place.bar, note: place.note } }
+
+// ## Through one edit
+
+// Returns where a bar was before the edit, or none if the edit inserted it.
+spec fn bar_before(bar: Int, applied: Edit) -> Int? {
+  match applied {
+    :insert_bar(inserted) if bar == inserted.bar => none
+    :insert_bar(inserted) if bar > inserted.bar => bar - 1
+    :delete_bar(deleted) if bar >= deleted.bar => bar + 1
+    else => bar
+  }
+}
+
+// Returns where a note was before the edit, or none if the edit inserted it.
+spec fn note_before(spot: Spot, applied: Edit) -> Spot? {
+  bar = try bar_before(spot.bar, applied)
+  note = match applied {
+    :insert_note(NewNote { at, .. }) if at.bar == bar and spot.note == at.note => return none
+    :insert_note(NewNote { at, .. }) if at.bar == bar and spot.note > at.note => spot.note - 1
+    :delete_note(AtNote { at }) if at.bar == bar and spot.note >= at.note => spot.note + 1
+    else => spot.note
+  }
+
+  Spot { bar, note }
+}
+
+// `bar_before` finds the same bar, which has changed only if the edit was made in it.
+pub spec fn is_bar_traced(
+  bar: Size,
+  applied: Edit,
+  before: [Frozen<Bar>],
+  after: [Frozen<Bar>],
+) -> Bool {
+  if bar >= after.size { return true }
+  was = bar_before(bar, applied)
+    else return applied is :insert_bar(inserted) and inserted.bar == bar
+  0 <= was < before.size and (after[bar] == before[was] or names_bar(applied, was))
+}
+
+// `note_before` finds the same note, which has changed only if the edit was a correction to it.
+pub spec fn is_note_traced(
+  place: Place,
+  applied: Edit,
+  before: [Frozen<Bar>],
+  after: [Frozen<Bar>],
+) -> Bool {
+  if not has_note(after, place) { return true }
+  was = note_before(spot_of(place), applied)
+    else return applied is :insert_note(inserted) and inserted.at == place
+  0 <= was.bar < before.size
+    and 0 <= was.note < before[was.bar].notes.size
+    and after[place.bar].notes[place.note]
+      == corrected(before[was.bar].notes[was.note], place, applied)
+}
+
+// ## Through several
+
+// Returns where a bar was before all of the edits, or none if one of them inserted it.
+spec fn bar_origin(bar: Int, edits: [Edit]) -> Int? {
+  last = edits.last() else return bar
+  bar_origin(try bar_before(bar, last), edits[..edits.size - 1])
+}
+
+// Returns where a note was before all of the edits, or none if one of them inserted it.
+spec fn note_origin(spot: Spot, edits: [Edit]) -> Spot? {
+  claim if result is some(was) { bar_origin(spot.bar, edits) == was.bar }
+
+  last = edits.last() else return spot
+  note_origin(try note_before(spot, last), edits[..edits.size - 1])
+}
+
+// `moved`, made after the edits in `missed`, asks for just what `original` did before them. It
+// names the same bars and notes, or for an insertion, has each of them on the same side as it did.
+pub spec fn is_same_edit(original: Edit, moved: Edit, missed: [Edit]) -> Bool {
+  match (original, moved) {
+    (:insert_bar(was), :insert_bar(now)) =>
+      now.meter == was.meter and is_same_bar_gap(was.bar, now.bar, missed)
+    (:delete_bar(was), :delete_bar(now)) => bar_origin(now.bar, missed) == was.bar
+    (:set_meter(was), :set_meter(now)) =>
+      now.meter == was.meter and bar_origin(now.bar, missed) == was.bar
+    (:insert_note(was), :insert_note(now)) =>
+      now.pitch == was.pitch and now.ticks == was.ticks and is_same_note_gap(was.at, now.at, missed)
+    (:delete_note(was), :delete_note(now)) => is_same_note(was.at, now.at, missed)
+    (:set_pitch(was), :set_pitch(now)) =>
+      now.pitch == was.pitch and is_same_note(was.at, now.at, missed)
+    (:set_length(was), :set_length(now)) =>
+      now.ticks == was.ticks and is_same_note(was.at, now.at, missed)
+    (:add_slur(was), :add_slur(now)) | (:remove_slur(was), :remove_slur(now)) =>
+      is_same_note(was.from, now.from, missed) and is_same_note(was.to, now.to, missed)
+    else => false
+  }
+}
+
+spec fn is_same_note(was: Place, now: Place, missed: [Edit]) -> Bool {
+  note_origin(spot_of(now), missed) == spot_of(was)
+}
+
+spec fn is_same_bar_gap(was: Size, now: Size, missed: [Edit]) -> Bool {
+  every other: BarIndex {
+    if bar_origin(other.bar, missed) is some(origin) { (other.bar < now) == (origin < was) }
+  }
+}
+
+spec fn is_same_note_gap(was: Place, now: Place, missed: [Edit]) -> Bool {
+  bar_origin(now.bar, missed) == was.bar and every other: Spot {
+    if other.bar == now.bar and note_origin(other, missed) is some(origin) {
+      (other.note < now.note) == (origin.note < was.note)
+    }
+  }
+}
+
+// `applied`, made after the edits in `missed`, deletes a bar or a note that `original` named.
+pub spec fn deletes_target(applied: Edit, original: Edit, missed: [Edit]) -> Bool {
+  match applied {
+    :delete_bar(AtBar { bar }) => bar_origin(bar, missed) is some(was) and names_bar(original, was)
+    :delete_note(AtNote { at }) =>
+      note_origin(spot_of(at), missed) is some(was) and names_note(original, was)
+    else => false
+  }
+}
+
+spec fn names_bar(action: Edit, target: Int) -> Bool {
+  match action {
+    :insert_bar(_) => false
+    :delete_bar(AtBar { bar }) | :set_meter(BarMeter { bar, .. }) => bar == target
+    :insert_note(NewNote { at, .. })
+      | :delete_note(AtNote { at })
+      | :set_pitch(NewPitch { at, .. })
+      | :set_length(NewLength { at, .. }) => at.bar == target
+    :add_slur(Slur { from, to }) | :remove_slur(Slur { from, to }) =>
+      from.bar == target or to.bar == target
+  }
+}
+
+spec fn names_note(action: Edit, target: Spot) -> Bool {
+  match action {
+    :insert_bar(_) | :delete_bar(_) | :set_meter(_) | :insert_note(_) => false
+    :delete_note(AtNote { at })
+      | :set_pitch(NewPitch { at, .. })
+      | :set_length(NewLength { at, .. }) => spot_of(at) == target
+    :add_slur(Slur { from, to }) | :remove_slur(Slur { from, to }) =>
+      spot_of(from) == target or spot_of(to) == target
+  }
+}

@@ -103,6 +103,13 @@ pub fn Score.apply(edit self, action: Edit) fails Refusal {
   }
 }
 
+// Returns the score after an edit, or none if it's refused. This is how a claim calls `apply`.
+pub fn Score.after(self, action: Edit) -> Score? {
+  var edited = copy self
+  edited.apply(action) catch _ { return none }
+  edited
+}
+
 // ## Slurs
 
 fn check_slur(all: [Frozen<Bar>], slur: Slur) fails Refusal {

@@ -1,5 +1,7 @@
 // What the server keeps, and the rules for every change to it. The history of edits is saved, and
 // the score is rebuilt from it at each start, so that an edit writes very little to the disk.
+part proofs/state
+
 import json
 import xxh
 import server/rules
@@ -15,6 +17,8 @@ const score_key = 0
 
 // An edit as it was applied, after it was transformed.
 pub data Entry { author: Name, id: Name, action: Edit, digest: u64 }
+
+type History = store.Table<Revision, Entry>
 
 pub type Outcome = applied(Revision) | refused(Refusal)
 
@@ -48,25 +52,48 @@ pub State is saved_state.Stored {
     })
 
     tx.guard_rule("an edit is applied only once", each_has_receipt)
+
+    if not tx.skips_proof {
+      // **One score.** Once it's loaded, the score is always the one that the history replays to.
+      proved require if before.is_valid() { after.is_valid() }
+
+      // Until then the history can't change, so it's still the one that `load_score` replayed.
+      proved require if before.cache.row(score_key) is none {
+        identical(after.history, before.history)
+      }
+    }
   }
 }
 
 // Call this once the store is open, before anything else. A long history takes seconds to replay,
 // which is too long for a change.
 pub fn load_score() {
-  rebuilt = Frozen.of(database.state().replay_history())
+  replayed =
+    database.state().replay_history() else panic("each edit in the history has applied before")
+  rebuilt = Frozen.of(replayed)
   database.change(rules.no_caller(), (state, tx) => {
     tx.allow_when_full()  // A server with no room for more edits can still send the score.
+    if state.cache.has(score_key) { panic("the score is loaded only once") }
     state.cache.put(score_key, rebuilt)
   })
 }
 
-fn State.replay_history(self) -> Score {
+// Returns none if an edit in the history doesn't apply.
+fn State.replay_history(self) -> Score? {
+  claim if is_sound(@history) { result == score_at(@history, @revision()) }
+
   var rebuilt = Score.new()
+  spec var done = 0
   for row in @history.all() {
-    rebuilt.apply(row.value().action) catch _ {
-      panic("each edit in the history has applied before")
+    invariant if is_sound(@history) {
+      0 <= done <= @revision()
+        and has_rows_after(_rest.rows_left(), @history, done)
+        and score_at(@history, done) == rebuilt
     }
+
+    proof earlier_revisions_replay(@history, done + 1, @revision())
+    rebuilt.apply(row.value().action) catch _ { return none }
+    spec done += 1
   }
 
   rebuilt
@@ -111,6 +138,8 @@ pub fn State.submit(edit self, author: Name, submission: Submission) -> Outcome 
 
   claim @receipts.differs_only_at(old @receipts, key)
 
+  claim if (old self).is_valid() { @is_valid() }
+
   // An edit that's refused leaves the score and its history as they were.
   claim if result is :refused(_) {
     identical(@history, old @history) and identical(@cache, old @cache)
@@ -128,6 +157,7 @@ pub fn State.submit(edit self, author: Name, submission: Submission) -> Outcome 
 }
 
 fn State.add_revision(edit self, author: Name, submission: Submission) -> Revision fails Refusal {
+  spec earlier = @history
   action = @bring_up_to_date(submission.action, submission.base)
   var edited = @score().into_owned()
   edited.apply(action)
@@ -135,6 +165,7 @@ fn State.add_revision(edit self, author: Name, submission: Submission) -> Revisi
 
   digest = xxh.xxh64("{@digest(@revision())} {author} {submission.id} {json.encode(action)}")
   @history.insert(@revision() + 1, Entry { author, id: submission.id, action, digest })
+  proof later_rows_are_ignored(earlier, @history, earlier.size())
   @revision()
 }
 
@@ -155,4 +186,25 @@ fn State.bring_up_to_date(self, original: Edit, base: Revision) -> Edit fails Re
   }
 
   action
+}
+
+// ## Terms for the claims
+
+// Returns the score that the first edits of a history make, or none if one doesn't apply.
+pub spec fn score_at(history: History, revision: Revision) -> Score? {
+  if revision == 0 { return Score.new() }
+  (try score_at(history, revision - 1)).after(try history.row(revision)?.action)
+}
+
+// The revisions count up from 1 with no gaps, and each applies to the score before it.
+spec fn is_sound(history: History) -> Bool {
+  score_at(history, history.size()) is not none and every revision: Revision {
+    (history.row(revision) is not none) == (1 <= revision <= history.size())
+  }
+}
+
+pub spec fn State.is_valid(self) -> Bool {
+  is_sound(@history)
+    and @cache.row(score_key) is some(latest)
+    and score_at(@history, @revision()) == latest.value
 }

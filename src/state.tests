@@ -184,7 +184,7 @@ fn compare_with_model(seed: u64) -> List<Refusal> {
     expect models[state.revision()].matches(state.score().value)
   }
 
-  expect models[state.revision()].matches(state.replay_history())
+  expect state.replay_history() == state.score().value
   reasons
 }
 

@@ -85,6 +85,12 @@ pub spec fn is_carried_out(action: Edit, before: [Frozen<Bar>], after: [Frozen<B
 
 // ## Which edits are refused, and why
 
+// The score has each bar, note or gap that the edit names.
+pub spec fn is_in_range(action: Edit, all: [Frozen<Bar>]) -> Bool {
+  if action is :remove_slur(Slur { from, to }) { return has_note(all, from) and has_note(all, to) }
+  not lacks_bar(action, all) and not lacks_note(action, all)
+}
+
 pub spec fn is_allowed(action: Edit, all: [Frozen<Bar>], slurs: [Slur]) -> Bool {
   match action {
     :insert_bar(BarMeter { bar, .. }) => bar <= all.size and all.size < 10_000

@@ -1,5 +1,7 @@
 // What it means to be the same bar or note in two revisions, in terms for the claims. Nothing here
 // runs. The code follows a position forward, so these trace one back, and share nothing with it.
+part proofs/origins
+
 import ./bars { Bar }
 import ./edits { AtBar, AtNote, BarMeter, Edit, NewLength, NewNote, NewPitch, Place, Slur }
 import ./meaning { corrected, has_note }

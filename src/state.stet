@@ -8,6 +8,8 @@ import server/rules
 import server/saved_state
 import server/store
 import ./edits { Edit }
+import ./meaning { is_allowed, is_in_range, is_true_reason }
+import ./origins { deletes_target, is_same_edit }
 import ./protocol { Name, Revision, Submission, Version }
 import ./refusals { Deletion, Refusal }
 import ./score { Score }
@@ -122,11 +124,13 @@ pub fn State.submit(edit self, author: Name, submission: Submission) -> Outcome 
   spec key = (author, submission.id)
 
   // **At most once.** An id that's been used changes nothing, and the same edit gets the same
-  // answer.
+  // answer. Any other is refused.
   claim if (old @receipts).row(key) is some(first) {
     identical(self, old self)
       and if first.base == submission.base and first.action == submission.action {
         result == first.outcome
+      } else {
+        result == :refused(:id_reused)
       }
   }
 
@@ -139,6 +143,20 @@ pub fn State.submit(edit self, author: Name, submission: Submission) -> Outcome 
   claim @receipts.differs_only_at(old @receipts, key)
 
   claim if (old self).is_valid() { @is_valid() }
+
+  // **An edit lands where it was aimed,** as the next revision, or it's refused for a true reason.
+  claim if (old self).is_valid() and (old @receipts).row(key) is none {
+    match result {
+      :applied(revision) => revision == (old self).revision() + 1
+        and revision == @revision()
+        and @history.differs_only_at(old @history, revision)
+        and @history.row(revision) is some(entry)
+        and (entry.author, entry.id) == key
+        and lands_as(entry.action, submission, old @history)
+        and was_in_range(submission, old @history)
+      :refused(reason) => is_fair_refusal(reason, submission, old @history)
+    }
+  }
 
   // An edit that's refused leaves the score and its history as they were.
   claim if result is :refused(_) {
@@ -158,7 +176,7 @@ pub fn State.submit(edit self, author: Name, submission: Submission) -> Outcome 
 
 fn State.add_revision(edit self, author: Name, submission: Submission) -> Revision fails Refusal {
   spec earlier = @history
-  action = @bring_up_to_date(submission.action, submission.base)
+  action = @bring_up_to_date(submission)
   var edited = @score().into_owned()
   edited.apply(action)
   @cache.put(score_key, Frozen.of(edited))
@@ -169,11 +187,23 @@ fn State.add_revision(edit self, author: Name, submission: Submission) -> Revisi
   @revision()
 }
 
-// Transforms an edit past each revision since `base`.
-fn State.bring_up_to_date(self, original: Edit, base: Revision) -> Edit fails Refusal {
-  if base > @revision() { fail Refusal.no_such_revision }
-  var action = original
-  for row in @history.all().after(base) {
+// Transforms an edit past each revision since its base.
+fn State.bring_up_to_date(self, submission: Submission) -> Edit fails Refusal {
+  claim if is_sound(@history) and succeeds { lands_as(result, submission, @history) }
+  claim if is_sound(@history) and fails reason { is_fair_refusal(reason, submission, @history) }
+
+  if submission.base > @revision() { fail Refusal.no_such_revision }
+  var action = submission.action
+  spec var done: Int = submission.base
+  proof earlier_revisions_replay(@history, done, @revision())
+  for row in @history.all().after(submission.base) {
+    invariant if is_sound(@history) {
+      submission.base <= done <= @revision()
+        and has_rows_after(_rest.rows_left(), @history, done)
+        and is_up_to_date(action, submission, @history, done)
+    }
+
+    proof transforms_one_more(action, submission, @history, done)
     applied = row.value().action
     action = transform(action, applied) else {
       deletion = Deletion { revision: row.key() }
@@ -183,6 +213,8 @@ fn State.bring_up_to_date(self, original: Edit, base: Revision) -> Edit fails Re
         Refusal.note_deleted(deletion)
       }
     }
+
+    spec done += 1
   }
 
   action
@@ -207,4 +239,57 @@ pub spec fn State.is_valid(self) -> Bool {
   is_sound(@history)
     and @cache.row(score_key) is some(latest)
     and score_at(@history, @revision()) == latest.value
+}
+
+// Returns the edits that turned revision `base` into `revision`.
+spec fn edits_between(history: History, base: Revision, revision: Revision) -> [Edit] {
+  if revision <= base { return [] }
+  entry = history.row(revision) else return []
+  edits_between(history, base, revision - 1) + [entry.action]
+}
+
+// Every bar, note or gap that the edit names was in the score that its author was looking at.
+spec fn was_in_range(submission: Submission, history: History) -> Bool {
+  score_at(history, submission.base) is some(seen) and is_in_range(submission.action, seen.bars)
+}
+
+// At that revision, `action` asks for just what was submitted. A position that named nothing still
+// names nothing.
+spec fn is_up_to_date(
+  action: Edit,
+  submission: Submission,
+  history: History,
+  revision: Revision,
+) -> Bool {
+  is_same_edit(submission.action, action, edits_between(history, submission.base, revision))
+    and score_at(history, revision) is some(current)
+    and is_in_range(action, current.bars) == was_in_range(submission, history)
+}
+
+spec fn lands_as(action: Edit, submission: Submission, history: History) -> Bool {
+  submission.base <= history.size() and is_up_to_date(action, submission, history, history.size())
+}
+
+// Something that the edit names has been deleted, or the edit isn't valid on the latest score.
+spec fn is_fair_refusal(reason: Refusal, submission: Submission, history: History) -> Bool {
+  match reason {
+    :no_such_revision => submission.base > history.size()
+    :bar_deleted(Deletion { revision }) =>
+      deletion_in(revision, submission, history) is some(:delete_bar(_))
+    :note_deleted(Deletion { revision }) =>
+      deletion_in(revision, submission, history) is some(:delete_note(_))
+    else => score_at(history, history.size()) is some(latest) and any action: Edit {
+      lands_as(action, submission, history)
+        and not is_allowed(action, latest.bars, latest.slurs)
+        and is_true_reason(reason, action, latest.bars, latest.slurs)
+    }
+  }
+}
+
+// Returns that revision's edit, if it deleted something that the submission names.
+spec fn deletion_in(revision: Revision, submission: Submission, history: History) -> Edit? {
+  if revision <= submission.base { return none }
+  applied = try history.row(revision)?.action
+  missed = edits_between(history, submission.base, revision - 1)
+  if deletes_target(applied, submission.action, missed) { applied } else { none }
 }

@@ -117,7 +117,7 @@ test "an id belongs to one edit by one author" {
   expect state.submit("cy", submission("x", 6, "delete_bar 1")) == :applied(8)
 }
 
-fn is_allowed(change: fn(edit State)) -> Bool {
+fn is_saved(change: fn(edit State)) -> Bool {
   before = opened_state()
   var after = copy before, tx = saved_state.fake_tx("", Moment.epoch())
   change(edit after)
@@ -126,10 +126,10 @@ fn is_allowed(change: fn(edit State)) -> Bool {
 }
 
 test "the store refuses a change that forgets an edit or repeats one" {
-  expect is_allowed(state => { _ = state.refusal_of(6, "delete_bar 0") })
-  expect not is_allowed(state => state.history.remove(6))
-  expect not is_allowed(state => state.receipts.remove(("ann", "e0")))
-  expect not is_allowed(state => {
+  expect is_saved(state => { _ = state.refusal_of(6, "delete_bar 0") })
+  expect not is_saved(state => state.history.remove(6))
+  expect not is_saved(state => state.receipts.remove(("ann", "e0")))
+  expect not is_saved(state => {
     state.history.insert(7, Entry {
       author: "ann",
       id: "e0",

@@ -19,3 +19,36 @@ proof fn later_rows_are_ignored(one: History, other: History, revision: Revision
   require every r in 1..=revision { one.row(r) == other.row(r) }
   claim score_at(one, revision) == score_at(other, revision)
 }
+
+proof fn range_is_kept(action: Edit, applied: Edit, before: Score) {
+  claim if before.after(applied) is some(after) and transform(action, applied) returns some(moved) {
+    is_in_range(moved, after.bars) == is_in_range(action, before.bars)
+  }
+}
+
+proof fn transforms_one_more(action: Edit, submission: Submission, history: History, done: Int) {
+  claim if is_sound(history)
+      and submission.base <= done < history.size()
+      and is_up_to_date(action, submission, history, done)
+      and history.row(done + 1) is some(entry)
+      and transform(action, entry.action) returns outcome {
+    match outcome {
+      some(moved) => is_up_to_date(moved, submission, history, done + 1)
+      none => deletion_in(done + 1, submission, history) == entry.action
+    }
+  }
+
+  if not is_sound(history) or not (submission.base <= done < history.size()) { return }
+  if not is_up_to_date(action, submission, history, done) { return }
+  applied = history.row(done + 1)?.action else return
+  before = score_at(history, done) else return
+  missed = edits_between(history, submission.base, done)
+  earlier_revisions_replay(history, done + 1, history.size())
+  range_is_kept(action, applied, before)
+  if transform(action, applied) returns outcome {
+    match outcome {
+      some(moved) => origins.same_edit_chains(submission.action, action, moved, missed, applied)
+      none => origins.deletion_chains(submission.action, action, missed, applied)
+    }
+  }
+}

@@ -1,0 +1,39 @@
+part of origins
+
+// No two bars or notes have one origin, so only one can be the one that an author was looking at.
+pub proof fn origins_are_unique(one: Spot, other: Spot, edits: [Edit]) {
+  claim if bar_origin(one.bar, edits) is some(was) and bar_origin(other.bar, edits) == was {
+    one.bar == other.bar
+  }
+
+  claim if note_origin(one, edits) is some(was) and note_origin(other, edits) == was {
+    one == other
+  }
+
+  last = edits.last() else return
+  earlier = edits[..edits.size - 1]
+  if (bar_before(one.bar, last), bar_before(other.bar, last)) is (some(first), some(second)) {
+    origins_are_unique(Spot { ..one, bar: first }, Spot { ..other, bar: second }, earlier)
+  }
+
+  if (note_before(one, last), note_before(other, last)) is (some(first), some(second)) {
+    origins_are_unique(first, second, earlier)
+  }
+}
+
+// What's true of one step is true of the whole way from the original edit.
+pub proof fn same_edit_chains(
+  original: Edit,
+  action: Edit,
+  moved: Edit,
+  missed: [Edit],
+  applied: Edit,
+) {
+  require is_same_edit(original, action, missed), is_same_edit(action, moved, [applied])
+  claim is_same_edit(original, moved, missed + [applied])
+}
+
+pub proof fn deletion_chains(original: Edit, action: Edit, missed: [Edit], applied: Edit) {
+  require is_same_edit(original, action, missed), deletes_target(applied, action, [])
+  claim deletes_target(applied, original, missed)
+}

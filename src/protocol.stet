@@ -1,5 +1,6 @@
 // The messages that clients and the server send, each as one line of JSON.
 import json { Json }
+import ./bars { Bar }
 import ./edits { Edit, Slur }
 import ./notation { Meter, Note }
 import ./refusals { Refusal }
@@ -52,6 +53,10 @@ pub type Message =
 pub Message is Json { tag = :member("type") }
 
 pub data BarContents { meter: Meter, notes: List<Note> }
+
+pub fn BarContents.of(bar: Bar) -> BarContents {
+  BarContents { meter: bar.meter, notes: bar.notes }
+}
 
 // An edit as it was applied. Its positions are those of the revision before it.
 pub data Change { revision: Revision, digest: Text, author: Name, id: Name, action: Edit }

@@ -16,6 +16,13 @@ pub OutOfStep is Shown {
 
 pub fn Replica.new(version: Version, contents: [BarContents], slurs: [Slur]) -> Replica
     fails OutOfStep {
+  // **A snapshot gives the score that was sent.**
+  claim every sent: Score {
+    if contents == sent.bars.map(bar => BarContents.of(bar.value)) and slurs == sent.slurs {
+      succeeds and result.score == sent and result.version == version
+    }
+  }
+
   built = Score.of(contents.map(bar => Frozen.of(Bar(bar.meter, bar.notes))), slurs) catch _ {
     fail OutOfStep {}
   }
@@ -24,6 +31,16 @@ pub fn Replica.new(version: Version, contents: [BarContents], slurs: [Slur]) -> 
 }
 
 pub fn Replica.apply(edit self, change: Change) fails OutOfStep {
+  // It takes the next revision and no other, and edits the score just as the server does.
+  claim if change.revision == old @version.revision + 1
+      and (old @score).after(change.action) is some(next) {
+    succeeds
+      and @score == next
+      and @version == Version { revision: change.revision, digest: change.digest }
+  } else {
+    fails and identical(self, old self)
+  }
+
   if change.revision != @version.revision + 1 { fail OutOfStep {} }
   @score.apply(change.action) catch _ { fail OutOfStep {} }
   @version = Version { revision: change.revision, digest: change.digest }

@@ -7,8 +7,8 @@ import net
 import server/listener
 import server/rules
 import ./protocol {
-  Applied, BarContents, Change, Message, Name, Problem, Refused, Request, Revision, Submission,
-  Version, max_request_size,
+  Applied, BarContents, Message, Name, Problem, Refused, Request, Revision, Submission, Version,
+  max_request_size,
 }
 import ./state { database }
 
@@ -104,7 +104,7 @@ fn submit(author: Name, submission: Submission) -> Message {
 fn send_score(edit connection: listener.Connection) -> Revision {
   (revision, latest) = database.state().read(state => (state.revision(), state.score()))
   for bar in latest.bars {
-    connection.send(Message.bar(BarContents { meter: bar.meter, notes: bar.notes }).line())
+    connection.send(Message.bar(BarContents.of(bar.value)).line())
   }
 
   for slur in latest.slurs { connection.send(Message.slur(slur).line()) }
@@ -125,19 +125,7 @@ fn Session.send_changes(edit self, edit connection: listener.Connection) {
 fn change_lines(after: Revision, last: Revision) -> Text {
   saved = database.state()
   var lines = ""
-  for row in saved.history.all().after(after).through(last) {
-    entry = row.value()
-    change = Change {
-      revision: row.key(),
-      digest: version_at(row.key()).digest,
-      author: entry.author,
-      id: entry.id,
-      action: entry.action,
-    }
-
-    lines.add(Message.change(change).line())
-  }
-
+  for revision in after + 1..=last { lines.add(Message.change(saved.change(revision)).line()) }
   lines
 }
 

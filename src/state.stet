@@ -10,7 +10,7 @@ import server/store
 import ./edits { Edit }
 import ./meaning { is_allowed, is_in_range, is_true_reason }
 import ./origins { deletes_target, is_same_edit }
-import ./protocol { Name, Revision, Submission, Version }
+import ./protocol { Change, Name, Revision, Submission, Version }
 import ./refusals { Deletion, Refusal }
 import ./score { Score }
 import ./transform { transform }
@@ -109,8 +109,26 @@ pub fn State.revision(self) -> Revision { @history.size() }
 
 // Returns none if there's no such revision yet.
 pub fn State.version(self, revision: Revision) -> Version? {
+  claim (result is none) == (revision > @revision())
+  claim if result is some(version) { version.revision == revision }
+
   if revision > @revision() { return none }
   Version { revision, digest: @digest(revision).hex(16) }
+}
+
+// Returns a revision as clients are sent it.
+pub fn State.change(self, revision: Revision) -> Change {
+  claim result.revision == revision
+  claim if is_sound(@history) {
+    @version(revision) == Version { revision, digest: result.digest }
+  }
+
+  claim @history.row(revision) is some(entry)
+    and (result.author, result.id, result.action) == (entry.author, entry.id, entry.action)
+
+  Entry { author, id, action, digest } =
+    @history.get(revision) else panic("only a saved revision is sent")
+  Change { revision, digest: digest.hex(16), author, id, action }
 }
 
 fn State.digest(self, revision: Revision) -> u64 {

@@ -1,4 +1,5 @@
 import random
+import ./convergence
 import ./helpers { edit_of, shown }
 import ./model { Model, random_edit }
 
@@ -201,4 +202,26 @@ test "the random edits meet each reason that a small score can give for a refusa
   expect reasons.has(:no_such_bar) and reasons.has(:no_such_note) and reasons.has(:no_such_slur)
   expect reasons.has(:slur_exists) and reasons.has(:slur_on_rest)
   expect reasons.has(:slur_out_of_order)
+}
+
+test "clients that join and return at random times have the server's score and version" (
+  seed: u64,
+) {
+  var rng = random.new(seed)
+  var state = empty_state()
+  var clients = List.filled(3, convergence.join(state))
+  for step in 0..200 {
+    edit client = clients[rng.below(3)]
+    action = random_edit(client.score, edit rng)
+    sent = Submission { id: "e{step}", base: client.version.revision, action }
+    convergence.submit_elsewhere(edit state, "ann", sent, client)
+    match rng.below(4) {
+      0 => continue
+      1 => client = convergence.join(state)
+      else => convergence.catch_up(edit client, state)
+    }
+
+    expect client.score == state.score().value
+    expect client.version == state.version(state.revision())
+  }
 }

@@ -9,15 +9,16 @@ spec fn has_rows_after(rows: SpecMap<Revision, Entry>, history: History, done: I
   }
 }
 
-proof fn earlier_revisions_replay(history: History, earlier: Int, later: Revision) {
+pub proof fn earlier_revisions_replay(history: History, earlier: Int, later: Revision) {
   claim if 0 <= earlier <= later and score_at(history, later) is not none {
     score_at(history, earlier) is not none
   }
 }
 
-proof fn later_rows_are_ignored(one: History, other: History, revision: Revision) {
-  require every r in 1..=revision { one.row(r) == other.row(r) }
-  claim score_at(one, revision) == score_at(other, revision)
+pub proof fn later_rows_are_ignored(one: History, other: History, revision: Revision) {
+  claim if every r in 1..=revision { one.row(r) == other.row(r) } {
+    score_at(one, revision) == score_at(other, revision)
+  }
 }
 
 proof fn range_is_kept(action: Edit, applied: Edit, before: Score) {

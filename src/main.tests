@@ -84,6 +84,25 @@ test "a new client is sent the score, and then each change as it was transformed
   })
 }
 
+test "the session in README.md gets just those replies, with the refusal's code and figures" {
+  with_server(() => {
+    requests = """
+      \{"type":"hello","name":"ann"}
+      \{"type":"submit","id":"a","base":0,"edit":\{"op":"insert_bar","bar":0,"meter":\{"beats":4,"unit":4}}}
+      \{"type":"submit","id":"b","base":1,"edit":\{"op":"insert_note","at":\{"bar":0,"note":0},"pitch":"C4","ticks":120960}}
+
+      """
+    expect write_bytes("ann", requests, 5s).bytes().utf8_lossy() == """
+      \{"type":"snapshot","revision":0,"digest":"0000000000000000"}
+      \{"type":"synced","revision":0,"digest":"0000000000000000"}
+      \{"type":"change","revision":1,"digest":"21b8dadf8cdacde2","author":"ann","id":"a","edit":\{"op":"insert_bar","bar":0,"meter":\{"beats":4,"unit":4}}}
+      \{"type":"applied","id":"a","revision":1}
+      \{"type":"refused","id":"b","reason":\{"code":"overflow","length":80640,"needed":120960},"message":"the bar would overflow by 1/2 of a whole note"}
+
+      """
+  })
+}
+
 test "when two clients fill the same space at once, one is refused and told why" {
   with_server(() => {
     write_opening()

@@ -6,11 +6,12 @@ import json
 import net
 import server/listener
 import server/rules
+import server/saved_state
 import ./protocol {
   Applied, BarContents, Message, Name, Problem, Refused, Request, Revision, Submission, Version,
   max_request_size,
 }
-import ./state { database }
+import ./state { Outcome, State, database }
 
 const changes_per_write = 50
 
@@ -67,6 +68,13 @@ fn parse(line: [u8]) -> Request {
 
 // A reply comes after every change that it could refer to.
 fn Session.respond(edit self, edit connection: listener.Connection, request: Request) {
+  // An edit is submitted in this client's name, and its answer is sent.
+  claim if succeeds and request is :submit(submission) {
+    last submit(old @author, submission) returned reply
+      and last listener.Connection.send(_, bytes) returned _
+      and bytes == reply.line().bytes
+  }
+
   match request {
     :hello(_) => fail Problem { code: :bad_request, message: "you've already said hello" }
     :submit(submission) => {
@@ -83,6 +91,20 @@ fn Session.respond(edit self, edit connection: listener.Connection, request: Req
 }
 
 fn submit(author: Name, submission: Submission) -> Message {
+  // **The author hears what was decided,** with its reason and figures,
+  claim if succeeds {
+    any State.submit(_, name, sent) returned outcome {
+      name == author and sent == submission and is_answer(result, submission.id, outcome)
+    }
+  }
+
+  // and only once the store has saved that.
+  claim if succeeds {
+    any saved_state.Database<State>.change<Outcome>(_, _) returned outcome {
+      is_answer(result, submission.id, outcome)
+    }
+  }
+
   outcome = database.change(
     rules.no_caller(),
     (state, _) => state.submit(author, submission),
@@ -97,6 +119,14 @@ fn submit(author: Name, submission: Submission) -> Message {
   match outcome {
     :applied(revision) => :applied(Applied { id: submission.id, revision })
     :refused(reason) => :refused(Refused { id: submission.id, reason, message: reason.explain() })
+  }
+}
+
+spec fn is_answer(reply: Message, id: Name, outcome: Outcome) -> Bool {
+  match (reply, outcome) {
+    (:applied(told), :applied(revision)) => told.id == id and told.revision == revision
+    (:refused(told), :refused(reason)) => told.id == id and told.reason == reason
+    else => false
   }
 }
 

@@ -42,10 +42,12 @@ pub const database = saved_state.Database<State>.new()
 pub State is saved_state.Stored {
   fn rules(before: State, after: State, edit tx: saved_state.Tx) {
     history_is_fixed = after.history.all_old_rows(before.history, _ => false)
-    tx.guard_rule("a revision is never changed or removed", history_is_fixed)
+    kept_history = tx.keeps_rule("a revision is never changed or removed", history_is_fixed)
+    proved require kept_history
 
     receipts_are_fixed = after.receipts.all_old_rows(before.receipts, _ => false)
-    tx.guard_rule("a receipt is never changed or removed", receipts_are_fixed)
+    kept_receipts = tx.keeps_rule("a receipt is never changed or removed", receipts_are_fixed)
+    proved require kept_receipts
 
     // A receipt names one revision, so with the rules above, no edit can have two.
     each_has_receipt = after.history.all_changes(before.history, (revision, _, added) => {
@@ -53,7 +55,8 @@ pub State is saved_state.Stored {
         and after.receipts.get((entry.author, entry.id))?.outcome == some(:applied(revision))
     })
 
-    tx.guard_rule("an edit is applied only once", each_has_receipt)
+    kept_once = tx.keeps_rule("an edit is applied only once", each_has_receipt)
+    proved require kept_once
 
     if not tx.skips_proof {
       // **One score.** Once it's loaded, the score is always the one that the history replays to.

@@ -140,6 +140,18 @@ test "the store refuses a change that forgets an edit or repeats one" {
   })
 }
 
+test "the store refuses a change that rewrites an edit or its answer" {
+  expect not is_saved(state => {
+    _ = state.history.update(6, entry => { entry.action = edit_of("delete_bar 0") })
+  })
+
+  expect not is_saved(state => {
+    _ = state.receipts.update(("ann", "e0"), receipt => {
+      receipt.outcome = :refused(:no_such_bar)
+    })
+  })
+}
+
 test "two histories that differ anywhere have different digests from then on" {
   var first = opened_state(), second = opened_state()
   expect first.refusal_of(6, "delete_bar 0") is none

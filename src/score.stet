@@ -105,6 +105,9 @@ pub fn Score.apply(edit self, action: Edit) fails Refusal {
 
 // Returns the score after an edit, or none if it's refused. This is how a claim calls `apply`.
 pub fn Score.after(self, action: Edit) -> Score? {
+  // This covers `apply`, whose other claims are only about calls that return.
+  claim never panics
+
   var edited = copy self
   edited.apply(action) catch _ { return none }
   edited

@@ -81,17 +81,39 @@ Each message is one line of JSON. A request may take 1,024 bytes, and needn't wa
 - **`error`** (`code`, `message`) ends the connection. The code is `bad_request`, `unknown_version` if `seen` isn't in this server's history, or `unavailable`, after which you can reconnect and resend.
 
 ## What's proved
-These hold for every score, on the server and in the test client:
-- No bar holds more than its length. Notes that add up to more are refused with the right figures.
-- Every slur joins a note that's in the score to a later one, and neither is a rest.
+**For every score,** on the server and in the test client:
+- No bar holds more than its length, and no score passes its limits on bars, notes or slurs.
+- Every slur joins a note that's in the score to a later one, and neither is a rest. No two join the same pair.
+- Every valid edit is accepted. Any other changes nothing, and is refused for a reason that's true. Applying one never panics.
+- An accepted edit does what it asked, and changes no other bar, meter or note.
 - An edit leaves each slur on the same two notes. It loses a slur only if it removes it, or one of its notes is deleted or becomes a rest.
-- The rule that follows a note through an edit finds that same note, unless the edit deleted it. An edit changes the pitch or length of no note but the one that it names.
-- An edit that's refused changes nothing in the score.
-- Once an edit has been answered, sending its id again changes nothing, and the same edit gets the same answer. This takes the store's tables on trust.
 
-Each save also checks that no revision or answer is changed or removed, and that no edit has two revisions.
+**For every edit that's submitted,** from any revision:
+- If it's applied, it names the very bars and notes that its author was looking at, and has the pitch, length or meter that they sent. An insertion has each surviving bar or note on the side that its author put it.
+- It's refused only if its id was used for another edit, its base doesn't exist, something that it names was deleted in the revision that the refusal gives, or it isn't valid on the latest score. An overflow has the right figures.
+- Once it has been answered, sending its id again changes nothing, and the same edit gets the same answer.
+- The answer that's handed to its author's connection has the revision or the reason that was decided, and the store has saved it by then.
 
-The rest is only tested. That includes the transformation as a whole and which edits are accepted, which are compared with a model that gives each note an id. It also includes that clients converge and catch up, and that confirmed edits survive a crash, which are tried under simulated faults, and by a second client in test/. slow/largest.py tries the largest number of bars and slurs.
+**For the server and its clients:**
+- Once the server has loaded its score, every change keeps it the one that the history replays to.
+- No revision or answer is ever changed or removed, and no edit has two revisions. Each save checks these as well.
+- A client that's given a snapshot has the server's score. So does one that's given the changes since its own revision, in order. It accepts each of those, and refuses one that's repeated or early.
+
+src/meaning.stet and src/origins.stet define "valid", "what it asked" and "the same note", and are part of these claims.
+
+### Where the proofs stop
+- They take the store on trust: its tables, and that what it has saved survives a crash.
+- A start is proved in two parts: the replay gives the history's score, and the history can't change until a score is loaded. That `load_score` stores that replay's result is only tested.
+- They assume that the saved history replays, as every one that this code writes does. Each start checks that, and stops if it doesn't.
+- Apart from applying an edit to a score, they're about calls that return, so they don't rule out a panic or a hang.
+- src/convergence.stet hands a client its snapshot and changes directly. That a connection sends them all, in order, and that they survive being written as JSON, is only tested.
+
+### What's only tested
+- That clients converge and catch up over a network, that the test client resends, and that confirmed edits survive a crash. These are tried under simulated faults, and by a second client in test/.
+- That digests tell histories apart, and the wording of refusals.
+- The order of the slurs after bars or notes have been edited, and which reason is given when several are true. A model that gives each note an id checks these, along with every score and answer.
+- That insertions into one gap go in order of arrival. This is proved for one missed edit at a time.
+- Speed at full size, by slow/largest.py, which the gate doesn't run.
 
 ## The code
 | In src/ | |
@@ -100,3 +122,4 @@ The rest is only tested. That includes the transformation as a whole and which e
 | positions, transform | How an edit is adjusted for an earlier one |
 | protocol, state, session | The messages, the saved history and one client's connection |
 | shorthand, replica, link, client | The test client |
+| meaning, origins, convergence, proofs/ | The claims' terms and lemmas, which aren't part of the built program |

@@ -354,6 +354,16 @@ test "the client resends an edit on request, and gets the same answer" {
   })
 }
 
+test "a client that's started while the server is restarting waits for it" {
+  with_server(() => {
+    power_loss()
+    bob = start_client("bob")
+    scenarios.wait(20s)
+    start([])
+    expect finish(bob, "insert_bar 0 4/4\n") == "1 bob: insert_bar 0 4/4\napplied as revision 1\n"
+  })
+}
+
 test "the client gives up if the server stays away" {
   with_server(() => {
     bob = start_client("bob")

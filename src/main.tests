@@ -364,6 +364,45 @@ test "a client that's started while the server is restarting waits for it" {
   })
 }
 
+// The ways in which the server can be of no use to Bob for a while.
+type Outage = down | frozen | cut_off | disk_full
+
+fn during_outage(outage: Outage, length: Duration, at_start: fn()) {
+  match outage {
+    :down => power_loss()
+    :frozen => scenarios.main_host().pause(length)
+    :cut_off => scenarios.partition([scenarios.host("bob")])
+    :disk_full => set_disk_fault(:full, optional: true)
+  }
+
+  at_start()
+  scenarios.wait(length)
+  match outage {
+    :down => start([])
+    :frozen => {}
+    :cut_off => scenarios.heal_network()
+    :disk_full => set_disk_fault(:ok)
+  }
+}
+
+// Has Bob's client, started before an outage or during it, meet it with an edit to make.
+fn client_in_outage(length: Duration) -> HostProcess {
+  var bob = if each(true, false) { some(start_client("bob")) } else { none }
+  during_outage(each(Outage.all), length, () => {
+    process = bob else start_client("bob")
+    process.type_text(each("", "sync\n", "offline\n") + "insert_bar 0 4/4\nsync\n")
+    bob = process
+  })
+
+  bob else panic("the client has been started")
+}
+
+test "the client outlasts any outage of three minutes, whatever it was doing" {
+  with_server(() => {
+    expect finish(client_in_outage(3m), "") == "1 bob: insert_bar 0 4/4\napplied as revision 1\n"
+  })
+}
+
 test "the client gives up if the server stays away" {
   with_server(() => {
     bob = start_client("bob")

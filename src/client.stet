@@ -92,8 +92,18 @@ fn Client.submit(edit self, submission: Submission) {
 
 // ## Talking to the server
 
-// Connects as a new client, and downloads the score.
+// Connects as a new client, and starts again if the connection fails.
 fn Client.join(server: settings.Peer, name: Name) -> Client {
+  var retries = Backoff.new(max_attempts, max_delay: 5s)
+  loop {
+    return Client.download_score(server, name) catch Disconnected(failure) {
+      if retries.wait() { continue }
+      fail failure
+    }
+  }
+}
+
+fn Client.download_score(server: settings.Peer, name: Name) -> Client {
   var opened = Link.open(server), contents = List<BarContents>(), slurs = List<Slur>()
   opened.send(:hello(Hello { name }))
   loop {

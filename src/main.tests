@@ -413,6 +413,29 @@ test "the client gives up if the server stays away" {
   })
 }
 
+test "the client gives up on a server that hangs as soon as on one that's down" {
+  with_server(() => {
+    bob = start_client("bob")
+    scenarios.main_host().pause(1h)
+    bob.type_text("insert_bar 0 4/4\n")
+    expect bob.wait_for_exit(8m) == 1
+  })
+}
+
+test "a client that's waiting for a revision outlasts any number of short outages" {
+  with_server(() => {
+    bob = start_client("bob")
+    bob.type_text("wait 1\n")
+    for _ in 0..8 {
+      during_outage(:down, 1m, () => {})
+      scenarios.wait(6s)
+    }
+
+    write_opening()
+    expect finish(bob, "") == "1 ann: insert_bar 0 2/4\n"
+  })
+}
+
 // The simulation can end a client by SIGKILL or SIGTERM.
 fn was_killed(process: HostProcess) -> Bool { process.exit_code() is some(137 | 143) }
 

@@ -403,6 +403,24 @@ test "the client outlasts any outage of three minutes, whatever it was doing" {
   })
 }
 
+test "the client has given up after six minutes of any outage, whatever it was doing" {
+  with_server(() => { expect client_in_outage(6m).exit_code() == 1 })
+}
+
+test "an outage that's over doesn't count against the next one" {
+  with_server(() => {
+    bob = start_client("bob")
+    bob.type_text("wait 1\n")
+    for _ in 0..2 {
+      during_outage(each(Outage.all), 3m, () => {})
+      scenarios.wait(1m)
+    }
+
+    write_opening()
+    expect finish(bob, "") == "1 ann: insert_bar 0 2/4\n"
+  })
+}
+
 test "the client gives up if the server stays away" {
   with_server(() => {
     bob = start_client("bob")

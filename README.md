@@ -30,7 +30,7 @@ Its output ends with:
     revision 5
     bar 0 2/4 D4:1/4
 
-Besides the edits below, the client takes these commands. It only reads from the server when a command needs to. If the connection fails, it reconnects and resends for a few minutes, and then exits with 1. It keeps nothing on disk.
+Besides the edits below, the client takes these commands. It only reads from the server when a command needs to. If it can't reach the server, at the start or later, it says so and keeps reconnecting and resending. After four or five minutes with no progress, it exits with 1. It keeps nothing on disk.
 
 | Command | What it does |
 |-|-|
@@ -121,5 +121,5 @@ src/meaning.stet and src/origins.stet define "valid", "what it asked" and "the s
 | notation, bars, edits, refusals, score | A score, and what each edit does to it |
 | positions, transform | How an edit is adjusted for an earlier one |
 | protocol, state, session | The messages, the saved history and one client's connection |
-| shorthand, replica, link, client | The test client |
+| shorthand, replica, link, retries, client | The test client |
 | meaning, origins, convergence, proofs/ | The claims' terms and lemmas, which aren't part of the built program |

@@ -1,16 +1,15 @@
 // The test client, which runs a command from each line of its input. It reads from the server only
 // while a command is waiting for something, so that it's easy to make edits from an old revision.
-import backoff { Backoff }
 import io
 import settings
 import ./edits { Edit, Slur }
 import ./link { Disconnected, Link, Rejected }
 import ./protocol { BarContents, Change, Hello, Message, Name, Revision, Submission }
 import ./replica { Replica }
+import ./retries { Retries }
 import ./score { max_bars }
 import ./shorthand { edit_text }
 
-const max_attempts = 60  // That's a few minutes, which is time for the server to restart.
 const max_silence = 10s
 
 type Command = submit(Edit) | resend | show | offline | sync | wait_for(Revision)
@@ -94,11 +93,11 @@ fn Client.submit(edit self, submission: Submission) {
 
 // Connects as a new client, and starts again if the connection fails.
 fn Client.join(server: settings.Peer, name: Name) -> Client {
-  var retries = Backoff.new(max_attempts, max_delay: 5s)
+  var retries = Retries()
   loop {
     return Client.download_score(server, name) catch Disconnected(failure) {
-      if retries.wait() { continue }
-      fail failure
+      retries.wait_or_fail(failure)
+      continue
     }
   }
 }
@@ -132,13 +131,13 @@ fn Client.rejoin(edit self) -> Link {
 // Goes online, and reconnects as often as it takes while there's progress.
 fn Client.reach(edit self, goal: Goal) {
   @is_offline = false
-  var retries = Backoff.new(max_attempts, max_delay: 5s)
+  var retries = Retries()
   loop {
     before = @replica.version.revision
-    @attempt(goal) catch Disconnected(failure) {
+    @attempt(goal, edit retries) catch Disconnected(failure) {
       if @replica.version.revision > before { retries.reset() }
-      if retries.wait() { continue }
-      fail failure
+      retries.wait_or_fail(failure)
+      continue
     }
 
     return
@@ -146,17 +145,21 @@ fn Client.reach(edit self, goal: Goal) {
 }
 
 // An edit stays in `unanswered` until its answer arrives, so a later attempt sends it again.
-fn Client.attempt(edit self, goal: Goal) {
+fn Client.attempt(edit self, goal: Goal, edit retries: Retries) {
   var current = @link.take() else @rejoin()
   while @unanswered.first() is some(submission) {
     @exchange(edit current, submission)
     _ = @unanswered.pop_front()
+    retries.reset()
   }
 
   match goal {
     :answered => {}
     :synced => @sync(edit current)
-    :revision(revision) => while @replica.version.revision < revision { @listen(edit current) }
+    :revision(revision) => {
+      retries.reset()  // The server is back, however long the revision takes to come.
+      while @replica.version.revision < revision { @listen(edit current) }
+    }
   }
 
   @link = current

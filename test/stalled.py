@@ -8,9 +8,11 @@ import sys
 sys.dont_write_bytecode = True
 from wire import PORT, WHOLE, Client, place, start_server
 
-MAX_NOTES, MAX_SLURS = 256, 20_000
-STALLED_CLIENTS = 150
+MAX_BARS, MAX_NOTES, MAX_SLURS = 10_000, 256, 20_000
 NEW_BAR = {"op": "insert_bar", "bar": 0, "meter": {"beats": 4, "unit": 4}}
+NEW_PITCH = {"op": "set_pitch", "at": place(0, 0), "pitch": "D4"}
+TURNED_AWAY = b'{"type":"error","code":"unavailable"'
+MIN_CLIENTS = 16  # The server has to have room for these, so turning everyone away won't do.
 
 
 def apply(edit):
@@ -31,27 +33,48 @@ def write_score():
         apply({"op": "insert_note", "at": place(bar, 0), "pitch": "C4", "ticks": WHOLE // 256})
     for number in range(MAX_SLURS):
         apply(slur("add_slur", number))
+    for _ in range(MAX_BARS - 2):
+        apply({**NEW_BAR, "bar": 2})
 
 
-def stalled_client():
-    """Says hello, and reads only the first byte of the reply."""
+def stalled_client(seen):
+    """Says hello, and reads only the start of the reply. Returns none if it's turned away."""
     stalled = socket.socket()
     stalled.settimeout(30)
     stalled.setsockopt(socket.SOL_SOCKET, socket.SO_RCVBUF, 2_048)
     stalled.connect(("127.0.0.1", PORT))
-    stalled.sendall(json.dumps({"type": "hello", "name": "slow"}).encode() + b"\n")
-    stalled.recv(1)
-    return stalled
+    stalled.sendall(json.dumps({"type": "hello", "name": "slow", "seen": seen}).encode() + b"\n")
+    start = stalled.recv(len(TURNED_AWAY), socket.MSG_WAITALL)
+    return None if start == TURNED_AWAY else stalled
+
+
+def fill_with_stalled_clients(seen, edits):
+    """Takes every place that the server has, each at a revision of its own. Returns how many."""
+    stalled = []
+    while True:
+        for edit in edits:
+            apply(edit)
+        client = stalled_client(seen)
+        if client is None:
+            return len(stalled)
+        stalled.append(client)
 
 
 os.environ["STET_MEMORY"] = "64M"
 server = start_server()
 try:
     ann = Client("ann")
+    empty = ann.seen
     write_score()
-    stalled = []
-    for _ in range(STALLED_CLIENTS):
-        apply({"op": "set_pitch", "at": place(0, 0), "pitch": "D4"})
-        stalled.append(stalled_client())
+
+    # A list that has just grown has the most room to spare, so these end by adding to one.
+    redraw_slur = [slur("remove_slur", 0), slur("add_slur", 0)]
+    replace_bar = [{"op": "delete_bar", "bar": 2}, {**NEW_BAR, "bar": 2}]
+    for seen, edits in [(None, redraw_slur), (None, replace_bar), (empty, [NEW_PITCH])]:
+        assert fill_with_stalled_clients(seen, edits) >= MIN_CLIENTS
+        server.kill()
+        server.wait()
+        server = start_server()
+        ann.connect()
 finally:
     server.kill()

@@ -26,4 +26,5 @@
 - An edit may be based on any past revision, because no history or answer is ever dropped. Once they fill the memory or the disk, new edits get `unavailable`, and clients can still read.
 - A start replays the whole history before it listens. That took 18 seconds for 100,000 edits to a score with 20,000 slurs.
 - A client has a minute to say hello, and after that may be silent for as long as it likes. One that reads nothing for a minute while messages are waiting is disconnected.
+- The server takes one connection for each 3 MB of its memory limit, and tells any more that it's `unavailable`.
 - The test client exits with 2 if any line wasn't a command, after it has run the others.

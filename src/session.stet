@@ -19,7 +19,9 @@ pub const options: listener.Options = listener.Options {
   request_read_timeout: 30s,
   shutdown_timeout: 4s,
   files_per_connection: 0,
-  memory_per_connection: 64 << 10,
+
+  // While a client reads a snapshot, it keeps that revision's lists of bars and slurs in memory.
+  memory_per_connection: 1_536 << 10,
 }
 
 // `sent` is the latest revision that the client has been sent.

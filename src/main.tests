@@ -23,8 +23,10 @@ fn send_until_applied(connection: Str, text: Str) -> List<Text> {
   summaries(write_bytes_until(connection, text, 10s, reply => reply.bytes().contains(`"applied"`)))
 }
 
-fn summaries(reply: Reply) -> List<Text> {
-  lines = reply.bytes().utf8_lossy()
+fn summaries(reply: Reply) -> List<Text> { summaries_of(reply.bytes()) }
+
+fn summaries_of(bytes: [u8]) -> List<Text> {
+  lines = bytes.utf8_lossy()
   lines.lines().map(line => summary(json.try_decode<Message>(line) else panic("not a message")))
 }
 
@@ -183,6 +185,42 @@ test "a client that stops reading holds up nobody, and misses nothing" {
   })
 }
 
+// Has Ann add 1,500 bars. A snapshot of them is more than the network will hold for a client.
+fn write_long_score() {
+  join("ann")
+  for batch in 0..15 {
+    edits = List.filled_by(100, i => submit("e{batch}-{i}", 100 * batch, "insert_bar 0 4/4"))
+    expect send("ann", edits.join("")).last() == "applied e{batch}-99 as {100 * (batch + 1)}"
+  }
+}
+
+// Sends the text, and has Ann make an edit before the reply has been read.
+fn send_during_edit(connection: Str, text: Str, request: Str) -> List<Text> {
+  first_part = write_bytes_until(connection, text, 0s, _ => true).bytes()
+  scenarios.wait(1s)
+  _ = send("ann", request)
+  summaries_of(first_part + write_bytes(connection, "", 5s).bytes())
+}
+
+test "an edit that's made while a client is reading a snapshot comes after it" {
+  with_server(() => {
+    write_long_score()
+    heard = send_during_edit("bob", hello("bob"), submit("a", 1_500, "insert_note 1499.0 C4 1/4"))
+    expect heard[..1_500] == List.filled(1_500, "bar of 0")
+    expect heard[1_500..] == ["snapshot 1500", "1501 ann: insert_note 1499.0 C4 1/4", "synced 1501"]
+  })
+}
+
+test "an edit that's made while a client is catching up comes once, after the others" {
+  with_server(() => {
+    write_long_score()
+    empty = Version { revision: 0, digest: "0000000000000000" }
+    heard = send_during_edit("bob", hello("bob", empty), submit("a", 1_500, "delete_bar 0"))
+    expect heard[..1_500] == List.filled_by(1_500, i => "{i + 1} ann: insert_bar {i % 100} 4/4")
+    expect heard[1_500..] == ["synced 1500", "1501 ann: delete_bar 0"]
+  })
+}
+
 test "a client that only listens stays connected" {
   with_server(() => {
     join("bob")
@@ -225,6 +263,16 @@ test "nobody hears of an edit that couldn't be saved, and it can be sent again" 
     set_disk_fault(:ok)
     expect send("again", hello("ann") + request)
       == ["bar of 1", "bar of 1", "snapshot 4", "synced 4", "5 ann: delete_bar 0", "applied a as 5"]
+  })
+}
+
+test "a resent edit gets its first answer, even when the disk is full" {
+  with_server(() => {
+    write_opening()
+    set_disk_fault(:full)
+    expect send("ann", submit("a", 4, "delete_bar 0")) == ["error unavailable"]
+    expect send("again", hello("ann") + submit("opening-0", 0, "insert_bar 0 2/4")).last()
+      == "applied opening-0 as 1"
   })
 }
 

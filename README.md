@@ -92,7 +92,7 @@ Each message is one line of JSON. A request may take 1,024 bytes, and needn't wa
 - If it's applied, it names the very bars and notes that its author was looking at, and has the pitch, length or meter that they sent. An insertion has each surviving bar or note on the side that its author put it.
 - It's refused only if its id was used for another edit, its base doesn't exist, something that it names was deleted in the revision that the refusal gives, or it isn't valid on the latest score. An overflow has the right figures.
 - Once it has been answered, sending its id again changes nothing, and the same edit gets the same answer.
-- The answer that's handed to its author's connection has the revision or the reason that was decided, and the store has saved it by then.
+- The answer that's handed to its author's connection has the revision or the reason that was decided, and comes from a change that the store has finished saving.
 
 **For the server and its clients:**
 - Once the server has loaded its score, every change keeps it the one that the history replays to.
@@ -104,6 +104,7 @@ src/meaning.stet and src/origins.stet define "valid", "what it asked" and "the s
 ### Where the proofs stop
 - They take the store on trust: its tables, and that what it has saved survives a crash.
 - A start is proved in two parts: the replay gives the history's score, and the history can't change until a score is loaded. That `load_score` stores that replay's result is only tested.
+- That an edit is decided on the store's own state, and not on a copy that's thrown away, is only tested. package.stet forbids rolling a change back.
 - They assume that the saved history replays, as every one that this code writes does. Each start checks that, and stops if it doesn't.
 - Apart from applying an edit to a score, they're about calls that return, so they don't rule out a panic or a hang.
 - src/convergence.stet hands a client its snapshot and changes directly. That a connection sends them all, in order, and that they survive being written as JSON, is only tested.

@@ -7,3 +7,7 @@ limits src/main.stet
   may edit $--data, data
   may connect to $--server
   nobody may use saved_state.Tx.skip_proof
+
+  // A change that called one of these would confirm an edit without saving it.
+  nobody may use saved_state.Tx.rollback
+  nobody may use saved_state.Tx.dry_run

@@ -3,6 +3,7 @@
 ## Open questions about the spec
 - **Must a bar be exactly full?** The spec says that a bar is "filled by notes and rests", and also that two edits can each fit it alone. So a bar may be part full, and the time that's left is silence at its end. Deleting a note closes the gap. To keep the later notes where they are, turn it into a rest.
 - **Can a bar's length be corrected?** Notes never stretch a bar. But a wrong time signature is a thing that engravers correct, so an edit may change it, if the bar's notes still fit.
+- **Should a deleted note still keep insertions apart?** Say that one engraver puts an A before a D, and another puts a B after it. If the D is deleted before either edit arrives, they go in order of arrival, so the B may come first. Everyone still has the same score. Always putting the A first would mean remembering where each deleted note and bar was.
 - **Who may edit?** The spec has no accounts, so anyone who can reach the port may edit under any name.
 - **How many scores and staves?** One server holds one score, which is a single line of music with no chords.
 

@@ -57,7 +57,7 @@ A slur stays on its two notes as they move. It goes when either is deleted, lose
 
 The server applies edits in the order that they arrive, and transforms each by these rules:
 - An edit follows the note or bar that its author was looking at. If that has been deleted, the edit is refused.
-- An insertion stays between the same neighbors, or where they were. Insertions that end up in the same gap go in order of arrival.
+- An insertion goes just before the note or bar that its author put it before, or at the end if there was none. If that one has been deleted, whatever followed it at the time stands in for it. So insertions into one gap go in order of arrival.
 - A new pitch and a new length for one note both apply. Of two pitches, two lengths or two meters, the later wins.
 - Deleting a bar deletes all that's in it, even notes that the author hadn't seen.
 - Whether an edit fits its bar is judged on the latest score.
@@ -113,7 +113,7 @@ src/meaning.stet and src/origins.stet define "valid", "what it asked" and "the s
 - That clients converge and catch up over a network, that the test client resends, and that confirmed edits survive a crash. These are tried under simulated faults, and by a second client in test/.
 - That digests tell histories apart, and the wording of refusals.
 - The order of the slurs after bars or notes have been edited, and which reason is given when several are true. A model that gives each note an id checks these, along with every score and answer.
-- That insertions into one gap go in order of arrival. This is proved for one missed edit at a time.
+- That insertions into one gap go in order of arrival. This is proved for one missed edit at a time, and the model checks it for many.
 - Speed at full size, by slow/largest.py, which the gate doesn't run.
 
 ## The code

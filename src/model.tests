@@ -7,6 +7,7 @@ import ./refusals { Deletion, Overflow, Refusal }
 import ./score { Score }
 
 const quarter = 20_160
+const the_end = -1  // the id of what follows the last bar, or the last note in a bar
 
 data ModelNote { id: Int, pitch: Pitch, ticks: Ticks }
 data ModelBar { id: Int, meter: Meter, notes: List<ModelNote> = [] }
@@ -16,13 +17,13 @@ pub type Model {
   bars: List<ModelBar> = [],
   slurs: List<(Int, Int)> = [],
   deleted: List<(Int, Refusal)> = [],  // each id that has gone and why, oldest first
+  successors: Map<Int, Int> = Map(),   // what came next after each of those, when it went
 }
 
 pub fn Model.new() -> Model { Model {} }
 
-// Returns the model after an edit whose author was looking at `seen`. The spec doesn't order
-// insertions into the same gap, so `proposed` is where the server put this one.
-pub fn Model.after(self, seen: Model, action: Edit, proposed: Size?) -> Model fails Refusal {
+// Returns the model after an edit whose author was looking at `seen`.
+pub fn Model.after(self, seen: Model, action: Edit) -> Model fails Refusal {
   named = seen.ids_named_by(action)
   if @deleted.first_where(((id, _)) => named.has(id)) is some((_, reason)) { fail reason }
 
@@ -30,12 +31,14 @@ pub fn Model.after(self, seen: Model, action: Edit, proposed: Size?) -> Model fa
   deletion = Deletion { revision: next.revision }
   match action {
     :insert_bar(BarMeter { bar, meter }) => {
-      at = gap(seen.bars.map(it => it.id), bar, @bars.map(it => it.id), proposed)
+      at = @gap(seen.bars.map(it => it.id), bar, @bars.map(it => it.id))
         else fail Refusal.no_such_bar
       next.bars.insert(at, ModelBar { id: next.revision, meter })
     }
     :delete_bar(AtBar { bar }) => {
-      gone = next.bars.remove(@find_bar(seen, bar))
+      now = @find_bar(seen, bar)
+      gone = next.bars.remove(now)
+      next.successors[gone.id] = next.bar_id(now) else the_end
       next.deleted.push((gone.id, :bar_deleted(deletion)))
       for note in gone.notes { next.deleted.push((note.id, :bar_deleted(deletion))) }
     }
@@ -43,13 +46,14 @@ pub fn Model.after(self, seen: Model, action: Edit, proposed: Size?) -> Model fa
     :insert_note(NewNote { at, pitch, ticks }) => {
       bar = @find_bar(seen, at.bar)
       seen_ids = seen.bars[at.bar].notes.map(it => it.id)
-      note = gap(seen_ids, at.note, @bars[bar].notes.map(it => it.id), proposed)
-        else fail Refusal.no_such_note
+      note =
+        @gap(seen_ids, at.note, @bars[bar].notes.map(it => it.id)) else fail Refusal.no_such_note
       next.bars[bar].notes.insert(note, ModelNote { id: next.revision, pitch, ticks })
     }
     :delete_note(AtNote { at }) => {
       now = @find_note(seen, at)
       gone = next.bars[now.bar].notes.remove(now.note)
+      next.successors[gone.id] = next.id_at(now) else the_end
       next.deleted.push((gone.id, :note_deleted(deletion)))
     }
     :set_pitch(NewPitch { at, pitch }) => {
@@ -102,10 +106,14 @@ fn Model.ids_named_by(self, action: Edit) -> List<Int> {
   ids.filter_map(id => id)
 }
 
-// Expects an insertion to go after all that its author put it after, and before all the rest.
-fn gap(seen_ids: [Int], at: Size, ids: [Int], proposed: Size?) -> Size? {
+// An insertion goes just before what its author put it before, or whatever took that one's place.
+fn Model.gap(self, seen_ids: [Int], at: Size, ids: [Int]) -> Size? {
   if at > seen_ids.size { return none }
-  chosen = proposed else return 0  // The server refused, and any position shows whether it fits.
+  var neighbor = seen_ids.get(at) else the_end
+  while @successors.get(neighbor) is some(successor) { neighbor = successor }
+  chosen = (ids + [the_end]).find(neighbor) else panic("the neighbor hasn't been deleted")
+
+  // That's after all that its author put it after, and before all the rest.
   expect not ids[chosen..].any(id => seen_ids[..at].has(id))
   expect not ids[..chosen].any(id => seen_ids[at..].has(id))
   chosen

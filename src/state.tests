@@ -56,6 +56,16 @@ test "insertions into one gap go in the order that they arrived" {
     == "bar 0 2/4; bar 1 6/8"
 }
 
+// The A is put before the D, and the B after it. NOTES.md asks whether the second result is wanted.
+test "insertions on either side of a deleted note share a gap only once it has gone" {
+  before = "insert_note 0.1 A4 1/8"
+  after = "insert_note 0.2 B4 1/8"
+  expect race(["delete_bar 1", after, "delete_note 0.1", before])
+    == "bar 0 3/4 C4:1/4 A4:1/8 B4:1/8"
+  expect race(["delete_bar 1", "delete_note 0.1", after, before])
+    == "bar 0 3/4 C4:1/4 B4:1/8 A4:1/8"
+}
+
 test "a pitch and a length both apply, and the later of two pitches wins" {
   expect race(["delete_bar 1", "set_pitch 0.0 A4", "set_length 0.0 1/8", "set_pitch 0.0 B4"])
     == "bar 0 3/4 B4:1/8 D4:1/4"
@@ -163,16 +173,6 @@ test "two histories that differ anywhere have different digests from then on" {
   expect first.version(9) is none
 }
 
-// Returns where an edit that applied put its new bar or note.
-fn State.insertion_point(self, outcome: Outcome) -> Size? {
-  :applied(revision) = outcome else return none
-  match try @history.get(revision)?.action {
-    :insert_bar(inserted) => inserted.bar
-    :insert_note(inserted) => inserted.at.note
-    else => none
-  }
-}
-
 // Submits random edits from recent revisions, and expects each to get the model's answer and leave
 // its score. Returns the reasons that were given for refusals.
 fn compare_with_model(seed: u64) -> List<Refusal> {
@@ -185,7 +185,7 @@ fn compare_with_model(seed: u64) -> List<Refusal> {
     outcome = state.submit("ann", Submission { id: "e{step}", base, action })
 
     expected = {
-      models.push(models[latest].after(models[base], action, state.insertion_point(outcome)))
+      models.push(models[latest].after(models[base], action))
       scores.push(state.score())
       Outcome.applied(latest + 1)
     } catch reason {

@@ -5,6 +5,8 @@
 - **Can a bar's length be corrected?** Notes never stretch a bar. But a wrong time signature is a thing that engravers correct, so an edit may change it, if the bar's notes still fit.
 - **Should a deleted note still keep insertions apart?** Say that one engraver puts an A before a D, and another puts a B after it. If the D is deleted before either edit arrives, they go in order of arrival, so the B may come first. Everyone still has the same score. Always putting the A first would mean remembering where each deleted note and bar was.
 - **Who may edit?** The spec has no accounts, so anyone who can reach the port may edit under any name.
+- **Should one client's share be limited?** There's no quota. One client can take every connection, or fill the memory with edits, even refused ones. About 575,000 edits fill 64 MB. An edit from an old revision also holds up the others, by 80 ms for each million revisions that it's behind. Since names aren't checked, a quota would have to go by address.
+- **How long may a start take?** It replays the whole history before it listens, which takes about 15 seconds for each 100,000 edits to a score with 20,000 slurs. Saving the score now and then would cut that, but it adds a second copy that has to agree with the history.
 - **How many scores and staves?** One server holds one score, which is a single line of music with no chords.
 
 ## Rules that must always hold
@@ -25,7 +27,6 @@
 - Using an id again for a different edit or base is refused as `id_reused`.
 - Several connections may use one name, and they then share its ids.
 - An edit may be based on any past revision, because no history or answer is ever dropped. Once they fill the memory or the disk, new edits get `unavailable`, and clients can still read.
-- A start replays the whole history before it listens. That took 18 seconds for 100,000 edits to a score with 20,000 slurs.
-- A client has a minute to say hello, and after that may be silent for as long as it likes. One that reads nothing for a minute while messages are waiting is disconnected.
+- A client has a minute to say hello, and after that may be silent for as long as it likes. It has 30 seconds to finish a line that it has begun. One that reads nothing for a minute while messages are waiting is disconnected.
 - The server takes one connection for each 3 MB of its memory limit, and tells any more that it's `unavailable`.
 - The test client exits with 2 if any line wasn't a command, after it has run the others.

@@ -63,7 +63,7 @@ The server applies edits in the order that they arrive, and transforms each by t
 - Whether an edit fits its bar is judged on the latest score.
 
 ## The protocol
-Each message is one line of JSON. A request may take 1,024 bytes, and needn't wait for the last one's answer. This is a first session on an empty score:
+Each message is one line of JSON. A request may take 1,024 bytes, and needn't wait for the last one's answer. But keep reading while you send, since the server stops reading when its replies back up. This is a first session on an empty score:
 
     > {"type":"hello","name":"ann"}
     < {"type":"snapshot","revision":0,"digest":"0000000000000000"}
@@ -114,6 +114,7 @@ src/meaning.stet and src/origins.stet define "valid", "what it asked" and "the s
 - That digests tell histories apart, and the wording of refusals.
 - The order of the slurs after bars or notes have been edited, and which reason is given when several are true. A model that gives each note an id checks these, along with every score and answer.
 - That insertions into one gap go in order of arrival. This is proved for one missed edit at a time, and the model checks it for many.
+- That the test client outlasts an outage or gives up in time, and that clients which stop reading leave memory for edits.
 - Speed at full size, by slow/largest.py, which the gate doesn't run.
 
 ## The code

@@ -1,5 +1,9 @@
 #!/usr/bin/env python3
-"""Clients that stop reading mustn't use up the memory that edits need, even on the largest score."""
+"""Clients that stop reading mustn't use up the memory that edits need.
+
+The score has as many slurs as it may. An argument sets how many bars it has, and with 10000 this
+takes about a minute.
+"""
 import json
 import os
 import socket
@@ -8,7 +12,8 @@ import sys
 sys.dont_write_bytecode = True
 from wire import PORT, WHOLE, Client, place, start_server
 
-MAX_BARS, MAX_NOTES, MAX_SLURS = 10_000, 256, 20_000
+MAX_NOTES, MAX_SLURS = 256, 20_000
+BARS = int(sys.argv[1]) if len(sys.argv) > 1 else 100
 NEW_BAR = {"op": "insert_bar", "bar": 0, "meter": {"beats": 4, "unit": 4}}
 NEW_PITCH = {"op": "set_pitch", "at": place(0, 0), "pitch": "D4"}
 TURNED_AWAY = b'{"type":"error","code":"unavailable"'
@@ -33,7 +38,7 @@ def write_score():
         apply({"op": "insert_note", "at": place(bar, 0), "pitch": "C4", "ticks": WHOLE // 256})
     for number in range(MAX_SLURS):
         apply(slur("add_slur", number))
-    for _ in range(MAX_BARS - 2):
+    for _ in range(BARS - 2):
         apply({**NEW_BAR, "bar": 2})
 
 

@@ -1,13 +1,7 @@
 # Notes
 
 ## Open questions about the spec
-- **Must a bar be exactly full?** The spec says that a bar is "filled by notes and rests", and also that two edits can each fit it alone. So a bar may be part full, and the time that's left is silence at its end. Deleting a note closes the gap. To keep the later notes where they are, turn it into a rest.
-- **Can a bar's length be corrected?** Notes never stretch a bar. But a wrong time signature is a thing that engravers correct, so an edit may change it, if the bar's notes still fit.
 - **Should a deleted note still keep insertions apart?** Say that one engraver puts an A before a D, and another puts a B after it. If the D is deleted before either edit arrives, they go in order of arrival, so the B may come first. Everyone still has the same score. Always putting the A first would mean remembering where each deleted note and bar was.
-- **Who may edit?** The spec has no accounts, so anyone who can reach the port may edit under any name.
-- **Should one client's share be limited?** There's no quota. One client can take every connection, or fill the memory with edits, even refused ones. About 575,000 edits fill 64 MB. An edit from an old revision also holds up the others, by 80 ms for each million revisions that it's behind. Since names aren't checked, a quota would have to go by address.
-- **How long may a start take?** It replays the whole history before it listens, which takes about 15 seconds for each 100,000 edits to a score with 20,000 slurs. Saving the score now and then would cut that, but it adds a second copy that has to agree with the history.
-- **How many scores and staves?** One server holds one score, which is a single line of music with no chords.
 
 ## Rules that must always hold
 1. Once messages settle, everyone has an identical score, including those who were away.
@@ -18,6 +12,10 @@
 6. An edit that I was told about is never lost, even if the server crashes.
 
 ## Other rules
+- One server holds one score, which is a single line of music with no chords.
+- A bar may be part full, and the time that's left is silence at its end. Deleting a note closes the gap. To keep the later notes where they are, turn it into a rest.
+- Notes never stretch a bar. An edit may correct its meter, if its notes still fit.
+- There are no accounts, so anyone who can reach the port may edit under any name.
 - A score may have 10,000 bars and 20,000 slurs, and a bar 256 notes. An edit that would pass one of these is refused.
 - A meter has 1 to 64 beats, and its unit is a power of two up to 64. A length has to be a whole number of ticks, so triplets, quintuplets and septuplets can be written, but not elevenths.
 - A position over 10,000 is a bad request, and not a refusal.
@@ -27,6 +25,8 @@
 - Using an id again for a different edit or base is refused as `id_reused`.
 - Several connections may use one name, and they then share its ids.
 - An edit may be based on any past revision, because no history or answer is ever dropped. Once they fill the memory or the disk, new edits get `unavailable`, and clients can still read.
+- There's no quota, since the server is for a team on a network that it trusts. One client can take every connection, or fill the memory with edits, even refused ones. About 575,000 edits fill 64 MB. An edit from an old revision holds up the others, by 80 ms for each million revisions that it's behind.
+- A start replays the whole history before it listens. That takes under a second for 50,000 edits to 1,000 bars with 2,000 slurs, and about 15 seconds for each 100,000 edits to a score with 20,000 slurs.
 - A client has a minute to say hello, and after that may be silent for as long as it likes. It has 30 seconds to finish a line that it has begun. One that reads nothing for a minute while messages are waiting is disconnected.
 - The server takes one connection for each 3 MB of its memory limit, and tells any more that it's `unavailable`.
 - The test client exits with 2 if any line wasn't a command, after it has run the others.

@@ -539,3 +539,79 @@ test "whatever fails, each client's edit applies once, and they end with the sam
     }
   })
 }
+
+// ## Deleted neighbors
+
+// Has Ann make each edit from its base, and returns the last change that she's sent.
+fn apply_all(id: Str, edits: [(Revision, Str)]) -> Text {
+  var last_change = ""
+  for index, (base, line) in edits {
+    [change, answer] =
+      send("ann", submit("{id}-{index}", base, line)) else panic("the edit should apply")
+    expect answer.starts_with("applied")
+    last_change = change
+  }
+
+  last_change
+}
+
+fn shown_to_newcomer() -> Text { run_client("cy", "show\n").stdout }
+
+test "a deleted note or bar keeps its place in the order, even across a restart" {
+  with_server(() => {
+    join("ann")
+    _ = apply_all("start", [(0, "insert_bar 0 4/4"), (1, "insert_note 0.0 D4 1/4")])
+    away = start_client("dee")
+    away.type_text("offline\n")
+
+    last = apply_all("sides", [
+      (2, "delete_note 0.0"),
+      (2, "insert_note 0.1 E4 1/4"),
+      (2, "insert_note 0.0 C4 1/4"),
+    ])
+    expect last == "5 ann: insert_note 0.0 C4 1/4"
+    expect shown_to_newcomer() == "revision 5\nbar 0 4/4 C4:1/4 E4:1/4\n"
+
+    _ = apply_all("bars", [
+      (5, "insert_bar 1 6/8"),
+      (6, "insert_bar 2 5/4"),
+      (7, "delete_bar 1"),
+      (8, "insert_bar 1 3/4"),
+    ])
+    join("bob")
+    expect send("bob", submit("a", 7, "insert_bar 1 2/4"))
+      == ["10 bob: insert_bar 1 2/4", "applied a as 10"]
+    expect receive("ann") == ["10 bob: insert_bar 1 2/4"]
+    other_bars = "bar 1 2/4\nbar 2 3/4\nbar 3 5/4\n"
+    expect shown_to_newcomer() == "revision 10\nbar 0 4/4 C4:1/4 E4:1/4\n{other_bars}"
+
+    _ = apply_all("run", [
+      (10, "delete_note 0.0"),
+      (10, "delete_note 0.1"),
+      (10, "insert_note 0.2 B4 1/8"),
+      (10, "insert_note 0.1 A4 1/8"),
+      (10, "insert_note 0.0 F4 1/8"),
+      (10, "insert_note 0.0 G4 1/8"),
+    ])
+    expect shown_to_newcomer() == "revision 16\nbar 0 4/4 F4:1/8 G4:1/8 A4:1/8 B4:1/8\n{other_bars}"
+
+    power_loss()
+    start([])
+    expect receive("ann") == []
+    join("ann")
+    expect apply_all("late", [(2, "insert_note 0.0 C5 1/8")]) == "17 ann: insert_note 0.2 C5 1/8"
+    expect send("ann", submit("sides-2", 2, "insert_note 0.0 C4 1/4")) == ["applied sides-2 as 5"]
+    expect send("ann", submit("a", 2, "insert_note 0.0 D5 1/2"))
+      == ["refused a: the bar would overflow by 1/8 of a whole note"]
+    expect send("ann", submit("b", 7, "insert_note 1.0 C4 1/4"))
+      == ["refused b: the bar was deleted in revision 8"]
+    expect shown_to_newcomer()
+      == "revision 17\nbar 0 4/4 F4:1/8 G4:1/8 C5:1/8 A4:1/8 B4:1/8\n{other_bars}"
+
+    _ = apply_all("slur", [(17, "add_slur 0.0 0.4"), (10, "insert_note 0.1 D5 1/8")])
+    notes = "F4:1/8 G4:1/8 C5:1/8 A4:1/8 D5:1/8 B4:1/8"
+    final_score = "revision 19\nbar 0 4/4 {notes}\n{other_bars}slur 0.0 0.5\n"
+    expect shown_to_newcomer() == final_score
+    expect finish(away, "sync\nshow\n").ends_with(final_score)
+  })
+}

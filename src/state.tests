@@ -56,14 +56,13 @@ test "insertions into one gap go in the order that they arrived" {
     == "bar 0 2/4; bar 1 6/8"
 }
 
-// The A is put before the D, and the B after it. NOTES.md asks whether the second result is wanted.
-test "insertions on either side of a deleted note share a gap only once it has gone" {
+test "insertions on either side of a note keep their sides, whenever it's deleted" {
   before = "insert_note 0.1 A4 1/8"
   after = "insert_note 0.2 B4 1/8"
-  expect race(["delete_bar 1", after, "delete_note 0.1", before])
-    == "bar 0 3/4 C4:1/4 A4:1/8 B4:1/8"
-  expect race(["delete_bar 1", "delete_note 0.1", after, before])
-    == "bar 0 3/4 C4:1/4 B4:1/8 A4:1/8"
+  var lines: List<Str> = if each(true, false) { [before, after] } else { [after, before] }
+  lines.insert(each(0..=2), "delete_note 0.1")
+  lines.push("delete_bar 1")
+  expect race(lines) == "bar 0 3/4 C4:1/4 A4:1/8 B4:1/8"
 }
 
 test "a pitch and a length both apply, and the later of two pitches wins" {

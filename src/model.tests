@@ -7,7 +7,6 @@ import ./refusals { Deletion, Overflow, Refusal }
 import ./score { Score }
 
 const quarter = 20_160
-const the_end = -1  // the id of what follows the last bar, or the last note in a bar
 
 data ModelNote { id: Int, pitch: Pitch, ticks: Ticks }
 data ModelBar { id: Int, meter: Meter, notes: List<ModelNote> = [] }
@@ -17,7 +16,10 @@ pub type Model {
   bars: List<ModelBar> = [],
   slurs: List<(Int, Int)> = [],
   deleted: List<(Int, Refusal)> = [],  // each id that has gone and why, oldest first
-  successors: Map<Int, Int> = Map(),   // what came next after each of those, when it went
+
+  // Every bar that there has ever been, in order, and every note by the id of its bar.
+  bar_order: List<Int> = [],
+  note_orders: Map<Int, List<Int>> = Map(),
 }
 
 pub fn Model.new() -> Model { Model {} }
@@ -31,14 +33,13 @@ pub fn Model.after(self, seen: Model, action: Edit) -> Model fails Refusal {
   deletion = Deletion { revision: next.revision }
   match action {
     :insert_bar(BarMeter { bar, meter }) => {
-      at = @gap(seen.bars.map(it => it.id), bar, @bars.map(it => it.id))
+      seen_ids = seen.bars.map(it => it.id)
+      at = insert_id(edit next.bar_order, next.revision, seen_ids, bar, @bars.map(it => it.id))
         else fail Refusal.no_such_bar
       next.bars.insert(at, ModelBar { id: next.revision, meter })
     }
     :delete_bar(AtBar { bar }) => {
-      now = @find_bar(seen, bar)
-      gone = next.bars.remove(now)
-      next.successors[gone.id] = next.bar_id(now) else the_end
+      gone = next.bars.remove(@find_bar(seen, bar))
       next.deleted.push((gone.id, :bar_deleted(deletion)))
       for note in gone.notes { next.deleted.push((note.id, :bar_deleted(deletion))) }
     }
@@ -46,14 +47,14 @@ pub fn Model.after(self, seen: Model, action: Edit) -> Model fails Refusal {
     :insert_note(NewNote { at, pitch, ticks }) => {
       bar = @find_bar(seen, at.bar)
       seen_ids = seen.bars[at.bar].notes.map(it => it.id)
-      note =
-        @gap(seen_ids, at.note, @bars[bar].notes.map(it => it.id)) else fail Refusal.no_such_note
+      edit order = next.note_orders.get_or_insert(@bars[bar].id, [])
+      note = insert_id(edit order, @revision + 1, seen_ids, at.note, @bars[bar].notes.map(it => it.id))
+        else fail Refusal.no_such_note
       next.bars[bar].notes.insert(note, ModelNote { id: next.revision, pitch, ticks })
     }
     :delete_note(AtNote { at }) => {
       now = @find_note(seen, at)
       gone = next.bars[now.bar].notes.remove(now.note)
-      next.successors[gone.id] = next.id_at(now) else the_end
       next.deleted.push((gone.id, :note_deleted(deletion)))
     }
     :set_pitch(NewPitch { at, pitch }) => {
@@ -106,12 +107,17 @@ fn Model.ids_named_by(self, action: Edit) -> List<Int> {
   ids.filter_map(id => id)
 }
 
-// An insertion goes just before what its author put it before, or whatever took that one's place.
-fn Model.gap(self, seen_ids: [Int], at: Size, ids: [Int]) -> Size? {
+// An insertion goes directly before what its author put it before, deleted or not, or else at the
+// very end. Returns its position among `ids`, which are the ones that haven't been deleted.
+fn insert_id(edit order: List<Int>, new_id: Int, seen_ids: [Int], at: Size, ids: [Int]) -> Size? {
   if at > seen_ids.size { return none }
-  var neighbor = seen_ids.get(at) else the_end
-  while @successors.get(neighbor) is some(successor) { neighbor = successor }
-  chosen = (ids + [the_end]).find(neighbor) else panic("the neighbor hasn't been deleted")
+  index = match seen_ids.get(at) {
+    some(neighbor) => order.find(neighbor) else panic("nothing leaves the order")
+    none => order.size
+  }
+
+  order.insert(index, new_id)
+  chosen = order[..index].count(id => ids.has(id))
 
   // That's after all that its author put it after, and before all the rest.
   expect not ids[chosen..].any(id => seen_ids[..at].has(id))
@@ -189,6 +195,19 @@ pub fn random_edit(seen: Score, edit rng: random.Rng) -> Edit {
     9..=13 => :add_slur(slur)
     14 => :remove_slur(rng.choice(seen.slurs) else slur)
     else => :insert_note(NewNote { at, pitch, ticks })
+  }
+}
+
+// Returns an insertion or a deletion, of a bar or else a note. These leave long runs of deleted
+// neighbors.
+pub fn random_churn(seen: Score, edit rng: random.Rng) -> Edit {
+  at = random_place(seen, edit rng)
+  meter = Meter { beats: Beats(32 + rng.below(33)), unit: 4 }
+  match rng.below(24) {
+    0 | 1 if seen.bars.size < 3 => :insert_bar(BarMeter { bar: rng.below(seen.bars.size + 1), meter })
+    2 => :delete_bar(AtBar { bar: at.bar })
+    3..=14 => :delete_note(AtNote { at })
+    else => :insert_note(NewNote { at, pitch: "C4", ticks: Ticks(1 + rng.below(quarter)) })
   }
 }
 

@@ -1,7 +1,7 @@
 import random
 import ./convergence
 import ./helpers { edit_of, shown }
-import ./model { Model, random_edit }
+import ./model { Model, random_churn, random_edit }
 
 const opening = [
   "insert_bar 0 3/4",
@@ -172,15 +172,19 @@ test "two histories that differ anywhere have different digests from then on" {
   expect first.version(9) is none
 }
 
-// Submits random edits from recent revisions, and expects each to get the model's answer and leave
-// its score. Returns the reasons that were given for refusals.
-fn compare_with_model(seed: u64) -> List<Refusal> {
+// Submits random edits from up to `max_lag` revisions back, and expects each to get the model's
+// answer and leave its score. Returns the reasons that were given for refusals.
+fn compare_with_model(
+  seed: u64,
+  max_lag: Size,
+  draw: fn(Score, edit random.Rng) -> Edit,
+) -> List<Refusal> {
   var rng = random.new(seed), state = empty_state(), reasons = List<Refusal>()
   var models: List<Model> = [Model.new()], scores: List<Frozen<Score>> = [state.score()]
   for step in 0..300 {
     latest = state.revision()
-    base = latest - rng.below(min(latest, 8) + 1)
-    action = random_edit(scores[base].value, edit rng)
+    base = latest - rng.below(min(latest, max_lag) + 1)
+    action = draw(scores[base].value, edit rng)
     outcome = state.submit("ann", Submission { id: "e{step}", base, action })
 
     expected = {
@@ -203,16 +207,71 @@ fn compare_with_model(seed: u64) -> List<Refusal> {
 test "edits from any past revision do what they do in a model that gives each note an id" (
   seed: u64,
 ) {
-  _ = compare_with_model(seed)
+  _ = compare_with_model(seed, 8, random_edit)
+}
+
+test "insertions among many deleted neighbors go where they do in the model" (seed: u64) {
+  _ = compare_with_model(seed, each(4, 40), random_churn)
 }
 
 test "the random edits meet each reason that a small score can give for a refusal" {
-  reasons = [1, 2, 3, 4, 5].flat_map(seed => compare_with_model(u64(seed)))
+  reasons = [1, 2, 3, 4, 5].flat_map(seed => compare_with_model(u64(seed), 8, random_edit))
   expect reasons.any(it => it is :overflow(_))
   expect reasons.any(it => it is :bar_deleted(_)) and reasons.any(it => it is :note_deleted(_))
   expect reasons.has(:no_such_bar) and reasons.has(:no_such_note) and reasons.has(:no_such_slur)
   expect reasons.has(:slur_exists) and reasons.has(:slur_on_rest)
   expect reasons.has(:slur_out_of_order)
+}
+
+// The bars of a score, or the notes of its first bar. Each is known by its beats or its ticks.
+type Series = bars | notes
+
+fn Series.ids(self, given: Score) -> List<Int> {
+  match self {
+    :bars => given.bars.map(bar => Int(bar.meter.beats))
+    :notes => given.bars[0].notes.map(note => Int(note.ticks))
+  }
+}
+
+fn Series.insertion(self, at: Size, id: Int) -> Text {
+  if self is :bars { "insert_bar {at} {id}/4" } else { "insert_note 0.{at} C4 {id}/80640" }
+}
+
+fn Series.deletion(self, at: Size) -> Text {
+  if self is :bars { "delete_bar {at}" } else { "delete_note 0.{at}" }
+}
+
+// What an author saw on each side of an insertion.
+data Sides { earlier: List<Int>, later: List<Int> }
+
+// This knows nothing of where an insertion should go, but only what the authors wrote.
+test "what was put before a note or bar comes out before what was put after it" (seed: u64) {
+  series = each(Series.all)
+  var rng = random.new(seed), state = empty_state(), sides = Map<Int, Sides>()
+  if series is :notes { expect state.refusal_of(0, "insert_bar 0 4/4") is none }
+  var views: List<List<Int>> = [[]]  // by revision, from the one in which the series was empty
+  first_base = state.revision()
+  for id in 1..=64 {
+    view = rng.below(views.size)
+    seen = views[view]
+    at = rng.below(seen.size + 1)
+    expect state.refusal_of(first_base + view, series.insertion(at, id)) is none
+    sides[id] = Sides { earlier: seen[..at], later: seen[at..] }
+
+    now = series.ids(state.score().value)
+    for index, first in now {
+      for second in now[index + 1..] {
+        expect not sides[second].later.any(between => sides[first].earlier.has(between))
+      }
+    }
+
+    views.push(now)
+    while views[views.size - 1].size > rng.below(8) {
+      deletion = series.deletion(rng.below(views[views.size - 1].size))
+      expect state.refusal_of(state.revision(), deletion) is none
+      views.push(series.ids(state.score().value))
+    }
+  }
 }
 
 test "clients that join and return at random times have the server's score and version" (

@@ -1,21 +1,24 @@
 # Notes
 
 ## Open questions about the spec
-- **Should a deleted note still keep insertions apart?** Say that one engraver puts an A before a D, and another puts a B after it. If the D is deleted before either edit arrives, they go in order of arrival, so the B may come first. Everyone still has the same score. Always putting the A first would mean remembering where each deleted note and bar was.
+None.
 
 ## Rules that must always hold
 1. Once messages settle, everyone has an identical score, including those who were away.
 2. An edit that I send again never applies twice, and gets the answer that it got the first time.
 3. No bar ever holds more than its length. If my edit would overfill one, it's refused and I'm told why.
-4. No slur hangs from a deleted note, or slips onto a different one.
+4. No slur hangs from a deleted note, or slips onto a different one, wherever an insertion lands.
 5. My edit lands on the note or bar that I was looking at, or else it's refused.
 6. An edit that I was told about is never lost, even if the server crashes.
+7. If one insertion was put before a note or bar, and another after that same one, they come out in that order, whatever has been deleted and whichever arrived first.
 
 ## Other rules
 - One server holds one score, which is a single line of music with no chords.
 - A bar may be part full, and the time that's left is silence at its end. Deleting a note closes the gap. To keep the later notes where they are, turn it into a rest.
 - Notes never stretch a bar. An edit may correct its meter, if its notes still fit.
 - There are no accounts, so anyone who can reach the port may edit under any name.
+- Data from a server that didn't keep the places of deleted notes and bars opens with the same score, revisions, digests and answers. For placing later insertions, each change that it saved counts as made from the revision just before it.
+- Deleting and entering the same note thousands of times doesn't slow later edits from the latest revision, and slows a start no more than as many other edits would.
 - A score may have 10,000 bars and 20,000 slurs, and a bar 256 notes. An edit that would pass one of these is refused.
 - A meter has 1 to 64 beats, and its unit is a power of two up to 64. A length has to be a whole number of ticks, so triplets, quintuplets and septuplets can be written, but not elevenths.
 - A position over 10,000 is a bad request, and not a refusal.

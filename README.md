@@ -57,7 +57,8 @@ A slur stays on its two notes as they move. It goes when either is deleted, lose
 
 The server applies edits in the order that they arrive, and transforms each by these rules:
 - An edit follows the note or bar that its author was looking at. If that has been deleted, the edit is refused.
-- An insertion goes just before the note or bar that its author put it before, or at the end if there was none. If that one has been deleted, whatever followed it at the time stands in for it. So insertions into one gap go in order of arrival.
+- A deleted note or bar keeps its place in the order, unseen. It's never sent, takes no time, and isn't counted in a position or toward a limit, so a client needn't know about it.
+- An insertion goes directly before the note or bar that its author put it before, even if that has been deleted since. If there was none, it goes at the very end, after any deleted ones. So insertions before the same note or bar, or at the same end, go in order of arrival. An insertion into a deleted bar is refused.
 - A new pitch and a new length for one note both apply. Of two pitches, two lengths or two meters, the later wins.
 - Deleting a bar deletes all that's in it, even notes that the author hadn't seen.
 - Whether an edit fits its bar is judged on the latest score.
@@ -113,7 +114,8 @@ src/meaning.stet and src/origins.stet define "valid", "what it asked" and "the s
 - That clients converge and catch up over a network, that the test client resends, and that confirmed edits survive a crash. These are tried under simulated faults, and by a second client in test/.
 - That digests tell histories apart, and the wording of refusals.
 - The order of the slurs after bars or notes have been edited, and which reason is given when several are true. A model that gives each note an id checks these, along with every score and answer.
-- That insertions into one gap go in order of arrival. This is proved for one missed edit at a time, and the model checks it for many.
+- Where an insertion goes among deleted neighbors and insertions that its author hadn't seen, and so that one put before a note or bar comes out before one put after it. Which of two insertions at one position goes first is proved for one missed edit at a time, given how many deleted neighbors follow each. Counting those is only tested. The model checks the whole order, across restarts, and another test checks it against what each author saw.
+- That an older server's data opens unchanged, and where later insertions go in it.
 - That the test client outlasts an outage or gives up in time, and that clients which stop reading leave memory for edits.
 - Speed at full size, by slow/largest.py, which the gate doesn't run.
 
@@ -122,6 +124,7 @@ src/meaning.stet and src/origins.stet define "valid", "what it asked" and "the s
 |-|-|
 | notation, bars, edits, refusals, score | A score, and what each edit does to it |
 | positions, transform | How an edit is adjusted for an earlier one |
+| tombstones | Where the deleted bars and notes are |
 | protocol, state, session | The messages, the saved history and one client's connection |
 | shorthand, replica, link, retries, client | The test client |
 | meaning, origins, convergence, proofs/ | The claims' terms and lemmas, which aren't part of the built program |

@@ -47,9 +47,10 @@ pub fn Model.after(self, seen: Model, action: Edit) -> Model fails Refusal {
     :insert_note(NewNote { at, pitch, ticks }) => {
       bar = @find_bar(seen, at.bar)
       seen_ids = seen.bars[at.bar].notes.map(it => it.id)
+      ids = @bars[bar].notes.map(it => it.id)
       edit order = next.note_orders.get_or_insert(@bars[bar].id, [])
-      note = insert_id(edit order, @revision + 1, seen_ids, at.note, @bars[bar].notes.map(it => it.id))
-        else fail Refusal.no_such_note
+      note =
+        insert_id(edit order, @revision + 1, seen_ids, at.note, ids) else fail Refusal.no_such_note
       next.bars[bar].notes.insert(note, ModelNote { id: next.revision, pitch, ticks })
     }
     :delete_note(AtNote { at }) => {
@@ -204,7 +205,8 @@ pub fn random_churn(seen: Score, edit rng: random.Rng) -> Edit {
   at = random_place(seen, edit rng)
   meter = Meter { beats: Beats(32 + rng.below(33)), unit: 4 }
   match rng.below(24) {
-    0 | 1 if seen.bars.size < 3 => :insert_bar(BarMeter { bar: rng.below(seen.bars.size + 1), meter })
+    0 | 1 if seen.bars.size < 3 =>
+      :insert_bar(BarMeter { bar: rng.below(seen.bars.size + 1), meter })
     2 => :delete_bar(AtBar { bar: at.bar })
     3..=14 => :delete_note(AtNote { at })
     else => :insert_note(NewNote { at, pitch: "C4", ticks: Ticks(1 + rng.below(quarter)) })

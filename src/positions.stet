@@ -1,6 +1,7 @@
 // Where a bar or a note is after an edit has been applied. Slurs follow their notes by these rules,
 // and so do edits that were made before their authors had seen that one.
 import ./edits { AtBar, AtNote, BarMeter, Edit, NewNote, Place, Slur }
+import ./tombstones { PlacedEdit }
 
 // Returns none if the edit deleted the bar.
 pub fn follow_bar(bar: Size, applied: Edit) -> Size? {
@@ -41,19 +42,44 @@ pub fn follow_ends(slur: Slur, applied: Edit) -> Slur? {
   Slur { from: try follow_note(slur.from, applied), to: try follow_note(slur.to, applied) }
 }
 
-// A gap is where something can be inserted, and has the position of what comes after it. It
-// outlives its neighbors, and stays after anything that's inserted into it.
-pub fn follow_bar_gap(gap: Size, applied: Edit) -> Size {
-  match applied {
-    :insert_bar(BarMeter { bar, .. }) => past_insertion(gap, bar)
-    :delete_bar(AtBar { bar }) => past_deletion(gap, bar)
+// Where something is to be inserted: before the bar or note at `position`, and before the last
+// `deleted_after` of the deleted ones that lead up to it.
+pub data Gap { position: Size, deleted_after: Size }
+
+pub fn follow_bar_gap(gap: Gap, applied: PlacedEdit) -> Gap {
+  match applied.action {
+    :insert_bar(BarMeter { bar, .. }) => gap.past_insertion(bar, applied.deleted_after)
+    :delete_bar(AtBar { bar }) => gap.past_deletion(bar, applied.deleted_after)
     else => gap
   }
 }
 
-// Returns none if the edit deleted the gap's bar.
-pub fn follow_note_gap(gap: Place, applied: Edit) -> Place? {
-  if applied is :delete_note(AtNote { at }) and at == gap { gap } else { follow_note(gap, applied) }
+// Follows a gap within its bar, which `follow_bar` finds.
+pub fn follow_note_gap(bar: Size, gap: Gap, applied: PlacedEdit) -> Gap {
+  match applied.action {
+    :insert_note(NewNote { at, .. }) if at.bar == bar =>
+      gap.past_insertion(at.note, applied.deleted_after)
+    :delete_note(AtNote { at }) if at.bar == bar =>
+      gap.past_deletion(at.note, applied.deleted_after)
+    else => gap
+  }
+}
+
+// A gap stays after anything that's inserted into it, so those go in order of arrival.
+fn Gap.past_insertion(self, inserted: Size, deleted_after: Size) -> Gap {
+  if inserted == @position and deleted_after < @deleted_after {
+    return Gap { ..self, deleted_after: @deleted_after - deleted_after }
+  }
+
+  Gap { ..self, position: past_insertion(@position, inserted) }
+}
+
+fn Gap.past_deletion(self, deleted: Size, deleted_after: Size) -> Gap {
+  if deleted == @position {
+    return Gap { ..self, deleted_after: @deleted_after + 1 + deleted_after }
+  }
+
+  Gap { ..self, position: past_deletion(@position, deleted) }
 }
 
 fn past_insertion(position: Size, inserted: Size) -> Size {

@@ -13,12 +13,15 @@ import ./origins { deletes_target, is_same_edit }
 import ./protocol { Change, Name, Revision, Submission, Version }
 import ./refusals { Deletion, Refusal }
 import ./score { Score }
+import ./tombstones { PlacedEdit, Tombstones }
 import ./transform { transform }
 
 const score_key = 0
 
-// An edit as it was applied, after it was transformed.
-pub data Entry { author: Name, id: Name, action: Edit, digest: u64 }
+// An edit as it was applied, after it was transformed. `deleted_after` is as in a PlacedEdit, but
+// older servers didn't save it. For their insertions 0 is right, since each counts as made from the
+// revision just before it. For their deletions, a start works it out.
+pub data Entry { author: Name, id: Name, action: Edit, digest: u64, deleted_after: Size = 0 }
 
 type History = store.Table<Revision, Entry>
 
@@ -33,6 +36,12 @@ pub type State {
 
   // Its one row is the latest score. It's in a table so that it's rolled back with the history.
   cache: store.Table<Int, Frozen<Score>, store.Unsaved> = store.Table(),
+
+  // Its one row says where that score's deleted bars and notes are.
+  tombstones: store.Table<Int, Frozen<Tombstones>, store.Unsaved> = store.Table(),
+
+  // Its one row has the true `deleted_after` of each revision whose entry lacks it.
+  recounts: store.Table<Int, Frozen<Map<Revision, Size>>, store.Unsaved> = store.Table(),
 }
 
 pub State is store.Tables
@@ -75,19 +84,31 @@ pub State is saved_state.Stored {
 pub fn load_score() {
   replayed =
     database.state().replay_history() else panic("each edit in the history has applied before")
-  rebuilt = Frozen.of(replayed)
   database.change(rules.no_caller(), (state, tx) => {
     tx.allow_when_full()  // A server with no room for more edits can still send the score.
     if state.cache.has(score_key) { panic("the score is loaded only once") }
-    state.cache.put(score_key, rebuilt)
+    state.load(replayed)
   })
 }
 
-// Returns none if an edit in the history doesn't apply.
-fn State.replay_history(self) -> Score? {
-  claim if is_sound(@history) { result == score_at(@history, @revision()) }
+// The rows of State's unsaved tables.
+data Replayed {
+  score: Frozen<Score>,
+  tombstones: Frozen<Tombstones>,
+  recounts: Frozen<Map<Revision, Size>>,
+}
 
-  var rebuilt = Score.new()
+fn State.load(edit self, replayed: Replayed) {
+  @cache.put(score_key, replayed.score)
+  @tombstones.put(score_key, replayed.tombstones)
+  @recounts.put(score_key, replayed.recounts)
+}
+
+// Returns none if an edit in the history doesn't apply.
+fn State.replay_history(self) -> Replayed? {
+  claim if is_sound(@history) { result?.score.value == score_at(@history, @revision()) }
+
+  var rebuilt = Score.new(), counted = Tombstones.new(), recounts = Map<Revision, Size>()
   spec var done = 0
   for row in @history.all() {
     invariant if is_sound(@history) {
@@ -97,11 +118,18 @@ fn State.replay_history(self) -> Score? {
     }
 
     proof earlier_revisions_replay(@history, done + 1, @revision())
-    rebuilt.apply(row.value().action) catch _ { return none }
+    Entry { action, deleted_after, .. } = row.value()
+    rebuilt.apply(action) catch _ { return none }
+    recount = counted.apply(PlacedEdit { action, deleted_after }).deleted_after
+    if recount != deleted_after { recounts[row.key()] = recount }
     spec done += 1
   }
 
-  rebuilt
+  Replayed {
+    score: Frozen.of(rebuilt),
+    tombstones: Frozen.of(counted),
+    recounts: Frozen.of(recounts),
+  }
 }
 
 pub fn State.score(self) -> Frozen<Score> {
@@ -129,7 +157,7 @@ pub fn State.change(self, revision: Revision) -> Change {
   claim @history.row(revision) is some(entry)
     and (result.author, result.id, result.action) == (entry.author, entry.id, entry.action)
 
-  Entry { author, id, action, digest } =
+  Entry { author, id, action, digest, .. } =
     @history.get(revision) else panic("only a saved revision is sent")
   Change { revision, digest: digest.hex(16), author, id, action }
 }
@@ -180,9 +208,7 @@ pub fn State.submit(edit self, author: Name, submission: Submission) -> Outcome 
   }
 
   // An edit that's refused leaves the score and its history as they were.
-  claim if result is :refused(_) {
-    identical(@history, old @history) and identical(@cache, old @cache)
-  }
+  claim if result is :refused(_) { identical(self, State { ..old self, receipts: @receipts }) }
 
   Submission { id, base, action } = submission
   if @receipts.get((author, id)) is some(receipt) {
@@ -197,38 +223,52 @@ pub fn State.submit(edit self, author: Name, submission: Submission) -> Outcome 
 
 fn State.add_revision(edit self, author: Name, submission: Submission) -> Revision fails Refusal {
   spec earlier = @history
-  action = @bring_up_to_date(submission)
+  placed = @bring_up_to_date(submission)
   var edited = @score().into_owned()
-  edited.apply(action)
+  edited.apply(placed.action)
   @cache.put(score_key, Frozen.of(edited))
 
+  var counted = (@tombstones.get(score_key) else panic("the score is loaded")).into_owned()
+  PlacedEdit { action, deleted_after } = counted.apply(placed)
+  @tombstones.put(score_key, Frozen.of(counted))
+
   digest = xxh.xxh64("{@digest(@revision())} {author} {submission.id} {json.encode(action)}")
-  @history.insert(@revision() + 1, Entry { author, id: submission.id, action, digest })
+  @history.insert(@revision() + 1, Entry {
+    author,
+    id: submission.id,
+    action,
+    digest,
+    deleted_after,
+  })
+
   proof later_rows_are_ignored(earlier, @history, earlier.size())
   @revision()
 }
 
 // Transforms an edit past each revision since its base.
-fn State.bring_up_to_date(self, submission: Submission) -> Edit fails Refusal {
-  claim if is_sound(@history) and succeeds { lands_as(result, submission, @history) }
+fn State.bring_up_to_date(self, submission: Submission) -> PlacedEdit fails Refusal {
+  claim if is_sound(@history) and succeeds { lands_as(result.action, submission, @history) }
   claim if is_sound(@history) and fails reason { is_fair_refusal(reason, submission, @history) }
 
   if submission.base > @revision() { fail Refusal.no_such_revision }
-  var action = submission.action
+  recounts = @recounts.get(score_key) else panic("the score is loaded")
+  var pending = PlacedEdit { action: submission.action }
   spec var done: Int = submission.base
   proof earlier_revisions_replay(@history, done, @revision())
   for row in @history.all().after(submission.base) {
     invariant if is_sound(@history) {
       submission.base <= done <= @revision()
         and has_rows_after(_rest.rows_left(), @history, done)
-        and is_up_to_date(action, submission, @history, done)
+        and is_up_to_date(pending.action, submission, @history, done)
     }
 
-    proof transforms_one_more(action, submission, @history, done)
-    applied = row.value().action
-    action = transform(action, applied) else {
+    entry = row.value()
+    deleted_after = recounts.value.get(row.key()) else entry.deleted_after
+    applied = PlacedEdit { action: entry.action, deleted_after }
+    proof transforms_one_more(pending, applied, submission, @history, done)
+    pending = transform(pending, applied) else {
       deletion = Deletion { revision: row.key() }
-      fail if applied is :delete_bar(_) {
+      fail if applied.action is :delete_bar(_) {
         Refusal.bar_deleted(deletion)
       } else {
         Refusal.note_deleted(deletion)
@@ -238,7 +278,7 @@ fn State.bring_up_to_date(self, submission: Submission) -> Edit fails Refusal {
     spec done += 1
   }
 
-  action
+  pending
 }
 
 // ## Terms for the claims

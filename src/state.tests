@@ -12,9 +12,23 @@ const opening = [
   "insert_note 1.1 F4 1/4",
 ]
 
+// Rebuilds all that isn't saved.
+fn State.restart(edit self) {
+  @load(@replay_history() else panic("the history should replay"))
+}
+
+// Restarts on the history as an older server would have saved it.
+fn State.upgrade(edit self) {
+  for revision in 1..=@revision() {
+    _ = @history.update(revision, entry => { entry.deleted_after = 0 })
+  }
+
+  @restart()
+}
+
 fn empty_state() -> State {
   var state = State {}
-  state.cache.put(score_key, Frozen.of(Score.new()))
+  state.restart()
   state
 }
 
@@ -173,17 +187,21 @@ test "two histories that differ anywhere have different digests from then on" {
 }
 
 // Submits random edits from up to `max_lag` revisions back, and expects each to get the model's
-// answer and leave its score. Returns the reasons that were given for refusals.
+// answer and leave its score. Returns the reasons that were given for refusals. The first
+// `old_edits` stand for an older server's, so each is made from the revision just before it.
 fn compare_with_model(
   seed: u64,
   max_lag: Size,
   draw: fn(Score, edit random.Rng) -> Edit,
+  old_edits: Size = 0,
 ) -> List<Refusal> {
   var rng = random.new(seed), state = empty_state(), reasons = List<Refusal>()
   var models: List<Model> = [Model.new()], scores: List<Frozen<Score>> = [state.score()]
   for step in 0..300 {
+    if step == old_edits { state.upgrade() }
+    if step % 100 == 50 { state.restart() }
     latest = state.revision()
-    base = latest - rng.below(min(latest, max_lag) + 1)
+    base = if step < old_edits { latest } else { latest - rng.below(min(latest, max_lag) + 1) }
     action = draw(scores[base].value, edit rng)
     outcome = state.submit("ann", Submission { id: "e{step}", base, action })
 
@@ -200,7 +218,7 @@ fn compare_with_model(
     expect models[state.revision()].matches(state.score().value)
   }
 
-  expect state.replay_history() == state.score().value
+  expect state.replay_history()?.score.value == state.score().value
   reasons
 }
 
@@ -212,6 +230,24 @@ test "edits from any past revision do what they do in a model that gives each no
 
 test "insertions among many deleted neighbors go where they do in the model" (seed: u64) {
   _ = compare_with_model(seed, each(4, 40), random_churn)
+}
+
+test "insertions go where they do in the model, among what an older server deleted" (seed: u64) {
+  _ = compare_with_model(seed, 60, random_churn, old_edits: 120)
+}
+
+// The older server didn't record that the D4 had already gone when it deleted the C4.
+test "notes that an older server deleted keep their order" {
+  var state = opened_state()
+  for line in ["delete_bar 1", "delete_note 0.1", "delete_note 0.0"] {
+    expect state.refusal_of(6, line) is none
+  }
+
+  state.upgrade()
+  expect state.refusal_of(6, "insert_note 0.1 B4 1/8") is none
+  if each(true, false) { state.restart() }
+  expect state.refusal_of(6, "insert_note 0.0 A4 1/8") is none
+  expect shown(state.score().value) == "bar 0 3/4 A4:1/8 B4:1/8"
 }
 
 test "the random edits meet each reason that a small score can give for a refusal" {

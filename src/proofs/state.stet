@@ -21,35 +21,43 @@ pub proof fn later_rows_are_ignored(one: History, other: History, revision: Revi
   }
 }
 
-proof fn range_is_kept(action: Edit, applied: Edit, before: Score) {
-  claim if before.after(applied) is some(after) and transform(action, applied) returns some(moved) {
-    is_in_range(moved, after.bars) == is_in_range(action, before.bars)
+proof fn range_is_kept(pending: PlacedEdit, applied: PlacedEdit, before: Score) {
+  claim if before.after(applied.action) is some(after)
+      and transform(pending, applied) returns some(moved) {
+    is_in_range(moved.action, after.bars) == is_in_range(pending.action, before.bars)
   }
 }
 
-proof fn transforms_one_more(action: Edit, submission: Submission, history: History, done: Int) {
+proof fn transforms_one_more(
+  pending: PlacedEdit,
+  applied: PlacedEdit,
+  submission: Submission,
+  history: History,
+  done: Int,
+) {
   claim if is_sound(history)
       and submission.base <= done < history.size()
-      and is_up_to_date(action, submission, history, done)
-      and history.row(done + 1) is some(entry)
-      and transform(action, entry.action) returns outcome {
+      and is_up_to_date(pending.action, submission, history, done)
+      and history.row(done + 1)?.action == applied.action
+      and transform(pending, applied) returns outcome {
     match outcome {
-      some(moved) => is_up_to_date(moved, submission, history, done + 1)
-      none => deletion_in(done + 1, submission, history) == entry.action
+      some(moved) => is_up_to_date(moved.action, submission, history, done + 1)
+      none => deletion_in(done + 1, submission, history) == applied.action
     }
   }
 
   if not is_sound(history) or not (submission.base <= done < history.size()) { return }
-  if not is_up_to_date(action, submission, history, done) { return }
-  applied = history.row(done + 1)?.action else return
+  if not is_up_to_date(pending.action, submission, history, done) { return }
   before = score_at(history, done) else return
   missed = edits_between(history, submission.base, done)
   earlier_revisions_replay(history, done + 1, history.size())
-  range_is_kept(action, applied, before)
-  if transform(action, applied) returns outcome {
+  range_is_kept(pending, applied, before)
+  if transform(pending, applied) returns outcome {
     match outcome {
-      some(moved) => origins.same_edit_chains(submission.action, action, moved, missed, applied)
-      none => origins.deletion_chains(submission.action, action, missed, applied)
+      some(moved) => origins.same_edit_chains(
+        submission.action, pending.action, moved.action, missed, applied.action,
+      )
+      none => origins.deletion_chains(submission.action, pending.action, missed, applied.action)
     }
   }
 }

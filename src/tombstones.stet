@@ -1,0 +1,73 @@
+// Deleted bars and notes keep their places in the order, unseen. Only the server knows of them. It
+// just counts how many are in each gap, so a long run of them costs no more than one.
+import ./edits { AtBar, AtNote, BarMeter, Edit, NewNote }
+
+// An edit, and how many deleted neighbors directly follow the bar or note that it inserts or
+// deletes. An insertion starts with none, since it's directly before something that its author saw.
+pub data PlacedEdit { action: Edit, deleted_after: Size = 0 }
+
+// How many deleted ones are in the gap before each bar or note, and then in the gap at the end.
+type Counts = List<Size>
+
+const group_count = 32
+
+// Each edit makes a copy of this, which shares the parts that the edit leaves alone.
+pub type Tombstones {
+  bars: Frozen<Counts> = Frozen.of([0]),
+  bar_ids: Frozen<List<Size>> = Frozen.of([]),  // by position
+  next_id: Size = 0,
+
+  // The counts within each bar, by its id. They're in groups, since copying a list with an item for
+  // each bar would double the time that an edit takes in a long score.
+  notes: List<Frozen<Map<Size, Counts>>> = List.filled(group_count, Frozen.of(Map<Size, Counts>())),
+}
+
+pub fn Tombstones.new() -> Tombstones { Tombstones {} }
+
+// Call this with each edit that the score has accepted. Returns it with its `deleted_after`, which
+// for a deletion is only known here.
+pub fn Tombstones.apply(edit self, applied: PlacedEdit) -> PlacedEdit {
+  var deleted_after = applied.deleted_after
+  match applied.action {
+    :insert_bar(BarMeter { bar, .. }) => {
+      @bars.edit_value(gaps => split_gap(edit gaps, bar, deleted_after))
+      id = @next_id
+      @next_id += 1
+      @bar_ids.edit_value(ids => ids.insert(bar, id))
+      @notes[id % group_count].edit_value(group => { group[id] = [0] })
+    }
+    :delete_bar(AtBar { bar }) => {
+      @bars.edit_value(gaps => { deleted_after = join_gaps(edit gaps, bar) })
+      id = @bar_ids.value[bar]
+      @bar_ids.edit_value(ids => { _ = ids.remove(bar) })
+      @notes[id % group_count].edit_value(group => { _ = group.swap_remove(id) })
+    }
+    :insert_note(NewNote { at, .. }) =>
+      @edit_notes(at.bar, gaps => split_gap(edit gaps, at.note, deleted_after))
+    :delete_note(AtNote { at }) =>
+      @edit_notes(at.bar, gaps => { deleted_after = join_gaps(edit gaps, at.note) })
+    :set_meter(_) | :set_pitch(_) | :set_length(_) | :add_slur(_) | :remove_slur(_) => {}
+  }
+
+  PlacedEdit { ..applied, deleted_after }
+}
+
+fn Tombstones.edit_notes(edit self, bar: Size, change: nonblocking fn(edit Counts)) {
+  id = @bar_ids.value[bar]
+  @notes[id % group_count].edit_value(group => {
+    edit gaps = group.get(id) else panic("each bar has its counts")
+    change(edit gaps)
+  })
+}
+
+fn split_gap(edit gaps: Counts, inserted: Size, deleted_after: Size) {
+  gaps[inserted] -= deleted_after
+  gaps.insert(inserted + 1, deleted_after)
+}
+
+// Returns how many were in the second gap.
+fn join_gaps(edit gaps: Counts, deleted: Size) -> Size {
+  deleted_after = gaps.remove(deleted + 1)
+  gaps[deleted] += 1 + deleted_after
+  deleted_after
+}

@@ -117,7 +117,7 @@ src/meaning.stet and src/origins.stet define "valid", "what it asked" and "the s
 - Where an insertion goes among deleted neighbors and insertions that its author hadn't seen, and so that one put before a note or bar comes out before one put after it. Which of two insertions at one position goes first is proved for one missed edit at a time, given how many deleted neighbors follow each. Counting those is only tested. The model checks the whole order, across restarts, and another test checks it against what each author saw.
 - That an older server's data opens unchanged, and where later insertions go in it.
 - That the test client outlasts an outage or gives up in time, and that clients which stop reading leave memory for edits.
-- Speed at full size, by slow/largest.py, which the gate doesn't run.
+- Speed at full size, and after many deletions, by the scripts in slow/, which the gate doesn't run.
 
 ## The code
 | In src/ | |

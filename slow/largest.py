@@ -59,6 +59,10 @@ try:
     assert refusal("note", latest, new_note(0)) == "overflow"
     assert timed("an edit from revision 0", lambda: refusal("bar", 0, NEW_BAR)) == "too_many_bars"
 
+    # A deleted bar leaves room for another, even one that's put before it.
+    submit_all([{"op": "delete_bar", "bar": MAX_BARS - 1}])
+    assert ann.submit("late", latest, {**NEW_BAR, "bar": MAX_BARS - 1})["type"] == "applied"
+
     server.kill()
     server.wait()
     server = timed("a restart", start_server)

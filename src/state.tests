@@ -277,6 +277,25 @@ fn Series.deletion(self, at: Size) -> Text {
   if self is :bars { "delete_bar {at}" } else { "delete_note 0.{at}" }
 }
 
+test "more may be deleted than a score or a bar can hold, and each keeps its place" {
+  series = each(Series.all)
+  var state = empty_state()
+  if series is :notes { expect state.refusal_of(0, "insert_bar 0 4/4") is none }
+  first = state.revision() + 1
+  for _ in 0..=10_000 {
+    expect state.refusal_of(state.revision(), series.insertion(0, 64)) is none
+    expect state.refusal_of(state.revision(), series.deletion(0)) is none
+  }
+
+  // These go after the first that was entered, and then before the last, the second and the first.
+  last = state.revision() - 1
+  expect state.refusal_of(first, series.insertion(1, 4)) is none
+  expect state.refusal_of(last, series.insertion(0, 3)) is none
+  expect state.refusal_of(first + 2, series.insertion(0, 2)) is none
+  expect state.refusal_of(first, series.insertion(0, 1)) is none
+  expect series.ids(state.score().value) == [1, 2, 3, 4]
+}
+
 // What an author saw on each side of an insertion.
 data Sides { earlier: List<Int>, later: List<Int> }
 

@@ -17,7 +17,7 @@ None.
 - A bar may be part full, and the time that's left is silence at its end. Deleting a note closes the gap. To keep the later notes where they are, turn it into a rest.
 - Notes never stretch a bar. An edit may correct its meter, if its notes still fit.
 - There are no accounts, so anyone who can reach the port may edit under any name.
-- Data from a server that didn't keep the places of deleted notes and bars opens with the same score, revisions, digests and answers. For placing later insertions, each change that it saved counts as made from the revision just before it.
+- Data from a server that didn't keep the places of deleted notes and bars opens with the same score, revisions, digests and answers. For placing later insertions, each change that it saved counts as made from the revision just before it. It can take a tenth more memory than it did, so if it had filled the memory, raise `STET_MEMORY` by that much or more. Going back to that server may take a backup.
 - Deleting and entering the same note thousands of times doesn't slow later edits from the latest revision, and slows a start no more than as many other edits would.
 - A score may have 10,000 bars and 20,000 slurs, and a bar 256 notes. An edit that would pass one of these is refused.
 - A meter has 1 to 64 beats, and its unit is a power of two up to 64. A length has to be a whole number of ticks, so triplets, quintuplets and septuplets can be written, but not elevenths.
@@ -28,7 +28,7 @@ None.
 - Using an id again for a different edit or base is refused as `id_reused`.
 - Several connections may use one name, and they then share its ids.
 - An edit may be based on any past revision, because no history or answer is ever dropped. Once they fill the memory or the disk, new edits get `unavailable`, and clients can still read.
-- There's no quota, since the server is for a team on a network that it trusts. One client can take every connection, or fill the memory with edits, even refused ones. About 575,000 edits fill 64 MB. An edit from an old revision holds up the others, by 80 ms for each million revisions that it's behind.
+- There's no quota, since the server is for a team on a network that it trusts. One client can take every connection, or fill the memory with edits, even refused ones. About 560,000 edits fill 64 MB. An edit from an old revision holds up the others, by about 90 ms for each million revisions that it's behind.
 - A start replays the whole history before it listens. That takes under a second for 50,000 edits to 1,000 bars with 2,000 slurs, and about 15 seconds for each 100,000 edits to a score with 20,000 slurs.
 - A client has a minute to say hello, and after that may be silent for as long as it likes. It has 30 seconds to finish a line that it has begun. One that reads nothing for a minute while messages are waiting is disconnected.
 - The server takes one connection for each 3 MB of its memory limit, and tells any more that it's `unavailable`.

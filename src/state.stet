@@ -40,8 +40,9 @@ pub type State {
   // Its one row says where that score's deleted bars and notes are.
   tombstones: store.Table<Int, Frozen<Tombstones>, store.Unsaved> = store.Table(),
 
-  // Its one row has the true `deleted_after` of each revision whose entry lacks it.
-  recounts: store.Table<Int, Frozen<Map<Revision, Size>>, store.Unsaved> = store.Table(),
+  // Its one row has the `deleted_after` that an older server didn't save, indexed by revision. It
+  // has to be small, since that server's history may have all but filled the memory.
+  recounts: store.Table<Int, Frozen<List<u32>>, store.Unsaved> = store.Table(),
 }
 
 pub State is store.Tables
@@ -92,11 +93,7 @@ pub fn load_score() {
 }
 
 // The rows of State's unsaved tables.
-data Replayed {
-  score: Frozen<Score>,
-  tombstones: Frozen<Tombstones>,
-  recounts: Frozen<Map<Revision, Size>>,
-}
+data Replayed { score: Frozen<Score>, tombstones: Frozen<Tombstones>, recounts: Frozen<List<u32>> }
 
 fn State.load(edit self, replayed: Replayed) {
   @cache.put(score_key, replayed.score)
@@ -108,7 +105,7 @@ fn State.load(edit self, replayed: Replayed) {
 fn State.replay_history(self) -> Replayed? {
   claim if is_sound(@history) { result?.score.value == score_at(@history, @revision()) }
 
-  var rebuilt = Score.new(), counted = Tombstones.new(), recounts = Map<Revision, Size>()
+  var rebuilt = Score.new(), counted = Tombstones.new(), recounts = List<u32>()
   spec var done = 0
   for row in @history.all() {
     invariant if is_sound(@history) {
@@ -121,10 +118,15 @@ fn State.replay_history(self) -> Replayed? {
     Entry { action, deleted_after, .. } = row.value()
     rebuilt.apply(action) catch _ { return none }
     recount = counted.apply(PlacedEdit { action, deleted_after }).deleted_after
-    if recount != deleted_after { recounts[row.key()] = recount }
+    if recount != deleted_after {
+      recounts.grow_to(row.key(), 0)  // The entries that this skips are old too, and rightly 0.
+      recounts.push(u32(recount))
+    }
+
     spec done += 1
   }
 
+  recounts.shrink_to_fit()
   Replayed {
     score: Frozen.of(rebuilt),
     tombstones: Frozen.of(counted),
@@ -263,7 +265,7 @@ fn State.bring_up_to_date(self, submission: Submission) -> PlacedEdit fails Refu
     }
 
     entry = row.value()
-    deleted_after = recounts.value.get(row.key()) else entry.deleted_after
+    deleted_after = recounts.value.get(row.key()).map(count => Size(count)) else entry.deleted_after
     applied = PlacedEdit { action: entry.action, deleted_after }
     proof transforms_one_more(pending, applied, submission, @history, done)
     pending = transform(pending, applied) else {

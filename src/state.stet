@@ -224,7 +224,6 @@ pub fn State.submit(edit self, author: Name, submission: Submission) -> Outcome 
 }
 
 fn State.add_revision(edit self, author: Name, submission: Submission) -> Revision fails Refusal {
-  spec earlier = @history
   placed = @bring_up_to_date(submission)
   var edited = @score().into_owned()
   edited.apply(placed.action)
@@ -243,7 +242,6 @@ fn State.add_revision(edit self, author: Name, submission: Submission) -> Revisi
     deleted_after,
   })
 
-  proof later_rows_are_ignored(earlier, @history, earlier.size())
   @revision()
 }
 

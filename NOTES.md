@@ -6,11 +6,12 @@ None.
 ## Rules that must always hold
 1. Once messages settle, everyone has an identical score, including those who were away.
 2. An edit that I send again never applies twice, and gets the answer that it got the first time.
-3. No bar ever holds more than its length. If my edit would overfill one, it's refused and I'm told why.
+3. In no revision does a bar hold more than its length. If my edit would overfill one, it's refused and I'm told why.
 4. No slur hangs from a deleted note, or slips onto a different one, wherever an insertion lands.
-5. My edit lands on the note or bar that I was looking at, or else it's refused.
+5. My edit lands on the note or bar that I was looking at, or else it's refused. So does each step of my correction, or else all of it is refused.
 6. An edit that I was told about is never lost, even if the server crashes.
 7. If one insertion was put before a note or bar, and another after that same one, they come out in that order, whatever has been deleted and whichever arrived first.
+8. A correction applies whole and once, or not at all. Nobody ever sees a part of one.
 
 ## Other rules
 - One server holds one score, which is a single line of music with no chords.
@@ -21,9 +22,11 @@ None.
 - Deleting and entering the same note thousands of times doesn't slow later edits from the latest revision, and slows a start no more than as many other edits would.
 - A score may have 10,000 bars and 20,000 slurs, and a bar 256 notes. An edit that would pass one of these is refused.
 - A meter has 1 to 64 beats, and its unit is a power of two up to 64. A length has to be a whole number of ticks, so triplets, quintuplets and septuplets can be written, but not elevenths.
-- A position over 10,000 is a bad request, and not a refusal.
+- A position over 10,000 is a bad request, and not a refusal, in a correction's step too.
 - Slurs may overlap and nest, but no two join the same pair of notes.
-- If an edit could be refused for several reasons, the earliest deletion of something that it names comes first. A slur's first note is checked before its second, and an overflow comes before the limit on notes.
+- If an edit could be refused for several reasons, the earliest deletion of something that it names comes first. A slur's first note is checked before its second, and an overflow comes before the limit on notes. Of two deletions in one correction, the earlier step's comes first.
+- In a correction, even one of one step, the limit on notes comes before an overflow. Its "first" overfull bar is the one nearest the start of the score.
+- A correction of one step stays a correction, so it's a different edit from that step alone.
 - A refusal is final for that id. To try again, send the edit under a new one.
 - Using an id again for a different edit or base is refused as `id_reused`.
 - Several connections may use one name, and they then share its ids.
@@ -33,3 +36,4 @@ None.
 - A client has a minute to say hello, and after that may be silent for as long as it likes. It has 30 seconds to finish a line that it has begun. One that reads nothing for a minute while messages are waiting is disconnected.
 - The server takes one connection for each 3 MB of its memory limit, and tells any more that it's `unavailable`.
 - The test client exits with 2 if any line wasn't a command, after it has run the others.
+- In the test client, corrections don't nest, so the first `end` or `cancel` closes one that had a second `begin`. Until a spoiled one is closed, its edits are dropped and other commands still run. `resend` ignores a correction that wasn't submitted.

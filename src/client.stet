@@ -2,17 +2,17 @@
 // while a command is waiting for something, so that it's easy to make edits from an old revision.
 import io
 import settings
-import ./edits { Edit, Slur }
+import ./edits { Step, Slur }
 import ./link { Disconnected, Link, Rejected }
 import ./protocol { BarContents, Change, Hello, Message, Name, Revision, Submission }
 import ./replica { Replica }
 import ./retries { Retries }
 import ./score { max_bars }
-import ./shorthand { edit_text }
+import ./shorthand { step_text }
 
 const max_silence = 10s
 
-type Command = submit(Edit) | resend | show | offline | sync | wait_for(Revision)
+type Command = submit(Step) | resend | show | offline | sync | wait_for(Revision)
 
 // What to wait for, once each edit has been answered.
 type Goal = answered | synced | revision(Revision)
@@ -53,7 +53,7 @@ fn parse_command(line: Str) -> Command? {
     ["sync"] => :sync
     ["wait", revision] => :wait_for(try shorthand.parse_number(revision))
     else => {
-      action = try shorthand.parse_edit(line)
+      action = try shorthand.parse_step(line)
       if action.largest_position() <= max_bars { :submit(action) } else { none }
     }
   }
@@ -171,7 +171,7 @@ fn Client.exchange(edit self, edit current: Link, submission: Submission) {
     :applied(applied) if applied.id == submission.id =>
       Console.print("applied as revision {applied.revision}")
     :refused(refused) if refused.id == submission.id =>
-      Console.print("refused {edit_text(submission.action)}: {refused.message}")
+      Console.print("refused {step_text(submission.action)}: {refused.message}")
     else => fail unexpected()
   }
 }
@@ -204,7 +204,7 @@ fn Client.next_reply(edit self, edit current: Link) -> Message {
 
 fn Client.apply(edit self, change: Change) {
   @replica.apply(change)
-  Console.print("{change.revision} {change.author}: {edit_text(change.action)}")
+  Console.print("{change.revision} {change.author}: {step_text(change.action)}")
 }
 
 fn unexpected() -> Rejected { Rejected { why: "it sent a message out of turn" } }

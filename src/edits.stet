@@ -2,7 +2,7 @@
 import json { Json }
 import ./notation { Meter, Pitch, Ticks }
 
-pub type Edit =
+pub type Step =
   | insert_bar(BarMeter)  // The new bar is empty, and takes this position.
   | delete_bar(AtBar)
   | set_meter(BarMeter)
@@ -13,7 +13,7 @@ pub type Edit =
   | add_slur(Slur)
   | remove_slur(Slur)
 
-pub Edit is Json { tag = :member("op") }
+pub Step is Json { tag = :member("op") }
 
 // The position of a note or a rest.
 pub data Place is Json { bar: Size, note: Size }
@@ -33,7 +33,7 @@ pub data NewPitch is Json { at: Place, pitch: Pitch }
 pub data NewLength is Json { at: Place, ticks: Ticks }
 
 // Returns the largest bar or note number that the edit names.
-pub fn Edit.largest_position(self) -> Size {
+pub fn Step.largest_position(self) -> Size {
   match self {
     :insert_bar(BarMeter { bar, .. })
       | :set_meter(BarMeter { bar, .. })

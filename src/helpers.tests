@@ -1,9 +1,9 @@
 // Lets the tests write edits and scores in shorthand.
-import ./edits { Edit }
+import ./edits { Step }
 import ./score { Score }
 import ./shorthand
 
-pub fn edit_of(line: Str) -> Edit { shorthand.parse_edit(line) else panic("that isn't an edit") }
+pub fn edit_of(line: Str) -> Step { shorthand.parse_step(line) else panic("that isn't an edit") }
 
 pub fn score_of(lines: [Str]) -> Score {
   var built = Score.new()

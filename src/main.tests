@@ -7,7 +7,7 @@ import server/scenarios {
 }
 import ./helpers { edit_of }
 import ./protocol { Hello, Message, Name, Request, Revision, Submission, Version }
-import ./shorthand { edit_text }
+import ./shorthand { step_text }
 
 with scenarios
 
@@ -35,7 +35,7 @@ fn summary(message: Message) -> Text {
     :bar(bar) => "bar of {bar.notes.size}"
     :slur(_) => "slur"
     :snapshot(version) => "snapshot {version.revision}"
-    :change(change) => "{change.revision} {change.author}: {edit_text(change.action)}"
+    :change(change) => "{change.revision} {change.author}: {step_text(change.action)}"
     :synced(version) => "synced {version.revision}"
     :applied(applied) => "applied {applied.id} as {applied.revision}"
     :refused(refused) => "refused {refused.id}: {refused.message}"

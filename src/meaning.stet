@@ -1,7 +1,7 @@
 // What each edit means, in terms for the claims. Nothing here runs. It's written apart from the
 // code that it judges, down to the limits, so that one slip can't change both.
 import ./bars { Bar }
-import ./edits { AtBar, AtNote, BarMeter, Edit, NewLength, NewNote, NewPitch, Place, Slur }
+import ./edits { AtBar, AtNote, BarMeter, Step, NewLength, NewNote, NewPitch, Place, Slur }
 import ./notation { Meter, Note, rest }
 import ./positions { follow_note }
 import ./refusals { Overflow, Refusal }
@@ -30,7 +30,7 @@ spec fn runs_forward(slur: Slur) -> Bool {
 spec data Draft { bar: Int, meter: Meter, notes: List<Note> }
 
 // Returns none unless the edit changes what's in a bar, at a position that exists.
-spec fn draft_of(action: Edit, all: [Frozen<Bar>]) -> Draft? {
+spec fn draft_of(action: Step, all: [Frozen<Bar>]) -> Draft? {
   match action {
     :set_meter(BarMeter { bar, meter }) if bar < all.size => Draft {
       bar,
@@ -61,7 +61,7 @@ spec fn Draft.needed(self) -> Int { @notes.sum(note => note.ticks) }
 spec fn Draft.fits(self) -> Bool { @needed() <= @meter.length() }
 
 // The bars are as the edit asked, and every other bar is as it was.
-pub spec fn is_carried_out(action: Edit, before: [Frozen<Bar>], after: [Frozen<Bar>]) -> Bool {
+pub spec fn is_carried_out(action: Step, before: [Frozen<Bar>], after: [Frozen<Bar>]) -> Bool {
   match action {
     :insert_bar(BarMeter { bar, meter }) => bar < after.size
       and after.without(bar) == before
@@ -86,12 +86,12 @@ pub spec fn is_carried_out(action: Edit, before: [Frozen<Bar>], after: [Frozen<B
 // ## Which edits are refused, and why
 
 // The score has each bar, note or gap that the edit names.
-pub spec fn is_in_range(action: Edit, all: [Frozen<Bar>]) -> Bool {
+pub spec fn is_in_range(action: Step, all: [Frozen<Bar>]) -> Bool {
   if action is :remove_slur(Slur { from, to }) { return has_note(all, from) and has_note(all, to) }
   not lacks_bar(action, all) and not lacks_note(action, all)
 }
 
-pub spec fn is_allowed(action: Edit, all: [Frozen<Bar>], slurs: [Slur]) -> Bool {
+pub spec fn is_allowed(action: Step, all: [Frozen<Bar>], slurs: [Slur]) -> Bool {
   match action {
     :insert_bar(BarMeter { bar, .. }) => bar <= all.size and all.size < 10_000
     :delete_bar(AtBar { bar }) => bar < all.size
@@ -105,7 +105,7 @@ pub spec fn is_allowed(action: Edit, all: [Frozen<Bar>], slurs: [Slur]) -> Bool 
 // Of an edit that would overfill a bar, the only true reason is `overflow` with the right figures.
 pub spec fn is_true_reason(
   reason: Refusal,
-  action: Edit,
+  action: Step,
   all: [Frozen<Bar>],
   slurs: [Slur],
 ) -> Bool {
@@ -129,7 +129,7 @@ pub spec fn is_true_reason(
   }
 }
 
-spec fn lacks_bar(action: Edit, all: [Frozen<Bar>]) -> Bool {
+spec fn lacks_bar(action: Step, all: [Frozen<Bar>]) -> Bool {
   match action {
     :insert_bar(BarMeter { bar, .. }) => bar > all.size
     :delete_bar(AtBar { bar }) | :set_meter(BarMeter { bar, .. }) => bar >= all.size
@@ -142,7 +142,7 @@ spec fn lacks_bar(action: Edit, all: [Frozen<Bar>]) -> Bool {
   }
 }
 
-spec fn lacks_note(action: Edit, all: [Frozen<Bar>]) -> Bool {
+spec fn lacks_note(action: Step, all: [Frozen<Bar>]) -> Bool {
   match action {
     :insert_note(NewNote { at, .. }) => at.bar < all.size and at.note > all[at.bar].notes.size
     :delete_note(AtNote { at })
@@ -163,7 +163,7 @@ spec fn is_rest(all: [Frozen<Bar>], at: Place) -> Bool {
 
 // ## Following a note
 
-spec fn is_deleted_by(place: Place, action: Edit) -> Bool {
+spec fn is_deleted_by(place: Place, action: Step) -> Bool {
   match action {
     :delete_bar(deleted) => deleted.bar == place.bar
     :delete_note(deleted) => deleted.at == place
@@ -171,7 +171,7 @@ spec fn is_deleted_by(place: Place, action: Edit) -> Bool {
   }
 }
 
-pub spec fn corrected(note: Note, place: Place, action: Edit) -> Note {
+pub spec fn corrected(note: Note, place: Place, action: Step) -> Note {
   match action {
     :set_pitch(NewPitch { at, pitch }) if at == place => Note { ..note, pitch }
     :set_length(NewLength { at, ticks }) if at == place => Note { ..note, ticks }
@@ -183,7 +183,7 @@ pub spec fn corrected(note: Note, place: Place, action: Edit) -> Note {
 // has changed only if the edit was a correction to it.
 pub spec fn is_followed(
   place: Place,
-  action: Edit,
+  action: Step,
   before: [Frozen<Bar>],
   after: [Frozen<Bar>],
 ) -> Bool {

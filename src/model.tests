@@ -1,7 +1,7 @@
 // A slow, plain model of a score, written from the spec. Every bar and note has an id that never
 // changes, so nothing has to be transformed or moved. It shares only types with the real code.
 import random
-import ./edits { AtBar, AtNote, BarMeter, Edit, NewLength, NewNote, NewPitch, Place, Slur }
+import ./edits { AtBar, AtNote, BarMeter, Step, NewLength, NewNote, NewPitch, Place, Slur }
 import ./notation { Beats, Meter, Note, Pitch, Ticks }
 import ./refusals { Deletion, Overflow, Refusal }
 import ./score { Score }
@@ -25,7 +25,7 @@ pub type Model {
 pub fn Model.new() -> Model { Model {} }
 
 // Returns the model after an edit whose author was looking at `seen`.
-pub fn Model.after(self, seen: Model, action: Edit) -> Model fails Refusal {
+pub fn Model.after(self, seen: Model, action: Step) -> Model fails Refusal {
   named = seen.ids_named_by(action)
   if @deleted.first_where(((id, _)) => named.has(id)) is some((_, reason)) { fail reason }
 
@@ -89,7 +89,7 @@ pub fn Model.after(self, seen: Model, action: Edit) -> Model fails Refusal {
 }
 
 // Returns the ids of the bars and notes that an edit can't do without.
-fn Model.ids_named_by(self, action: Edit) -> List<Int> {
+fn Model.ids_named_by(self, action: Step) -> List<Int> {
   ids: List<Int?> = match action {
     :insert_bar(_) => []
     :delete_bar(AtBar { bar }) | :set_meter(BarMeter { bar, .. }) => [@bar_id(bar)]
@@ -178,7 +178,7 @@ pub fn Model.matches(self, real: Score) -> Bool {
 // ## Random edits
 
 // Returns an edit that usually makes sense in this score. Scores stay small, so that edits collide.
-pub fn random_edit(seen: Score, edit rng: random.Rng) -> Edit {
+pub fn random_edit(seen: Score, edit rng: random.Rng) -> Step {
   at = random_place(seen, edit rng)
   meter = Meter { beats: Beats(2 + rng.below(3)), unit: 4 }
   pitch =
@@ -201,7 +201,7 @@ pub fn random_edit(seen: Score, edit rng: random.Rng) -> Edit {
 
 // Returns an insertion or a deletion, of a bar or else a note. These leave long runs of deleted
 // neighbors.
-pub fn random_churn(seen: Score, edit rng: random.Rng) -> Edit {
+pub fn random_churn(seen: Score, edit rng: random.Rng) -> Step {
   at = random_place(seen, edit rng)
   meter = Meter { beats: Beats(32 + rng.below(33)), unit: 4 }
   match rng.below(24) {

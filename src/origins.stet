@@ -3,7 +3,7 @@
 part proofs/origins
 
 import ./bars { Bar }
-import ./edits { AtBar, AtNote, BarMeter, Edit, NewLength, NewNote, NewPitch, Place, Slur }
+import ./edits { AtBar, AtNote, BarMeter, Step, NewLength, NewNote, NewPitch, Place, Slur }
 import ./meaning { corrected, has_note }
 
 // Positions with no limit, so that tracing one can't overflow.
@@ -15,7 +15,7 @@ spec fn spot_of(place: Place) -> Spot { Spot { bar: place.bar, note: place.note 
 // ## Through one edit
 
 // Returns where a bar was before the edit, or none if the edit inserted it.
-spec fn bar_before(bar: Int, applied: Edit) -> Int? {
+spec fn bar_before(bar: Int, applied: Step) -> Int? {
   match applied {
     :insert_bar(inserted) if bar == inserted.bar => none
     :insert_bar(inserted) if bar > inserted.bar => bar - 1
@@ -25,7 +25,7 @@ spec fn bar_before(bar: Int, applied: Edit) -> Int? {
 }
 
 // Returns where a note was before the edit, or none if the edit inserted it.
-spec fn note_before(spot: Spot, applied: Edit) -> Spot? {
+spec fn note_before(spot: Spot, applied: Step) -> Spot? {
   bar = try bar_before(spot.bar, applied)
   note = match applied {
     :insert_note(NewNote { at, .. }) if at.bar == bar and spot.note == at.note => return none
@@ -40,7 +40,7 @@ spec fn note_before(spot: Spot, applied: Edit) -> Spot? {
 // `bar_before` finds the same bar, which has changed only if the edit was made in it.
 pub spec fn is_bar_traced(
   bar: Size,
-  applied: Edit,
+  applied: Step,
   before: [Frozen<Bar>],
   after: [Frozen<Bar>],
 ) -> Bool {
@@ -53,7 +53,7 @@ pub spec fn is_bar_traced(
 // `note_before` finds the same note, which has changed only if the edit was a correction to it.
 pub spec fn is_note_traced(
   place: Place,
-  applied: Edit,
+  applied: Step,
   before: [Frozen<Bar>],
   after: [Frozen<Bar>],
 ) -> Bool {
@@ -69,13 +69,13 @@ pub spec fn is_note_traced(
 // ## Through several
 
 // Returns where a bar was before all of the edits, or none if one of them inserted it.
-spec fn bar_origin(bar: Int, edits: [Edit]) -> Int? {
+spec fn bar_origin(bar: Int, edits: [Step]) -> Int? {
   last = edits.last() else return bar
   bar_origin(try bar_before(bar, last), edits[..edits.size - 1])
 }
 
 // Returns where a note was before all of the edits, or none if one of them inserted it.
-spec fn note_origin(spot: Spot, edits: [Edit]) -> Spot? {
+spec fn note_origin(spot: Spot, edits: [Step]) -> Spot? {
   claim if result is some(was) { bar_origin(spot.bar, edits) == was.bar }
 
   last = edits.last() else return spot
@@ -84,7 +84,7 @@ spec fn note_origin(spot: Spot, edits: [Edit]) -> Spot? {
 
 // `moved`, made after the edits in `missed`, asks for just what `original` did before them. It
 // names the same bars and notes, or for an insertion, has each of them on the same side as it did.
-pub spec fn is_same_edit(original: Edit, moved: Edit, missed: [Edit]) -> Bool {
+pub spec fn is_same_edit(original: Step, moved: Step, missed: [Step]) -> Bool {
   match (original, moved) {
     (:insert_bar(was), :insert_bar(now)) =>
       now.meter == was.meter and is_same_bar_gap(was.bar, now.bar, missed)
@@ -104,17 +104,17 @@ pub spec fn is_same_edit(original: Edit, moved: Edit, missed: [Edit]) -> Bool {
   }
 }
 
-spec fn is_same_note(was: Place, now: Place, missed: [Edit]) -> Bool {
+spec fn is_same_note(was: Place, now: Place, missed: [Step]) -> Bool {
   note_origin(spot_of(now), missed) == spot_of(was)
 }
 
-spec fn is_same_bar_gap(was: Size, now: Size, missed: [Edit]) -> Bool {
+spec fn is_same_bar_gap(was: Size, now: Size, missed: [Step]) -> Bool {
   every other: BarIndex {
     if bar_origin(other.bar, missed) is some(origin) { (other.bar < now) == (origin < was) }
   }
 }
 
-spec fn is_same_note_gap(was: Place, now: Place, missed: [Edit]) -> Bool {
+spec fn is_same_note_gap(was: Place, now: Place, missed: [Step]) -> Bool {
   bar_origin(now.bar, missed) == was.bar and every other: Spot {
     if other.bar == now.bar and note_origin(other, missed) is some(origin) {
       (other.note < now.note) == (origin.note < was.note)
@@ -123,7 +123,7 @@ spec fn is_same_note_gap(was: Place, now: Place, missed: [Edit]) -> Bool {
 }
 
 // `applied`, made after the edits in `missed`, deletes a bar or a note that `original` named.
-pub spec fn deletes_target(applied: Edit, original: Edit, missed: [Edit]) -> Bool {
+pub spec fn deletes_target(applied: Step, original: Step, missed: [Step]) -> Bool {
   match applied {
     :delete_bar(AtBar { bar }) => bar_origin(bar, missed) is some(was) and names_bar(original, was)
     :delete_note(AtNote { at }) =>
@@ -132,7 +132,7 @@ pub spec fn deletes_target(applied: Edit, original: Edit, missed: [Edit]) -> Boo
   }
 }
 
-spec fn names_bar(action: Edit, target: Int) -> Bool {
+spec fn names_bar(action: Step, target: Int) -> Bool {
   match action {
     :insert_bar(_) => false
     :delete_bar(AtBar { bar }) | :set_meter(BarMeter { bar, .. }) => bar == target
@@ -145,7 +145,7 @@ spec fn names_bar(action: Edit, target: Int) -> Bool {
   }
 }
 
-spec fn names_note(action: Edit, target: Spot) -> Bool {
+spec fn names_note(action: Step, target: Spot) -> Bool {
   match action {
     :insert_bar(_) | :delete_bar(_) | :set_meter(_) | :insert_note(_) => false
     :delete_note(AtNote { at })

@@ -1,10 +1,10 @@
 // Where a bar or a note is after an edit has been applied. Slurs follow their notes by these rules,
 // and so do edits that were made before their authors had seen that one.
-import ./edits { AtBar, AtNote, BarMeter, Edit, NewNote, Place, Slur }
-import ./tombstones { PlacedEdit }
+import ./edits { AtBar, AtNote, BarMeter, Step, NewNote, Place, Slur }
+import ./tombstones { PlacedStep }
 
 // Returns none if the edit deleted the bar.
-pub fn follow_bar(bar: Size, applied: Edit) -> Size? {
+pub fn follow_bar(bar: Size, applied: Step) -> Size? {
   match applied {
     :insert_bar(BarMeter { bar: inserted, .. }) => past_insertion(bar, inserted)
     :delete_bar(AtBar { bar: deleted }) if deleted == bar => none
@@ -20,7 +20,7 @@ pub fn follow_bar(bar: Size, applied: Edit) -> Size? {
 }
 
 // Returns none if the edit deleted the note, or its whole bar.
-pub fn follow_note(place: Place, applied: Edit) -> Place? {
+pub fn follow_note(place: Place, applied: Step) -> Place? {
   bar = try follow_bar(place.bar, applied)
   note = match applied {
     :insert_note(NewNote { at, .. }) if at.bar == bar => past_insertion(place.note, at.note)
@@ -33,7 +33,7 @@ pub fn follow_note(place: Place, applied: Edit) -> Place? {
 }
 
 // Returns none if the edit deleted either of the slur's notes.
-pub fn follow_ends(slur: Slur, applied: Edit) -> Slur? {
+pub fn follow_ends(slur: Slur, applied: Step) -> Slur? {
   claim match (follow_note(slur.from, applied), follow_note(slur.to, applied)) {
     (some(from), some(to)) => result == Slur { from, to }
     else => result is none
@@ -46,7 +46,7 @@ pub fn follow_ends(slur: Slur, applied: Edit) -> Slur? {
 // `deleted_after` of the deleted ones that lead up to it.
 pub data Gap { position: Size, deleted_after: Size }
 
-pub fn follow_bar_gap(gap: Gap, applied: PlacedEdit) -> Gap {
+pub fn follow_bar_gap(gap: Gap, applied: PlacedStep) -> Gap {
   match applied.action {
     :insert_bar(BarMeter { bar, .. }) => gap.past_insertion(bar, applied.deleted_after)
     :delete_bar(AtBar { bar }) => gap.past_deletion(bar, applied.deleted_after)
@@ -55,7 +55,7 @@ pub fn follow_bar_gap(gap: Gap, applied: PlacedEdit) -> Gap {
 }
 
 // Follows a gap within its bar, which `follow_bar` finds.
-pub fn follow_note_gap(bar: Size, gap: Gap, applied: PlacedEdit) -> Gap {
+pub fn follow_note_gap(bar: Size, gap: Gap, applied: PlacedStep) -> Gap {
   match applied.action {
     :insert_note(NewNote { at, .. }) if at.bar == bar =>
       gap.past_insertion(at.note, applied.deleted_after)

@@ -1,7 +1,7 @@
 // The messages that clients and the server send, each as one line of JSON.
 import json { Json }
 import ./bars { Bar }
-import ./edits { Edit, Slur }
+import ./edits { Step, Slur }
 import ./notation { Meter, Note }
 import ./refusals { Refusal }
 import ./score { max_bars }
@@ -33,7 +33,7 @@ pub Request is Json { tag = :member("type") }
 pub data Hello { name: Name, seen: Version? = none }
 
 // The edit's positions are those of the score at revision `base`.
-pub data Submission { id: Name, base: Revision, action: Edit }
+pub data Submission { id: Name, base: Revision, action: Step }
   where action.largest_position() <= max_bars, "has a position that's beyond any score"
 
 pub Submission is Json { action as "edit" }
@@ -59,7 +59,7 @@ pub fn BarContents.of(bar: Bar) -> BarContents {
 }
 
 // An edit as it was applied. Its positions are those of the revision before it.
-pub data Change { revision: Revision, digest: Text, author: Name, id: Name, action: Edit }
+pub data Change { revision: Revision, digest: Text, author: Name, id: Name, action: Step }
 
 pub Change is Json { action as "edit" }
 

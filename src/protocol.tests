@@ -13,7 +13,7 @@ test "a request reads back as it was sent" (request: Request) {
 
 test "the longest submission isn't too long to read" {
   far = Place { bar: max_bars, note: max_bars }
-  action: Edit = each(
+  action: Step = each(
     :remove_slur(Slur { from: far, to: far }),
     :insert_note(NewNote { at: far, pitch: "Bbb3", ticks: 64 * 80_640 }),
   )

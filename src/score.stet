@@ -2,7 +2,7 @@
 part proofs/score
 
 import ./bars { Bar }
-import ./edits { AtBar, AtNote, BarMeter, Edit, NewLength, NewNote, NewPitch, Place, Slur }
+import ./edits { AtBar, AtNote, BarMeter, Step, NewLength, NewNote, NewPitch, Place, Slur }
 import ./meaning { is_allowed, is_attached, is_carried_out, is_followed, is_true_reason }
 import ./notation { Note, rest }
 import ./origins { is_bar_traced, is_note_traced }
@@ -38,7 +38,7 @@ pub fn Score.of(take all: List<Frozen<Bar>>, slurs: [Slur]) -> Score fails Refus
   Score { bars: all, slurs }
 }
 
-pub fn Score.apply(edit self, action: Edit) fails Refusal {
+pub fn Score.apply(edit self, action: Step) fails Refusal {
   // **Every valid edit is accepted,** and any other is refused for a reason that's true.
   claim succeeds == is_allowed(action, old @bars, old @slurs)
   claim if fails reason { is_true_reason(reason, action, old @bars, old @slurs) }
@@ -104,7 +104,7 @@ pub fn Score.apply(edit self, action: Edit) fails Refusal {
 }
 
 // Returns the score after an edit, or none if it's refused. This is how a claim calls `apply`.
-pub fn Score.after(self, action: Edit) -> Score? {
+pub fn Score.after(self, action: Step) -> Score? {
   // This covers `apply`, whose other claims are only about calls that return.
   claim never panics
 
@@ -127,7 +127,7 @@ fn check_slur_end(all: [Frozen<Bar>], at: Place) fails Refusal {
 }
 
 // A slur goes when either of its notes is deleted or becomes a rest.
-fn follow_slur(slur: Slur, applied: Edit) -> Slur? {
+fn follow_slur(slur: Slur, applied: Step) -> Slur? {
   if applied is :set_pitch(NewPitch { at, pitch })
       and pitch == rest
       and (at == slur.from or at == slur.to) {
@@ -139,7 +139,7 @@ fn follow_slur(slur: Slur, applied: Edit) -> Slur? {
 
 // ## Bars and notes
 
-fn edit_bars(edit all: List<Frozen<Bar>>, action: Edit) fails Refusal {
+fn edit_bars(edit all: List<Frozen<Bar>>, action: Step) fails Refusal {
   match action {
     :insert_bar(BarMeter { bar, meter }) => {
       if bar > all.size { fail Refusal.no_such_bar }

@@ -1,11 +1,11 @@
 // A short way to write edits and scores, for people to type and read.
-import ./edits { AtBar, AtNote, BarMeter, Edit, NewLength, NewNote, NewPitch, Place, Slur }
+import ./edits { AtBar, AtNote, BarMeter, Step, NewLength, NewNote, NewPitch, Place, Slur }
 import ./notation { BeatUnit, Beats, Meter, Pitch, Ticks, length_text, ticks_per_whole }
 import ./score { Score }
 
 // ## Reading
 
-pub fn parse_edit(line: Str) -> Edit? {
+pub fn parse_step(line: Str) -> Step? {
   match line.words().list() {
     ["insert_bar", bar, meter] =>
       :insert_bar(BarMeter { bar: try parse_number(bar), meter: try parse_meter(meter) })
@@ -59,7 +59,7 @@ fn parse_meter(word: Str) -> Meter? {
 
 // ## Writing
 
-pub fn edit_text(action: Edit) -> Text {
+pub fn step_text(action: Step) -> Text {
   match action {
     :insert_bar(BarMeter { bar, meter }) => "insert_bar {bar} {meter_text(meter)}"
     :delete_bar(AtBar { bar }) => "delete_bar {bar}"
@@ -92,13 +92,13 @@ fn place_text(at: Place) -> Text { "{at.bar}.{at.note}" }
 
 fn meter_text(meter: Meter) -> Text { "{meter.beats}/{meter.unit}" }
 
-test "an edit reads back as it was written" (action: Edit) {
-  expect parse_edit(edit_text(action)) == action
+test "an edit reads back as it was written" (action: Step) {
+  expect parse_step(step_text(action)) == action
 }
 
 test "a malformed edit isn't read" {
-  expect parse_edit(each("", "delete_bar", "delete_bar -1", "insert_bar 0 4/3", "set_meter 0 4"))
+  expect parse_step(each("", "delete_bar", "delete_bar -1", "insert_bar 0 4/3", "set_meter 0 4"))
     is none
-  expect parse_edit(each("delete_note 1", "set_pitch 0.0 H4")) is none
-  expect parse_edit("set_length 0.0 {each("0/4", "1/0", "1/11", "65/1")}") is none
+  expect parse_step(each("delete_note 1", "set_pitch 0.0 H4")) is none
+  expect parse_step("set_length 0.0 {each("0/4", "1/0", "1/11", "65/1")}") is none
 }

@@ -7,28 +7,28 @@ import xxh
 import server/rules
 import server/saved_state
 import server/store
-import ./edits { Edit }
+import ./edits { Step }
 import ./meaning { is_allowed, is_in_range, is_true_reason }
 import ./origins { deletes_target, is_same_edit }
 import ./protocol { Change, Name, Revision, Submission, Version }
 import ./refusals { Deletion, Refusal }
 import ./score { Score }
-import ./tombstones { PlacedEdit, Tombstones }
+import ./tombstones { PlacedStep, Tombstones }
 import ./transform { transform }
 
 const score_key = 0
 
-// An edit as it was applied, after it was transformed. `deleted_after` is as in a PlacedEdit, but
+// An edit as it was applied, after it was transformed. `deleted_after` is as in a PlacedStep, but
 // older servers didn't save it. For their insertions 0 is right, since each counts as made from the
 // revision just before it. For their deletions, a start works it out.
-pub data Entry { author: Name, id: Name, action: Edit, digest: u64, deleted_after: Size = 0 }
+pub data Entry { author: Name, id: Name, action: Step, digest: u64, deleted_after: Size = 0 }
 
 type History = store.Table<Revision, Entry>
 
 pub type Outcome = applied(Revision) | refused(Refusal)
 
 // An edit as it was sent, and what became of it.
-data Receipt { base: Revision, action: Edit, outcome: Outcome }
+data Receipt { base: Revision, action: Step, outcome: Outcome }
 
 pub type State {
   pub readonly history: store.Table<Revision, Entry> = store.Table(),
@@ -117,7 +117,7 @@ fn State.replay_history(self) -> Replayed? {
     proof earlier_revisions_replay(@history, done + 1, @revision())
     Entry { action, deleted_after, .. } = row.value()
     rebuilt.apply(action) catch _ { return none }
-    recount = counted.apply(PlacedEdit { action, deleted_after }).deleted_after
+    recount = counted.apply(PlacedStep { action, deleted_after }).deleted_after
     if recount != deleted_after {
       recounts.grow_to(row.key(), 0)  // The entries that this skips are old too, and rightly 0.
       recounts.push(u32(recount))
@@ -230,7 +230,7 @@ fn State.add_revision(edit self, author: Name, submission: Submission) -> Revisi
   @cache.put(score_key, Frozen.of(edited))
 
   var counted = (@tombstones.get(score_key) else panic("the score is loaded")).into_owned()
-  PlacedEdit { action, deleted_after } = counted.apply(placed)
+  PlacedStep { action, deleted_after } = counted.apply(placed)
   @tombstones.put(score_key, Frozen.of(counted))
 
   digest = xxh.xxh64("{@digest(@revision())} {author} {submission.id} {json.encode(action)}")
@@ -246,13 +246,13 @@ fn State.add_revision(edit self, author: Name, submission: Submission) -> Revisi
 }
 
 // Transforms an edit past each revision since its base.
-fn State.bring_up_to_date(self, submission: Submission) -> PlacedEdit fails Refusal {
+fn State.bring_up_to_date(self, submission: Submission) -> PlacedStep fails Refusal {
   claim if is_sound(@history) and succeeds { lands_as(result.action, submission, @history) }
   claim if is_sound(@history) and fails reason { is_fair_refusal(reason, submission, @history) }
 
   if submission.base > @revision() { fail Refusal.no_such_revision }
   recounts = @recounts.get(score_key) else panic("the score is loaded")
-  var pending = PlacedEdit { action: submission.action }
+  var pending = PlacedStep { action: submission.action }
   spec var done: Int = submission.base
   proof earlier_revisions_replay(@history, done, @revision())
   for row in @history.all().after(submission.base) {
@@ -264,7 +264,7 @@ fn State.bring_up_to_date(self, submission: Submission) -> PlacedEdit fails Refu
 
     entry = row.value()
     deleted_after = recounts.value.get(row.key()).map(count => Size(count)) else entry.deleted_after
-    applied = PlacedEdit { action: entry.action, deleted_after }
+    applied = PlacedStep { action: entry.action, deleted_after }
     proof transforms_one_more(pending, applied, submission, @history, done)
     pending = transform(pending, applied) else {
       deletion = Deletion { revision: row.key() }
@@ -303,7 +303,7 @@ pub spec fn State.is_valid(self) -> Bool {
 }
 
 // Returns the edits that turned revision `base` into `revision`.
-spec fn edits_between(history: History, base: Revision, revision: Revision) -> [Edit] {
+spec fn edits_between(history: History, base: Revision, revision: Revision) -> [Step] {
   if revision <= base { return [] }
   entry = history.row(revision) else return []
   edits_between(history, base, revision - 1) + [entry.action]
@@ -317,7 +317,7 @@ spec fn was_in_range(submission: Submission, history: History) -> Bool {
 // At that revision, `action` asks for just what was submitted. A position that named nothing still
 // names nothing.
 spec fn is_up_to_date(
-  action: Edit,
+  action: Step,
   submission: Submission,
   history: History,
   revision: Revision,
@@ -327,7 +327,7 @@ spec fn is_up_to_date(
     and is_in_range(action, current.bars) == was_in_range(submission, history)
 }
 
-spec fn lands_as(action: Edit, submission: Submission, history: History) -> Bool {
+spec fn lands_as(action: Step, submission: Submission, history: History) -> Bool {
   submission.base <= history.size() and is_up_to_date(action, submission, history, history.size())
 }
 
@@ -339,7 +339,7 @@ spec fn is_fair_refusal(reason: Refusal, submission: Submission, history: Histor
       deletion_in(revision, submission, history) is some(:delete_bar(_))
     :note_deleted(Deletion { revision }) =>
       deletion_in(revision, submission, history) is some(:delete_note(_))
-    else => score_at(history, history.size()) is some(latest) and any action: Edit {
+    else => score_at(history, history.size()) is some(latest) and any action: Step {
       lands_as(action, submission, history)
         and not is_allowed(action, latest.bars, latest.slurs)
         and is_true_reason(reason, action, latest.bars, latest.slurs)
@@ -348,7 +348,7 @@ spec fn is_fair_refusal(reason: Refusal, submission: Submission, history: Histor
 }
 
 // Returns that revision's edit, if it deleted something that the submission names.
-spec fn deletion_in(revision: Revision, submission: Submission, history: History) -> Edit? {
+spec fn deletion_in(revision: Revision, submission: Submission, history: History) -> Step? {
   if revision <= submission.base { return none }
   applied = try history.row(revision)?.action
   missed = edits_between(history, submission.base, revision - 1)

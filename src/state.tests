@@ -192,7 +192,7 @@ test "two histories that differ anywhere have different digests from then on" {
 fn compare_with_model(
   seed: u64,
   max_lag: Size,
-  draw: fn(Score, edit random.Rng) -> Edit,
+  draw: fn(Score, edit random.Rng) -> Step,
   old_edits: Size = 0,
 ) -> List<Refusal> {
   var rng = random.new(seed), state = empty_state(), reasons = List<Refusal>()

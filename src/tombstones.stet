@@ -1,10 +1,10 @@
 // Deleted bars and notes keep their places in the order, unseen. Only the server knows of them. It
 // just counts how many are in each gap, so a long run of them costs no more than one.
-import ./edits { AtBar, AtNote, BarMeter, Edit, NewNote }
+import ./edits { AtBar, AtNote, BarMeter, Step, NewNote }
 
 // An edit, and how many deleted neighbors directly follow the bar or note that it inserts or
 // deletes. An insertion starts with none, since it's directly before something that its author saw.
-pub data PlacedEdit { action: Edit, deleted_after: Size = 0 }
+pub data PlacedStep { action: Step, deleted_after: Size = 0 }
 
 // How many deleted ones are in the gap before each bar or note, and then in the gap at the end.
 type Counts = List<Size>
@@ -26,7 +26,7 @@ pub fn Tombstones.new() -> Tombstones { Tombstones {} }
 
 // Call this with each edit that the score has accepted. Returns it with its `deleted_after`, which
 // for a deletion is only known here.
-pub fn Tombstones.apply(edit self, applied: PlacedEdit) -> PlacedEdit {
+pub fn Tombstones.apply(edit self, applied: PlacedStep) -> PlacedStep {
   var deleted_after = applied.deleted_after
   match applied.action {
     :insert_bar(BarMeter { bar, .. }) => {
@@ -49,7 +49,7 @@ pub fn Tombstones.apply(edit self, applied: PlacedEdit) -> PlacedEdit {
     :set_meter(_) | :set_pitch(_) | :set_length(_) | :add_slur(_) | :remove_slur(_) => {}
   }
 
-  PlacedEdit { ..applied, deleted_after }
+  PlacedStep { ..applied, deleted_after }
 }
 
 fn Tombstones.edit_notes(edit self, bar: Size, change: nonblocking fn(edit Counts)) {

@@ -1,12 +1,12 @@
 // Adjusts an edit for one that was applied before it, which its author hadn't seen.
-import ./edits { AtBar, AtNote, BarMeter, Edit, NewLength, NewNote, NewPitch, Place }
+import ./edits { AtBar, AtNote, BarMeter, Step, NewLength, NewNote, NewPitch, Place }
 import ./origins { deletes_target, is_same_edit }
 import ./positions { Gap, follow_bar, follow_bar_gap, follow_ends, follow_note, follow_note_gap }
-import ./tombstones { PlacedEdit }
+import ./tombstones { PlacedStep }
 
 // Returns the edit that does the same thing to the same notes and bars, now that `applied` may have
 // moved them. Returns none if `applied` deleted one of them.
-pub fn transform(pending: PlacedEdit, applied: PlacedEdit) -> PlacedEdit? {
+pub fn transform(pending: PlacedStep, applied: PlacedStep) -> PlacedStep? {
   // **An edit keeps its aim,** and is lost only if something that it names was deleted.
   claim if result is some(moved) { is_same_edit(pending.action, moved.action, [applied.action]) }
   claim (result is none) == deletes_target(applied.action, pending.action, [])
@@ -26,7 +26,7 @@ pub fn transform(pending: PlacedEdit, applied: PlacedEdit) -> PlacedEdit? {
 
   missed = applied.action
   var deleted_after = pending.deleted_after
-  action: Edit = match pending.action {
+  action: Step = match pending.action {
     :insert_bar(BarMeter { bar, meter }) => {
       gap = follow_bar_gap(Gap { position: bar, deleted_after }, applied)
       deleted_after = gap.deleted_after
@@ -50,5 +50,5 @@ pub fn transform(pending: PlacedEdit, applied: PlacedEdit) -> PlacedEdit? {
     :remove_slur(slur) => :remove_slur(try follow_ends(slur, missed))
   }
 
-  PlacedEdit { action, deleted_after }
+  PlacedStep { action, deleted_after }
 }

@@ -1,7 +1,7 @@
 part of origins
 
 // No two bars or notes have one origin, so only one can be the one that an author was looking at.
-pub proof fn origins_are_unique(one: Spot, other: Spot, edits: [Edit]) {
+pub proof fn origins_are_unique(one: Spot, other: Spot, edits: [Step]) {
   claim if bar_origin(one.bar, edits) is some(was) and bar_origin(other.bar, edits) == was {
     one.bar == other.bar
   }
@@ -23,17 +23,17 @@ pub proof fn origins_are_unique(one: Spot, other: Spot, edits: [Edit]) {
 
 // What's true of one step is true of the whole way from the original edit.
 pub proof fn same_edit_chains(
-  original: Edit,
-  action: Edit,
-  moved: Edit,
-  missed: [Edit],
-  applied: Edit,
+  original: Step,
+  action: Step,
+  moved: Step,
+  missed: [Step],
+  applied: Step,
 ) {
   require is_same_edit(original, action, missed), is_same_edit(action, moved, [applied])
   claim is_same_edit(original, moved, missed + [applied])
 }
 
-pub proof fn deletion_chains(original: Edit, action: Edit, missed: [Edit], applied: Edit) {
+pub proof fn deletion_chains(original: Step, action: Step, missed: [Step], applied: Step) {
   require is_same_edit(original, action, missed), deletes_target(applied, action, [])
   claim deletes_target(applied, original, missed)
 }

@@ -1,7 +1,7 @@
 part of score
 
 // No edit moves two notes to one place, so it can't make two slurs the same.
-proof fn slurs_stay_distinct(slurs: [Slur], applied: Edit) {
+proof fn slurs_stay_distinct(slurs: [Slur], applied: Step) {
   require slurs.all_distinct(slur => slur)
   require every slur in slurs { follow_slur(slur, applied) returns _ }
   claim slurs.filter_map(slur => follow_slur(slur, applied)).all_distinct(slur => slur)

@@ -21,7 +21,7 @@ pub proof fn later_rows_are_ignored(one: History, other: History, revision: Revi
   }
 }
 
-proof fn range_is_kept(pending: PlacedEdit, applied: PlacedEdit, before: Score) {
+proof fn range_is_kept(pending: PlacedStep, applied: PlacedStep, before: Score) {
   claim if before.after(applied.action) is some(after)
       and transform(pending, applied) returns some(moved) {
     is_in_range(moved.action, after.bars) == is_in_range(pending.action, before.bars)
@@ -29,8 +29,8 @@ proof fn range_is_kept(pending: PlacedEdit, applied: PlacedEdit, before: Score) 
 }
 
 proof fn transforms_one_more(
-  pending: PlacedEdit,
-  applied: PlacedEdit,
+  pending: PlacedStep,
+  applied: PlacedStep,
   submission: Submission,
   history: History,
   done: Int,

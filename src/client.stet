@@ -7,8 +7,8 @@ import ./link { Disconnected, Link, Rejected }
 import ./protocol { BarContents, Change, Hello, Message, Name, Revision, Submission }
 import ./replica { Replica }
 import ./retries { Retries }
-import ./score { max_bars }
 import ./shorthand { step_text }
+import ./staff { max_bars }
 
 const max_silence = 10s
 

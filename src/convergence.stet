@@ -12,7 +12,7 @@ pub fn join(server: State) -> Replica fails OutOfStep {
 
   latest = server.score()
   version = server.version(server.revision()) else panic("the latest revision exists")
-  Replica(version, latest.bars.map(bar => BarContents.of(bar.value)), latest.slurs)
+  Replica(version, latest.staff.bars.map(bar => BarContents.of(bar.value)), latest.staff.slurs)
 }
 
 // Gives a client each change that it has missed.

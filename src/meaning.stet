@@ -91,14 +91,23 @@ pub spec fn is_in_range(action: Step, all: [Frozen<Bar>]) -> Bool {
   not lacks_bar(action, all) and not lacks_note(action, all)
 }
 
+pub spec fn fits(bar: Bar) -> Bool { bar.notes.sum(note => note.ticks) <= bar.meter.length() }
+
+// The step is valid as an edit by itself.
 pub spec fn is_allowed(action: Step, all: [Frozen<Bar>], slurs: [Slur]) -> Bool {
+  is_possible(action, all, slurs)
+    and if draft_of(action, all) is some(draft) { draft.fits() } else { true }
+}
+
+// The step keeps every rule and limit, leaving out overflow.
+pub spec fn is_possible(action: Step, all: [Frozen<Bar>], slurs: [Slur]) -> Bool {
   match action {
     :insert_bar(BarMeter { bar, .. }) => bar <= all.size and all.size < 10_000
     :delete_bar(AtBar { bar }) => bar < all.size
     :add_slur(slur) => is_attached(all, slur) and not slurs.has(slur) and slurs.size < 20_000
     :remove_slur(slur) => slurs.has(slur)
     :set_meter(_) | :insert_note(_) | :delete_note(_) | :set_pitch(_) | :set_length(_) =>
-      draft_of(action, all) is some(draft) and draft.fits() and draft.notes.size <= 256
+      draft_of(action, all) is some(draft) and draft.notes.size <= 256
   }
 }
 
@@ -116,6 +125,19 @@ pub spec fn is_true_reason(
       and needed == draft.needed()
     :too_many_notes =>
       draft_of(action, all) is some(draft) and draft.fits() and draft.notes.size > 256
+    else => is_true_obstacle(reason, action, all, slurs)
+  }
+}
+
+// The step breaks that rule or limit, which isn't overflow.
+pub spec fn is_true_obstacle(
+  reason: Refusal,
+  action: Step,
+  all: [Frozen<Bar>],
+  slurs: [Slur],
+) -> Bool {
+  match reason {
+    :too_many_notes => draft_of(action, all) is some(draft) and draft.notes.size > 256
     :too_many_bars => action is :insert_bar(_) and all.size >= 10_000
     :too_many_slurs => action is :add_slur(_) and slurs.size >= 20_000
     :no_such_bar => lacks_bar(action, all)
@@ -125,8 +147,16 @@ pub spec fn is_true_reason(
     :slur_on_rest =>
       action is :add_slur(Slur { from, to }) and (is_rest(all, from) or is_rest(all, to))
     :slur_out_of_order => action is :add_slur(slur) and not runs_forward(slur)
-    :bar_deleted(_) | :note_deleted(_) | :id_reused | :no_such_revision => false
+    :overflow(_) | :bar_deleted(_) | :note_deleted(_) | :id_reused | :no_such_revision => false
   }
+}
+
+// The reason has the figures of the first bar that's overfull.
+pub spec fn is_first_overflow(reason: Refusal, all: [Frozen<Bar>]) -> Bool {
+  reason is :overflow(Overflow { length, needed })
+    and all.find_where(bar => not fits(bar.value)) is some(first)
+    and length == all[first].meter.length()
+    and needed == all[first].notes.sum(note => note.ticks)
 }
 
 spec fn lacks_bar(action: Step, all: [Frozen<Bar>]) -> Bool {

@@ -170,9 +170,9 @@ fn Model.slur_of(self, ends: (Int, Int)) -> Slur {
 
 pub fn Model.matches(self, real: Score) -> Bool {
   notes = @bars.map(bar => bar.notes.map(it => Note { pitch: it.pitch, ticks: it.ticks }))
-  real.bars.map(bar => copy bar.notes) == notes
-    and real.bars.map(bar => bar.meter) == @bars.map(bar => bar.meter)
-    and real.slurs == @slurs.map(ends => @slur_of(ends))
+  real.staff.bars.map(bar => copy bar.notes) == notes
+    and real.staff.bars.map(bar => bar.meter) == @bars.map(bar => bar.meter)
+    and real.staff.slurs == @slurs.map(ends => @slur_of(ends))
 }
 
 // ## Random edits
@@ -186,15 +186,15 @@ pub fn random_edit(seen: Score, edit rng: random.Rng) -> Step {
   ticks = Ticks(quarter / 2 * (1 + rng.below(3)))
   slur = Slur { from: at, to: random_place(seen, edit rng) }
   match rng.below(20) {
-    0 | 1 if seen.bars.size < 4 =>
-      :insert_bar(BarMeter { bar: rng.below(seen.bars.size + 2), meter })
+    0 | 1 if seen.staff.bars.size < 4 =>
+      :insert_bar(BarMeter { bar: rng.below(seen.staff.bars.size + 2), meter })
     2 => :delete_bar(AtBar { bar: at.bar })
     3 => :set_meter(BarMeter { bar: at.bar, meter })
     4 | 5 => :delete_note(AtNote { at })
     6 | 7 => :set_pitch(NewPitch { at, pitch })
     8 => :set_length(NewLength { at, ticks })
     9..=13 => :add_slur(slur)
-    14 => :remove_slur(rng.choice(seen.slurs) else slur)
+    14 => :remove_slur(rng.choice(seen.staff.slurs) else slur)
     else => :insert_note(NewNote { at, pitch, ticks })
   }
 }
@@ -205,8 +205,8 @@ pub fn random_churn(seen: Score, edit rng: random.Rng) -> Step {
   at = random_place(seen, edit rng)
   meter = Meter { beats: Beats(32 + rng.below(33)), unit: 4 }
   match rng.below(24) {
-    0 | 1 if seen.bars.size < 3 =>
-      :insert_bar(BarMeter { bar: rng.below(seen.bars.size + 1), meter })
+    0 | 1 if seen.staff.bars.size < 3 =>
+      :insert_bar(BarMeter { bar: rng.below(seen.staff.bars.size + 1), meter })
     2 => :delete_bar(AtBar { bar: at.bar })
     3..=14 => :delete_note(AtNote { at })
     else => :insert_note(NewNote { at, pitch: "C4", ticks: Ticks(1 + rng.below(quarter)) })
@@ -214,10 +214,10 @@ pub fn random_churn(seen: Score, edit rng: random.Rng) -> Step {
 }
 
 fn random_place(seen: Score, edit rng: random.Rng) -> Place {
-  if seen.bars.is_empty() or rng.below(20) == 0 {
+  if seen.staff.bars.is_empty() or rng.below(20) == 0 {
     return Place { bar: rng.below(5), note: rng.below(5) }
   }
 
-  bar = rng.below(seen.bars.size)
-  Place { bar, note: rng.below(seen.bars[bar].notes.size + 1) }
+  bar = rng.below(seen.staff.bars.size)
+  Place { bar, note: rng.below(seen.staff.bars[bar].notes.size + 1) }
 }

@@ -4,7 +4,7 @@ import ./bars { Bar }
 import ./edits { Step, Slur }
 import ./notation { Meter, Note }
 import ./refusals { Refusal }
-import ./score { max_bars }
+import ./staff { max_bars }
 
 pub const max_request_size = 1_024
 

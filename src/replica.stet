@@ -4,6 +4,7 @@ import ./bars { Bar }
 import ./edits { Slur }
 import ./protocol { BarContents, Change, Version }
 import ./score { Score }
+import ./staff { Staff }
 
 pub type Replica { pub readonly version: Version, pub readonly score: Score }
 
@@ -18,12 +19,15 @@ pub fn Replica.new(version: Version, contents: [BarContents], slurs: [Slur]) -> 
     fails OutOfStep {
   // **A snapshot gives the score that was sent.**
   claim every sent: Score {
-    if contents == sent.bars.map(bar => BarContents.of(bar.value)) and slurs == sent.slurs {
+    if contents == sent.staff.bars.map(bar => BarContents.of(bar.value))
+        and slurs == sent.staff.slurs {
       succeeds and result.score == sent and result.version == version
     }
   }
 
-  built = Score.of(contents.map(bar => Frozen.of(Bar(bar.meter, bar.notes))), slurs) catch _ {
+  built = Score.of(
+    Staff.of(contents.map(bar => Frozen.of(Bar(bar.meter, bar.notes))), slurs)
+  ) catch _ {
     fail OutOfStep {}
   }
 

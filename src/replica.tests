@@ -25,7 +25,7 @@ test "a change that's repeated, early or impossible isn't applied" {
   var replica = Replica(seventh, [bar_of(2)], [])
   wrong = each(change(7, "delete_bar 0"), change(9, "delete_bar 0"), change(8, "delete_bar 1"))
   expect replica.apply(wrong) fails OutOfStep {}
-  expect replica.version == seventh and replica.score.bars.size == 1
+  expect replica.version == seventh and replica.score.staff.bars.size == 1
 }
 
 test "a snapshot with an overfull bar or a hanging slur isn't accepted" {

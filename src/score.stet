@@ -1,106 +1,43 @@
-// A score, and what each edit does to it.
-part proofs/score
-
+// A score, which is a staff whose notes all fit their bars.
 import ./bars { Bar }
-import ./edits { AtBar, AtNote, BarMeter, Step, NewLength, NewNote, NewPitch, Place, Slur }
-import ./meaning { is_allowed, is_attached, is_carried_out, is_followed, is_true_reason }
-import ./notation { Note, rest }
-import ./origins { is_bar_traced, is_note_traced }
-import ./positions { follow_ends }
-import ./refusals { Refusal }
+import ./edits { BarMeter, NewLength, NewNote, Step }
+import ./meaning { fits, is_allowed, is_first_overflow, is_true_reason }
+import ./refusals { Overflow, Refusal }
+import ./staff { Staff }
 
-pub const max_bars = 10_000
-pub const max_slurs = 20_000
-
-pub type Score {
-  pub readonly bars: List<Frozen<Bar>> = [],  // Copies of a score share their bars.
-  pub readonly slurs: List<Slur> = [],        // in the order that they were drawn
-}
-  // **No hanging slurs.** Each slur joins a note that's in the score to a later one.
-  claim every slur in @slurs { is_attached(@bars, slur) }
-
-  // No two slurs join the same pair of notes.
-  claim @slurs.all_distinct(slur => slur)
-
-  // The claims spell out the limits in NOTES.md, so that a slip in a constant is caught.
-  claim @bars.size <= 10_000 and @slurs.size <= 20_000
+pub type Score { pub readonly staff: Staff }
+  // **No overflow.** A bar never holds more than its length.
+  claim every bar in @staff.bars { fits(bar.value) }
 
 pub Score is Equal
 
-pub fn Score.new() -> Score { Score {} }
+pub fn Score.new() -> Score { Score { staff: Staff.new() } }
 
-// Puts a score together from the parts of a snapshot.
-pub fn Score.of(take all: List<Frozen<Bar>>, slurs: [Slur]) -> Score fails Refusal {
-  if all.size > max_bars { fail Refusal.too_many_bars }
-  if slurs.size > max_slurs { fail Refusal.too_many_slurs }
-  for slur in slurs { check_slur(all, slur) }
-  if Set.of(slurs).size < slurs.size { fail Refusal.slur_exists }
-  Score { bars: all, slurs }
+pub fn Score.of(take draft: Staff) -> Score fails Refusal {
+  // Notes that fit are always accepted, and those that don't are refused with the right figures.
+  claim succeeds == every bar in (old draft).bars { fits(bar.value) }
+  claim if succeeds { result.staff == old draft }
+  claim if fails reason { is_first_overflow(reason, (old draft).bars) }
+
+  if draft.bars.first_where(it => it.value.is_overfull()) is some(bar) {
+    fail Refusal.overflow(Overflow { length: bar.meter.length(), needed: bar.needed })
+  }
+
+  Score { staff: draft }
 }
 
 pub fn Score.apply(edit self, action: Step) fails Refusal {
   // **Every valid edit is accepted,** and any other is refused for a reason that's true.
-  claim succeeds == is_allowed(action, old @bars, old @slurs)
-  claim if fails reason { is_true_reason(reason, action, old @bars, old @slurs) }
-
-  // **An edit does what it asked, and no more.**
-  claim if succeeds { is_carried_out(action, old @bars, @bars) }
-  claim if succeeds and action is :add_slur(slur) { @slurs == old @slurs + [slur] }
-  claim if succeeds and action is :remove_slur(slur) { not @slurs.has(slur) }
-
-  // An edit that's refused changes nothing.
-  claim if fails { identical(self, old self) }
-
-  // **Positions follow their notes.** Slurs and transformed edits both rely on this.
-  claim if succeeds {
-    every place: Place { is_followed(place, action, old @bars, @bars) }
+  claim succeeds == is_allowed(action, old @staff.bars, old @staff.slurs)
+  claim if fails reason {
+    is_true_reason(reason, action, old @staff.bars, old @staff.slurs)
   }
 
-  // Tracing a position back finds the same bar or note. That gives `transform`'s claims their
-  // meaning.
-  claim if succeeds {
-    every place: Place {
-      is_bar_traced(place.bar, action, old @bars, @bars)
-        and is_note_traced(place, action, old @bars, @bars)
-    }
-  }
+  // It does all that `Staff.apply` claims, or else nothing.
+  claim if succeeds { (old @staff).after(action) == @staff } else { identical(self, old self) }
 
-  // **No slur slips.** Each is the one that was just drawn, or an old one on the same two notes.
-  claim if succeeds {
-    every slur in @slurs {
-      action == :add_slur(slur)
-        or any earlier in old @slurs { follow_ends(earlier, action) == slur }
-    }
-  }
-
-  // No slur is lost, unless it's removed or it would be left hanging.
-  claim if succeeds {
-    every earlier in old @slurs {
-      if action != :remove_slur(earlier)
-          and follow_ends(earlier, action) is some(moved)
-          and is_attached(@bars, moved) {
-        @slurs.has(moved)
-      }
-    }
-  }
-
-  match action {
-    :add_slur(slur) => {
-      check_slur(@bars, slur)
-      if @slurs.has(slur) { fail Refusal.slur_exists }
-      if @slurs.size >= max_slurs { fail Refusal.too_many_slurs }
-      @slurs.push(slur)
-    }
-    :remove_slur(slur) => {
-      index = @slurs.find(slur) else fail Refusal.no_such_slur
-      _ = @slurs.remove(index)
-    }
-    else => {
-      proof slurs_stay_distinct(@slurs, action)
-      edit_bars(edit @bars, action)
-      @slurs = @slurs.filter_map(slur => follow_slur(slur, action))
-    }
-  }
+  if overflow_from(action, @staff.bars) is some(figures) { fail Refusal.overflow(figures) }
+  @staff.apply(action)
 }
 
 // Returns the score after an edit, or none if it's refused. This is how a claim calls `apply`.
@@ -113,79 +50,21 @@ pub fn Score.after(self, action: Step) -> Score? {
   edited
 }
 
-// ## Slurs
-
-fn check_slur(all: [Frozen<Bar>], slur: Slur) fails Refusal {
-  check_slur_end(all, slur.from)
-  check_slur_end(all, slur.to)
-  if not slur.from.is_before(slur.to) { fail Refusal.slur_out_of_order }
-}
-
-fn check_slur_end(all: [Frozen<Bar>], at: Place) fails Refusal {
-  check_note(all, at)
-  if all[at.bar].notes[at.note].pitch == rest { fail Refusal.slur_on_rest }
-}
-
-// A slur goes when either of its notes is deleted or becomes a rest.
-fn follow_slur(slur: Slur, applied: Step) -> Slur? {
-  if applied is :set_pitch(NewPitch { at, pitch })
-      and pitch == rest
-      and (at == slur.from or at == slur.to) {
-    return none
-  }
-
-  follow_ends(slur, applied)
-}
-
-// ## Bars and notes
-
-fn edit_bars(edit all: List<Frozen<Bar>>, action: Step) fails Refusal {
-  match action {
-    :insert_bar(BarMeter { bar, meter }) => {
-      if bar > all.size { fail Refusal.no_such_bar }
-      if all.size >= max_bars { fail Refusal.too_many_bars }
-      all.insert(bar, Frozen.of(Bar(meter, [])))
-    }
-    :delete_bar(AtBar { bar }) => {
-      check_bar(all, bar)
-      _ = all.remove(bar)
-    }
-    :set_meter(BarMeter { bar, meter }) => {
-      check_bar(all, bar)
-      all[bar] = Frozen.of(Bar(meter, all[bar].notes))
-    }
-    :insert_note(NewNote { at, pitch, ticks }) => {
-      check_bar(all, at.bar)
-      if at.note > all[at.bar].notes.size { fail Refusal.no_such_note }
-      edit_notes(edit all[at.bar], notes => notes.insert(at.note, Note { pitch, ticks }))
-    }
-    :delete_note(AtNote { at }) => {
-      check_note(all, at)
-      edit_notes(edit all[at.bar], notes => { _ = notes.remove(at.note) })
-    }
-    :set_pitch(NewPitch { at, pitch }) => {
-      check_note(all, at)
-      edit_notes(edit all[at.bar], notes => { notes[at.note].pitch = pitch })
+// Returns none if the step fits its bar, or names a position that doesn't exist.
+fn overflow_from(action: Step, all: [Frozen<Bar>]) -> Overflow? {
+  (new_meter, needed) = match action {
+    :set_meter(BarMeter { bar, meter }) => (meter, Int((try all.get(bar)).needed))
+    :insert_note(NewNote { at, ticks, .. }) => {
+      bar = try all.get(at.bar)
+      if at.note > bar.notes.size { return none }
+      (bar.meter, bar.needed + ticks)
     }
     :set_length(NewLength { at, ticks }) => {
-      check_note(all, at)
-      edit_notes(edit all[at.bar], notes => { notes[at.note].ticks = ticks })
+      bar = try all.get(at.bar)
+      (bar.meter, bar.needed - (try bar.notes.get(at.note)).ticks + ticks)
     }
-    :add_slur(_) | :remove_slur(_) => {}
+    else => return none
   }
-}
 
-fn edit_notes(edit bar: Frozen<Bar>, change: fn(edit List<Note>)) fails Refusal {
-  var notes = copy bar.notes
-  change(edit notes)
-  bar = Frozen.of(Bar(bar.meter, notes))
-}
-
-fn check_bar(all: [Frozen<Bar>], bar: Size) fails Refusal {
-  if bar >= all.size { fail Refusal.no_such_bar }
-}
-
-fn check_note(all: [Frozen<Bar>], at: Place) fails Refusal {
-  check_bar(all, at.bar)
-  if at.note >= all[at.bar].notes.size { fail Refusal.no_such_note }
+  if needed > new_meter.length() { Overflow { length: new_meter.length(), needed } } else { none }
 }

@@ -1,5 +1,6 @@
+import ./edits { Place, Slur }
 import ./helpers { edit_of, score_of, shown }
-import ./notation { Meter }
+import ./notation { Meter, Note }
 
 // Returns the score after the edit, or else why the edit was refused.
 fn after(before: Score, line: Str) -> Text {
@@ -108,7 +109,7 @@ test "a slur goes when either of its notes does" {
   )
   var edited = slurred()
   edited.apply(edit_of(line))
-  expect edited.slurs.is_empty()
+  expect edited.staff.slurs.is_empty()
 }
 
 // Returns two bars of 256 notes, with that many slurs from the first bar to the second.
@@ -120,7 +121,7 @@ fn with_slurs(count: Size) -> Score {
     to: Place { bar: 1, note: i % 256 },
   })
 
-  Score.of([full, full], slurs)
+  Score.of(Staff.of([full, full], slurs))
 }
 
 test "a score has room for 20,000 slurs" {
@@ -131,6 +132,6 @@ test "a score has room for 20,000 slurs" {
 
   busy.apply(edit_of("remove_slur 0.0 1.0"))
   busy.apply(edit_of("add_slur 0.0 0.2"))
-  expect with_slurs(20_000).slurs.size == 20_000
+  expect with_slurs(20_000).staff.slurs.size == 20_000
   expect with_slurs(20_001) fails :too_many_slurs
 }

@@ -135,11 +135,11 @@ spec fn is_answer(reply: Message, id: Name, outcome: Outcome) -> Bool {
 // Sends the whole score, and returns its revision.
 fn send_score(edit connection: listener.Connection) -> Revision {
   (revision, latest) = database.state().read(state => (state.revision(), state.score()))
-  for bar in latest.bars {
+  for bar in latest.staff.bars {
     connection.send(Message.bar(BarContents.of(bar.value)).line())
   }
 
-  for slur in latest.slurs { connection.send(Message.slur(slur).line()) }
+  for slur in latest.staff.slurs { connection.send(Message.slur(slur).line()) }
   connection.send(Message.snapshot(version_at(revision)).line())
   revision
 }

@@ -77,12 +77,12 @@ pub fn step_text(action: Step) -> Text {
 // Returns a line for each bar, and then one for each slur.
 pub fn score_lines(shown: Score) -> List<Text> {
   var lines = List<Text>()
-  for index, bar in shown.bars {
+  for index, bar in shown.staff.bars {
     notes = bar.notes.map(note => " {note.pitch}:{length_text(note.ticks)}").join("")
     lines.push("bar {index} {meter_text(bar.meter)}{notes}")
   }
 
-  for slur in shown.slurs { lines.push("slur {slur_text(slur)}") }
+  for slur in shown.staff.slurs { lines.push("slur {slur_text(slur)}") }
   lines
 }
 

@@ -311,7 +311,8 @@ spec fn edits_between(history: History, base: Revision, revision: Revision) -> [
 
 // Every bar, note or gap that the edit names was in the score that its author was looking at.
 spec fn was_in_range(submission: Submission, history: History) -> Bool {
-  score_at(history, submission.base) is some(seen) and is_in_range(submission.action, seen.bars)
+  score_at(history, submission.base) is some(seen)
+    and is_in_range(submission.action, seen.staff.bars)
 }
 
 // At that revision, `action` asks for just what was submitted. A position that named nothing still
@@ -324,7 +325,7 @@ spec fn is_up_to_date(
 ) -> Bool {
   is_same_edit(submission.action, action, edits_between(history, submission.base, revision))
     and score_at(history, revision) is some(current)
-    and is_in_range(action, current.bars) == was_in_range(submission, history)
+    and is_in_range(action, current.staff.bars) == was_in_range(submission, history)
 }
 
 spec fn lands_as(action: Step, submission: Submission, history: History) -> Bool {
@@ -341,8 +342,8 @@ spec fn is_fair_refusal(reason: Refusal, submission: Submission, history: Histor
       deletion_in(revision, submission, history) is some(:delete_note(_))
     else => score_at(history, history.size()) is some(latest) and any action: Step {
       lands_as(action, submission, history)
-        and not is_allowed(action, latest.bars, latest.slurs)
-        and is_true_reason(reason, action, latest.bars, latest.slurs)
+        and not is_allowed(action, latest.staff.bars, latest.staff.slurs)
+        and is_true_reason(reason, action, latest.staff.bars, latest.staff.slurs)
     }
   }
 }

@@ -264,8 +264,8 @@ type Series = bars | notes
 
 fn Series.ids(self, given: Score) -> List<Int> {
   match self {
-    :bars => given.bars.map(bar => Int(bar.meter.beats))
-    :notes => given.bars[0].notes.map(note => Int(note.ticks))
+    :bars => given.staff.bars.map(bar => Int(bar.meter.beats))
+    :notes => given.staff.bars[0].notes.map(note => Int(note.ticks))
   }
 }
 

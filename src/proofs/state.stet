@@ -24,7 +24,7 @@ pub proof fn later_rows_are_ignored(one: History, other: History, revision: Revi
 proof fn range_is_kept(pending: PlacedStep, applied: PlacedStep, before: Score) {
   claim if before.after(applied.action) is some(after)
       and transform(pending, applied) returns some(moved) {
-    is_in_range(moved.action, after.bars) == is_in_range(pending.action, before.bars)
+    is_in_range(moved.action, after.staff.bars) == is_in_range(pending.action, before.staff.bars)
   }
 }
 

@@ -1,4 +1,4 @@
-part of score
+part of staff
 
 // No edit moves two notes to one place, so it can't make two slurs the same.
 proof fn slurs_stay_distinct(slurs: [Slur], applied: Step) {

@@ -2,12 +2,12 @@
 // while a command is waiting for something, so that it's easy to make edits from an old revision.
 import io
 import settings
-import ./edits { Step, Slur }
+import ./edits { Slur, Step }
 import ./link { Disconnected, Link, Rejected }
 import ./protocol { BarContents, Change, Hello, Message, Name, Revision, Submission }
 import ./replica { Replica }
 import ./retries { Retries }
-import ./shorthand { step_text }
+import ./shorthand { edit_text, step_text }
 import ./staff { max_bars }
 
 const max_silence = 10s
@@ -204,7 +204,7 @@ fn Client.next_reply(edit self, edit current: Link) -> Message {
 
 fn Client.apply(edit self, change: Change) {
   @replica.apply(change)
-  Console.print("{change.revision} {change.author}: {step_text(change.action)}")
+  Console.print("{change.revision} {change.author}: {edit_text(change.action)}")
 }
 
 fn unexpected() -> Rejected { Rejected { why: "it sent a message out of turn" } }

@@ -5,9 +5,9 @@ import server/scenarios {
   CommandResult, HostProcess, Reply, power_loss, set_disk_fault, start, write_bytes,
   write_bytes_until,
 }
-import ./helpers { edit_of }
+import ./helpers { step_of }
 import ./protocol { Hello, Message, Name, Request, Revision, Submission, Version }
-import ./shorthand { step_text }
+import ./shorthand { edit_text }
 
 with scenarios
 
@@ -35,7 +35,7 @@ fn summary(message: Message) -> Text {
     :bar(bar) => "bar of {bar.notes.size}"
     :slur(_) => "slur"
     :snapshot(version) => "snapshot {version.revision}"
-    :change(change) => "{change.revision} {change.author}: {step_text(change.action)}"
+    :change(change) => "{change.revision} {change.author}: {edit_text(change.action)}"
     :synced(version) => "synced {version.revision}"
     :applied(applied) => "applied {applied.id} as {applied.revision}"
     :refused(refused) => "refused {refused.id}: {refused.message}"
@@ -48,7 +48,7 @@ fn hello(name: Name, seen: Version? = none) -> Text {
 }
 
 fn submit(id: Name, base: Revision, line: Str) -> Text {
-  "{json.encode(Request.submit(Submission { id, base, action: edit_of(line) }))}\n"
+  "{json.encode(Request.submit(Submission { id, base, action: step_of(line) }))}\n"
 }
 
 fn receive(connection: Str) -> List<Text> { send(connection, "") }

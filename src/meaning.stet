@@ -1,7 +1,7 @@
 // What each edit means, in terms for the claims. Nothing here runs. It's written apart from the
 // code that it judges, down to the limits, so that one slip can't change both.
 import ./bars { Bar }
-import ./edits { AtBar, AtNote, BarMeter, Step, NewLength, NewNote, NewPitch, Place, Slur }
+import ./edits { AtBar, AtNote, BarMeter, Edit, NewLength, NewNote, NewPitch, Place, Slur, Step }
 import ./notation { Meter, Note, rest }
 import ./positions { follow_note }
 import ./refusals { Overflow, Refusal }
@@ -25,6 +25,10 @@ spec fn runs_forward(slur: Slur) -> Bool {
 }
 
 // ## What an edit asks for
+
+pub spec fn steps_of(action: Edit) -> [Step] {
+  if action is :correction(correction) { correction.steps } else { [action.only_step()] }
+}
 
 // What one bar would hold after an edit, whether or not that fits.
 spec data Draft { bar: Int, meter: Meter, notes: List<Note> }

@@ -1,7 +1,7 @@
 // A slow, plain model of a score, written from the spec. Every bar and note has an id that never
 // changes, so nothing has to be transformed or moved. It shares only types with the real code.
 import random
-import ./edits { AtBar, AtNote, BarMeter, Step, NewLength, NewNote, NewPitch, Place, Slur }
+import ./edits { AtBar, AtNote, BarMeter, NewLength, NewNote, NewPitch, Place, Slur, Step }
 import ./notation { Beats, Meter, Note, Pitch, Ticks }
 import ./refusals { Deletion, Overflow, Refusal }
 import ./score { Score }

@@ -3,7 +3,7 @@
 part proofs/origins
 
 import ./bars { Bar }
-import ./edits { AtBar, AtNote, BarMeter, Step, NewLength, NewNote, NewPitch, Place, Slur }
+import ./edits { AtBar, AtNote, BarMeter, NewLength, NewNote, NewPitch, Place, Slur, Step }
 import ./meaning { corrected, has_note }
 
 // Positions with no limit, so that tracing one can't overflow.

@@ -1,6 +1,6 @@
 // Where a bar or a note is after an edit has been applied. Slurs follow their notes by these rules,
 // and so do edits that were made before their authors had seen that one.
-import ./edits { AtBar, AtNote, BarMeter, Step, NewNote, Place, Slur }
+import ./edits { AtBar, AtNote, BarMeter, NewNote, Place, Slur, Step }
 import ./tombstones { PlacedStep }
 
 // Returns none if the edit deleted the bar.

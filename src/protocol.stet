@@ -1,7 +1,7 @@
 // The messages that clients and the server send, each as one line of JSON.
 import json { Json }
 import ./bars { Bar }
-import ./edits { Step, Slur }
+import ./edits { Edit, Slur, Step }
 import ./notation { Meter, Note }
 import ./refusals { Refusal }
 import ./staff { max_bars }
@@ -59,7 +59,7 @@ pub fn BarContents.of(bar: Bar) -> BarContents {
 }
 
 // An edit as it was applied. Its positions are those of the revision before it.
-pub data Change { revision: Revision, digest: Text, author: Name, id: Name, action: Step }
+pub data Change { revision: Revision, digest: Text, author: Name, id: Name, action: Edit }
 
 pub Change is Json { action as "edit" }
 

@@ -28,6 +28,14 @@ test "a change that's repeated, early or impossible isn't applied" {
   expect replica.version == seventh and replica.score.staff.bars.size == 1
 }
 
+test "a replica applies all of a correction, or none of it" {
+  var replica = Replica(seventh, [bar_of(2)], [first_two])
+  wrong = change(8, "[set_pitch 0.0 rest; {each("delete_bar 1", "set_length 0.0 3/8")}]")
+  expect replica.apply(wrong) fails OutOfStep {}
+  replica.apply(change(8, "[set_length 0.0 3/8; set_length 0.1 1/8]"))
+  expect shown(replica.score) == "bar 0 2/4 C4:3/8 C4:1/8; slur 0.0 0.1"
+}
+
 test "a snapshot with an overfull bar or a hanging slur isn't accepted" {
   expect Replica(seventh, [bar_of(each(1, 3))], [first_two]) fails OutOfStep {}
 }

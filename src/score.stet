@@ -1,9 +1,9 @@
 // A score, which is a staff whose notes all fit their bars.
 import ./bars { Bar }
-import ./edits { BarMeter, NewLength, NewNote, Step }
-import ./meaning { fits, is_allowed, is_first_overflow, is_true_reason }
+import ./edits { BarMeter, Edit, NewLength, NewNote, Step }
+import ./meaning { fits, is_allowed, is_first_overflow, is_true_reason, steps_of }
 import ./refusals { Overflow, Refusal }
-import ./staff { Staff }
+import ./staff { Staff, staff_after }
 
 pub type Score { pub readonly staff: Staff }
   // **No overflow.** A bar never holds more than its length.
@@ -26,7 +26,24 @@ pub fn Score.of(take draft: Staff) -> Score fails Refusal {
   Score { staff: draft }
 }
 
-pub fn Score.apply(edit self, action: Step) fails Refusal {
+pub fn Score.apply(edit self, action: Edit) fails Refusal {
+  // **All or nothing.** An edit is accepted just when each step is possible in turn, and every bar
+  // fits after the last.
+  claim if staff_after(old @staff, steps_of(action)) is some(draft)
+      and every bar in draft.bars { fits(bar.value) } {
+    succeeds and @staff == draft
+  } else {
+    fails and identical(self, old self)
+  }
+
+  :correction(correction) = action else return @apply_step(action.only_step())
+  var draft = copy @staff
+  for step in correction.steps { draft.apply(step) }
+  self = Score.of(draft)
+}
+
+// Applies a single edit, without copying the score or looking at its other bars.
+pub fn Score.apply_step(edit self, action: Step) fails Refusal {
   // **Every valid edit is accepted,** and any other is refused for a reason that's true.
   claim succeeds == is_allowed(action, old @staff.bars, old @staff.slurs)
   claim if fails reason {
@@ -41,7 +58,7 @@ pub fn Score.apply(edit self, action: Step) fails Refusal {
 }
 
 // Returns the score after an edit, or none if it's refused. This is how a claim calls `apply`.
-pub fn Score.after(self, action: Step) -> Score? {
+pub fn Score.after(self, action: Edit) -> Score? {
   // This covers `apply`, whose other claims are only about calls that return.
   claim never panics
 

@@ -135,3 +135,22 @@ test "a score has room for 20,000 slurs" {
   expect with_slurs(20_000).staff.slurs.size == 20_000
   expect with_slurs(20_001) fails :too_many_slurs
 }
+
+// ## Corrections
+
+test "a bar may be overfull between a correction's steps, but not after the last" {
+  expect after(two_notes(), "[set_length 0.0 5/8; set_length 0.1 1/8]") == "bar 0 3/4 C4:5/8 D4:1/8"
+  expect after(two_notes(), "[set_length 0.0 4/4; delete_bar 0]") == ""
+  expect after(two_notes(), "[set_length 0.0 5/8; set_pitch 0.1 E4]")
+    == "the bar would overflow by 1/8 of a whole note"
+}
+
+test "a correction with a step that fails changes nothing" {
+  expect after(two_notes(), "[delete_note 0.0; delete_note 0.1]") == "there's no such note"
+}
+
+test "a slur goes at the step that takes its note, whatever the later steps do" {
+  expect slurs_after("[set_pitch 0.1 rest; set_pitch 0.1 D4; add_slur 0.0 0.1]") == "slur 0.0 0.1"
+  expect slurs_after("[delete_note 0.1; insert_note 0.1 D4 1/4; add_slur 0.0 0.1]")
+    == "slur 0.0 0.1"
+}

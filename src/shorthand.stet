@@ -1,5 +1,5 @@
 // A short way to write edits and scores, for people to type and read.
-import ./edits { AtBar, AtNote, BarMeter, Step, NewLength, NewNote, NewPitch, Place, Slur }
+import ./edits { AtBar, AtNote, BarMeter, Edit, NewLength, NewNote, NewPitch, Place, Slur, Step }
 import ./notation { BeatUnit, Beats, Meter, Pitch, Ticks, length_text, ticks_per_whole }
 import ./score { Score }
 
@@ -58,6 +58,8 @@ fn parse_meter(word: Str) -> Meter? {
 }
 
 // ## Writing
+
+pub fn edit_text(action: Edit) -> Text { action.steps().map(step => step_text(step)).join("; ") }
 
 pub fn step_text(action: Step) -> Text {
   match action {

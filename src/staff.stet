@@ -3,7 +3,7 @@
 part proofs/staff
 
 import ./bars { Bar }
-import ./edits { AtBar, AtNote, BarMeter, Step, NewLength, NewNote, NewPitch, Place, Slur }
+import ./edits { AtBar, AtNote, BarMeter, NewLength, NewNote, NewPitch, Place, Slur, Step }
 import ./meaning { is_possible, is_attached, is_carried_out, is_followed, is_true_obstacle }
 import ./notation { Note, rest }
 import ./origins { is_bar_traced, is_note_traced }
@@ -112,6 +112,12 @@ pub fn Staff.after(self, action: Step) -> Staff? {
   var edited = copy self
   edited.apply(action) catch _ { return none }
   edited
+}
+
+// Returns the staff after each step in turn, or none if one is refused.
+pub spec fn staff_after(start: Staff, steps: [Step]) -> Staff? {
+  last = steps.last() else return start
+  (try staff_after(start, steps[..steps.size - 1])).after(last)
 }
 
 // ## Slurs

@@ -7,8 +7,8 @@ import xxh
 import server/rules
 import server/saved_state
 import server/store
-import ./edits { Step }
-import ./meaning { is_allowed, is_in_range, is_true_reason }
+import ./edits { Edit, Step }
+import ./meaning { is_allowed, is_in_range, is_true_reason, steps_of }
 import ./origins { deletes_target, is_same_edit }
 import ./protocol { Change, Name, Revision, Submission, Version }
 import ./refusals { Deletion, Refusal }
@@ -21,14 +21,14 @@ const score_key = 0
 // An edit as it was applied, after it was transformed. `deleted_after` is as in a PlacedStep, but
 // older servers didn't save it. For their insertions 0 is right, since each counts as made from the
 // revision just before it. For their deletions, a start works it out.
-pub data Entry { author: Name, id: Name, action: Step, digest: u64, deleted_after: Size = 0 }
+pub data Entry { author: Name, id: Name, action: Edit, digest: u64, deleted_after: Size = 0 }
 
 type History = store.Table<Revision, Entry>
 
 pub type Outcome = applied(Revision) | refused(Refusal)
 
 // An edit as it was sent, and what became of it.
-data Receipt { base: Revision, action: Step, outcome: Outcome }
+data Receipt { base: Revision, action: Edit, outcome: Outcome }
 
 pub type State {
   pub readonly history: store.Table<Revision, Entry> = store.Table(),
@@ -117,7 +117,7 @@ fn State.replay_history(self) -> Replayed? {
     proof earlier_revisions_replay(@history, done + 1, @revision())
     Entry { action, deleted_after, .. } = row.value()
     rebuilt.apply(action) catch _ { return none }
-    recount = counted.apply(PlacedStep { action, deleted_after }).deleted_after
+    recount = counted.apply(PlacedStep { action: action.only_step(), deleted_after }).deleted_after
     if recount != deleted_after {
       recounts.grow_to(row.key(), 0)  // The entries that this skips are old too, and rightly 0.
       recounts.push(u32(recount))
@@ -178,7 +178,7 @@ pub fn State.submit(edit self, author: Name, submission: Submission) -> Outcome 
   // answer. Any other is refused.
   claim if (old @receipts).row(key) is some(first) {
     identical(self, old self)
-      and if first.base == submission.base and first.action == submission.action {
+      and if first.base == submission.base and first.action == Edit.of(submission.action) {
         result == first.outcome
       } else {
         result == :refused(:id_reused)
@@ -188,7 +188,7 @@ pub fn State.submit(edit self, author: Name, submission: Submission) -> Outcome 
   // A new id is recorded with its answer, and no other receipt changes.
   claim if (old @receipts).row(key) is none {
     @receipts.row(key)
-      == Receipt { base: submission.base, action: submission.action, outcome: result }
+      == Receipt { base: submission.base, action: Edit.of(submission.action), outcome: result }
   }
 
   claim @receipts.differs_only_at(old @receipts, key)
@@ -203,7 +203,7 @@ pub fn State.submit(edit self, author: Name, submission: Submission) -> Outcome 
         and @history.differs_only_at(old @history, revision)
         and @history.row(revision) is some(entry)
         and (entry.author, entry.id) == key
-        and lands_as(entry.action, submission, old @history)
+        and lands_as(entry.action.only_step(), submission, old @history)
         and was_in_range(submission, old @history)
       :refused(reason) => is_fair_refusal(reason, submission, old @history)
     }
@@ -214,19 +214,19 @@ pub fn State.submit(edit self, author: Name, submission: Submission) -> Outcome 
 
   Submission { id, base, action } = submission
   if @receipts.get((author, id)) is some(receipt) {
-    is_resent = receipt.base == base and receipt.action == action
+    is_resent = receipt.base == base and receipt.action == Edit.of(action)
     return if is_resent { receipt.outcome } else { :refused(:id_reused) }
   }
 
   outcome = Outcome.applied(@add_revision(author, submission)) catch reason { :refused(reason) }
-  @receipts.insert((author, id), Receipt { base, action, outcome })
+  @receipts.insert((author, id), Receipt { base, action: Edit.of(action), outcome })
   outcome
 }
 
 fn State.add_revision(edit self, author: Name, submission: Submission) -> Revision fails Refusal {
   placed = @bring_up_to_date(submission)
   var edited = @score().into_owned()
-  edited.apply(placed.action)
+  edited.apply_step(placed.action)
   @cache.put(score_key, Frozen.of(edited))
 
   var counted = (@tombstones.get(score_key) else panic("the score is loaded")).into_owned()
@@ -237,7 +237,7 @@ fn State.add_revision(edit self, author: Name, submission: Submission) -> Revisi
   @history.insert(@revision() + 1, Entry {
     author,
     id: submission.id,
-    action,
+    action: Edit.of(action),
     digest,
     deleted_after,
   })
@@ -264,7 +264,7 @@ fn State.bring_up_to_date(self, submission: Submission) -> PlacedStep fails Refu
 
     entry = row.value()
     deleted_after = recounts.value.get(row.key()).map(count => Size(count)) else entry.deleted_after
-    applied = PlacedStep { action: entry.action, deleted_after }
+    applied = PlacedStep { action: entry.action.only_step(), deleted_after }
     proof transforms_one_more(pending, applied, submission, @history, done)
     pending = transform(pending, applied) else {
       deletion = Deletion { revision: row.key() }
@@ -306,7 +306,7 @@ pub spec fn State.is_valid(self) -> Bool {
 spec fn edits_between(history: History, base: Revision, revision: Revision) -> [Step] {
   if revision <= base { return [] }
   entry = history.row(revision) else return []
-  edits_between(history, base, revision - 1) + [entry.action]
+  edits_between(history, base, revision - 1) + steps_of(entry.action)
 }
 
 // Every bar, note or gap that the edit names was in the score that its author was looking at.
@@ -351,7 +351,7 @@ spec fn is_fair_refusal(reason: Refusal, submission: Submission, history: Histor
 // Returns that revision's edit, if it deleted something that the submission names.
 spec fn deletion_in(revision: Revision, submission: Submission, history: History) -> Step? {
   if revision <= submission.base { return none }
-  applied = try history.row(revision)?.action
+  applied = (try history.row(revision)).action.only_step()
   missed = edits_between(history, submission.base, revision - 1)
   if deletes_target(applied, submission.action, missed) { applied } else { none }
 }

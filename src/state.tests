@@ -1,6 +1,6 @@
 import random
 import ./convergence
-import ./helpers { edit_of, shown }
+import ./helpers { edit_of, shown, step_of }
 import ./model { Model, random_churn, random_edit }
 
 const opening = [
@@ -33,7 +33,7 @@ fn empty_state() -> State {
 }
 
 fn submission(id: Name, base: Revision, line: Str) -> Submission {
-  Submission { id, base, action: edit_of(line) }
+  Submission { id, base, action: step_of(line) }
 }
 
 // Submits an edit under a new id, and returns why it was refused, if it was.

@@ -1,6 +1,6 @@
 // Deleted bars and notes keep their places in the order, unseen. Only the server knows of them. It
 // just counts how many are in each gap, so a long run of them costs no more than one.
-import ./edits { AtBar, AtNote, BarMeter, Step, NewNote }
+import ./edits { AtBar, AtNote, BarMeter, NewNote, Step }
 
 // An edit, and how many deleted neighbors directly follow the bar or note that it inserts or
 // deletes. An insertion starts with none, since it's directly before something that its author saw.

@@ -1,5 +1,5 @@
 // Adjusts an edit for one that was applied before it, which its author hadn't seen.
-import ./edits { AtBar, AtNote, BarMeter, Step, NewLength, NewNote, NewPitch, Place }
+import ./edits { AtBar, AtNote, BarMeter, NewLength, NewNote, NewPitch, Place, Step }
 import ./origins { deletes_target, is_same_edit }
 import ./positions { Gap, follow_bar, follow_bar_gap, follow_ends, follow_note, follow_note_gap }
 import ./tombstones { PlacedStep }

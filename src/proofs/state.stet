@@ -22,7 +22,7 @@ pub proof fn later_rows_are_ignored(one: History, other: History, revision: Revi
 }
 
 proof fn range_is_kept(pending: PlacedStep, applied: PlacedStep, before: Score) {
-  claim if before.after(applied.action) is some(after)
+  claim if before.after(Edit.of(applied.action)) is some(after)
       and transform(pending, applied) returns some(moved) {
     is_in_range(moved.action, after.staff.bars) == is_in_range(pending.action, before.staff.bars)
   }
@@ -38,7 +38,7 @@ proof fn transforms_one_more(
   claim if is_sound(history)
       and submission.base <= done < history.size()
       and is_up_to_date(pending.action, submission, history, done)
-      and history.row(done + 1)?.action == applied.action
+      and history.row(done + 1)?.action == Edit.of(applied.action)
       and transform(pending, applied) returns outcome {
     match outcome {
       some(moved) => is_up_to_date(moved.action, submission, history, done + 1)

@@ -1,0 +1,43 @@
+import ./helpers { step_of }
+import ./transform { transform }
+
+// Tries each step that can move a position, at each place in a small score.
+fn any_move() -> Step {
+  bar = each(0..2)
+  step_of(match each(0..4) {
+    0 => "insert_bar {bar} 4/4"
+    1 => "delete_bar {bar}"
+    2 => "insert_note {bar}.{each(0..2)} C4 1/4"
+    else => "delete_note {bar}.{each(0..2)}"
+  })
+}
+
+test "a step that's aimed at its own targets is the same step" (step: Step) {
+  (first, last) = targets_of(step)
+  expect aimed_at(step, first.at, last.at) == step
+}
+
+test "a target moves as a single edit does" {
+  pending = PlacedStep { action: any_move(), deleted_after: each(0, 1) }
+  applied = PlacedStep { action: any_move() }
+  target = Target { ..targets_of(pending.action).0, deleted_after: pending.deleted_after }
+  expect transform(pending, applied) == target.after(applied).map(now => PlacedStep {
+    action: aimed_at(pending.action, now.at, now.at),
+    deleted_after: now.deleted_after,
+  })
+}
+
+test "tracing a target back and then following it finds it again" {
+  target = targets_of(any_move()).0
+  action = any_move()
+  match target.before(action) {
+    some(was) => expect was.after(PlacedStep { action }) == target
+    none => expect target.moved_to(action) == target
+  }
+}
+
+test "a gap is traced back with the note that it's directly before" {
+  own = [step_of("delete_note 0.0"), step_of("insert_note 0.0 C4 1/4")]
+  expect targets_of(step_of("insert_note 0.0 D4 1/4")).0.origin(own) is none
+  expect targets_of(step_of("insert_note 0.1 D4 1/4")).0.origin(own)?.at.note == 1
+}

@@ -155,12 +155,13 @@ pub spec fn is_true_obstacle(
   }
 }
 
-// The reason has the figures of the first bar that's overfull.
-pub spec fn is_first_overflow(reason: Refusal, all: [Frozen<Bar>]) -> Bool {
-  reason is :overflow(Overflow { length, needed })
-    and all.find_where(bar => not fits(bar.value)) is some(first)
-    and length == all[first].meter.length()
-    and needed == all[first].notes.sum(note => note.ticks)
+// That's the first bar that's overfull, and those are its figures.
+pub spec fn is_first_overflow(first: Size, figures: Overflow, all: [Frozen<Bar>]) -> Bool {
+  first < all.size
+    and not fits(all[first].value)
+    and figures.length == all[first].meter.length()
+    and figures.needed == all[first].notes.sum(note => note.ticks)
+    and every bar in 0..first { fits(all[bar].value) }
 }
 
 spec fn lacks_bar(action: Step, all: [Frozen<Bar>]) -> Bool {

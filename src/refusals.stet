@@ -1,5 +1,6 @@
 // Why an edit was refused.
 import json { Json }
+import ./edits { Step }
 import ./notation { length_text }
 
 pub type Refusal =
@@ -24,6 +25,14 @@ pub Refusal is Json { tag = :member("code") }
 pub data Overflow is Json { length: Size, needed: Size }
 
 pub data Deletion is Json { revision: Size }
+
+// Why a correction was refused, and at which of its steps, counted from 0.
+pub data StepRefusal { step: Size, reason: Refusal }
+
+pub fn Refusal.deleted_by(applied: Step, revision: Size) -> Refusal {
+  deletion = Deletion { revision }
+  if applied is :delete_bar(_) { :bar_deleted(deletion) } else { :note_deleted(deletion) }
+}
 
 pub fn Refusal.explain(self) -> Text {
   match self {

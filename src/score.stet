@@ -13,14 +13,17 @@ pub Score is Equal
 
 pub fn Score.new() -> Score { Score { staff: Staff.new() } }
 
-pub fn Score.of(take draft: Staff) -> Score fails Refusal {
+pub data Overfull { bar: Size, figures: Overflow }
+
+pub fn Score.of(take draft: Staff) -> Score fails Overfull {
   // Notes that fit are always accepted, and those that don't are refused with the right figures.
   claim succeeds == every bar in (old draft).bars { fits(bar.value) }
   claim if succeeds { result.staff == old draft }
-  claim if fails reason { is_first_overflow(reason, (old draft).bars) }
+  claim if fails why { is_first_overflow(why.bar, why.figures, (old draft).bars) }
 
-  if draft.bars.first_where(it => it.value.is_overfull()) is some(bar) {
-    fail Refusal.overflow(Overflow { length: bar.meter.length(), needed: bar.needed })
+  if draft.bars.find_where(it => it.value.is_overfull()) is some(bar) {
+    figures = Overflow { length: draft.bars[bar].meter.length(), needed: draft.bars[bar].needed }
+    fail Overfull { bar, figures }
   }
 
   Score { staff: draft }
@@ -39,7 +42,7 @@ pub fn Score.apply(edit self, action: Edit) fails Refusal {
   :correction(correction) = action else return @apply_step(action.only_step())
   var draft = copy @staff
   for step in correction.steps { draft.apply(step) }
-  self = Score.of(draft)
+  self = Score.of(draft) catch overfull { fail Refusal.overflow(overfull.figures) }
 }
 
 // Applies a single edit, without copying the score or looking at its other bars.

@@ -1,0 +1,60 @@
+import ./helpers { edit_of }
+import ./shorthand { step_text }
+
+const opening = "insert_bar 0 2/4; insert_note 0.0 C4 1/4; insert_note 0.1 D4 1/4; insert_bar 1 2/4"
+
+fn steps_in(text: Str) -> List<Step> {
+  if text == "" { [] } else { edit_of("[{text}]").steps() }
+}
+
+// Tries a correction whose author saw the opening, and missed some steps in revision 2. Returns its
+// steps as they were applied, or else why it was refused.
+fn outcome(missed: Str, sent: Str) -> Text {
+  var latest = Score.new(), counted = Tombstones.new(), tracker = Tracker(steps_in(sent))
+  for index, action in steps_in(opening) + steps_in(missed) {
+    latest.apply_step(action)
+    placed = counted.apply(PlacedStep { action })
+    if index >= steps_in(opening).size { tracker.follow(placed, 2) }
+  }
+
+  corrected = tracker.correct(steps_in(sent), latest, counted) catch refusal {
+    return "step {refusal.step}: {refusal.reason.explain()}"
+  }
+
+  corrected.steps.map(step => step_text(step.action)).join("; ")
+}
+
+test "a step follows what an earlier step inserted, and what was in the base" {
+  expect outcome("insert_bar 1 3/4", "insert_bar 1 2/4; insert_note 1.0 E4 1/4; add_slur 0.1 1.0")
+    == "insert_bar 2 2/4; insert_note 2.0 E4 1/4; add_slur 0.1 2.0"
+}
+
+test "a step can't reach a note that its author hadn't seen" {
+  expect outcome("insert_note 1.0 G4 1/4", "insert_note 1.0 E4 1/4; delete_note 1.1")
+    == "step 1: there's no such note"
+}
+
+test "the first step that fails is given, before any later deletion or any overflow" {
+  expect outcome("delete_bar 1", "set_length 0.0 1/1; add_slur 0.1 0.0; delete_bar 1")
+    == "step 1: a slur has to join a note to a later one"
+  expect outcome("delete_bar 1; delete_note 0.0", "set_pitch 0.0 E4; delete_bar 1")
+    == "step 0: the note was deleted in revision 2"
+}
+
+test "a slur is refused for the earlier of its two deletions" {
+  expect outcome("delete_note 0.1; delete_bar 0", "add_slur 0.0 0.1")
+    == "step 0: the note was deleted in revision 2"
+}
+
+test "an overflow has the first overfull bar's figures, and the last step that filled that bar" {
+  filling = each("insert_note 0.0 E4 1/8", "set_length 0.1 3/8", "set_meter 0 3/8")
+  later = "insert_note 1.0 E4 1/1; set_pitch 0.0 F4; insert_bar 0 2/4; set_meter 0 3/4"
+  expect outcome("insert_bar 0 4/4", "set_length 0.0 1/2; {filling}; {later}")
+    == "step 1: the bar would overflow by 3/8 of a whole note"
+}
+
+test "the limit on notes is judged at each step, even in a bar that's overfull" {
+  missed = List.filled(256, "insert_note 1.0 C4 1/640").join("; ")
+  expect outcome(missed, "insert_note 1.0 E4 1/1; delete_note 1.0")
+    == "step 0: the bar has as many notes as it may"
+}

@@ -2,12 +2,12 @@
 // while a command is waiting for something, so that it's easy to make edits from an old revision.
 import io
 import settings
-import ./edits { Slur, Step }
+import ./edits { Edit, Slur, Step }
 import ./link { Disconnected, Link, Rejected }
 import ./protocol { BarContents, Change, Hello, Message, Name, Revision, Submission }
 import ./replica { Replica }
 import ./retries { Retries }
-import ./shorthand { edit_text, step_text }
+import ./shorthand { edit_text }
 import ./staff { max_bars }
 
 const max_silence = 10s
@@ -64,7 +64,7 @@ fn Client.run(edit self, command: Command) {
     :submit(action) => {
       // allow(slow-guard): an id is 24 bytes.
       id = Name(Random.bytes(12).map(byte => byte.hex(2)).join(""))
-      @submit(Submission { id, base: @replica.version.revision, action })
+      @submit(Submission { id, base: @replica.version.revision, action: Edit.of(action) })
     }
     :resend => match copy @last_submission {
       some(submission) => @submit(submission)
@@ -171,7 +171,7 @@ fn Client.exchange(edit self, edit current: Link, submission: Submission) {
     :applied(applied) if applied.id == submission.id =>
       Console.print("applied as revision {applied.revision}")
     :refused(refused) if refused.id == submission.id =>
-      Console.print("refused {step_text(submission.action)}: {refused.message}")
+      Console.print("refused {edit_text(submission.action)}: {refused.message}")
     else => fail unexpected()
   }
 }

@@ -5,8 +5,8 @@ import server/scenarios {
   CommandResult, HostProcess, Reply, power_loss, set_disk_fault, start, write_bytes,
   write_bytes_until,
 }
-import ./helpers { step_of }
-import ./protocol { Hello, Message, Name, Request, Revision, Submission, Version }
+import ./helpers { edit_of }
+import ./protocol { Hello, Message, Name, Refused, Request, Revision, Submission, Version }
 import ./shorthand { edit_text }
 
 with scenarios
@@ -38,6 +38,8 @@ fn summary(message: Message) -> Text {
     :change(change) => "{change.revision} {change.author}: {edit_text(change.action)}"
     :synced(version) => "synced {version.revision}"
     :applied(applied) => "applied {applied.id} as {applied.revision}"
+    :refused(Refused { id, message: why, step: some(step), .. }) =>
+      "refused {id} at step {step}: {why}"
     :refused(refused) => "refused {refused.id}: {refused.message}"
     :error(problem) => "error {problem.code.name}"
   }
@@ -48,7 +50,7 @@ fn hello(name: Name, seen: Version? = none) -> Text {
 }
 
 fn submit(id: Name, base: Revision, line: Str) -> Text {
-  "{json.encode(Request.submit(Submission { id, base, action: step_of(line) }))}\n"
+  "{json.encode(Request.submit(Submission { id, base, action: edit_of(line) }))}\n"
 }
 
 fn receive(connection: Str) -> List<Text> { send(connection, "") }
@@ -296,9 +298,24 @@ test "whatever fails, an edit that's sent again applies exactly once" {
   })
 }
 
+fn correction_request(steps: [Text]) -> Text {
+  `{"type":"submit","id":"c","base":0,"edit":{"op":"correction","steps":[`
+    + steps.join(",")
+    + "]}}\n"
+}
+
+test "a request may take 32,768 bytes" {
+  with_server(() => {
+    join("ann")
+    expect send("ann", submit("a", 0, "insert_bar 0 4/4").pad_start(32_769)).last()
+      == "applied a as 1"
+  })
+}
+
 test "a line that isn't a request closes the connection, and the lines after it aren't run" {
   with_server(() => {
     good = submit("a", 0, "insert_bar 0 4/4")
+    new_note = json.encode(edit_of("insert_note 0.0 C4 1/384"))
     bad = each(
       good,  // It has no hello before it.
       hello("ann") + hello("ann"),
@@ -307,6 +324,12 @@ test "a line that isn't a request closes the connection, and the lines after it 
       hello("ann") + good.replace(`"bar":0`, `"bar":10001`),
       hello("ann") + good.replace(`"base":0`, `"base":-1`),
       hello("ann") + "x".repeat(2_000),
+      hello("ann") + good.pad_start(32_770),
+      hello("ann") + correction_request([]),
+      hello("ann") + correction_request(List.filled(257, new_note)),
+      hello("ann") + correction_request([json.encode(edit_of("[delete_bar 0]"))]),
+      hello("ann") + correction_request([new_note, `{"op":"delete_bar"}`]),
+      hello("ann") + correction_request([new_note, `{"op":"delete_bar","bar":10001}`]),
     )
     reply = write_bytes("stranger", bad + good, 1s)
     expect reply.bytes().contains(`{"type":"error","code":"bad_request"`)
@@ -613,5 +636,89 @@ test "a deleted note or bar keeps its place in the order, even across a restart"
     final_score = "revision 19\nbar 0 4/4 {notes}\n{other_bars}slur 0.0 0.5\n"
     expect shown_to_newcomer() == final_score
     expect finish(away, "sync\nshow\n").ends_with(final_score)
+  })
+}
+
+// ## Corrections
+
+// Submits an edit on the engraver's own connection, and returns what that brings.
+fn propose(name: Name, id: Name, base: Revision, line: Str) -> List<Text> {
+  _ = receive(name)
+  send(name, submit(id, base, line))
+}
+
+test "corrections apply whole or not at all, from any revision and across a restart" {
+  with_server(() => {
+    join("ann")
+    join("bob")
+    opening = "insert_bar 0 2/4; insert_note 0.0 C4 1/4; insert_note 0.1 D4 1/4; add_slur 0.0 0.1; "
+      + "insert_bar 1 2/4; insert_note 1.0 G4 1/4"
+    expect propose("ann", "a", 0, "[{opening}]") == ["1 ann: {opening}", "applied a as 1"]
+    expect receive("bob") == ["1 ann: {opening}"]
+    away = start_client("dee")
+    away.type_text("offline\n")
+
+    expect propose("ann", "b", 1, "set_length 0.0 3/8")
+      == ["refused b: the bar would overflow by 1/8 of a whole note"]
+    expect propose("ann", "c", 1, "[set_length 0.0 3/8; set_length 0.1 1/8]").last()
+      == "applied c as 2"
+    expect shown_to_newcomer()
+      == "revision 2\nbar 0 2/4 C4:3/8 D4:1/8\nbar 1 2/4 G4:1/4\nslur 0.0 0.1\n"
+
+    expect propose("ann", "d", 2, "insert_bar 0 3/4").last() == "applied d as 3"
+    missing_bar =
+      "[insert_bar 1 2/4; insert_note 1.0 F4 1/4; insert_note 1.0 E4 1/4; add_slur 1.0 2.0]"
+    expect propose("bob", "e", 2, missing_bar).first()
+      == "4 bob: insert_bar 2 2/4; insert_note 2.0 F4 1/4; insert_note 2.0 E4 1/4; add_slur 2.0 3.0"
+
+    expect propose("ann", "f", 4, "insert_note 3.1 A4 1/8").last() == "applied f as 5"
+    before = shown_to_newcomer()
+    too_full = "[set_pitch 1.0 rest; insert_note 3.1 B4 1/4; set_pitch 3.0 G#4]"
+    expect write_bytes("ann", submit("g", 4, too_full), 5s).bytes().utf8_lossy() == """
+      \{"type":"refused","id":"g","reason":\{"code":"overflow","length":40320,"needed":50400},"message":"the bar would overflow by 1/8 of a whole note","step":1}
+
+      """
+    expect shown_to_newcomer() == before
+    expect propose("ann", "h", 5, "delete_note 3.1").last() == "applied h as 6"
+    refusal = "refused g at step 1: the bar would overflow by 1/8 of a whole note"
+    expect propose("ann", "g", 4, too_full) == [refusal]
+    expect propose("ann", "g", 4, "[set_pitch 1.0 rest; insert_note 3.1 B4 1/4]")
+      == ["refused g: you've used that id for a different edit"]
+    expect propose("ann", "early", 7, too_full) == ["refused early: there's no such revision"]
+
+    expect propose("ann", "i", 6, "[delete_note 2.0; delete_note 2.0; insert_note 2.0 A4 1/8]")
+        .last()
+      == "applied i as 7"
+    expect propose("bob", "j", 6, "[insert_note 2.1 D5 1/2; add_slur 2.1 2.2]")
+      == ["refused j at step 1: the note was deleted in revision 7"]
+    around = "[insert_note 2.1 D5 1/8; insert_note 2.0 C5 1/8; insert_note 2.4 E5 1/8]"
+    expect propose("bob", "k", 6, around).first()
+      == "8 bob: insert_note 2.0 D5 1/8; insert_note 2.0 C5 1/8; insert_note 2.3 E5 1/8"
+
+    _ = receive("ann")
+    power_loss()
+    start([])
+    for name in [Name("ann"), Name("bob")] {
+      expect receive(name) == []
+      join(name)
+    }
+
+    expect propose("bob", "e", 2, missing_bar) == ["applied e as 4"]
+    expect propose("ann", "g", 4, too_full) == [refusal]
+    expect propose("ann", "l", 2, "set_pitch 1.0 Gb4").first() == "9 ann: set_pitch 3.0 Gb4"
+    final_score = """
+      revision 9
+      bar 0 3/4
+      bar 1 2/4 C4:3/8 D4:1/8
+      bar 2 2/4 C5:1/8 D5:1/8 A4:1/8 E5:1/8
+      bar 3 2/4 Gb4:1/4
+      slur 1.0 1.1
+
+      """
+    expect shown_to_newcomer() == final_score
+    expect finish(away, "sync\nshow\n").ends_with(final_score)
+
+    longest = List.filled(256, "insert_note 0.0 C4 1/384").join("; ")
+    expect propose("ann", "m", 9, "[{longest}]") == ["10 ann: {longest}", "applied m as 10"]
   })
 }

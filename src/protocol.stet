@@ -1,12 +1,12 @@
 // The messages that clients and the server send, each as one line of JSON.
 import json { Json }
 import ./bars { Bar }
-import ./edits { Edit, Slur, Step }
+import ./edits { Edit, Slur }
 import ./notation { Meter, Note }
 import ./refusals { Refusal }
 import ./staff { max_bars }
 
-pub const max_request_size = 1_024
+pub const max_request_size = 32_768
 
 // The number of edits that have been applied. The empty score is revision 0.
 pub type Revision = Size
@@ -33,8 +33,9 @@ pub Request is Json { tag = :member("type") }
 pub data Hello { name: Name, seen: Version? = none }
 
 // The edit's positions are those of the score at revision `base`.
-pub data Submission { id: Name, base: Revision, action: Step }
-  where action.largest_position() <= max_bars, "has a position that's beyond any score"
+pub data Submission { id: Name, base: Revision, action: Edit }
+  where action.steps().all(step => step.largest_position() <= max_bars),
+    "has a position that's beyond any score"
 
 pub Submission is Json { action as "edit" }
 
@@ -64,7 +65,9 @@ pub data Change { revision: Revision, digest: Text, author: Name, id: Name, acti
 pub Change is Json { action as "edit" }
 
 pub data Applied { id: Name, revision: Revision }
-pub data Refused { id: Name, reason: Refusal, message: Text }
+
+// `step` says which of a correction's steps was at fault, if one was.
+pub data Refused { id: Name, reason: Refusal, message: Text, step: Size? = none }
 
 // The server closes the connection after this.
 pub data Problem { code: ProblemCode, message: Text }

@@ -11,6 +11,7 @@ import ./protocol {
   Applied, BarContents, Message, Name, Problem, Refused, Request, Revision, Submission, Version,
   max_request_size,
 }
+import ./refusals { StepRefusal }
 import ./state { Outcome, State, database }
 
 const changes_per_write = 50
@@ -121,13 +122,18 @@ fn submit(author: Name, submission: Submission) -> Message {
   match outcome {
     :applied(revision) => :applied(Applied { id: submission.id, revision })
     :refused(reason) => :refused(Refused { id: submission.id, reason, message: reason.explain() })
+    :refused_step(StepRefusal { step, reason }) =>
+      :refused(Refused { id: submission.id, reason, message: reason.explain(), step })
   }
 }
 
 spec fn is_answer(reply: Message, id: Name, outcome: Outcome) -> Bool {
   match (reply, outcome) {
     (:applied(told), :applied(revision)) => told.id == id and told.revision == revision
-    (:refused(told), :refused(reason)) => told.id == id and told.reason == reason
+    (:refused(told), :refused(reason)) =>
+      told.id == id and told.reason == reason and told.step is none
+    (:refused(told), :refused_step(refusal)) =>
+      told.id == id and told.reason == refusal.reason and told.step == refusal.step
     else => false
   }
 }

@@ -7,11 +7,12 @@ import xxh
 import server/rules
 import server/saved_state
 import server/store
-import ./edits { Edit, Step }
+import ./corrections { Tracker }
+import ./edits { Correction, Edit, Step, Steps }
 import ./meaning { is_allowed, is_in_range, is_true_reason, steps_of }
 import ./origins { deletes_target, is_same_edit }
 import ./protocol { Change, Name, Revision, Submission, Version }
-import ./refusals { Deletion, Refusal }
+import ./refusals { Deletion, Refusal, StepRefusal }
 import ./score { Score }
 import ./tombstones { PlacedStep, Tombstones }
 import ./transform { transform }
@@ -25,7 +26,7 @@ pub data Entry { author: Name, id: Name, action: Edit, digest: u64, deleted_afte
 
 type History = store.Table<Revision, Entry>
 
-pub type Outcome = applied(Revision) | refused(Refusal)
+pub type Outcome = applied(Revision) | refused(Refusal) | refused_step(StepRefusal)
 
 // An edit as it was sent, and what became of it.
 data Receipt { base: Revision, action: Edit, outcome: Outcome }
@@ -33,6 +34,9 @@ data Receipt { base: Revision, action: Edit, outcome: Outcome }
 pub type State {
   pub readonly history: store.Table<Revision, Entry> = store.Table(),
   receipts: store.Table<(Name, Name), Receipt> = store.Table(),  // by author and id
+
+  // The `deleted_after` of each step of a correction. It's apart so that single edits stay small.
+  step_counts: store.Table<Revision, List<Size>> = store.Table(),
 
   // Its one row is the latest score. It's in a table so that it's rolled back with the history.
   cache: store.Table<Int, Frozen<Score>, store.Unsaved> = store.Table(),
@@ -54,6 +58,10 @@ pub State is saved_state.Stored {
     history_is_fixed = after.history.all_old_rows(before.history, _ => false)
     kept_history = tx.keeps_rule("a revision is never changed or removed", history_is_fixed)
     proved require kept_history
+
+    counts_are_fixed = after.step_counts.all_old_rows(before.step_counts, _ => false)
+    kept_counts = tx.keeps_rule("a correction's counts are never changed", counts_are_fixed)
+    proved require kept_counts
 
     receipts_are_fixed = after.receipts.all_old_rows(before.receipts, _ => false)
     kept_receipts = tx.keeps_rule("a receipt is never changed or removed", receipts_are_fixed)
@@ -115,12 +123,14 @@ fn State.replay_history(self) -> Replayed? {
     }
 
     proof earlier_revisions_replay(@history, done + 1, @revision())
-    Entry { action, deleted_after, .. } = row.value()
-    rebuilt.apply(action) catch _ { return none }
-    recount = counted.apply(PlacedStep { action: action.only_step(), deleted_after }).deleted_after
-    if recount != deleted_after {
-      recounts.grow_to(row.key(), 0)  // The entries that this skips are old too, and rightly 0.
-      recounts.push(u32(recount))
+    entry = row.value()
+    rebuilt.apply(entry.action) catch _ { return none }
+    for saved in @placed_steps(row.key(), entry, []) {
+      recount = counted.apply(saved).deleted_after
+      if recount != saved.deleted_after {
+        recounts.grow_to(row.key(), 0)  // The entries that this skips are old too, and rightly 0.
+        recounts.push(u32(recount))
+      }
     }
 
     spec done += 1
@@ -132,6 +142,17 @@ fn State.replay_history(self) -> Replayed? {
     tombstones: Frozen.of(counted),
     recounts: Frozen.of(recounts),
   }
+}
+
+// Returns each step of a revision with its `deleted_after`.
+fn State.placed_steps(self, revision: Revision, entry: Entry, recounts: [u32]) -> List<PlacedStep> {
+  :correction(Correction { steps }) = entry.action else {
+    deleted_after = recounts.get(revision).map(count => Size(count)) else entry.deleted_after
+    return [PlacedStep { action: entry.action.only_step(), deleted_after }]
+  }
+
+  counts = @step_counts.get(revision) else panic("a correction is saved with its counts")
+  List.filled_by(steps.size, i => PlacedStep { action: steps[i], deleted_after: counts[i] })
 }
 
 pub fn State.score(self) -> Frozen<Score> {
@@ -178,7 +199,7 @@ pub fn State.submit(edit self, author: Name, submission: Submission) -> Outcome 
   // answer. Any other is refused.
   claim if (old @receipts).row(key) is some(first) {
     identical(self, old self)
-      and if first.base == submission.base and first.action == Edit.of(submission.action) {
+      and if first.base == submission.base and first.action == submission.action {
         result == first.outcome
       } else {
         result == :refused(:id_reused)
@@ -188,7 +209,7 @@ pub fn State.submit(edit self, author: Name, submission: Submission) -> Outcome 
   // A new id is recorded with its answer, and no other receipt changes.
   claim if (old @receipts).row(key) is none {
     @receipts.row(key)
-      == Receipt { base: submission.base, action: Edit.of(submission.action), outcome: result }
+      == Receipt { base: submission.base, action: submission.action, outcome: result }
   }
 
   claim @receipts.differs_only_at(old @receipts, key)
@@ -203,82 +224,110 @@ pub fn State.submit(edit self, author: Name, submission: Submission) -> Outcome 
         and @history.differs_only_at(old @history, revision)
         and @history.row(revision) is some(entry)
         and (entry.author, entry.id) == key
-        and lands_as(entry.action.only_step(), submission, old @history)
-        and was_in_range(submission, old @history)
+        and if submission.action is not :correction(_) {
+          lands_as(entry.action.only_step(), submission, old @history)
+            and was_in_range(submission, old @history)
+        } else {
+          true
+        }
       :refused(reason) => is_fair_refusal(reason, submission, old @history)
+      :refused_step(_) => submission.action is :correction(_)
     }
   }
 
   // An edit that's refused leaves the score and its history as they were.
-  claim if result is :refused(_) { identical(self, State { ..old self, receipts: @receipts }) }
+  claim if result is not :applied(_) { identical(self, State { ..old self, receipts: @receipts }) }
 
   Submission { id, base, action } = submission
   if @receipts.get((author, id)) is some(receipt) {
-    is_resent = receipt.base == base and receipt.action == Edit.of(action)
+    is_resent = receipt.base == base and receipt.action == action
     return if is_resent { receipt.outcome } else { :refused(:id_reused) }
   }
 
-  outcome = Outcome.applied(@add_revision(author, submission)) catch reason { :refused(reason) }
-  @receipts.insert((author, id), Receipt { base, action: Edit.of(action), outcome })
+  outcome = @decide(author, submission)
+  @receipts.insert((author, id), Receipt { base, action, outcome })
   outcome
 }
 
-fn State.add_revision(edit self, author: Name, submission: Submission) -> Revision fails Refusal {
-  placed = @bring_up_to_date(submission)
-  var edited = @score().into_owned()
-  edited.apply_step(placed.action)
-  @cache.put(score_key, Frozen.of(edited))
+fn State.decide(edit self, author: Name, submission: Submission) -> Outcome {
+  Submission { id, base, action } = submission
+  if base > @revision() { return :refused(:no_such_revision) }
+  accepted = if action is :correction(correction) {
+    @try_correction(correction.steps, base) catch refusal { return :refused_step(refusal) }
+  } else {
+    @try_step(action.only_step(), base) catch reason { return :refused(reason) }
+  }
 
-  var counted = (@tombstones.get(score_key) else panic("the score is loaded")).into_owned()
-  PlacedStep { action, deleted_after } = counted.apply(placed)
+  :applied(@add_revision(author, id, accepted))
+}
+
+// An edit as it applies to the latest score, and what it leaves.
+data Accepted {
+  action: Edit,
+  score: Score,
+  tombstones: Tombstones,
+  deleted_after: Size = 0,
+  step_counts: List<Size> = [],
+}
+
+fn State.add_revision(edit self, author: Name, id: Name, take accepted: Accepted) -> Revision {
+  Accepted { action, score: edited, tombstones: counted, deleted_after, step_counts } =
+    take accepted
+  @cache.put(score_key, Frozen.of(edited))
   @tombstones.put(score_key, Frozen.of(counted))
 
-  digest = xxh.xxh64("{@digest(@revision())} {author} {submission.id} {json.encode(action)}")
-  @history.insert(@revision() + 1, Entry {
-    author,
-    id: submission.id,
-    action: Edit.of(action),
-    digest,
-    deleted_after,
-  })
-
+  digest = xxh.xxh64("{@digest(@revision())} {author} {id} {json.encode(action)}")
+  @history.insert(@revision() + 1, Entry { author, id, action, digest, deleted_after })
+  if not step_counts.is_empty() { @step_counts.insert(@revision(), step_counts) }
   @revision()
 }
 
-// Transforms an edit past each revision since its base.
-fn State.bring_up_to_date(self, submission: Submission) -> PlacedStep fails Refusal {
-  claim if is_sound(@history) and succeeds { lands_as(result.action, submission, @history) }
-  claim if is_sound(@history) and fails reason { is_fair_refusal(reason, submission, @history) }
+fn State.copy_tombstones(self) -> Tombstones {
+  (@tombstones.get(score_key) else panic("the score is loaded")).into_owned()
+}
 
-  if submission.base > @revision() { fail Refusal.no_such_revision }
+fn State.try_step(self, sent: Step, base: Revision) -> Accepted fails Refusal {
+  placed = @bring_up_to_date(sent, base)
+  var edited = @score().into_owned(), counted = @copy_tombstones()
+  edited.apply_step(placed.action)
+  PlacedStep { action, deleted_after } = counted.apply(placed)
+  Accepted { action: Edit.of(action), score: edited, tombstones: counted, deleted_after }
+}
+
+// Transforms a single edit past each step since its base.
+fn State.bring_up_to_date(self, sent: Step, base: Revision) -> PlacedStep fails Refusal {
   recounts = @recounts.get(score_key) else panic("the score is loaded")
-  var pending = PlacedStep { action: submission.action }
-  spec var done: Int = submission.base
-  proof earlier_revisions_replay(@history, done, @revision())
-  for row in @history.all().after(submission.base) {
-    invariant if is_sound(@history) {
-      submission.base <= done <= @revision()
-        and has_rows_after(_rest.rows_left(), @history, done)
-        and is_up_to_date(pending.action, submission, @history, done)
+  var pending = PlacedStep { action: sent }
+  for row in @history.all().after(base) {
+    for applied in @placed_steps(row.key(), row.value(), recounts.value) {
+      pending = transform(pending, applied) else fail Refusal.deleted_by(applied.action, row.key())
     }
-
-    entry = row.value()
-    deleted_after = recounts.value.get(row.key()).map(count => Size(count)) else entry.deleted_after
-    applied = PlacedStep { action: entry.action.only_step(), deleted_after }
-    proof transforms_one_more(pending, applied, submission, @history, done)
-    pending = transform(pending, applied) else {
-      deletion = Deletion { revision: row.key() }
-      fail if applied.action is :delete_bar(_) {
-        Refusal.bar_deleted(deletion)
-      } else {
-        Refusal.note_deleted(deletion)
-      }
-    }
-
-    spec done += 1
   }
 
   pending
+}
+
+fn State.try_correction(self, sent: Steps, base: Revision) -> Accepted fails StepRefusal {
+  corrected = @track(sent, base).correct(sent, @score().value, @copy_tombstones())
+  Accepted {
+    action: :correction(Correction { steps: Steps(corrected.steps.map(step => step.action)) }),
+    step_counts: corrected.steps.map(step => step.deleted_after),
+    score: corrected.score,
+    tombstones: corrected.tombstones,
+  }
+}
+
+// Follows all of a correction's targets in one pass over the history, which may be long.
+fn State.track(self, sent: [Step], base: Revision) -> Tracker {
+  recounts = @recounts.get(score_key) else panic("the score is loaded")
+  var tracker = Tracker(sent)
+  for row in @history.all().after(base) {
+    for applied in @placed_steps(row.key(), row.value(), recounts.value) {
+      tracker.follow(applied, row.key())
+    }
+  }
+
+  tracker
 }
 
 // ## Terms for the claims
@@ -312,7 +361,7 @@ spec fn edits_between(history: History, base: Revision, revision: Revision) -> [
 // Every bar, note or gap that the edit names was in the score that its author was looking at.
 spec fn was_in_range(submission: Submission, history: History) -> Bool {
   score_at(history, submission.base) is some(seen)
-    and is_in_range(submission.action, seen.staff.bars)
+    and is_in_range(submission.action.only_step(), seen.staff.bars)
 }
 
 // At that revision, `action` asks for just what was submitted. A position that named nothing still
@@ -323,7 +372,11 @@ spec fn is_up_to_date(
   history: History,
   revision: Revision,
 ) -> Bool {
-  is_same_edit(submission.action, action, edits_between(history, submission.base, revision))
+  is_same_edit(
+    submission.action.only_step(),
+    action,
+    edits_between(history, submission.base, revision),
+  )
     and score_at(history, revision) is some(current)
     and is_in_range(action, current.staff.bars) == was_in_range(submission, history)
 }
@@ -353,5 +406,5 @@ spec fn deletion_in(revision: Revision, submission: Submission, history: History
   if revision <= submission.base { return none }
   applied = (try history.row(revision)).action.only_step()
   missed = edits_between(history, submission.base, revision - 1)
-  if deletes_target(applied, submission.action, missed) { applied } else { none }
+  if deletes_target(applied, submission.action.only_step(), missed) { applied } else { none }
 }

@@ -1,6 +1,6 @@
 import random
 import ./convergence
-import ./helpers { edit_of, shown, step_of }
+import ./helpers { edit_of, shown }
 import ./model { Model, random_churn, random_edit }
 
 const opening = [
@@ -33,7 +33,7 @@ fn empty_state() -> State {
 }
 
 fn submission(id: Name, base: Revision, line: Str) -> Submission {
-  Submission { id, base, action: step_of(line) }
+  Submission { id, base, action: edit_of(line) }
 }
 
 // Submits an edit under a new id, and returns why it was refused, if it was.
@@ -203,7 +203,7 @@ fn compare_with_model(
     latest = state.revision()
     base = if step < old_edits { latest } else { latest - rng.below(min(latest, max_lag) + 1) }
     action = draw(scores[base].value, edit rng)
-    outcome = state.submit("ann", Submission { id: "e{step}", base, action })
+    outcome = state.submit("ann", Submission { id: "e{step}", base, action: Edit.of(action) })
 
     expected = {
       models.push(models[latest].after(models[base], action))
@@ -337,7 +337,7 @@ test "clients that join and return at random times have the server's score and v
   var clients = List.filled(3, convergence.join(state))
   for step in 0..200 {
     edit client = clients[rng.below(3)]
-    action = random_edit(client.score, edit rng)
+    action = Edit.of(random_edit(client.score, edit rng))
     sent = Submission { id: "e{step}", base: client.version.revision, action }
     convergence.submit_elsewhere(edit state, "ann", sent, client)
     match rng.below(4) {

@@ -55,9 +55,18 @@ proof fn transforms_one_more(
   if transform(pending, applied) returns outcome {
     match outcome {
       some(moved) => origins.same_edit_chains(
-        submission.action, pending.action, moved.action, missed, applied.action,
+        submission.action.only_step(),
+        pending.action,
+        moved.action,
+        missed,
+        applied.action,
       )
-      none => origins.deletion_chains(submission.action, pending.action, missed, applied.action)
+      none => origins.deletion_chains(
+        submission.action.only_step(),
+        pending.action,
+        missed,
+        applied.action,
+      )
     }
   }
 }

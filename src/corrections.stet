@@ -82,6 +82,8 @@ fn Tracker.transform(self, step: Step, earlier: [Step], applied: [PlacedStep]) -
 }
 
 fn Tracker.locate(self, target: Target, earlier: [Step], applied: [PlacedStep]) -> Target {
+  decreases earlier.size
+
   if earlier.is_empty() {
     found = @followed.first_where(it => it.was == target) else panic("each target is followed")
     return found.now else panic("a step whose target is lost has been refused")

@@ -1,10 +1,13 @@
 // A slow, plain model of a score, written from the spec. Every bar and note has an id that never
 // changes, so nothing has to be transformed or moved. It shares only types with the real code.
 import random
-import ./edits { AtBar, AtNote, BarMeter, NewLength, NewNote, NewPitch, Place, Slur, Step }
+import ./edits {
+  AtBar, AtNote, BarMeter, Correction, Edit, NewLength, NewNote, NewPitch, Place, Slur, Step, Steps,
+}
 import ./notation { Beats, Meter, Note, Pitch, Ticks }
-import ./refusals { Deletion, Overflow, Refusal }
+import ./refusals { Deletion, Overflow, Refusal, StepRefusal }
 import ./score { Score }
+import ./staff { Staff }
 
 const quarter = 20_160
 
@@ -12,7 +15,8 @@ data ModelNote { id: Int, pitch: Pitch, ticks: Ticks }
 data ModelBar { id: Int, meter: Meter, notes: List<ModelNote> = [] }
 
 pub type Model {
-  revision: Size = 0,  // A bar's or a note's id is the revision that added it.
+  revision: Size = 0,
+  steps_done: Size = 0,  // A bar's or a note's id is the number of the step that added it.
   bars: List<ModelBar> = [],
   slurs: List<(Int, Int)> = [],
   deleted: List<(Int, Refusal)> = [],  // each id that has gone and why, oldest first
@@ -25,18 +29,54 @@ pub type Model {
 pub fn Model.new() -> Model { Model {} }
 
 // Returns the model after an edit whose author was looking at `seen`.
-pub fn Model.after(self, seen: Model, action: Step) -> Model fails Refusal {
+pub fn Model.after(self, seen: Model, action: Edit) -> Model fails StepRefusal {
+  var next = Model { ..self, revision: @revision + 1 }, view = copy seen
+  var last_to_fill = Map<Int, Size>()  // by the bar's id
+  for step, sent in action.steps() {
+    next = next.after_step(view, sent) catch reason { fail StepRefusal { step, reason } }
+
+    // Only the ids matter in what the author is looking at.
+    id = next.steps_done
+    match sent {
+      :insert_bar(BarMeter { bar, meter }) => view.bars.insert(bar, ModelBar { id, meter })
+      :delete_bar(AtBar { bar }) => { _ = view.bars.remove(bar) }
+      :set_meter(BarMeter { bar, .. }) => last_to_fill[view.bars[bar].id] = step
+      :insert_note(NewNote { at, pitch, ticks }) => {
+        view.bars[at.bar].notes.insert(at.note, ModelNote { id, pitch, ticks })
+        last_to_fill[view.bars[at.bar].id] = step
+      }
+      :delete_note(AtNote { at }) => { _ = view.bars[at.bar].notes.remove(at.note) }
+      :set_length(NewLength { at, .. }) => last_to_fill[view.bars[at.bar].id] = step
+      :set_pitch(_) | :add_slur(_) | :remove_slur(_) => {}
+    }
+  }
+
+  for bar in next.bars {
+    length = 4 * quarter * bar.meter.beats / bar.meter.unit
+    needed = bar.notes.sum(note => note.ticks)
+    if needed > length {
+      fail StepRefusal {
+        step: last_to_fill[bar.id],
+        reason: :overflow(Overflow { length, needed }),
+      }
+    }
+  }
+
+  next
+}
+
+fn Model.after_step(self, seen: Model, action: Step) -> Model fails Refusal {
   named = seen.ids_named_by(action)
   if @deleted.first_where(((id, _)) => named.has(id)) is some((_, reason)) { fail reason }
 
-  var next = Model { ..self, revision: @revision + 1 }
-  deletion = Deletion { revision: next.revision }
+  var next = Model { ..self, steps_done: @steps_done + 1 }
+  deletion = Deletion { revision: @revision }
   match action {
     :insert_bar(BarMeter { bar, meter }) => {
       seen_ids = seen.bars.map(it => it.id)
-      at = insert_id(edit next.bar_order, next.revision, seen_ids, bar, @bars.map(it => it.id))
+      at = insert_id(edit next.bar_order, next.steps_done, seen_ids, bar, @bars.map(it => it.id))
         else fail Refusal.no_such_bar
-      next.bars.insert(at, ModelBar { id: next.revision, meter })
+      next.bars.insert(at, ModelBar { id: next.steps_done, meter })
     }
     :delete_bar(AtBar { bar }) => {
       gone = next.bars.remove(@find_bar(seen, bar))
@@ -49,9 +89,9 @@ pub fn Model.after(self, seen: Model, action: Step) -> Model fails Refusal {
       seen_ids = seen.bars[at.bar].notes.map(it => it.id)
       ids = @bars[bar].notes.map(it => it.id)
       edit order = next.note_orders.get_or_insert(@bars[bar].id, [])
-      note =
-        insert_id(edit order, @revision + 1, seen_ids, at.note, ids) else fail Refusal.no_such_note
-      next.bars[bar].notes.insert(note, ModelNote { id: next.revision, pitch, ticks })
+      note = insert_id(edit order, @steps_done + 1, seen_ids, at.note, ids)
+        else fail Refusal.no_such_note
+      next.bars[bar].notes.insert(note, ModelNote { id: next.steps_done, pitch, ticks })
     }
     :delete_note(AtNote { at }) => {
       now = @find_note(seen, at)
@@ -79,12 +119,6 @@ pub fn Model.after(self, seen: Model, action: Step) -> Model fails Refusal {
   }
 
   next.slurs = next.slurs.filter(ends => next.can_join(ends))
-  for bar in next.bars {
-    length = 4 * quarter * bar.meter.beats / bar.meter.unit
-    needed = bar.notes.sum(note => note.ticks)
-    if needed > length { fail Refusal.overflow(Overflow { length, needed }) }
-  }
-
   next
 }
 
@@ -177,8 +211,30 @@ pub fn Model.matches(self, real: Score) -> Bool {
 
 // ## Random edits
 
+// Returns a single edit or a correction, as often. Most of a correction's steps are possible after
+// its earlier ones, so that many corrections apply.
+pub fn random_mix(
+  seen: Staff,
+  edit rng: random.Rng,
+  draw: fn(Staff, edit random.Rng) -> Step,
+) -> Edit {
+  if rng.below(2) == 0 { return Edit.of(draw(seen, edit rng)) }
+  var view = copy seen, steps = List<Step>()
+  count = 1 + rng.below(8)
+  while steps.size < count {
+    step = draw(view, edit rng)
+    view.apply(step) catch reason {
+      if reason is not :slur_exists and rng.below(10) > 0 { continue }  // That one is rare anyway.
+    }
+
+    steps.push(step)
+  }
+
+  :correction(Correction { steps: Steps(steps) })
+}
+
 // Returns an edit that usually makes sense in this score. Scores stay small, so that edits collide.
-pub fn random_edit(seen: Score, edit rng: random.Rng) -> Step {
+pub fn random_edit(seen: Staff, edit rng: random.Rng) -> Step {
   at = random_place(seen, edit rng)
   meter = Meter { beats: Beats(2 + rng.below(3)), unit: 4 }
   pitch =
@@ -186,38 +242,38 @@ pub fn random_edit(seen: Score, edit rng: random.Rng) -> Step {
   ticks = Ticks(quarter / 2 * (1 + rng.below(3)))
   slur = Slur { from: at, to: random_place(seen, edit rng) }
   match rng.below(20) {
-    0 | 1 if seen.staff.bars.size < 4 =>
-      :insert_bar(BarMeter { bar: rng.below(seen.staff.bars.size + 2), meter })
+    0 | 1 if seen.bars.size < 4 =>
+      :insert_bar(BarMeter { bar: rng.below(seen.bars.size + 2), meter })
     2 => :delete_bar(AtBar { bar: at.bar })
     3 => :set_meter(BarMeter { bar: at.bar, meter })
     4 | 5 => :delete_note(AtNote { at })
     6 | 7 => :set_pitch(NewPitch { at, pitch })
     8 => :set_length(NewLength { at, ticks })
     9..=13 => :add_slur(slur)
-    14 => :remove_slur(rng.choice(seen.staff.slurs) else slur)
+    14 => :remove_slur(rng.choice(seen.slurs) else slur)
     else => :insert_note(NewNote { at, pitch, ticks })
   }
 }
 
 // Returns an insertion or a deletion, of a bar or else a note. These leave long runs of deleted
 // neighbors.
-pub fn random_churn(seen: Score, edit rng: random.Rng) -> Step {
+pub fn random_churn(seen: Staff, edit rng: random.Rng) -> Step {
   at = random_place(seen, edit rng)
   meter = Meter { beats: Beats(32 + rng.below(33)), unit: 4 }
   match rng.below(24) {
-    0 | 1 if seen.staff.bars.size < 3 =>
-      :insert_bar(BarMeter { bar: rng.below(seen.staff.bars.size + 1), meter })
+    0 | 1 if seen.bars.size < 3 =>
+      :insert_bar(BarMeter { bar: rng.below(seen.bars.size + 1), meter })
     2 => :delete_bar(AtBar { bar: at.bar })
     3..=14 => :delete_note(AtNote { at })
     else => :insert_note(NewNote { at, pitch: "C4", ticks: Ticks(1 + rng.below(quarter)) })
   }
 }
 
-fn random_place(seen: Score, edit rng: random.Rng) -> Place {
-  if seen.staff.bars.is_empty() or rng.below(20) == 0 {
+fn random_place(seen: Staff, edit rng: random.Rng) -> Place {
+  if seen.bars.is_empty() or rng.below(20) == 0 {
     return Place { bar: rng.below(5), note: rng.below(5) }
   }
 
-  bar = rng.below(seen.staff.bars.size)
-  Place { bar, note: rng.below(seen.staff.bars[bar].notes.size + 1) }
+  bar = rng.below(seen.bars.size)
+  Place { bar, note: rng.below(seen.bars[bar].notes.size + 1) }
 }

@@ -1,7 +1,8 @@
 import random
 import ./convergence
 import ./helpers { edit_of, shown }
-import ./model { Model, random_churn, random_edit }
+import ./model { Model, random_churn, random_edit, random_mix }
+import ./staff { Staff }
 
 const opening = [
   "insert_bar 0 3/4",
@@ -187,13 +188,15 @@ test "two histories that differ anywhere have different digests from then on" {
 }
 
 // Submits random edits from up to `max_lag` revisions back, and expects each to get the model's
-// answer and leave its score. Returns the reasons that were given for refusals. The first
-// `old_edits` stand for an older server's, so each is made from the revision just before it.
+// answer and leave its score. Returns the reasons that were given for refusals, or with
+// corrections, just for those after a first step. The first `old_edits` stand for an older
+// server's, so each is made from the revision just before it.
 fn compare_with_model(
   seed: u64,
   max_lag: Size,
-  draw: fn(Score, edit random.Rng) -> Step,
+  draw: fn(Staff, edit random.Rng) -> Step,
   old_edits: Size = 0,
+  has_corrections: Bool = false,
 ) -> List<Refusal> {
   var rng = random.new(seed), state = empty_state(), reasons = List<Refusal>()
   var models: List<Model> = [Model.new()], scores: List<Frozen<Score>> = [state.score()]
@@ -202,16 +205,22 @@ fn compare_with_model(
     if step % 100 == 50 { state.restart() }
     latest = state.revision()
     base = if step < old_edits { latest } else { latest - rng.below(min(latest, max_lag) + 1) }
-    action = draw(scores[base].value, edit rng)
-    outcome = state.submit("ann", Submission { id: "e{step}", base, action: Edit.of(action) })
+    seen = scores[base].staff
+    action = if has_corrections and step >= old_edits {
+      random_mix(seen, edit rng, draw)
+    } else {
+      Edit.of(draw(seen, edit rng))
+    }
+
+    outcome = state.submit("ann", Submission { id: "e{step}", base, action })
 
     expected = {
       models.push(models[latest].after(models[base], action))
       scores.push(state.score())
       Outcome.applied(latest + 1)
-    } catch reason {
-      reasons.push(reason)
-      :refused(reason)
+    } catch refusal {
+      if refusal.step > 0 or not has_corrections { reasons.push(refusal.reason) }
+      if action is :correction(_) { :refused_step(refusal) } else { :refused(refusal.reason) }
     }
 
     expect outcome == expected
@@ -236,6 +245,16 @@ test "insertions go where they do in the model, among what an older server delet
   _ = compare_with_model(seed, 60, random_churn, old_edits: 120)
 }
 
+test "corrections, and the edits that missed them, do what they do in the model" (seed: u64) {
+  _ = compare_with_model(seed, each(2, 8), random_edit, has_corrections: true)
+}
+
+test "a correction's insertions go where they do in the model, among any deleted neighbors" (
+  seed: u64,
+) {
+  _ = compare_with_model(seed, each(4, 40), random_churn, each(0, 120), has_corrections: true)
+}
+
 // The older server didn't record that the D4 had already gone when it deleted the C4.
 test "notes that an older server deleted keep their order" {
   var state = opened_state()
@@ -251,7 +270,10 @@ test "notes that an older server deleted keep their order" {
 }
 
 test "the random edits meet each reason that a small score can give for a refusal" {
-  reasons = [1, 2, 3, 4, 5].flat_map(seed => compare_with_model(u64(seed), 8, random_edit))
+  has_corrections = each(false, true)
+  reasons = [1, 2, 3, 4, 5].flat_map(
+    seed => compare_with_model(u64(seed), 8, random_edit, 0, has_corrections)
+  )
   expect reasons.any(it => it is :overflow(_))
   expect reasons.any(it => it is :bar_deleted(_)) and reasons.any(it => it is :note_deleted(_))
   expect reasons.has(:no_such_bar) and reasons.has(:no_such_note) and reasons.has(:no_such_slur)
@@ -337,7 +359,7 @@ test "clients that join and return at random times have the server's score and v
   var clients = List.filled(3, convergence.join(state))
   for step in 0..200 {
     edit client = clients[rng.below(3)]
-    action = Edit.of(random_edit(client.score, edit rng))
+    action = random_mix(client.score.staff, edit rng, random_edit)
     sent = Submission { id: "e{step}", base: client.version.revision, action }
     convergence.submit_elsewhere(edit state, "ann", sent, client)
     match rng.below(4) {

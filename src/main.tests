@@ -298,6 +298,35 @@ test "whatever fails, an edit that's sent again applies exactly once" {
   })
 }
 
+test "whatever fails, all of a correction is saved or none, and it applies exactly once" {
+  with_server(() => {
+    request = hello("ann") + submit("a", 0, "[insert_bar 0 4/4; insert_note 0.0 C4 1/4]")
+    whole: List<Text> = ["bar of 1", "snapshot 1", "synced 1"]
+    _ = simulate(() => send_until_applied("first", request))
+    meanwhile = send("cy", hello("cy"))
+    expect meanwhile == whole or meanwhile == ["snapshot 0", "synced 0"]
+    expect send_until_applied("second", request).last() == "applied a as 1"
+    expect send("bob", hello("bob")) == whole
+  })
+}
+
+test "of two corrections that fill the same space at once, nobody sees any of the later" {
+  with_server(() => {
+    write_opening()
+    names: List<Name> = ["bob", "cy"]
+    for name in names { join(name) }
+    request = submit("a", 4, "[insert_bar 0 3/4; insert_note 1.1 G4 1/4]")
+    replies = simulate(only: [], () => tasks.map(names, name => send(name, request)))
+    [change] = receive("ann") else panic("Ann should hear of exactly one change")
+    expect replies.sorted() == [
+      [change, "applied a as 5"],
+      [change, "refused a at step 1: the bar would overflow by 1/4 of a whole note"],
+    ]
+    expect send("dee", hello("dee"))
+      == ["bar of 0", "bar of 2", "bar of 1", "snapshot 5", "synced 5"]
+  })
+}
+
 fn correction_request(steps: [Text]) -> Text {
   `{"type":"submit","id":"c","base":0,"edit":{"op":"correction","steps":[`
     + steps.join(",")

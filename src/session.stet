@@ -14,7 +14,8 @@ import ./protocol {
 import ./refusals { StepRefusal }
 import ./state { Outcome, State, database }
 
-const changes_per_write = 50
+// Changes are sent in batches of about this many bytes, since a stalled client keeps one in memory.
+const batch_size = 8 << 10
 
 pub const options: listener.Options = listener.Options {
   request_read_timeout: 30s,
@@ -154,17 +155,22 @@ fn send_score(edit connection: listener.Connection) -> Revision {
 fn Session.send_changes(edit self, edit connection: listener.Connection) {
   latest = database.state().revision()
   while @sent < latest {
-    last = min(@sent + changes_per_write, latest)
-    connection.send(change_lines(@sent, last))
+    (lines, last) = change_lines(@sent, latest)
+    connection.send(lines)
     @sent = last
   }
 }
 
-fn change_lines(after: Revision, last: Revision) -> Text {
+// Returns the next batch, and its last revision.
+fn change_lines(after: Revision, latest: Revision) -> (Text, Revision) {
   saved = database.state()
-  var lines = ""
-  for revision in after + 1..=last { lines.add(Message.change(saved.change(revision)).line()) }
-  lines
+  var lines = "", last = after
+  while last < latest and lines.size < batch_size {
+    last += 1
+    lines.add(Message.change(saved.change(last)).line())
+  }
+
+  (lines, last)
 }
 
 fn version_at(revision: Revision) -> Version {

@@ -6,13 +6,13 @@ import time
 from concurrent.futures import ThreadPoolExecutor
 
 sys.dont_write_bytecode = True
-from wire import WHOLE, Client, place, start_server
+from wire import WHOLE, Client, correction, place, start_server
 
 ENGRAVERS = 16
 EDITS_EACH = 150
 
 
-def random_edit(client, rng):
+def random_step(client, rng):
     def somewhere():
         bar = rng.randrange(len(client.bars))
         return place(bar, rng.randint(0, len(client.bars[bar]["notes"])))
@@ -36,6 +36,21 @@ def random_edit(client, rng):
             {"op": "delete_bar", "bar": at["bar"]},
         ]
     )
+
+
+def random_edit(client, rng):
+    if rng.random() < 0.7:
+        return random_step(client, rng)
+
+    # This one's new bar is overfull until its last step.
+    bar = rng.randint(0, len(client.bars))
+    new_bar = [
+        {"op": "insert_bar", "bar": bar, "meter": {"beats": 2, "unit": 4}},
+        {"op": "insert_note", "at": place(bar, 0), "pitch": "A4", "ticks": WHOLE},
+        {"op": "set_length", "at": place(bar, 0), "ticks": WHOLE // 4},
+    ]
+    steps = [random_step(client, rng) for _ in range(rng.randint(1, 3))]
+    return correction(steps + new_bar if len(client.bars) < 6 else steps)
 
 
 def until_answered(client, request):

@@ -10,7 +10,7 @@ import socket
 import sys
 
 sys.dont_write_bytecode = True
-from wire import PORT, WHOLE, Client, place, start_server
+from wire import PORT, WHOLE, Client, correction, place, start_server
 
 MAX_NOTES, MAX_SLURS = 256, 20_000
 BARS = int(sys.argv[1]) if len(sys.argv) > 1 else 100
@@ -71,11 +71,15 @@ try:
     ann = Client("ann")
     empty = ann.seen
     write_score()
+    before_corrections = ann.seen
+    for _ in range(300):  # That's more than the network will hold for a client.
+        apply(correction([slur("remove_slur", 1), slur("add_slur", 1)] * 128))
 
     # A list that has just grown has the most room to spare, so these end by adding to one.
     redraw_slur = [slur("remove_slur", 0), slur("add_slur", 0)]
     replace_bar = [{"op": "delete_bar", "bar": 2}, {**NEW_BAR, "bar": 2}]
-    for seen, edits in [(None, redraw_slur), (None, replace_bar), (empty, [NEW_PITCH])]:
+    catching_up = [(empty, [NEW_PITCH]), (before_corrections, [NEW_PITCH])]
+    for seen, edits in [(None, redraw_slur), (None, replace_bar)] + catching_up:
         assert fill_with_stalled_clients(seen, edits) >= MIN_CLIENTS
         server.kill()
         server.wait()

@@ -19,6 +19,10 @@ def place(bar, note):
     return {"bar": bar, "note": note}
 
 
+def correction(steps):
+    return {"op": "correction", "steps": steps}
+
+
 class Client:
     def __init__(self, name):
         self.name = name
@@ -85,7 +89,10 @@ class Client:
 
     def apply(self, edit):
         op, at = edit["op"], edit.get("at")
-        if op == "insert_bar":
+        if op == "correction":
+            for step in edit["steps"]:
+                self.apply(step)
+        elif op == "insert_bar":
             self.bars.insert(edit["bar"], {"meter": edit["meter"], "notes": []})
         elif op == "delete_bar":
             self.drop_slurs_on(self.bars.pop(edit["bar"])["notes"])

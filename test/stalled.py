@@ -31,11 +31,14 @@ def slur(op, number):
     return {"op": op, "from": place(0, first), "to": place(1, last)}
 
 
-def write_score():
+def write_notes():
     for _ in range(2):
         apply(NEW_BAR)
     for bar in [0, 1] * MAX_NOTES:
         apply({"op": "insert_note", "at": place(bar, 0), "pitch": "C4", "ticks": WHOLE // 256})
+
+
+def write_slurs_and_bars():
     for number in range(MAX_SLURS):
         apply(slur("add_slur", number))
     for _ in range(BARS - 2):
@@ -70,15 +73,17 @@ server = start_server()
 try:
     ann = Client("ann")
     empty = ann.seen
-    write_score()
+    write_notes()
     before_corrections = ann.seen
     for _ in range(300):  # That's more than the network will hold for a client.
-        apply(correction([slur("remove_slur", 1), slur("add_slur", 1)] * 128))
+        apply(correction([NEW_PITCH] * 256))
+    after_corrections = ann.seen
+    write_slurs_and_bars()
 
     # A list that has just grown has the most room to spare, so these end by adding to one.
     redraw_slur = [slur("remove_slur", 0), slur("add_slur", 0)]
     replace_bar = [{"op": "delete_bar", "bar": 2}, {**NEW_BAR, "bar": 2}]
-    catching_up = [(empty, [NEW_PITCH]), (before_corrections, [NEW_PITCH])]
+    catching_up = [(seen, [NEW_PITCH]) for seen in [empty, before_corrections, after_corrections]]
     for seen, edits in [(None, redraw_slur), (None, replace_bar)] + catching_up:
         assert fill_with_stalled_clients(seen, edits) >= MIN_CLIENTS
         server.kill()

@@ -2,20 +2,32 @@
 // while a command is waiting for something, so that it's easy to make edits from an old revision.
 import io
 import settings
-import ./edits { Edit, Slur, Step }
+import ./edits { Correction, Edit, Slur, Step, Steps, max_steps }
 import ./link { Disconnected, Link, Rejected }
 import ./protocol { BarContents, Change, Hello, Message, Name, Revision, Submission }
 import ./replica { Replica }
 import ./retries { Retries }
-import ./shorthand { edit_text }
+import ./shorthand { edit_text, step_text }
 import ./staff { max_bars }
 
 const max_silence = 10s
 
-type Command = submit(Step) | resend | show | offline | sync | wait_for(Revision)
+type Command =
+  | step(Step)
+  | begin
+  | end
+  | cancel
+  | resend
+  | show
+  | offline
+  | sync
+  | wait_for(Revision)
 
 // What to wait for, once each edit has been answered.
 type Goal = answered | synced | revision(Revision)
+
+// The steps since `begin`. None of them is sent if a line has been rejected since then.
+data OpenCorrection { base: Revision, steps: List<Step> = [], is_spoiled: Bool = false }
 
 unique type Client {
   server: settings.Peer,
@@ -25,28 +37,35 @@ unique type Client {
   is_offline: Bool = false,
   unanswered: Deque<Submission> = Deque(),
   last_submission: Submission? = none,
+  correction: OpenCorrection? = none,
+  is_understood: Bool = true,
 }
 
 // Returns whether every line was understood.
 pub fn run(server: settings.Peer, name: Name) -> Bool {
-  var client = Client.join(server, name), is_understood = true
+  var client = Client.join(server, name)
   io.each_stdin_line(bytes => {
     line = bytes.utf8_lossy()
     if line.is_blank() { return }
-    if parse_command(line) is some(command) {
-      client.run(command)
-    } else {
-      Log.line("that isn't a command: {line}")
-      is_understood = false
+    match parse_command(line, client.correction is not none) {
+      some(command) => client.run(command)
+      none => client.reject("that isn't a command: {line}")
     }
   })
 
+  if client.correction is not none {
+    client.reject("the correction has no end, so none of it was sent")
+  }
+
   if not client.unanswered.is_empty() { client.reach(:answered) }
-  is_understood
+  client.is_understood
 }
 
-fn parse_command(line: Str) -> Command? {
+fn parse_command(line: Str, is_in_correction: Bool) -> Command? {
   match line.words().list() {
+    ["begin"] => :begin
+    ["end"] if is_in_correction => :end
+    ["cancel"] if is_in_correction => :cancel
     ["resend"] => :resend
     ["show"] => :show
     ["offline"] => :offline
@@ -54,18 +73,21 @@ fn parse_command(line: Str) -> Command? {
     ["wait", revision] => :wait_for(try shorthand.parse_number(revision))
     else => {
       action = try shorthand.parse_step(line)
-      if action.largest_position() <= max_bars { :submit(action) } else { none }
+      if action.largest_position() <= max_bars { :step(action) } else { none }
     }
   }
 }
 
 fn Client.run(edit self, command: Command) {
   match command {
-    :submit(action) => {
-      // allow(slow-guard): an id is 24 bytes.
-      id = Name(Random.bytes(12).map(byte => byte.hex(2)).join(""))
-      @submit(Submission { id, base: @replica.version.revision, action: Edit.of(action) })
+    :step(action) => @add_step(action)
+    :begin => if @correction is none {
+      @correction = OpenCorrection { base: @replica.version.revision }
+    } else {
+      @reject("a correction has already begun")
     }
+    :end => @end_correction()
+    :cancel => @correction = none
     :resend => match copy @last_submission {
       some(submission) => @submit(submission)
       none => Console.print("there's no edit to resend")
@@ -81,6 +103,37 @@ fn Client.run(edit self, command: Command) {
     :sync => @reach(:synced)
     :wait_for(revision) => @reach(:revision(revision))
   }
+}
+
+fn Client.reject(edit self, why: LogLine) {
+  Log.line(why)
+  @is_understood = false
+  if edit @correction is some(open) { open.is_spoiled = true }
+}
+
+fn Client.add_step(edit self, action: Step) {
+  edit open = @correction else return @submit_new(@replica.version.revision, Edit.of(action))
+  if open.is_spoiled { return }
+  if open.steps.size == max_steps {
+    return @reject("a correction may have only {max_steps} steps")
+  }
+
+  open.steps.push(action)
+}
+
+fn Client.end_correction(edit self) {
+  ended = @correction.take() else panic("`end` is only a command in a correction")
+  if ended.is_spoiled {
+    Log.line("the correction had a mistake, so none of it was sent")
+  } else if not ended.steps.is_empty() {
+    @submit_new(ended.base, :correction(Correction { steps: Steps(ended.steps) }))
+  }
+}
+
+fn Client.submit_new(edit self, base: Revision, action: Edit) {
+  // allow(slow-guard): an id is 24 bytes.
+  id = Name(Random.bytes(12).map(byte => byte.hex(2)).join(""))
+  @submit(Submission { id, base, action })
 }
 
 fn Client.submit(edit self, submission: Submission) {
@@ -171,9 +224,15 @@ fn Client.exchange(edit self, edit current: Link, submission: Submission) {
     :applied(applied) if applied.id == submission.id =>
       Console.print("applied as revision {applied.revision}")
     :refused(refused) if refused.id == submission.id =>
-      Console.print("refused {edit_text(submission.action)}: {refused.message}")
+      Console.print("refused {refused_part(submission.action, refused.step)}: {refused.message}")
     else => fail unexpected()
   }
+}
+
+fn refused_part(sent: Edit, step: Size?) -> Text {
+  index = step else return edit_text(sent)
+  steps = sent.steps()
+  "step {index}, {step_text(steps.get(index) else fail unexpected())}"
 }
 
 // Waits for the next change. If none comes, checks that the connection hasn't gone dead.

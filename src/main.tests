@@ -749,5 +749,79 @@ test "corrections apply whole or not at all, from any revision and across a rest
 
     longest = List.filled(256, "insert_note 0.0 C4 1/384").join("; ")
     expect propose("ann", "m", 9, "[{longest}]") == ["10 ann: {longest}", "applied m as 10"]
+
+    outcome = run_client(
+      "ann",
+      [
+        "begin\ninsert_bar 4 3/4\ninsert_note 4.0 C5 3/4\nend\n",
+        "begin\nset_pitch 4.0 D5\nset_meter 4 2/4\nend\n",
+        "begin\ndelete_bar 4\ncancel\n",
+        "begin\ndelete_bar 4\ninsrt_bar 4 2/4\ndelete_bar 0\nend\n",
+      ].join(""),
+    )
+    expect outcome.stdout == """
+      11 ann: insert_bar 4 3/4; insert_note 4.0 C5 3/4
+      applied as revision 11
+      refused step 1, set_meter 4 2/4: the bar would overflow by 1/4 of a whole note
+
+      """
+    expect outcome.exit_code == 2 and outcome.stderr.contains("none of it was sent")
+    expect shown_to_newcomer().starts_with("revision 11\n")
+  })
+}
+
+test "the client makes a correction from the revision at `begin`, and runs other commands meanwhile" {
+  with_server(() => {
+    write_opening()
+    bob = start_client("bob")
+    _ = send("ann", submit("a", 4, "delete_bar 0"))
+    expect finish(bob, "begin\nset_pitch 1.0 E4\nsync\nshow\nset_length 1.0 1/8\nend\n") == """
+      5 ann: delete_bar 0
+      revision 5
+      bar 0 2/4 D4:1/4
+      6 bob: set_pitch 0.0 E4; set_length 0.0 1/8
+      applied as revision 6
+
+      """
+  })
+}
+
+test "the client keeps and resends an ended correction as one edit" {
+  with_server(() => {
+    ended = "offline\nbegin\ninsert_bar 0 4/4\ninsert_note 0.0 C4 1/4\nend\nshow\n"
+    unsent = "begin\nend\nbegin\ndelete_bar 0\ncancel\n"
+    expect finish(start_client("bob"), ended + unsent + "resend\n") == """
+      revision 0
+      1 bob: insert_bar 0 4/4; insert_note 0.0 C4 1/4
+      applied as revision 1
+      applied as revision 1
+
+      """
+  })
+}
+
+test "the client sends none of a correction that has a mistake, and goes on after it" {
+  with_server(() => {
+    step = "insert_bar 0 2/4\n"
+    mistake = each("transpose\n", "delete_bar 10001\n", "begin\n", step.repeat(255))
+    input = "begin\n{step}{mistake}{step}{each("end", "cancel")}\nbegin\n{step.repeat(256)}end\n"
+    outcome = run_client("bob", input)
+    expect outcome.exit_code == 2 and outcome.stderr != ""
+    expect outcome.stdout
+      == "1 bob: {List.filled(256, "insert_bar 0 2/4").join("; ")}\napplied as revision 1\n"
+  })
+}
+
+test "the client reports a stray `end` or `cancel`, or a correction that's left open" {
+  with_server(() => {
+    (ending, complaint) = each(
+      ("end\n", "that isn't a command"),
+      ("cancel\n", "that isn't a command"),
+      ("begin\n", "none of it was sent"),
+      ("begin\ninsert_bar 0 2/4\n", "none of it was sent"),
+    )
+    outcome = run_client("bob", "offline\ninsert_bar 0 4/4\n{ending}")
+    expect outcome.exit_code == 2 and outcome.stderr.contains(complaint)
+    expect outcome.stdout == "1 bob: insert_bar 0 4/4\napplied as revision 1\n"
   })
 }

@@ -133,6 +133,8 @@ fn Client.end_correction(edit self) {
 fn Client.submit_new(edit self, base: Revision, action: Edit) {
   // allow(slow-guard): an id is 24 bytes.
   id = Name(Random.bytes(12).map(byte => byte.hex(2)).join(""))
+
+  // allow(slow-guard): a correction has at most 256 steps.
   @submit(Submission { id, base, action })
 }
 

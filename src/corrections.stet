@@ -3,7 +3,7 @@
 // Each target is traced back through the correction's earlier steps, to the base revision or to the
 // step that inserted it. From there it's followed as a single edit would be: through the steps that
 // its author missed, and then through the correction's own, as they were applied.
-import ./edits { BarMeter, NewLength, NewNote, Place, Step }
+import ./edits { AtBar, AtNote, BarMeter, NewLength, NewNote, Place, Step }
 import ./refusals { Refusal, StepRefusal }
 import ./score { Score }
 import ./targets { Target, aimed_at, targets_of }
@@ -33,12 +33,17 @@ pub fn Tracker.new(sent: [Step]) -> Tracker {
 
 // Call this with each step since the base revision, in order.
 pub fn Tracker.follow(edit self, applied: PlacedStep, revision: Size) {
-  if applied.action is not :insert_bar(_) | :delete_bar(_) | :insert_note(_) | :delete_note(_) {
-    return
+  // This runs for every step that was missed, so it skips the bars in which nothing can move.
+  (first_bar, last_bar) = match applied.action {
+    :insert_bar(BarMeter { bar, .. }) | :delete_bar(AtBar { bar }) => (bar, Int.max_value())
+    :insert_note(NewNote { at, .. }) | :delete_note(AtNote { at }) => (at.bar, Int(at.bar))
+    :set_meter(_) | :set_pitch(_) | :set_length(_) | :add_slur(_) | :remove_slur(_) => return
   }
 
   for edit target in @followed {
-    target.now = (target.now else continue).after(applied)
+    now = target.now else continue
+    if not (first_bar <= now.at.bar <= last_bar) { continue }
+    target.now = now.after(applied)
     if target.now is none {
       @losses.push(Loss { was: target.was, reason: Refusal.deleted_by(applied.action, revision) })
     }

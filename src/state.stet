@@ -123,11 +123,12 @@ fn State.replay_history(self) -> Replayed? {
     }
 
     proof earlier_revisions_replay(@history, done + 1, @revision())
-    entry = row.value()
-    rebuilt.apply(entry.action) catch _ { return none }
-    for saved in @placed_steps(row.key(), entry, []) {
-      recount = counted.apply(saved).deleted_after
-      if recount != saved.deleted_after {
+    saved = @saved_steps(row.key(), row.value(), [])
+    rebuilt.apply(saved.action) catch _ { return none }
+    for index in 0..saved.size() {
+      applied = saved.at(index)
+      recount = counted.apply(applied).deleted_after
+      if recount != applied.deleted_after {
         recounts.grow_to(row.key(), 0)  // The entries that this skips are old too, and rightly 0.
         recounts.push(u32(recount))
       }
@@ -144,15 +145,30 @@ fn State.replay_history(self) -> Replayed? {
   }
 }
 
-// Returns each step of a revision with its `deleted_after`.
-fn State.placed_steps(self, revision: Revision, entry: Entry, recounts: [u32]) -> List<PlacedStep> {
-  :correction(Correction { steps }) = entry.action else {
-    deleted_after = recounts.get(revision).map(count => Size(count)) else entry.deleted_after
-    return [PlacedStep { action: entry.action.only_step(), deleted_after }]
+// A revision's steps with their `deleted_after`. It isn't a list, since making one for each single
+// edit would slow a walk over the history by a quarter.
+data SavedSteps { action: Edit, deleted_after: Size = 0, step_counts: List<Size> = [] }
+
+fn SavedSteps.size(self) -> Size {
+  if @action is :correction(correction) { correction.steps.size } else { 1 }
+}
+
+fn SavedSteps.at(self, index: Size) -> PlacedStep {
+  if @action is :correction(Correction { steps }) {
+    PlacedStep { action: steps[index], deleted_after: @step_counts[index] }
+  } else {
+    PlacedStep { action: @action.only_step(), deleted_after: @deleted_after }
+  }
+}
+
+fn State.saved_steps(self, revision: Revision, take entry: Entry, recounts: [u32]) -> SavedSteps {
+  if entry.action is :correction(_) {
+    step_counts = @step_counts.get(revision) else panic("a correction is saved with its counts")
+    return SavedSteps { action: entry.action, step_counts }
   }
 
-  counts = @step_counts.get(revision) else panic("a correction is saved with its counts")
-  List.filled_by(steps.size, i => PlacedStep { action: steps[i], deleted_after: counts[i] })
+  deleted_after = recounts.get(revision).map(count => Size(count)) else entry.deleted_after
+  SavedSteps { action: entry.action, deleted_after }
 }
 
 pub fn State.score(self) -> Frozen<Score> {
@@ -299,7 +315,9 @@ fn State.bring_up_to_date(self, sent: Step, base: Revision) -> PlacedStep fails 
   recounts = @recounts.get(score_key) else panic("the score is loaded")
   var pending = PlacedStep { action: sent }
   for row in @history.all().after(base) {
-    for applied in @placed_steps(row.key(), row.value(), recounts.value) {
+    saved = @saved_steps(row.key(), row.value(), recounts.value)
+    for index in 0..saved.size() {
+      applied = saved.at(index)
       pending = transform(pending, applied) else fail Refusal.deleted_by(applied.action, row.key())
     }
   }
@@ -322,9 +340,8 @@ fn State.track(self, sent: [Step], base: Revision) -> Tracker {
   recounts = @recounts.get(score_key) else panic("the score is loaded")
   var tracker = Tracker(sent)
   for row in @history.all().after(base) {
-    for applied in @placed_steps(row.key(), row.value(), recounts.value) {
-      tracker.follow(applied, row.key())
-    }
+    saved = @saved_steps(row.key(), row.value(), recounts.value)
+    for index in 0..saved.size() { tracker.follow(saved.at(index), row.key()) }
   }
 
   tracker

@@ -44,7 +44,7 @@ pub fn aimed_at(step: Step, at: Place, to: Place) -> Step {
 }
 
 // Returns none if the step deleted the target, or the bar that it's in.
-pub fn Target.after(self, applied: PlacedStep) -> Target? {
+pub inline fn Target.after(self, applied: PlacedStep) -> Target? {
   match @kind {
     :bar => Target { ..self, at: Place { ..@at, bar: try follow_bar(@at.bar, applied.action) } }
     :note => Target { ..self, at: try follow_note(@at, applied.action) }

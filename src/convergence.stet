@@ -1,7 +1,7 @@
 // Puts the server and a client together, with no network between them. Only tests run this.
 import ./protocol { BarContents, Name, Submission }
 import ./replica { OutOfStep, Replica }
-import ./state { State, earlier_revisions_replay, score_at }
+import ./state { State, earlier_revisions_replay, staff_at }
 
 // Returns a new client's copy of the score.
 pub fn join(server: State) -> Replica fails OutOfStep {
@@ -48,5 +48,5 @@ pub fn submit_elsewhere(edit server: State, author: Name, submission: Submission
 // The client has the score that the server had at the client's revision.
 spec fn is_in_step(client: Replica, server: State) -> Bool {
   client.version.revision <= server.revision()
-    and score_at(server.history, client.version.revision) == client.score
+    and staff_at(server.history, client.version.revision) == client.score.staff
 }

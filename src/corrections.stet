@@ -3,9 +3,16 @@
 // Each target is traced back through the correction's earlier steps, to the base revision or to the
 // step that inserted it. From there it's followed as a single edit would be: through the steps that
 // its author missed, and then through the correction's own, as they were applied.
+part proofs/corrections
+
 import ./edits { AtBar, AtNote, BarMeter, NewLength, NewNote, Place, Step }
+import ./origins {
+  is_meant_bar, is_meant_bar_gap, is_meant_note, is_meant_note_gap, is_meant_step,
+  is_same_correction,
+}
 import ./refusals { Refusal, StepRefusal }
 import ./score { Score }
+import ./staff { staff_after }
 import ./targets { Target, aimed_at, targets_of }
 import ./tombstones { PlacedStep, Tombstones }
 
@@ -18,21 +25,40 @@ data Loss { was: Target, reason: Refusal }
 pub type Tracker {
   followed: List<Followed>,
   losses: List<Loss> = [],  // earliest first
+  pub readonly missed: ProofOnly<List<Step>> = proof_only([]),
 }
-
-pub fn Tracker.new(sent: [Step]) -> Tracker {
-  var origins = List<Target>()
-  for index, step in sent {
-    (first, last) = targets_of(step)
-    if first.origin(sent[..index]) is some(was) { origins.push_unique(was) }
-    if last.origin(sent[..index]) is some(was) { origins.push_unique(was) }
+  claim every target in @followed {
+    if target.now is some(now) { is_meant(target.was, now, [], @missed) }
   }
 
-  Tracker { followed: origins.map(was => Followed { was, now: was }) }
+pub fn Tracker.new(sent: [Step]) -> Tracker {
+  claim result.missed == []
+
+  var found = List<Target>()
+  for index, step in sent {
+    (first, last) = targets_of(step)
+    if first.origin(sent[..index]) is some(was) { found.push_unique(was) }
+    if last.origin(sent[..index]) is some(was) { found.push_unique(was) }
+  }
+
+  Tracker { followed: found.map(was => Followed { was, now: was }) }
 }
 
 // Call this with each step since the base revision, in order.
 pub fn Tracker.follow(edit self, applied: PlacedStep, revision: Size) {
+  claim @missed == old @missed + [applied.action]
+
+  spec before = @followed
+  spec earlier = @missed
+  @missed = proof_only(@missed + [applied.action])
+  prove every target in before {
+    if target.now is some(now) and not can_move(applied.action, now.at.bar) {
+      is_meant(target.was, now, [], @missed)
+    }
+  } by {
+    if target.now is some(now) { stays_put(target.was, now, earlier, applied.action) }
+  }
+
   // This runs for every step that was missed, so it skips the bars in which nothing can move.
   (first_bar, last_bar) = match applied.action {
     :insert_bar(BarMeter { bar, .. }) | :delete_bar(AtBar { bar }) => (bar, Int.max_value())
@@ -40,9 +66,16 @@ pub fn Tracker.follow(edit self, applied: PlacedStep, revision: Size) {
     :set_meter(_) | :set_pitch(_) | :set_length(_) | :add_slur(_) | :remove_slur(_) => return
   }
 
-  for edit target in @followed {
+  for index, edit target in @followed {
+    invariant @followed.size == before.size
+    invariant every i in index..before.size { @followed[i] == before[i] }
+    invariant every i in 0..index {
+      if @followed[i].now is some(now) { is_meant(@followed[i].was, now, [], @missed) }
+    }
+
     now = target.now else continue
     if not (first_bar <= now.at.bar <= last_bar) { continue }
+    proof passes_missed_step(target.was, now, earlier, applied)
     target.now = now.after(applied)
     if target.now is none {
       @losses.push(Loss { was: target.was, reason: Refusal.deleted_by(applied.action, revision) })
@@ -55,13 +88,23 @@ pub data Corrected { steps: List<PlacedStep>, score: Score, tombstones: Tombston
 
 pub fn Tracker.correct(self, sent: [Step], latest: Score, take counted: Tombstones) -> Corrected
     fails StepRefusal {
+  // **Each step lands where it was aimed,** and the new score is what those steps make.
+  claim if succeeds { is_same_correction(sent, actions_of(result.steps), @missed) }
+  claim if succeeds {
+    staff_after(latest.staff, actions_of(result.steps)) == result.score.staff
+  }
+
   var draft = copy latest.staff, applied = List<PlacedStep>()
   for step in 0..sent.size {
+    invariant is_same_correction(sent[..step], actions_of(applied), @missed)
+    invariant staff_after(latest.staff, actions_of(applied)) == draft
+
     placed = @transform(sent[step], sent[..step], applied) catch reason {
       fail StepRefusal { step, reason }
     }
 
     draft.apply(placed.action) catch reason { fail StepRefusal { step, reason } }
+    proof lands_one_more(sent[..step], actions_of(applied), @missed, sent[step], placed.action)
     applied.push(counted.apply(placed))
   }
 
@@ -78,15 +121,22 @@ pub fn Tracker.correct(self, sent: [Step], latest: Score, take counted: Tombston
 // `earlier` is the steps before this one as they were sent, and `applied` is as they were applied.
 fn Tracker.transform(self, step: Step, earlier: [Step], applied: [PlacedStep]) -> PlacedStep
     fails Refusal {
+  proved require is_same_correction(earlier, actions_of(applied), @missed)
+  claim if succeeds {
+    is_meant_step(step, result.action, earlier, @missed + actions_of(applied))
+  }
+
   (first, last) = targets_of(step)
-  origins = [first.origin(earlier), last.origin(earlier)]
-  if @losses.first_where(it => origins.has(it.was)) is some(loss) { fail loss.reason }
+  named = [first.origin(earlier), last.origin(earlier)]
+  if @losses.first_where(it => named.has(it.was)) is some(loss) { fail loss.reason }
 
   Target { at, deleted_after, .. } = @locate(first, earlier, applied)
   PlacedStep { action: aimed_at(step, at, @locate(last, earlier, applied).at), deleted_after }
 }
 
 fn Tracker.locate(self, target: Target, earlier: [Step], applied: [PlacedStep]) -> Target {
+  proved require is_same_correction(earlier, actions_of(applied), @missed)
+  claim is_meant(target, result, earlier, @missed + actions_of(applied))
   decreases earlier.size
 
   if earlier.is_empty() {
@@ -95,10 +145,20 @@ fn Tracker.locate(self, target: Target, earlier: [Step], applied: [PlacedStep]) 
   }
 
   last = earlier.size - 1
-  was = target.before(earlier[last]) else return target.moved_to(applied[last].action)
-  @locate(was, earlier[..last], applied[..last]).after(applied[last])
-    else panic("a step can't name what an earlier one deleted")
+  spec since = @missed + actions_of(applied[..last])
+  proof splits_last(earlier, applied, @missed)
+  was = target.before(earlier[last]) else {
+    proof finds_own_insertion(target, earlier[..last], since, earlier[last], applied[last].action)
+    return target.moved_to(applied[last].action)
+  }
+
+  // allow(deep-input): a correction has at most 256 steps.
+  now = @locate(was, earlier[..last], applied[..last])
+  proof passes_own_step(target, was, now, earlier[..last], since, earlier[last], applied[last])
+  now.after(applied[last]) else panic("a step can't name what an earlier one deleted")
 }
+
+pub spec fn actions_of(steps: [PlacedStep]) -> [Step] { steps.map(step => step.action) }
 
 // Returns the last step that inserted a note into the bar, set a length in it or set its meter.
 fn last_to_fill(overfull: Size, applied: [PlacedStep]) -> Size {

@@ -155,3 +155,88 @@ spec fn names_note(action: Step, target: Spot) -> Bool {
       spot_of(from) == target or spot_of(to) == target
   }
 }
+
+// ## In a correction
+//
+// A step's author has seen the base revision and then their `own` earlier steps. On the server it
+// comes after all the steps `since` that base, which end with those same steps as they were
+// applied.
+
+// Returns how many of the steps came after the one that inserted the bar.
+spec fn bar_age(bar: Int, steps: [Step]) -> Int {
+  last = steps.last() else return 0
+  was = bar_before(bar, last) else return 0
+  1 + bar_age(was, steps[..steps.size - 1])
+}
+
+spec fn note_age(spot: Spot, steps: [Step]) -> Int {
+  last = steps.last() else return 0
+  was = note_before(spot, last) else return 0
+  1 + note_age(was, steps[..steps.size - 1])
+}
+
+// Both are one bar of the base revision, or one of the author's own steps inserted both.
+pub spec fn is_meant_bar(was: Size, now: Size, own: [Step], since: [Step]) -> Bool {
+  origin = bar_origin(was, own)
+  bar_origin(now, since) == origin
+    and (origin is not none or bar_age(now, since) == bar_age(was, own))
+}
+
+pub spec fn is_meant_note(was: Place, now: Place, own: [Step], since: [Step]) -> Bool {
+  origin = note_origin(spot_of(was), own)
+  note_origin(spot_of(now), since) == origin
+    and (origin is not none or note_age(spot_of(now), since) == note_age(spot_of(was), own))
+}
+
+// Each bar that survives from the base revision is on the side of the gap that the author saw it.
+pub spec fn is_meant_bar_gap(was: Size, now: Size, own: [Step], since: [Step]) -> Bool {
+  every seen: BarIndex {
+    every other: BarIndex {
+      if bar_origin(seen.bar, own) is some(origin) and bar_origin(other.bar, since) == origin {
+        (other.bar < now) == (seen.bar < was)
+      }
+    }
+  }
+}
+
+pub spec fn is_meant_note_gap(was: Place, now: Place, own: [Step], since: [Step]) -> Bool {
+  is_meant_bar(was.bar, now.bar, own, since) and every seen: Spot {
+    every other: Spot {
+      if seen.bar == was.bar
+          and other.bar == now.bar
+          and note_origin(seen, own) is some(origin)
+          and note_origin(other, since) == origin {
+        (other.note < now.note) == (seen.note < was.note)
+      }
+    }
+  }
+}
+
+// `moved` asks for just what `original` did.
+pub spec fn is_meant_step(original: Step, moved: Step, own: [Step], since: [Step]) -> Bool {
+  match (original, moved) {
+    (:insert_bar(was), :insert_bar(now)) =>
+      now.meter == was.meter and is_meant_bar_gap(was.bar, now.bar, own, since)
+    (:delete_bar(was), :delete_bar(now)) => is_meant_bar(was.bar, now.bar, own, since)
+    (:set_meter(was), :set_meter(now)) =>
+      now.meter == was.meter and is_meant_bar(was.bar, now.bar, own, since)
+    (:insert_note(was), :insert_note(now)) => now.pitch == was.pitch
+      and now.ticks == was.ticks
+      and is_meant_note_gap(was.at, now.at, own, since)
+    (:delete_note(was), :delete_note(now)) => is_meant_note(was.at, now.at, own, since)
+    (:set_pitch(was), :set_pitch(now)) =>
+      now.pitch == was.pitch and is_meant_note(was.at, now.at, own, since)
+    (:set_length(was), :set_length(now)) =>
+      now.ticks == was.ticks and is_meant_note(was.at, now.at, own, since)
+    (:add_slur(was), :add_slur(now)) | (:remove_slur(was), :remove_slur(now)) =>
+      is_meant_note(was.from, now.from, own, since) and is_meant_note(was.to, now.to, own, since)
+    else => false
+  }
+}
+
+// `applied`, made after the steps in `missed`, has the steps that were sent, in the same order.
+pub spec fn is_same_correction(sent: [Step], applied: [Step], missed: [Step]) -> Bool {
+  applied.size == sent.size and every i in 0..sent.size {
+    is_meant_step(sent[i], applied[i], sent[..i], missed + applied[..i])
+  }
+}

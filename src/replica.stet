@@ -3,7 +3,7 @@
 import ./bars { Bar }
 import ./edits { Slur }
 import ./protocol { BarContents, Change, Version }
-import ./score { Score }
+import ./score { Score, after_edit }
 import ./staff { Staff }
 
 pub type Replica { pub readonly version: Version, pub readonly score: Score }
@@ -37,9 +37,9 @@ pub fn Replica.new(version: Version, contents: [BarContents], slurs: [Slur]) -> 
 pub fn Replica.apply(edit self, change: Change) fails OutOfStep {
   // It takes the next revision and no other, and edits the score just as the server does.
   claim if change.revision == old @version.revision + 1
-      and (old @score).after(change.action) is some(next) {
+      and after_edit(old @score.staff, change.action) is some(next) {
     succeeds
-      and @score == next
+      and @score.staff == next
       and @version == Version { revision: change.revision, digest: change.digest }
   } else {
     fails and identical(self, old self)

@@ -3,7 +3,7 @@ import ./bars { Bar }
 import ./edits { BarMeter, Edit, NewLength, NewNote, Step }
 import ./meaning { fits, is_allowed, is_first_overflow, is_true_reason, steps_of }
 import ./refusals { Overflow, Refusal }
-import ./staff { Staff, staff_after }
+import ./staff { Staff, earlier_steps_apply, staff_after }
 
 pub type Score { pub readonly staff: Staff }
   // **No overflow.** A bar never holds more than its length.
@@ -30,10 +30,10 @@ pub fn Score.of(take draft: Staff) -> Score fails Overfull {
 }
 
 pub fn Score.apply(edit self, action: Edit) fails Refusal {
-  // **All or nothing.** An edit is accepted just when each step is possible in turn, and every bar
-  // fits after the last.
-  claim if staff_after(old @staff, steps_of(action)) is some(draft)
-      and every bar in draft.bars { fits(bar.value) } {
+  claim never panics
+
+  // **All or nothing.** Every valid edit is accepted whole, and any other changes nothing.
+  claim if after_edit(old @staff, action) is some(draft) {
     succeeds and @staff == draft
   } else {
     fails and identical(self, old self)
@@ -41,7 +41,13 @@ pub fn Score.apply(edit self, action: Edit) fails Refusal {
 
   :correction(correction) = action else return @apply_step(action.only_step())
   var draft = copy @staff
-  for step in correction.steps { draft.apply(step) }
+  for index, step in correction.steps {
+    invariant staff_after(@staff, correction.steps[..index]) == draft
+
+    proof earlier_steps_apply(@staff, correction.steps, index + 1)
+    draft.apply(step)
+  }
+
   self = Score.of(draft) catch overfull { fail Refusal.overflow(overfull.figures) }
 }
 
@@ -60,14 +66,11 @@ pub fn Score.apply_step(edit self, action: Step) fails Refusal {
   @staff.apply(action)
 }
 
-// Returns the score after an edit, or none if it's refused. This is how a claim calls `apply`.
-pub fn Score.after(self, action: Edit) -> Score? {
-  // This covers `apply`, whose other claims are only about calls that return.
-  claim never panics
-
-  var edited = copy self
-  edited.apply(action) catch _ { return none }
-  edited
+// Returns what an edit makes of a staff, if each step is possible in turn and every bar fits after
+// the last.
+pub spec fn after_edit(before: Staff, action: Edit) -> Staff? {
+  draft = try staff_after(before, steps_of(action))
+  if every bar in draft.bars { fits(bar.value) } { draft } else { none }
 }
 
 // Returns none if the step fits its bar, or names a position that doesn't exist.

@@ -10,10 +10,11 @@ import server/store
 import ./corrections { Tracker }
 import ./edits { Correction, Edit, Step, Steps }
 import ./meaning { is_allowed, is_in_range, is_true_reason, steps_of }
-import ./origins { deletes_target, is_same_edit }
+import ./origins { deletes_target, is_same_correction, is_same_edit }
 import ./protocol { Change, Name, Revision, Submission, Version }
-import ./refusals { Deletion, Refusal, StepRefusal }
-import ./score { Score }
+import ./refusals { Refusal, StepRefusal }
+import ./score { Score, after_edit }
+import ./staff { Staff, earlier_steps_apply, staff_after }
 import ./tombstones { PlacedStep, Tombstones }
 import ./transform { transform }
 
@@ -111,7 +112,7 @@ fn State.load(edit self, replayed: Replayed) {
 
 // Returns none if an edit in the history doesn't apply.
 fn State.replay_history(self) -> Replayed? {
-  claim if is_sound(@history) { result?.score.value == score_at(@history, @revision()) }
+  claim if is_sound(@history) { result?.score.value.staff == staff_at(@history, @revision()) }
 
   var rebuilt = Score.new(), counted = Tombstones.new(), recounts = List<u32>()
   spec var done = 0
@@ -119,7 +120,7 @@ fn State.replay_history(self) -> Replayed? {
     invariant if is_sound(@history) {
       0 <= done <= @revision()
         and has_rows_after(_rest.rows_left(), @history, done)
-        and score_at(@history, done) == rebuilt
+        and staff_at(@history, done) == rebuilt.staff
     }
 
     proof earlier_revisions_replay(@history, done + 1, @revision())
@@ -150,10 +151,14 @@ fn State.replay_history(self) -> Replayed? {
 data SavedSteps { action: Edit, deleted_after: Size = 0, step_counts: List<Size> = [] }
 
 fn SavedSteps.size(self) -> Size {
+  claim result == steps_of(@action).size
+
   if @action is :correction(correction) { correction.steps.size } else { 1 }
 }
 
 fn SavedSteps.at(self, index: Size) -> PlacedStep {
+  claim if index < steps_of(@action).size { result.action == steps_of(@action)[index] }
+
   if @action is :correction(Correction { steps }) {
     PlacedStep { action: steps[index], deleted_after: @step_counts[index] }
   } else {
@@ -234,21 +239,7 @@ pub fn State.submit(edit self, author: Name, submission: Submission) -> Outcome 
 
   // **An edit lands where it was aimed,** as the next revision, or it's refused for a true reason.
   claim if (old self).is_valid() and (old @receipts).row(key) is none {
-    match result {
-      :applied(revision) => revision == (old self).revision() + 1
-        and revision == @revision()
-        and @history.differs_only_at(old @history, revision)
-        and @history.row(revision) is some(entry)
-        and (entry.author, entry.id) == key
-        and if submission.action is not :correction(_) {
-          lands_as(entry.action.only_step(), submission, old @history)
-            and was_in_range(submission, old @history)
-        } else {
-          true
-        }
-      :refused(reason) => is_fair_refusal(reason, submission, old @history)
-      :refused_step(_) => submission.action is :correction(_)
-    }
+    is_fair_outcome(result, author, submission, old @history, @history)
   }
 
   // An edit that's refused leaves the score and its history as they were.
@@ -266,6 +257,11 @@ pub fn State.submit(edit self, author: Name, submission: Submission) -> Outcome 
 }
 
 fn State.decide(edit self, author: Name, submission: Submission) -> Outcome {
+  claim if (old self).is_valid() { @is_valid() }
+  claim if (old self).is_valid() {
+    is_fair_outcome(result, author, submission, old @history, @history)
+  }
+
   Submission { id, base, action } = submission
   if base > @revision() { return :refused(:no_such_revision) }
   accepted = if action is :correction(correction) {
@@ -287,6 +283,10 @@ data Accepted {
 }
 
 fn State.add_revision(edit self, author: Name, id: Name, take accepted: Accepted) -> Revision {
+  proved require if @is_valid() { @leads_to(accepted) }
+  claim if (old self).is_valid() { @is_valid() }
+
+  spec before = @history
   Accepted { action, score: edited, tombstones: counted, deleted_after, step_counts } =
     take accepted
   @cache.put(score_key, Frozen.of(edited))
@@ -295,6 +295,7 @@ fn State.add_revision(edit self, author: Name, id: Name, take accepted: Accepted
   digest = xxh.xxh64("{@digest(@revision())} {author} {id} {json.encode(action)}")
   @history.insert(@revision() + 1, Entry { author, id, action, digest, deleted_after })
   if not step_counts.is_empty() { @step_counts.insert(@revision(), step_counts) }
+  proof later_rows_are_ignored(before, @history, before.size())
   @revision()
 }
 
@@ -303,6 +304,15 @@ fn State.copy_tombstones(self) -> Tombstones {
 }
 
 fn State.try_step(self, sent: Step, base: Revision) -> Accepted fails Refusal {
+  proved require base <= @revision()
+  claim if @is_valid() and succeeds {
+    @leads_to(result)
+      and result.action is not :correction(_)
+      and step_lands_as(result.action.only_step(), sent, base, @history)
+  }
+
+  claim if @is_valid() and fails reason { is_fair_to_step(reason, sent, base, @history) }
+
   placed = @bring_up_to_date(sent, base)
   var edited = @score().into_owned(), counted = @copy_tombstones()
   edited.apply_step(placed.action)
@@ -312,20 +322,55 @@ fn State.try_step(self, sent: Step, base: Revision) -> Accepted fails Refusal {
 
 // Transforms a single edit past each step since its base.
 fn State.bring_up_to_date(self, sent: Step, base: Revision) -> PlacedStep fails Refusal {
+  proved require base <= @revision()
+  claim if is_sound(@history) and succeeds {
+    is_up_to_date(result.action, sent, base, @history, @revision(), [])
+  }
+
+  claim if is_sound(@history) and fails reason { is_true_deletion(reason, sent, base, @history) }
+
   recounts = @recounts.get(score_key) else panic("the score is loaded")
   var pending = PlacedStep { action: sent }
+  spec var done: Int = base
+  proof earlier_revisions_replay(@history, done, @revision())
   for row in @history.all().after(base) {
+    invariant if is_sound(@history) {
+      base <= done <= @revision()
+        and has_rows_after(_rest.rows_left(), @history, done)
+        and is_up_to_date(pending.action, sent, base, @history, done, [])
+    }
+
     saved = @saved_steps(row.key(), row.value(), recounts.value)
+    spec steps = steps_of(saved.action)
+    prove if is_sound(@history) {
+      row.key() == done + 1 and done < @revision() and steps == steps_in(@history, done + 1)
+    }
+
     for index in 0..saved.size() {
+      invariant if is_sound(@history) {
+        is_up_to_date(pending.action, sent, base, @history, done, steps[..index])
+      }
+
       applied = saved.at(index)
+      proof transforms_one_more(pending, applied, sent, base, @history, done, index)
       pending = transform(pending, applied) else fail Refusal.deleted_by(applied.action, row.key())
     }
+
+    proof finishes_revision(pending.action, sent, base, @history, done)
+    spec done += 1
   }
 
   pending
 }
 
 fn State.try_correction(self, sent: Steps, base: Revision) -> Accepted fails StepRefusal {
+  proved require base <= @revision()
+  claim if @is_valid() and succeeds {
+    @leads_to(result)
+      and result.action is :correction(applied)
+      and is_same_correction(sent, applied.steps, steps_between(@history, base, @revision()))
+  }
+
   corrected = @track(sent, base).correct(sent, @score().value, @copy_tombstones())
   Accepted {
     action: :correction(Correction { steps: Steps(corrected.steps.map(step => step.action)) }),
@@ -337,11 +382,28 @@ fn State.try_correction(self, sent: Steps, base: Revision) -> Accepted fails Ste
 
 // Follows all of a correction's targets in one pass over the history, which may be long.
 fn State.track(self, sent: [Step], base: Revision) -> Tracker {
+  proved require base <= @revision()
+  claim if is_sound(@history) { result.missed == steps_between(@history, base, @revision()) }
+
   recounts = @recounts.get(score_key) else panic("the score is loaded")
   var tracker = Tracker(sent)
+  spec var done: Int = base
   for row in @history.all().after(base) {
+    invariant if is_sound(@history) {
+      base <= done <= @revision()
+        and has_rows_after(_rest.rows_left(), @history, done)
+        and tracker.missed == steps_between(@history, base, done)
+    }
+
     saved = @saved_steps(row.key(), row.value(), recounts.value)
-    for index in 0..saved.size() { tracker.follow(saved.at(index), row.key()) }
+    spec earlier = tracker.missed
+    for index in 0..saved.size() {
+      invariant tracker.missed == earlier + steps_of(saved.action)[..index]
+
+      tracker.follow(saved.at(index), row.key())
+    }
+
+    spec done += 1
   }
 
   tracker
@@ -349,15 +411,15 @@ fn State.track(self, sent: [Step], base: Revision) -> Tracker {
 
 // ## Terms for the claims
 
-// Returns the score that the first edits of a history make, or none if one doesn't apply.
-pub spec fn score_at(history: History, revision: Revision) -> Score? {
-  if revision == 0 { return Score.new() }
-  (try score_at(history, revision - 1)).after(try history.row(revision)?.action)
+// Returns the staff that the first edits of a history make, or none if one doesn't apply.
+pub spec fn staff_at(history: History, revision: Revision) -> Staff? {
+  if revision == 0 { return Staff.new() }
+  after_edit(try staff_at(history, revision - 1), try history.row(revision)?.action)
 }
 
 // The revisions count up from 1 with no gaps, and each applies to the score before it.
 spec fn is_sound(history: History) -> Bool {
-  score_at(history, history.size()) is not none and every revision: Revision {
+  staff_at(history, history.size()) is not none and every revision: Revision {
     (history.row(revision) is not none) == (1 <= revision <= history.size())
   }
 }
@@ -365,63 +427,107 @@ spec fn is_sound(history: History) -> Bool {
 pub spec fn State.is_valid(self) -> Bool {
   is_sound(@history)
     and @cache.row(score_key) is some(latest)
-    and score_at(@history, @revision()) == latest.value
+    and staff_at(@history, @revision()) == latest.value.staff
 }
 
-// Returns the edits that turned revision `base` into `revision`.
-spec fn edits_between(history: History, base: Revision, revision: Revision) -> [Step] {
-  if revision <= base { return [] }
-  entry = history.row(revision) else return []
-  edits_between(history, base, revision - 1) + steps_of(entry.action)
-}
-
-// Every bar, note or gap that the edit names was in the score that its author was looking at.
-spec fn was_in_range(submission: Submission, history: History) -> Bool {
-  score_at(history, submission.base) is some(seen)
-    and is_in_range(submission.action.only_step(), seen.staff.bars)
-}
-
-// At that revision, `action` asks for just what was submitted. A position that named nothing still
-// names nothing.
-spec fn is_up_to_date(
-  action: Step,
+spec fn is_fair_outcome(
+  outcome: Outcome,
+  author: Name,
   submission: Submission,
-  history: History,
-  revision: Revision,
+  before: History,
+  after: History,
 ) -> Bool {
-  is_same_edit(
-    submission.action.only_step(),
-    action,
-    edits_between(history, submission.base, revision),
-  )
-    and score_at(history, revision) is some(current)
-    and is_in_range(action, current.staff.bars) == was_in_range(submission, history)
-}
-
-spec fn lands_as(action: Step, submission: Submission, history: History) -> Bool {
-  submission.base <= history.size() and is_up_to_date(action, submission, history, history.size())
-}
-
-// Something that the edit names has been deleted, or the edit isn't valid on the latest score.
-spec fn is_fair_refusal(reason: Refusal, submission: Submission, history: History) -> Bool {
-  match reason {
-    :no_such_revision => submission.base > history.size()
-    :bar_deleted(Deletion { revision }) =>
-      deletion_in(revision, submission, history) is some(:delete_bar(_))
-    :note_deleted(Deletion { revision }) =>
-      deletion_in(revision, submission, history) is some(:delete_note(_))
-    else => score_at(history, history.size()) is some(latest) and any action: Step {
-      lands_as(action, submission, history)
-        and not is_allowed(action, latest.staff.bars, latest.staff.slurs)
-        and is_true_reason(reason, action, latest.staff.bars, latest.staff.slurs)
-    }
+  match outcome {
+    :applied(revision) => revision == before.size() + 1
+      and revision == after.size()
+      and after.differs_only_at(before, revision)
+      and after.row(revision) is some(entry)
+      and (entry.author, entry.id) == (author, submission.id)
+      and lands_as(entry.action, submission, before)
+    :refused(reason) => is_fair_refusal(reason, submission, before)
+    :refused_step(_) => submission.action is :correction(_)
   }
 }
 
-// Returns that revision's edit, if it deleted something that the submission names.
-spec fn deletion_in(revision: Revision, submission: Submission, history: History) -> Step? {
-  if revision <= submission.base { return none }
-  applied = (try history.row(revision)).action.only_step()
-  missed = edits_between(history, submission.base, revision - 1)
-  if deletes_target(applied, submission.action.only_step(), missed) { applied } else { none }
+spec fn State.leads_to(self, accepted: Accepted) -> Bool {
+  staff_at(@history, @revision()) is some(latest)
+    and after_edit(latest, accepted.action) == accepted.score.staff
+}
+
+spec fn steps_in(history: History, revision: Revision) -> [Step] {
+  entry = history.row(revision) else return []
+  steps_of(entry.action)
+}
+
+// Returns the steps that turned revision `base` into `revision`.
+spec fn steps_between(history: History, base: Revision, revision: Revision) -> [Step] {
+  if revision <= base { return [] }
+  steps_between(history, base, revision - 1) + steps_in(history, revision)
+}
+
+// Every bar, note or gap that the edit names was in the score that its author was looking at.
+spec fn was_in_range(sent: Step, base: Revision, history: History) -> Bool {
+  staff_at(history, base) is some(seen) and is_in_range(sent, seen.bars)
+}
+
+// After that revision and `more` steps, `action` asks for just what was sent. A position that named
+// nothing still names nothing.
+spec fn is_up_to_date(
+  action: Step,
+  sent: Step,
+  base: Revision,
+  history: History,
+  revision: Revision,
+  more: [Step],
+) -> Bool {
+  is_same_edit(sent, action, steps_between(history, base, revision) + more)
+    and staff_at(history, revision) is some(start)
+    and staff_after(start, more) is some(current)
+    and is_in_range(action, current.bars) == was_in_range(sent, base, history)
+}
+
+spec fn step_lands_as(action: Step, sent: Step, base: Revision, history: History) -> Bool {
+  is_up_to_date(action, sent, base, history, history.size(), [])
+    and was_in_range(sent, base, history)
+}
+
+spec fn lands_as(action: Edit, submission: Submission, history: History) -> Bool {
+  base = submission.base
+  base <= history.size() and match (submission.action, action) {
+    (:correction(sent), :correction(applied)) =>
+      is_same_correction(sent.steps, applied.steps, steps_between(history, base, history.size()))
+    (:correction(_), _) | (_, :correction(_)) => false
+    else => step_lands_as(action.only_step(), submission.action.only_step(), base, history)
+  }
+}
+
+// Any other refusal of a correction names a step.
+spec fn is_fair_refusal(reason: Refusal, submission: Submission, history: History) -> Bool {
+  if submission.base > history.size() { return reason is :no_such_revision }
+  submission.action is not :correction(_)
+    and is_fair_to_step(reason, submission.action.only_step(), submission.base, history)
+}
+
+// Something that the edit names has been deleted, or the edit isn't valid on the latest score.
+spec fn is_fair_to_step(reason: Refusal, sent: Step, base: Revision, history: History) -> Bool {
+  if is_true_deletion(reason, sent, base, history) { return true }
+  staff_at(history, history.size()) is some(latest) and any action: Step {
+    is_up_to_date(action, sent, base, history, history.size(), [])
+      and not is_allowed(action, latest.bars, latest.slurs)
+      and is_true_reason(reason, action, latest.bars, latest.slurs)
+  }
+}
+
+// A step of the revision that the reason gives deleted a bar or a note that the edit names.
+spec fn is_true_deletion(reason: Refusal, sent: Step, base: Revision, history: History) -> Bool {
+  revision = match reason {
+    :bar_deleted(deletion) | :note_deleted(deletion) => deletion.revision
+    else => return false
+  }
+
+  steps = steps_in(history, revision)
+  revision > base and any i in 0..steps.size {
+    deletes_target(steps[i], sent, steps_between(history, base, revision - 1) + steps[..i])
+      and (steps[i] is :delete_bar(_)) == (reason is :bar_deleted(_))
+  }
 }

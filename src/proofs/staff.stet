@@ -14,3 +14,10 @@ proof fn slurs_stay_distinct(slurs: [Slur], applied: Step) {
     distinct_push(earlier.filter_map(slur => follow_slur(slur, applied)), moved, slur => slur)
   }
 }
+
+pub proof fn earlier_steps_apply(start: Staff, steps: [Step], count: Int) {
+  require 0 <= count <= steps.size
+  claim if staff_after(start, steps) is not none { staff_after(start, steps[..count]) is not none }
+
+  if count < steps.size { earlier_steps_apply(start, steps[..steps.size - 1], count) }
+}

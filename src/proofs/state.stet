@@ -10,63 +10,93 @@ spec fn has_rows_after(rows: SpecMap<Revision, Entry>, history: History, done: I
 }
 
 pub proof fn earlier_revisions_replay(history: History, earlier: Int, later: Revision) {
-  claim if 0 <= earlier <= later and score_at(history, later) is not none {
-    score_at(history, earlier) is not none
+  claim if 0 <= earlier <= later and staff_at(history, later) is not none {
+    staff_at(history, earlier) is not none
   }
 }
 
 pub proof fn later_rows_are_ignored(one: History, other: History, revision: Revision) {
   claim if every r in 1..=revision { one.row(r) == other.row(r) } {
-    score_at(one, revision) == score_at(other, revision)
+    staff_at(one, revision) == staff_at(other, revision)
   }
 }
 
-proof fn range_is_kept(pending: PlacedStep, applied: PlacedStep, before: Score) {
-  claim if before.after(Edit.of(applied.action)) is some(after)
+proof fn revision_is_its_steps(history: History, done: Revision) {
+  require is_sound(history), done < history.size()
+  claim staff_at(history, done) is some(before)
+    and staff_at(history, done + 1) is some(after)
+    and staff_after(before, steps_in(history, done + 1)) == after
+
+  earlier_revisions_replay(history, done + 1, history.size())
+}
+
+proof fn range_is_kept(pending: PlacedStep, applied: PlacedStep, before: Staff) {
+  claim if before.after(applied.action) is some(after)
       and transform(pending, applied) returns some(moved) {
-    is_in_range(moved.action, after.staff.bars) == is_in_range(pending.action, before.staff.bars)
+    is_in_range(moved.action, after.bars) == is_in_range(pending.action, before.bars)
   }
 }
 
 proof fn transforms_one_more(
   pending: PlacedStep,
   applied: PlacedStep,
-  submission: Submission,
+  sent: Step,
+  base: Revision,
   history: History,
   done: Int,
+  index: Int,
 ) {
-  claim if is_sound(history)
-      and submission.base <= done < history.size()
-      and is_up_to_date(pending.action, submission, history, done)
-      and history.row(done + 1)?.action == Edit.of(applied.action)
-      and transform(pending, applied) returns outcome {
+  spec is_next = is_sound(history)
+    and base <= done < history.size()
+    and 0 <= index < steps_in(history, done + 1).size
+    and steps_in(history, done + 1)[index] == applied.action
+    and is_up_to_date(
+      pending.action,
+      sent,
+      base,
+      history,
+      done,
+      steps_in(history, done + 1)[..index],
+    )
+  claim if is_next and transform(pending, applied) returns outcome {
     match outcome {
-      some(moved) => is_up_to_date(moved.action, submission, history, done + 1)
-      none => deletion_in(done + 1, submission, history) == applied.action
+      some(moved) => is_up_to_date(
+        moved.action,
+        sent,
+        base,
+        history,
+        done,
+        steps_in(history, done + 1)[..index + 1],
+      )
+      none => is_true_deletion(Refusal.deleted_by(applied.action, done + 1), sent, base, history)
     }
   }
 
-  if not is_sound(history) or not (submission.base <= done < history.size()) { return }
-  if not is_up_to_date(pending.action, submission, history, done) { return }
-  before = score_at(history, done) else return
-  missed = edits_between(history, submission.base, done)
-  earlier_revisions_replay(history, done + 1, history.size())
+  if not is_next { return }
+  revision_is_its_steps(history, done)
+  steps = steps_in(history, done + 1)
+  start = staff_at(history, done) else return
+  before = staff_after(start, steps[..index]) else return
+  missed = steps_between(history, base, done) + steps[..index]
+  earlier_steps_apply(start, steps, index + 1)
+  prove staff_after(start, steps[..index + 1]) == before.after(applied.action)
+  prove missed + [applied.action] == steps_between(history, base, done) + steps[..index + 1]
   range_is_kept(pending, applied, before)
   if transform(pending, applied) returns outcome {
     match outcome {
-      some(moved) => origins.same_edit_chains(
-        submission.action.only_step(),
-        pending.action,
-        moved.action,
-        missed,
-        applied.action,
-      )
-      none => origins.deletion_chains(
-        submission.action.only_step(),
-        pending.action,
-        missed,
-        applied.action,
-      )
+      some(moved) =>
+        origins.same_edit_chains(sent, pending.action, moved.action, missed, applied.action)
+      none => origins.deletion_chains(sent, pending.action, missed, applied.action)
     }
   }
+}
+
+proof fn finishes_revision(action: Step, sent: Step, base: Revision, history: History, done: Int) {
+  spec is_next = is_sound(history) and base <= done < history.size()
+  claim if is_next
+      and is_up_to_date(action, sent, base, history, done, steps_in(history, done + 1)) {
+    is_up_to_date(action, sent, base, history, done + 1, [])
+  }
+
+  if is_next { revision_is_its_steps(history, done) }
 }

@@ -1,0 +1,79 @@
+part of corrections
+
+spec fn is_meant(was: Target, now: Target, own: [Step], since: [Step]) -> Bool {
+  now.kind == was.kind and match was.kind {
+    :bar => is_meant_bar(was.at.bar, now.at.bar, own, since)
+    :note => is_meant_note(was.at, now.at, own, since)
+    :bar_gap => is_meant_bar_gap(was.at.bar, now.at.bar, own, since)
+    :note_gap => is_meant_note_gap(was.at, now.at, own, since)
+  }
+}
+
+spec fn can_move(applied: Step, bar: Int) -> Bool {
+  match applied {
+    :insert_bar(BarMeter { bar: first, .. }) | :delete_bar(AtBar { bar: first }) => bar >= first
+    :insert_note(NewNote { at, .. }) | :delete_note(AtNote { at }) => bar == at.bar
+    else => false
+  }
+}
+
+proof fn stays_put(was: Target, now: Target, missed: [Step], applied: Step) {
+  require is_meant(was, now, [], missed)
+  claim if not can_move(applied, now.at.bar) { is_meant(was, now, [], missed + [applied]) }
+}
+
+proof fn passes_missed_step(was: Target, now: Target, missed: [Step], applied: PlacedStep) {
+  require is_meant(was, now, [], missed)
+  claim if now.after(applied) returns some(next) {
+    is_meant(was, next, [], missed + [applied.action])
+  }
+}
+
+proof fn passes_own_step(
+  target: Target,
+  was: Target,
+  now: Target,
+  own: [Step],
+  since: [Step],
+  sent: Step,
+  applied: PlacedStep,
+) {
+  require is_meant(was, now, own, since)
+  claim if target.before(sent) returns some(traced)
+      and traced == was
+      and now.after(applied) returns some(next) {
+    is_meant(target, next, own + [sent], since + [applied.action])
+  }
+}
+
+proof fn finds_own_insertion(
+  target: Target,
+  own: [Step],
+  since: [Step],
+  sent: Step,
+  applied: Step,
+) {
+  require is_meant_step(sent, applied, own, since)
+  claim if target.before(sent) returns none and target.moved_to(applied) returns next {
+    is_meant(target, next, own + [sent], since + [applied])
+  }
+}
+
+proof fn lands_one_more(own: [Step], applied: [Step], missed: [Step], sent: Step, moved: Step) {
+  require is_same_correction(own, applied, missed),
+    is_meant_step(sent, moved, own, missed + applied)
+  claim is_same_correction(own + [sent], applied + [moved], missed)
+}
+
+proof fn splits_last(own: [Step], applied: [PlacedStep], missed: [Step]) {
+  require own.size > 0,
+    applied.size == own.size,
+    is_same_correction(own, actions_of(applied), missed)
+
+  spec last = own.size - 1
+  spec before = actions_of(applied[..last])
+  claim is_same_correction(own[..last], before, missed)
+  claim is_meant_step(own[last], applied[last].action, own[..last], missed + before)
+  claim own == own[..last] + [own[last]]
+  claim missed + actions_of(applied) == missed + before + [applied[last].action]
+}

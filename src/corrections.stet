@@ -6,13 +6,14 @@
 part proofs/corrections
 
 import ./edits { AtBar, AtNote, BarMeter, NewLength, NewNote, Place, Step }
+import ./meaning { is_first_overflow, is_possible, is_true_obstacle }
 import ./origins {
-  is_meant_bar, is_meant_bar_gap, is_meant_note, is_meant_note_gap, is_meant_step,
-  is_same_correction,
+  bar_origin, deletes_meant, is_meant_bar, is_meant_bar_gap, is_meant_note, is_meant_note_gap,
+  is_meant_step, is_same_correction, is_same_note,
 }
 import ./refusals { Refusal, StepRefusal }
 import ./score { Score }
-import ./staff { staff_after }
+import ./staff { Staff, staff_after }
 import ./targets { Target, aimed_at, targets_of }
 import ./tombstones { PlacedStep, Tombstones }
 
@@ -26,13 +27,16 @@ pub type Tracker {
   followed: List<Followed>,
   losses: List<Loss> = [],  // earliest first
   pub readonly missed: ProofOnly<List<Step>> = proof_only([]),
+  pub readonly revisions: ProofOnly<List<Size>> = proof_only([]),  // that of each missed step
 }
+  claim @revisions.size == @missed.size
+  claim every loss in @losses { is_true_loss(loss, @missed, @revisions) }
   claim every target in @followed {
     if target.now is some(now) { is_meant(target.was, now, [], @missed) }
   }
 
 pub fn Tracker.new(sent: [Step]) -> Tracker {
-  claim result.missed == []
+  claim result.missed == [] and result.revisions == []
 
   var found = List<Target>()
   for index, step in sent {
@@ -46,11 +50,17 @@ pub fn Tracker.new(sent: [Step]) -> Tracker {
 
 // Call this with each step since the base revision, in order.
 pub fn Tracker.follow(edit self, applied: PlacedStep, revision: Size) {
-  claim @missed == old @missed + [applied.action]
+  claim @missed == old @missed + [applied.action] and @revisions == old @revisions + [revision]
 
   spec before = @followed
   spec earlier = @missed
+  spec earlier_revisions = @revisions
   @missed = proof_only(@missed + [applied.action])
+  @revisions = proof_only(@revisions + [revision])
+  prove every loss in @losses { is_true_loss(loss, @missed, @revisions) } by {
+    stays_lost(loss, earlier, earlier_revisions, applied.action, revision)
+  }
+
   prove every target in before {
     if target.now is some(now) and not can_move(applied.action, now.at.bar) {
       is_meant(target.was, now, [], @missed)
@@ -67,6 +77,7 @@ pub fn Tracker.follow(edit self, applied: PlacedStep, revision: Size) {
   }
 
   for index, edit target in @followed {
+    invariant every loss in @losses { is_true_loss(loss, @missed, @revisions) }
     invariant @followed.size == before.size
     invariant every i in index..before.size { @followed[i] == before[i] }
     invariant every i in 0..index {
@@ -76,6 +87,7 @@ pub fn Tracker.follow(edit self, applied: PlacedStep, revision: Size) {
     now = target.now else continue
     if not (first_bar <= now.at.bar <= last_bar) { continue }
     proof passes_missed_step(target.was, now, earlier, applied)
+    proof is_newly_lost(target.was, now, earlier, earlier_revisions, applied, revision)
     target.now = now.after(applied)
     if target.now is none {
       @losses.push(Loss { was: target.was, reason: Refusal.deleted_by(applied.action, revision) })
@@ -92,6 +104,13 @@ pub fn Tracker.correct(self, sent: [Step], latest: Score, take counted: Tombston
   claim if succeeds { is_same_correction(sent, actions_of(result.steps), @missed) }
   claim if succeeds {
     staff_after(latest.staff, actions_of(result.steps)) == result.score.staff
+  }
+
+  // **A refusal names the first step that fails,** with a true reason.
+  claim if fails refusal {
+    any done: List<PlacedStep> {
+      is_fair_after(actions_of(done), refusal, sent, latest.staff, @missed, @revisions)
+    }
   }
 
   var draft = copy latest.staff, applied = List<PlacedStep>()
@@ -126,9 +145,14 @@ fn Tracker.transform(self, step: Step, earlier: [Step], applied: [PlacedStep]) -
     is_meant_step(step, result.action, earlier, @missed + actions_of(applied))
   }
 
+  claim if fails reason { is_lost_step(reason, step, earlier, @missed, @revisions) }
+
   (first, last) = targets_of(step)
   named = [first.origin(earlier), last.origin(earlier)]
-  if @losses.first_where(it => named.has(it.was)) is some(loss) { fail loss.reason }
+  if @losses.first_where(it => named.has(it.was)) is some(loss) {
+    proof loses_step(loss, step, earlier, @missed, @revisions)
+    fail loss.reason
+  }
 
   Target { at, deleted_after, .. } = @locate(first, earlier, applied)
   PlacedStep { action: aimed_at(step, at, @locate(last, earlier, applied).at), deleted_after }
@@ -158,8 +182,6 @@ fn Tracker.locate(self, target: Target, earlier: [Step], applied: [PlacedStep]) 
   now.after(applied[last]) else panic("a step can't name what an earlier one deleted")
 }
 
-pub spec fn actions_of(steps: [PlacedStep]) -> [Step] { steps.map(step => step.action) }
-
 // Returns the last step that inserted a note into the bar, set a length in it or set its meter.
 fn last_to_fill(overfull: Size, applied: [PlacedStep]) -> Size {
   var target = Target { kind: :bar, at: Place { bar: overfull, note: 0 } }
@@ -176,5 +198,56 @@ fn bar_filled_by(step: Step) -> Size? {
     :set_meter(BarMeter { bar, .. }) => bar
     :insert_note(NewNote { at, .. }) | :set_length(NewLength { at, .. }) => at.bar
     else => none
+  }
+}
+
+// ## Terms for the claims
+
+pub spec fn actions_of(steps: [PlacedStep]) -> [Step] { steps.map(step => step.action) }
+
+// The steps before the refused one apply as `done`, and that one can't. For an overflow, all of
+// them apply, and leave a bar overfull. This doesn't say which step an overflow is blamed on.
+pub spec fn is_fair_after(
+  done: [Step],
+  refusal: StepRefusal,
+  sent: [Step],
+  latest: Staff,
+  missed: [Step],
+  revisions: [Size],
+) -> Bool {
+  StepRefusal { step, reason } = refusal
+  draft = staff_after(latest, done) else return false
+  if reason is :overflow(figures) {
+    return is_same_correction(sent, done, missed)
+      and any bar: Size { is_first_overflow(bar, figures, draft.bars) }
+  }
+
+  if step >= sent.size or not is_same_correction(sent[..step], done, missed) { return false }
+  is_lost_step(reason, sent[step], sent[..step], missed, revisions) or any action: Step {
+    is_meant_step(sent[step], action, sent[..step], missed + done)
+      and not is_possible(action, draft.bars, draft.slurs)
+      and is_true_obstacle(reason, action, draft.bars, draft.slurs)
+  }
+}
+
+// A missed step, of the revision that the reason gives, deleted something that this one names.
+spec fn is_lost_step(
+  reason: Refusal,
+  step: Step,
+  own: [Step],
+  missed: [Step],
+  revisions: [Size],
+) -> Bool {
+  any i in 0..missed.size {
+    deletes_meant(missed[i], step, own, missed[..i])
+      and reports(reason, missed[i], revisions.get(i))
+  }
+}
+
+spec fn reports(reason: Refusal, deletion: Step, revision: Size?) -> Bool {
+  match (reason, deletion) {
+    (:bar_deleted(told), :delete_bar(_)) | (:note_deleted(told), :delete_note(_)) =>
+      revision == told.revision
+    else => false
   }
 }

@@ -10,7 +10,7 @@ import ./meaning { corrected, has_note }
 pub spec data BarIndex { bar: Int }
 pub spec data Spot { bar: Int, note: Int }
 
-spec fn spot_of(place: Place) -> Spot { Spot { bar: place.bar, note: place.note } }
+pub spec fn spot_of(place: Place) -> Spot { Spot { bar: place.bar, note: place.note } }
 
 // ## Through one edit
 
@@ -69,13 +69,13 @@ pub spec fn is_note_traced(
 // ## Through several
 
 // Returns where a bar was before all of the edits, or none if one of them inserted it.
-spec fn bar_origin(bar: Int, edits: [Step]) -> Int? {
+pub spec fn bar_origin(bar: Int, edits: [Step]) -> Int? {
   last = edits.last() else return bar
   bar_origin(try bar_before(bar, last), edits[..edits.size - 1])
 }
 
 // Returns where a note was before all of the edits, or none if one of them inserted it.
-spec fn note_origin(spot: Spot, edits: [Step]) -> Spot? {
+pub spec fn note_origin(spot: Spot, edits: [Step]) -> Spot? {
   claim if result is some(was) { bar_origin(spot.bar, edits) == was.bar }
 
   last = edits.last() else return spot
@@ -104,7 +104,7 @@ pub spec fn is_same_edit(original: Step, moved: Step, missed: [Step]) -> Bool {
   }
 }
 
-spec fn is_same_note(was: Place, now: Place, missed: [Step]) -> Bool {
+pub spec fn is_same_note(was: Place, now: Place, missed: [Step]) -> Bool {
   note_origin(spot_of(now), missed) == spot_of(was)
 }
 
@@ -238,5 +238,17 @@ pub spec fn is_meant_step(original: Step, moved: Step, own: [Step], since: [Step
 pub spec fn is_same_correction(sent: [Step], applied: [Step], missed: [Step]) -> Bool {
   applied.size == sent.size and every i in 0..sent.size {
     is_meant_step(sent[i], applied[i], sent[..i], missed + applied[..i])
+  }
+}
+
+// `applied`, made after the steps in `missed`, deletes a bar or a note that `original` named.
+pub spec fn deletes_meant(applied: Step, original: Step, own: [Step], missed: [Step]) -> Bool {
+  match applied {
+    :delete_bar(AtBar { bar }) => bar_origin(bar, missed) is some(was) and any seen: BarIndex {
+      names_bar(original, seen.bar) and bar_origin(seen.bar, own) == was
+    }
+    :delete_note(AtNote { at }) => note_origin(spot_of(at), missed) is some(was)
+      and any seen: Spot { names_note(original, seen) and note_origin(seen, own) == was }
+    else => false
   }
 }

@@ -7,7 +7,7 @@ import xxh
 import server/rules
 import server/saved_state
 import server/store
-import ./corrections { Tracker }
+import ./corrections { Tracker, actions_of, is_fair_after }
 import ./edits { Correction, Edit, Step, Steps }
 import ./meaning { is_allowed, is_in_range, is_true_reason, steps_of }
 import ./origins { deletes_target, is_same_correction, is_same_edit }
@@ -371,6 +371,8 @@ fn State.try_correction(self, sent: Steps, base: Revision) -> Accepted fails Ste
       and is_same_correction(sent, applied.steps, steps_between(@history, base, @revision()))
   }
 
+  claim if @is_valid() and fails refusal { is_fair_to_correction(refusal, sent, base, @history) }
+
   corrected = @track(sent, base).correct(sent, @score().value, @copy_tombstones())
   Accepted {
     action: :correction(Correction { steps: Steps(corrected.steps.map(step => step.action)) }),
@@ -384,6 +386,9 @@ fn State.try_correction(self, sent: Steps, base: Revision) -> Accepted fails Ste
 fn State.track(self, sent: [Step], base: Revision) -> Tracker {
   proved require base <= @revision()
   claim if is_sound(@history) { result.missed == steps_between(@history, base, @revision()) }
+  claim if is_sound(@history) {
+    result.revisions == revisions_between(@history, base, @revision())
+  }
 
   recounts = @recounts.get(score_key) else panic("the score is loaded")
   var tracker = Tracker(sent)
@@ -393,12 +398,14 @@ fn State.track(self, sent: [Step], base: Revision) -> Tracker {
       base <= done <= @revision()
         and has_rows_after(_rest.rows_left(), @history, done)
         and tracker.missed == steps_between(@history, base, done)
+        and tracker.revisions == revisions_between(@history, base, done)
     }
 
     saved = @saved_steps(row.key(), row.value(), recounts.value)
-    spec earlier = tracker.missed
+    spec earlier = tracker
     for index in 0..saved.size() {
-      invariant tracker.missed == earlier + steps_of(saved.action)[..index]
+      invariant tracker.missed == earlier.missed + steps_of(saved.action)[..index]
+      invariant tracker.revisions == earlier.revisions + repeated(row.key(), index)
 
       tracker.follow(saved.at(index), row.key())
     }
@@ -445,7 +452,8 @@ spec fn is_fair_outcome(
       and (entry.author, entry.id) == (author, submission.id)
       and lands_as(entry.action, submission, before)
     :refused(reason) => is_fair_refusal(reason, submission, before)
-    :refused_step(_) => submission.action is :correction(_)
+    :refused_step(refusal) => submission.action is :correction(sent)
+      and is_fair_to_correction(refusal, sent.steps, submission.base, before)
   }
 }
 
@@ -463,6 +471,18 @@ spec fn steps_in(history: History, revision: Revision) -> [Step] {
 spec fn steps_between(history: History, base: Revision, revision: Revision) -> [Step] {
   if revision <= base { return [] }
   steps_between(history, base, revision - 1) + steps_in(history, revision)
+}
+
+// Returns the revision of each of those steps.
+spec fn revisions_between(history: History, base: Revision, revision: Revision) -> [Revision] {
+  if revision <= base { return [] }
+  revisions_between(history, base, revision - 1)
+    + repeated(revision, steps_in(history, revision).size)
+}
+
+spec fn repeated(revision: Revision, count: Int) -> [Revision] {
+  if count <= 0 { return [] }
+  repeated(revision, count - 1) + [revision]
 }
 
 // Every bar, note or gap that the edit names was in the score that its author was looking at.
@@ -506,6 +526,21 @@ spec fn is_fair_refusal(reason: Refusal, submission: Submission, history: Histor
   if submission.base > history.size() { return reason is :no_such_revision }
   submission.action is not :correction(_)
     and is_fair_to_step(reason, submission.action.only_step(), submission.base, history)
+}
+
+spec fn is_fair_to_correction(
+  refusal: StepRefusal,
+  sent: [Step],
+  base: Revision,
+  history: History,
+) -> Bool {
+  missed = steps_between(history, base, history.size())
+  revisions = revisions_between(history, base, history.size())
+  base <= history.size()
+    and staff_at(history, history.size()) is some(latest)
+    and any done: List<PlacedStep> {
+      is_fair_after(actions_of(done), refusal, sent, latest, missed, revisions)
+    }
 }
 
 // Something that the edit names has been deleted, or the edit isn't valid on the latest score.

@@ -1,6 +1,7 @@
 // The bars, notes and gaps that steps are aimed at. A correction's targets are followed one by one,
 // since a slur may join a note of the base revision to one that an earlier step inserted.
 import ./edits { AtBar, AtNote, BarMeter, NewLength, NewNote, NewPitch, Place, Slur, Step }
+import ./origins { bar_origin, is_same_note, note_origin, spot_of }
 import ./positions { Gap, follow_bar, follow_bar_gap, follow_note, follow_note_gap }
 import ./tombstones { PlacedStep }
 
@@ -82,8 +83,22 @@ pub fn Target.before(self, own: Step) -> Target? {
 
 // Returns where the target was before all of those steps, or none if one of them inserted it.
 pub fn Target.origin(self, own: [Step]) -> Target? {
+  claim if result is some(was) {
+    was.kind == @kind
+      and bar_origin(@at.bar, own) == was.at.bar
+      and (@kind is not :note or is_same_note(was.at, @at, own))
+  }
+
   var was = self
-  for step in reverse own { was = try was.before(step) }
+  for index, step in reverse own {
+    invariant was.kind == @kind and bar_origin(@at.bar, own) == bar_origin(was.at.bar, own[..index])
+    invariant if @kind is :note {
+      note_origin(spot_of(@at), own) == note_origin(spot_of(was.at), own[..index])
+    }
+
+    was = try was.before(step)
+  }
+
   was
 }
 

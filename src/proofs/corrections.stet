@@ -77,3 +77,66 @@ proof fn splits_last(own: [Step], applied: [PlacedStep], missed: [Step]) {
   claim own == own[..last] + [own[last]]
   claim missed + actions_of(applied) == missed + before + [applied[last].action]
 }
+
+// ## Deleted targets
+
+spec fn deletes(applied: Step, was: Target, missed: [Step]) -> Bool {
+  match applied {
+    :delete_bar(AtBar { bar }) => was.kind is not :bar_gap and bar_origin(bar, missed) == was.at.bar
+    :delete_note(AtNote { at }) => was.kind is :note and is_same_note(was.at, at, missed)
+    else => false
+  }
+}
+
+spec fn is_true_loss(loss: Loss, missed: [Step], revisions: [Size]) -> Bool {
+  any i in 0..missed.size {
+    deletes(missed[i], loss.was, missed[..i]) and reports(loss.reason, missed[i], revisions.get(i))
+  }
+}
+
+proof fn stays_lost(loss: Loss, missed: [Step], revisions: [Size], applied: Step, revision: Size) {
+  require is_true_loss(loss, missed, revisions)
+  claim is_true_loss(loss, missed + [applied], revisions + [revision])
+
+  prove every i in 0..missed.size {
+    (missed + [applied])[..i] == missed[..i] and (missed + [applied])[i] == missed[i]
+  }
+}
+
+proof fn is_newly_lost(
+  was: Target,
+  now: Target,
+  missed: [Step],
+  revisions: [Size],
+  applied: PlacedStep,
+  revision: Size,
+) {
+  require is_meant(was, now, [], missed), revisions.size == missed.size
+
+  spec loss = Loss { was, reason: Refusal.deleted_by(applied.action, revision) }
+  claim if now.after(applied) returns none {
+    is_true_loss(loss, missed + [applied.action], revisions + [revision])
+  }
+
+  prove (missed + [applied.action])[..missed.size] == missed
+  prove (missed + [applied.action])[missed.size] == applied.action
+}
+
+proof fn loses_step(loss: Loss, step: Step, own: [Step], missed: [Step], revisions: [Size]) {
+  require is_true_loss(loss, missed, revisions)
+  require is_origin(loss.was, targets_of(step).0, own)
+    or is_origin(loss.was, targets_of(step).1, own)
+  claim is_lost_step(loss.reason, step, own, missed, revisions)
+
+  prove every i in 0..missed.size {
+    if deletes(missed[i], loss.was, missed[..i]) {
+      deletes_meant(missed[i], step, own, missed[..i])
+    }
+  }
+}
+
+spec fn is_origin(was: Target, target: Target, own: [Step]) -> Bool {
+  was.kind == target.kind
+    and bar_origin(target.at.bar, own) == was.at.bar
+    and (was.kind is not :note or is_same_note(was.at, target.at, own))
+}

@@ -57,9 +57,7 @@ pub fn Tracker.follow(edit self, applied: PlacedStep, revision: Size) {
   spec earlier_revisions = @revisions
   @missed = proof_only(@missed + [applied.action])
   @revisions = proof_only(@revisions + [revision])
-  prove every loss in @losses { is_true_loss(loss, @missed, @revisions) } by {
-    stays_lost(loss, earlier, earlier_revisions, applied.action, revision)
-  }
+  prove every loss in @losses { is_true_loss(loss, @missed, @revisions) }
 
   prove every target in before {
     if target.now is some(now) and not can_move(applied.action, now.at.bar) {
@@ -77,9 +75,6 @@ pub fn Tracker.follow(edit self, applied: PlacedStep, revision: Size) {
   }
 
   for index, edit target in @followed {
-    invariant every loss in @losses { is_true_loss(loss, @missed, @revisions) }
-    invariant @followed.size == before.size
-    invariant every i in index..before.size { @followed[i] == before[i] }
     invariant every i in 0..index {
       if @followed[i].now is some(now) { is_meant(@followed[i].was, now, [], @missed) }
     }
@@ -149,10 +144,7 @@ fn Tracker.transform(self, step: Step, earlier: [Step], applied: [PlacedStep]) -
 
   (first, last) = targets_of(step)
   named = [first.origin(earlier), last.origin(earlier)]
-  if @losses.first_where(it => named.has(it.was)) is some(loss) {
-    proof loses_step(loss, step, earlier, @missed, @revisions)
-    fail loss.reason
-  }
+  if @losses.first_where(it => named.has(it.was)) is some(loss) { fail loss.reason }
 
   Target { at, deleted_after, .. } = @locate(first, earlier, applied)
   PlacedStep { action: aimed_at(step, at, @locate(last, earlier, applied).at), deleted_after }

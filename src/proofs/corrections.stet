@@ -94,15 +94,6 @@ spec fn is_true_loss(loss: Loss, missed: [Step], revisions: [Size]) -> Bool {
   }
 }
 
-proof fn stays_lost(loss: Loss, missed: [Step], revisions: [Size], applied: Step, revision: Size) {
-  require is_true_loss(loss, missed, revisions)
-  claim is_true_loss(loss, missed + [applied], revisions + [revision])
-
-  prove every i in 0..missed.size {
-    (missed + [applied])[..i] == missed[..i] and (missed + [applied])[i] == missed[i]
-  }
-}
-
 proof fn is_newly_lost(
   was: Target,
   now: Target,
@@ -117,26 +108,4 @@ proof fn is_newly_lost(
   claim if now.after(applied) returns none {
     is_true_loss(loss, missed + [applied.action], revisions + [revision])
   }
-
-  prove (missed + [applied.action])[..missed.size] == missed
-  prove (missed + [applied.action])[missed.size] == applied.action
-}
-
-proof fn loses_step(loss: Loss, step: Step, own: [Step], missed: [Step], revisions: [Size]) {
-  require is_true_loss(loss, missed, revisions)
-  require is_origin(loss.was, targets_of(step).0, own)
-    or is_origin(loss.was, targets_of(step).1, own)
-  claim is_lost_step(loss.reason, step, own, missed, revisions)
-
-  prove every i in 0..missed.size {
-    if deletes(missed[i], loss.was, missed[..i]) {
-      deletes_meant(missed[i], step, own, missed[..i])
-    }
-  }
-}
-
-spec fn is_origin(was: Target, target: Target, own: [Step]) -> Bool {
-  was.kind == target.kind
-    and bar_origin(target.at.bar, own) == was.at.bar
-    and (was.kind is not :note or is_same_note(was.at, target.at, own))
 }

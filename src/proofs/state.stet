@@ -79,8 +79,6 @@ proof fn transforms_one_more(
   before = staff_after(start, steps[..index]) else return
   missed = steps_between(history, base, done) + steps[..index]
   earlier_steps_apply(start, steps, index + 1)
-  prove staff_after(start, steps[..index + 1]) == before.after(applied.action)
-  prove missed + [applied.action] == steps_between(history, base, done) + steps[..index + 1]
   range_is_kept(pending, applied, before)
   if transform(pending, applied) returns outcome {
     match outcome {

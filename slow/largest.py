@@ -11,9 +11,9 @@ import time
 
 sys.dont_write_bytecode = True
 sys.path.insert(0, os.path.join(os.path.dirname(__file__), "..", "test"))
-from wire import PORT, WHOLE, Client, place, start_server
+from wire import PORT, WHOLE, Client, correction, place, start_server
 
-MAX_BARS, MAX_NOTES, MAX_SLURS = 10_000, 256, 20_000
+MAX_BARS, MAX_NOTES, MAX_SLURS, MAX_STEPS = 10_000, 256, 20_000, 256
 FULL_BARS = int(sys.argv[1]) if len(sys.argv) > 1 else 2
 NEW_BAR = {"op": "insert_bar", "bar": 0, "meter": {"beats": 4, "unit": 4}}
 
@@ -62,6 +62,15 @@ try:
     # A deleted bar leaves room for another, even one that's put before it.
     submit_all([{"op": "delete_bar", "bar": MAX_BARS - 1}])
     assert ann.submit("late", latest, {**NEW_BAR, "bar": MAX_BARS - 1})["type"] == "applied"
+
+    # Every step of this one moves every slur, and each of the next has two notes to follow.
+    moves = correction([{"op": "delete_bar", "bar": 2}, NEW_BAR, {"op": "delete_bar", "bar": 0},
+                        {**NEW_BAR, "bar": 2}] * (MAX_STEPS // 4))
+    timed("the longest correction", lambda: submit_all([moves]))
+    removals = correction([{**new_slur(n % 78, n), "op": "remove_slur"} for n in range(MAX_STEPS)])
+    before_slurs = MAX_BARS + 2 * MAX_NOTES
+    reply = timed("one from an old revision", lambda: ann.submit("old", before_slurs, removals))
+    assert reply["type"] == "applied", reply
 
     server.kill()
     server.wait()

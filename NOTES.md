@@ -31,8 +31,8 @@ None.
 - Using an id again for a different edit or base is refused as `id_reused`.
 - Several connections may use one name, and they then share its ids.
 - An edit may be based on any past revision, because no history or answer is ever dropped. Once they fill the memory or the disk, new edits get `unavailable`, and clients can still read.
-- There's no quota, since the server is for a team on a network that it trusts. One client can take every connection, or fill the memory with edits, even refused ones. About 560,000 edits fill 64 MB. An edit from an old revision holds up the others, by about 90 ms for each million revisions that it's behind.
-- A start replays the whole history before it listens. That takes under a second for 50,000 edits to 1,000 bars with 2,000 slurs, and about 15 seconds for each 100,000 edits to a score with 20,000 slurs.
+- There's no quota, since the server is for a team on a network that it trusts. One client can take every connection, or fill the memory with edits, even refused ones. About 560,000 edits fill 64 MB. An edit from an old revision holds up the others, by about 90 ms for each million revisions that it's behind. The longest correction takes up to 2 seconds for each million steps that it's behind.
+- A start replays the whole history before it listens. That takes under a second for 50,000 edits to 1,000 bars with 2,000 slurs, and about 15 seconds for each 100,000 edits to a score with 20,000 slurs. Each step of a correction counts as an edit, and in a score of 10,000 bars, every 10,000 corrections add most of a second.
 - A client has a minute to say hello, and after that may be silent for as long as it likes. It has 30 seconds to finish a line that it has begun. One that reads nothing for a minute while messages are waiting is disconnected.
 - The server takes one connection for each 3 MB of its memory limit, and tells any more that it's `unavailable`.
 - The test client exits with 2 if any line wasn't a command, after it has run the others.

@@ -39,6 +39,11 @@ Besides the edits below, the client takes these commands. It only reads from the
 | `sync` | Sends those edits, and catches up |
 | `wait 9` | Sends those edits, and prints each change until revision 9 |
 | `resend` | Sends the last edit again, with the same id |
+| `begin` | Keeps the edits that follow, as the steps of a correction. Other commands work as usual |
+| `end` | Submits those steps, if there are any, as one edit from the revision that it had seen at `begin` |
+| `cancel` | Drops them |
+
+If a correction has a line that isn't a command, a second `begin`, too many steps or no end, none of it is sent. The client says so, goes on after its `end` or `cancel`, and exits with 2.
 
 ## Edits
 Bars count from 0, and so do the notes in a bar, so `1.0` is the second bar's first note. On the wire that's `{"bar":1,"note":0}`, a meter is `{"beats":3,"unit":4}`, and a length is in ticks, of which a whole note has 80,640. A pitch is text such as `C4`, `F#5`, `Bbb3` or `rest`.
@@ -63,8 +68,28 @@ The server applies edits in the order that they arrive, and transforms each by t
 - Deleting a bar deletes all that's in it, even notes that the author hadn't seen.
 - Whether an edit fits its bar is judged on the latest score.
 
+## Corrections
+A correction is one edit that has 1 to 256 of the edits above as its steps, and applies whole or not at all. This changes two quarters in a full bar to a dotted quarter and an eighth:
+
+    begin
+    set_length 0.0 3/8
+    set_length 0.1 1/8
+    end
+
+On the wire, that edit is:
+
+    {"op":"correction","steps":[{"op":"set_length","at":{"bar":0,"note":0},"ticks":30240},{"op":"set_length","at":{"bar":0,"note":1},"ticks":10080}]}
+
+- Each step's positions are those of the base revision with the earlier steps done, so it can name a bar or note that they inserted. Each is transformed by the rules above.
+- Overflow is judged once, after the last step. Every other rule and limit is judged at each step.
+- If it applies, it makes one revision, and one `change` with the same steps in the same order.
+- If it's refused, the answer also has `step`, counted from 0. That's the first step that fails. For an overflow, it's the last that inserted a note into the first overfull bar, set a length in it or set its meter. `id_reused` and `no_such_revision` have no `step`.
+- Any other number of steps, a malformed step or a nested correction is a `bad_request`.
+
+**To apply one in your client,** do the change's steps in order, each as you would a single edit, to the score that the step before it left. Drop a slur at the step that deletes its note or makes it a rest, whatever later steps do. A bar may be overfull between steps, so don't check or show the score until after the last. A change's line can take 23 KB.
+
 ## The protocol
-Each message is one line of JSON. A request may take 1,024 bytes, and needn't wait for the last one's answer. But keep reading while you send, since the server stops reading when its replies back up. This is a first session on an empty score:
+Each message is one line of JSON. A request may take 32,768 bytes, and needn't wait for the last one's answer. But keep reading while you send, since the server stops reading when its replies back up. This is a first session on an empty score:
 
     > {"type":"hello","name":"ann"}
     < {"type":"snapshot","revision":0,"digest":"0000000000000000"}
@@ -85,13 +110,14 @@ Each message is one line of JSON. A request may take 1,024 bytes, and needn't wa
 **For every score,** on the server and in the test client:
 - No bar holds more than its length, and no score passes its limits on bars, notes or slurs.
 - Every slur joins a note that's in the score to a later one, and neither is a rest. No two join the same pair.
-- Every valid edit is accepted. Any other changes nothing, and is refused for a reason that's true. Applying one never panics.
-- An accepted edit does what it asked, and changes no other bar, meter or note.
-- An edit leaves each slur on the same two notes. It loses a slur only if it removes it, or one of its notes is deleted or becomes a rest.
+- Every valid edit is accepted. Any other changes nothing, and applying one never panics. A correction is valid if each step keeps the other rules in turn, and no bar is overfull after the last.
+- Each step of an accepted edit does what it asked, and changes no other bar, meter or note.
+- A step leaves each slur on the same two notes. It loses a slur only if it removes it, or one of its notes is deleted or becomes a rest.
 
 **For every edit that's submitted,** from any revision:
-- If it's applied, it names the very bars and notes that its author was looking at, and has the pitch, length or meter that they sent. An insertion has each surviving bar or note on the side that its author put it.
-- It's refused only if its id was used for another edit, its base doesn't exist, something that it names was deleted in the revision that the refusal gives, or it isn't valid on the latest score. An overflow has the right figures.
+- If it's applied, it makes one revision with all of its steps, in order. If it's refused, the score and the history stay as they were.
+- Each applied step names the very bars and notes that its author was looking at, or that their earlier steps inserted, and has the pitch, length or meter that they sent. An insertion has each surviving bar or note of the base revision on the side that its author put it.
+- It's refused only if its id was used for another edit, its base doesn't exist, something that it names was deleted in the revision that the refusal gives, or it isn't valid on the latest score. An overflow has the right figures, which for a correction are the first overfull bar's. For any other reason, a correction's `step` is one that fails after all those before it have applied.
 - Once it has been answered, sending its id again changes nothing, and the same edit gets the same answer.
 - The answer that's handed to its author's connection has the revision or the reason that was decided, and comes from a change that the store has finished saving.
 
@@ -100,7 +126,7 @@ Each message is one line of JSON. A request may take 1,024 bytes, and needn't wa
 - No revision or answer is ever changed or removed, and no edit has two revisions. Each save checks these as well.
 - A client that's given a snapshot has the server's score. So does one that's given the changes since its own revision, in order. It accepts each of those, and refuses one that's repeated or early.
 
-src/meaning.stet and src/origins.stet define "valid", "what it asked" and "the same note", and are part of these claims.
+src/meaning.stet and src/origins.stet define "valid", "what it asked" and "the same note". They're part of these claims, as are the spec functions beside the code.
 
 ### Where the proofs stop
 - They take the store on trust: its tables, and that what it has saved survives a crash.
@@ -111,10 +137,12 @@ src/meaning.stet and src/origins.stet define "valid", "what it asked" and "the s
 - src/convergence.stet hands a client its snapshot and changes directly. That a connection sends them all, in order, and that they survive being written as JSON, is only tested.
 
 ### What's only tested
-- That clients converge and catch up over a network, that the test client resends, and that confirmed edits survive a crash. These are tried under simulated faults, and by a second client in test/.
+- That clients converge and catch up over a network, that the test client resends, that confirmed edits survive a crash, and that a crash leaves all of a correction or none. These are tried under simulated faults, and by a second client in test/.
 - That digests tell histories apart, and the wording of refusals.
 - The order of the slurs after bars or notes have been edited, and which reason is given when several are true. A model that gives each note an id checks these, along with every score and answer.
 - Where an insertion goes among deleted neighbors and insertions that its author hadn't seen, and so that one put before a note or bar comes out before one put after it. Which of two insertions at one position goes first is proved for one missed edit at a time, given how many deleted neighbors follow each. Counting those is only tested. The model checks the whole order, across restarts, and another test checks it against what each author saw.
+- Which step of a correction is blamed for an overflow, and the order of its own insertions among themselves. The model checks both.
+- The test client's `begin`, `end` and `cancel`.
 - That an older server's data opens unchanged, and where later insertions go in it.
 - That the test client outlasts an outage or gives up in time, and that clients which stop reading leave memory for edits.
 - Speed at full size, and after many deletions, by the scripts in slow/, which the gate doesn't run.
@@ -122,8 +150,9 @@ src/meaning.stet and src/origins.stet define "valid", "what it asked" and "the s
 ## The code
 | In src/ | |
 |-|-|
-| notation, bars, edits, refusals, score | A score, and what each edit does to it |
-| positions, transform | How an edit is adjusted for an earlier one |
+| notation, bars, edits, refusals, staff, score | A score, and what each edit does to it |
+| positions, transform | How a single edit is adjusted for a step that it missed |
+| targets, corrections | How a correction is adjusted, and which step is refused |
 | tombstones | Where the deleted bars and notes are |
 | protocol, state, session | The messages, the saved history and one client's connection |
 | shorthand, replica, link, retries, client | The test client |

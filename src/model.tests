@@ -12,16 +12,22 @@ import ./staff { Staff }
 const quarter = 20_160
 
 data ModelNote { id: Int, pitch: Pitch, ticks: Ticks }
-data ModelBar { id: Int, meter: Meter, notes: List<ModelNote> = [] }
+
+// A bar's start and end have ids too, which are what insertions are put before.
+data ModelBar { id: Int, start: Int, end: Int, meter: Meter, notes: List<ModelNote> = [] }
+
+const ids_per_step = 4
+
+fn new_bar(id: Int, meter: Meter) -> ModelBar { ModelBar { id, start: id + 1, end: id + 2, meter } }
 
 pub type Model {
   revision: Size = 0,
-  steps_done: Size = 0,  // A bar's or a note's id is the number of the step that added it.
+  step_id: Size = 0,  // the first of the ids that the latest step could give out
   bars: List<ModelBar> = [],
   slurs: List<(Int, Int)> = [],
   deleted: List<(Int, Refusal)> = [],  // each id that has gone and why, oldest first
 
-  // Every bar that there has ever been, in order, and every note by the id of its bar.
+  // The start of every bar that there has ever been, in order, and every note by its bar's end.
   bar_order: List<Int> = [],
   note_orders: Map<Int, List<Int>> = Map(),
 }
@@ -33,20 +39,22 @@ pub fn Model.after(self, seen: Model, action: Edit) -> Model fails StepRefusal {
   var next = Model { ..self, revision: @revision + 1 }, view = copy seen
   var last_to_fill = Map<Int, Size>()  // by the bar's id
   for step, sent in action.steps() {
+    if @loss_of(view, sent) is some(reason) { fail StepRefusal { step, reason } }
     next = next.after_step(view, sent) catch reason { fail StepRefusal { step, reason } }
 
     // Only the ids matter in what the author is looking at.
-    id = next.steps_done
+    id = next.step_id
     match sent {
-      :insert_bar(BarMeter { bar, meter }) => view.bars.insert(bar, ModelBar { id, meter })
+      :insert_bar(BarMeter { bar, meter }) => view.bars.insert(bar, new_bar(id, meter))
       :delete_bar(AtBar { bar }) => { _ = view.bars.remove(bar) }
       :set_meter(BarMeter { bar, .. }) => last_to_fill[view.bars[bar].id] = step
       :insert_note(NewNote { at, pitch, ticks }) => {
         view.bars[at.bar].notes.insert(at.note, ModelNote { id, pitch, ticks })
-        last_to_fill[view.bars[at.bar].id] = step
+        last_to_fill[next.bars[next.bar_holding(id)].id] = step
       }
       :delete_note(AtNote { at }) => { _ = view.bars[at.bar].notes.remove(at.note) }
-      :set_length(NewLength { at, .. }) => last_to_fill[view.bars[at.bar].id] = step
+      :set_length(NewLength { at, .. }) =>
+        last_to_fill[next.bars[next.bar_holding(view.bars[at.bar].notes[at.note].id)].id] = step
       :set_pitch(_) | :add_slur(_) | :remove_slur(_) => {}
     }
   }
@@ -66,32 +74,32 @@ pub fn Model.after(self, seen: Model, action: Edit) -> Model fails StepRefusal {
 }
 
 fn Model.after_step(self, seen: Model, action: Step) -> Model fails Refusal {
-  named = seen.ids_named_by(action)
-  if @deleted.first_where(((id, _)) => named.has(id)) is some((_, reason)) { fail reason }
-
-  var next = Model { ..self, steps_done: @steps_done + 1 }
+  var next = Model { ..self, step_id: @step_id + ids_per_step }
   deletion = Deletion { revision: @revision }
   match action {
     :insert_bar(BarMeter { bar, meter }) => {
-      seen_ids = seen.bars.map(it => it.id)
-      at = insert_id(edit next.bar_order, next.steps_done, seen_ids, bar, @bars.map(it => it.id))
+      added = new_bar(next.step_id, meter)
+      seen_ids = seen.bars.map(it => it.start)
+      at = insert_id(edit next.bar_order, added.start, seen_ids, bar, @bars.map(it => it.start))
         else fail Refusal.no_such_bar
-      next.bars.insert(at, ModelBar { id: next.steps_done, meter })
+      next.bars.insert(at, added)
+      next.note_orders[added.end] = []
     }
     :delete_bar(AtBar { bar }) => {
       gone = next.bars.remove(@find_bar(seen, bar))
-      next.deleted.push((gone.id, :bar_deleted(deletion)))
-      for note in gone.notes { next.deleted.push((note.id, :bar_deleted(deletion))) }
+      for id in @note_orders[gone.end] + [gone.id, gone.end] {
+        next.deleted.push((id, :bar_deleted(deletion)))
+      }
     }
     :set_meter(BarMeter { bar, meter }) => next.bars[@find_bar(seen, bar)].meter = meter
     :insert_note(NewNote { at, pitch, ticks }) => {
-      bar = @find_bar(seen, at.bar)
+      bar = @bar_holding(seen.id_or_end(at) else fail Refusal.no_such_bar)
       seen_ids = seen.bars[at.bar].notes.map(it => it.id)
       ids = @bars[bar].notes.map(it => it.id)
-      edit order = next.note_orders.get_or_insert(@bars[bar].id, [])
-      note = insert_id(edit order, @steps_done + 1, seen_ids, at.note, ids)
+      edit order = next.note_orders[@bars[bar].end]
+      note = insert_id(edit order, @step_id + ids_per_step, seen_ids, at.note, ids)
         else fail Refusal.no_such_note
-      next.bars[bar].notes.insert(note, ModelNote { id: next.steps_done, pitch, ticks })
+      next.bars[bar].notes.insert(note, ModelNote { id: next.step_id, pitch, ticks })
     }
     :delete_note(AtNote { at }) => {
       now = @find_note(seen, at)
@@ -122,20 +130,29 @@ fn Model.after_step(self, seen: Model, action: Step) -> Model fails Refusal {
   next
 }
 
+// Returns why something that an edit needs has gone. An insertion can go before a deleted note.
+fn Model.loss_of(self, seen: Model, action: Step) -> Refusal? {
+  named = seen.ids_named_by(action)
+  for (id, reason) in @deleted {
+    if action is :insert_note(_) and reason is :note_deleted(_) { continue }
+    if named.has(id) { return reason }
+  }
+
+  none
+}
+
 // Returns the ids of the bars and notes that an edit can't do without.
 fn Model.ids_named_by(self, action: Step) -> List<Int> {
   ids: List<Int?> = match action {
     :insert_bar(_) => []
     :delete_bar(AtBar { bar }) | :set_meter(BarMeter { bar, .. }) => [@bar_id(bar)]
-    :insert_note(NewNote { at, .. }) => [@bar_id(at.bar)]
-    :delete_note(AtNote { at })
+    :insert_note(NewNote { at, .. })
+      | :delete_note(AtNote { at })
       | :set_pitch(NewPitch { at, .. })
-      | :set_length(NewLength { at, .. }) => [@bar_id(at.bar), @id_at(at)]
+      | :set_length(NewLength { at, .. }) => [@id_or_end(at)]
     :add_slur(Slur { from, to }) | :remove_slur(Slur { from, to }) => [
-      @bar_id(from.bar),
-      @id_at(from),
-      @bar_id(to.bar),
-      @id_at(to),
+      @id_or_end(from),
+      @id_or_end(to),
     ]
   }
 
@@ -166,7 +183,7 @@ fn Model.find_bar(self, seen: Model, bar: Size) -> Size fails Refusal {
 }
 
 fn Model.find_note(self, seen: Model, at: Place) -> Place fails Refusal {
-  _ = @find_bar(seen, at.bar)
+  if at.bar >= seen.bars.size { fail Refusal.no_such_bar }
   id = seen.id_at(at) else fail Refusal.no_such_note
   @place_of(id) else panic("the note hasn't been deleted")
 }
@@ -181,6 +198,14 @@ fn Model.sounding_id(self, seen: Model, at: Place) -> Int fails Refusal {
 fn Model.bar_id(self, bar: Size) -> Int? { @bars.get(bar)?.id }
 
 fn Model.id_at(self, at: Place) -> Int? { (try @bars.get(at.bar)).notes.get(at.note)?.id }
+
+fn Model.id_or_end(self, at: Place) -> Int? { @id_at(at) else @bars.get(at.bar)?.end }
+
+// Returns the bar that has that end, or that note, even if the note has been deleted.
+fn Model.bar_holding(self, id: Int) -> Size {
+  @bars.find_where(it => it.end == id or @note_orders[it.end].has(id))
+    else panic("the bar hasn't been deleted")
+}
 
 fn Model.place_of(self, id: Int) -> Place? {
   for bar, contents in @bars {

@@ -54,15 +54,17 @@ pub fn follow_bar_gap(gap: Gap, applied: PlacedStep) -> Gap {
   }
 }
 
-// Follows a gap within its bar, which `follow_bar` finds.
-pub fn follow_note_gap(bar: Size, gap: Gap, applied: PlacedStep) -> Gap {
-  match applied.action {
+// Returns the gap's bar as well, or none if the edit deleted that.
+pub fn follow_note_gap(bar: Size, gap: Gap, applied: PlacedStep) -> (Size, Gap)? {
+  moved = match applied.action {
     :insert_note(NewNote { at, .. }) if at.bar == bar =>
       gap.past_insertion(at.note, applied.deleted_after)
     :delete_note(AtNote { at }) if at.bar == bar =>
       gap.past_deletion(at.note, applied.deleted_after)
     else => gap
   }
+
+  (try follow_bar(bar, applied.action), moved)
 }
 
 // A gap stays after anything that's inserted into it, so those go in order of arrival.

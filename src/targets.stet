@@ -54,9 +54,8 @@ pub inline fn Target.after(self, applied: PlacedStep) -> Target? {
       Target { ..self, at: Place { ..@at, bar: position }, deleted_after }
     }
     :note_gap => {
-      bar = try follow_bar(@at.bar, applied.action)
-      Gap { position, deleted_after } = follow_note_gap(@at.bar, @gap_at(@at.note), applied)
-      Target { ..self, at: Place { bar, note: position }, deleted_after }
+      (bar, gap) = try follow_note_gap(@at.bar, @gap_at(@at.note), applied)
+      Target { ..self, at: Place { bar, note: gap.position }, deleted_after: gap.deleted_after }
     }
   }
 }

@@ -36,8 +36,7 @@ pub fn transform(pending: PlacedStep, applied: PlacedStep) -> PlacedStep? {
     :set_meter(BarMeter { bar, meter }) =>
       :set_meter(BarMeter { bar: try follow_bar(bar, missed), meter })
     :insert_note(NewNote { at, pitch, ticks }) => {
-      bar = try follow_bar(at.bar, missed)
-      gap = follow_note_gap(at.bar, Gap { position: at.note, deleted_after }, applied)
+      (bar, gap) = try follow_note_gap(at.bar, Gap { position: at.note, deleted_after }, applied)
       deleted_after = gap.deleted_after
       :insert_note(NewNote { at: Place { bar, note: gap.position }, pitch, ticks })
     }

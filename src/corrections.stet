@@ -5,7 +5,7 @@
 // its author missed, and then through the correction's own, as they were applied.
 part proofs/corrections
 
-import ./edits { AtBar, AtNote, BarMeter, NewLength, NewNote, Place, Step }
+import ./edits { AtBar, AtNote, BarMeter, NewLength, NewNote, Place, Split, Step }
 import ./meaning { is_first_overflow, is_possible, is_true_obstacle }
 import ./origins {
   bar_origin, deletes_meant, is_meant_bar, is_meant_bar_gap, is_meant_note, is_meant_note_gap,
@@ -17,7 +17,7 @@ import ./staff { Staff, staff_after }
 import ./targets { Target, aimed_at, targets_of }
 import ./tombstones { PlacedStep, Tombstones }
 
-// A target in the base revision, and where it is now, unless it has been deleted.
+// A target in the base revision, and where it is now, unless it has been deleted or split.
 data Followed { was: Target, now: Target? }
 
 data Loss { was: Target, reason: Refusal }
@@ -70,6 +70,7 @@ pub fn Tracker.follow(edit self, applied: PlacedStep, revision: Size) {
   // This runs for every step that was missed, so it skips the bars in which nothing can move.
   (first_bar, last_bar) = match applied.action {
     :insert_bar(BarMeter { bar, .. }) | :delete_bar(AtBar { bar }) => (bar, Int.max_value())
+    :split_bar(Split { at, .. }) => (at.bar, Int.max_value())
     :insert_note(NewNote { at, .. }) | :delete_note(AtNote { at }) => (at.bar, Int(at.bar))
     :set_meter(_) | :set_pitch(_) | :set_length(_) | :add_slur(_) | :remove_slur(_) => return
   }
@@ -165,31 +166,37 @@ fn Tracker.locate(self, target: Target, earlier: [Step], applied: [PlacedStep]) 
   proof splits_last(earlier, applied, @missed)
   was = target.before(earlier[last]) else {
     proof finds_own_insertion(target, earlier[..last], since, earlier[last], applied[last].action)
-    return target.moved_to(applied[last].action)
+    return target.moved_to(earlier[last], applied[last].action)
   }
 
   // allow(deep-input): a correction has at most 256 steps.
   now = @locate(was, earlier[..last], applied[..last])
   proof passes_own_step(target, was, now, earlier[..last], since, earlier[last], applied[last])
+  if target.half_of(earlier[last]) is some(half) {
+    return now.half_after(applied[last].action, half)
+  }
+
   now.after(applied[last]) else panic("a step can't name what an earlier one deleted")
 }
 
-// Returns the last step that inserted a note into the bar, set a length in it or set its meter.
+// Returns the last step that inserted a note into the bar, set a length in it or set its meter. A
+// split sets the meter of both halves.
 fn last_to_fill(overfull: Size, applied: [PlacedStep]) -> Size {
   var target = Target { kind: :bar, at: Place { bar: overfull, note: 0 } }
   for index, step in reverse applied {
-    if bar_filled_by(step.action) == target.at.bar { return index }
+    if fills(step.action, target.at.bar) { return index }
     target = target.before(step.action) else break
   }
 
   panic("a bar is overfull only if a step has filled it")
 }
 
-fn bar_filled_by(step: Step) -> Size? {
+fn fills(step: Step, filled: Size) -> Bool {
   match step {
-    :set_meter(BarMeter { bar, .. }) => bar
-    :insert_note(NewNote { at, .. }) | :set_length(NewLength { at, .. }) => at.bar
-    else => none
+    :set_meter(BarMeter { bar, .. }) => bar == filled
+    :insert_note(NewNote { at, .. }) | :set_length(NewLength { at, .. }) => at.bar == filled
+    :split_bar(Split { at, .. }) => at.bar == filled or at.bar + 1 == filled
+    else => false
   }
 }
 

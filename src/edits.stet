@@ -16,6 +16,7 @@ pub type Edit =
   | set_length(NewLength)
   | add_slur(Slur)
   | remove_slur(Slur)
+  | split_bar(Split)
   | correction(Correction)
 
 pub Edit is Json { tag = :member("op") }
@@ -35,6 +36,7 @@ pub type Step =
   | set_length(NewLength)
   | add_slur(Slur)
   | remove_slur(Slur)
+  | split_bar(Split)  // The new barline goes directly before this note.
 
 pub Step is Json { tag = :member("op") }
 
@@ -54,6 +56,7 @@ pub data AtNote is Json { at: Place }
 pub data NewNote is Json { at: Place, pitch: Pitch, ticks: Ticks }
 pub data NewPitch is Json { at: Place, pitch: Pitch }
 pub data NewLength is Json { at: Place, ticks: Ticks }
+pub data Split is Json { at: Place, first: Meter, second: Meter }
 
 pub fn Edit.of(step: Step) -> Edit {
   claim result is not :correction(_) and result.only_step() == step
@@ -68,6 +71,7 @@ pub fn Edit.of(step: Step) -> Edit {
     :set_length(fields) => :set_length(fields)
     :add_slur(fields) => :add_slur(fields)
     :remove_slur(fields) => :remove_slur(fields)
+    :split_bar(fields) => :split_bar(fields)
   }
 }
 
@@ -84,6 +88,7 @@ pub fn Edit.only_step(self) -> Step {
     :set_length(fields) => :set_length(fields)
     :add_slur(fields) => :add_slur(fields)
     :remove_slur(fields) => :remove_slur(fields)
+    :split_bar(fields) => :split_bar(fields)
     :correction(_) => never
   }
 }
@@ -101,7 +106,8 @@ pub fn Step.largest_position(self) -> Size {
     :insert_note(NewNote { at, .. })
       | :delete_note(AtNote { at })
       | :set_pitch(NewPitch { at, .. })
-      | :set_length(NewLength { at, .. }) => max(at.bar, at.note)
+      | :set_length(NewLength { at, .. })
+      | :split_bar(Split { at, .. }) => max(at.bar, at.note)
     :add_slur(Slur { from, to }) | :remove_slur(Slur { from, to }) =>
       max(max(from.bar, from.note), max(to.bar, to.note))
   }

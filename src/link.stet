@@ -8,7 +8,7 @@ import ./protocol { Message, Problem, Request }
 
 const reply_timeout = 30s
 const never_woken = tasks.Notify.new()
-const max_message_size = 64 << 10  // The longest message, a correction, is about 22 KB.
+const max_message_size = 64 << 10  // The longest message, a correction, is about 30 KB.
 
 // `socket` keeps the connection open until the Link is dropped.
 pub unique type Link { socket: net.Conn, connection: listener.Connection }

@@ -1,7 +1,9 @@
 // What each edit means, in terms for the claims. Nothing here runs. It's written apart from the
 // code that it judges, down to the limits, so that one slip can't change both.
 import ./bars { Bar }
-import ./edits { AtBar, AtNote, BarMeter, Edit, NewLength, NewNote, NewPitch, Place, Slur, Step }
+import ./edits {
+  AtBar, AtNote, BarMeter, Edit, NewLength, NewNote, NewPitch, Place, Slur, Split, Step,
+}
 import ./notation { Meter, Note, rest }
 import ./positions { follow_note }
 import ./refusals { Overflow, Refusal }
@@ -64,6 +66,29 @@ spec fn Draft.needed(self) -> Int { @notes.sum(note => note.ticks) }
 
 spec fn Draft.fits(self) -> Bool { @needed() <= @meter.length() }
 
+// Returns the two bars that a split would make, or none if it names no note.
+spec fn halves_of(split: Split, all: [Frozen<Bar>]) -> (Draft, Draft)? {
+  Split { at, first, second } = split
+  if not has_note(all, at) { return none }
+  notes = all[at.bar].notes
+  (
+    Draft { bar: at.bar, meter: first, notes: notes[..at.note] },
+    Draft { bar: at.bar + 1, meter: second, notes: notes[at.note..] },
+  )
+}
+
+// Returns the first bar that the edit would overfill.
+spec fn overfilled_by(action: Step, all: [Frozen<Bar>]) -> Draft? {
+  draft = if action is :split_bar(split) {
+    (first, second) = try halves_of(split, all)
+    if first.fits() { second } else { first }
+  } else {
+    try draft_of(action, all)
+  }
+
+  if draft.fits() { none } else { draft }
+}
+
 // The bars are as the edit asked, and every other bar is as it was.
 pub spec fn is_carried_out(action: Step, before: [Frozen<Bar>], after: [Frozen<Bar>]) -> Bool {
   match action {
@@ -72,6 +97,19 @@ pub spec fn is_carried_out(action: Step, before: [Frozen<Bar>], after: [Frozen<B
       and after[bar].meter == meter
       and after[bar].notes.is_empty()
     :delete_bar(AtBar { bar }) => bar < before.size and after == before.without(bar)
+    :split_bar(split) => halves_of(split, before) is some((first, second))
+      and after.size == before.size + 1
+      and every i, bar in after {
+        if i < first.bar {
+          bar == before[i]
+        } else if i == first.bar {
+          bar.meter == first.meter and bar.notes == first.notes
+        } else if i == second.bar {
+          bar.meter == second.meter and bar.notes == second.notes
+        } else {
+          bar == before[i - 1]
+        }
+      }
     :add_slur(_) | :remove_slur(_) => after == before
     :set_meter(_) | :insert_note(_) | :delete_note(_) | :set_pitch(_) | :set_length(_) => draft_of(
       action, before,
@@ -99,8 +137,7 @@ pub spec fn fits(bar: Bar) -> Bool { bar.notes.sum(note => note.ticks) <= bar.me
 
 // The step is valid as an edit by itself.
 pub spec fn is_allowed(action: Step, all: [Frozen<Bar>], slurs: [Slur]) -> Bool {
-  is_possible(action, all, slurs)
-    and if draft_of(action, all) is some(draft) { draft.fits() } else { true }
+  is_possible(action, all, slurs) and overfilled_by(action, all) is none
 }
 
 // The step keeps every rule and limit, leaving out overflow.
@@ -108,6 +145,7 @@ pub spec fn is_possible(action: Step, all: [Frozen<Bar>], slurs: [Slur]) -> Bool
   match action {
     :insert_bar(BarMeter { bar, .. }) => bar <= all.size and all.size < 10_000
     :delete_bar(AtBar { bar }) => bar < all.size
+    :split_bar(Split { at, .. }) => has_note(all, at) and all.size < 10_000
     :add_slur(slur) => is_attached(all, slur) and not slurs.has(slur) and slurs.size < 20_000
     :remove_slur(slur) => slurs.has(slur)
     :set_meter(_) | :insert_note(_) | :delete_note(_) | :set_pitch(_) | :set_length(_) =>
@@ -116,6 +154,7 @@ pub spec fn is_possible(action: Step, all: [Frozen<Bar>], slurs: [Slur]) -> Bool
 }
 
 // Of an edit that would overfill a bar, the only true reason is `overflow` with the right figures.
+// But for a split, the limit on bars comes first.
 pub spec fn is_true_reason(
   reason: Refusal,
   action: Step,
@@ -123,8 +162,8 @@ pub spec fn is_true_reason(
   slurs: [Slur],
 ) -> Bool {
   match reason {
-    :overflow(Overflow { length, needed }) => draft_of(action, all) is some(draft)
-      and not draft.fits()
+    :overflow(Overflow { length, needed }) => overfilled_by(action, all) is some(draft)
+      and not is_true_obstacle(:too_many_bars, action, all, slurs)
       and length == draft.meter.length()
       and needed == draft.needed()
     :too_many_notes =>
@@ -142,7 +181,7 @@ pub spec fn is_true_obstacle(
 ) -> Bool {
   match reason {
     :too_many_notes => draft_of(action, all) is some(draft) and draft.notes.size > 256
-    :too_many_bars => action is :insert_bar(_) and all.size >= 10_000
+    :too_many_bars => action is :insert_bar(_) | :split_bar(_) and all.size >= 10_000
     :too_many_slurs => action is :add_slur(_) and slurs.size >= 20_000
     :no_such_bar => lacks_bar(action, all)
     :no_such_note => lacks_note(action, all)
@@ -151,7 +190,12 @@ pub spec fn is_true_obstacle(
     :slur_on_rest =>
       action is :add_slur(Slur { from, to }) and (is_rest(all, from) or is_rest(all, to))
     :slur_out_of_order => action is :add_slur(slur) and not runs_forward(slur)
-    :overflow(_) | :bar_deleted(_) | :note_deleted(_) | :id_reused | :no_such_revision => false
+    :overflow(_)
+      | :bar_deleted(_)
+      | :note_deleted(_)
+      | :bar_split(_)
+      | :id_reused
+      | :no_such_revision => false
   }
 }
 
@@ -171,7 +215,8 @@ spec fn lacks_bar(action: Step, all: [Frozen<Bar>]) -> Bool {
     :insert_note(NewNote { at, .. })
       | :delete_note(AtNote { at })
       | :set_pitch(NewPitch { at, .. })
-      | :set_length(NewLength { at, .. }) => at.bar >= all.size
+      | :set_length(NewLength { at, .. })
+      | :split_bar(Split { at, .. }) => at.bar >= all.size
     :add_slur(Slur { from, to }) => from.bar >= all.size or to.bar >= all.size
     :remove_slur(_) => false
   }
@@ -182,7 +227,8 @@ spec fn lacks_note(action: Step, all: [Frozen<Bar>]) -> Bool {
     :insert_note(NewNote { at, .. }) => at.bar < all.size and at.note > all[at.bar].notes.size
     :delete_note(AtNote { at })
       | :set_pitch(NewPitch { at, .. })
-      | :set_length(NewLength { at, .. }) => is_past_last_note(all, at)
+      | :set_length(NewLength { at, .. })
+      | :split_bar(Split { at, .. }) => is_past_last_note(all, at)
     :add_slur(Slur { from, to }) => is_past_last_note(all, from) or is_past_last_note(all, to)
     :insert_bar(_) | :delete_bar(_) | :set_meter(_) | :remove_slur(_) => false
   }

@@ -2,7 +2,8 @@
 // changes, so nothing has to be transformed or moved. It shares only types with the real code.
 import random
 import ./edits {
-  AtBar, AtNote, BarMeter, Correction, Edit, NewLength, NewNote, NewPitch, Place, Slur, Step, Steps,
+  AtBar, AtNote, BarMeter, Correction, Edit, NewLength, NewNote, NewPitch, Place, Slur, Split, Step,
+  Steps,
 }
 import ./notation { Beats, Meter, Note, Pitch, Ticks }
 import ./refusals { Deletion, Overflow, Refusal, StepRefusal }
@@ -20,6 +21,26 @@ const ids_per_step = 4
 
 fn new_bar(id: Int, meter: Meter) -> ModelBar { ModelBar { id, start: id + 1, end: id + 2, meter } }
 
+// Neither half is the old bar, but the first has its start, and the second has its end.
+fn split_in(edit all: List<ModelBar>, at: Place, split: Split, id: Int) {
+  ModelBar { start, end, notes, .. } = all.remove(at.bar)
+  all.insert(at.bar, ModelBar {
+    id,
+    start,
+    end: id + 1,
+    meter: split.first,
+    notes: notes[..at.note],
+  })
+
+  all.insert(at.bar + 1, ModelBar {
+    id: id + 2,
+    start: id + 3,
+    end,
+    meter: split.second,
+    notes: notes[at.note..],
+  })
+}
+
 pub type Model {
   revision: Size = 0,
   step_id: Size = 0,  // the first of the ids that the latest step could give out
@@ -30,6 +51,10 @@ pub type Model {
   // The start of every bar that there has ever been, in order, and every note by its bar's end.
   bar_order: List<Int> = [],
   note_orders: Map<Int, List<Int>> = Map(),
+
+  // In what a correction's author is looking at, the bar that each of their own halves was cut
+  // from.
+  cut_from: Map<Int, Int> = Map(),
 }
 
 pub fn Model.new() -> Model { Model {} }
@@ -55,6 +80,14 @@ pub fn Model.after(self, seen: Model, action: Edit) -> Model fails StepRefusal {
       :delete_note(AtNote { at }) => { _ = view.bars[at.bar].notes.remove(at.note) }
       :set_length(NewLength { at, .. }) =>
         last_to_fill[next.bars[next.bar_holding(view.bars[at.bar].notes[at.note].id)].id] = step
+      :split_bar(split) => {
+        whole = view.uncut_id(split.at.bar) else panic("the split has applied")
+        split_in(edit view.bars, split.at, split, id)
+        for half in view.bars[split.at.bar..split.at.bar + 2] {
+          view.cut_from[half.id] = whole
+          last_to_fill[half.id] = step
+        }
+      }
       :set_pitch(_) | :add_slur(_) | :remove_slur(_) => {}
     }
   }
@@ -114,6 +147,19 @@ fn Model.after_step(self, seen: Model, action: Step) -> Model fails Refusal {
       now = @find_note(seen, at)
       next.bars[now.bar].notes[now.note].ticks = ticks
     }
+    :split_bar(split) => {
+      now = @find_note(seen, split.at)
+      whole = @bars[now.bar]
+      split_in(edit next.bars, now, split, @step_id + ids_per_step)
+      next.deleted.push((whole.id, :bar_split(deletion)))
+
+      place = @bar_order.find(whole.start) else panic("nothing leaves the order")
+      next.bar_order.insert(place + 1, next.bars[now.bar + 1].start)
+      order = @note_orders[whole.end]
+      barline = order.find(whole.notes[now.note].id) else panic("nothing leaves the order")
+      next.note_orders[next.bars[now.bar].end] = order[..barline]
+      next.note_orders[whole.end] = order[barline..]
+    }
     :add_slur(Slur { from, to }) => {
       ends = (@sounding_id(seen, from), @sounding_id(seen, to))
       if not @can_join(ends) { fail Refusal.slur_out_of_order }
@@ -145,11 +191,12 @@ fn Model.loss_of(self, seen: Model, action: Step) -> Refusal? {
 fn Model.ids_named_by(self, action: Step) -> List<Int> {
   ids: List<Int?> = match action {
     :insert_bar(_) => []
-    :delete_bar(AtBar { bar }) | :set_meter(BarMeter { bar, .. }) => [@bar_id(bar)]
+    :delete_bar(AtBar { bar }) | :set_meter(BarMeter { bar, .. }) => [@uncut_id(bar)]
     :insert_note(NewNote { at, .. })
       | :delete_note(AtNote { at })
       | :set_pitch(NewPitch { at, .. })
-      | :set_length(NewLength { at, .. }) => [@id_or_end(at)]
+      | :set_length(NewLength { at, .. })
+      | :split_bar(Split { at, .. }) => [@id_or_end(at)]
     :add_slur(Slur { from, to }) | :remove_slur(Slur { from, to }) => [
       @id_or_end(from),
       @id_or_end(to),
@@ -196,6 +243,8 @@ fn Model.sounding_id(self, seen: Model, at: Place) -> Int fails Refusal {
 }
 
 fn Model.bar_id(self, bar: Size) -> Int? { @bars.get(bar)?.id }
+
+fn Model.uncut_id(self, bar: Size) -> Int? { @bar_id(bar).map(id => @cut_from.get(id) else id) }
 
 fn Model.id_at(self, at: Place) -> Int? { (try @bars.get(at.bar)).notes.get(at.note)?.id }
 
@@ -292,6 +341,23 @@ pub fn random_churn(seen: Staff, edit rng: random.Rng) -> Step {
     3..=14 => :delete_note(AtNote { at })
     else => :insert_note(NewNote { at, pitch: "C4", ticks: Ticks(1 + rng.below(quarter)) })
   }
+}
+
+pub fn random_edit_or_split(seen: Staff, edit rng: random.Rng) -> Step {
+  if rng.below(6) > 0 { random_edit(seen, edit rng) } else { random_split(seen, edit rng, 1) }
+}
+
+pub fn random_churn_or_split(seen: Staff, edit rng: random.Rng) -> Step {
+  if rng.below(6) > 0 { random_churn(seen, edit rng) } else { random_split(seen, edit rng, 32) }
+}
+
+// Once there are several bars, this deletes one instead, so that edits still collide.
+fn random_split(seen: Staff, edit rng: random.Rng, min_beats: Int) -> Step {
+  at = random_place(seen, edit rng)
+  if seen.bars.size > 4 { return :delete_bar(AtBar { bar: at.bar }) }
+  first = Meter { beats: Beats(min_beats + rng.below(8)), unit: 8 }
+  second = Meter { beats: Beats(min_beats + rng.below(8)), unit: 8 }
+  :split_bar(Split { at, first, second })
 }
 
 fn random_place(seen: Staff, edit rng: random.Rng) -> Place {

@@ -3,7 +3,7 @@
 part proofs/origins
 
 import ./bars { Bar }
-import ./edits { AtBar, AtNote, BarMeter, NewLength, NewNote, NewPitch, Place, Slur, Step }
+import ./edits { AtBar, AtNote, BarMeter, NewLength, NewNote, NewPitch, Place, Slur, Split, Step }
 import ./meaning { corrected, has_note }
 
 // Positions with no limit, so that tracing one can't overflow.
@@ -139,7 +139,8 @@ spec fn names_bar(action: Step, target: Int) -> Bool {
     :insert_note(NewNote { at, .. })
       | :delete_note(AtNote { at })
       | :set_pitch(NewPitch { at, .. })
-      | :set_length(NewLength { at, .. }) => at.bar == target
+      | :set_length(NewLength { at, .. })
+      | :split_bar(Split { at, .. }) => at.bar == target
     :add_slur(Slur { from, to }) | :remove_slur(Slur { from, to }) =>
       from.bar == target or to.bar == target
   }
@@ -150,7 +151,8 @@ spec fn names_note(action: Step, target: Spot) -> Bool {
     :insert_bar(_) | :delete_bar(_) | :set_meter(_) | :insert_note(_) => false
     :delete_note(AtNote { at })
       | :set_pitch(NewPitch { at, .. })
-      | :set_length(NewLength { at, .. }) => spot_of(at) == target
+      | :set_length(NewLength { at, .. })
+      | :split_bar(Split { at, .. }) => spot_of(at) == target
     :add_slur(Slur { from, to }) | :remove_slur(Slur { from, to }) =>
       spot_of(from) == target or spot_of(to) == target
   }

@@ -1,14 +1,16 @@
 // Where a bar or a note is after an edit has been applied. Slurs follow their notes by these rules,
 // and so do edits that were made before their authors had seen that one.
-import ./edits { AtBar, AtNote, BarMeter, NewNote, Place, Slur, Step }
+import ./edits { AtBar, AtNote, BarMeter, NewNote, Place, Slur, Split, Step }
 import ./tombstones { PlacedStep }
 
-// Returns none if the edit deleted the bar.
+// Returns none if the edit deleted the bar or split it.
 pub fn follow_bar(bar: Size, applied: Step) -> Size? {
   match applied {
     :insert_bar(BarMeter { bar: inserted, .. }) => past_insertion(bar, inserted)
     :delete_bar(AtBar { bar: deleted }) if deleted == bar => none
     :delete_bar(AtBar { bar: deleted }) => past_deletion(bar, deleted)
+    :split_bar(Split { at, .. }) if at.bar == bar => none
+    :split_bar(Split { at, .. }) => past_insertion(bar, at.bar)
     :set_meter(_)
       | :insert_note(_)
       | :delete_note(_)
@@ -21,6 +23,11 @@ pub fn follow_bar(bar: Size, applied: Step) -> Size? {
 
 // Returns none if the edit deleted the note, or its whole bar.
 pub fn follow_note(place: Place, applied: Step) -> Place? {
+  if applied is :split_bar(Split { at, .. }) and at.bar == place.bar {
+    if place.note < at.note { return place }
+    return Place { bar: place.bar + 1, note: place.note - at.note }
+  }
+
   bar = try follow_bar(place.bar, applied)
   note = match applied {
     :insert_note(NewNote { at, .. }) if at.bar == bar => past_insertion(place.note, at.note)
@@ -50,6 +57,10 @@ pub fn follow_bar_gap(gap: Gap, applied: PlacedStep) -> Gap {
   match applied.action {
     :insert_bar(BarMeter { bar, .. }) => gap.past_insertion(bar, applied.deleted_after)
     :delete_bar(AtBar { bar }) => gap.past_deletion(bar, applied.deleted_after)
+    :split_bar(Split { at, .. }) if at.bar < gap.position => Gap {
+      ..gap,
+      position: gap.position + 1,
+    }
     else => gap
   }
 }
@@ -61,6 +72,12 @@ pub fn follow_note_gap(bar: Size, gap: Gap, applied: PlacedStep) -> (Size, Gap)?
       gap.past_insertion(at.note, applied.deleted_after)
     :delete_note(AtNote { at }) if at.bar == bar =>
       gap.past_deletion(at.note, applied.deleted_after)
+    :split_bar(Split { at, .. }) if at.bar == bar => {
+      // The barline comes after the deleted notes that lead up to its own.
+      stays = gap.position < at.note or (gap.position == at.note and gap.deleted_after > 0)
+      if stays { return (bar, gap) }
+      return (bar + 1, Gap { ..gap, position: gap.position - at.note })
+    }
     else => gap
   }
 

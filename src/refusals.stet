@@ -7,6 +7,7 @@ pub type Refusal =
   | overflow(Overflow)
   | bar_deleted(Deletion)
   | note_deleted(Deletion)
+  | bar_split(Deletion)  // Only `delete_bar` and `set_meter` need their bar to be whole.
   | id_reused
   | no_such_revision
   | no_such_bar
@@ -24,6 +25,7 @@ pub Refusal is Json { tag = :member("code") }
 // The bar's length, and what its notes would have added up to, in ticks.
 pub data Overflow is Json { length: Size, needed: Size }
 
+// When a note or a bar went. A bar that's split has gone too, since neither half is that bar.
 pub data Deletion is Json { revision: Size }
 
 // Why a correction was refused, and at which of its steps, counted from 0.
@@ -31,7 +33,11 @@ pub data StepRefusal { step: Size, reason: Refusal }
 
 pub fn Refusal.deleted_by(applied: Step, revision: Size) -> Refusal {
   deletion = Deletion { revision }
-  if applied is :delete_bar(_) { :bar_deleted(deletion) } else { :note_deleted(deletion) }
+  match applied {
+    :delete_bar(_) => :bar_deleted(deletion)
+    :split_bar(_) => :bar_split(deletion)
+    else => :note_deleted(deletion)
+  }
 }
 
 pub fn Refusal.explain(self) -> Text {
@@ -40,6 +46,7 @@ pub fn Refusal.explain(self) -> Text {
       "the bar would overflow by {length_text(needed - length)} of a whole note"
     :bar_deleted(Deletion { revision }) => "the bar was deleted in revision {revision}"
     :note_deleted(Deletion { revision }) => "the note was deleted in revision {revision}"
+    :bar_split(Deletion { revision }) => "the bar was split in revision {revision}"
     :id_reused => "you've used that id for a different edit"
     :no_such_revision => "there's no such revision"
     :no_such_bar => "there's no such bar"

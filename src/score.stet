@@ -1,9 +1,10 @@
 // A score, which is a staff whose notes all fit their bars.
 import ./bars { Bar }
-import ./edits { BarMeter, Edit, NewLength, NewNote, Step }
+import ./edits { BarMeter, Edit, NewLength, NewNote, Split, Step }
 import ./meaning { fits, is_allowed, is_first_overflow, is_true_reason, steps_of }
+import ./notation { Meter }
 import ./refusals { Overflow, Refusal }
-import ./staff { Staff, earlier_steps_apply, staff_after }
+import ./staff { Staff, earlier_steps_apply, max_bars, staff_after }
 
 pub type Score { pub readonly staff: Staff }
   // **No overflow.** A bar never holds more than its length.
@@ -73,21 +74,29 @@ pub spec fn after_edit(before: Staff, action: Edit) -> Staff? {
   if every bar in draft.bars { fits(bar.value) } { draft } else { none }
 }
 
-// Returns none if the step fits its bar, or names a position that doesn't exist.
+// Returns none if the step fits, names a position that doesn't exist or would make too many bars.
 fn overflow_from(action: Step, all: [Frozen<Bar>]) -> Overflow? {
-  (new_meter, needed) = match action {
-    :set_meter(BarMeter { bar, meter }) => (meter, Int((try all.get(bar)).needed))
+  match action {
+    :set_meter(BarMeter { bar, meter }) => overflow_in(meter, (try all.get(bar)).needed)
     :insert_note(NewNote { at, ticks, .. }) => {
       bar = try all.get(at.bar)
       if at.note > bar.notes.size { return none }
-      (bar.meter, bar.needed + ticks)
+      overflow_in(bar.meter, bar.needed + ticks)
     }
     :set_length(NewLength { at, ticks }) => {
       bar = try all.get(at.bar)
-      (bar.meter, bar.needed - (try bar.notes.get(at.note)).ticks + ticks)
+      overflow_in(bar.meter, bar.needed - (try bar.notes.get(at.note)).ticks + ticks)
     }
-    else => return none
+    :split_bar(Split { at, first, second }) => {
+      bar = try all.get(at.bar)
+      if at.note >= bar.notes.size or all.size >= max_bars { return none }
+      overflow_in(first, bar.notes[..at.note].sum(note => note.ticks))
+        else overflow_in(second, bar.notes[at.note..].sum(note => note.ticks))
+    }
+    else => none
   }
+}
 
-  if needed > new_meter.length() { Overflow { length: new_meter.length(), needed } } else { none }
+fn overflow_in(meter: Meter, needed: Int) -> Overflow? {
+  if needed > meter.length() { Overflow { length: meter.length(), needed } } else { none }
 }

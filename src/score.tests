@@ -154,3 +154,38 @@ test "a slur goes at the step that takes its note, whatever the later steps do" 
   expect slurs_after("[delete_note 0.1; insert_note 0.1 D4 1/4; add_slur 0.0 0.1]")
     == "slur 0.0 0.1"
 }
+
+// ## Splits
+
+test "a split puts a barline before its note, and the meters needn't add up" {
+  expect after(two_notes(), "split_bar 0.1 1/4 6/8") == "bar 0 1/4 C4:1/4; bar 1 6/8 D4:1/4"
+  expect after(two_notes(), "split_bar 0.0 1/4 2/4") == "bar 0 1/4; bar 1 2/4 C4:1/4 D4:1/4"
+}
+
+test "a slur stays on its notes through a split" {
+  expect slurs_after("split_bar 0.0 4/4 4/4") == "slur 1.1 3.0"
+  expect slurs_after("split_bar 0.1 4/4 4/4") == "slur 1.0 3.0"
+  expect slurs_after("split_bar 2.0 4/4 4/4") == "slur 0.1 3.0"
+  expect slurs_after("split_bar 2.1 4/4 4/4") == "slur 0.1 2.0"
+}
+
+test "a split is refused for its position, then for the limit on bars, and then for an overflow" {
+  var long = two_notes()
+  for bar in 1..9_999 { long.apply(edit_of("insert_bar {bar} 4/4")) }
+  expect long.apply(edit_of("split_bar 0.1 1/8 1/16")) fails :overflow(Overflow {
+    length: 10_080,
+    needed: 20_160,
+  })
+
+  expect long.apply(edit_of("split_bar 0.1 1/4 1/16")) fails :overflow(Overflow {
+    length: 5_040,
+    needed: 20_160,
+  })
+
+  long.apply(edit_of("split_bar 0.1 1/4 1/4"))
+  expect long.apply(edit_of("split_bar 0.0 1/4 1/4")) fails :too_many_bars
+  expect long.apply(edit_of("split_bar 0.0 1/8 1/8")) fails :too_many_bars
+  expect long.apply(edit_of("[split_bar 0.0 1/4 1/4; delete_bar 0]")) fails :too_many_bars
+  expect long.apply(edit_of("split_bar 0.1 1/8 1/8")) fails :no_such_note
+  expect long.apply(edit_of("split_bar 10000.0 1/8 1/8")) fails :no_such_bar
+}

@@ -1,5 +1,7 @@
 // A short way to write edits and scores, for people to type and read.
-import ./edits { AtBar, AtNote, BarMeter, Edit, NewLength, NewNote, NewPitch, Place, Slur, Step }
+import ./edits {
+  AtBar, AtNote, BarMeter, Edit, NewLength, NewNote, NewPitch, Place, Slur, Split, Step,
+}
 import ./notation { BeatUnit, Beats, Meter, Pitch, Ticks, length_text, ticks_per_whole }
 import ./score { Score }
 
@@ -22,6 +24,11 @@ pub fn parse_step(line: Str) -> Step? {
       :set_pitch(NewPitch { at: try parse_place(at), pitch: try Pitch.of(pitch) })
     ["set_length", at, length] =>
       :set_length(NewLength { at: try parse_place(at), ticks: try parse_length(length) })
+    ["split_bar", at, first, second] => :split_bar(Split {
+      at: try parse_place(at),
+      first: try parse_meter(first),
+      second: try parse_meter(second),
+    })
     ["add_slur", from, to] => :add_slur(try parse_slur(from, to))
     ["remove_slur", from, to] => :remove_slur(try parse_slur(from, to))
     else => none
@@ -71,6 +78,8 @@ pub fn step_text(action: Step) -> Text {
     :delete_note(AtNote { at }) => "delete_note {place_text(at)}"
     :set_pitch(NewPitch { at, pitch }) => "set_pitch {place_text(at)} {pitch}"
     :set_length(NewLength { at, ticks }) => "set_length {place_text(at)} {length_text(ticks)}"
+    :split_bar(Split { at, first, second }) =>
+      "split_bar {place_text(at)} {meter_text(first)} {meter_text(second)}"
     :add_slur(slur) => "add_slur {slur_text(slur)}"
     :remove_slur(slur) => "remove_slur {slur_text(slur)}"
   }

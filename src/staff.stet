@@ -3,7 +3,7 @@
 part proofs/staff
 
 import ./bars { Bar }
-import ./edits { AtBar, AtNote, BarMeter, NewLength, NewNote, NewPitch, Place, Slur, Step }
+import ./edits { AtBar, AtNote, BarMeter, NewLength, NewNote, NewPitch, Place, Slur, Split, Step }
 import ./meaning { is_possible, is_attached, is_carried_out, is_followed, is_true_obstacle }
 import ./notation { Note, rest }
 import ./origins { is_bar_traced, is_note_traced }
@@ -177,6 +177,14 @@ fn edit_bars(edit all: List<Frozen<Bar>>, action: Step) fails Refusal {
     :set_length(NewLength { at, ticks }) => {
       check_note(all, at)
       edit_notes(edit all[at.bar], notes => { notes[at.note].ticks = ticks })
+    }
+    :split_bar(Split { at, first, second }) => {
+      check_note(all, at)
+      if all.size >= max_bars { fail Refusal.too_many_bars }
+      first_half = Bar(first, all[at.bar].notes[..at.note])
+      second_half = Bar(second, all[at.bar].notes[at.note..])
+      all[at.bar] = Frozen.of(first_half)
+      all.insert(at.bar + 1, Frozen.of(second_half))
     }
     :add_slur(_) | :remove_slur(_) => {}
   }

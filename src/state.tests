@@ -1,7 +1,9 @@
 import random
 import ./convergence
 import ./helpers { edit_of, shown }
-import ./model { Model, random_churn, random_edit, random_mix }
+import ./model {
+  Model, random_churn, random_churn_or_split, random_edit, random_edit_or_split, random_mix,
+}
 import ./staff { Staff }
 
 const opening = [
@@ -255,6 +257,22 @@ test "a correction's insertions go where they do in the model, among any deleted
   _ = compare_with_model(seed, each(4, 40), random_churn, each(0, 120), has_corrections: true)
 }
 
+test "splits, and the edits that missed them, do what they do in the model" (seed: u64) {
+  _ = compare_with_model(seed, 8, random_edit_or_split, has_corrections: each(false, true))
+}
+
+test "insertions go where they do in the model, among barlines and deleted neighbors" (seed: u64) {
+  _ = compare_with_model(seed, each(4, 40), random_churn_or_split, has_corrections: true)
+}
+
+test "the random edits miss splits, both alone and in a correction's later steps" {
+  has_corrections = each(false, true)
+  reasons = [1, 2, 3, 4, 5].flat_map(
+    seed => compare_with_model(u64(seed), 8, random_edit_or_split, 0, has_corrections)
+  )
+  expect reasons.any(it => it is :bar_split(_))
+}
+
 // The older server didn't record that the D4 had already gone when it deleted the C4.
 test "notes that an older server deleted keep their order" {
   var state = opened_state()
@@ -359,7 +377,7 @@ test "clients that join and return at random times have the server's score and v
   var clients = List.filled(3, convergence.join(state))
   for step in 0..200 {
     edit client = clients[rng.below(3)]
-    action = random_mix(client.score.staff, edit rng, random_edit)
+    action = random_mix(client.score.staff, edit rng, random_edit_or_split)
     sent = Submission { id: "e{step}", base: client.version.revision, action }
     convergence.submit_elsewhere(edit state, "ann", sent, client)
     match rng.below(4) {

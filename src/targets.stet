@@ -1,6 +1,6 @@
 // The bars, notes and gaps that steps are aimed at. A correction's targets are followed one by one,
 // since a slur may join a note of the base revision to one that an earlier step inserted.
-import ./edits { AtBar, AtNote, BarMeter, NewLength, NewNote, NewPitch, Place, Slur, Step }
+import ./edits { AtBar, AtNote, BarMeter, NewLength, NewNote, NewPitch, Place, Slur, Split, Step }
 import ./origins { bar_origin, is_same_note, note_origin, spot_of }
 import ./positions { Gap, follow_bar, follow_bar_gap, follow_note, follow_note_gap }
 import ./tombstones { PlacedStep }
@@ -21,7 +21,8 @@ pub fn targets_of(step: Step) -> (Target, Target) {
     :insert_note(NewNote { at, .. }) => Target { kind: :note_gap, at }
     :delete_note(AtNote { at })
       | :set_pitch(NewPitch { at, .. })
-      | :set_length(NewLength { at, .. }) => Target { kind: :note, at }
+      | :set_length(NewLength { at, .. })
+      | :split_bar(Split { at, .. }) => Target { kind: :note, at }
     :add_slur(Slur { from, to }) | :remove_slur(Slur { from, to }) =>
       return (Target { kind: :note, at: from }, Target { kind: :note, at: to })
   }
@@ -39,12 +40,13 @@ pub fn aimed_at(step: Step, at: Place, to: Place) -> Step {
     :delete_note(_) => :delete_note(AtNote { at })
     :set_pitch(fields) => :set_pitch(NewPitch { ..fields, at })
     :set_length(fields) => :set_length(NewLength { ..fields, at })
+    :split_bar(fields) => :split_bar(Split { ..fields, at })
     :add_slur(_) => :add_slur(Slur { from: at, to })
     :remove_slur(_) => :remove_slur(Slur { from: at, to })
   }
 }
 
-// Returns none if the step deleted the target, or the bar that it's in.
+// Returns none if the step deleted or split the target, or deleted the bar that it's in.
 pub inline fn Target.after(self, applied: PlacedStep) -> Target? {
   match @kind {
     :bar => Target { ..self, at: Place { ..@at, bar: try follow_bar(@at.bar, applied.action) } }
@@ -63,7 +65,8 @@ pub inline fn Target.after(self, applied: PlacedStep) -> Target? {
 fn Target.gap_at(self, position: Size) -> Gap { Gap { position, deleted_after: @deleted_after } }
 
 // Returns where the target was before one of its author's own steps, or none if that inserted it or
-// its bar. A gap goes with the bar or note that it's directly before.
+// its bar. A gap goes with the bar or note that it's directly before. A split inserts the end of
+// its first half and the gap between its halves, and each half goes back to the bar that it was in.
 pub fn Target.before(self, own: Step) -> Target? {
   var was = @at
   is_in_bar = @kind is :note | :note_gap
@@ -74,6 +77,14 @@ pub fn Target.before(self, own: Step) -> Target? {
       was.note = try before_insertion(was.note, at.note)
     :delete_note(AtNote { at }) if is_in_bar and at.bar == was.bar =>
       was.note = before_deletion(was.note, at.note)
+    :split_bar(Split { at, .. }) if was.bar == at.bar => if is_in_bar and was.note >= at.note {
+      return none
+    }
+    :split_bar(Split { at, .. }) if was.bar > at.bar => {
+      was.bar -= 1
+      if was.bar == at.bar and @kind is :bar_gap { return none }
+      if was.bar == at.bar and is_in_bar { was.note += at.note }
+    }
     else => {}
   }
 
@@ -101,15 +112,37 @@ pub fn Target.origin(self, own: [Step]) -> Target? {
   was
 }
 
-// Returns where a target that an insertion made is, now that the insertion has been applied.
-pub fn Target.moved_to(self, insertion: Step) -> Target {
-  at = match insertion {
-    :insert_bar(BarMeter { bar, .. }) => Place { ..@at, bar }
-    :insert_note(inserted) => inserted.at
-    else => panic("only an insertion makes a target")
+// Returns where a target that its author's own step inserted is, now that the step has been
+// applied.
+pub fn Target.moved_to(self, own: Step, applied: Step) -> Target {
+  at = match (own, applied) {
+    (_, :insert_bar(BarMeter { bar, .. })) => Place { ..@at, bar }
+    (_, :insert_note(inserted)) => inserted.at
+    (_, :split_bar(now)) if @kind is :bar_gap => Place { ..@at, bar: now.at.bar + 1 }
+
+    // A position that's past the end of the first half stays past it.
+    (:split_bar(was), :split_bar(now)) => Place {
+      ..now.at,
+      note: now.at.note + @at.note - was.at.note,
+    }
+    else => panic("only an insertion or a split makes a target")
   }
 
   Target { ..self, at }
+}
+
+// If the target is a bar that its author's own step made by a split, returns 0 for the first half
+// and 1 for the second.
+pub fn Target.half_of(self, own: Step) -> Size? {
+  :split_bar(Split { at, .. }) = own else return none
+  if @kind is :bar and 0 <= @at.bar - at.bar <= 1 { @at.bar - at.bar } else { none }
+}
+
+// Returns that half of the target, which is the bar that the step split.
+pub fn Target.half_after(self, applied: Step, half: Size) -> Target {
+  require applied is :split_bar(split) and split.at.bar == @at.bar
+
+  Target { ..self, at: Place { ..@at, bar: @at.bar + half } }
 }
 
 fn before_insertion(position: Size, inserted: Size) -> Size? {

@@ -4,10 +4,11 @@ import ./transform { transform }
 // Tries each step that can move a position, at each place in a small score.
 fn any_move() -> Step {
   bar = each(0..2)
-  step_of(match each(0..4) {
+  step_of(match each(0..5) {
     0 => "insert_bar {bar} 4/4"
     1 => "delete_bar {bar}"
     2 => "insert_note {bar}.{each(0..2)} C4 1/4"
+    3 => "split_bar {bar}.{each(0..2)} 2/4 2/4"
     else => "delete_note {bar}.{each(0..2)}"
   })
 }
@@ -31,8 +32,10 @@ test "tracing a target back and then following it finds it again" {
   target = targets_of(any_move()).0
   action = any_move()
   match target.before(action) {
+    some(was) if target.half_of(action) is some(half) =>
+      expect was.half_after(action, half) == target
     some(was) => expect was.after(PlacedStep { action }) == target
-    none => expect target.moved_to(action) == target
+    none => expect target.moved_to(action, action) == target
   }
 }
 

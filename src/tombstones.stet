@@ -1,6 +1,6 @@
 // Deleted bars and notes keep their places in the order, unseen. Only the server knows of them. It
 // just counts how many are in each gap, so a long run of them costs no more than one.
-import ./edits { AtBar, AtNote, BarMeter, NewNote, Step }
+import ./edits { AtBar, AtNote, BarMeter, NewNote, Split, Step }
 
 // An edit, and how many deleted neighbors directly follow the bar or note that it inserts or
 // deletes. An insertion starts with none, since it's directly before something that its author saw.
@@ -31,10 +31,14 @@ pub fn Tombstones.apply(edit self, applied: PlacedStep) -> PlacedStep {
   match applied.action {
     :insert_bar(BarMeter { bar, .. }) => {
       @bars.edit_value(gaps => split_gap(edit gaps, bar, deleted_after))
-      id = @next_id
-      @next_id += 1
-      @bar_ids.edit_value(ids => ids.insert(bar, id))
-      @notes[id % group_count].edit_value(group => { group[id] = [0] })
+      @add_bar(bar, [0])
+    }
+    :split_bar(Split { at, .. }) => {
+      // Nothing deleted is between the two bars, or between the new barline and its note.
+      @bars.edit_value(gaps => gaps.insert(at.bar + 1, 0))
+      var second_half: Counts = [0]
+      @edit_notes(at.bar, gaps => second_half.append(gaps.split_off(at.note + 1)))
+      @add_bar(at.bar + 1, second_half)
     }
     :delete_bar(AtBar { bar }) => {
       @bars.edit_value(gaps => { deleted_after = join_gaps(edit gaps, bar) })
@@ -50,6 +54,13 @@ pub fn Tombstones.apply(edit self, applied: PlacedStep) -> PlacedStep {
   }
 
   PlacedStep { ..applied, deleted_after }
+}
+
+fn Tombstones.add_bar(edit self, bar: Size, gaps: Counts) {
+  id = @next_id
+  @next_id += 1
+  @bar_ids.edit_value(ids => ids.insert(bar, id))
+  @notes[id % group_count].edit_value(group => { group[id] = gaps })
 }
 
 fn Tombstones.edit_notes(edit self, bar: Size, change: nonblocking fn(edit Counts)) {

@@ -1,11 +1,11 @@
 // Adjusts an edit for one that was applied before it, which its author hadn't seen.
-import ./edits { AtBar, AtNote, BarMeter, NewLength, NewNote, NewPitch, Place, Step }
+import ./edits { AtBar, AtNote, BarMeter, NewLength, NewNote, NewPitch, Place, Split, Step }
 import ./origins { deletes_target, is_same_edit }
 import ./positions { Gap, follow_bar, follow_bar_gap, follow_ends, follow_note, follow_note_gap }
 import ./tombstones { PlacedStep }
 
 // Returns the edit that does the same thing to the same notes and bars, now that `applied` may have
-// moved them. Returns none if `applied` deleted one of them.
+// moved them. Returns none if `applied` deleted one of them, or split a bar that has to be whole.
 pub fn transform(pending: PlacedStep, applied: PlacedStep) -> PlacedStep? {
   // **An edit keeps its aim,** and is lost only if something that it names was deleted.
   claim if result is some(moved) { is_same_edit(pending.action, moved.action, [applied.action]) }
@@ -45,6 +45,7 @@ pub fn transform(pending: PlacedStep, applied: PlacedStep) -> PlacedStep? {
       :set_pitch(NewPitch { at: try follow_note(at, missed), pitch })
     :set_length(NewLength { at, ticks }) =>
       :set_length(NewLength { at: try follow_note(at, missed), ticks })
+    :split_bar(fields) => :split_bar(Split { ..fields, at: try follow_note(fields.at, missed) })
     :add_slur(slur) => :add_slur(try follow_ends(slur, missed))
     :remove_slur(slur) => :remove_slur(try follow_ends(slur, missed))
   }

@@ -54,7 +54,7 @@ proof fn finds_own_insertion(
   applied: Step,
 ) {
   require is_meant_step(sent, applied, own, since)
-  claim if target.before(sent) returns none and target.moved_to(applied) returns next {
+  claim if target.before(sent) returns none and target.moved_to(sent, applied) returns next {
     is_meant(target, next, own + [sent], since + [applied])
   }
 }

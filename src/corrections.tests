@@ -58,3 +58,40 @@ test "the limit on notes is judged at each step, even in a bar that's overfull" 
   expect outcome(missed, "insert_note 1.0 E4 1/1; delete_note 1.0")
     == "step 0: the bar has as many notes as it may"
 }
+
+// ## Splits
+
+const own_split = "split_bar 0.1 2/4 2/4"
+
+test "a step can name the bars, the end and the gap that an earlier split made" {
+  expect outcome(
+    "insert_bar 0 3/4; delete_note 1.0",
+    "{own_split}; insert_note 0.1 E4 1/4; set_meter 1 3/4; insert_bar 1 6/8; delete_bar 0",
+  )
+    == "split_bar 1.0 2/4 2/4; insert_note 1.0 E4 1/4; set_meter 2 3/4; insert_bar 2 6/8; delete_bar 1"
+}
+
+test "a position past the end of a first half doesn't reach into the second" {
+  expect outcome("", "{own_split}; {each("delete_note 0.1", "insert_note 0.2 E4 1/4")}")
+    == "step 1: there's no such note"
+}
+
+test "a half isn't deleted or given a meter if someone else has split its bar too" {
+  missed = "split_bar 0.0 1/4 2/4"
+  half = each(0, 1)
+  expect outcome(missed, "{own_split}; {each("delete_bar {half}", "set_meter {half} 3/4")}")
+    == "step 1: the bar was split in revision 2"
+  expect outcome(missed, "{own_split}; set_pitch {half}.0 E4")
+    == "split_bar 1.1 2/4 2/4; set_pitch {half + 1}.0 E4"
+}
+
+test "a split counts as setting the meter of both its bars, and of no other" {
+  overflow = "the bar would overflow by 1/4 of a whole note"
+  note = each(0, 1)
+  expect outcome("", "set_length 0.{note} 3/4; {own_split}; set_length {1 - note}.0 1/8")
+    == "step 1: {overflow}"
+  expect outcome("", "{own_split}; set_length {note}.0 3/4") == "step 1: {overflow}"
+  expect outcome("", "insert_note 1.0 E4 3/4; {own_split}") == "step 0: {overflow}"
+  expect outcome(own_split, "set_length 0.{note} 3/4; set_length 0.{1 - note} 1/8")
+    == "step 0: {overflow}"
+}

@@ -1,4 +1,5 @@
 import random
+import ./bars { Bar }
 import ./convergence
 import ./helpers { edit_of, shown }
 import ./model {
@@ -111,6 +112,53 @@ test "a slur doesn't attach to a note that took the deleted one's place" {
 
 test "an edit can't reach a note that its author hadn't seen" {
   expect race(["insert_note 0.2 G4 1/4", "delete_note 0.2"]) == "there's no such note"
+}
+
+test "an edit that missed a split follows its note, or a later bar" {
+  expect race(["split_bar 0.1 1/4 2/4", "set_pitch 0.1 D#4", "add_slur 0.0 0.1", "set_meter 1 2/4"])
+    == "bar 0 1/4 C4:1/4; bar 1 2/4 D#4:1/4; bar 2 2/4 E4:1/4 F4:1/4; slur 0.0 1.0"
+}
+
+test "a bar that has been split isn't deleted or given a meter by someone who saw it whole" {
+  expect race(["split_bar 0.{each(0, 1)} 2/4 2/4", each("delete_bar 0", "set_meter 0 4/4")])
+    == "the bar was split in revision 7"
+}
+
+test "an insertion that missed a split stays with what it was put before" {
+  expect race([
+    "delete_bar 1",
+    "split_bar 0.1 2/4 2/4",
+    "insert_note 0.2 B4 1/8",
+    "insert_note 0.1 A4 1/8",
+    "insert_note 0.0 G4 1/8",
+    "insert_bar 1 6/8",
+    "insert_bar 0 5/8",
+  ]) == "bar 0 5/8; bar 1 2/4 G4:1/8 C4:1/4; bar 2 2/4 A4:1/8 D4:1/4 B4:1/8; bar 3 6/8"
+}
+
+test "a deleted note just before a split stays in the first bar" {
+  var lines: List<Str> = ["split_bar 0.1 2/4 2/4", "insert_note 0.0 G4 1/8"]
+  lines.insert(each(0..=2), "delete_note 0.0")
+  lines.push("delete_bar 1")
+  expect race(lines) == "bar 0 2/4 G4:1/8; bar 1 2/4 D4:1/4"
+}
+
+test "deleting one half refuses only the edits to that half" {
+  var state = opened_state()
+  half = each(0, 1)
+  expect state.refusal_of(6, "split_bar 0.1 3/4 3/4") is none
+  expect state.refusal_of(7, "delete_bar {half}") is none
+  line = each("set_pitch AT A4", "insert_note AT A4 1/4", "split_bar AT 1/4 1/4")
+  expect state.refusal_of(6, line.replace("AT", "0.{half}")) == "the bar was deleted in revision 8"
+  expect state.refusal_of(6, line.replace("AT", "0.{1 - half}")) is none
+}
+
+test "a split follows its note, and is judged on the latest score" {
+  split = "split_bar 0.1 1/4 2/4"
+  expect race(["delete_bar 1", "delete_note 0.0", split]) == "bar 0 1/4; bar 1 2/4 D4:1/4"
+  expect race(["delete_bar 1", split, split]) == "bar 0 1/4 C4:1/4; bar 1 1/4; bar 2 2/4 D4:1/4"
+  expect race(["delete_note 0.1", split]) == "the note was deleted in revision 7"
+  expect race(["insert_note 0.1 G4 1/8", split]) == "the bar would overflow by 1/8 of a whole note"
 }
 
 test "an edit can't be based on a revision that doesn't exist yet" {
@@ -226,6 +274,7 @@ fn compare_with_model(
     }
 
     expect outcome == expected
+    if base == latest and outcome is :applied(made) { expect state.change(made).action == action }
     expect models[state.revision()].matches(state.score().value)
   }
 
@@ -339,6 +388,14 @@ test "more may be deleted than a score or a bar can hold, and each keeps its pla
 // What an author saw on each side of an insertion.
 data Sides { earlier: List<Int>, later: List<Int> }
 
+fn expect_sides_kept(now: [Int], sides: Map<Int, Sides>) {
+  for index, first in now {
+    for second in now[index + 1..] {
+      expect not sides[second].later.any(between => sides[first].earlier.has(between))
+    }
+  }
+}
+
 // This knows nothing of where an insertion should go, but only what the authors wrote.
 test "what was put before a note or bar comes out before what was put after it" (seed: u64) {
   series = each(Series.all)
@@ -354,18 +411,50 @@ test "what was put before a note or bar comes out before what was put after it" 
     sides[id] = Sides { earlier: seen[..at], later: seen[at..] }
 
     now = series.ids(state.score().value)
-    for index, first in now {
-      for second in now[index + 1..] {
-        expect not sides[second].later.any(between => sides[first].earlier.has(between))
-      }
-    }
-
+    expect_sides_kept(now, sides)
     views.push(now)
     while views[views.size - 1].size > rng.below(8) {
       deletion = series.deletion(rng.below(views[views.size - 1].size))
       expect state.refusal_of(state.revision(), deletion) is none
       views.push(series.ids(state.score().value))
     }
+  }
+}
+
+fn ids_across_bars(staff_bars: [Frozen<Bar>]) -> List<Int> {
+  staff_bars.flat_map(bar => bar.notes.map(note => Int(note.ticks)))
+}
+
+// Nor does this know where anything should go. Each note is known by its ticks.
+test "splits move no note, and insertions keep their sides across the barlines" (seed: u64) {
+  var rng = random.new(seed), state = empty_state(), sides = Map<Int, Sides>()
+  expect state.refusal_of(0, "insert_bar 0 4/4") is none
+  var views: List<Frozen<Score>> = [state.score()]  // from revision 1
+  for id in 1..=64 {
+    view = rng.below(views.size)
+    seen = views[view].staff.bars
+    bar = rng.below(seen.size)
+    note = rng.below(seen[bar].notes.size + 1)
+    before = ids_across_bars(state.score().staff.bars)
+    match rng.below(3) {
+      0 if note < seen[bar].notes.size => {
+        if state.refusal_of(view + 1, "split_bar {bar}.{note} 4/4 4/4") is not none { continue }
+        expect ids_across_bars(state.score().staff.bars) == before
+      }
+      1 if note < seen[bar].notes.size => if state.refusal_of(view + 1, "delete_note {bar}.{note}")
+          is not none {
+        continue
+      }
+      else => {
+        expect state.refusal_of(view + 1, "insert_note {bar}.{note} C4 {id}/80640") is none
+        ids = ids_across_bars(seen)
+        at = ids_across_bars(seen[..bar]).size + note
+        sides[id] = Sides { earlier: ids[..at], later: ids[at..] }
+      }
+    }
+
+    expect_sides_kept(ids_across_bars(state.score().staff.bars), sides)
+    views.push(state.score())
   }
 }
 

@@ -7,6 +7,7 @@ import server/scenarios {
 }
 import ./helpers { edit_of }
 import ./protocol { Hello, Message, Name, Refused, Request, Revision, Submission, Version }
+import ./refusals { Overflow, Refusal }
 import ./shorthand { edit_text }
 
 with scenarios
@@ -345,6 +346,7 @@ test "a line that isn't a request closes the connection, and the lines after it 
   with_server(() => {
     good = submit("a", 0, "insert_bar 0 4/4")
     new_note = json.encode(edit_of("insert_note 0.0 C4 1/384"))
+    split = submit("s", 0, "split_bar 0.0 3/4 1/8")
     bad = each(
       good,  // It has no hello before it.
       hello("ann") + hello("ann"),
@@ -352,6 +354,9 @@ test "a line that isn't a request closes the connection, and the lines after it 
       hello("ann") + good.replace(`"unit":4`, `"unit":3`),
       hello("ann") + good.replace(`"bar":0`, `"bar":10001`),
       hello("ann") + good.replace(`"base":0`, `"base":-1`),
+      hello("ann") + split.replace(`,"second":{"beats":1,"unit":8}`, ""),
+      hello("ann") + split.replace(`"unit":4`, `"unit":5`),
+      hello("ann") + split.replace(`"note":0`, `"note":10001`),
       hello("ann") + "x".repeat(2_000),
       hello("ann") + good.pad_start(32_770),
       hello("ann") + correction_request([]),
@@ -823,5 +828,104 @@ test "the client reports a stray `end` or `cancel`, or a correction that's left 
     outcome = run_client("bob", "offline\ninsert_bar 0 4/4\n{ending}")
     expect outcome.exit_code == 2 and outcome.stderr.contains(complaint)
     expect outcome.stdout == "1 bob: insert_bar 0 4/4\napplied as revision 1\n"
+  })
+}
+
+// ## Splits
+
+fn refusal_to_ann(id: Name, base: Revision, line: Str) -> (Refusal, Size?) {
+  reply = write_bytes("ann", submit(id, base, line), 5s).bytes().utf8_lossy()
+  some(:refused(refused)) = json.try_decode<Message>(reply) else panic("it should be refused")
+  (refused.reason, refused.step)
+}
+
+fn overflow(length: Size, needed: Size) -> Refusal { :overflow(Overflow { length, needed }) }
+
+test "a bar is split in one edit, or in a correction, and stays split across a restart" {
+  with_server(() => {
+    join("ann")
+    opening = "[insert_bar 0 4/4; insert_note 0.0 C4 1/4; insert_note 0.1 D4 1/4; "
+      + "insert_note 0.2 E4 1/4; insert_note 0.3 F4 1/4; insert_bar 1 4/4; insert_note 1.0 G4 1/2; "
+      + "insert_note 1.1 rest 1/4; add_slur 0.0 0.3; add_slur 0.3 1.0]"
+    expect propose("ann", "a", 0, opening).last() == "applied a as 1"
+    join("bob")
+    away = start_client("dee")
+    away.type_text("offline\n")
+
+    split = `{"op":"split_bar","at":{"bar":0,"note":3},`
+      + `"first":{"beats":3,"unit":4},"second":{"beats":1,"unit":4}}`
+    request = `{"type":"submit","id":"b","base":1,"edit":` + split + "}\n"
+    expect send("ann", request) == ["2 ann: split_bar 0.3 3/4 1/4", "applied b as 2"]
+    heard = write_bytes("bob", "", 5s).bytes().utf8_lossy()
+    expect heard.lines().size == 1 and heard.ends_with(`"edit":` + split + "}\n")
+    after_split = """
+      revision 2
+      bar 0 3/4 C4:1/4 D4:1/4 E4:1/4
+      bar 1 1/4 F4:1/4
+      bar 2 4/4 G4:1/2 rest:1/4
+      slur 0.0 1.0
+      slur 1.0 2.0
+
+      """
+    expect shown_to_newcomer() == after_split
+
+    expect refusal_to_ann("c", 2, "split_bar 0.1 1/4 1/4") == (overflow(20_160, 40_320), none)
+    expect refusal_to_ann("d", 2, "split_bar 0.1 1/8 1/4") == (overflow(10_080, 20_160), none)
+    expect refusal_to_ann("e", 2, "split_bar 0.3 3/4 1/4") == (:no_such_note, none)
+    expect refusal_to_ann("f", 2, "split_bar 3.0 3/4 1/4") == (:no_such_bar, none)
+    expect shown_to_newcomer() == after_split
+
+    _ = apply_all("g", [(2, "split_bar 2.1 2/4 3/8"), (3, "split_bar 0.0 1/4 3/4")])
+    first_bars = "bar 0 1/4\nbar 1 3/4 C4:1/4 D4:1/4 E4:1/4\nbar 2 1/4 F4:1/4\nbar 3 2/4 G4:1/2\n"
+    slurs = "slur 1.0 2.0\nslur 2.0 3.0\n"
+    expect shown_to_newcomer() == "revision 4\n{first_bars}bar 4 3/8 rest:1/4\n{slurs}"
+
+    overfull_between =
+      "[insert_note 3.1 A4 1/4; split_bar 3.1 2/4 2/4; insert_note 4.1 B4 1/4; add_slur 4.0 4.1]"
+    expect propose("ann", "h", 4, overfull_between).last() == "applied h as 5"
+    expect refusal_to_ann("i", 5, "[set_length 4.1 1/2; split_bar 4.1 1/4 1/4; set_pitch 5.0 C5]")
+      == (overflow(20_160, 40_320), some(1))
+
+    power_loss()
+    start([])
+    expect receive("ann") == []
+    join("ann")
+    expect send("ann", request) == ["applied b as 2"]
+    final_score =
+      "revision 5\n{first_bars}bar 4 2/4 A4:1/4 B4:1/4\nbar 5 3/8 rest:1/4\n{slurs}slur 4.0 4.1\n"
+    expect shown_to_newcomer() == final_score
+    expect finish(away, "sync\nshow\n").ends_with(final_score)
+
+    expect run_client("ann", "split_bar 4.1 1/4 1/4\nshow\n").stdout == """
+      6 ann: split_bar 4.1 1/4 1/4
+      applied as revision 6
+      revision 6
+      {first_bars}bar 4 1/4 A4:1/4
+      bar 5 1/4 B4:1/4
+      bar 6 3/8 rest:1/4
+      {slurs}slur 4.0 5.0
+
+      """
+  })
+}
+
+test "when a bar is split and deleted at once, all of its notes stay or none" {
+  with_server(() => {
+    write_opening()
+    _ = send("ann", submit("a", 4, "insert_note 1.1 E4 1/4"))
+    join("bob")
+    (split, deletion) = simulate(
+      only: [],
+      () => tasks.all(
+        () => send("ann", submit("b", 5, "split_bar 1.1 1/4 1/4")),
+        () => send("bob", submit("b", 5, "delete_bar 1")),
+      ),
+    )
+    bar_count = send("cy", hello("cy")).count(line => line == "bar of 1")
+    if split.last() == "applied b as 6" {
+      expect deletion.last() == "refused b: the bar was split in revision 6" and bar_count == 3
+    } else {
+      expect split.last() == "refused b: the bar was deleted in revision 6" and bar_count == 1
+    }
   })
 }

@@ -33,6 +33,7 @@ def random_step(client, rng):
             {"op": "set_pitch", "at": at, "pitch": pitch},
             {"op": "set_length", "at": at, "ticks": ticks},
             {"op": "set_meter", "bar": at["bar"], "meter": meter},
+            {"op": "split_bar", "at": at, "first": meter, "second": {"beats": 5, "unit": 8}},
             {"op": "delete_bar", "bar": at["bar"]},
         ]
     )

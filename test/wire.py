@@ -98,6 +98,10 @@ class Client:
             self.drop_slurs_on(self.bars.pop(edit["bar"])["notes"])
         elif op == "set_meter":
             self.bars[edit["bar"]]["meter"] = edit["meter"]
+        elif op == "split_bar":
+            notes = self.bars[at["bar"]]["notes"]
+            self.bars[at["bar"]] = {"meter": edit["first"], "notes": notes[:at["note"]]}
+            self.bars.insert(at["bar"] + 1, {"meter": edit["second"], "notes": notes[at["note"]:]})
         elif op == "insert_note":
             note = {"pitch": edit["pitch"], "ticks": edit["ticks"]}
             self.bars[at["bar"]]["notes"].insert(at["note"], note)

@@ -22,7 +22,7 @@ pub fn follow_bar(bar: Size, applied: Step) -> Size? {
 }
 
 // Returns none if the edit deleted the note, or its whole bar.
-pub fn follow_note(place: Place, applied: Step) -> Place? {
+pub inline fn follow_note(place: Place, applied: Step) -> Place? {
   if applied is :split_bar(Split { at, .. }) and at.bar == place.bar {
     if place.note < at.note { return place }
     return Place { bar: place.bar + 1, note: place.note - at.note }
@@ -40,7 +40,7 @@ pub fn follow_note(place: Place, applied: Step) -> Place? {
 }
 
 // Returns none if the edit deleted either of the slur's notes.
-pub fn follow_ends(slur: Slur, applied: Step) -> Slur? {
+pub inline fn follow_ends(slur: Slur, applied: Step) -> Slur? {
   claim match (follow_note(slur.from, applied), follow_note(slur.to, applied)) {
     (some(from), some(to)) => result == Slur { from, to }
     else => result is none
@@ -66,22 +66,20 @@ pub fn follow_bar_gap(gap: Gap, applied: PlacedStep) -> Gap {
 }
 
 // Returns the gap's bar as well, or none if the edit deleted that.
-pub fn follow_note_gap(bar: Size, gap: Gap, applied: PlacedStep) -> (Size, Gap)? {
-  moved = match applied.action {
+pub inline fn follow_note_gap(bar: Size, gap: Gap, applied: PlacedStep) -> (Size, Gap)? {
+  match applied.action {
     :insert_note(NewNote { at, .. }) if at.bar == bar =>
-      gap.past_insertion(at.note, applied.deleted_after)
+      (bar, gap.past_insertion(at.note, applied.deleted_after))
     :delete_note(AtNote { at }) if at.bar == bar =>
-      gap.past_deletion(at.note, applied.deleted_after)
+      (bar, gap.past_deletion(at.note, applied.deleted_after))
     :split_bar(Split { at, .. }) if at.bar == bar => {
       // The barline comes after the deleted notes that lead up to its own.
       stays = gap.position < at.note or (gap.position == at.note and gap.deleted_after > 0)
       if stays { return (bar, gap) }
-      return (bar + 1, Gap { ..gap, position: gap.position - at.note })
+      (bar + 1, Gap { ..gap, position: gap.position - at.note })
     }
-    else => gap
+    else => (try follow_bar(bar, applied.action), gap)
   }
-
-  (try follow_bar(bar, applied.action), moved)
 }
 
 // A gap stays after anything that's inserted into it, so those go in order of arrival.

@@ -8,8 +8,8 @@ part proofs/corrections
 import ./edits { AtBar, AtNote, BarMeter, NewLength, NewNote, Place, Split, Step }
 import ./meaning { is_first_overflow, is_possible, is_true_obstacle }
 import ./origins {
-  bar_origin, deletes_meant, is_meant_bar, is_meant_bar_gap, is_meant_note, is_meant_note_gap,
-  is_meant_step, is_same_correction, is_same_note,
+  bar_origin, deletes_meant, holds_gap, holds_note, is_meant_bar, is_meant_bar_gap, is_meant_note,
+  is_meant_note_gap, is_meant_step, is_same_correction, is_same_note,
 }
 import ./refusals { Refusal, StepRefusal }
 import ./score { Score }
@@ -173,6 +173,15 @@ fn Tracker.locate(self, target: Target, earlier: [Step], applied: [PlacedStep]) 
   now = @locate(was, earlier[..last], applied[..last])
   proof passes_own_step(target, was, now, earlier[..last], since, earlier[last], applied[last])
   if target.half_of(earlier[last]) is some(half) {
+    proof finds_own_half(
+      target,
+      was,
+      now,
+      earlier[..last],
+      since,
+      earlier[last],
+      applied[last].action,
+    )
     return now.half_after(applied[last].action, half)
   }
 
@@ -229,7 +238,7 @@ pub spec fn is_fair_after(
   }
 }
 
-// A missed step, of the revision that the reason gives, deleted something that this one names.
+// A missed step, of the revision that the reason gives, deleted or split what this one names.
 spec fn is_lost_step(
   reason: Refusal,
   step: Step,
@@ -245,8 +254,9 @@ spec fn is_lost_step(
 
 spec fn reports(reason: Refusal, deletion: Step, revision: Size?) -> Bool {
   match (reason, deletion) {
-    (:bar_deleted(told), :delete_bar(_)) | (:note_deleted(told), :delete_note(_)) =>
-      revision == told.revision
+    (:bar_deleted(told), :delete_bar(_))
+      | (:note_deleted(told), :delete_note(_))
+      | (:bar_split(told), :split_bar(_)) => revision == told.revision
     else => false
   }
 }

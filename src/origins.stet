@@ -12,25 +12,35 @@ pub spec data Spot { bar: Int, note: Int }
 
 pub spec fn spot_of(place: Place) -> Spot { Spot { bar: place.bar, note: place.note } }
 
+spec fn precedes(spot: Spot, place: Place) -> Bool {
+  spot.bar < place.bar or (spot.bar == place.bar and spot.note < place.note)
+}
+
 // ## Through one edit
 
-// Returns where a bar was before the edit, or none if the edit inserted it.
+// Returns where a bar was before the edit, or none if the edit inserted it. Both halves of a split
+// were in one bar.
 spec fn bar_before(bar: Int, applied: Step) -> Int? {
   match applied {
     :insert_bar(inserted) if bar == inserted.bar => none
     :insert_bar(inserted) if bar > inserted.bar => bar - 1
     :delete_bar(deleted) if bar >= deleted.bar => bar + 1
+    :split_bar(split) if bar > split.at.bar => bar - 1
     else => bar
   }
 }
 
-// Returns where a note was before the edit, or none if the edit inserted it.
+// Returns where a note was before the edit, or none if the edit inserted it. A position that's
+// across a new barline from its bar was nowhere.
 spec fn note_before(spot: Spot, applied: Step) -> Spot? {
   bar = try bar_before(spot.bar, applied)
   note = match applied {
     :insert_note(NewNote { at, .. }) if at.bar == bar and spot.note == at.note => return none
     :insert_note(NewNote { at, .. }) if at.bar == bar and spot.note > at.note => spot.note - 1
     :delete_note(AtNote { at }) if at.bar == bar and spot.note >= at.note => spot.note + 1
+    :split_bar(Split { at, .. }) if spot.bar == at.bar and spot.note >= at.note => return none
+    :split_bar(Split { at, .. }) if spot.bar == at.bar + 1 and spot.note < 0 => return none
+    :split_bar(Split { at, .. }) if spot.bar == at.bar + 1 => at.note + spot.note
     else => spot.note
   }
 
@@ -74,6 +84,17 @@ pub spec fn bar_origin(bar: Int, edits: [Step]) -> Int? {
   bar_origin(try bar_before(bar, last), edits[..edits.size - 1])
 }
 
+// Tells apart the bars that have one origin. It has a digit for each edit, which is 1 if that made
+// it a first half, 2 for a second half, and otherwise 0. So it's 0 for a bar that's still whole.
+pub spec fn bar_part(bar: Int, edits: [Step]) -> Int {
+  claim result >= 0
+
+  last = edits.last() else return 0
+  was = bar_before(bar, last) else return 0
+  digit = if last is :split_bar(split) and split.at.bar == was { 1 + bar - was } else { 0 }
+  10 * bar_part(was, edits[..edits.size - 1]) + digit
+}
+
 // Returns where a note was before all of the edits, or none if one of them inserted it.
 pub spec fn note_origin(spot: Spot, edits: [Step]) -> Spot? {
   claim if result is some(was) { bar_origin(spot.bar, edits) == was.bar }
@@ -88,9 +109,9 @@ pub spec fn is_same_edit(original: Step, moved: Step, missed: [Step]) -> Bool {
   match (original, moved) {
     (:insert_bar(was), :insert_bar(now)) =>
       now.meter == was.meter and is_same_bar_gap(was.bar, now.bar, missed)
-    (:delete_bar(was), :delete_bar(now)) => bar_origin(now.bar, missed) == was.bar
+    (:delete_bar(was), :delete_bar(now)) => is_same_bar(was.bar, now.bar, missed)
     (:set_meter(was), :set_meter(now)) =>
-      now.meter == was.meter and bar_origin(now.bar, missed) == was.bar
+      now.meter == was.meter and is_same_bar(was.bar, now.bar, missed)
     (:insert_note(was), :insert_note(now)) =>
       now.pitch == was.pitch and now.ticks == was.ticks and is_same_note_gap(was.at, now.at, missed)
     (:delete_note(was), :delete_note(now)) => is_same_note(was.at, now.at, missed)
@@ -100,8 +121,15 @@ pub spec fn is_same_edit(original: Step, moved: Step, missed: [Step]) -> Bool {
       now.ticks == was.ticks and is_same_note(was.at, now.at, missed)
     (:add_slur(was), :add_slur(now)) | (:remove_slur(was), :remove_slur(now)) =>
       is_same_note(was.from, now.from, missed) and is_same_note(was.to, now.to, missed)
+    (:split_bar(was), :split_bar(now)) =>
+      now.first == was.first and now.second == was.second and is_same_note(was.at, now.at, missed)
     else => false
   }
+}
+
+// It's all of that bar, and not a part that a split left.
+spec fn is_same_bar(was: Size, now: Size, missed: [Step]) -> Bool {
+  bar_origin(now, missed) == was and bar_part(now, missed) == 0
 }
 
 pub spec fn is_same_note(was: Place, now: Place, missed: [Step]) -> Bool {
@@ -114,22 +142,42 @@ spec fn is_same_bar_gap(was: Size, now: Size, missed: [Step]) -> Bool {
   }
 }
 
-spec fn is_same_note_gap(was: Place, now: Place, missed: [Step]) -> Bool {
+pub spec fn is_same_note_gap(was: Place, now: Place, missed: [Step]) -> Bool {
   bar_origin(now.bar, missed) == was.bar and every other: Spot {
-    if other.bar == now.bar and note_origin(other, missed) is some(origin) {
-      (other.note < now.note) == (origin.note < was.note)
-    }
+    if note_origin(other, missed) is some(origin) { precedes(other, now) == precedes(origin, was) }
   }
 }
 
-// `applied`, made after the edits in `missed`, deletes a bar or a note that `original` named.
+// `applied`, made after the edits in `missed`, deletes a bar or a note that `original` named, or
+// splits a bar that it needs whole.
 pub spec fn deletes_target(applied: Step, original: Step, missed: [Step]) -> Bool {
   match applied {
-    :delete_bar(AtBar { bar }) => bar_origin(bar, missed) is some(was) and names_bar(original, was)
+    :delete_bar(AtBar { bar }) => match original {
+      :delete_bar(AtBar { bar: was }) | :set_meter(BarMeter { bar: was, .. }) =>
+        bar_origin(bar, missed) == was
+      :insert_note(NewNote { at, .. }) => holds_gap(bar, at, missed)
+      else => any was: Place {
+        names_note(original, spot_of(was)) and holds_note(bar, was, missed)
+      }
+    }
+    :split_bar(Split { at, .. }) =>
+      whole_bar_of(original) is some(was) and bar_origin(at.bar, missed) == was
     :delete_note(AtNote { at }) =>
       note_origin(spot_of(at), missed) is some(was) and names_note(original, was)
     else => false
   }
+}
+
+pub spec fn holds_note(bar: Size, was: Place, missed: [Step]) -> Bool {
+  any now: Place { now.bar == bar and is_same_note(was, now, missed) }
+}
+
+pub spec fn holds_gap(bar: Size, was: Place, missed: [Step]) -> Bool {
+  any now: Place { now.bar == bar and is_same_note_gap(was, now, missed) }
+}
+
+spec fn whole_bar_of(action: Step) -> Size? {
+  if action is :delete_bar(AtBar { bar }) | :set_meter(BarMeter { bar, .. }) { bar } else { none }
 }
 
 spec fn names_bar(action: Step, target: Int) -> Bool {
@@ -177,11 +225,16 @@ spec fn note_age(spot: Spot, steps: [Step]) -> Int {
   1 + note_age(was, steps[..steps.size - 1])
 }
 
-// Both are one bar of the base revision, or one of the author's own steps inserted both.
-pub spec fn is_meant_bar(was: Size, now: Size, own: [Step], since: [Step]) -> Bool {
+// Both come from one bar of the base revision, or from one that the author's own steps inserted.
+spec fn is_from_meant_bar(was: Size, now: Size, own: [Step], since: [Step]) -> Bool {
   origin = bar_origin(was, own)
   bar_origin(now, since) == origin
     and (origin is not none or bar_age(now, since) == bar_age(was, own))
+}
+
+// It has been split only by the author's own steps, and is the part that they chose.
+pub spec fn is_meant_bar(was: Size, now: Size, own: [Step], since: [Step]) -> Bool {
+  is_from_meant_bar(was, now, own, since) and bar_part(now, since) == bar_part(was, own)
 }
 
 pub spec fn is_meant_note(was: Place, now: Place, own: [Step], since: [Step]) -> Bool {
@@ -191,24 +244,55 @@ pub spec fn is_meant_note(was: Place, now: Place, own: [Step], since: [Step]) ->
 }
 
 // Each bar that survives from the base revision is on the side of the gap that the author saw it.
+// So is each note, which covers the bars that they split themselves.
 pub spec fn is_meant_bar_gap(was: Size, now: Size, own: [Step], since: [Step]) -> Bool {
+  bars_stay_before(was, now, own, since)
+    and bars_stay_from(was, now, own, since)
+    and every seen: Spot {
+      every other: Spot {
+        if note_origin(seen, own) is some(origin) and note_origin(other, since) == origin {
+          (other.bar < now) == (seen.bar < was)
+        }
+      }
+    }
+}
+
+// It's in the bar that was meant, or in a part of it, with those bars and notes on the same sides.
+pub spec fn is_meant_note_gap(was: Place, now: Place, own: [Step], since: [Step]) -> Bool {
+  is_from_meant_bar(was.bar, now.bar, own, since)
+    and bars_stay_before(was.bar, now.bar, own, since)
+    and bars_stay_from(was.bar + 1, now.bar + 1, own, since)
+    and notes_keep_sides(was, now, own, since)
+}
+
+// The author saw a whole bar of the base revision at `seen`, and `other` is all or part of it.
+spec fn is_part_of(other: Int, seen: Int, own: [Step], since: [Step]) -> Bool {
+  bar_origin(seen, own) is some(origin)
+    and bar_origin(other, since) == origin
+    and bar_part(seen, own) == 0
+}
+
+spec fn bars_stay_before(was: Int, now: Int, own: [Step], since: [Step]) -> Bool {
   every seen: BarIndex {
     every other: BarIndex {
-      if bar_origin(seen.bar, own) is some(origin) and bar_origin(other.bar, since) == origin {
-        (other.bar < now) == (seen.bar < was)
-      }
+      if is_part_of(other.bar, seen.bar, own, since) and seen.bar < was { other.bar < now }
     }
   }
 }
 
-pub spec fn is_meant_note_gap(was: Place, now: Place, own: [Step], since: [Step]) -> Bool {
-  is_meant_bar(was.bar, now.bar, own, since) and every seen: Spot {
+spec fn bars_stay_from(was: Int, now: Int, own: [Step], since: [Step]) -> Bool {
+  every seen: BarIndex {
+    every other: BarIndex {
+      if is_part_of(other.bar, seen.bar, own, since) and seen.bar >= was { other.bar >= now }
+    }
+  }
+}
+
+spec fn notes_keep_sides(was: Place, now: Place, own: [Step], since: [Step]) -> Bool {
+  every seen: Spot {
     every other: Spot {
-      if seen.bar == was.bar
-          and other.bar == now.bar
-          and note_origin(seen, own) is some(origin)
-          and note_origin(other, since) == origin {
-        (other.note < now.note) == (seen.note < was.note)
+      if note_origin(seen, own) is some(origin) and note_origin(other, since) == origin {
+        precedes(other, now) == precedes(seen, was)
       }
     }
   }
@@ -232,6 +316,10 @@ pub spec fn is_meant_step(original: Step, moved: Step, own: [Step], since: [Step
       now.ticks == was.ticks and is_meant_note(was.at, now.at, own, since)
     (:add_slur(was), :add_slur(now)) | (:remove_slur(was), :remove_slur(now)) =>
       is_meant_note(was.from, now.from, own, since) and is_meant_note(was.to, now.to, own, since)
+    (:split_bar(was), :split_bar(now)) => now.first == was.first
+      and now.second == was.second
+      and is_meant_note(was.at, now.at, own, since)
+      and is_meant_note_gap(was.at, now.at, own, since)
     else => false
   }
 }
@@ -243,12 +331,25 @@ pub spec fn is_same_correction(sent: [Step], applied: [Step], missed: [Step]) ->
   }
 }
 
-// `applied`, made after the steps in `missed`, deletes a bar or a note that `original` named.
+// `applied`, made after the steps in `missed`, deletes a bar or a note that `original` named, or
+// splits a bar that it needs whole.
 pub spec fn deletes_meant(applied: Step, original: Step, own: [Step], missed: [Step]) -> Bool {
   match applied {
-    :delete_bar(AtBar { bar }) => bar_origin(bar, missed) is some(was) and any seen: BarIndex {
-      names_bar(original, seen.bar) and bar_origin(seen.bar, own) == was
+    :delete_bar(AtBar { bar }) => match original {
+      :delete_bar(AtBar { bar: seen }) | :set_meter(BarMeter { bar: seen, .. }) =>
+        bar_origin(bar, missed) is some(was) and bar_origin(seen, own) == was
+      :insert_note(NewNote { at, .. }) => any was: Place {
+        is_same_note_gap(was, at, own) and holds_gap(bar, was, missed)
+      }
+      else => any was: Place {
+        holds_note(bar, was, missed) and any seen: Spot {
+          names_note(original, seen) and note_origin(seen, own) == spot_of(was)
+        }
+      }
     }
+    :split_bar(Split { at, .. }) => whole_bar_of(original) is some(seen)
+      and bar_origin(at.bar, missed) is some(was)
+      and bar_origin(seen, own) == was
     :delete_note(AtNote { at }) => note_origin(spot_of(at), missed) is some(was)
       and any seen: Spot { names_note(original, seen) and note_origin(seen, own) == was }
     else => false

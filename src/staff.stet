@@ -85,6 +85,13 @@ pub fn Staff.apply(edit self, action: Step) fails Refusal {
     }
   }
 
+  // **A split loses no slur.**
+  claim if succeeds and action is :split_bar(_) {
+    every earlier in old @slurs {
+      follow_ends(earlier, action) is some(moved) and @slurs.has(moved)
+    }
+  }
+
   match action {
     :add_slur(slur) => {
       check_slur(@bars, slur)

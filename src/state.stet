@@ -553,10 +553,11 @@ spec fn is_fair_to_step(reason: Refusal, sent: Step, base: Revision, history: Hi
   }
 }
 
-// A step of the revision that the reason gives deleted a bar or a note that the edit names.
+// A step of the revision that the reason gives deleted a bar or a note that the edit names, or
+// split a bar that it needs whole.
 spec fn is_true_deletion(reason: Refusal, sent: Step, base: Revision, history: History) -> Bool {
   revision = match reason {
-    :bar_deleted(deletion) | :note_deleted(deletion) => deletion.revision
+    :bar_deleted(deletion) | :note_deleted(deletion) | :bar_split(deletion) => deletion.revision
     else => return false
   }
 
@@ -564,5 +565,6 @@ spec fn is_true_deletion(reason: Refusal, sent: Step, base: Revision, history: H
   revision > base and any i in 0..steps.size {
     deletes_target(steps[i], sent, steps_between(history, base, revision - 1) + steps[..i])
       and (steps[i] is :delete_bar(_)) == (reason is :bar_deleted(_))
+      and (steps[i] is :split_bar(_)) == (reason is :bar_split(_))
   }
 }

@@ -1,7 +1,7 @@
 // The bars, notes and gaps that steps are aimed at. A correction's targets are followed one by one,
 // since a slur may join a note of the base revision to one that an earlier step inserted.
 import ./edits { AtBar, AtNote, BarMeter, NewLength, NewNote, NewPitch, Place, Slur, Split, Step }
-import ./origins { bar_origin, is_same_note, note_origin, spot_of }
+import ./origins { bar_origin, is_same_note, is_same_note_gap, note_origin, spot_of }
 import ./positions { Gap, follow_bar, follow_bar_gap, follow_note, follow_note_gap }
 import ./tombstones { PlacedStep }
 
@@ -97,6 +97,7 @@ pub fn Target.origin(self, own: [Step]) -> Target? {
     was.kind == @kind
       and bar_origin(@at.bar, own) == was.at.bar
       and (@kind is not :note or is_same_note(was.at, @at, own))
+      and (@kind is not :note_gap or is_same_note_gap(was.at, @at, own))
   }
 
   var was = self
@@ -104,6 +105,12 @@ pub fn Target.origin(self, own: [Step]) -> Target? {
     invariant was.kind == @kind and bar_origin(@at.bar, own) == bar_origin(was.at.bar, own[..index])
     invariant if @kind is :note {
       note_origin(spot_of(@at), own) == note_origin(spot_of(was.at), own[..index])
+    }
+
+    invariant if @kind is :note_gap {
+      every first: Place {
+        if is_same_note_gap(first, was.at, own[..index]) { is_same_note_gap(first, @at, own) }
+      }
     }
 
     was = try was.before(step)
@@ -140,7 +147,10 @@ pub fn Target.half_of(self, own: Step) -> Size? {
 
 // Returns that half of the target, which is the bar that the step split.
 pub fn Target.half_after(self, applied: Step, half: Size) -> Target {
-  require applied is :split_bar(split) and split.at.bar == @at.bar
+  is_split = applied is :split_bar(split) and split.at.bar == @at.bar
+  if not is_split {
+    panic("a bar that nobody else has split still has the notes that its author saw")
+  }
 
   Target { ..self, at: Place { ..@at, bar: @at.bar + half } }
 }

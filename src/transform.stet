@@ -7,7 +7,7 @@ import ./tombstones { PlacedStep }
 // Returns the edit that does the same thing to the same notes and bars, now that `applied` may have
 // moved them. Returns none if `applied` deleted one of them, or split a bar that has to be whole.
 pub fn transform(pending: PlacedStep, applied: PlacedStep) -> PlacedStep? {
-  // **An edit keeps its aim,** and is lost only if something that it names was deleted.
+  // **An edit keeps its aim,** and is lost only if something that it names was deleted or split.
   claim if result is some(moved) { is_same_edit(pending.action, moved.action, [applied.action]) }
   claim (result is none) == deletes_target(applied.action, pending.action, [])
 

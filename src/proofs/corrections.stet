@@ -3,7 +3,8 @@ part of corrections
 spec fn is_meant(was: Target, now: Target, own: [Step], since: [Step]) -> Bool {
   now.kind == was.kind and match was.kind {
     :bar => is_meant_bar(was.at.bar, now.at.bar, own, since)
-    :note => is_meant_note(was.at, now.at, own, since)
+    :note =>
+      is_meant_note(was.at, now.at, own, since) and is_meant_note_gap(was.at, now.at, own, since)
     :bar_gap => is_meant_bar_gap(was.at.bar, now.at.bar, own, since)
     :note_gap => is_meant_note_gap(was.at, now.at, own, since)
   }
@@ -13,6 +14,7 @@ spec fn can_move(applied: Step, bar: Int) -> Bool {
   match applied {
     :insert_bar(BarMeter { bar: first, .. }) | :delete_bar(AtBar { bar: first }) => bar >= first
     :insert_note(NewNote { at, .. }) | :delete_note(AtNote { at }) => bar == at.bar
+    :split_bar(Split { at, .. }) => bar >= at.bar
     else => false
   }
 }
@@ -41,8 +43,27 @@ proof fn passes_own_step(
   require is_meant(was, now, own, since)
   claim if target.before(sent) returns some(traced)
       and traced == was
+      and target.half_of(sent) returns none
       and now.after(applied) returns some(next) {
     is_meant(target, next, own + [sent], since + [applied.action])
+  }
+}
+
+proof fn finds_own_half(
+  target: Target,
+  was: Target,
+  now: Target,
+  own: [Step],
+  since: [Step],
+  sent: Step,
+  applied: Step,
+) {
+  require is_meant(was, now, own, since)
+  claim if target.before(sent) returns some(traced)
+      and traced == was
+      and target.half_of(sent) returns some(half)
+      and now.half_after(applied, half) returns next {
+    is_meant(target, next, own + [sent], since + [applied])
   }
 }
 
@@ -82,7 +103,13 @@ proof fn splits_last(own: [Step], applied: [PlacedStep], missed: [Step]) {
 
 spec fn deletes(applied: Step, was: Target, missed: [Step]) -> Bool {
   match applied {
-    :delete_bar(AtBar { bar }) => was.kind is not :bar_gap and bar_origin(bar, missed) == was.at.bar
+    :delete_bar(AtBar { bar }) => match was.kind {
+      :bar => bar_origin(bar, missed) == was.at.bar
+      :note => holds_note(bar, was.at, missed)
+      :bar_gap => false
+      :note_gap => holds_gap(bar, was.at, missed)
+    }
+    :split_bar(Split { at, .. }) => was.kind is :bar and bar_origin(at.bar, missed) == was.at.bar
     :delete_note(AtNote { at }) => was.kind is :note and is_same_note(was.at, at, missed)
     else => false
   }

@@ -1,8 +1,11 @@
 part of origins
 
-// No two bars or notes have one origin, so only one can be the one that an author was looking at.
+// No two notes have one origin, and no two bars are the same part of one. So only one can be the
+// one that an author was looking at.
 pub proof fn origins_are_unique(one: Spot, other: Spot, edits: [Step]) {
-  claim if bar_origin(one.bar, edits) is some(was) and bar_origin(other.bar, edits) == was {
+  claim if bar_origin(one.bar, edits) is some(was)
+      and bar_origin(other.bar, edits) == was
+      and bar_part(one.bar, edits) == bar_part(other.bar, edits) {
     one.bar == other.bar
   }
 

@@ -14,6 +14,11 @@ pub spec fn has_note(all: [Frozen<Bar>], at: Place) -> Bool {
   at.bar < all.size and at.note < all[at.bar].notes.size
 }
 
+pub spec fn notes_of(all: [Frozen<Bar>]) -> [Note] {
+  last = all.last() else return []
+  notes_of(all[..all.size - 1]) + last.notes
+}
+
 spec fn is_sounding(all: [Frozen<Bar>], at: Place) -> Bool {
   has_note(all, at) and all[at.bar].notes[at.note].pitch != rest
 }

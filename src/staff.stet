@@ -4,7 +4,9 @@ part proofs/staff
 
 import ./bars { Bar }
 import ./edits { AtBar, AtNote, BarMeter, NewLength, NewNote, NewPitch, Place, Slur, Split, Step }
-import ./meaning { is_possible, is_attached, is_carried_out, is_followed, is_true_obstacle }
+import ./meaning {
+  is_possible, is_attached, is_carried_out, is_followed, is_true_obstacle, notes_of,
+}
 import ./notation { Note, rest }
 import ./origins { is_bar_traced, is_note_traced }
 import ./positions { follow_ends }
@@ -85,7 +87,8 @@ pub fn Staff.apply(edit self, action: Step) fails Refusal {
     }
   }
 
-  // **A split loses no slur.**
+  // **A split leaves the music alone.** The same notes are in the same order, and no slur is lost.
+  claim if succeeds and action is :split_bar(_) { notes_of(@bars) == notes_of(old @bars) }
   claim if succeeds and action is :split_bar(_) {
     every earlier in old @slurs {
       follow_ends(earlier, action) is some(moved) and @slurs.has(moved)
@@ -105,7 +108,9 @@ pub fn Staff.apply(edit self, action: Step) fails Refusal {
     }
     else => {
       proof slurs_stay_distinct(@slurs, action)
+      spec before = @bars
       edit_bars(edit @bars, action)
+      proof split_keeps_notes(action, before, @bars)
       @slurs = @slurs.filter_map(slur => follow_slur(slur, action))
     }
   }

@@ -21,3 +21,16 @@ pub proof fn earlier_steps_apply(start: Staff, steps: [Step], count: Int) {
 
   if count < steps.size { earlier_steps_apply(start, steps[..steps.size - 1], count) }
 }
+
+proof fn split_keeps_notes(action: Step, before: [Frozen<Bar>], after: [Frozen<Bar>]) {
+  require is_carried_out(action, before, after)
+  claim if action is :split_bar(_) { notes_of(after) == notes_of(before) }
+
+  :split_bar(Split { at, .. }) = action else return
+  if at.bar < before.size - 1 {
+    split_keeps_notes(action, before[..before.size - 1], after[..after.size - 1])
+  } else {
+    prove after[..at.bar] == before[..at.bar]
+    prove notes_of(after[..at.bar + 1]) == notes_of(before[..at.bar]) + after[at.bar].notes
+  }
+}

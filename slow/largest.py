@@ -33,6 +33,11 @@ def new_slur(first, last):
     return {"op": "add_slur", "from": place(0, first), "to": place(1, last)}
 
 
+def split(bar, note):
+    meter = {"beats": 64, "unit": 64}
+    return {"op": "split_bar", "at": place(bar, note), "first": meter, "second": meter}
+
+
 def submit_all(edits):
     for edit in edits:
         base = ann.seen["revision"]
@@ -56,6 +61,7 @@ try:
 
     latest = ann.seen["revision"]
     assert refusal("slur", latest, new_slur(255, 255)) == "too_many_slurs"
+    assert refusal("split", latest, split(0, 1)) == "too_many_bars"
     assert refusal("note", latest, new_note(0)) == "overflow"
     assert timed("an edit from revision 0", lambda: refusal("bar", 0, NEW_BAR)) == "too_many_bars"
 
@@ -72,6 +78,15 @@ try:
     reply = timed("one from an old revision", lambda: ann.submit("old", before_slurs, removals))
     assert reply["type"] == "applied", reply
 
+    # These give each note of the first bar a bar of its own, and each split moves every slur.
+    submit_all([correction([{"op": "delete_bar", "bar": 2}] * MAX_STEPS)] * 2)
+    splits = correction([split(0, note) for note in reversed(range(MAX_STEPS))])
+    reply = timed("the most splits", lambda: ann.submit("splits", before_slurs, splits))
+    assert reply["type"] == "applied", reply
+    reply = timed("a split that missed them", lambda: ann.submit("last", before_slurs, split(0, 255)))
+    assert reply["type"] == "applied", reply
+    submit_all([correction([NEW_BAR] * (MAX_STEPS - 1))])
+
     server.kill()
     server.wait()
     server = timed("a restart", start_server)
@@ -80,7 +95,7 @@ try:
     assert ann.score() == away.score() == newcomer.score()
 
     command = [os.environ["PROGRAM"], "client", "--server", f"127.0.0.1:{PORT}", "--name", "bob"]
-    commands = b"delete_bar 1\nshow\n"
+    commands = f"delete_bar {2 * MAX_STEPS + 1}\nshow\n".encode()  # Every slur ends in that bar.
     shown = timed("the test client", lambda: subprocess.check_output(command, input=commands))
     assert shown.count(b"\nbar ") == MAX_BARS - 1 and b"slur" not in shown
 finally:

@@ -52,6 +52,7 @@ Bars count from 0, and so do the notes in a bar, so `1.0` is the second bar's fi
 |-|-|
 | `insert_bar 1 3/4`, `set_meter 1 3/4` | `bar`, `meter` |
 | `delete_bar 1` | `bar` |
+| `split_bar 0.3 3/4 1/4` | `at`, and the meters `first` and `second` |
 | `insert_note 1.0 C4 1/8` | `at`, `pitch`, `ticks` |
 | `delete_note 1.0` | `at` |
 | `set_pitch 1.0 rest` | `at`, `pitch` |
@@ -68,6 +69,17 @@ The server applies edits in the order that they arrive, and transforms each by t
 - Deleting a bar deletes all that's in it, even notes that the author hadn't seen.
 - Whether an edit fits its bar is judged on the latest score.
 
+## Splitting a bar
+`split_bar 0.3 3/4 1/4` puts a barline directly before the note or rest at 0.3. The notes before it make a bar in 3/4, and the others make the next bar, in 1/4. The meters needn't add up to the old one, and a split at a bar's first note leaves the first bar empty. On the wire it's:
+
+    {"op":"split_bar","at":{"bar":0,"note":3},"first":{"beats":3,"unit":4},"second":{"beats":1,"unit":4}}
+
+It's refused with the first of these that's true: `no_such_bar` or `no_such_note`; `too_many_bars`; `overflow`, with the figures of the first bar that doesn't fit.
+
+A split follows its note, as other edits do. Edits that missed a split follow their notes into either bar, and an insertion at the old bar's end goes at the end of the second. But a `delete_bar` or `set_meter` that was meant for the whole bar is refused as `bar_split`, with the split's `revision`.
+
+**To apply one in your client,** give the bar `at.bar` the meter `first`, and insert a bar in the meter `second` directly after it. Move the notes from `at.note` on into the new bar. Keep every slur. If you hold slurs by position, an end that moved is now in bar `at.bar + 1`, with `at.note` taken from its note's number, and an end in any later bar has 1 added to its bar's.
+
 ## Corrections
 A correction is one edit that has 1 to 256 of the edits above as its steps, and applies whole or not at all. This changes two quarters in a full bar to a dotted quarter and an eighth:
 
@@ -83,10 +95,10 @@ On the wire, that edit is:
 - Each step's positions are those of the base revision with the earlier steps done, so it can name a bar or note that they inserted. Each is transformed by the rules above.
 - Overflow is judged once, after the last step. Every other rule and limit is judged at each step.
 - If it applies, it makes one revision, and one `change` with the same steps in the same order.
-- If it's refused, the answer also has `step`, counted from 0. That's the first step that fails. For an overflow, it's the last that inserted a note into the first overfull bar, set a length in it or set its meter. `id_reused` and `no_such_revision` have no `step`.
+- If it's refused, the answer also has `step`, counted from 0. That's the first step that fails. For an overflow, it's the last that inserted a note into the first overfull bar, set a length in it or set its meter. A split sets the meter of both its bars. `id_reused` and `no_such_revision` have no `step`.
 - Any other number of steps, a malformed step or a nested correction is a `bad_request`.
 
-**To apply one in your client,** do the change's steps in order, each as you would a single edit, to the score that the step before it left. Drop a slur at the step that deletes its note or makes it a rest, whatever later steps do. A bar may be overfull between steps, so don't check or show the score until after the last. A change's line can take 23 KB.
+**To apply one in your client,** do the change's steps in order, each as you would a single edit, to the score that the step before it left. Drop a slur at the step that deletes its note or makes it a rest, whatever later steps do. A bar may be overfull between steps, so don't check or show the score until after the last. A change's line can take 30 KB.
 
 ## The protocol
 Each message is one line of JSON. A request may take 32,768 bytes, and needn't wait for the last one's answer. But keep reading while you send, since the server stops reading when its replies back up. This is a first session on an empty score:
@@ -113,11 +125,12 @@ Each message is one line of JSON. A request may take 32,768 bytes, and needn't w
 - Every valid edit is accepted. Any other changes nothing, and applying one never panics. A correction is valid if each step keeps the other rules in turn, and no bar is overfull after the last.
 - Each step of an accepted edit does what it asked, and changes no other bar, meter or note.
 - A step leaves each slur on the same two notes. It loses a slur only if it removes it, or one of its notes is deleted or becomes a rest.
+- A split leaves the same notes in the same order, and loses no slur.
 
 **For every edit that's submitted,** from any revision:
 - If it's applied, it makes one revision with all of its steps, in order. If it's refused, the score and the history stay as they were.
-- Each applied step names the very bars and notes that its author was looking at, or that their earlier steps inserted, and has the pitch, length or meter that they sent. An insertion has each surviving bar or note of the base revision on the side that its author put it.
-- It's refused only if its id was used for another edit, its base doesn't exist, something that it names was deleted in the revision that the refusal gives, or it isn't valid on the latest score. An overflow has the right figures, which for a correction are the first overfull bar's. For any other reason, a correction's `step` is one that fails after all those before it have applied.
+- Each applied step names the very bars and notes that its author was looking at, or that their earlier steps made, and has the pitch, length or meters that they sent. A `delete_bar` or `set_meter` never lands on just a part of the bar that they saw. An insertion has each surviving bar or note of the base revision on the side that its author put it.
+- It's refused only if its id was used for another edit, its base doesn't exist, something that it names was deleted or split in the revision that the refusal gives, or it isn't valid on the latest score. An overflow has the right figures, which for a correction are the first overfull bar's. For any other reason, a correction's `step` is one that fails after all those before it have applied.
 - Once it has been answered, sending its id again changes nothing, and the same edit gets the same answer.
 - The answer that's handed to its author's connection has the revision or the reason that was decided, and comes from a change that the store has finished saving.
 
@@ -132,6 +145,7 @@ src/meaning.stet and src/origins.stet define "valid", "what it asked" and "the s
 - They take the store on trust: its tables, and that what it has saved survives a crash.
 - A start is proved in two parts: the replay gives the history's score, and the history can't change until a score is loaded. That `load_score` stores that replay's result is only tested.
 - That an edit is decided on the store's own state, and not on a copy that's thrown away, is only tested. package.stet forbids rolling a change back.
+- When a correction splits a bar, and then deletes a half or sets its meter, that the split fell in the bar that was followed is checked on every call.
 - They assume that the saved history replays, as every one that this code writes does. Each start checks that, and stops if it doesn't.
 - Apart from applying an edit to a score, they're about calls that return, so they don't rule out a panic or a hang.
 - src/convergence.stet hands a client its snapshot and changes directly. That a connection sends them all, in order, and that they survive being written as JSON, is only tested.
@@ -141,6 +155,7 @@ src/meaning.stet and src/origins.stet define "valid", "what it asked" and "the s
 - That digests tell histories apart, and the wording of refusals.
 - The order of the slurs after bars or notes have been edited, and which reason is given when several are true. A model that gives each note an id checks these, along with every score and answer.
 - Where an insertion goes among deleted neighbors and insertions that its author hadn't seen, and so that one put before a note or bar comes out before one put after it. Which of two insertions at one position goes first is proved for one missed edit at a time, given how many deleted neighbors follow each. Counting those is only tested. The model checks the whole order, across restarts, and another test checks it against what each author saw.
+- Which side of a new barline an insertion takes when no note of its base revision lies between them. The model checks that too.
 - Which step of a correction is blamed for an overflow, and the order of its own insertions among themselves. The model checks both.
 - The test client's `begin`, `end` and `cancel`.
 - That an older server's data opens unchanged, and where later insertions go in it.

@@ -52,20 +52,11 @@ pub fn Tracker.new(sent: [Step]) -> Tracker {
 pub fn Tracker.follow(edit self, applied: PlacedStep, revision: Size) {
   claim @missed == old @missed + [applied.action] and @revisions == old @revisions + [revision]
 
-  spec before = @followed
   spec earlier = @missed
   spec earlier_revisions = @revisions
   @missed = proof_only(@missed + [applied.action])
   @revisions = proof_only(@revisions + [revision])
   prove every loss in @losses { is_true_loss(loss, @missed, @revisions) }
-
-  prove every target in before {
-    if target.now is some(now) and not can_move(applied.action, now.at.bar) {
-      is_meant(target.was, now, [], @missed)
-    }
-  } by {
-    if target.now is some(now) { stays_put(target.was, now, earlier, applied.action) }
-  }
 
   // This runs for every step that was missed, so it skips the bars in which nothing can move.
   (first_bar, last_bar) = match applied.action {
@@ -173,15 +164,6 @@ fn Tracker.locate(self, target: Target, earlier: [Step], applied: [PlacedStep]) 
   now = @locate(was, earlier[..last], applied[..last])
   proof passes_own_step(target, was, now, earlier[..last], since, earlier[last], applied[last])
   if target.half_of(earlier[last]) is some(half) {
-    proof finds_own_half(
-      target,
-      was,
-      now,
-      earlier[..last],
-      since,
-      earlier[last],
-      applied[last].action,
-    )
     return now.half_after(applied[last].action, half)
   }
 

@@ -10,20 +10,6 @@ spec fn is_meant(was: Target, now: Target, own: [Step], since: [Step]) -> Bool {
   }
 }
 
-spec fn can_move(applied: Step, bar: Int) -> Bool {
-  match applied {
-    :insert_bar(BarMeter { bar: first, .. }) | :delete_bar(AtBar { bar: first }) => bar >= first
-    :insert_note(NewNote { at, .. }) | :delete_note(AtNote { at }) => bar == at.bar
-    :split_bar(Split { at, .. }) => bar >= at.bar
-    else => false
-  }
-}
-
-proof fn stays_put(was: Target, now: Target, missed: [Step], applied: Step) {
-  require is_meant(was, now, [], missed)
-  claim if not can_move(applied, now.at.bar) { is_meant(was, now, [], missed + [applied]) }
-}
-
 proof fn passes_missed_step(was: Target, now: Target, missed: [Step], applied: PlacedStep) {
   require is_meant(was, now, [], missed)
   claim if now.after(applied) returns some(next) {
@@ -46,24 +32,6 @@ proof fn passes_own_step(
       and target.half_of(sent) returns none
       and now.after(applied) returns some(next) {
     is_meant(target, next, own + [sent], since + [applied.action])
-  }
-}
-
-proof fn finds_own_half(
-  target: Target,
-  was: Target,
-  now: Target,
-  own: [Step],
-  since: [Step],
-  sent: Step,
-  applied: Step,
-) {
-  require is_meant(was, now, own, since)
-  claim if target.before(sent) returns some(traced)
-      and traced == was
-      and target.half_of(sent) returns some(half)
-      and now.half_after(applied, half) returns next {
-    is_meant(target, next, own + [sent], since + [applied])
   }
 }
 

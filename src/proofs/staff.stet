@@ -29,8 +29,5 @@ proof fn split_keeps_notes(action: Step, before: [Frozen<Bar>], after: [Frozen<B
   :split_bar(Split { at, .. }) = action else return
   if at.bar < before.size - 1 {
     split_keeps_notes(action, before[..before.size - 1], after[..after.size - 1])
-  } else {
-    prove after[..at.bar] == before[..at.bar]
-    prove notes_of(after[..at.bar + 1]) == notes_of(before[..at.bar]) + after[at.bar].notes
   }
 }

@@ -122,42 +122,42 @@ Each message is one line of JSON. A request may take 32,768 bytes, and needn't w
 **For every score,** on the server and in the test client:
 - No bar holds more than its length, and no score passes its limits on bars, notes or slurs.
 - Every slur joins a note that's in the score to a later one, and neither is a rest. No two join the same pair.
-- Every valid edit is accepted. Any other changes nothing, and applying one never panics. A correction is valid if each step keeps the other rules in turn, and no bar is overfull after the last.
+- Every valid edit is accepted, and any other changes nothing. A correction is valid if each step keeps the other rules in turn, and no bar is overfull after the last.
 - Each step of an accepted edit does what it asked, and changes no other bar, meter or note.
 - A step leaves each slur on the same two notes. It loses a slur only if it removes it, or one of its notes is deleted or becomes a rest.
 - A split leaves the same notes in the same order, and loses no slur.
 
 **For every edit that's submitted,** from any revision:
 - If it's applied, it makes one revision with all of its steps, in order. If it's refused, the score and the history stay as they were.
-- Each applied step names the very bars and notes that its author was looking at, or that their earlier steps made, and has the pitch, length or meters that they sent. A `delete_bar` or `set_meter` never lands on just a part of the bar that they saw. An insertion has each surviving bar or note of the base revision on the side that its author put it.
-- It's refused only if its id was used for another edit, its base doesn't exist, something that it names was deleted or split in the revision that the refusal gives, or it isn't valid on the latest score. An overflow has the right figures, which for a correction are the first overfull bar's. For any other reason, a correction's `step` is one that fails after all those before it have applied.
-- Once it has been answered, sending its id again changes nothing, and the same edit gets the same answer.
-- The answer that's handed to its author's connection has the revision or the reason that was decided, and comes from a change that the store has finished saving.
+- Each applied step names the very bars and notes that its author was looking at, or that their earlier steps made, and has the pitch, length or meters that they sent. A `delete_bar` or `set_meter` never lands on just a part of the bar that they saw.
+- The base revision's bars and notes that are still there stay on the side of an insertion that its author saw them on.
+- It's refused only if its id was used for another edit, its base doesn't exist, something that it names was deleted or split in the revision that the refusal gives, or it isn't valid on the latest score.
+- An overflow has the right figures, which for a correction are the first overfull bar's. For any other reason, a correction's `step` is one that fails after all those before it have applied.
+- Once it has been answered, sending its id again under the same name changes nothing, and the same edit gets the same answer.
+- Its answer has the revision or the reason that was decided, and is only sent once that has been saved.
 
-**For the server and its clients:**
-- Once the server has loaded its score, every change keeps it the one that the history replays to.
+**For the server and the test client:**
+- Once the server has started, its score stays the one that its saved edits make, in order.
 - No revision or answer is ever changed or removed, and no edit has two revisions. Each save checks these as well.
 - A client that's given a snapshot has the server's score. So does one that's given the changes since its own revision, in order. It accepts each of those, and refuses one that's repeated or early.
 
 src/meaning.stet and src/origins.stet define "valid", "what it asked" and "the same note". They're part of these claims, as are the spec functions beside the code.
 
 ### Where the proofs stop
-- They take the store on trust: its tables, and that what it has saved survives a crash.
-- A start is proved in two parts: the replay gives the history's score, and the history can't change until a score is loaded. That `load_score` stores that replay's result is only tested.
-- That an edit is decided on the store's own state, and not on a copy that's thrown away, is only tested. package.stet forbids rolling a change back.
-- When a correction splits a bar, and then deletes a half or sets its meter, that the split fell in the bar that was followed is checked on every call.
-- They assume that the saved history replays, as every one that this code writes does. Each start checks that, and stops if it doesn't.
-- Apart from applying an edit to a score, they're about calls that return, so they don't rule out a panic or a hang.
-- src/convergence.stet hands a client its snapshot and changes directly. That a connection sends them all, in order, and that they survive being written as JSON, is only tested.
+- They don't promise an answer, since they don't rule out a panic, a hang, or running out of memory or disk. Only the code that changes a score's bars and slurs is proved never to panic. That leaves out the server's transforming of an edit, and its handling of a correction.
+- They begin once a request has been read, and end before a message is written. Reading and writing JSON is only tested. So is that a connection sends the right snapshot, and then every change in order.
+- They don't promise that the server starts, and a full one may not (see REVIEWS.md). Each start checks that the saved edits still apply, and stops if they don't. Replaying them is proved to give the right score, but that the server then uses that score is only tested.
+- They trust Stet's store to keep what it has saved, even through a crash. That an edit is made to the stored score, and not to a copy that's thrown away, is only tested.
+- If a correction splits a bar, and then deletes a half or sets its meter, the proof needs the split to have landed in that same bar. That's checked on every call.
 
 ### What's only tested
 - That clients converge and catch up over a network, that the test client resends, that confirmed edits survive a crash, and that a crash leaves all of a correction or none. These are tried under simulated faults, and by a second client in test/.
 - That digests tell histories apart, and the wording of refusals.
 - The order of the slurs after bars or notes have been edited, and which reason is given when several are true. A model that gives each note an id checks these, along with every score and answer.
-- Where an insertion goes among deleted neighbors and insertions that its author hadn't seen, and so that one put before a note or bar comes out before one put after it. Which of two insertions at one position goes first is proved for one missed edit at a time, given how many deleted neighbors follow each. Counting those is only tested. The model checks the whole order, across restarts, and another test checks it against what each author saw.
+- Where an insertion goes among deleted neighbors and insertions that its author hadn't seen, and so that one put before a note or bar comes out before one put after it. Which of two insertions at one position goes first is proved only for a single edit that missed one step, and only if their deleted neighbors were counted rightly. The model checks the whole order, across restarts, and another test checks it against what each author saw.
 - Which side of a new barline an insertion takes when no note of its base revision lies between them. The model checks that too.
 - Which step of a correction is blamed for an overflow, and the order of its own insertions among themselves. The model checks both.
-- The test client's `begin`, `end` and `cancel`.
+- How the test client reads its commands, including `begin`, `end` and `cancel`, which base it gives an edit, and what it prints.
 - That an older server's data opens unchanged, and where later insertions go in it.
 - That the test client outlasts an outage or gives up in time, and that clients which stop reading leave memory for edits.
 - Speed at full size, and after many deletions, by the scripts in slow/, which the gate doesn't run.

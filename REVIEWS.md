@@ -1,5 +1,35 @@
 # Reviews
 
+## 2027-01-07, at 605583e
+Two bugs, both of a large score under a tight memory limit. I found no wrong score, and no lost or doubled edit. The code hasn't changed since the review below, so its bugs are still open.
+
+### Bugs, worst first
+Both begin the same way. Serve an empty folder with `STET_MEMORY=64M`. As `a`, make each edit from the latest revision, with that number as its id. For each B from 0 to 9,999, send a correction of `insert_bar B 4/4` and then `insert_note B.0 C4 1/32` 32 times. Send `add_slur B.0 B.5` and `add_slur B.1 B.5` for each B, in 80 corrections of 250 steps. Then keep sending `set_pitch 0.0 D4`.
+
+1. **A restart can put a working server out of use, long before it's full.** This goes beyond bug 1 below, which only covers one that has filled its memory.
+   - Input: stop the server with SIGTERM at revision 20,000, 30,000 or 40,000, and start it as before. It had applied every edit, though it had logged that over 60% of its memory was in use.
+   - Right answer: it starts and takes edits, as it did just before the stop. Left running, it took them until revision 94,141. NOTES.md only asks for more memory for an older server's data.
+   - What it did: from 40,000, each start printed `error: memory is full, so nothing was saved` and exited with 1. From 20,000 or 30,000, it started and sent the score, but applied none of 100 edits, which ended as in bug 2. With 72M, all three opened at the same revision and digest, and took edits.
+   - It also happens without the slurs. That server filled at revision 128,383, but a copy of its folder from revision 80,000 wouldn't start.
+2. **With many slurs, a full server resets the connection instead of answering `unavailable`.**
+   - Input: go on with no restart until an edit gets `unavailable`. Then reconnect, and send a `set_pitch`, a `delete_bar` or a correction.
+   - Right answer: `unavailable` each time. NOTES.md says that once the memory is full, "new edits get `unavailable`", and the test client prints that error's message.
+   - What it did: all 60 edits got a TCP reset and no message. In the same state after a restart, the server logged `task stopped: Memory` with a stack trace. The test client blamed the connection ("can't reach the server: the session was reset, or its peer didn't read anything for too long"), and gave up after four minutes.
+
+### For the owner to decide
+1. **In the test client, a position read from `show` can land on another note, and be "applied".** Each edit's answer catches the client up, and the next line is made from there. Take three bars of C4, D4 and E4, and `show` them. Someone else sends `insert_bar 0 4/4`. Paste `set_pitch 2.0 F4` and `set_pitch 1.0 G4`. The first changes the E4, but the second changes the C4, and not the D4. The other's change is printed in between, and `begin` or `offline` avoids it. The reverse happens after `begin`, `sync` and `show`, since the steps keep the positions from `begin`. Is that near enough to rule 5?
+2. **A mistyped `begin` sends a correction's steps one at a time.** After `begn`, a `delete_note` was applied, and the `insert_note` that was to replace it was refused. The client reported the line and exited with 2, as NOTES.md says. Should it stop sending edits after any line that isn't a command?
+
+### What else I tried
+- Older servers' data. I built 489d6ed, 3fd09bc, 85d0ecc and aaf9b65, and passed 259 folders through some of them in turn, and then to today's server. Every change, digest and resent answer was the same after each upgrade. Folders that the last three had filled at 32M, with a small score, opened at 32M.
+- About 100,000 random edits in those folders, from any revision, against a new model. Over 3,000 were corrections of 40 or 256 steps that applied from an old revision. Scores, acceptances and failing steps all matched.
+- Fourteen kills and stops just after the store began to rewrite a log of 150 to 740 MB. Nothing confirmed was lost, and each resend applied once.
+- A data folder that was reached through a link, or removed or replaced while in use. Edits got `unavailable` at once when it was removed, and within two seconds when it was replaced. A log that was overwritten in place went unnoticed until the next start, which refused it as damaged.
+- Four test clients through a proxy that cut their connections 791 times, at random bytes. Each edit applied once, and all had the same score. Also a server restored from a backup under a client, and commands with CRLF, a byte order mark or huge numbers.
+- 2,000 listeners, 1,000 clients racing to fill one bar, pipelined and half-closed connections, and the limits in NOTES.md on connections, silence and unfinished lines. A catch-up of 440 MB held up no edit.
+
+I didn't try a disk that's really full, or the store's backup tool.
+
 ## 2027-01-06, at c6a2f6e
 Two bugs, both of a full server that won't start again. I found no wrong score or answer.
 

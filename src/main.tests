@@ -7,7 +7,7 @@ import server/scenarios {
 }
 import ./helpers { edit_of }
 import ./protocol { Hello, Message, Name, Refused, Request, Revision, Submission, Version }
-import ./refusals { Overflow, Refusal }
+import ./refusals { Deletion, Overflow, Refusal }
 import ./shorthand { edit_text }
 
 with scenarios
@@ -927,5 +927,70 @@ test "when a bar is split and deleted at once, all of its notes stay or none" {
     } else {
       expect split.last() == "refused b: the bar was deleted in revision 6" and bar_count == 1
     }
+  })
+}
+
+const two_full_bars = "[insert_bar 0 4/4; insert_note 0.0 C4 1/4; insert_note 0.1 D4 1/4; "
+  + "insert_note 0.2 E4 1/4; insert_note 0.3 F4 1/4; "
+  + "insert_bar 1 4/4; insert_note 1.0 G4 1/2; insert_note 1.1 A4 1/2]"
+
+fn split_in(revision: Revision) -> Refusal { :bar_split(Deletion { revision }) }
+
+test "a split that missed another split of its bar is refused, even across a restart" {
+  with_server(() => {
+    join("ann")
+    _ = apply_all("a", [(0, two_full_bars), (1, "split_bar 0.3 3/4 1/4")])
+    before = shown_to_newcomer()
+    expect refusal_to_ann("b", 1, "split_bar 0.3 3/4 1/4") == (split_in(2), none)
+    expect refusal_to_ann("c", 1, "split_bar 0.1 1/4 3/4") == (split_in(2), none)
+    expect refusal_to_ann("d", 1, "[set_pitch 1.0 B4; split_bar 0.1 1/4 3/4]")
+      == (split_in(2), some(1))
+    expect shown_to_newcomer() == before
+
+    join("bob")
+    expect apply_all("e", [(1, "split_bar 1.1 2/4 2/4")]) == "3 ann: split_bar 2.1 2/4 2/4"
+    expect receive("bob") == ["3 ann: split_bar 2.1 2/4 2/4"]
+    _ = apply_all("f", [(2, "[split_bar 0.1 1/4 2/4; split_bar 1.1 1/4 1/4]")])
+    expect shown_to_newcomer() == """
+      revision 4
+      bar 0 1/4 C4:1/4
+      bar 1 1/4 D4:1/4
+      bar 2 1/4 E4:1/4
+      bar 3 1/4 F4:1/4
+      bar 4 2/4 G4:1/2
+      bar 5 2/4 A4:1/2
+
+      """
+
+    scenarios.kill()
+    start([])
+    expect receive("ann") == []
+    join("ann")
+    new_bar =
+      "[insert_bar 6 4/4; insert_note 6.0 B4 1/4; insert_note 6.1 C5 1/4; insert_note 6.2 D5 1/4]"
+    last = apply_all("g", [
+      (4, new_bar),
+      (5, "delete_note 6.2"),
+      (6, "split_bar 6.1 1/4 1/4"),
+      (7, "delete_note 7.0"),
+    ])
+    expect last == "8 ann: delete_note 7.0"
+    expect refusal_to_ann("h", 5, "split_bar 6.2 2/4 2/4")
+      == (:note_deleted(Deletion { revision: 6 }), none)
+    expect refusal_to_ann("i", 5, "split_bar 6.1 1/4 3/4") == (split_in(7), none)
+  })
+}
+
+test "of two splits of one bar at once, just one applies" {
+  with_server(() => {
+    join("ann")
+    _ = apply_all("a", [(0, two_full_bars)])
+    names: List<Name> = ["bob", "cy"]
+    for name in names { join(name) }
+    request = submit("a", 1, "split_bar 0.3 3/4 1/4")
+    replies = simulate(only: [], () => tasks.map(names, name => send(name, request)))
+    [change] = receive("ann") else panic("Ann should hear of exactly one change")
+    expect replies.sorted()
+      == [[change, "applied a as 2"], [change, "refused a: the bar was split in revision 2"]]
   })
 }

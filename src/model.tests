@@ -195,8 +195,8 @@ fn Model.ids_named_by(self, action: Step) -> List<Int> {
     :insert_note(NewNote { at, .. })
       | :delete_note(AtNote { at })
       | :set_pitch(NewPitch { at, .. })
-      | :set_length(NewLength { at, .. })
-      | :split_bar(Split { at, .. }) => [@id_or_end(at)]
+      | :set_length(NewLength { at, .. }) => [@id_or_end(at)]
+    :split_bar(Split { at, .. }) => [@id_or_end(at), @uncut_id(at.bar)]
     :add_slur(Slur { from, to }) | :remove_slur(Slur { from, to }) => [
       @id_or_end(from),
       @id_or_end(to),

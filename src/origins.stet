@@ -121,8 +121,10 @@ pub spec fn is_same_edit(original: Step, moved: Step, missed: [Step]) -> Bool {
       now.ticks == was.ticks and is_same_note(was.at, now.at, missed)
     (:add_slur(was), :add_slur(now)) | (:remove_slur(was), :remove_slur(now)) =>
       is_same_note(was.from, now.from, missed) and is_same_note(was.to, now.to, missed)
-    (:split_bar(was), :split_bar(now)) =>
-      now.first == was.first and now.second == was.second and is_same_note(was.at, now.at, missed)
+    (:split_bar(was), :split_bar(now)) => now.first == was.first
+      and now.second == was.second
+      and is_same_note(was.at, now.at, missed)
+      and is_same_bar(was.at.bar, now.at.bar, missed)
     else => false
   }
 }
@@ -177,7 +179,11 @@ pub spec fn holds_gap(bar: Size, was: Place, missed: [Step]) -> Bool {
 }
 
 spec fn whole_bar_of(action: Step) -> Size? {
-  if action is :delete_bar(AtBar { bar }) | :set_meter(BarMeter { bar, .. }) { bar } else { none }
+  match action {
+    :delete_bar(AtBar { bar }) | :set_meter(BarMeter { bar, .. }) => bar
+    :split_bar(Split { at, .. }) => at.bar
+    else => none
+  }
 }
 
 spec fn names_bar(action: Step, target: Int) -> Bool {
@@ -320,6 +326,7 @@ pub spec fn is_meant_step(original: Step, moved: Step, own: [Step], since: [Step
       and now.second == was.second
       and is_meant_note(was.at, now.at, own, since)
       and is_meant_note_gap(was.at, now.at, own, since)
+      and is_meant_bar(was.at.bar, now.at.bar, own, since)
     else => false
   }
 }

@@ -1,8 +1,7 @@
 # Notes
 
 ## Open questions about the spec
-1. What should `delete_bar` or `set_meter` do if someone has split that bar since its author saw it? For now it's refused, with the new code `bar_split` and the split's `revision`. Neither half is the bar that they were looking at (rule 5): deleting one would leave notes that they meant to delete, and their meter was meant for all of the notes.
-2. Should a split be refused if someone has split the same bar since its author saw it? For now it follows its note, as other edits do, and sets the meters on both sides of its own barline. So two splits at one note both apply, and leave an empty bar between them.
+None.
 
 ## Rules that must always hold
 1. Once messages settle, everyone has an identical score, including those who were away.
@@ -15,6 +14,8 @@
 8. A correction applies whole and once, or not at all. Nobody ever sees a part of one.
 9. A split changes no note's pitch or length, nor the order of the notes, and every slur stays on its two notes.
 10. Until a bar is split, every answer and digest is as it was before there were splits, and saved data opens as it was.
+11. A split only ever applies to the whole bar that I was looking at, so it never adds a bar or a beat that I didn't ask for.
+12. Saved data opens with the same score, revisions, digests and answers, even where two splits of one bar both applied.
 
 ## Other rules
 - One server holds one score, which is a single line of music with no chords.
@@ -22,7 +23,6 @@
 - Notes never stretch a bar. An edit may correct its meter, if its notes still fit.
 - A split's barline goes directly before its note, so deleted notes just before that one stay in the first bar. An insertion that missed the split goes into the bar that has the note it was put before, deleted or not. One at the old bar's end goes at the second bar's end. It's refused only if that bar can't take it or has been deleted.
 - A new bar that missed a split never comes between its two bars.
-- If my correction splits a bar, and then deletes either half or sets its meter, that step is refused as `bar_split` if someone else has split the same bar meanwhile, at any note.
 - There are no accounts, so anyone who can reach the port may edit under any name.
 - Data from a server that didn't keep the places of deleted notes and bars opens with the same score, revisions, digests and answers. For placing later insertions, each change that it saved counts as made from the revision just before it. It can take a tenth more memory than it did, so if it had filled the memory, raise `STET_MEMORY` by that much or more. Going back to that server may take a backup.
 - Deleting and entering the same note thousands of times doesn't slow later edits from the latest revision, and slows a start no more than as many other edits would.
@@ -30,7 +30,7 @@
 - A meter has 1 to 64 beats, and its unit is a power of two up to 64. A length has to be a whole number of ticks, so triplets, quintuplets and septuplets can be written, but not elevenths.
 - A position over 10,000 is a bad request, and not a refusal, in a correction's step too.
 - Slurs may overlap and nest, but no two join the same pair of notes.
-- If an edit could be refused for several reasons, the earliest deletion of something that it names comes first. A slur's first note is checked before its second, and an overflow comes before the limit on notes. Of two deletions in one correction, the earlier step's comes first. For `delete_bar` and `set_meter`, a split of the bar ranks as a deletion.
+- If an edit could be refused for several reasons, the earliest deletion of something that it names comes first. A slur's first note is checked before its second, and an overflow comes before the limit on notes. Of two deletions in one correction, the earlier step's comes first. For `delete_bar`, `set_meter` and `split_bar`, a split of the bar ranks as a deletion.
 - In a correction, even one of one step, the limit on notes comes before an overflow. Its "first" overfull bar is the one nearest the start of the score.
 - A correction of one step stays a correction, so it's a different edit from that step alone.
 - A refusal is final for that id. To try again, send the edit under a new one.

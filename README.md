@@ -76,7 +76,7 @@ The server applies edits in the order that they arrive, and transforms each by t
 
 It's refused with the first of these that's true: `no_such_bar` or `no_such_note`; `too_many_bars`; `overflow`, with the figures of the first bar that doesn't fit.
 
-A split follows its note, as other edits do. Edits that missed a split follow their notes into either bar, and an insertion at the old bar's end goes at the end of the second. But a `delete_bar` or `set_meter` that was meant for the whole bar is refused as `bar_split`, with the split's `revision`.
+A split follows its note, as other edits do. Edits that missed a split follow their notes into either bar, and an insertion at the old bar's end goes at the end of the second. But a `delete_bar`, a `set_meter` or another `split_bar`, at any note, was meant for the whole bar. It's refused as `bar_split`, alone or as a step, with the `revision` of the earliest split that it missed. A correction may still split its own halves.
 
 **To apply one in your client,** give the bar `at.bar` the meter `first`, and insert a bar in the meter `second` directly after it. Move the notes from `at.note` on into the new bar. Keep every slur. If you hold slurs by position, an end that moved is now in bar `at.bar + 1`, with `at.note` taken from its note's number, and an end in any later bar has 1 added to its bar's.
 
@@ -129,7 +129,7 @@ Each message is one line of JSON. A request may take 32,768 bytes, and needn't w
 
 **For every edit that's submitted,** from any revision:
 - If it's applied, it makes one revision with all of its steps, in order. If it's refused, the score and the history stay as they were.
-- Each applied step names the very bars and notes that its author was looking at, or that their earlier steps made, and has the pitch, length or meters that they sent. A `delete_bar` or `set_meter` never lands on just a part of the bar that they saw.
+- Each applied step names the very bars and notes that its author was looking at, or that their earlier steps made, and has the pitch, length or meters that they sent. A `delete_bar`, `set_meter` or `split_bar` never lands on just a part of the bar that they saw.
 - The base revision's bars and notes that are still there stay on the side of an insertion that its author saw them on.
 - It's refused only if its id was used for another edit, its base doesn't exist, something that it names was deleted or split in the revision that the refusal gives, or it isn't valid on the latest score.
 - An overflow has the right figures, which for a correction are the first overfull bar's. For any other reason, a correction's `step` is one that fails after all those before it have applied.
@@ -148,7 +148,7 @@ src/meaning.stet and src/origins.stet define "valid", "what it asked" and "the s
 - They begin once a request has been read, and end before a message is written. Reading and writing JSON is only tested. So is that a connection sends the right snapshot, and then every change in order.
 - They don't promise that the server starts, and a full one may not (see REVIEWS.md). Each start checks that the saved edits still apply, and stops if they don't. Replaying them is proved to give the right score, but that the server then uses that score is only tested.
 - They trust Stet's store to keep what it has saved, even through a crash. That an edit is made to the stored score, and not to a copy that's thrown away, is only tested.
-- If a correction splits a bar, and then deletes a half or sets its meter, the proof needs the split to have landed in that same bar. That's checked on every call.
+- For a split in a correction, the server finds the note and the whole bar separately, and the proof needs that note to be in that bar. That's checked on every call, and again if a later step deletes a half, sets its meter or splits it.
 
 ### What's only tested
 - That clients converge and catch up over a network, that the test client resends, that confirmed edits survive a crash, and that a crash leaves all of a correction or none. These are tried under simulated faults, and by a second client in test/.

@@ -83,8 +83,9 @@ try:
     splits = correction([split(0, note) for note in reversed(range(MAX_STEPS))])
     reply = timed("the most splits", lambda: ann.submit("splits", before_slurs, splits))
     assert reply["type"] == "applied", reply
-    reply = timed("a split that missed them", lambda: ann.submit("last", before_slurs, split(0, 255)))
-    assert reply["type"] == "applied", reply
+    code = timed("a split that missed them", lambda: refusal("last", before_slurs, split(0, 255)))
+    assert code == "bar_split", code
+    submit_all([split(MAX_STEPS, 0)])
     submit_all([correction([NEW_BAR] * (MAX_STEPS - 1))])
 
     server.kill()

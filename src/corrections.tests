@@ -76,13 +76,19 @@ test "a position past the end of a first half doesn't reach into the second" {
     == "step 1: there's no such note"
 }
 
-test "a half isn't deleted or given a meter if someone else has split its bar too" {
+test "a bar isn't split if someone else has split it, even at a note that an earlier step inserted" {
   missed = "split_bar 0.0 1/4 2/4"
   half = each(0, 1)
-  expect outcome(missed, "{own_split}; {each("delete_bar {half}", "set_meter {half} 3/4")}")
+  later = each("delete_bar {half}", "set_meter {half} 3/4", "set_pitch {half}.0 E4")
+  expect outcome(missed, "{own_split}; {later}") == "step 0: the bar was split in revision 2"
+  expect outcome(missed, "insert_note 0.1 E4 1/4; {own_split}")
     == "step 1: the bar was split in revision 2"
-  expect outcome(missed, "{own_split}; set_pitch {half}.0 E4")
-    == "split_bar 1.1 2/4 2/4; set_pitch {half + 1}.0 E4"
+}
+
+test "a correction may split its own halves, after a split of another bar" {
+  missed = "insert_bar 0 2/4; insert_note 0.0 G4 1/4; split_bar 0.0 1/4 1/4"
+  expect outcome(missed, "{own_split}; split_bar 1.0 1/4 1/4; split_bar 0.0 1/4 1/4")
+    == "split_bar 2.1 2/4 2/4; split_bar 3.0 1/4 1/4; split_bar 2.0 1/4 1/4"
 }
 
 test "a split counts as setting the meter of both its bars, and of no other" {

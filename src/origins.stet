@@ -343,8 +343,9 @@ pub spec fn is_same_correction(sent: [Step], applied: [Step], missed: [Step]) ->
 pub spec fn deletes_meant(applied: Step, original: Step, own: [Step], missed: [Step]) -> Bool {
   match applied {
     :delete_bar(AtBar { bar }) => match original {
-      :delete_bar(AtBar { bar: seen }) | :set_meter(BarMeter { bar: seen, .. }) =>
-        bar_origin(bar, missed) is some(was) and bar_origin(seen, own) == was
+      :delete_bar(_) | :set_meter(_) | :split_bar(_) => whole_bar_of(original) is some(seen)
+        and bar_origin(bar, missed) is some(was)
+        and bar_origin(seen, own) == was
       :insert_note(NewNote { at, .. }) => any was: Place {
         is_same_note_gap(was, at, own) and holds_gap(bar, was, missed)
       }

@@ -7,7 +7,7 @@ pub type Refusal =
   | overflow(Overflow)
   | bar_deleted(Deletion)
   | note_deleted(Deletion)
-  | bar_split(Deletion)  // Only `delete_bar` and `set_meter` need their bar to be whole.
+  | bar_split(Deletion)  // `delete_bar`, `set_meter` and `split_bar` need their bar whole.
   | id_reused
   | no_such_revision
   | no_such_bar

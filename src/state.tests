@@ -119,8 +119,17 @@ test "an edit that missed a split follows its note, or a later bar" {
     == "bar 0 1/4 C4:1/4; bar 1 2/4 D#4:1/4; bar 2 2/4 E4:1/4 F4:1/4; slur 0.0 1.0"
 }
 
-test "a bar that has been split isn't deleted or given a meter by someone who saw it whole" {
-  expect race(["split_bar 0.{each(0, 1)} 2/4 2/4", each("delete_bar 0", "set_meter 0 4/4")])
+test "a bar that has been split isn't deleted, given a meter or split by someone who saw it whole" {
+  late = each("delete_bar 0", "set_meter 0 4/4", "split_bar 0.{each(0..=2)} 2/4 2/4")
+  expect race(["split_bar 0.{each(0, 1)} 2/4 2/4", late]) == "the bar was split in revision 7"
+}
+
+test "a split is refused for the earliest split of its bar, whatever became of the halves" {
+  var state = opened_state()
+  expect state.refusal_of(6, "split_bar 0.1 3/4 3/4") is none
+  later = each("delete_bar AT", "delete_note AT.0", "split_bar AT.0 3/4 3/4")
+  expect state.refusal_of(7, later.replace("AT", "{each(0, 1)}")) is none
+  expect state.refusal_of(6, "split_bar 0.{each(0, 1)} 1/4 1/4")
     == "the bar was split in revision 7"
 }
 
@@ -148,7 +157,7 @@ test "deleting one half refuses only the edits to that half" {
   half = each(0, 1)
   expect state.refusal_of(6, "split_bar 0.1 3/4 3/4") is none
   expect state.refusal_of(7, "delete_bar {half}") is none
-  line = each("set_pitch AT A4", "insert_note AT A4 1/4", "split_bar AT 1/4 1/4")
+  line = each("set_pitch AT A4", "insert_note AT A4 1/4")
   expect state.refusal_of(6, line.replace("AT", "0.{half}")) == "the bar was deleted in revision 8"
   expect state.refusal_of(6, line.replace("AT", "0.{1 - half}")) is none
 }
@@ -156,7 +165,7 @@ test "deleting one half refuses only the edits to that half" {
 test "a split follows its note, and is judged on the latest score" {
   split = "split_bar 0.1 1/4 2/4"
   expect race(["delete_bar 1", "delete_note 0.0", split]) == "bar 0 1/4; bar 1 2/4 D4:1/4"
-  expect race(["delete_bar 1", split, split]) == "bar 0 1/4 C4:1/4; bar 1 1/4; bar 2 2/4 D4:1/4"
+  expect race(["delete_bar 1", split, split]) == "the bar was split in revision 8"
   expect race(["delete_note 0.1", split]) == "the note was deleted in revision 7"
   expect race(["insert_note 0.1 G4 1/8", split]) == "the bar would overflow by 1/8 of a whole note"
 }

@@ -10,7 +10,7 @@ pub type Kind = bar | note | bar_gap | note_gap
 // A bar, or a gap between bars, has 0 for its note. A gap's `deleted_after` is as in a Gap.
 pub data Target { kind: Kind, at: Place, deleted_after: Size = 0 }
 
-// Returns the two ends of a slur, or any other step's one target twice.
+// Returns a slur's two ends, a split's note and its bar, or any other step's one target twice.
 pub fn targets_of(step: Step) -> (Target, Target) {
   only = match step {
     :insert_bar(BarMeter { bar, .. }) => Target { kind: :bar_gap, at: Place { bar, note: 0 } }
@@ -21,8 +21,9 @@ pub fn targets_of(step: Step) -> (Target, Target) {
     :insert_note(NewNote { at, .. }) => Target { kind: :note_gap, at }
     :delete_note(AtNote { at })
       | :set_pitch(NewPitch { at, .. })
-      | :set_length(NewLength { at, .. })
-      | :split_bar(Split { at, .. }) => Target { kind: :note, at }
+      | :set_length(NewLength { at, .. }) => Target { kind: :note, at }
+    :split_bar(Split { at, .. }) =>
+      return (Target { kind: :note, at }, Target { kind: :bar, at: Place { ..at, note: 0 } })
     :add_slur(Slur { from, to }) | :remove_slur(Slur { from, to }) =>
       return (Target { kind: :note, at: from }, Target { kind: :note, at: to })
   }
@@ -40,7 +41,13 @@ pub fn aimed_at(step: Step, at: Place, to: Place) -> Step {
     :delete_note(_) => :delete_note(AtNote { at })
     :set_pitch(fields) => :set_pitch(NewPitch { ..fields, at })
     :set_length(fields) => :set_length(NewLength { ..fields, at })
-    :split_bar(fields) => :split_bar(Split { ..fields, at })
+    :split_bar(fields) => {
+      if at.bar != to.bar {
+        panic("a split's note is in its bar, since nobody else has split that")
+      }
+
+      :split_bar(Split { ..fields, at })
+    }
     :add_slur(_) => :add_slur(Slur { from: at, to })
     :remove_slur(_) => :remove_slur(Slur { from: at, to })
   }

@@ -45,7 +45,10 @@ pub fn transform(pending: PlacedStep, applied: PlacedStep) -> PlacedStep? {
       :set_pitch(NewPitch { at: try follow_note(at, missed), pitch })
     :set_length(NewLength { at, ticks }) =>
       :set_length(NewLength { at: try follow_note(at, missed), ticks })
-    :split_bar(fields) => :split_bar(Split { ..fields, at: try follow_note(fields.at, missed) })
+    :split_bar(fields) => {
+      if follow_bar(fields.at.bar, missed) is none { return none }
+      :split_bar(Split { ..fields, at: try follow_note(fields.at, missed) })
+    }
     :add_slur(slur) => :add_slur(try follow_ends(slur, missed))
     :remove_slur(slur) => :remove_slur(try follow_ends(slur, missed))
   }

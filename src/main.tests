@@ -254,6 +254,23 @@ test "a server whose disk is full still starts, and sends the score" {
   })
 }
 
+test "after a power loss on a full disk, a server sends the score, and edits wait for room" {
+  with_server(() => {
+    write_opening()
+    set_disk_fault(:full, optional: true)
+    power_loss()
+    start([])
+    request = submit("a", 4, "delete_bar 0")
+    expect send("bob", hello("bob")) == ["bar of 1", "bar of 1", "snapshot 4", "synced 4"]
+    expect send("bob", request) == ["error unavailable"]
+
+    set_disk_fault(:ok)
+    scenarios.send_sigterm()
+    start([])
+    expect send("again", hello("bob") + request).last() == "applied a as 5"
+  })
+}
+
 test "nobody hears of an edit that couldn't be saved, and it can be sent again" {
   with_server(() => {
     write_opening()

@@ -271,6 +271,41 @@ test "after a power loss on a full disk, a server sends the score, and edits wai
   })
 }
 
+type Stop = clean | killed | power_cut
+
+fn restart(stop: Stop) {
+  match stop {
+    :clean => scenarios.send_sigterm()
+    :killed => scenarios.kill()
+    :power_cut => power_loss()
+  }
+
+  start([])
+}
+
+test "however it stops, and whenever the disk fills, a server comes back with its score and answers" {
+  with_server(() => {
+    write_opening()
+    var latest = 4
+    for round in 0..2 {
+      is_full = each(false, true)
+      set_disk_fault(if is_full { :full } else { :ok }, optional: true)
+      restart(each(Stop.all))
+
+      ann = "ann-{round}"
+      expect send(ann, hello("ann"))
+        == ["bar of 1", "bar of 1", "snapshot {latest}", "synced {latest}"]
+      expect send(ann, submit("opening-0", 0, "insert_bar 0 2/4")) == ["applied opening-0 as 1"]
+      expect send(ann, submit("opening-0", 0, "delete_bar 0"))
+        == ["refused opening-0: you've used that id for a different edit"]
+
+      answer = send(ann, submit("e{round}", 4, "set_pitch 0.0 E4")).last()
+      if not is_full { latest += 1 }
+      expect answer == if is_full { "error unavailable" } else { "applied e{round} as {latest}" }
+    }
+  })
+}
+
 test "nobody hears of an edit that couldn't be saved, and it can be sent again" {
   with_server(() => {
     write_opening()

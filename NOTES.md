@@ -16,6 +16,7 @@ None.
 10. Until a bar is split, every answer and digest is as it was before there were splits, and saved data opens as it was.
 11. A split only ever applies to the whole bar that I was looking at, so it never adds a bar or a beat that I didn't ask for.
 12. Saved data opens with the same score, revisions, digests and answers, even where two splits of one bar both applied.
+13. A server that could send me the score before it stopped can send it afterwards, with the same memory limit and disk.
 
 ## Other rules
 - One server holds one score, which is a single line of music with no chords.
@@ -36,7 +37,7 @@ None.
 - A refusal is final for that id. To try again, send the edit under a new one.
 - Using an id again for a different edit or base is refused as `id_reused`.
 - Several connections may use one name, and they then share its ids.
-- An edit may be based on any past revision, because no history or answer is ever dropped. Once they fill the memory or the disk, new edits get `unavailable`, and clients can still read.
+- An edit may be based on any past revision, because no history or answer is ever dropped. Once they fill the memory or the disk, new edits get `unavailable`. Clients can still read, and a resent edit still gets its answer, even after a restart.
 - There's no quota, since the server is for a team on a network that it trusts. One client can take every connection, or fill the memory with edits, even refused ones. About 560,000 edits fill 64 MB. An edit from an old revision holds up the others, by about 90 ms for each million revisions that it's behind. The longest correction takes up to 2 seconds for each million steps that it's behind.
 - A start replays the whole history before it listens. That takes under a second for 50,000 edits to 1,000 bars with 2,000 slurs, and about 15 seconds for each 100,000 edits to a score with 20,000 slurs. Each step of a correction counts as an edit, and in a score of 10,000 bars, every 10,000 corrections add most of a second.
 - A client has a minute to say hello, and after that may be silent for as long as it likes. It has 30 seconds to finish a line that it has begun. One that reads nothing for a minute while messages are waiting is disconnected.

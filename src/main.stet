@@ -9,7 +9,7 @@ import server/saved_state
 import ./client
 import ./protocol { Name }
 import ./session
-import ./state { database }
+import ./state { Replay, Startup, database }
 
 // Lets several engravers correct one score at once.
 type Command =
@@ -40,8 +40,7 @@ fn main() {
 fn serve(address: net.Address, folder: Path) {
   system.private_file_modes()
   with saved_state.Store = database.open_in(folder) {
-    state.load_score()
-    database.upkeep().run(() => listen(address))
+    with Startup = Replay.new() { database.upkeep().run(() => listen(address)) }
   }
 }
 

@@ -265,8 +265,7 @@ test "after a power loss on a full disk, a server sends the score, and edits wai
     expect send("bob", request) == ["error unavailable"]
 
     set_disk_fault(:ok)
-    scenarios.send_sigterm()
-    start([])
+    if each(true, false) { restart(:clean) } else { scenarios.wait(1m) }
     expect send("again", hello("bob") + request).last() == "applied a as 5"
   })
 }
@@ -328,6 +327,22 @@ test "a resent edit gets its first answer, even when the disk is full" {
     expect send("ann", submit("a", 4, "delete_bar 0")) == ["error unavailable"]
     expect send("again", hello("ann") + submit("opening-0", 0, "insert_bar 0 2/4")).last()
       == "applied opening-0 as 1"
+  })
+}
+
+test "several first edits after a start all apply, and a newcomer meanwhile gets a whole revision" {
+  with_server(() => {
+    write_opening()
+    restart(:clean)
+    heard = simulate(only: [], () => tasks.map_index(4, i => {
+      request = if i < 3 { submit("e{i}", 4, "insert_bar 2 4/4") } else { "" }
+      send("bob-{i}", hello("bob") + request)
+    }))
+
+    bar_count = heard[3].count(line => line.starts_with("bar"))
+    expect heard[3].has("snapshot {bar_count + 2}")
+    expect send("cy", hello("cy"))[2..]
+      == ["bar of 0", "bar of 0", "bar of 0", "snapshot 7", "synced 7"]
   })
 }
 

@@ -12,7 +12,7 @@ import ./protocol {
   max_request_size,
 }
 import ./refusals { StepRefusal }
-import ./state { Outcome, State, database }
+import ./state { Outcome, State, database, load_score, saved_score }
 
 // Changes are sent in batches of about this many bytes, since a stalled client keeps one in memory.
 const batch_size = 8 << 10
@@ -95,36 +95,54 @@ fn Session.respond(edit self, edit connection: listener.Connection, request: Req
 }
 
 fn submit(author: Name, submission: Submission) -> Message {
-  // **The author hears what was decided,** with its reason and figures,
+  // **The author hears what was decided,** with its reason and figures. That's a new answer, or one
+  // from the state that has been saved.
   claim if succeeds {
-    any State.submit(_, name, sent) returned outcome {
+    any save(name, sent) returned outcome {
       name == author and sent == submission and is_answer(result, submission.id, outcome)
     }
+      or any State.repeat_answer(asked, name, sent) returned some(outcome) {
+        name == author
+          and sent == submission
+          and is_answer(result, submission.id, outcome)
+          and any saved_state.Database<State>.state(_) returned saved {
+            identical(asked, saved.value)
+          }
+      }
   }
 
-  // and only once the store has saved that.
-  claim if succeeds {
-    any saved_state.Database<State>.change<Outcome>(_, _) returned outcome {
-      is_answer(result, submission.id, outcome)
-    }
-  }
-
-  outcome = database.change(
-    rules.no_caller(),
-    (state, _) => state.submit(author, submission),
-  ) catch e {
-    Log.line("can't save an edit: {e}")
-    fail Problem {
-      code: :unavailable,
-      message: "the edit may not have been saved, so send it again",
-    }
-  }
-
+  // A repeat is answered without a change, which a store that has no room may refuse.
+  outcome = database.state().repeat_answer(author, submission) else save(author, submission)
   match outcome {
     :applied(revision) => :applied(Applied { id: submission.id, revision })
     :refused(reason) => :refused(Refused { id: submission.id, reason, message: reason.explain() })
     :refused_step(StepRefusal { step, reason }) =>
       :refused(Refused { id: submission.id, reason, message: reason.explain(), step })
+  }
+}
+
+fn save(author: Name, submission: Submission) -> Outcome {
+  // It returns what was decided for this edit,
+  claim if succeeds {
+    any State.submit(_, name, sent) returned outcome {
+      name == author and sent == submission and outcome == result
+    }
+  }
+
+  // and only once the store has saved that.
+  claim if succeeds {
+    any saved_state.Database<State>.change<Outcome>(_, _) returned outcome { outcome == result }
+  }
+
+  {
+    load_score()
+    database.change(rules.no_caller(), (state, _) => state.submit(author, submission))
+  } catch e {
+    Log.line("can't save an edit: {e}")
+    fail Problem {
+      code: :unavailable,
+      message: "the edit may not have been saved, so send it again",
+    }
   }
 }
 
@@ -141,7 +159,7 @@ spec fn is_answer(reply: Message, id: Name, outcome: Outcome) -> Bool {
 
 // Sends the whole score, and returns its revision.
 fn send_score(edit connection: listener.Connection) -> Revision {
-  (revision, latest) = database.state().read(state => (state.revision(), state.score()))
+  (revision, latest) = saved_score()
   for bar in latest.staff.bars {
     connection.send(Message.bar(BarContents.of(bar.value)).line())
   }

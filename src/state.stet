@@ -81,7 +81,7 @@ pub State is saved_state.Stored {
       // **One score.** Once it's loaded, the score is always the one that the history replays to.
       proved require if before.is_valid() { after.is_valid() }
 
-      // Until then the history can't change, so it's still the one that `load_score` replayed.
+      // Until then the history can't change, so it's still the one that the start replayed.
       proved require if before.cache.row(score_key) is none {
         identical(after.history, before.history)
       }
@@ -89,16 +89,43 @@ pub State is saved_state.Stored {
   }
 }
 
-// Call this once the store is open, before anything else. A long history takes seconds to replay,
-// which is too long for a change.
-pub fn load_score() {
+// Holds the replayed score until the first edit moves it into the store. A store that has no room
+// may refuse every change, so a start makes none.
+pub shared port Startup = Replay { waiting, forget }
+
+pub type Replay { replayed: Replayed? }
+
+// Call this once the store is open. A long history takes seconds to replay, which is too long for a
+// change.
+pub fn Replay.new() -> Replay {
   replayed =
     database.state().replay_history() else panic("each edit in the history has applied before")
+  Replay { replayed }
+}
+
+fn Replay.waiting(self) -> Replayed? { @replayed }
+
+fn Replay.forget(edit self) { @replayed = none }
+
+// Call this before each change that submits an edit. Several sessions may do so at once.
+pub fn load_score() {
+  replayed = Startup.waiting() else return
   database.change(rules.no_caller(), (state, tx) => {
-    tx.allow_when_full()  // A server with no room for more edits can still send the score.
-    if state.cache.has(score_key) { panic("the score is loaded only once") }
-    state.load(replayed)
+    tx.allow_when_full()  // It adds nothing, and the edit that follows may free some memory.
+    if not state.cache.has(score_key) { state.load(replayed) }
   })
+
+  Startup.forget()  // Or else each bar that's edited would be in memory twice.
+}
+
+// Returns the latest saved revision, and its score.
+pub fn saved_score() -> (Revision, Frozen<Score>) {
+  saved = database.state()
+  if Startup.waiting() is some(replayed) and not saved.cache.has(score_key) {
+    return (saved.revision(), replayed.score)
+  }
+
+  (saved.revision(), saved.score())
 }
 
 // The rows of State's unsaved tables.
@@ -177,7 +204,7 @@ fn State.saved_steps(self, revision: Revision, take entry: Entry, recounts: [u32
 }
 
 pub fn State.score(self) -> Frozen<Score> {
-  @cache.get(score_key) else panic("the score is rebuilt at startup")
+  @cache.get(score_key) else panic("the score is loaded")
 }
 
 pub fn State.revision(self) -> Revision { @history.size() }
@@ -245,15 +272,25 @@ pub fn State.submit(edit self, author: Name, submission: Submission) -> Outcome 
   // An edit that's refused leaves the score and its history as they were.
   claim if result is not :applied(_) { identical(self, State { ..old self, receipts: @receipts }) }
 
+  if @repeat_answer(author, submission) is some(outcome) { return outcome }
   Submission { id, base, action } = submission
-  if @receipts.get((author, id)) is some(receipt) {
-    is_resent = receipt.base == base and receipt.action == action
-    return if is_resent { receipt.outcome } else { :refused(:id_reused) }
-  }
-
   outcome = @decide(author, submission)
   @receipts.insert((author, id), Receipt { base, action, outcome })
   outcome
+}
+
+// Returns none if the id hasn't been used.
+pub fn State.repeat_answer(self, author: Name, submission: Submission) -> Outcome? {
+  claim match @receipts.row((author, submission.id)) {
+    some(first) if first.base == submission.base and first.action == submission.action =>
+      result == first.outcome
+    some(_) => result == Outcome.refused(:id_reused)
+    none => result is none
+  }
+
+  receipt = try @receipts.get((author, submission.id))
+  is_resent = receipt.base == submission.base and receipt.action == submission.action
+  if is_resent { receipt.outcome } else { Outcome.refused(:id_reused) }
 }
 
 fn State.decide(edit self, author: Name, submission: Submission) -> Outcome {

@@ -1,0 +1,60 @@
+#!/usr/bin/env python3
+"""Fills the memory with histories of several shapes. Every kind of edit must then get a reply."""
+import itertools
+import os
+import shutil
+import sys
+
+sys.dont_write_bytecode = True
+from filling import METER, NEW_PITCH, apply_until_full, expect_replies, in_corrections, new_bar
+from wire import Client, correction, place, start_server
+
+MAX_STEPS = 256
+SPLIT = {"op": "split_bar", "at": place(0, 0), "first": METER, "second": METER}
+SLUR = {"from": place(0, 0), "to": place(1, 0)}
+STEPS = [
+    NEW_PITCH,
+    {"op": "set_length", "at": place(0, 0), "ticks": 1},
+    {"op": "set_meter", "bar": 0, "meter": METER},
+    {"op": "remove_slur", **SLUR},
+    {"op": "add_slur", **SLUR},
+    {"op": "insert_note", "at": place(1, 1), "pitch": "C4", "ticks": 1},
+    {"op": "delete_note", "at": place(1, 1)},
+    {"op": "insert_bar", "bar": 2, "meter": METER},
+    {"op": "delete_bar", "bar": 2},
+    {**SPLIT, "at": place(2, 0)},
+]
+LATE_EDITS = STEPS + [correction([step] * MAX_STEPS) for step in STEPS]
+
+
+def long_bars():
+    return (new_bar(bar, 255) for bar in itertools.count())
+
+
+def many_bars():
+    return (new_bar(bar, 17) for bar in range(9_000))
+
+
+def many_slurs():
+    yield from itertools.islice(long_bars(), 780)
+    ends = (divmod(number, 255) for number in range(20_000))
+    slurs = ({"op": "add_slur", "from": place(0, a), "to": place(1, b)} for a, b in ends)
+    yield from in_corrections(slurs, MAX_STEPS)
+
+
+def history(shape):
+    return itertools.chain(shape(), itertools.repeat(correction([NEW_PITCH] * MAX_STEPS)))
+
+
+os.environ["STET_MEMORY"] = "64M"
+for shape in [long_bars, many_bars, many_slurs]:
+    print(shape.__name__, file=sys.stderr)
+    server = start_server()
+    try:
+        author = Client("a")
+        apply_until_full(author, history(shape))
+        expect_replies(author, LATE_EDITS)
+    finally:
+        server.kill()
+        server.wait()
+    shutil.rmtree("data")

@@ -4,6 +4,7 @@
 // client gets the same changes in the same order, and a slow one holds up nobody else.
 import json
 import net
+import tasks
 import server/listener
 import server/rules
 import server/saved_state
@@ -134,10 +135,11 @@ fn save(author: Name, submission: Submission) -> Outcome {
     any saved_state.Database<State>.change<Outcome>(_, _) returned outcome { outcome == result }
   }
 
-  {
+  // Near the memory limit, a task that asks for much is stopped. That mustn't be the session.
+  tasks.isolated(() => {
     load_score()
     database.change(rules.no_caller(), (state, _) => state.submit(author, submission))
-  } catch e {
+  }) catch e {
     Log.line("can't save an edit: {e}")
     fail Problem {
       code: :unavailable,

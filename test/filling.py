@@ -2,7 +2,7 @@
 import itertools
 import uuid
 
-from wire import WHOLE, Client, correction, place
+from wire import WHOLE, Client, correction, place, start_server
 
 METER = {"beats": 4, "unit": 4}
 NEW_PITCH = {"op": "set_pitch", "at": place(0, 0), "pitch": "D4"}
@@ -42,3 +42,18 @@ def expect_replies(client, edits):
         reply = client.submit(uuid.uuid4().hex, client.seen["revision"], edit)
         assert reply["type"] in ["applied", "refused"] or is_unavailable(reply), reply
     assert Client("newcomer").score() == client.score()
+
+
+def restart(server, client):
+    """Stops the server cleanly, and returns a new one, which has to send the client's score."""
+    client.hang_up()
+    server.terminate()
+    assert server.wait() == 0, "the server didn't stop cleanly"
+    server = start_server()
+    try:
+        assert Client("newcomer").score() == client.score()
+        client.connect()
+    except BaseException:
+        server.kill()
+        raise
+    return server

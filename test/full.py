@@ -1,12 +1,18 @@
 #!/usr/bin/env python3
-"""Fills the memory with histories of several shapes. Every kind of edit must then get a reply."""
+"""Fills the memory with histories of several shapes.
+
+Every kind of edit must then get a reply, before a restart and after it. And a restart mustn't take
+more memory than the server had been using.
+"""
 import itertools
 import os
 import shutil
 import sys
 
 sys.dont_write_bytecode = True
-from filling import METER, NEW_PITCH, apply_until_full, expect_replies, in_corrections, new_bar
+from filling import (
+    METER, NEW_PITCH, apply_until_full, expect_replies, in_corrections, new_bar, restart,
+)
 from wire import Client, correction, place, start_server
 
 MAX_STEPS = 256
@@ -25,6 +31,7 @@ STEPS = [
     {**SPLIT, "at": place(2, 0)},
 ]
 LATE_EDITS = STEPS + [correction([step] * MAX_STEPS) for step in STEPS]
+FILLER = itertools.repeat(correction([NEW_PITCH] * MAX_STEPS))
 
 
 def long_bars():
@@ -32,7 +39,7 @@ def long_bars():
 
 
 def many_bars():
-    return (new_bar(bar, 17) for bar in range(9_000))
+    return (new_bar(bar, 33) for bar in range(3_000))
 
 
 def many_slurs():
@@ -42,17 +49,29 @@ def many_slurs():
     yield from in_corrections(slurs, MAX_STEPS)
 
 
-def history(shape):
-    return itertools.chain(shape(), itertools.repeat(correction([NEW_PITCH] * MAX_STEPS)))
+def mostly_deleted():
+    yield from (new_bar(bar, 63) for bar in range(3_000))
+    doomed = (bar for bar in reversed(range(3_000)) if bar % 8 > 0)
+    yield from in_corrections(({"op": "delete_bar", "bar": bar} for bar in doomed), MAX_STEPS)
 
 
-os.environ["STET_MEMORY"] = "64M"
-for shape in [long_bars, many_bars, many_slurs]:
+for shape in [long_bars, many_bars, many_slurs, mostly_deleted]:
     print(shape.__name__, file=sys.stderr)
+    os.environ["STET_MEMORY"] = "64M"
     server = start_server()
     try:
         author = Client("a")
-        apply_until_full(author, history(shape))
+        apply_until_full(author, itertools.chain(shape(), FILLER))
+        server = restart(server, author)
+
+        # This is as if it had stopped about 10,000 edits before it was full.
+        os.environ["STET_MEMORY"] = "66M"
+        server = restart(server, author)
+        assert apply_until_full(author, [NEW_PITCH] * 100), "the restart left it full"
+
+        apply_until_full(author, FILLER)
+        expect_replies(author, LATE_EDITS)
+        server = restart(server, author)
         expect_replies(author, LATE_EDITS)
     finally:
         server.kill()

@@ -1,7 +1,7 @@
 # Notes
 
 ## Open questions about the spec
-None.
+1. Does "the same memory limit" in rule 13 cover a container's own limit? For now it means `STET_MEMORY`. A start takes the score through every size that it has had, so a full server whose large score was mostly deleted briefly holds up to a quarter more than that. It still starts, unless a container kills it, so in one, set `STET_MEMORY` to two thirds of the container's limit.
 
 ## Rules that must always hold
 1. Once messages settle, everyone has an identical score, including those who were away.
@@ -38,6 +38,8 @@ None.
 - Using an id again for a different edit or base is refused as `id_reused`.
 - Several connections may use one name, and they then share its ids.
 - An edit may be based on any past revision, because no history or answer is ever dropped. Once they fill the memory or the disk, new edits get `unavailable`. Clients can still read, and a resent edit still gets its answer, even after a restart.
+- A restart leaves about as much room for edits as there was before it, or more. Data that an earlier server saved needs no higher limit, even if it had filled the memory, unless it has no places for deleted notes (above).
+- Every edit that there's no room for gets `unavailable`. Near the limit, a small edit or a deletion may still fit after a larger edit didn't.
 - There's no quota, since the server is for a team on a network that it trusts. One client can take every connection, or fill the memory with edits, even refused ones. About 560,000 edits fill 64 MB. An edit from an old revision holds up the others, by about 90 ms for each million revisions that it's behind. The longest correction takes up to 2 seconds for each million steps that it's behind.
 - A start replays the whole history before it listens. That takes under a second for 50,000 edits to 1,000 bars with 2,000 slurs, and about 15 seconds for each 100,000 edits to a score with 20,000 slurs. Each step of a correction counts as an edit, and in a score of 10,000 bars, every 10,000 corrections add most of a second.
 - A client has a minute to say hello, and after that may be silent for as long as it likes. It has 30 seconds to finish a line that it has begun. One that reads nothing for a minute while messages are waiting is disconnected.

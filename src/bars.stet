@@ -1,4 +1,5 @@
-// One bar. Only `Bar.new` makes one, so every edit passes its check.
+// One bar. Only `Bar.new` makes a new one, so every edit passes its check.
+import bytes { Bytes }
 import ./notation { Meter, Note }
 import ./refusals { Refusal }
 
@@ -14,7 +15,7 @@ pub type Bar {
   claim @needed == @notes.sum(note => note.ticks)
   claim @notes.size <= 256
 
-pub Bar is Equal
+pub Bar is Equal, Bytes
 
 pub fn Bar.new(meter: Meter, notes: List<Note>) -> Bar fails Refusal {
   claim succeeds == (notes.size <= 256)
@@ -25,3 +26,14 @@ pub fn Bar.new(meter: Meter, notes: List<Note>) -> Bar fails Refusal {
 }
 
 pub fn Bar.is_overfull(self) -> Bool { @needed > @meter.length() }
+
+// Reads a bar that this process wrote. Its notes have no spare room.
+pub fn Bar.decode(encoded: [u8]) -> Bar {
+  claim every written: Bar {
+    if bytes.spells(encoded, written) { result == written }
+  }
+
+  var bar = bytes.try_decode<Bar>(encoded) else panic("what was written reads back")
+  bar.notes.shrink_to_fit()
+  bar
+}

@@ -67,6 +67,12 @@ pub fn Score.apply_step(edit self, action: Step) fails Refusal {
   @staff.apply(action)
 }
 
+pub fn Score.pack(edit self) {
+  claim self == old self
+
+  @staff.pack()
+}
+
 // Returns what an edit makes of a staff, if each step is possible in turn and every bar fits after
 // the last.
 pub spec fn after_edit(before: Staff, action: Edit) -> Staff? {

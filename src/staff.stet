@@ -2,6 +2,7 @@
 // except that a bar may be overfull, as it may between the steps of a correction.
 part proofs/staff
 
+import bytes
 import ./bars { Bar }
 import ./edits { AtBar, AtNote, BarMeter, NewLength, NewNote, NewPitch, Place, Slur, Split, Step }
 import ./meaning {
@@ -116,6 +117,15 @@ pub fn Staff.apply(edit self, action: Step) fails Refusal {
   }
 }
 
+// Frees every bar, and then makes them again side by side in memory.
+pub fn Staff.pack(edit self) {
+  claim self == old self
+
+  encoded = @bars.map(bar => bytes.encode(bar.value))
+  @bars.clear()
+  @bars = encoded.map(bar => Frozen.of(Bar.decode(bar)))
+}
+
 // Returns the staff after a step, or none if it's refused. This is how a claim calls `apply`.
 pub fn Staff.after(self, action: Step) -> Staff? {
   // This covers `apply`, whose other claims are only about calls that return.
@@ -205,6 +215,7 @@ fn edit_bars(edit all: List<Frozen<Bar>>, action: Step) fails Refusal {
 fn edit_notes(edit bar: Frozen<Bar>, change: fn(edit List<Note>)) fails Refusal {
   var notes = copy bar.notes
   change(edit notes)
+  notes.shrink_to_fit()  // In a replay, a Frozen keeps its spare room.
   bar = Frozen.of(Bar(bar.meter, notes))
 }
 

@@ -165,6 +165,10 @@ fn State.replay_history(self) -> Replayed? {
     spec done += 1
   }
 
+  // The bars that are left are scattered among the places of those that were deleted, and all of
+  // that would count as memory in use.
+  rebuilt.pack()
+  counted.pack()
   recounts.shrink_to_fit()
   Replayed {
     score: Frozen.of(rebuilt),

@@ -1,5 +1,6 @@
 // Deleted bars and notes keep their places in the order, unseen. Only the server knows of them. It
 // just counts how many are in each gap, so a long run of them costs no more than one.
+import bytes { Bytes }
 import ./edits { AtBar, AtNote, BarMeter, NewNote, Split, Step }
 
 // An edit, and how many deleted neighbors directly follow the bar or note that it inserts or
@@ -21,6 +22,8 @@ pub type Tombstones {
   // each bar would double the time that an edit takes in a long score.
   notes: List<Frozen<Map<Size, Counts>>> = List.filled(group_count, Frozen.of(Map<Size, Counts>())),
 }
+
+Tombstones is Bytes
 
 pub fn Tombstones.new() -> Tombstones { Tombstones {} }
 
@@ -56,6 +59,18 @@ pub fn Tombstones.apply(edit self, applied: PlacedStep) -> PlacedStep {
   PlacedStep { ..applied, deleted_after }
 }
 
+// Frees all the counts, and then makes them again side by side in memory.
+pub fn Tombstones.pack(edit self) {
+  encoded = bytes.encode(self)
+  self = Tombstones.new()
+  self = bytes.try_decode<Tombstones>(encoded) else panic("what was written reads back")
+  for edit group in @notes {
+    group.edit_value(counts => {
+      for _, edit gaps in counts { gaps.shrink_to_fit() }
+    })
+  }
+}
+
 fn Tombstones.add_bar(edit self, bar: Size, gaps: Counts) {
   id = @next_id
   @next_id += 1
@@ -68,6 +83,7 @@ fn Tombstones.edit_notes(edit self, bar: Size, change: nonblocking fn(edit Count
   @notes[id % group_count].edit_value(group => {
     edit gaps = group.get(id) else panic("each bar has its counts")
     change(edit gaps)
+    gaps.shrink_to_fit()  // In a replay, a Frozen keeps its spare room.
   })
 }
 

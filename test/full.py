@@ -35,7 +35,8 @@ FILLER = itertools.repeat(correction([NEW_PITCH] * MAX_STEPS))
 
 
 def long_bars():
-    return (new_bar(bar, 255) for bar in itertools.count())
+    """A list that has just passed a power of two has the most room to spare."""
+    return (new_bar(bar, 129) for bar in itertools.count())
 
 
 def many_bars():
@@ -43,7 +44,7 @@ def many_bars():
 
 
 def many_slurs():
-    yield from itertools.islice(long_bars(), 780)
+    yield from (new_bar(bar, 255) for bar in range(780))
     ends = (divmod(number, 255) for number in range(20_000))
     slurs = ({"op": "add_slur", "from": place(0, a), "to": place(1, b)} for a, b in ends)
     yield from in_corrections(slurs, MAX_STEPS)

@@ -898,6 +898,27 @@ test "the client reports a stray `end` or `cancel`, or a correction that's left 
   })
 }
 
+test "after a mistyped `begin`, the client sends none of the steps" {
+  with_server(() => {
+    join("ann")
+    notes = ["C4", "D4", "E4", "F4"].reversed().map(pitch => "insert_note 0.0 {pitch} 1/4")
+    _ = apply_all("a", [(0, "[insert_bar 0 4/4; {notes.join("; ")}]")])
+    score_text = "revision 2\nbar 0 4/4 B3:1/4 D4:1/4 E4:1/4 F4:1/4\n"
+
+    first = run_client(
+      "bob",
+      "begn\ndelete_note 0.3\ninsert_note 0.3 G4 1/2\nend\nset_pitch 0.0 B3\nshow\n",
+    )
+    expect first.stdout == "2 bob: set_pitch 0.0 B3\napplied as revision 2\n{score_text}"
+    expect first.exit_code == 2
+    expect first.stderr.contains("dropping edits until `end` or `cancel`")
+
+    second = run_client("cy", "insert_bar 0 4/\ndelete_note 0.0\nshow\n")
+    expect second.stdout == score_text and second.exit_code == 2
+    expect receive("ann") == ["2 bob: set_pitch 0.0 B3"]
+  })
+}
+
 // ## Splits
 
 fn refusal_to_ann(id: Name, base: Revision, line: Str) -> (Refusal, Size?) {

@@ -919,6 +919,57 @@ test "after a mistyped `begin`, the client sends none of the steps" {
   })
 }
 
+type Line = step | mistake | begin | end | cancel | offline | sync
+
+type Input = List<Line> where it.size <= 16
+
+// The steps that have to reach the server, by their lines' numbers, and whether any line is wrong.
+data Meant { steps: List<Int> = [], has_mistake: Bool = false }
+
+fn meant_by(lines: [Line]) -> Meant {
+  var meant = Meant {}, opening: Size? = none
+  for number, line in lines {
+    match (opening, line) {
+      (none, :step) => meant.steps.push(number)
+      (none, :begin) => opening = number
+      (none, :mistake | :end | :cancel) => {
+        opening = number
+        meant.has_mistake = true
+      }
+      (some(_), :mistake | :begin) => meant.has_mistake = true
+      (some(first), :end | :cancel) => {
+        is_whole =
+          lines[first] is :begin and not lines[first + 1..number].any(it => it is :mistake | :begin)
+        for inside in first..number {
+          if line is :end and is_whole and lines[inside] is :step { meant.steps.push(inside) }
+        }
+
+        opening = none
+      }
+      (some(_), :step) | (_, :offline | :sync) => {}
+    }
+  }
+
+  Meant { ..meant, has_mistake: meant.has_mistake or opening is not none }
+}
+
+test "whatever is typed, the client sends just the edits that no mistake has put in doubt" (
+  lines: Input,
+) {
+  with_server(() => {
+    var input = ""
+    for number, line in lines {
+      // Each step has a meter of its own, so that it can be told apart.
+      input.add(if line is :step { "insert_bar 0 {number + 1}/4\n" } else { "{line.name}\n" })
+    }
+
+    meant = meant_by(lines)
+    expect run_client("bob", input).exit_code == if meant.has_mistake { 2 } else { 0 }
+    meters = shown_to_newcomer().lines()[1..].map(bar => copy bar.words().list()[2])
+    expect meters.sorted() == meant.steps.map(number => "{number + 1}/4").sorted()
+  })
+}
+
 // ## Splits
 
 fn refusal_to_ann(id: Name, base: Revision, line: Str) -> (Refusal, Size?) {

@@ -2,6 +2,7 @@
 
 ## Open questions about the spec
 1. Does "the same memory limit" in rule 13 cover a container's own limit? For now it means `STET_MEMORY`. A start takes the score through every size that it has had, so a full server whose large score was mostly deleted briefly holds up to a quarter more than that. It still starts, unless a container kills it, so in one, set `STET_MEMORY` to two thirds of the container's limit.
+2. Should an `end` or `cancel` with nothing to close spoil what follows in the test client? For now it does, since the client has always reported it as a line that isn't a command.
 
 ## Rules that must always hold
 1. Once messages settle, everyone has an identical score, including those who were away.
@@ -45,4 +46,4 @@
 - A client has a minute to say hello, and after that may be silent for as long as it likes. It has 30 seconds to finish a line that it has begun. One that reads nothing for a minute while messages are waiting is disconnected.
 - The server takes one connection for each 3 MB of its memory limit, and tells any more that it's `unavailable`.
 - The test client exits with 2 if any line wasn't a command, after it has run the others.
-- In the test client, corrections don't nest, so the first `end` or `cancel` closes one that had a second `begin`. Until a spoiled one is closed, its edits are dropped and other commands still run. `resend` ignores a correction that wasn't submitted.
+- In the test client, corrections don't nest, so the first `end` or `cancel` closes one that had a second `begin`. Nor does `begin` end the dropping of edits after a mistake. `resend` ignores an edit that was dropped, or a correction that wasn't submitted.

@@ -43,7 +43,7 @@ Besides the edits below, the client takes these commands. It only reads from the
 | `end` | Submits those steps, if there are any, as one edit from the revision that it had seen at `begin` |
 | `cancel` | Drops them |
 
-If a correction has a line that isn't a command, a second `begin`, too many steps or no end, none of it is sent. The client says so, goes on after its `end` or `cancel`, and exits with 2.
+After a line that isn't a command, which may be a mistyped `begin`, the client drops each edit until the next `end` or `cancel`, or the end of the input. It says so, still runs other commands, still sends the edits that it had kept offline, and exits with 2. If a correction has such a line, a second `begin`, too many steps or no end, none of it is sent.
 
 ## Edits
 Bars count from 0, and so do the notes in a bar, so `1.0` is the second bar's first note. On the wire that's `{"bar":1,"note":0}`, a meter is `{"beats":3,"unit":4}`, and a length is in ticks, of which a whole note has 80,640. A pitch is text such as `C4`, `F#5`, `Bbb3` or `rest`.

@@ -26,8 +26,8 @@ type Command =
 // What to wait for, once each edit has been answered.
 type Goal = answered | synced | revision(Revision)
 
-// The steps since `begin`. None of them is sent if a line has been rejected since then.
-data OpenCorrection { base: Revision, steps: List<Step> = [], is_spoiled: Bool = false }
+// The steps since `begin`.
+data OpenCorrection { base: Revision, steps: List<Step> = [] }
 
 unique type Client {
   server: settings.Peer,
@@ -39,6 +39,9 @@ unique type Client {
   last_submission: Submission? = none,
   correction: OpenCorrection? = none,
   is_understood: Bool = true,
+
+  // A line has been rejected since the last `end` or `cancel`. It may have been meant as `begin`.
+  is_spoiled: Bool = false,
 }
 
 // Returns whether every line was understood.
@@ -47,25 +50,29 @@ pub fn run(server: settings.Peer, name: Name) -> Bool {
   io.each_stdin_line(bytes => {
     line = bytes.utf8_lossy()
     if line.is_blank() { return }
-    match parse_command(line, client.correction is not none) {
+    match parse_command(line, client.is_open()) {
       some(command) => client.run(command)
       none => client.reject("that isn't a command: {line}")
     }
   })
 
   if client.correction is not none {
-    client.reject("the correction has no end, so none of it was sent")
+    Log.line("the correction has no end, so none of it was sent")
+    client.is_understood = false
   }
 
   if not client.unanswered.is_empty() { client.reach(:answered) }
   client.is_understood
 }
 
-fn parse_command(line: Str, is_in_correction: Bool) -> Command? {
+// Whether there's anything for `end` or `cancel` to close.
+fn Client.is_open(self) -> Bool { @correction is not none or @is_spoiled }
+
+fn parse_command(line: Str, is_open: Bool) -> Command? {
   match line.words().list() {
     ["begin"] => :begin
-    ["end"] if is_in_correction => :end
-    ["cancel"] if is_in_correction => :cancel
+    ["end"] if is_open => :end
+    ["cancel"] if is_open => :cancel
     ["resend"] => :resend
     ["show"] => :show
     ["offline"] => :offline
@@ -81,13 +88,18 @@ fn parse_command(line: Str, is_in_correction: Bool) -> Command? {
 fn Client.run(edit self, command: Command) {
   match command {
     :step(action) => @add_step(action)
-    :begin => if @correction is none {
-      @correction = OpenCorrection { base: @replica.version.revision }
-    } else {
+    :begin => if @correction is not none {
       @reject("a correction has already begun")
+    } else if @is_spoiled {
+      @reject("a correction can't begin yet")
+    } else {
+      @correction = OpenCorrection { base: @replica.version.revision }
     }
     :end => @end_correction()
-    :cancel => @correction = none
+    :cancel => {
+      @correction = none
+      @is_spoiled = false
+    }
     :resend => match copy @last_submission {
       some(submission) => @submit(submission)
       none => Console.print("there's no edit to resend")
@@ -107,13 +119,14 @@ fn Client.run(edit self, command: Command) {
 
 fn Client.reject(edit self, why: LogLine) {
   Log.line(why)
+  Log.line("dropping edits until `end` or `cancel`, so type one of those to go on")
   @is_understood = false
-  if edit @correction is some(open) { open.is_spoiled = true }
+  @is_spoiled = true
 }
 
 fn Client.add_step(edit self, action: Step) {
+  if @is_spoiled { return }
   edit open = @correction else return @submit_new(@replica.version.revision, Edit.of(action))
-  if open.is_spoiled { return }
   if open.steps.size == max_steps {
     return @reject("a correction may have only {max_steps} steps")
   }
@@ -122,8 +135,9 @@ fn Client.add_step(edit self, action: Step) {
 }
 
 fn Client.end_correction(edit self) {
-  ended = @correction.take() else panic("`end` is only a command in a correction")
-  if ended.is_spoiled {
+  was_spoiled = replace(edit @is_spoiled, false)
+  ended = @correction.take() else return
+  if was_spoiled {
     Log.line("the correction had a mistake, so none of it was sent")
   } else if not ended.steps.is_empty() {
     @submit_new(ended.base, :correction(Correction { steps: Steps(ended.steps) }))

@@ -2,7 +2,7 @@
 A TCP server on which several engravers correct one musical score at once. Each edit names the revision that its author last saw. The server adjusts it for what has happened since, saves it, and sends the result to everyone. The same program is also a test client.
 
 ## Running it
-Build it with `stet build`, which writes tmp/main, and start a server. It keeps the score in the folder that `--data` names, or else in ./data. There's no sign-in or encryption, so keep it on a network that you trust.
+Build it with `stet build`, which writes tmp/main, and start a server. It keeps the score in the folder that `--data` names, or else in ./data. There's no sign-in or encryption, so keep it on a network that you trust. A crash loses no confirmed edit, but if something else cuts the saved data short after one, the server may open at an earlier revision.
 
     tmp/main serve --listen 127.0.0.1:7000
 
@@ -44,6 +44,8 @@ Besides the edits below, the client takes these commands. It only reads from the
 | `cancel` | Drops them |
 
 After a line that isn't a command, which may be a mistyped `begin`, the client drops each edit until the next `end` or `cancel`, or the end of the input. It says so, still runs other commands, still sends the edits that it had kept offline, and exits with 2. If a correction has such a line, a second `begin`, too many steps or no end, none of it is sent.
+
+The client reads a line's positions against the latest revision that it has heard of, which each answer moves on. To make several edits from one `show`, use `begin` or `offline`. A correction's steps keep the positions from `begin`, whatever a later `show` prints.
 
 ## Edits
 Bars count from 0, and so do the notes in a bar, so `1.0` is the second bar's first note. On the wire that's `{"bar":1,"note":0}`, a meter is `{"beats":3,"unit":4}`, and a length is in ticks, of which a whole note has 80,640. A pitch is text such as `C4`, `F#5`, `Bbb3` or `rest`.
@@ -137,7 +139,7 @@ Each message is one line of JSON. A request may take 32,768 bytes, and needn't w
 - Its answer has the revision or the reason that was decided, and is only sent once that has been saved.
 
 **For the server and the test client:**
-- Once the server has started, its score stays the one that its saved edits make, in order.
+- From the first edit after a start, the server's score stays the one that its saved edits make, in order.
 - No revision or answer is ever changed or removed, and no edit has two revisions. Each save checks these as well.
 - A client that's given a snapshot has the server's score. So does one that's given the changes since its own revision, in order. It accepts each of those, and refuses one that's repeated or early.
 
@@ -146,21 +148,22 @@ src/meaning.stet and src/origins.stet define "valid", "what it asked" and "the s
 ### Where the proofs stop
 - They don't promise an answer, since they don't rule out a panic, a hang, or running out of memory or disk. Only the code that changes a score's bars and slurs is proved never to panic. That leaves out the server's transforming of an edit, and its handling of a correction.
 - They begin once a request has been read, and end before a message is written. Reading and writing JSON is only tested. So is that a connection sends the right snapshot, and then every change in order.
-- They don't promise that the server starts, and a full one may not (see REVIEWS.md). Each start checks that the saved edits still apply, and stops if they don't. Replaying them is proved to give the right score, but that the server then uses that score is only tested.
+- They don't promise that the server starts. Each start checks that the saved edits still apply, and stops if they don't. Replaying them is proved to give the right score, but that the server then sends that score, and makes its first edit to it, is only tested.
 - They trust Stet's store to keep what it has saved, even through a crash. That an edit is made to the stored score, and not to a copy that's thrown away, is only tested.
 - For a split in a correction, the server finds the note and the whole bar separately, and the proof needs that note to be in that bar. That's checked on every call, and again if a later step deletes a half, sets its meter or splits it.
 
 ### What's only tested
 - That clients converge and catch up over a network, that the test client resends, that confirmed edits survive a crash, and that a crash leaves all of a correction or none. These are tried under simulated faults, and by a second client in test/.
 - That digests tell histories apart, and the wording of refusals.
-- The order of the slurs after bars or notes have been edited, and which reason is given when several are true. A model that gives each note an id checks these, along with every score and answer.
+- The order of the slurs after bars or notes have been edited, and which reason and revision are given when several are true. A model that gives each note an id checks these, along with every score and answer.
 - Where an insertion goes among deleted neighbors and insertions that its author hadn't seen, and so that one put before a note or bar comes out before one put after it. Which of two insertions at one position goes first is proved only for a single edit that missed one step, and only if their deleted neighbors were counted rightly. The model checks the whole order, across restarts, and another test checks it against what each author saw.
 - Which side of a new barline an insertion takes when no note of its base revision lies between them. The model checks that too.
 - Which step of a correction is blamed for an overflow, and the order of its own insertions among themselves. The model checks both.
-- How the test client reads its commands, including `begin`, `end` and `cancel`, which base it gives an edit, and what it prints.
+- How the test client reads its commands, including `begin`, `end` and `cancel`, which edits it drops after a mistake, which base it gives an edit, and what it prints.
 - That an older server's data opens unchanged, and where later insertions go in it.
+- That a server starts again and sends the score when its disk or its memory is full, that a restart leaves it room for edits, and that an edit with no room gets `unavailable`. The disk is simulated, and scripts fill the real memory.
 - That the test client outlasts an outage or gives up in time, and that clients which stop reading leave memory for edits.
-- Speed at full size, and after many deletions, by the scripts in slow/, which the gate doesn't run.
+- Speed at full size and after many deletions, and memory with 10,000 bars, by the scripts in slow/, which the gate doesn't run.
 
 ## The code
 | In src/ | |

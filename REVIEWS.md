@@ -1,4 +1,5 @@
 # Reviews
+The bugs below have all been fixed, and the questions settled. README.md and NOTES.md say what holds today.
 
 ## 2027-01-07, at 605583e
 Two bugs, both of a large score under a tight memory limit. I found no wrong score, and no lost or doubled edit. The code hasn't changed since the review below, so its bugs are still open.

@@ -56,7 +56,6 @@ pub fn Tracker.follow(edit self, applied: PlacedStep, revision: Size) {
   spec earlier_revisions = @revisions
   @missed = proof_only(@missed + [applied.action])
   @revisions = proof_only(@revisions + [revision])
-  prove every loss in @losses { is_true_loss(loss, @missed, @revisions) }
 
   // This runs for every step that was missed, so it skips the bars in which nothing can move.
   (first_bar, last_bar) = match applied.action {

@@ -2,7 +2,7 @@
 """Fills 64 MB with a score of 10,000 bars of 32 notes, and single edits to it.
 
 The server is restarted at revision 20,000, at 40,000 or once it's full, with slurs and without.
-That takes a quarter of an hour. Run it in an empty folder, with PROGRAM and PORT set.
+That takes about ten minutes. Run it in an empty folder, with PROGRAM and PORT set.
 """
 import itertools
 import os

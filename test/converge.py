@@ -6,7 +6,12 @@ import time
 from concurrent.futures import ThreadPoolExecutor
 
 sys.dont_write_bytecode = True
-from wire import WHOLE, Client, correction, place, start_server
+from edits import (
+    WHOLE, add_slur, correction, delete_bar, delete_note, insert_bar, insert_note, remove_slur,
+    set_length, set_meter, set_pitch, split_bar,
+)
+from harness import Server
+from wire import Client
 
 ENGRAVERS = 16
 EDITS_EACH = 150
@@ -15,26 +20,26 @@ EDITS_EACH = 150
 def random_step(client, rng):
     def somewhere():
         bar = rng.randrange(len(client.bars))
-        return place(bar, rng.randint(0, len(client.bars[bar]["notes"])))
+        return bar, rng.randint(0, len(client.bars[bar]["notes"]))
 
-    meter = {"beats": rng.randint(2, 4), "unit": 4}
+    meter = (rng.randint(2, 4), 4)
     if len(client.bars) < 4:
-        return {"op": "insert_bar", "bar": rng.randint(0, len(client.bars)), "meter": meter}
+        return insert_bar(rng.randint(0, len(client.bars)), meter)
 
     at, pitch = somewhere(), rng.choice(["C4", "F#4", "Bb3", "E5", "rest"])
     ticks = WHOLE // rng.choice([4, 8, 12])
-    slur = {"from": at, "to": somewhere()}
+    slur = (at, somewhere())
     return rng.choice(
-        6 * [{"op": "insert_note", "at": at, "pitch": pitch, "ticks": ticks}]
-        + 6 * [{"op": "add_slur", **slur}]
+        6 * [insert_note(at, pitch, ticks)]
+        + 6 * [add_slur(*slur)]
         + [
-            {"op": "remove_slur", **rng.choice(client.slur_places() or [slur])},
-            {"op": "delete_note", "at": at},
-            {"op": "set_pitch", "at": at, "pitch": pitch},
-            {"op": "set_length", "at": at, "ticks": ticks},
-            {"op": "set_meter", "bar": at["bar"], "meter": meter},
-            {"op": "split_bar", "at": at, "first": meter, "second": {"beats": 5, "unit": 8}},
-            {"op": "delete_bar", "bar": at["bar"]},
+            remove_slur(*rng.choice(client.slur_places() or [slur])),
+            delete_note(at),
+            set_pitch(at, pitch),
+            set_length(at, ticks),
+            set_meter(at[0], meter),
+            split_bar(at, meter, (5, 8)),
+            delete_bar(at[0]),
         ]
     )
 
@@ -46,9 +51,9 @@ def random_edit(client, rng):
     # This one's new bar is overfull until its last step.
     bar = rng.randint(0, len(client.bars))
     new_bar = [
-        {"op": "insert_bar", "bar": bar, "meter": {"beats": 2, "unit": 4}},
-        {"op": "insert_note", "at": place(bar, 0), "pitch": "A4", "ticks": WHOLE},
-        {"op": "set_length", "at": place(bar, 0), "ticks": WHOLE // 4},
+        insert_bar(bar, (2, 4)),
+        insert_note((bar, 0), "A4", WHOLE),
+        set_length((bar, 0), WHOLE // 4),
     ]
     steps = [random_step(client, rng) for _ in range(rng.randint(1, 3))]
     return correction(steps + new_bar if len(client.bars) < 6 else steps)
@@ -86,16 +91,13 @@ def engrave(client):
     return applied
 
 
-server = start_server()
-try:
+with Server() as server:
     clients = [Client(f"engraver-{number}") for number in range(ENGRAVERS)]
     with ThreadPoolExecutor(ENGRAVERS) as pool:
         work = [pool.submit(engrave, client) for client in clients]
         while clients[0].seen["revision"] < 200 and not work[0].done():
             time.sleep(0.005)
-        server.kill()
-        server.wait()
-        server = start_server()
+        server.kill_and_start()
         applied = {revision: edit for each in work for revision, edit in each.result().items()}
 
     newcomer = Client("newcomer")
@@ -104,8 +106,5 @@ try:
         assert client.score() == newcomer.score(), f"{client.name} has a different score"
         assert client.changes == [applied[revision] for revision in sorted(applied)]
 
-    server.terminate()
-    assert server.wait(10) == 0, "the server didn't stop cleanly"
+    server.stop()
     print(f"{len(applied)} edits applied, and everyone has the same score")
-finally:
-    server.kill()

@@ -122,11 +122,11 @@ class Client:
 
     def slur_places(self):
         places = {
-            id(note): place(bar, index)
+            id(note): (bar, index)
             for bar, contents in enumerate(self.bars)
             for index, note in enumerate(contents["notes"])
         }
-        return [{"from": places[id(a)], "to": places[id(b)]} for a, b in self.slurs]
+        return [(places[id(a)], places[id(b)]) for a, b in self.slurs]
 
     def score(self):
         return self.seen, self.bars, self.slur_places()

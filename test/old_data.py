@@ -1,54 +1,73 @@
 #!/usr/bin/env python3
-"""Opens the data of a server that didn't keep the places of deleted notes.
-
-data/swapped.tar.xz is its folder after the edits in SAVED, which it left as E4 C4.
-"""
+"""Opens the data of older servers. Each archive in data/ is a folder that one of them left."""
 import os
 import sys
 import tarfile
 
 sys.dont_write_bytecode = True
-from wire import WHOLE, Client, place, start_server
+from edits import WHOLE, correction, delete_note, insert_bar, insert_note, split_bar
+from harness import Server
+from wire import Client
 
 
-def new_note(index, pitch):
-    return {"op": "insert_note", "at": place(0, index), "pitch": pitch, "ticks": WHOLE // 4}
+def server_on(archive_name):
+    with tarfile.open(os.path.join(os.path.dirname(__file__), "data", archive_name)) as archive:
+        archive.extractall()
+    return Server()
 
 
-def pitches(client):
-    return [note["pitch"] for note in client.bars[0]["notes"]]
-
-
-SAVED = [
-    (0, {"op": "insert_bar", "bar": 0, "meter": {"beats": 4, "unit": 4}}),
-    (1, new_note(0, "D4")),
-    (2, {"op": "delete_note", "at": place(0, 0)}),
-    (2, new_note(1, "E4")),
-    (2, new_note(0, "C4")),
-]
-
-with tarfile.open(os.path.join(os.path.dirname(__file__), "data", "swapped.tar.xz")) as archive:
-    archive.extractall()
-
-server = start_server()
-try:
-    ann = Client("ann")
-    assert ann.seen == {"revision": 5, "digest": "3b3e2aa0245be3be"}, ann.seen
-    assert pitches(ann) == ["E4", "C4"], pitches(ann)
-    for revision, (base, edit) in enumerate(SAVED, 1):
+def expect_history(ann, digest, saved):
+    """The server has just those revisions, and repeats their answers. Each is a base and an edit."""
+    assert ann.seen == {"revision": len(saved), "digest": digest}, ann.seen
+    for revision, (base, edit) in enumerate(saved, 1):
         reply = ann.submit(f"e{revision}", base, edit)
         assert reply == {"type": "applied", "id": f"e{revision}", "revision": revision}, reply
 
-    assert ann.submit("g", 2, new_note(0, "G4"))["revision"] == 6
-    assert pitches(ann) == ["G4", "E4", "C4"], pitches(ann)
 
-    # The folder now has both kinds of change. The A goes before the D4 too, and so after the G.
-    server.kill()
-    server.wait()
-    server = start_server()
-    ann.connect()
-    assert ann.submit("a", 2, new_note(0, "A4"))["revision"] == 7
-    assert pitches(ann) == ["G4", "A4", "E4", "C4"], pitches(ann)
-    assert Client("newcomer").score() == ann.score()
-finally:
-    server.kill()
+def expect_bars(client, expected):
+    """Each bar is its beats and its pitches."""
+    bars = [(bar["meter"]["beats"], [it["pitch"] for it in bar["notes"]]) for bar in client.bars]
+    assert bars == expected, bars
+
+
+def full_bar(bar, pitches):
+    ticks = WHOLE // len(pitches)
+    return [insert_bar(bar)] + [insert_note((bar, i), it, ticks) for i, it in enumerate(pitches)]
+
+
+def without_deleted_places():
+    """This server didn't keep the places of deleted notes, so it put the E4 before the C4."""
+    with server_on("swapped.tar.xz") as server:
+        ann = Client("ann")
+        expect_history(ann, "3b3e2aa0245be3be", [
+            (0, insert_bar(0)),
+            (1, insert_note((0, 0), "D4")),
+            (2, delete_note((0, 0))),
+            (2, insert_note((0, 1), "E4")),
+            (2, insert_note((0, 0), "C4")),
+        ])
+        expect_bars(ann, [(4, ["E4", "C4"])])
+        assert ann.submit("g", 2, insert_note((0, 0), "G4"))["revision"] == 6
+        expect_bars(ann, [(4, ["G4", "E4", "C4"])])
+
+        # The folder now has both kinds of change. The A goes before the D4 too, and so after the G.
+        server.kill_and_start()
+        ann.connect()
+        assert ann.submit("a", 2, insert_note((0, 0), "A4"))["revision"] == 7
+        expect_bars(ann, [(4, ["G4", "A4", "E4", "C4"])])
+        assert Client("newcomer").score() == ann.score()
+
+
+def with_a_bar_split_twice():
+    """This server let two splits of one bar both apply."""
+    with server_on("split_twice.tar.xz"):
+        ann = Client("ann")
+        opening = correction(full_bar(0, ["C4", "D4", "E4", "F4"]) + full_bar(1, ["G4", "A4"]))
+        split = split_bar((0, 3), (3, 4), (1, 4))
+        expect_history(ann, "d8e7258705dc24e9", [(0, opening), (1, split), (1, split)])
+        expect_bars(ann, [(3, ["C4", "D4", "E4"]), (3, []), (1, ["F4"]), (4, ["G4", "A4"])])
+        assert ann.submit("third", 1, split)["reason"] == {"code": "bar_split", "revision": 2}
+
+
+without_deleted_places()
+with_a_bar_split_twice()

@@ -63,6 +63,11 @@ def in_corrections(steps, size=MAX_STEPS):
         yield correction(batch)
 
 
+def bar_of_notes(bar, note_count):
+    ticks = WHOLE // (32 if note_count <= 32 else 256)
+    return correction([insert_bar(bar)] + [insert_note((bar, 0), "C4", ticks)] * note_count)
+
+
 def most_slurs(note_count=MAX_NOTES):
     """Draws as many slurs as a score may have, between two first bars of that many notes."""
     ends = (divmod(number, note_count) for number in range(MAX_SLURS))

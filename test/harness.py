@@ -2,8 +2,9 @@
 import os
 import shutil
 import subprocess
+import uuid
 
-from wire import PORT
+from wire import PORT, Client
 
 
 def serve_command(port=PORT):
@@ -59,3 +60,21 @@ def apply_until_full(client, edits):
 
 def apply_all(client, edits):
     assert apply_until_full(client, edits), "an edit got `unavailable`"
+
+
+def expect_replies(client, edits):
+    """Each edit has to get a reply, on a new connection, and then a new client the score."""
+    for edit in edits:
+        client.connect()
+        reply = client.submit(uuid.uuid4().hex, client.seen["revision"], edit)
+        assert reply["type"] in ["applied", "refused"] or is_unavailable(reply), reply
+    assert Client("newcomer").score() == client.score()
+
+
+def expect_score_after_restart(server, client):
+    """Stops the server cleanly and starts it again. It then has to send the client's score."""
+    client.hang_up()
+    server.stop()
+    server.start()
+    assert Client("newcomer").score() == client.score()
+    client.connect()

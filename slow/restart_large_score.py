@@ -6,30 +6,30 @@ That takes about ten minutes. Run it in an empty folder, with PROGRAM and PORT s
 """
 import itertools
 import os
-import shutil
 import sys
 
 sys.dont_write_bytecode = True
 sys.path.insert(0, os.path.join(os.path.dirname(__file__), "..", "test"))
-from filling import NEW_PITCH, apply_until_full, expect_replies, in_corrections, new_bar, restart
-from wire import Client, correction, place, start_server
+from edits import (
+    MAX_BARS, add_slur, bar_of_notes, correction, delete_bar, in_corrections, set_pitch,
+)
+from harness import Server, apply_until_full, expect_replies, expect_score_after_restart
+from wire import Client
 
-BARS = 10_000
-LATE_EDITS = [NEW_PITCH, {"op": "delete_bar", "bar": 1}, correction([NEW_PITCH] * 2)] * 4
+NEW_PITCH = set_pitch((0, 0), "D4")
+LATE_EDITS = [NEW_PITCH, delete_bar(1), correction([NEW_PITCH] * 2)] * 4
 
 
 def history(has_slurs):
-    yield from (new_bar(bar, 32) for bar in range(BARS))
+    yield from (bar_of_notes(bar, 32) for bar in range(MAX_BARS))
     if has_slurs:
-        ends = ((place(bar, first), place(bar, 5)) for bar in range(BARS) for first in [0, 1])
-        yield from in_corrections(({"op": "add_slur", "from": a, "to": b} for a, b in ends), 250)
+        slurs = (add_slur((bar, first), (bar, 5)) for bar in range(MAX_BARS) for first in [0, 1])
+        yield from in_corrections(slurs, 250)
     yield from itertools.repeat(NEW_PITCH)
 
 
-os.environ["STET_MEMORY"] = "64M"
 for has_slurs, stop_at in itertools.product([True, False], [20_000, 40_000, None]):
-    server = start_server()
-    try:
+    with Server(memory="64M") as server:
         author = Client("a")
         is_full = not apply_until_full(author, itertools.islice(history(has_slurs), stop_at))
         assert is_full == (stop_at is None)
@@ -37,12 +37,8 @@ for has_slurs, stop_at in itertools.product([True, False], [20_000, 40_000, None
         if is_full:
             expect_replies(author, LATE_EDITS)
 
-        server = restart(server, author)
+        expect_score_after_restart(server, author)
         if is_full:
             expect_replies(author, LATE_EDITS)
         else:
             assert apply_until_full(author, [NEW_PITCH] * 100), "the restart left it full"
-    finally:
-        server.kill()
-        server.wait()
-    shutil.rmtree("data")

@@ -5,49 +5,36 @@ It compares that history with one as long, which only changes the note's pitch. 
 minute. Run it in an empty folder on a quiet machine, with PROGRAM and PORT set.
 """
 import os
-import shutil
 import sys
 import time
 
 sys.dont_write_bytecode = True
 sys.path.insert(0, os.path.join(os.path.dirname(__file__), "..", "test"))
-from wire import WHOLE, Client, place, start_server
+from edits import delete_note, insert_bar, insert_note, set_pitch
+from harness import Server, apply_all
+from wire import Client
 
-NEW_BAR = {"op": "insert_bar", "bar": 0, "meter": {"beats": 4, "unit": 4}}
-NEW_NOTE = {"op": "insert_note", "at": place(0, 0), "pitch": "C4", "ticks": WHOLE // 4}
-REENTER = [{"op": "delete_note", "at": place(0, 0)}, NEW_NOTE]
-REPITCH = [{"op": "set_pitch", "at": place(0, 0), "pitch": pitch} for pitch in ["D4", "C4"]]
-
-
-def submit_all(client, edits):
-    for edit in edits:
-        base = client.seen["revision"]
-        reply = client.submit(f"e{base}", base, edit)
-        assert reply["type"] == "applied", reply
+NEW_NOTE = insert_note((0, 0), "C4")
+REENTER = [delete_note((0, 0)), NEW_NOTE]
+REPITCH = [set_pitch((0, 0), "D4"), set_pitch((0, 0), "C4")]
 
 
 def seconds_after(history):
     """Returns how long some more edits take, and then a start. Each is the best of five tries."""
     edits, starts = [], []
-    server = start_server()
-    try:
+    with Server() as server:
         ann = Client("ann")
-        submit_all(ann, [NEW_BAR, NEW_NOTE] + history)
+        apply_all(ann, [insert_bar(0), NEW_NOTE] + history)
         for _ in range(5):
             began = time.monotonic()
-            submit_all(ann, REENTER * 250)
+            apply_all(ann, REENTER * 250)
             edits.append(time.monotonic() - began)
 
             server.kill()
-            server.wait()
             began = time.monotonic()
-            server = start_server()
+            server.start()
             starts.append(time.monotonic() - began)
             ann.connect()
-    finally:
-        server.kill()
-        server.wait()
-    shutil.rmtree("data")
     return {"later edits": min(edits), "a start": min(starts)}
 
 

@@ -2,25 +2,8 @@
 import json
 import os
 import socket
-import subprocess
 
 PORT = int(os.environ["PORT"])
-WHOLE = 80_640
-
-
-def start_server():
-    command = [os.environ["PROGRAM"], "serve", "--listen", f"127.0.0.1:{PORT}", "--data", "data"]
-    server = subprocess.Popen(command, stdout=subprocess.PIPE)
-    assert server.stdout.readline().startswith(b"listening"), "the server didn't start"
-    return server
-
-
-def place(bar, note):
-    return {"bar": bar, "note": note}
-
-
-def correction(steps):
-    return {"op": "correction", "steps": steps}
 
 
 class Client:

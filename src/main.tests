@@ -12,12 +12,14 @@ import ./shorthand { edit_text }
 
 with scenarios
 
-fn with_server(scenario: fn()) {
+pub fn with_server(scenario: fn()) {
   scenarios.run(main, settings: ["serve", "--listen", ":8090"], scenario)
 }
 
 // Writes to the named connection, which stays open. Returns a summary of each message that arrives.
-fn send(connection: Str, text: Str) -> List<Text> { summaries(write_bytes(connection, text, 5s)) }
+pub fn send(connection: Str, text: Str) -> List<Text> {
+  summaries(write_bytes(connection, text, 5s))
+}
 
 // Like `send`, but reads on through pauses, such as a slow disk's, until an edit is confirmed.
 fn send_until_applied(connection: Str, text: Str) -> List<Text> {
@@ -50,17 +52,17 @@ fn hello(name: Name, seen: Version? = none) -> Text {
   "{json.encode(Request.hello(Hello { name, seen }))}\n"
 }
 
-fn submit(id: Name, base: Revision, line: Str) -> Text {
+pub fn submit(id: Name, base: Revision, line: Str) -> Text {
   "{json.encode(Request.submit(Submission { id, base, action: edit_of(line) }))}\n"
 }
 
-fn receive(connection: Str) -> List<Text> { send(connection, "") }
+pub fn receive(connection: Str) -> List<Text> { send(connection, "") }
 
 // Connects as the engraver of that name, and discards the greeting.
-fn join(name: Name) { _ = send(name, hello(name)) }
+pub fn join(name: Name) { _ = send(name, hello(name)) }
 
 // Has Ann write two bars, each with one quarter note and room for another. That's revision 4.
-fn write_opening() {
+pub fn write_opening() {
   join("ann")
   lines = [
     "insert_bar 0 2/4",
@@ -446,184 +448,23 @@ fn client_arguments(name: Str) -> Text {
 }
 
 // Runs a client on a machine of its own, until its input ends.
-fn run_client(name: Str, input: Str) -> CommandResult {
+pub fn run_client(name: Str, input: Str) -> CommandResult {
   scenarios.host(name).run_command(client_arguments(name), input)
 }
 
 // Starts a client that waits for `type_text`.
-fn start_client(name: Str) -> HostProcess {
+pub fn start_client(name: Str) -> HostProcess {
   started = scenarios.host(name).start_command(client_arguments(name))
   scenarios.wait(1s)
   started
 }
 
 // Returns all that the client printed.
-fn finish(process: HostProcess, input: Str) -> Text {
+pub fn finish(process: HostProcess, input: Str) -> Text {
   process.type_text(input)
   process.close_input()
   expect process.wait_for_exit(5m) == 0
   process.stdout()
-}
-
-test "the client edits from the revision that it last saw, and ends with the same score as a new one" {
-  with_server(() => {
-    write_opening()
-    bob = start_client("bob")
-    _ = send("ann", submit("a", 4, "delete_bar 0"))
-    score_text = "revision 6\nbar 0 2/4 D4:1/4 E4:1/8\n"
-    expect finish(bob, "add_slur 0.0 1.0\ninsert_note 0.1 E4 1/8\nshow\n") == """
-      5 ann: delete_bar 0
-      refused add_slur 0.0 1.0: the bar was deleted in revision 5
-      6 bob: insert_note 0.1 E4 1/8
-      applied as revision 6
-      {score_text}
-      """
-    expect run_client("cy", "show\n") == CommandResult { stdout: score_text }
-  })
-}
-
-test "the client waits for a revision, however long that takes" {
-  with_server(() => {
-    bob = start_client("bob")
-    bob.type_text("wait 1\n")
-    scenarios.wait(2m)
-    write_opening()
-    expect finish(bob, "show\n") == "1 ann: insert_bar 0 2/4\nrevision 1\nbar 0 2/4\n"
-  })
-}
-
-test "the client reports a line that isn't a command, and carries on" {
-  with_server(() => {
-    outcome = run_client("bob", "{each("transpose", "delete_bar 10001")}\n\nsync\nshow\n")
-    expect outcome.exit_code == 2 and outcome.stdout == "revision 0\n"
-    expect outcome.stderr.contains("that isn't a command")
-  })
-}
-
-test "the client keeps edits while it's offline, and catches up when it returns" {
-  with_server(() => {
-    write_opening()
-    bob = start_client("bob")
-    bob.type_text("offline\nset_pitch 1.0 F#4\n")
-    expect send("ann", submit("a", 4, "delete_bar 0")) == ["5 ann: delete_bar 0", "applied a as 5"]
-
-    // The end of the input takes the client online too.
-    expect finish(bob, each("sync\n", ""))
-      == "5 ann: delete_bar 0\n6 bob: set_pitch 0.0 F#4\napplied as revision 6\n"
-  })
-}
-
-test "the client resends an edit on request, and gets the same answer" {
-  with_server(() => {
-    expect run_client("bob", "insert_bar 0 4/4\nresend\nshow\n").stdout == """
-      1 bob: insert_bar 0 4/4
-      applied as revision 1
-      applied as revision 1
-      revision 1
-      bar 0 4/4
-
-      """
-  })
-}
-
-test "a client that's started while the server is restarting waits for it" {
-  with_server(() => {
-    power_loss()
-    bob = start_client("bob")
-    scenarios.wait(20s)
-    start([])
-    expect finish(bob, "insert_bar 0 4/4\n") == "1 bob: insert_bar 0 4/4\napplied as revision 1\n"
-  })
-}
-
-// The ways in which the server can be of no use to Bob for a while.
-type Outage = down | frozen | cut_off | disk_full
-
-fn during_outage(outage: Outage, length: Duration, at_start: fn()) {
-  match outage {
-    :down => power_loss()
-    :frozen => scenarios.main_host().pause(length)
-    :cut_off => scenarios.partition([scenarios.host("bob")])
-    :disk_full => set_disk_fault(:full, optional: true)
-  }
-
-  at_start()
-  scenarios.wait(length)
-  match outage {
-    :down => start([])
-    :frozen => {}
-    :cut_off => scenarios.heal_network()
-    :disk_full => set_disk_fault(:ok)
-  }
-}
-
-// Has Bob's client, started before an outage or during it, meet it with an edit to make.
-fn client_in_outage(length: Duration) -> HostProcess {
-  var bob = if each(true, false) { some(start_client("bob")) } else { none }
-  during_outage(each(Outage.all), length, () => {
-    process = bob else start_client("bob")
-    process.type_text(each("", "sync\n", "offline\n") + "insert_bar 0 4/4\nsync\n")
-    bob = process
-  })
-
-  bob else panic("the client has been started")
-}
-
-test "the client outlasts any outage of three minutes, whatever it was doing" {
-  with_server(() => {
-    expect finish(client_in_outage(3m), "") == "1 bob: insert_bar 0 4/4\napplied as revision 1\n"
-  })
-}
-
-test "the client has given up after six minutes of any outage, whatever it was doing" {
-  with_server(() => { expect client_in_outage(6m).exit_code() == 1 })
-}
-
-test "an outage that's over doesn't count against the next one" {
-  with_server(() => {
-    bob = start_client("bob")
-    bob.type_text("wait 1\n")
-    for _ in 0..2 {
-      during_outage(each(Outage.all), 3m, () => {})
-      scenarios.wait(1m)
-    }
-
-    write_opening()
-    expect finish(bob, "") == "1 ann: insert_bar 0 2/4\n"
-  })
-}
-
-test "the client gives up if the server stays away" {
-  with_server(() => {
-    bob = start_client("bob")
-    power_loss()
-    bob.type_text("insert_bar 0 4/4\n")
-    expect bob.wait_for_exit(8m) == 1
-    expect bob.stderr().contains("can't reach the server")
-  })
-}
-
-test "the client gives up on a server that hangs as soon as on one that's down" {
-  with_server(() => {
-    bob = start_client("bob")
-    scenarios.main_host().pause(1h)
-    bob.type_text("insert_bar 0 4/4\n")
-    expect bob.wait_for_exit(8m) == 1
-  })
-}
-
-test "a client that's waiting for a revision outlasts any number of short outages" {
-  with_server(() => {
-    bob = start_client("bob")
-    bob.type_text("wait 1\n")
-    for _ in 0..8 {
-      during_outage(:down, 1m, () => {})
-      scenarios.wait(6s)
-    }
-
-    write_opening()
-    expect finish(bob, "") == "1 ann: insert_bar 0 2/4\n"
-  })
 }
 
 // The simulation can end a client by SIGKILL or SIGTERM.
@@ -667,7 +508,7 @@ test "whatever fails, each client's edit applies once, and they end with the sam
 // ## Deleted neighbors
 
 // Has Ann make each edit from its base, and returns the last change that she's sent.
-fn apply_all(id: Str, edits: [(Revision, Str)]) -> Text {
+pub fn apply_all(id: Str, edits: [(Revision, Str)]) -> Text {
   var last_change = ""
   for index, (base, line) in edits {
     [change, answer] =
@@ -679,7 +520,7 @@ fn apply_all(id: Str, edits: [(Revision, Str)]) -> Text {
   last_change
 }
 
-fn shown_to_newcomer() -> Text { run_client("cy", "show\n").stdout }
+pub fn shown_to_newcomer() -> Text { run_client("cy", "show\n").stdout }
 
 test "a deleted note or bar keeps its place in the order, even across a restart" {
   with_server(() => {
@@ -839,134 +680,6 @@ test "corrections apply whole or not at all, from any revision and across a rest
       """
     expect outcome.exit_code == 2 and outcome.stderr.contains("none of it was sent")
     expect shown_to_newcomer().starts_with("revision 11\n")
-  })
-}
-
-test "the client makes a correction from the revision at `begin`, and runs other commands meanwhile" {
-  with_server(() => {
-    write_opening()
-    bob = start_client("bob")
-    _ = send("ann", submit("a", 4, "delete_bar 0"))
-    expect finish(bob, "begin\nset_pitch 1.0 E4\nsync\nshow\nset_length 1.0 1/8\nend\n") == """
-      5 ann: delete_bar 0
-      revision 5
-      bar 0 2/4 D4:1/4
-      6 bob: set_pitch 0.0 E4; set_length 0.0 1/8
-      applied as revision 6
-
-      """
-  })
-}
-
-test "the client keeps and resends an ended correction as one edit" {
-  with_server(() => {
-    ended = "offline\nbegin\ninsert_bar 0 4/4\ninsert_note 0.0 C4 1/4\nend\nshow\n"
-    unsent = "begin\nend\nbegin\ndelete_bar 0\ncancel\n"
-    expect finish(start_client("bob"), ended + unsent + "resend\n") == """
-      revision 0
-      1 bob: insert_bar 0 4/4; insert_note 0.0 C4 1/4
-      applied as revision 1
-      applied as revision 1
-
-      """
-  })
-}
-
-test "the client sends none of a correction that has a mistake, and goes on after it" {
-  with_server(() => {
-    step = "insert_bar 0 2/4\n"
-    mistake = each("transpose\n", "delete_bar 10001\n", "begin\n", step.repeat(255))
-    input = "begin\n{step}{mistake}{step}{each("end", "cancel")}\nbegin\n{step.repeat(256)}end\n"
-    outcome = run_client("bob", input)
-    expect outcome.exit_code == 2 and outcome.stderr != ""
-    expect outcome.stdout
-      == "1 bob: {List.filled(256, "insert_bar 0 2/4").join("; ")}\napplied as revision 1\n"
-  })
-}
-
-test "the client reports a stray `end` or `cancel`, or a correction that's left open" {
-  with_server(() => {
-    (ending, complaint) = each(
-      ("end\n", "that isn't a command"),
-      ("cancel\n", "that isn't a command"),
-      ("begin\n", "none of it was sent"),
-      ("begin\ninsert_bar 0 2/4\n", "none of it was sent"),
-    )
-    outcome = run_client("bob", "offline\ninsert_bar 0 4/4\n{ending}")
-    expect outcome.exit_code == 2 and outcome.stderr.contains(complaint)
-    expect outcome.stdout == "1 bob: insert_bar 0 4/4\napplied as revision 1\n"
-  })
-}
-
-test "after a mistyped `begin`, the client sends none of the steps" {
-  with_server(() => {
-    join("ann")
-    notes = ["C4", "D4", "E4", "F4"].reversed().map(pitch => "insert_note 0.0 {pitch} 1/4")
-    _ = apply_all("a", [(0, "[insert_bar 0 4/4; {notes.join("; ")}]")])
-    score_text = "revision 2\nbar 0 4/4 B3:1/4 D4:1/4 E4:1/4 F4:1/4\n"
-
-    first = run_client(
-      "bob",
-      "begn\ndelete_note 0.3\ninsert_note 0.3 G4 1/2\nend\nset_pitch 0.0 B3\nshow\n",
-    )
-    expect first.stdout == "2 bob: set_pitch 0.0 B3\napplied as revision 2\n{score_text}"
-    expect first.exit_code == 2
-    expect first.stderr.contains("dropping edits until `end` or `cancel`")
-
-    second = run_client("cy", "insert_bar 0 4/\ndelete_note 0.0\nshow\n")
-    expect second.stdout == score_text and second.exit_code == 2
-    expect receive("ann") == ["2 bob: set_pitch 0.0 B3"]
-  })
-}
-
-type Line = step | mistake | begin | end | cancel | offline | sync
-
-type Input = List<Line> where it.size <= 16
-
-// The steps that have to reach the server, by their lines' numbers, and whether any line is wrong.
-data Meant { steps: List<Int> = [], has_mistake: Bool = false }
-
-fn meant_by(lines: [Line]) -> Meant {
-  var meant = Meant {}, opening: Size? = none
-  for number, line in lines {
-    match (opening, line) {
-      (none, :step) => meant.steps.push(number)
-      (none, :begin) => opening = number
-      (none, :mistake | :end | :cancel) => {
-        opening = number
-        meant.has_mistake = true
-      }
-      (some(_), :mistake | :begin) => meant.has_mistake = true
-      (some(first), :end | :cancel) => {
-        is_whole =
-          lines[first] is :begin and not lines[first + 1..number].any(it => it is :mistake | :begin)
-        for inside in first..number {
-          if line is :end and is_whole and lines[inside] is :step { meant.steps.push(inside) }
-        }
-
-        opening = none
-      }
-      (some(_), :step) | (_, :offline | :sync) => {}
-    }
-  }
-
-  Meant { ..meant, has_mistake: meant.has_mistake or opening is not none }
-}
-
-test "whatever is typed, the client sends just the edits that no mistake has put in doubt" (
-  lines: Input,
-) {
-  with_server(() => {
-    var input = ""
-    for number, line in lines {
-      // Each step has a meter of its own, so that it can be told apart.
-      input.add(if line is :step { "insert_bar 0 {number + 1}/4\n" } else { "{line.name}\n" })
-    }
-
-    meant = meant_by(lines)
-    expect run_client("bob", input).exit_code == if meant.has_mistake { 2 } else { 0 }
-    meters = shown_to_newcomer().lines()[1..].map(bar => copy bar.words().list()[2])
-    expect meters.sorted() == meant.steps.map(number => "{number + 1}/4").sorted()
   })
 }
 

@@ -22,13 +22,13 @@ pub fn send(connection: Str, text: Str) -> List<Text> {
 }
 
 // Like `send`, but reads on through pauses, such as a slow disk's, until an edit is confirmed.
-fn send_until_applied(connection: Str, text: Str) -> List<Text> {
+pub fn send_until_applied(connection: Str, text: Str) -> List<Text> {
   summaries(write_bytes_until(connection, text, 10s, reply => reply.bytes().contains(`"applied"`)))
 }
 
 fn summaries(reply: Reply) -> List<Text> { summaries_of(reply.bytes()) }
 
-fn summaries_of(bytes: [u8]) -> List<Text> {
+pub fn summaries_of(bytes: [u8]) -> List<Text> {
   lines = bytes.utf8_lossy()
   lines.lines().map(line => summary(json.try_decode<Message>(line) else panic("not a message")))
 }
@@ -48,7 +48,7 @@ fn summary(message: Message) -> Text {
   }
 }
 
-fn hello(name: Name, seen: Version? = none) -> Text {
+pub fn hello(name: Name, seen: Version? = none) -> Text {
   "{json.encode(Request.hello(Hello { name, seen }))}\n"
 }
 
@@ -74,40 +74,6 @@ pub fn write_opening() {
     expect send("ann", submit("opening-{base}", base, line)).last()
       == "applied opening-{base} as {base + 1}"
   }
-}
-
-test "a new client is sent the score, and then each change as it was transformed" {
-  with_server(() => {
-    write_opening()
-    expect send("ann", submit("a", 4, "add_slur 0.0 1.0"))
-      == ["5 ann: add_slur 0.0 1.0", "applied a as 5"]
-    expect send("bob", hello("bob")) == ["bar of 1", "bar of 1", "slur", "snapshot 5", "synced 5"]
-
-    _ = send("ann", submit("b", 5, "insert_bar 0 4/4"))
-    expect receive("bob") == ["6 ann: insert_bar 0 4/4"]
-    expect send("bob", submit("a", 5, "set_pitch 1.0 E4"))
-      == ["7 bob: set_pitch 2.0 E4", "applied a as 7"]
-    expect receive("ann") == ["7 bob: set_pitch 2.0 E4"]
-  })
-}
-
-test "the session in README.md gets just those replies, with the refusal's code and figures" {
-  with_server(() => {
-    requests = """
-      \{"type":"hello","name":"ann"}
-      \{"type":"submit","id":"a","base":0,"edit":\{"op":"insert_bar","bar":0,"meter":\{"beats":4,"unit":4}}}
-      \{"type":"submit","id":"b","base":1,"edit":\{"op":"insert_note","at":\{"bar":0,"note":0},"pitch":"C4","ticks":120960}}
-
-      """
-    expect write_bytes("ann", requests, 5s).bytes().utf8_lossy() == """
-      \{"type":"snapshot","revision":0,"digest":"0000000000000000"}
-      \{"type":"synced","revision":0,"digest":"0000000000000000"}
-      \{"type":"change","revision":1,"digest":"21b8dadf8cdacde2","author":"ann","id":"a","edit":\{"op":"insert_bar","bar":0,"meter":\{"beats":4,"unit":4}}}
-      \{"type":"applied","id":"a","revision":1}
-      \{"type":"refused","id":"b","reason":\{"code":"overflow","length":80640,"needed":120960},"message":"the bar would overflow by 1/2 of a whole note"}
-
-      """
-  })
 }
 
 test "when two clients fill the same space at once, one is refused and told why" {
@@ -143,7 +109,7 @@ test "a slur that's drawn while its bar is removed is never left behind" {
   })
 }
 
-fn latest_version(connection: Str) -> Version {
+pub fn latest_version(connection: Str) -> Version {
   reply = write_bytes(connection, `{"type":"sync"}` + "\n", 1s).bytes().utf8_lossy()
   some(:synced(version)) =
     json.try_decode<Message>(reply) else panic("the reply should be `synced`")
@@ -162,76 +128,6 @@ test "a returning client is sent just what it missed, even after a restart" {
       == ["5 bob: delete_bar 0", "6 bob: set_pitch 0.0 rest", "synced 6"]
     expect send("back", submit("a", 4, "set_length 1.0 1/8"))
       == ["7 ann: set_length 0.0 1/8", "applied a as 7"]
-  })
-}
-
-test "a client that last saw some other history is turned away before it can edit" {
-  with_server(() => {
-    write_opening()
-    seen = Version { ..latest_version("ann"), revision: each(3, 5) }
-    expect send("bob", hello("bob", seen) + submit("a", 3, "delete_bar 0"))
-      == ["error unknown_version"]
-    expect receive("ann") == []
-  })
-}
-
-test "a client that stops reading holds up nobody, and misses nothing" {
-  with_server(() => {
-    join("ann")
-    join("bob")
-
-    // That's more than the network will hold for Bob.
-    for batch in 0..6 {
-      edits = List.filled_by(100, i => submit("e{batch}-{i}", 0, "insert_bar 0 4/4"))
-      expect send("ann", edits.join("")).last() == "applied e{batch}-99 as {100 * (batch + 1)}"
-    }
-
-    expect receive("bob") == List.filled_by(600, i => "{i + 1} ann: insert_bar {i} 4/4")
-  })
-}
-
-// Has Ann add 1,500 bars. A snapshot of them is more than the network will hold for a client.
-fn write_long_score() {
-  join("ann")
-  for batch in 0..15 {
-    edits = List.filled_by(100, i => submit("e{batch}-{i}", 100 * batch, "insert_bar 0 4/4"))
-    expect send("ann", edits.join("")).last() == "applied e{batch}-99 as {100 * (batch + 1)}"
-  }
-}
-
-// Sends the text, and has Ann make an edit before the reply has been read.
-fn send_during_edit(connection: Str, text: Str, request: Str) -> List<Text> {
-  first_part = write_bytes_until(connection, text, 0s, _ => true).bytes()
-  scenarios.wait(1s)
-  _ = send("ann", request)
-  summaries_of(first_part + write_bytes(connection, "", 5s).bytes())
-}
-
-test "an edit that's made while a client is reading a snapshot comes after it" {
-  with_server(() => {
-    write_long_score()
-    heard = send_during_edit("bob", hello("bob"), submit("a", 1_500, "insert_note 1499.0 C4 1/4"))
-    expect heard[..1_500] == List.filled(1_500, "bar of 0")
-    expect heard[1_500..] == ["snapshot 1500", "1501 ann: insert_note 1499.0 C4 1/4", "synced 1501"]
-  })
-}
-
-test "an edit that's made while a client is catching up comes once, after the others" {
-  with_server(() => {
-    write_long_score()
-    empty = Version { revision: 0, digest: "0000000000000000" }
-    heard = send_during_edit("bob", hello("bob", empty), submit("a", 1_500, "delete_bar 0"))
-    expect heard[..1_500] == List.filled_by(1_500, i => "{i + 1} ann: insert_bar {i % 100} 4/4")
-    expect heard[1_500..] == ["synced 1500", "1501 ann: delete_bar 0"]
-  })
-}
-
-test "a client that only listens stays connected" {
-  with_server(() => {
-    join("bob")
-    scenarios.wait(1h, jumps: 10)
-    write_opening()
-    expect receive("bob").size == 4
   })
 }
 
@@ -307,31 +203,6 @@ test "however it stops, and whenever the disk fills, a server comes back with it
   })
 }
 
-test "nobody hears of an edit that couldn't be saved, and it can be sent again" {
-  with_server(() => {
-    write_opening()
-    join("bob")
-    request = submit("a", 4, "delete_bar 0")
-    set_disk_fault(:full)
-    expect send("ann", request) == ["error unavailable"]
-    expect receive("bob") == []
-
-    set_disk_fault(:ok)
-    expect send("again", hello("ann") + request)
-      == ["bar of 1", "bar of 1", "snapshot 4", "synced 4", "5 ann: delete_bar 0", "applied a as 5"]
-  })
-}
-
-test "a resent edit gets its first answer, even when the disk is full" {
-  with_server(() => {
-    write_opening()
-    set_disk_fault(:full)
-    expect send("ann", submit("a", 4, "delete_bar 0")) == ["error unavailable"]
-    expect send("again", hello("ann") + submit("opening-0", 0, "insert_bar 0 2/4")).last()
-      == "applied opening-0 as 1"
-  })
-}
-
 test "several first edits after a start all apply, and a newcomer meanwhile gets a whole revision" {
   with_server(() => {
     write_opening()
@@ -345,38 +216,6 @@ test "several first edits after a start all apply, and a newcomer meanwhile gets
     expect heard[3].has("snapshot {bar_count + 2}")
     expect send("cy", hello("cy"))[2..]
       == ["bar of 0", "bar of 0", "bar of 0", "snapshot 7", "synced 7"]
-  })
-}
-
-test "an edit that's sent on several connections at once applies once" {
-  with_server(() => {
-    join("bob")
-    request = hello("ann") + submit("a", 0, "insert_bar 0 4/4")
-    replies = simulate(only: [], () => tasks.map_index(3, i => send("ann-{i}", request)))
-    expect replies.all(reply => reply.last() == "applied a as 1")
-    expect receive("bob") == ["1 ann: insert_bar 0 4/4"]
-  })
-}
-
-// This runs many times, with a crash, a power loss or a failing disk at each step in turn.
-test "whatever fails, an edit that's sent again applies exactly once" {
-  with_server(() => {
-    request = hello("ann") + submit("a", 0, "insert_bar 0 4/4")
-    _ = simulate(() => send_until_applied("first", request))
-    expect send_until_applied("second", request).last() == "applied a as 1"
-    expect send("bob", hello("bob")) == ["bar of 0", "snapshot 1", "synced 1"]
-  })
-}
-
-test "whatever fails, all of a correction is saved or none, and it applies exactly once" {
-  with_server(() => {
-    request = hello("ann") + submit("a", 0, "[insert_bar 0 4/4; insert_note 0.0 C4 1/4]")
-    whole: List<Text> = ["bar of 1", "snapshot 1", "synced 1"]
-    _ = simulate(() => send_until_applied("first", request))
-    meanwhile = send("cy", hello("cy"))
-    expect meanwhile == whole or meanwhile == ["snapshot 0", "synced 0"]
-    expect send_until_applied("second", request).last() == "applied a as 1"
-    expect send("bob", hello("bob")) == whole
   })
 }
 
@@ -394,50 +233,6 @@ test "of two corrections that fill the same space at once, nobody sees any of th
     ]
     expect send("dee", hello("dee"))
       == ["bar of 0", "bar of 2", "bar of 1", "snapshot 5", "synced 5"]
-  })
-}
-
-fn correction_request(steps: [Text]) -> Text {
-  `{"type":"submit","id":"c","base":0,"edit":{"op":"correction","steps":[`
-    + steps.join(",")
-    + "]}}\n"
-}
-
-test "a request may take 32,768 bytes" {
-  with_server(() => {
-    join("ann")
-    expect send("ann", submit("a", 0, "insert_bar 0 4/4").pad_start(32_769)).last()
-      == "applied a as 1"
-  })
-}
-
-test "a line that isn't a request closes the connection, and the lines after it aren't run" {
-  with_server(() => {
-    good = submit("a", 0, "insert_bar 0 4/4")
-    new_note = json.encode(edit_of("insert_note 0.0 C4 1/384"))
-    split = submit("s", 0, "split_bar 0.0 3/4 1/8")
-    bad = each(
-      good,  // It has no hello before it.
-      hello("ann") + hello("ann"),
-      hello("ann").replace("ann", "a b"),
-      hello("ann") + good.replace(`"unit":4`, `"unit":3`),
-      hello("ann") + good.replace(`"bar":0`, `"bar":10001`),
-      hello("ann") + good.replace(`"base":0`, `"base":-1`),
-      hello("ann") + split.replace(`,"second":{"beats":1,"unit":8}`, ""),
-      hello("ann") + split.replace(`"unit":4`, `"unit":5`),
-      hello("ann") + split.replace(`"note":0`, `"note":10001`),
-      hello("ann") + "x".repeat(2_000),
-      hello("ann") + good.pad_start(32_770),
-      hello("ann") + correction_request([]),
-      hello("ann") + correction_request(List.filled(257, new_note)),
-      hello("ann") + correction_request([json.encode(edit_of("[delete_bar 0]"))]),
-      hello("ann") + correction_request([new_note, `{"op":"delete_bar"}`]),
-      hello("ann") + correction_request([new_note, `{"op":"delete_bar","bar":10001}`]),
-    )
-    reply = write_bytes("stranger", bad + good, 1s)
-    expect reply.bytes().contains(`{"type":"error","code":"bad_request"`)
-    expect reply.is_closed()
-    expect send("bob", hello("bob")) == ["snapshot 0", "synced 0"]
   })
 }
 
@@ -465,44 +260,6 @@ pub fn finish(process: HostProcess, input: Str) -> Text {
   process.close_input()
   expect process.wait_for_exit(5m) == 0
   process.stdout()
-}
-
-// The simulation can end a client by SIGKILL or SIGTERM.
-fn was_killed(process: HostProcess) -> Bool { process.exit_code() is some(137 | 143) }
-
-// The clients have read their commands before the faults begin, and Ann's first edit sets them off.
-test "whatever fails, each client's edit applies once, and they end with the same score" {
-  with_server(() => {
-    write_opening()
-    opening = latest_version("ann")
-    clients = ["bob", "cy"].map(name => (name, start_client(name)))
-    for (_, process) in clients { process.type_text("wait 5\ninsert_bar 0 3/4\nwait 8\n") }
-    scenarios.wait(1s)
-
-    signal = hello("ann") + submit("go", 4, "set_length 1.0 1/8")
-    simulate(() => {
-      _ = send("first", signal)
-      scenarios.wait(1s)
-    })
-
-    expect send_until_applied("second", signal).has("applied go as 5")
-    scenarios.wait(1m)
-    _ = send("third", hello("ann"))
-    for id in 0..3 { _ = send("third", submit("end-{id}", 4, "set_pitch 0.0 A4")) }
-
-    history = send("reader", hello("dee", opening))
-    final_score = run_client("dee", "show\n").stdout
-    expect final_score.ends_with("2/4 D4:1/8\n")
-    for (name, process) in clients {
-      times_applied = history.count(line => line.contains(" {name}: "))
-      if was_killed(process) {
-        expect times_applied <= 1  // A fault may have killed it before it sent its edit.
-      } else {
-        expect times_applied == 1
-        expect finish(process, "sync\nshow\n").ends_with(final_score)
-      }
-    }
-  })
 }
 
 // ## Deleted neighbors

@@ -1,0 +1,98 @@
+// What a server keeps when it stops, however that happens, and how it starts on a full disk.
+import tasks
+import server/scenarios { set_disk_fault, start }
+import ../main {
+  hello, join, latest_version, receive, restart, send, submit, with_server, write_opening, Stop,
+}
+
+with scenarios
+
+test "a confirmed edit survives a power failure" {
+  with_server(() => {
+    write_opening()
+    restart(:power_cut)
+    expect send("bob", hello("bob")) == ["bar of 1", "bar of 1", "snapshot 4", "synced 4"]
+  })
+}
+
+test "a returning client is sent just what it missed, even after a restart" {
+  with_server(() => {
+    write_opening()
+    seen = latest_version("ann")
+    join("bob")
+    _ = send("bob", submit("a", 4, "delete_bar 0") + submit("b", 4, "set_pitch 1.0 rest"))
+    restart(:power_cut)
+    expect send("back", hello("ann", seen))
+      == ["5 bob: delete_bar 0", "6 bob: set_pitch 0.0 rest", "synced 6"]
+    expect send("back", submit("a", 4, "set_length 1.0 1/8"))
+      == ["7 ann: set_length 0.0 1/8", "applied a as 7"]
+  })
+}
+
+test "several first edits after a start all apply, and a newcomer meanwhile gets a whole revision" {
+  with_server(() => {
+    write_opening()
+    restart(:clean)
+    heard = simulate(only: [], () => tasks.map_index(4, i => {
+      request = if i < 3 { submit("e{i}", 4, "insert_bar 2 4/4") } else { "" }
+      send("bob-{i}", hello("bob") + request)
+    }))
+
+    bar_count = heard[3].count(line => line.starts_with("bar"))
+    expect heard[3].has("snapshot {bar_count + 2}")
+    expect send("cy", hello("cy"))[2..]
+      == ["bar of 0", "bar of 0", "bar of 0", "snapshot 7", "synced 7"]
+  })
+}
+
+// ## On a full disk
+
+test "a server whose disk is full still starts, and sends the score" {
+  with_server(() => {
+    write_opening()
+    scenarios.send_sigterm()
+    expect receive("ann") == ["error unavailable"]
+
+    set_disk_fault(:full, optional: true)
+    start([])
+    expect send("bob", hello("bob")) == ["bar of 1", "bar of 1", "snapshot 4", "synced 4"]
+  })
+}
+
+test "after a power loss on a full disk, a server sends the score, and edits wait for room" {
+  with_server(() => {
+    write_opening()
+    set_disk_fault(:full, optional: true)
+    restart(:power_cut)
+    request = submit("a", 4, "delete_bar 0")
+    expect send("bob", hello("bob")) == ["bar of 1", "bar of 1", "snapshot 4", "synced 4"]
+    expect send("bob", request) == ["error unavailable"]
+
+    set_disk_fault(:ok)
+    if each(true, false) { restart(:clean) } else { scenarios.wait(1m) }
+    expect send("again", hello("bob") + request).last() == "applied a as 5"
+  })
+}
+
+test "however it stops, and whenever the disk fills, a server comes back with its score and answers" {
+  with_server(() => {
+    write_opening()
+    var latest = 4
+    for round in 0..2 {
+      is_full = each(false, true)
+      set_disk_fault(if is_full { :full } else { :ok }, optional: true)
+      restart(each(Stop.all))
+
+      ann = "ann-{round}"
+      expect send(ann, hello("ann"))
+        == ["bar of 1", "bar of 1", "snapshot {latest}", "synced {latest}"]
+      expect send(ann, submit("opening-0", 0, "insert_bar 0 2/4")) == ["applied opening-0 as 1"]
+      expect send(ann, submit("opening-0", 0, "delete_bar 0"))
+        == ["refused opening-0: you've used that id for a different edit"]
+
+      answer = send(ann, submit("e{round}", 4, "set_pitch 0.0 E4")).last()
+      if not is_full { latest += 1 }
+      expect answer == if is_full { "error unavailable" } else { "applied e{round} as {latest}" }
+    }
+  })
+}

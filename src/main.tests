@@ -76,39 +76,6 @@ pub fn write_opening() {
   }
 }
 
-test "when two clients fill the same space at once, one is refused and told why" {
-  with_server(() => {
-    write_opening()
-    names: List<Name> = ["bob", "cy"]
-    for name in names { join(name) }
-    replies = simulate(
-      only: [],
-      () => tasks.map(names, name => send(name, submit("a", 4, "insert_note 0.1 G4 1/4"))),
-    )
-    [change] = receive("ann") else panic("Ann should hear of exactly one change")
-    expect replies.sorted() == [
-      [change, "applied a as 5"],
-      [change, "refused a: the bar would overflow by 1/4 of a whole note"],
-    ]
-  })
-}
-
-test "a slur that's drawn while its bar is removed is never left behind" {
-  with_server(() => {
-    write_opening()
-    join("bob")
-    _ = simulate(
-      only: [],
-      () => tasks.all(
-        () => send("ann", submit("a", 4, "add_slur 0.0 1.0")),
-        () => send("bob", submit("a", 4, "delete_bar 1")),
-      ),
-    )
-    expect send("cy", hello("cy")).filter(line => line.starts_with("bar") or line == "slur")
-      == ["bar of 1"]
-  })
-}
-
 pub fn latest_version(connection: Str) -> Version {
   reply = write_bytes(connection, `{"type":"sync"}` + "\n", 1s).bytes().utf8_lossy()
   some(:synced(version)) =
@@ -126,23 +93,6 @@ pub fn restart(stop: Stop) {
   }
 
   start([])
-}
-
-test "of two corrections that fill the same space at once, nobody sees any of the later" {
-  with_server(() => {
-    write_opening()
-    names: List<Name> = ["bob", "cy"]
-    for name in names { join(name) }
-    request = submit("a", 4, "[insert_bar 0 3/4; insert_note 1.1 G4 1/4]")
-    replies = simulate(only: [], () => tasks.map(names, name => send(name, request)))
-    [change] = receive("ann") else panic("Ann should hear of exactly one change")
-    expect replies.sorted() == [
-      [change, "applied a as 5"],
-      [change, "refused a at step 1: the bar would overflow by 1/4 of a whole note"],
-    ]
-    expect send("dee", hello("dee"))
-      == ["bar of 0", "bar of 2", "bar of 1", "snapshot 5", "synced 5"]
-  })
 }
 
 // ## The test client
@@ -427,28 +377,7 @@ test "a bar is split in one edit, or in a correction, and stays split across a r
   })
 }
 
-test "when a bar is split and deleted at once, all of its notes stay or none" {
-  with_server(() => {
-    write_opening()
-    _ = send("ann", submit("a", 4, "insert_note 1.1 E4 1/4"))
-    join("bob")
-    (split, deletion) = simulate(
-      only: [],
-      () => tasks.all(
-        () => send("ann", submit("b", 5, "split_bar 1.1 1/4 1/4")),
-        () => send("bob", submit("b", 5, "delete_bar 1")),
-      ),
-    )
-    bar_count = send("cy", hello("cy")).count(line => line == "bar of 1")
-    if split.last() == "applied b as 6" {
-      expect deletion.last() == "refused b: the bar was split in revision 6" and bar_count == 3
-    } else {
-      expect split.last() == "refused b: the bar was deleted in revision 6" and bar_count == 1
-    }
-  })
-}
-
-const two_full_bars = "[insert_bar 0 4/4; insert_note 0.0 C4 1/4; insert_note 0.1 D4 1/4; "
+pub const two_full_bars = "[insert_bar 0 4/4; insert_note 0.0 C4 1/4; insert_note 0.1 D4 1/4; "
   + "insert_note 0.2 E4 1/4; insert_note 0.3 F4 1/4; "
   + "insert_bar 1 4/4; insert_note 1.0 G4 1/2; insert_note 1.1 A4 1/2]"
 
@@ -496,19 +425,5 @@ test "a split that missed another split of its bar is refused, even across a res
     expect refusal_to_ann("h", 5, "split_bar 6.2 2/4 2/4")
       == (:note_deleted(Deletion { revision: 6 }), none)
     expect refusal_to_ann("i", 5, "split_bar 6.1 1/4 3/4") == (split_in(7), none)
-  })
-}
-
-test "of two splits of one bar at once, just one applies" {
-  with_server(() => {
-    join("ann")
-    _ = apply_all("a", [(0, two_full_bars)])
-    names: List<Name> = ["bob", "cy"]
-    for name in names { join(name) }
-    request = submit("a", 1, "split_bar 0.3 3/4 1/4")
-    replies = simulate(only: [], () => tasks.map(names, name => send(name, request)))
-    [change] = receive("ann") else panic("Ann should hear of exactly one change")
-    expect replies.sorted()
-      == [[change, "applied a as 2"], [change, "refused a: the bar was split in revision 2"]]
   })
 }

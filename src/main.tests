@@ -95,6 +95,12 @@ pub fn restart(stop: Stop) {
   start([])
 }
 
+// Connects again after a crash, which left nothing more on the old connection.
+pub fn rejoin(name: Name) {
+  expect receive(name) == []
+  join(name)
+}
+
 // ## The test client
 
 fn client_arguments(name: Str) -> Text {
@@ -110,6 +116,13 @@ pub fn run_client(name: Str, input: Str) -> CommandResult {
 pub fn start_client(name: Str) -> HostProcess {
   started = scenarios.host(name).start_command(client_arguments(name))
   scenarios.wait(1s)
+  started
+}
+
+// Starts a client that has the score as it is now, and hears nothing more until it's told to sync.
+pub fn start_offline_client(name: Str) -> HostProcess {
+  started = start_client(name)
+  started.type_text("offline\n")
   started
 }
 
@@ -137,6 +150,12 @@ pub fn apply_all(id: Str, edits: [(Revision, Str)]) -> Text {
 }
 
 pub fn shown_to_newcomer() -> Text { run_client("cy", "show\n").stdout }
+
+// Both a new client and one that has been offline end with that score.
+pub fn expect_everyone_shows(away: HostProcess, score_text: Str) {
+  expect shown_to_newcomer() == score_text
+  expect finish(away, "sync\nshow\n").ends_with(score_text)
+}
 
 test "a deleted note or bar keeps its place in the order, even across a restart" {
   with_server(() => {
@@ -203,100 +222,6 @@ test "a deleted note or bar keeps its place in the order, even across a restart"
 fn propose(name: Name, id: Name, base: Revision, line: Str) -> List<Text> {
   _ = receive(name)
   send(name, submit(id, base, line))
-}
-
-test "corrections apply whole or not at all, from any revision and across a restart" {
-  with_server(() => {
-    join("ann")
-    join("bob")
-    opening = "insert_bar 0 2/4; insert_note 0.0 C4 1/4; insert_note 0.1 D4 1/4; add_slur 0.0 0.1; "
-      + "insert_bar 1 2/4; insert_note 1.0 G4 1/4"
-    expect propose("ann", "a", 0, "[{opening}]") == ["1 ann: {opening}", "applied a as 1"]
-    expect receive("bob") == ["1 ann: {opening}"]
-    away = start_client("dee")
-    away.type_text("offline\n")
-
-    expect propose("ann", "b", 1, "set_length 0.0 3/8")
-      == ["refused b: the bar would overflow by 1/8 of a whole note"]
-    expect propose("ann", "c", 1, "[set_length 0.0 3/8; set_length 0.1 1/8]").last()
-      == "applied c as 2"
-    expect shown_to_newcomer()
-      == "revision 2\nbar 0 2/4 C4:3/8 D4:1/8\nbar 1 2/4 G4:1/4\nslur 0.0 0.1\n"
-
-    expect propose("ann", "d", 2, "insert_bar 0 3/4").last() == "applied d as 3"
-    missing_bar =
-      "[insert_bar 1 2/4; insert_note 1.0 F4 1/4; insert_note 1.0 E4 1/4; add_slur 1.0 2.0]"
-    expect propose("bob", "e", 2, missing_bar).first()
-      == "4 bob: insert_bar 2 2/4; insert_note 2.0 F4 1/4; insert_note 2.0 E4 1/4; add_slur 2.0 3.0"
-
-    expect propose("ann", "f", 4, "insert_note 3.1 A4 1/8").last() == "applied f as 5"
-    before = shown_to_newcomer()
-    too_full = "[set_pitch 1.0 rest; insert_note 3.1 B4 1/4; set_pitch 3.0 G#4]"
-    expect write_bytes("ann", submit("g", 4, too_full), 5s).bytes().utf8_lossy() == """
-      \{"type":"refused","id":"g","reason":\{"code":"overflow","length":40320,"needed":50400},"message":"the bar would overflow by 1/8 of a whole note","step":1}
-
-      """
-    expect shown_to_newcomer() == before
-    expect propose("ann", "h", 5, "delete_note 3.1").last() == "applied h as 6"
-    refusal = "refused g at step 1: the bar would overflow by 1/8 of a whole note"
-    expect propose("ann", "g", 4, too_full) == [refusal]
-    expect propose("ann", "g", 4, "[set_pitch 1.0 rest; insert_note 3.1 B4 1/4]")
-      == ["refused g: you've used that id for a different edit"]
-    expect propose("ann", "early", 7, too_full) == ["refused early: there's no such revision"]
-
-    expect propose("ann", "i", 6, "[delete_note 2.0; delete_note 2.0; insert_note 2.0 A4 1/8]")
-        .last()
-      == "applied i as 7"
-    expect propose("bob", "j", 6, "[insert_note 2.1 D5 1/2; add_slur 2.1 2.2]")
-      == ["refused j at step 1: the note was deleted in revision 7"]
-    around = "[insert_note 2.1 D5 1/8; insert_note 2.0 C5 1/8; insert_note 2.4 E5 1/8]"
-    expect propose("bob", "k", 6, around).first()
-      == "8 bob: insert_note 2.0 D5 1/8; insert_note 2.0 C5 1/8; insert_note 2.3 E5 1/8"
-
-    _ = receive("ann")
-    power_loss()
-    start([])
-    for name in [Name("ann"), Name("bob")] {
-      expect receive(name) == []
-      join(name)
-    }
-
-    expect propose("bob", "e", 2, missing_bar) == ["applied e as 4"]
-    expect propose("ann", "g", 4, too_full) == [refusal]
-    expect propose("ann", "l", 2, "set_pitch 1.0 Gb4").first() == "9 ann: set_pitch 3.0 Gb4"
-    final_score = """
-      revision 9
-      bar 0 3/4
-      bar 1 2/4 C4:3/8 D4:1/8
-      bar 2 2/4 C5:1/8 D5:1/8 A4:1/8 E5:1/8
-      bar 3 2/4 Gb4:1/4
-      slur 1.0 1.1
-
-      """
-    expect shown_to_newcomer() == final_score
-    expect finish(away, "sync\nshow\n").ends_with(final_score)
-
-    longest = List.filled(256, "insert_note 0.0 C4 1/384").join("; ")
-    expect propose("ann", "m", 9, "[{longest}]") == ["10 ann: {longest}", "applied m as 10"]
-
-    outcome = run_client(
-      "ann",
-      [
-        "begin\ninsert_bar 4 3/4\ninsert_note 4.0 C5 3/4\nend\n",
-        "begin\nset_pitch 4.0 D5\nset_meter 4 2/4\nend\n",
-        "begin\ndelete_bar 4\ncancel\n",
-        "begin\ndelete_bar 4\ninsrt_bar 4 2/4\ndelete_bar 0\nend\n",
-      ].join(""),
-    )
-    expect outcome.stdout == """
-      11 ann: insert_bar 4 3/4; insert_note 4.0 C5 3/4
-      applied as revision 11
-      refused step 1, set_meter 4 2/4: the bar would overflow by 1/4 of a whole note
-
-      """
-    expect outcome.exit_code == 2 and outcome.stderr.contains("none of it was sent")
-    expect shown_to_newcomer().starts_with("revision 11\n")
-  })
 }
 
 // ## Splits

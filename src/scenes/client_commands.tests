@@ -62,6 +62,28 @@ test "the client resends an edit on request, and gets the same answer" {
 
 // ## Corrections
 
+test "the client sends a correction at `end`, and says which step was refused" {
+  with_server(() => {
+    outcome = run_client(
+      "ann",
+      [
+        "begin\ninsert_bar 0 3/4\ninsert_note 0.0 C5 3/4\nend\n",
+        "begin\nset_pitch 0.0 D5\nset_meter 0 2/4\nend\n",
+        "begin\ndelete_bar 0\ncancel\n",
+        "begin\ndelete_bar 0\ninsrt_bar 0 2/4\ninsert_bar 0 4/4\nend\n",
+      ].join(""),
+    )
+    expect outcome.stdout == """
+      1 ann: insert_bar 0 3/4; insert_note 0.0 C5 3/4
+      applied as revision 1
+      refused step 1, set_meter 0 2/4: the bar would overflow by 1/4 of a whole note
+
+      """
+    expect outcome.exit_code == 2 and outcome.stderr.contains("none of it was sent")
+    expect shown_to_newcomer().starts_with("revision 1\n")
+  })
+}
+
 test "the client makes a correction from the revision at `begin`, and runs other commands meanwhile" {
   with_server(() => {
     write_opening()

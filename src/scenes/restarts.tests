@@ -2,7 +2,8 @@
 import tasks
 import server/scenarios { set_disk_fault, start }
 import ../main {
-  hello, join, latest_version, receive, restart, send, submit, with_server, write_opening, Stop,
+  apply_all, expect_everyone_shows, rejoin, start_offline_client, hello, join, latest_version,
+  receive, restart, send, submit, with_server, write_opening, Stop,
 }
 
 with scenarios
@@ -42,6 +43,30 @@ test "several first edits after a start all apply, and a newcomer meanwhile gets
     expect heard[3].has("snapshot {bar_count + 2}")
     expect send("cy", hello("cy"))[2..]
       == ["bar of 0", "bar of 0", "bar of 0", "snapshot 7", "synced 7"]
+  })
+}
+
+test "corrections and their answers outlast a restart, and later edits follow their steps" {
+  with_server(() => {
+    write_opening()
+    away = start_offline_client("dee")
+    new_bar = submit("a", 4, "[insert_bar 1 2/4; insert_note 1.0 E4 1/4; add_slur 1.0 2.0]")
+    too_full = submit("b", 4, "[set_pitch 0.0 rest; insert_note 1.1 B4 3/8; set_pitch 1.0 D#4]")
+    refusal = "refused b at step 1: the bar would overflow by 1/8 of a whole note"
+    _ = apply_all("c", [(4, "insert_bar 0 3/4")])
+    expect send("ann", new_bar).last() == "applied a as 6"
+    expect send("ann", too_full) == [refusal]
+    _ = apply_all("d", [(6, "[set_length 3.0 1/8; delete_note 2.0; insert_note 2.0 A4 1/8]")])
+
+    restart(:power_cut)
+    rejoin("ann")
+    expect send("ann", new_bar) == ["applied a as 6"]
+    expect send("ann", too_full) == [refusal]
+    expect apply_all("e", [(4, "set_pitch 1.0 Db4")]) == "8 ann: set_pitch 3.0 Db4"
+    expect_everyone_shows(
+      away,
+      "revision 8\nbar 0 3/4\nbar 1 2/4 C4:1/4\nbar 2 2/4 A4:1/8\nbar 3 2/4 Db4:1/8\n",
+    )
   })
 }
 

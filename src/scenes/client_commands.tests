@@ -24,6 +24,24 @@ test "the client edits from the revision that it last saw, and ends with the sam
   })
 }
 
+test "the client splits a bar, and its own copy keeps the slurs" {
+  with_server(() => {
+    write_opening()
+    _ = apply_all("a", [(4, "[insert_note 0.1 E4 1/4; add_slur 0.0 0.1; add_slur 0.1 1.0]")])
+    expect run_client("bob", "split_bar 0.1 1/4 1/4\nshow\n").stdout == """
+      6 bob: split_bar 0.1 1/4 1/4
+      applied as revision 6
+      revision 6
+      bar 0 1/4 C4:1/4
+      bar 1 1/4 E4:1/4
+      bar 2 2/4 D4:1/4
+      slur 0.0 1.0
+      slur 1.0 2.0
+
+      """
+  })
+}
+
 test "the client waits for a revision, however long that takes" {
   with_server(() => {
     bob = start_client("bob")

@@ -29,7 +29,7 @@ test "a correction's overflow is judged only after its last step" {
   with_server(() => {
     write_two_bars()
     expect send("ann", submit("a", 1, "set_length 0.0 3/8"))
-      == ["refused a: the bar would overflow by 1/8 of a whole note"]
+      == ["refused a: the bar would overflow by 1/8 of a whole note (50400 > 40320)"]
     expect send("ann", submit("b", 1, "[set_length 0.0 3/8; set_length 0.1 1/8]")).last()
       == "applied b as 2"
     expect shown_to_newcomer()
@@ -78,7 +78,7 @@ test "a refused correction stays refused when it's resent, even if it would now 
   with_server(() => {
     write_two_bars()
     _ = apply_all("a", [(1, "insert_note 1.1 A4 1/8")])
-    refusal = "refused b at step 1: the bar would overflow by 1/8 of a whole note"
+    refusal = "refused b at step 1: the bar would overflow by 1/8 of a whole note (50400 > 40320)"
     expect send("ann", submit("b", 1, too_full)) == [refusal]
     _ = apply_all("c", [(2, "delete_note 1.1")])
     expect send("ann", submit("b", 1, too_full)) == [refusal]

@@ -22,16 +22,20 @@ fn race_bob_and_cy(request: Str) -> List<Text> {
 test "when two clients fill the same space at once, one is refused and told why" {
   with_server(() => {
     write_opening()
-    expect race_bob_and_cy(submit("a", 4, "insert_note 0.1 G4 1/4"))
-      == ["applied a as 5", "refused a: the bar would overflow by 1/4 of a whole note"]
+    expect race_bob_and_cy(submit("a", 4, "insert_note 0.1 G4 1/4")) == [
+      "applied a as 5",
+      "refused a: the bar would overflow by 1/4 of a whole note (60480 > 40320)",
+    ]
   })
 }
 
 test "of two corrections that fill the same space at once, nobody sees any of the later" {
   with_server(() => {
     write_opening()
-    expect race_bob_and_cy(submit("a", 4, "[insert_bar 0 3/4; insert_note 1.1 G4 1/4]"))
-      == ["applied a as 5", "refused a at step 1: the bar would overflow by 1/4 of a whole note"]
+    expect race_bob_and_cy(submit("a", 4, "[insert_bar 0 3/4; insert_note 1.1 G4 1/4]")) == [
+      "applied a as 5",
+      "refused a at step 1: the bar would overflow by 1/4 of a whole note (60480 > 40320)",
+    ]
     expect send("dee", hello("dee"))
       == ["bar of 0", "bar of 2", "bar of 1", "snapshot 5", "synced 5"]
   })

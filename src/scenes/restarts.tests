@@ -2,8 +2,8 @@
 import tasks
 import server/scenarios { set_disk_fault, start }
 import ../main {
-  apply_all, expect_everyone_shows, rejoin, start_offline_client, hello, join, latest_version,
-  receive, restart, send, submit, with_server, write_opening, Stop,
+  shown_to_newcomer, two_full_bars, apply_all, expect_everyone_shows, rejoin, start_offline_client,
+  hello, join, latest_version, receive, restart, send, submit, with_server, write_opening, Stop,
 }
 
 with scenarios
@@ -52,7 +52,7 @@ test "corrections and their answers outlast a restart, and later edits follow th
     away = start_offline_client("dee")
     new_bar = submit("a", 4, "[insert_bar 1 2/4; insert_note 1.0 E4 1/4; add_slur 1.0 2.0]")
     too_full = submit("b", 4, "[set_pitch 0.0 rest; insert_note 1.1 B4 3/8; set_pitch 1.0 D#4]")
-    refusal = "refused b at step 1: the bar would overflow by 1/8 of a whole note"
+    refusal = "refused b at step 1: the bar would overflow by 1/8 of a whole note (50400 > 40320)"
     _ = apply_all("c", [(4, "insert_bar 0 3/4")])
     expect send("ann", new_bar).last() == "applied a as 6"
     expect send("ann", too_full) == [refusal]
@@ -67,6 +67,71 @@ test "corrections and their answers outlast a restart, and later edits follow th
       away,
       "revision 8\nbar 0 3/4\nbar 1 2/4 C4:1/4\nbar 2 2/4 A4:1/8\nbar 3 2/4 Db4:1/8\n",
     )
+  })
+}
+
+test "a bar stays split across a restart, and a split that missed that is still refused" {
+  with_server(() => {
+    join("ann")
+    _ = apply_all("a", [(0, two_full_bars), (1, "add_slur 0.0 0.3")])
+    away = start_offline_client("dee")
+    request = submit("b", 2, "split_bar 0.3 3/4 1/4")
+    expect send("ann", request).last() == "applied b as 3"
+    _ = apply_all("c", [(3, "[split_bar 2.1 2/4 2/4; add_slur 2.0 3.0]")])
+
+    restart(each(Stop.killed, :power_cut))
+    rejoin("ann")
+    expect send("ann", request) == ["applied b as 3"]
+    expect send("ann", submit("d", 2, "split_bar 0.1 1/4 3/4"))
+      == ["refused d: the bar was split in revision 3"]
+    _ = apply_all("e", [(4, "split_bar 0.1 1/4 2/4"), (5, "delete_note 1.0")])
+    expect_everyone_shows(away, """
+      revision 6
+      bar 0 1/4 C4:1/4
+      bar 1 2/4 E4:1/4
+      bar 2 1/4 F4:1/4
+      bar 3 2/4 G4:1/2
+      bar 4 2/4 A4:1/2
+      slur 0.0 2.0
+      slur 3.0 4.0
+
+      """)
+  })
+}
+
+test "deleted notes and bars keep their places in the order across a restart" {
+  with_server(() => {
+    join("ann")
+    away = start_offline_client("dee")
+    _ = apply_all("a", [
+      (0, "insert_bar 0 4/4"),
+      (1, "insert_note 0.0 D4 1/4"),
+      (2, "delete_note 0.0"),
+      (2, "insert_note 0.1 E4 1/4"),
+      (2, "insert_note 0.0 C4 1/4"),
+      (5, "insert_bar 1 6/8"),
+      (6, "delete_bar 1"),
+      (7, "delete_note 0.0"),
+      (7, "delete_note 0.1"),
+      (7, "insert_note 0.2 B4 1/8"),
+      (7, "insert_note 0.1 A4 1/8"),
+      (7, "insert_note 0.0 F4 1/8"),
+      (7, "insert_note 0.0 G4 1/8"),
+    ])
+
+    restart(:power_cut)
+    rejoin("ann")
+    expect apply_all("b", [(2, "insert_note 0.0 C5 1/8")]) == "14 ann: insert_note 0.2 C5 1/8"
+    expect send("ann", submit("a-4", 2, "insert_note 0.0 C4 1/4")) == ["applied a-4 as 5"]
+    expect send("ann", submit("c", 2, "insert_note 0.0 D5 1/2"))
+      == ["refused c: the bar would overflow by 1/8 of a whole note (90720 > 80640)"]
+    expect send("ann", submit("d", 6, "insert_note 1.0 C4 1/4"))
+      == ["refused d: the bar was deleted in revision 7"]
+    expect shown_to_newcomer() == "revision 14\nbar 0 4/4 F4:1/8 G4:1/8 C5:1/8 A4:1/8 B4:1/8\n"
+
+    _ = apply_all("e", [(14, "add_slur 0.0 0.4"), (7, "insert_note 0.1 D5 1/8")])
+    notes = "F4:1/8 G4:1/8 C5:1/8 A4:1/8 D5:1/8 B4:1/8"
+    expect_everyone_shows(away, "revision 16\nbar 0 4/4 {notes}\nslur 0.0 0.5\n")
   })
 }
 

@@ -102,6 +102,26 @@ pub fn write_opening() {
   expect last == "4 ann: insert_note 1.0 D4 1/4"
 }
 
+// Has Ann make one edit of each kind, as revisions 1 to 9. They leave `bar 0 2/4 F#4:1/4`.
+pub fn write_every_kind() {
+  join("ann")
+  lines = [
+    "[insert_bar 0 4/4; insert_note 0.0 C4 1/4; insert_note 0.1 D4 1/4; insert_note 0.2 E4 1/4]",
+    "add_slur 0.0 0.2",
+    "set_pitch 0.1 F#4",
+    "set_length 0.2 1/8",
+    "split_bar 0.2 2/4 2/4",
+    "set_meter 1 3/8",
+    "remove_slur 0.0 1.0",
+    "delete_note 0.0",
+    "delete_bar 1",
+  ]
+  for base, line in lines {
+    id = Name("e{base + 1}")  // The digests depend on these.
+    expect send("ann", submit(id, base, line)).last() == "applied {id} as {base + 1}"
+  }
+}
+
 pub const two_full_bars = "[insert_bar 0 4/4; insert_note 0.0 C4 1/4; insert_note 0.1 D4 1/4; "
   + "insert_note 0.2 E4 1/4; insert_note 0.3 F4 1/4; "
   + "insert_bar 1 4/4; insert_note 1.0 G4 1/2; insert_note 1.1 A4 1/2]"

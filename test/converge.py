@@ -106,5 +106,5 @@ with Server() as server:
         assert client.score() == newcomer.score(), f"{client.name} has a different score"
         assert client.changes == [applied[revision] for revision in sorted(applied)]
 
-    server.stop()
+    server.stop(timeout=10)
     print(f"{len(applied)} edits applied, and everyone has the same score")

@@ -30,9 +30,9 @@ class Server:
         self.process = subprocess.Popen(serve_command(), stdout=subprocess.PIPE, env=env)
         assert self.process.stdout.readline().startswith(b"listening"), "the server didn't start"
 
-    def stop(self):
+    def stop(self, timeout=None):
         self.process.terminate()
-        assert self.process.wait(10) == 0, "the server didn't stop cleanly"
+        assert self.process.wait(timeout) == 0, "the server didn't stop cleanly"
 
     def kill(self):
         self.process.kill()

@@ -5,7 +5,10 @@ import sys
 import tarfile
 
 sys.dont_write_bytecode = True
-from edits import WHOLE, correction, delete_note, insert_bar, insert_note, split_bar
+from edits import (
+    WHOLE, add_slur, correction, delete_bar, delete_note, insert_bar, insert_note, remove_slur,
+    set_length, set_meter, set_pitch, split_bar,
+)
 from harness import Server
 from wire import Client
 
@@ -17,7 +20,7 @@ def server_on(archive_name):
 
 
 def expect_history(ann, digest, saved):
-    """The server has just those revisions, and repeats their answers. Each is a base and an edit."""
+    """The server has just those revisions, each a base and an edit, and repeats its answers."""
     assert ann.seen == {"revision": len(saved), "digest": digest}, ann.seen
     for revision, (base, edit) in enumerate(saved, 1):
         reply = ann.submit(f"e{revision}", base, edit)
@@ -69,5 +72,32 @@ def with_a_bar_split_twice():
         assert ann.submit("third", 1, split)["reason"] == {"code": "bar_split", "revision": 2}
 
 
+def with_every_kind_of_edit():
+    """This server saved the counts of a correction's steps, and was killed."""
+    with server_on("every_kind.tar.xz"):
+        ann = Client("ann")
+        notes = [insert_note((0, i), pitch) for i, pitch in enumerate(["C4", "D4", "E4"])]
+        expect_history(ann, "f1fe13232e3e68c0", list(enumerate([
+            correction([insert_bar(0)] + notes),
+            add_slur((0, 0), (0, 2)),
+            set_pitch((0, 1), "F#4"),
+            set_length((0, 2), WHOLE // 8),
+            split_bar((0, 2), (2, 4), (2, 4)),
+            set_meter(1, (3, 8)),
+            remove_slur((0, 0), (1, 0)),
+            delete_note((0, 0)),
+            delete_bar(1),
+        ])))
+        reason = ann.submit("a", 1, set_pitch((0, 0), "G4"))["reason"]
+        assert reason == {"code": "note_deleted", "revision": 8}, reason
+        expect_bars(ann, [(2, ["F#4"])])
+        assert Client("newcomer").score() == ann.score()
+
+        assert ann.submit("b", 1, insert_note((0, 0), "B3"))["revision"] == 10
+        assert ann.seen["digest"] == "62911feda844137c", ann.seen
+        expect_bars(ann, [(2, ["B3", "F#4"])])
+
+
 without_deleted_places()
 with_a_bar_split_twice()
+with_every_kind_of_edit()

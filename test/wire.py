@@ -1,4 +1,4 @@
-"""A second client, for the scripts. It shares no code with the server, so it checks the protocol."""
+"""A second client, for the scripts. It checks the protocol, and shares no code with the server."""
 import json
 import os
 import socket

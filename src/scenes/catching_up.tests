@@ -2,7 +2,7 @@
 import server/scenarios { HostProcess, write_bytes, write_bytes_until }
 import ../main {
   finish, hello, join, latest_version, receive, run_client, send, send_until_applied, start_client,
-  submit, summaries_of, with_server, write_opening,
+  submit, summaries_of, with_server, write_every_kind, write_opening,
 }
 import ../protocol { Version }
 
@@ -20,6 +20,14 @@ test "a new client is sent the score, and then each change as it was transformed
     expect send("bob", submit("a", 5, "set_pitch 1.0 E4"))
       == ["7 bob: set_pitch 2.0 E4", "applied a as 7"]
     expect receive("ann") == ["7 bob: set_pitch 2.0 E4"]
+  })
+}
+
+test "every kind of edit leads to the digest that clients already know" {
+  with_server(() => {
+    write_every_kind()
+    expect latest_version("ann") == Version { revision: 9, digest: "f1fe13232e3e68c0" }
+    expect run_client("bob", "show\n").stdout == "revision 9\nbar 0 2/4 F#4:1/4\n"
   })
 }
 

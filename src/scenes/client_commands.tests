@@ -42,6 +42,18 @@ test "the client splits a bar, and its own copy keeps the slurs" {
   })
 }
 
+test "the client reads and prints lengths exactly, and a refusal isn't a mistake" {
+  with_server(() => {
+    _ = run_client("ann", "insert_bar 0 1/4\n")
+    septuplet = "insert_note 0.0 C4 1/28"
+    applied = List.filled_by(7, i => "{i + 2} bob: {septuplet}\napplied as revision {i + 2}\n")
+    refusal =
+      "refused insert_note 0.0 C4 1/80640: the bar would overflow by 1/80640 of a whole note\n"
+    expect run_client("bob", "{septuplet}\n".repeat(7) + "insert_note 0.0 C4 1/80640\n")
+      == CommandResult { exit_code: 0, stdout: applied.join("") + refusal }
+  })
+}
+
 test "the client waits for a revision, however long that takes" {
   with_server(() => {
     bob = start_client("bob")
@@ -186,6 +198,25 @@ test "after a mistyped `begin`, the client sends none of the steps" {
     second = run_client("cy", "insert_bar 0 4/\ndelete_note 0.0\nshow\n")
     expect second.stdout == score_text and second.exit_code == 2
     expect receive("ann") == ["2 bob: set_pitch 0.0 B3"]
+  })
+}
+
+test "after a mistake, `begin` is refused, and `resend` repeats the last edit that was sent" {
+  with_server(() => {
+    outcome =
+      run_client("ann", "resend\ninsert_bar 0 1/4\noops\nbegin\ndelete_bar 0\nresend\nend\nshow\n")
+    expect outcome.stdout == """
+      there's no edit to resend
+      1 ann: insert_bar 0 1/4
+      applied as revision 1
+      applied as revision 1
+      revision 1
+      bar 0 1/4
+
+      """
+    (_, later) = outcome.stderr.cut_text("that isn't a command: oops")
+    expect later is some(complaints) and complaints.contains("a correction can't begin yet")
+    expect outcome.exit_code == 2
   })
 }
 

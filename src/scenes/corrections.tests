@@ -2,7 +2,7 @@
 import server/scenarios { write_bytes }
 import ../main {
   apply_all, expect_everyone_shows, join, receive, send, shown_to_newcomer, start_offline_client,
-  submit, with_server,
+  submit, with_server, write_every_kind,
 }
 
 with scenarios
@@ -93,6 +93,42 @@ test "a correction that's refused for its id or its base has no step to blame" {
     expect send("ann", submit("b", 1, "[set_pitch 0.0 rest; insert_note 1.1 B4 1/4]"))
       == ["refused b: you've used that id for a different edit"]
     expect send("ann", submit("c", 3, too_full)) == ["refused c: there's no such revision"]
+  })
+}
+
+test "a correction of one step is a different edit from that step alone" {
+  with_server(() => {
+    write_every_kind()
+    expect send("ann", submit("b", 1, "insert_note 0.0 B3 1/4")).last() == "applied b as 10"
+    expect send("ann", submit("b", 1, "[insert_note 0.0 B3 1/4]"))
+      == ["refused b: you've used that id for a different edit"]
+  })
+}
+
+test "a step is refused for the same reason alone and in a correction, which also gives the step" {
+  with_server(() => {
+    write_every_kind()
+    _ = apply_all("a", [(1, "insert_note 0.0 B3 1/4")])
+    (line, why) = each(
+      ("insert_note 0.3 G4 1/8", "the bar was deleted in revision 9"),
+      ("set_meter 0 3/4", "the bar was split in revision 5"),
+      ("add_slur 0.0 0.2", "the note was deleted in revision 8"),
+      ("set_length 0.1 3/8", "the bar would overflow by 1/8 of a whole note (50400 > 40320)"),
+    )
+    expect send("ann", submit("b", 1, line)) == ["refused b: {why}"]
+    expect send("ann", submit("c", 1, "[{line}]")) == ["refused c at step 0: {why}"]
+  })
+}
+
+test "the limit on notes comes before an overflow in a correction, and after it in a single edit" {
+  with_server(() => {
+    join("ann")
+    notes = List.filled(256, "insert_note 0.0 C4 1/256").join("; ")
+    _ = apply_all("a", [(0, "insert_bar 0 4/4"), (1, "[{notes}]")])
+    expect send("ann", submit("b", 2, "insert_note 0.0 C4 1/4"))
+      == ["refused b: the bar would overflow by 1/4 of a whole note (100800 > 80640)"]
+    expect send("ann", submit("c", 2, "[insert_note 0.0 C4 1/4]"))
+      == ["refused c at step 0: the bar has as many notes as it may"]
   })
 }
 

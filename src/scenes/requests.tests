@@ -77,3 +77,31 @@ test "a client that only listens stays connected" {
     expect receive("bob").size == 4
   })
 }
+
+// Returns whether the server has closed the connection by now, which it has to do with no message.
+fn is_dropped(connection: Str) -> Bool {
+  reply = write_bytes(connection, "", 1ms)
+  expect reply.bytes().is_empty()
+  reply.is_closed()
+}
+
+test "a client has a minute to say hello and 30 seconds to finish a line, but may then be silent" {
+  with_server(() => {
+    expect not is_dropped("mute")
+    join("bob")
+    _ = write_bytes("ann", hello("ann") + `{"type":`, 1s)
+
+    scenarios.wait(28s)
+    expect not is_dropped("ann")
+    scenarios.wait(3s)
+    expect is_dropped("ann")
+
+    scenarios.wait(27s)
+    expect not is_dropped("mute")
+    scenarios.wait(3s)
+    expect is_dropped("mute")
+
+    scenarios.wait(5s)
+    expect send("bob", `{"type":"sync"}` + "\n") == ["synced 0"]
+  })
+}

@@ -3,8 +3,10 @@ import tasks
 import server/scenarios { set_disk_fault, start }
 import ../main {
   shown_to_newcomer, two_full_bars, apply_all, expect_everyone_shows, rejoin, start_offline_client,
-  hello, join, latest_version, receive, restart, send, submit, with_server, write_opening, Stop,
+  hello, join, latest_version, receive, restart, send, submit, with_server, write_every_kind,
+  write_opening, Stop,
 }
+import ../protocol { Version }
 
 with scenarios
 
@@ -27,6 +29,23 @@ test "a returning client is sent just what it missed, even after a restart" {
       == ["5 bob: delete_bar 0", "6 bob: set_pitch 0.0 rest", "synced 6"]
     expect send("back", submit("a", 4, "set_length 1.0 1/8"))
       == ["7 ann: set_length 0.0 1/8", "applied a as 7"]
+  })
+}
+
+test "if the first edit after a start is refused, the score is still sent and the next one applies" {
+  with_server(() => {
+    write_every_kind()
+    restart(:killed)
+    rejoin("ann")
+    expect send("ann", submit("a", 1, "set_pitch 0.0 G4"))
+      == ["refused a: the note was deleted in revision 8"]
+    expect shown_to_newcomer() == "revision 9\nbar 0 2/4 F#4:1/4\n"
+    join("bob")
+    expect latest_version("bob") == Version { revision: 9, digest: "f1fe13232e3e68c0" }
+
+    expect send("ann", submit("b", 1, "insert_note 0.0 B3 1/4")).last() == "applied b as 10"
+    expect latest_version("ann") == Version { revision: 10, digest: "62911feda844137c" }
+    expect shown_to_newcomer() == "revision 10\nbar 0 2/4 B3:1/4 F#4:1/4\n"
   })
 }
 

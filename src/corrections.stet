@@ -8,8 +8,8 @@ part proofs/corrections
 import ./edits { AtBar, AtNote, BarMeter, NewLength, NewNote, Place, Split, Step }
 import ./meaning { is_first_overflow, is_possible, is_true_obstacle }
 import ./origins {
-  bar_origin, deletes_meant, holds_gap, holds_note, is_meant_bar, is_meant_bar_gap, is_meant_note,
-  is_meant_note_gap, is_meant_step, is_same_correction, is_same_note,
+  bar_origin, voids_correction_step, holds_gap, holds_note, is_meant_bar, is_meant_bar_gap,
+  is_meant_note, is_meant_note_gap, is_meant_correction_step, is_meant_correction, is_same_note,
 }
 import ./refusals { Refusal, StepRefusal }
 import ./score { Score }
@@ -20,17 +20,17 @@ import ./tombstones { PlacedStep, Tombstones }
 // A target in the base revision, and where it is now, unless it has been deleted or split.
 data Followed { was: Target, now: Target? }
 
-data Loss { was: Target, reason: Refusal }
+data LostTarget { was: Target, reason: Refusal }
 
 // What has become of all that a correction names in its base revision.
 pub type Tracker {
   followed: List<Followed>,
-  losses: List<Loss> = [],  // earliest first
+  losses: List<LostTarget> = [],  // earliest first
   pub readonly missed: ProofOnly<List<Step>> = proof_only([]),
   pub readonly revisions: ProofOnly<List<Size>> = proof_only([]),  // that of each missed step
 }
   claim @revisions.size == @missed.size
-  claim every loss in @losses { is_true_loss(loss, @missed, @revisions) }
+  claim every loss in @losses { is_truly_lost(loss, @missed, @revisions) }
   claim every target in @followed {
     if target.now is some(now) { is_meant(target.was, now, [], @missed) }
   }
@@ -76,7 +76,10 @@ pub fn Tracker.follow(edit self, applied: PlacedStep, revision: Size) {
     proof is_newly_lost(target.was, now, earlier, earlier_revisions, applied, revision)
     target.now = now.after(applied)
     if target.now is none {
-      @losses.push(Loss { was: target.was, reason: Refusal.deleted_by(applied.action, revision) })
+      @losses.push(LostTarget {
+        was: target.was,
+        reason: Refusal.lost_to(applied.action, revision),
+      })
     }
   }
 }
@@ -87,7 +90,7 @@ pub data Corrected { steps: List<PlacedStep>, score: Score, tombstones: Tombston
 pub fn Tracker.correct(self, sent: [Step], latest: Score, take counted: Tombstones) -> Corrected
     fails StepRefusal {
   // **Each step lands where it was aimed,** and the new score is what those steps make.
-  claim if succeeds { is_same_correction(sent, actions_of(result.steps), @missed) }
+  claim if succeeds { is_meant_correction(sent, actions_of(result.steps), @missed) }
   claim if succeeds {
     staff_after(latest.staff, actions_of(result.steps)) == result.score.staff
   }
@@ -101,7 +104,7 @@ pub fn Tracker.correct(self, sent: [Step], latest: Score, take counted: Tombston
 
   var draft = copy latest.staff, applied = List<PlacedStep>()
   for step in 0..sent.size {
-    invariant is_same_correction(sent[..step], actions_of(applied), @missed)
+    invariant is_meant_correction(sent[..step], actions_of(applied), @missed)
     invariant staff_after(latest.staff, actions_of(applied)) == draft
 
     placed = @transform(sent[step], sent[..step], applied) catch reason {
@@ -126,9 +129,9 @@ pub fn Tracker.correct(self, sent: [Step], latest: Score, take counted: Tombston
 // `earlier` is the steps before this one as they were sent, and `applied` is as they were applied.
 fn Tracker.transform(self, step: Step, earlier: [Step], applied: [PlacedStep]) -> PlacedStep
     fails Refusal {
-  proved require is_same_correction(earlier, actions_of(applied), @missed)
+  proved require is_meant_correction(earlier, actions_of(applied), @missed)
   claim if succeeds {
-    is_meant_step(step, result.action, earlier, @missed + actions_of(applied))
+    is_meant_correction_step(step, result.action, earlier, @missed + actions_of(applied))
   }
 
   claim if fails reason { is_lost_step(reason, step, earlier, @missed, @revisions) }
@@ -142,7 +145,7 @@ fn Tracker.transform(self, step: Step, earlier: [Step], applied: [PlacedStep]) -
 }
 
 fn Tracker.locate(self, target: Target, earlier: [Step], applied: [PlacedStep]) -> Target {
-  proved require is_same_correction(earlier, actions_of(applied), @missed)
+  proved require is_meant_correction(earlier, actions_of(applied), @missed)
   claim is_meant(target, result, earlier, @missed + actions_of(applied))
   decreases earlier.size
 
@@ -207,13 +210,13 @@ pub spec fn is_fair_after(
   StepRefusal { step, reason } = refusal
   draft = staff_after(latest, done) else return false
   if reason is :overflow(figures) {
-    return is_same_correction(sent, done, missed)
+    return is_meant_correction(sent, done, missed)
       and any bar: Size { is_first_overflow(bar, figures, draft.bars) }
   }
 
-  if step >= sent.size or not is_same_correction(sent[..step], done, missed) { return false }
+  if step >= sent.size or not is_meant_correction(sent[..step], done, missed) { return false }
   is_lost_step(reason, sent[step], sent[..step], missed, revisions) or any action: Step {
-    is_meant_step(sent[step], action, sent[..step], missed + done)
+    is_meant_correction_step(sent[step], action, sent[..step], missed + done)
       and not is_possible(action, draft.bars, draft.slurs)
       and is_true_obstacle(reason, action, draft.bars, draft.slurs)
   }
@@ -228,13 +231,13 @@ spec fn is_lost_step(
   revisions: [Size],
 ) -> Bool {
   any i in 0..missed.size {
-    deletes_meant(missed[i], step, own, missed[..i])
+    voids_correction_step(missed[i], step, own, missed[..i])
       and reports(reason, missed[i], revisions.get(i))
   }
 }
 
-spec fn reports(reason: Refusal, deletion: Step, revision: Size?) -> Bool {
-  match (reason, deletion) {
+spec fn reports(reason: Refusal, applied: Step, revision: Size?) -> Bool {
+  match (reason, applied) {
     (:bar_deleted(told), :delete_bar(_))
       | (:note_deleted(told), :delete_note(_))
       | (:bar_split(told), :split_bar(_)) => revision == told.revision

@@ -6,7 +6,7 @@ import ./edits {
   Steps,
 }
 import ./notation { Beats, Meter, Note, Pitch, Ticks }
-import ./refusals { Deletion, Overflow, Refusal, StepRefusal }
+import ./refusals { Loss, Overflow, Refusal, StepRefusal }
 import ./score { Score }
 import ./staff { Staff }
 
@@ -46,7 +46,7 @@ pub type Model {
   step_id: Size = 0,  // the first of the ids that the latest step could give out
   bars: List<ModelBar> = [],
   slurs: List<(Int, Int)> = [],
-  deleted: List<(Int, Refusal)> = [],  // each id that has gone and why, oldest first
+  lost: List<(Int, Refusal)> = [],  // each id that has gone and why, oldest first
 
   // The start of every bar that there has ever been, in order, and every note by its bar's end.
   bar_order: List<Int> = [],
@@ -108,7 +108,7 @@ pub fn Model.after(self, seen: Model, action: Edit) -> Model fails StepRefusal {
 
 fn Model.after_step(self, seen: Model, action: Step) -> Model fails Refusal {
   var next = Model { ..self, step_id: @step_id + ids_per_step }
-  deletion = Deletion { revision: @revision }
+  loss = Loss { revision: @revision }
   match action {
     :insert_bar(BarMeter { bar, meter }) => {
       added = new_bar(next.step_id, meter)
@@ -121,7 +121,7 @@ fn Model.after_step(self, seen: Model, action: Step) -> Model fails Refusal {
     :delete_bar(AtBar { bar }) => {
       gone = next.bars.remove(@find_bar(seen, bar))
       for id in @note_orders[gone.end] + [gone.id, gone.end] {
-        next.deleted.push((id, :bar_deleted(deletion)))
+        next.lost.push((id, :bar_deleted(loss)))
       }
     }
     :set_meter(BarMeter { bar, meter }) => next.bars[@find_bar(seen, bar)].meter = meter
@@ -137,7 +137,7 @@ fn Model.after_step(self, seen: Model, action: Step) -> Model fails Refusal {
     :delete_note(AtNote { at }) => {
       now = @find_note(seen, at)
       gone = next.bars[now.bar].notes.remove(now.note)
-      next.deleted.push((gone.id, :note_deleted(deletion)))
+      next.lost.push((gone.id, :note_deleted(loss)))
     }
     :set_pitch(NewPitch { at, pitch }) => {
       now = @find_note(seen, at)
@@ -151,7 +151,7 @@ fn Model.after_step(self, seen: Model, action: Step) -> Model fails Refusal {
       now = @find_note(seen, split.at)
       whole = @bars[now.bar]
       split_in(edit next.bars, now, split, @step_id + ids_per_step)
-      next.deleted.push((whole.id, :bar_split(deletion)))
+      next.lost.push((whole.id, :bar_split(loss)))
 
       place = @bar_order.find(whole.start) else panic("nothing leaves the order")
       next.bar_order.insert(place + 1, next.bars[now.bar + 1].start)
@@ -179,7 +179,7 @@ fn Model.after_step(self, seen: Model, action: Step) -> Model fails Refusal {
 // Returns why something that an edit needs has gone. An insertion can go before a deleted note.
 fn Model.loss_of(self, seen: Model, action: Step) -> Refusal? {
   named = seen.ids_named_by(action)
-  for (id, reason) in @deleted {
+  for (id, reason) in @lost {
     if action is :insert_note(_) and reason is :note_deleted(_) { continue }
     if named.has(id) { return reason }
   }

@@ -103,9 +103,11 @@ pub spec fn note_origin(spot: Spot, edits: [Step]) -> Spot? {
   note_origin(try note_before(spot, last), edits[..edits.size - 1])
 }
 
-// `moved`, made after the edits in `missed`, asks for just what `original` did before them. It
+// ## For a single edit
+
+// `moved`, made after the steps in `missed`, asks for just what `original` did before them. It
 // names the same bars and notes, or for an insertion, has each of them on the same side as it did.
-pub spec fn is_same_edit(original: Step, moved: Step, missed: [Step]) -> Bool {
+pub spec fn is_meant_single_edit(original: Step, moved: Step, missed: [Step]) -> Bool {
   match (original, moved) {
     (:insert_bar(was), :insert_bar(now)) =>
       now.meter == was.meter and is_same_bar_gap(was.bar, now.bar, missed)
@@ -152,7 +154,7 @@ pub spec fn is_same_note_gap(was: Place, now: Place, missed: [Step]) -> Bool {
 
 // `applied`, made after the edits in `missed`, deletes a bar or a note that `original` named, or
 // splits a bar that it needs whole.
-pub spec fn deletes_target(applied: Step, original: Step, missed: [Step]) -> Bool {
+pub spec fn voids_single_edit(applied: Step, original: Step, missed: [Step]) -> Bool {
   match applied {
     :delete_bar(AtBar { bar }) => match original {
       :delete_bar(AtBar { bar: was }) | :set_meter(BarMeter { bar: was, .. }) =>
@@ -212,7 +214,7 @@ spec fn names_note(action: Step, target: Spot) -> Bool {
   }
 }
 
-// ## In a correction
+// ## For a correction's step
 //
 // A step's author has seen the base revision and then their `own` earlier steps. On the server it
 // comes after all the steps `since` that base, which end with those same steps as they were
@@ -305,7 +307,12 @@ spec fn notes_keep_sides(was: Place, now: Place, own: [Step], since: [Step]) -> 
 }
 
 // `moved` asks for just what `original` did.
-pub spec fn is_meant_step(original: Step, moved: Step, own: [Step], since: [Step]) -> Bool {
+pub spec fn is_meant_correction_step(
+  original: Step,
+  moved: Step,
+  own: [Step],
+  since: [Step],
+) -> Bool {
   match (original, moved) {
     (:insert_bar(was), :insert_bar(now)) =>
       now.meter == was.meter and is_meant_bar_gap(was.bar, now.bar, own, since)
@@ -332,15 +339,20 @@ pub spec fn is_meant_step(original: Step, moved: Step, own: [Step], since: [Step
 }
 
 // `applied`, made after the steps in `missed`, has the steps that were sent, in the same order.
-pub spec fn is_same_correction(sent: [Step], applied: [Step], missed: [Step]) -> Bool {
+pub spec fn is_meant_correction(sent: [Step], applied: [Step], missed: [Step]) -> Bool {
   applied.size == sent.size and every i in 0..sent.size {
-    is_meant_step(sent[i], applied[i], sent[..i], missed + applied[..i])
+    is_meant_correction_step(sent[i], applied[i], sent[..i], missed + applied[..i])
   }
 }
 
 // `applied`, made after the steps in `missed`, deletes a bar or a note that `original` named, or
 // splits a bar that it needs whole.
-pub spec fn deletes_meant(applied: Step, original: Step, own: [Step], missed: [Step]) -> Bool {
+pub spec fn voids_correction_step(
+  applied: Step,
+  original: Step,
+  own: [Step],
+  missed: [Step],
+) -> Bool {
   match applied {
     :delete_bar(AtBar { bar }) => match original {
       :delete_bar(_) | :set_meter(_) | :split_bar(_) => whole_bar_of(original) is some(seen)

@@ -5,9 +5,9 @@ import ./notation { length_text }
 
 pub type Refusal =
   | overflow(Overflow)
-  | bar_deleted(Deletion)
-  | note_deleted(Deletion)
-  | bar_split(Deletion)  // `delete_bar`, `set_meter` and `split_bar` need their bar whole.
+  | bar_deleted(Loss)
+  | note_deleted(Loss)
+  | bar_split(Loss)  // `delete_bar`, `set_meter` and `split_bar` need their bar whole.
   | id_reused
   | no_such_revision
   | no_such_bar
@@ -26,17 +26,18 @@ pub Refusal is Json { tag = :member("code") }
 pub data Overflow is Json { length: Size, needed: Size }
 
 // When a note or a bar went. A bar that's split has gone too, since neither half is that bar.
-pub data Deletion is Json { revision: Size }
+pub data Loss is Json { revision: Size }
 
 // Why a correction was refused, and at which of its steps, counted from 0.
 pub data StepRefusal { step: Size, reason: Refusal }
 
-pub fn Refusal.deleted_by(applied: Step, revision: Size) -> Refusal {
-  deletion = Deletion { revision }
+// Returns the reason for losing a bar or a note to that step, which deleted or split it.
+pub fn Refusal.lost_to(applied: Step, revision: Size) -> Refusal {
+  loss = Loss { revision }
   match applied {
-    :delete_bar(_) => :bar_deleted(deletion)
-    :split_bar(_) => :bar_split(deletion)
-    else => :note_deleted(deletion)
+    :delete_bar(_) => :bar_deleted(loss)
+    :split_bar(_) => :bar_split(loss)
+    else => :note_deleted(loss)
   }
 }
 
@@ -44,9 +45,9 @@ pub fn Refusal.explain(self) -> Text {
   match self {
     :overflow(Overflow { length, needed }) =>
       "the bar would overflow by {length_text(needed - length)} of a whole note"
-    :bar_deleted(Deletion { revision }) => "the bar was deleted in revision {revision}"
-    :note_deleted(Deletion { revision }) => "the note was deleted in revision {revision}"
-    :bar_split(Deletion { revision }) => "the bar was split in revision {revision}"
+    :bar_deleted(Loss { revision }) => "the bar was deleted in revision {revision}"
+    :note_deleted(Loss { revision }) => "the note was deleted in revision {revision}"
+    :bar_split(Loss { revision }) => "the bar was split in revision {revision}"
     :id_reused => "you've used that id for a different edit"
     :no_such_revision => "there's no such revision"
     :no_such_bar => "there's no such bar"

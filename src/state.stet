@@ -10,7 +10,7 @@ import server/store
 import ./corrections { Tracker, actions_of, is_fair_after }
 import ./edits { Correction, Edit, Step, Steps }
 import ./meaning { is_allowed, is_in_range, is_true_reason, steps_of }
-import ./origins { deletes_target, is_same_correction, is_same_edit }
+import ./origins { voids_single_edit, is_meant_correction, is_meant_single_edit }
 import ./protocol { Change, Name, Revision, Submission, Version }
 import ./refusals { Refusal, StepRefusal }
 import ./score { Score, after_edit }
@@ -368,7 +368,7 @@ fn State.bring_up_to_date(self, sent: Step, base: Revision) -> PlacedStep fails 
     is_up_to_date(result.action, sent, base, @history, @revision(), [])
   }
 
-  claim if is_sound(@history) and fails reason { is_true_deletion(reason, sent, base, @history) }
+  claim if is_sound(@history) and fails reason { is_true_loss(reason, sent, base, @history) }
 
   recounts = @recounts.get(score_key) else panic("the score is loaded")
   var pending = PlacedStep { action: sent }
@@ -394,7 +394,7 @@ fn State.bring_up_to_date(self, sent: Step, base: Revision) -> PlacedStep fails 
 
       applied = saved.at(index)
       proof transforms_one_more(pending, applied, sent, base, @history, done, index)
-      pending = transform(pending, applied) else fail Refusal.deleted_by(applied.action, row.key())
+      pending = transform(pending, applied) else fail Refusal.lost_to(applied.action, row.key())
     }
 
     proof finishes_revision(pending.action, sent, base, @history, done)
@@ -409,7 +409,7 @@ fn State.try_correction(self, sent: Steps, base: Revision) -> Accepted fails Ste
   claim if @is_valid() and succeeds {
     @leads_to(result)
       and result.action is :correction(applied)
-      and is_same_correction(sent, applied.steps, steps_between(@history, base, @revision()))
+      and is_meant_correction(sent, applied.steps, steps_between(@history, base, @revision()))
   }
 
   claim if @is_valid() and fails refusal { is_fair_to_correction(refusal, sent, base, @history) }
@@ -541,7 +541,7 @@ spec fn is_up_to_date(
   revision: Revision,
   more: [Step],
 ) -> Bool {
-  is_same_edit(sent, action, steps_between(history, base, revision) + more)
+  is_meant_single_edit(sent, action, steps_between(history, base, revision) + more)
     and staff_at(history, revision) is some(start)
     and staff_after(start, more) is some(current)
     and is_in_range(action, current.bars) == was_in_range(sent, base, history)
@@ -556,7 +556,7 @@ spec fn lands_as(action: Edit, submission: Submission, history: History) -> Bool
   base = submission.base
   base <= history.size() and match (submission.action, action) {
     (:correction(sent), :correction(applied)) =>
-      is_same_correction(sent.steps, applied.steps, steps_between(history, base, history.size()))
+      is_meant_correction(sent.steps, applied.steps, steps_between(history, base, history.size()))
     (:correction(_), _) | (_, :correction(_)) => false
     else => step_lands_as(action.only_step(), submission.action.only_step(), base, history)
   }
@@ -586,7 +586,7 @@ spec fn is_fair_to_correction(
 
 // Something that the edit names has been deleted, or the edit isn't valid on the latest score.
 spec fn is_fair_to_step(reason: Refusal, sent: Step, base: Revision, history: History) -> Bool {
-  if is_true_deletion(reason, sent, base, history) { return true }
+  if is_true_loss(reason, sent, base, history) { return true }
   staff_at(history, history.size()) is some(latest) and any action: Step {
     is_up_to_date(action, sent, base, history, history.size(), [])
       and not is_allowed(action, latest.bars, latest.slurs)
@@ -596,15 +596,15 @@ spec fn is_fair_to_step(reason: Refusal, sent: Step, base: Revision, history: Hi
 
 // A step of the revision that the reason gives deleted a bar or a note that the edit names, or
 // split a bar that it needs whole.
-spec fn is_true_deletion(reason: Refusal, sent: Step, base: Revision, history: History) -> Bool {
+spec fn is_true_loss(reason: Refusal, sent: Step, base: Revision, history: History) -> Bool {
   revision = match reason {
-    :bar_deleted(deletion) | :note_deleted(deletion) | :bar_split(deletion) => deletion.revision
+    :bar_deleted(loss) | :note_deleted(loss) | :bar_split(loss) => loss.revision
     else => return false
   }
 
   steps = steps_in(history, revision)
   revision > base and any i in 0..steps.size {
-    deletes_target(steps[i], sent, steps_between(history, base, revision - 1) + steps[..i])
+    voids_single_edit(steps[i], sent, steps_between(history, base, revision - 1) + steps[..i])
       and (steps[i] is :delete_bar(_)) == (reason is :bar_deleted(_))
       and (steps[i] is :split_bar(_)) == (reason is :bar_split(_))
   }

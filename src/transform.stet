@@ -1,6 +1,6 @@
 // Adjusts an edit for one that was applied before it, which its author hadn't seen.
 import ./edits { AtBar, AtNote, BarMeter, NewLength, NewNote, NewPitch, Place, Split, Step }
-import ./origins { deletes_target, is_same_edit }
+import ./origins { voids_single_edit, is_meant_single_edit }
 import ./positions { Gap, follow_bar, follow_bar_gap, follow_ends, follow_note, follow_note_gap }
 import ./tombstones { PlacedStep }
 
@@ -8,8 +8,11 @@ import ./tombstones { PlacedStep }
 // moved them. Returns none if `applied` deleted one of them, or split a bar that has to be whole.
 pub fn transform(pending: PlacedStep, applied: PlacedStep) -> PlacedStep? {
   // **An edit keeps its aim,** and is lost only if something that it names was deleted or split.
-  claim if result is some(moved) { is_same_edit(pending.action, moved.action, [applied.action]) }
-  claim (result is none) == deletes_target(applied.action, pending.action, [])
+  claim if result is some(moved) {
+    is_meant_single_edit(pending.action, moved.action, [applied.action])
+  }
+
+  claim (result is none) == voids_single_edit(applied.action, pending.action, [])
 
   // Insertions at one position go in order of arrival, unless the later one was put before a
   // deleted bar or note that the earlier one is after.

@@ -42,34 +42,34 @@ proof fn finds_own_insertion(
   sent: Step,
   applied: Step,
 ) {
-  require is_meant_step(sent, applied, own, since)
+  require is_meant_correction_step(sent, applied, own, since)
   claim if target.before(sent) returns none and target.moved_to(sent, applied) returns next {
     is_meant(target, next, own + [sent], since + [applied])
   }
 }
 
 proof fn lands_one_more(own: [Step], applied: [Step], missed: [Step], sent: Step, moved: Step) {
-  require is_same_correction(own, applied, missed),
-    is_meant_step(sent, moved, own, missed + applied)
-  claim is_same_correction(own + [sent], applied + [moved], missed)
+  require is_meant_correction(own, applied, missed),
+    is_meant_correction_step(sent, moved, own, missed + applied)
+  claim is_meant_correction(own + [sent], applied + [moved], missed)
 }
 
 proof fn splits_last(own: [Step], applied: [PlacedStep], missed: [Step]) {
   require own.size > 0,
     applied.size == own.size,
-    is_same_correction(own, actions_of(applied), missed)
+    is_meant_correction(own, actions_of(applied), missed)
 
   spec last = own.size - 1
   spec before = actions_of(applied[..last])
-  claim is_same_correction(own[..last], before, missed)
-  claim is_meant_step(own[last], applied[last].action, own[..last], missed + before)
+  claim is_meant_correction(own[..last], before, missed)
+  claim is_meant_correction_step(own[last], applied[last].action, own[..last], missed + before)
   claim own == own[..last] + [own[last]]
   claim missed + actions_of(applied) == missed + before + [applied[last].action]
 }
 
 // ## Deleted targets
 
-spec fn deletes(applied: Step, was: Target, missed: [Step]) -> Bool {
+spec fn voids_target(applied: Step, was: Target, missed: [Step]) -> Bool {
   match applied {
     :delete_bar(AtBar { bar }) => match was.kind {
       :bar => bar_origin(bar, missed) == was.at.bar
@@ -83,9 +83,10 @@ spec fn deletes(applied: Step, was: Target, missed: [Step]) -> Bool {
   }
 }
 
-spec fn is_true_loss(loss: Loss, missed: [Step], revisions: [Size]) -> Bool {
+spec fn is_truly_lost(loss: LostTarget, missed: [Step], revisions: [Size]) -> Bool {
   any i in 0..missed.size {
-    deletes(missed[i], loss.was, missed[..i]) and reports(loss.reason, missed[i], revisions.get(i))
+    voids_target(missed[i], loss.was, missed[..i])
+      and reports(loss.reason, missed[i], revisions.get(i))
   }
 }
 
@@ -99,8 +100,8 @@ proof fn is_newly_lost(
 ) {
   require is_meant(was, now, [], missed), revisions.size == missed.size
 
-  spec loss = Loss { was, reason: Refusal.deleted_by(applied.action, revision) }
+  spec loss = LostTarget { was, reason: Refusal.lost_to(applied.action, revision) }
   claim if now.after(applied) returns none {
-    is_true_loss(loss, missed + [applied.action], revisions + [revision])
+    is_truly_lost(loss, missed + [applied.action], revisions + [revision])
   }
 }

@@ -25,18 +25,19 @@ pub proof fn origins_are_unique(one: Spot, other: Spot, edits: [Step]) {
 }
 
 // What's true of one step is true of the whole way from the original edit.
-pub proof fn same_edit_chains(
+pub proof fn meaning_chains(
   original: Step,
   action: Step,
   moved: Step,
   missed: [Step],
   applied: Step,
 ) {
-  require is_same_edit(original, action, missed), is_same_edit(action, moved, [applied])
-  claim is_same_edit(original, moved, missed + [applied])
+  require is_meant_single_edit(original, action, missed),
+    is_meant_single_edit(action, moved, [applied])
+  claim is_meant_single_edit(original, moved, missed + [applied])
 }
 
-pub proof fn deletion_chains(original: Step, action: Step, missed: [Step], applied: Step) {
-  require is_same_edit(original, action, missed), deletes_target(applied, action, [])
-  claim deletes_target(applied, original, missed)
+pub proof fn loss_chains(original: Step, action: Step, missed: [Step], applied: Step) {
+  require is_meant_single_edit(original, action, missed), voids_single_edit(applied, action, [])
+  claim voids_single_edit(applied, original, missed)
 }

@@ -68,7 +68,7 @@ proof fn transforms_one_more(
         done,
         steps_in(history, done + 1)[..index + 1],
       )
-      none => is_true_deletion(Refusal.deleted_by(applied.action, done + 1), sent, base, history)
+      none => is_true_loss(Refusal.lost_to(applied.action, done + 1), sent, base, history)
     }
   }
 
@@ -83,8 +83,8 @@ proof fn transforms_one_more(
   if transform(pending, applied) returns outcome {
     match outcome {
       some(moved) =>
-        origins.same_edit_chains(sent, pending.action, moved.action, missed, applied.action)
-      none => origins.deletion_chains(sent, pending.action, missed, applied.action)
+        origins.meaning_chains(sent, pending.action, moved.action, missed, applied.action)
+      none => origins.loss_chains(sent, pending.action, missed, applied.action)
     }
   }
 }

@@ -140,8 +140,8 @@ fn Tracker.transform(self, step: Step, earlier: [Step], applied: [PlacedStep]) -
   named = [first.origin(earlier), last.origin(earlier)]
   if @losses.first_where(it => named.has(it.was)) is some(loss) { fail loss.reason }
 
-  Target { at, deleted_after, .. } = @locate(first, earlier, applied)
-  PlacedStep { action: aimed_at(step, at, @locate(last, earlier, applied).at), deleted_after }
+  Target { at, trailing_tombstones, .. } = @locate(first, earlier, applied)
+  PlacedStep { action: aimed_at(step, at, @locate(last, earlier, applied).at), trailing_tombstones }
 }
 
 fn Tracker.locate(self, target: Target, earlier: [Step], applied: [PlacedStep]) -> Target {

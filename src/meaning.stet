@@ -1,4 +1,4 @@
-// What each edit means, in terms for the claims. Nothing here runs. It's written apart from the
+// What each step means, in terms for the claims. Nothing here runs. It's written apart from the
 // code that it judges, down to the limits, so that one slip can't change both.
 import ./bars { Bar }
 import ./edits {
@@ -31,16 +31,16 @@ spec fn runs_forward(slur: Slur) -> Bool {
   slur.from.bar < slur.to.bar or (slur.from.bar == slur.to.bar and slur.from.note < slur.to.note)
 }
 
-// ## What an edit asks for
+// ## What a step asks for
 
 pub spec fn steps_of(action: Edit) -> [Step] {
   if action is :correction(correction) { correction.steps } else { [action.only_step()] }
 }
 
-// What one bar would hold after an edit, whether or not that fits.
+// What one bar would hold after a step, whether or not that fits.
 spec data Draft { bar: Int, meter: Meter, notes: List<Note> }
 
-// Returns none unless the edit changes what's in a bar, at a position that exists.
+// Returns none unless the step changes what's in a bar, at a position that exists.
 spec fn draft_of(action: Step, all: [Frozen<Bar>]) -> Draft? {
   match action {
     :set_meter(BarMeter { bar, meter }) if bar < all.size => Draft {
@@ -82,7 +82,7 @@ spec fn halves_of(split: Split, all: [Frozen<Bar>]) -> (Draft, Draft)? {
   )
 }
 
-// Returns the first bar that the edit would overfill.
+// Returns the first bar that the step would overfill.
 spec fn overfilled_by(action: Step, all: [Frozen<Bar>]) -> Draft? {
   draft = if action is :split_bar(split) {
     (first, second) = try halves_of(split, all)
@@ -94,7 +94,7 @@ spec fn overfilled_by(action: Step, all: [Frozen<Bar>]) -> Draft? {
   if draft.fits() { none } else { draft }
 }
 
-// The bars are as the edit asked, and every other bar is as it was.
+// The bars are as the step asked, and every other bar is as it was.
 pub spec fn is_carried_out(action: Step, before: [Frozen<Bar>], after: [Frozen<Bar>]) -> Bool {
   match action {
     :insert_bar(BarMeter { bar, meter }) => bar < after.size
@@ -130,9 +130,9 @@ pub spec fn is_carried_out(action: Step, before: [Frozen<Bar>], after: [Frozen<B
   }
 }
 
-// ## Which edits are refused, and why
+// ## Which steps are refused, and why
 
-// The score has each bar, note or gap that the edit names.
+// The score has each bar, note or gap that the step names.
 pub spec fn is_in_range(action: Step, all: [Frozen<Bar>]) -> Bool {
   if action is :remove_slur(Slur { from, to }) { return has_note(all, from) and has_note(all, to) }
   not lacks_bar(action, all) and not lacks_note(action, all)
@@ -158,8 +158,8 @@ pub spec fn is_possible(action: Step, all: [Frozen<Bar>], slurs: [Slur]) -> Bool
   }
 }
 
-// Of an edit that would overfill a bar, the only true reason is `overflow` with the right figures.
-// But for a split, the limit on bars comes first.
+// Of a single edit that would overfill a bar, the only true reason is `overflow` with the right
+// figures. But for a split, the limit on bars comes first.
 pub spec fn is_true_reason(
   reason: Refusal,
   action: Step,
@@ -265,8 +265,8 @@ pub spec fn corrected(note: Note, place: Place, action: Step) -> Note {
   }
 }
 
-// `follow_note` loses a note only if the edit deleted it. Otherwise it finds that same note, which
-// has changed only if the edit was a correction to it.
+// `follow_note` loses a note only if the step deleted it. Otherwise it finds that same note, which
+// has changed only if the step set its pitch or length.
 pub spec fn is_followed(
   place: Place,
   action: Step,

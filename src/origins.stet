@@ -16,9 +16,9 @@ spec fn precedes(spot: Spot, place: Place) -> Bool {
   spot.bar < place.bar or (spot.bar == place.bar and spot.note < place.note)
 }
 
-// ## Through one edit
+// ## Through one step
 
-// Returns where a bar was before the edit, or none if the edit inserted it. Both halves of a split
+// Returns where a bar was before the step, or none if the step inserted it. Both halves of a split
 // were in one bar.
 spec fn bar_before(bar: Int, applied: Step) -> Int? {
   match applied {
@@ -30,7 +30,7 @@ spec fn bar_before(bar: Int, applied: Step) -> Int? {
   }
 }
 
-// Returns where a note was before the edit, or none if the edit inserted it. A position that's
+// Returns where a note was before the step, or none if the step inserted it. A position that's
 // across a new barline from its bar was nowhere.
 spec fn note_before(spot: Spot, applied: Step) -> Spot? {
   bar = try bar_before(spot.bar, applied)
@@ -47,7 +47,7 @@ spec fn note_before(spot: Spot, applied: Step) -> Spot? {
   Spot { bar, note }
 }
 
-// `bar_before` finds the same bar, which has changed only if the edit was made in it.
+// `bar_before` finds the same bar, which has changed only if the step was made in it.
 pub spec fn is_bar_traced(
   bar: Size,
   applied: Step,
@@ -60,7 +60,7 @@ pub spec fn is_bar_traced(
   0 <= was < before.size and (after[bar] == before[was] or names_bar(applied, was))
 }
 
-// `note_before` finds the same note, which has changed only if the edit was a correction to it.
+// `note_before` finds the same note, which has changed only if the step set its pitch or length.
 pub spec fn is_note_traced(
   place: Place,
   applied: Step,
@@ -78,29 +78,29 @@ pub spec fn is_note_traced(
 
 // ## Through several
 
-// Returns where a bar was before all of the edits, or none if one of them inserted it.
-pub spec fn bar_origin(bar: Int, edits: [Step]) -> Int? {
-  last = edits.last() else return bar
-  bar_origin(try bar_before(bar, last), edits[..edits.size - 1])
+// Returns where a bar was before all of the steps, or none if one of them inserted it.
+pub spec fn bar_origin(bar: Int, steps: [Step]) -> Int? {
+  last = steps.last() else return bar
+  bar_origin(try bar_before(bar, last), steps[..steps.size - 1])
 }
 
-// Tells apart the bars that have one origin. It has a digit for each edit, which is 1 if that made
+// Tells apart the bars that have one origin. It has a digit for each step, which is 1 if that made
 // it a first half, 2 for a second half, and otherwise 0. So it's 0 for a bar that's still whole.
-pub spec fn bar_part(bar: Int, edits: [Step]) -> Int {
+pub spec fn bar_part(bar: Int, steps: [Step]) -> Int {
   claim result >= 0
 
-  last = edits.last() else return 0
+  last = steps.last() else return 0
   was = bar_before(bar, last) else return 0
   digit = if last is :split_bar(split) and split.at.bar == was { 1 + bar - was } else { 0 }
-  10 * bar_part(was, edits[..edits.size - 1]) + digit
+  10 * bar_part(was, steps[..steps.size - 1]) + digit
 }
 
-// Returns where a note was before all of the edits, or none if one of them inserted it.
-pub spec fn note_origin(spot: Spot, edits: [Step]) -> Spot? {
-  claim if result is some(was) { bar_origin(spot.bar, edits) == was.bar }
+// Returns where a note was before all of the steps, or none if one of them inserted it.
+pub spec fn note_origin(spot: Spot, steps: [Step]) -> Spot? {
+  claim if result is some(was) { bar_origin(spot.bar, steps) == was.bar }
 
-  last = edits.last() else return spot
-  note_origin(try note_before(spot, last), edits[..edits.size - 1])
+  last = steps.last() else return spot
+  note_origin(try note_before(spot, last), steps[..steps.size - 1])
 }
 
 // ## For a single edit
@@ -152,7 +152,7 @@ pub spec fn is_same_note_gap(was: Place, now: Place, missed: [Step]) -> Bool {
   }
 }
 
-// `applied`, made after the edits in `missed`, deletes a bar or a note that `original` named, or
+// `applied`, made after the steps in `missed`, deletes a bar or a note that `original` named, or
 // splits a bar that it needs whole.
 pub spec fn voids_single_edit(applied: Step, original: Step, missed: [Step]) -> Bool {
   match applied {

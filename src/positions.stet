@@ -1,9 +1,9 @@
-// Where a bar or a note is after an edit has been applied. Slurs follow their notes by these rules,
-// and so do edits that were made before their authors had seen that one.
+// Where a bar or a note is after a step has been applied. Slurs follow their notes by these rules,
+// and so do steps that were made before their authors had seen that one.
 import ./edits { AtBar, AtNote, BarMeter, NewNote, Place, Slur, Split, Step }
 import ./tombstones { PlacedStep }
 
-// Returns none if the edit deleted the bar or split it.
+// Returns none if the step deleted the bar or split it.
 pub fn follow_bar(bar: Size, applied: Step) -> Size? {
   match applied {
     :insert_bar(BarMeter { bar: inserted, .. }) => past_insertion(bar, inserted)
@@ -21,7 +21,7 @@ pub fn follow_bar(bar: Size, applied: Step) -> Size? {
   }
 }
 
-// Returns none if the edit deleted the note, or its whole bar.
+// Returns none if the step deleted the note, or its whole bar.
 pub inline fn follow_note(place: Place, applied: Step) -> Place? {
   if applied is :split_bar(Split { at, .. }) and at.bar == place.bar {
     if place.note < at.note { return place }
@@ -39,7 +39,7 @@ pub inline fn follow_note(place: Place, applied: Step) -> Place? {
   Place { bar, note }
 }
 
-// Returns none if the edit deleted either of the slur's notes.
+// Returns none if the step deleted either of the slur's notes.
 pub inline fn follow_ends(slur: Slur, applied: Step) -> Slur? {
   claim match (follow_note(slur.from, applied), follow_note(slur.to, applied)) {
     (some(from), some(to)) => result == Slur { from, to }
@@ -50,13 +50,13 @@ pub inline fn follow_ends(slur: Slur, applied: Step) -> Slur? {
 }
 
 // Where something is to be inserted: before the bar or note at `position`, and before the last
-// `deleted_after` of the deleted ones that lead up to it.
-pub data Gap { position: Size, deleted_after: Size }
+// `trailing_tombstones` of the tombstones that lead up to it.
+pub data Gap { position: Size, trailing_tombstones: Size }
 
 pub fn follow_bar_gap(gap: Gap, applied: PlacedStep) -> Gap {
   match applied.action {
-    :insert_bar(BarMeter { bar, .. }) => gap.past_insertion(bar, applied.deleted_after)
-    :delete_bar(AtBar { bar }) => gap.past_deletion(bar, applied.deleted_after)
+    :insert_bar(BarMeter { bar, .. }) => gap.past_insertion(bar, applied.trailing_tombstones)
+    :delete_bar(AtBar { bar }) => gap.past_deletion(bar, applied.trailing_tombstones)
     :split_bar(Split { at, .. }) if at.bar < gap.position => Gap {
       ..gap,
       position: gap.position + 1,
@@ -65,16 +65,16 @@ pub fn follow_bar_gap(gap: Gap, applied: PlacedStep) -> Gap {
   }
 }
 
-// Returns the gap's bar as well, or none if the edit deleted that.
+// Returns the gap's bar as well, or none if the step deleted that.
 pub inline fn follow_note_gap(bar: Size, gap: Gap, applied: PlacedStep) -> (Size, Gap)? {
   match applied.action {
     :insert_note(NewNote { at, .. }) if at.bar == bar =>
-      (bar, gap.past_insertion(at.note, applied.deleted_after))
+      (bar, gap.past_insertion(at.note, applied.trailing_tombstones))
     :delete_note(AtNote { at }) if at.bar == bar =>
-      (bar, gap.past_deletion(at.note, applied.deleted_after))
+      (bar, gap.past_deletion(at.note, applied.trailing_tombstones))
     :split_bar(Split { at, .. }) if at.bar == bar => {
       // The barline comes after the deleted notes that lead up to its own.
-      stays = gap.position < at.note or (gap.position == at.note and gap.deleted_after > 0)
+      stays = gap.position < at.note or (gap.position == at.note and gap.trailing_tombstones > 0)
       if stays { return (bar, gap) }
       (bar + 1, Gap { ..gap, position: gap.position - at.note })
     }
@@ -83,17 +83,17 @@ pub inline fn follow_note_gap(bar: Size, gap: Gap, applied: PlacedStep) -> (Size
 }
 
 // A gap stays after anything that's inserted into it, so those go in order of arrival.
-fn Gap.past_insertion(self, inserted: Size, deleted_after: Size) -> Gap {
-  if inserted == @position and deleted_after < @deleted_after {
-    return Gap { ..self, deleted_after: @deleted_after - deleted_after }
+fn Gap.past_insertion(self, inserted: Size, trailing_tombstones: Size) -> Gap {
+  if inserted == @position and trailing_tombstones < @trailing_tombstones {
+    return Gap { ..self, trailing_tombstones: @trailing_tombstones - trailing_tombstones }
   }
 
   Gap { ..self, position: past_insertion(@position, inserted) }
 }
 
-fn Gap.past_deletion(self, deleted: Size, deleted_after: Size) -> Gap {
+fn Gap.past_deletion(self, deleted: Size, trailing_tombstones: Size) -> Gap {
   if deleted == @position {
-    return Gap { ..self, deleted_after: @deleted_after + 1 + deleted_after }
+    return Gap { ..self, trailing_tombstones: @trailing_tombstones + 1 + trailing_tombstones }
   }
 
   Gap { ..self, position: past_deletion(@position, deleted) }

@@ -20,10 +20,12 @@ import ./transform { transform }
 
 const score_key = 0
 
-// An edit as it was applied, after it was transformed. `deleted_after` is as in a PlacedStep, but
-// older servers didn't save it. For their insertions 0 is right, since each counts as made from the
-// revision just before it. For their deletions, a start works it out.
-pub data Entry { author: Name, id: Name, action: Edit, digest: u64, deleted_after: Size = 0 }
+// An edit as it was applied, after it was transformed. `trailing_tombstones` is as in a PlacedStep,
+// but older servers didn't save it. For their insertions 0 is right, since each counts as made from
+// the revision just before it. For their deletions, a start works it out.
+pub data Entry { author: Name, id: Name, action: Edit, digest: u64, trailing_tombstones: Size = 0 }
+
+Entry is store.Row { trailing_tombstones as "deleted_after" }
 
 type History = store.Table<Revision, Entry>
 
@@ -36,7 +38,8 @@ pub type State {
   pub readonly history: store.Table<Revision, Entry> = store.Table(),
   receipts: store.Table<(Name, Name), Receipt> = store.Table(),  // by author and id
 
-  // The `deleted_after` of each step of a correction. It's apart so that single edits stay small.
+  // The `trailing_tombstones` of each step of a correction. It's apart so that single edits stay
+  // small.
   step_counts: store.Table<Revision, List<Size>> = store.Table(),
 
   // Its one row is the latest score. It's in a table so that it's rolled back with the history.
@@ -45,8 +48,8 @@ pub type State {
   // Its one row says where that score's deleted bars and notes are.
   tombstones: store.Table<Int, Frozen<Tombstones>, store.Unsaved> = store.Table(),
 
-  // Its one row has the `deleted_after` that an older server didn't save, indexed by revision. It
-  // has to be small, since that server's history may have all but filled the memory.
+  // Its one row has the `trailing_tombstones` that an older server didn't save, indexed by
+  // revision. It has to be small, since that server's history may have all but filled the memory.
   recounts: store.Table<Int, Frozen<List<u32>>, store.Unsaved> = store.Table(),
 }
 
@@ -155,8 +158,8 @@ fn State.replay_history(self) -> Replayed? {
     rebuilt.apply(saved.action) catch _ { return none }
     for index in 0..saved.size() {
       applied = saved.at(index)
-      recount = counted.apply(applied).deleted_after
-      if recount != applied.deleted_after {
+      recount = counted.apply(applied).trailing_tombstones
+      if recount != applied.trailing_tombstones {
         recounts.grow_to(row.key(), 0)  // The entries that this skips are old too, and rightly 0.
         recounts.push(u32(recount))
       }
@@ -177,9 +180,9 @@ fn State.replay_history(self) -> Replayed? {
   }
 }
 
-// A revision's steps with their `deleted_after`. It isn't a list, since making one for each single
-// edit would slow a walk over the history by a quarter.
-data SavedSteps { action: Edit, deleted_after: Size = 0, step_counts: List<Size> = [] }
+// A revision's steps with their `trailing_tombstones`. It isn't a list, since making one for each
+// single edit would slow a walk over the history by a quarter.
+data SavedSteps { action: Edit, trailing_tombstones: Size = 0, step_counts: List<Size> = [] }
 
 fn SavedSteps.size(self) -> Size {
   claim result == steps_of(@action).size
@@ -191,9 +194,9 @@ fn SavedSteps.at(self, index: Size) -> PlacedStep {
   claim if index < steps_of(@action).size { result.action == steps_of(@action)[index] }
 
   if @action is :correction(Correction { steps }) {
-    PlacedStep { action: steps[index], deleted_after: @step_counts[index] }
+    PlacedStep { action: steps[index], trailing_tombstones: @step_counts[index] }
   } else {
-    PlacedStep { action: @action.only_step(), deleted_after: @deleted_after }
+    PlacedStep { action: @action.only_step(), trailing_tombstones: @trailing_tombstones }
   }
 }
 
@@ -203,8 +206,9 @@ fn State.saved_steps(self, revision: Revision, take entry: Entry, recounts: [u32
     return SavedSteps { action: entry.action, step_counts }
   }
 
-  deleted_after = recounts.get(revision).map(count => Size(count)) else entry.deleted_after
-  SavedSteps { action: entry.action, deleted_after }
+  trailing_tombstones =
+    recounts.get(revision).map(count => Size(count)) else entry.trailing_tombstones
+  SavedSteps { action: entry.action, trailing_tombstones }
 }
 
 pub fn State.score(self) -> Frozen<Score> {
@@ -319,7 +323,7 @@ data Accepted {
   action: Edit,
   score: Score,
   tombstones: Tombstones,
-  deleted_after: Size = 0,
+  trailing_tombstones: Size = 0,
   step_counts: List<Size> = [],
 }
 
@@ -328,13 +332,13 @@ fn State.add_revision(edit self, author: Name, id: Name, take accepted: Accepted
   claim if (old self).is_valid() { @is_valid() }
 
   spec before = @history
-  Accepted { action, score: edited, tombstones: counted, deleted_after, step_counts } =
+  Accepted { action, score: edited, tombstones: counted, trailing_tombstones, step_counts } =
     take accepted
   @cache.put(score_key, Frozen.of(edited))
   @tombstones.put(score_key, Frozen.of(counted))
 
   digest = xxh.xxh64("{@digest(@revision())} {author} {id} {json.encode(action)}")
-  @history.insert(@revision() + 1, Entry { author, id, action, digest, deleted_after })
+  @history.insert(@revision() + 1, Entry { author, id, action, digest, trailing_tombstones })
   if not step_counts.is_empty() { @step_counts.insert(@revision(), step_counts) }
   proof later_rows_are_ignored(before, @history, before.size())
   @revision()
@@ -357,8 +361,8 @@ fn State.try_step(self, sent: Step, base: Revision) -> Accepted fails Refusal {
   placed = @bring_up_to_date(sent, base)
   var edited = @score().into_owned(), counted = @copy_tombstones()
   edited.apply_step(placed.action)
-  PlacedStep { action, deleted_after } = counted.apply(placed)
-  Accepted { action: Edit.of(action), score: edited, tombstones: counted, deleted_after }
+  PlacedStep { action, trailing_tombstones } = counted.apply(placed)
+  Accepted { action: Edit.of(action), score: edited, tombstones: counted, trailing_tombstones }
 }
 
 // Transforms a single edit past each step since its base.
@@ -417,7 +421,7 @@ fn State.try_correction(self, sent: Steps, base: Revision) -> Accepted fails Ste
   corrected = @track(sent, base).correct(sent, @score().value, @copy_tombstones())
   Accepted {
     action: :correction(Correction { steps: Steps(corrected.steps.map(step => step.action)) }),
-    step_counts: corrected.steps.map(step => step.deleted_after),
+    step_counts: corrected.steps.map(step => step.trailing_tombstones),
     score: corrected.score,
     tombstones: corrected.tombstones,
   }

@@ -24,7 +24,7 @@ fn State.restart(edit self) {
 // Restarts on the history as an older server would have saved it.
 fn State.upgrade(edit self) {
   for revision in 1..=@revision() {
-    _ = @history.update(revision, entry => { entry.deleted_after = 0 })
+    _ = @history.update(revision, entry => { entry.trailing_tombstones = 0 })
   }
 
   @restart()

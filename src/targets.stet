@@ -7,8 +7,8 @@ import ./tombstones { PlacedStep }
 
 pub type Kind = bar | note | bar_gap | note_gap
 
-// A bar, or a gap between bars, has 0 for its note. A gap's `deleted_after` is as in a Gap.
-pub data Target { kind: Kind, at: Place, deleted_after: Size = 0 }
+// A bar, or a gap between bars, has 0 for its note. A gap's `trailing_tombstones` is as in a Gap.
+pub data Target { kind: Kind, at: Place, trailing_tombstones: Size = 0 }
 
 // Returns a slur's two ends, a split's note and its bar, or any other step's one target twice.
 pub fn targets_of(step: Step) -> (Target, Target) {
@@ -59,17 +59,23 @@ pub inline fn Target.after(self, applied: PlacedStep) -> Target? {
     :bar => Target { ..self, at: Place { ..@at, bar: try follow_bar(@at.bar, applied.action) } }
     :note => Target { ..self, at: try follow_note(@at, applied.action) }
     :bar_gap => {
-      Gap { position, deleted_after } = follow_bar_gap(@gap_at(@at.bar), applied)
-      Target { ..self, at: Place { ..@at, bar: position }, deleted_after }
+      Gap { position, trailing_tombstones } = follow_bar_gap(@gap_at(@at.bar), applied)
+      Target { ..self, at: Place { ..@at, bar: position }, trailing_tombstones }
     }
     :note_gap => {
       (bar, gap) = try follow_note_gap(@at.bar, @gap_at(@at.note), applied)
-      Target { ..self, at: Place { bar, note: gap.position }, deleted_after: gap.deleted_after }
+      Target {
+        ..self,
+        at: Place { bar, note: gap.position },
+        trailing_tombstones: gap.trailing_tombstones,
+      }
     }
   }
 }
 
-fn Target.gap_at(self, position: Size) -> Gap { Gap { position, deleted_after: @deleted_after } }
+fn Target.gap_at(self, position: Size) -> Gap {
+  Gap { position, trailing_tombstones: @trailing_tombstones }
+}
 
 // Returns where the target was before one of its author's own steps, or none if that inserted it or
 // its bar. A gap goes with the bar or note that it's directly before. A split inserts the end of

@@ -19,14 +19,14 @@ test "a step that's aimed at its own targets is the same step" (step: Step) {
 }
 
 test "a target moves as a single edit does" {
-  pending = PlacedStep { action: any_move(), deleted_after: each(0, 1) }
+  pending = PlacedStep { action: any_move(), trailing_tombstones: each(0, 1) }
   applied = PlacedStep { action: any_move() }
   (first, last) = targets_of(pending.action)
-  target = Target { ..first, deleted_after: pending.deleted_after }
+  target = Target { ..first, trailing_tombstones: pending.trailing_tombstones }
   followed = if last.after(applied) is none { none } else { target.after(applied) }
   expect transform(pending, applied) == followed.map(now => PlacedStep {
     action: aimed_at(pending.action, now.at, now.at),
-    deleted_after: now.deleted_after,
+    trailing_tombstones: now.trailing_tombstones,
   })
 }
 

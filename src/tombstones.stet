@@ -1,13 +1,14 @@
-// Deleted bars and notes keep their places in the order, unseen. Only the server knows of them. It
-// just counts how many are in each gap, so a long run of them costs no more than one.
+// A deleted bar or note leaves a tombstone, which keeps its place in the order, unseen. Only the
+// server knows of them. It just counts how many are in each gap, so a long run of them costs no
+// more than one.
 import bytes { Bytes }
 import ./edits { AtBar, AtNote, BarMeter, NewNote, Split, Step }
 
-// An edit, and how many deleted neighbors directly follow the bar or note that it inserts or
-// deletes. An insertion starts with none, since it's directly before something that its author saw.
-pub data PlacedStep { action: Step, deleted_after: Size = 0 }
+// A step, and how many tombstones directly follow the bar or note that it inserts or deletes. An
+// insertion starts with none, since it's directly before something that its author saw.
+pub data PlacedStep { action: Step, trailing_tombstones: Size = 0 }
 
-// How many deleted ones are in the gap before each bar or note, and then in the gap at the end.
+// How many tombstones are in the gap before each bar or note, and then in the gap at the end.
 type Counts = List<Size>
 
 const group_count = 32
@@ -27,13 +28,13 @@ Tombstones is Bytes
 
 pub fn Tombstones.new() -> Tombstones { Tombstones {} }
 
-// Call this with each edit that the score has accepted. Returns it with its `deleted_after`, which
-// for a deletion is only known here.
+// Call this with each step that the score has accepted. Returns it with its `trailing_tombstones`,
+// which for a deletion is only known here.
 pub fn Tombstones.apply(edit self, applied: PlacedStep) -> PlacedStep {
-  var deleted_after = applied.deleted_after
+  var trailing_tombstones = applied.trailing_tombstones
   match applied.action {
     :insert_bar(BarMeter { bar, .. }) => {
-      @bars.edit_value(gaps => split_gap(edit gaps, bar, deleted_after))
+      @bars.edit_value(gaps => split_gap(edit gaps, bar, trailing_tombstones))
       @add_bar(bar, [0])
     }
     :split_bar(Split { at, .. }) => {
@@ -44,19 +45,19 @@ pub fn Tombstones.apply(edit self, applied: PlacedStep) -> PlacedStep {
       @add_bar(at.bar + 1, second_half)
     }
     :delete_bar(AtBar { bar }) => {
-      @bars.edit_value(gaps => { deleted_after = join_gaps(edit gaps, bar) })
+      @bars.edit_value(gaps => { trailing_tombstones = join_gaps(edit gaps, bar) })
       id = @bar_ids.value[bar]
       @bar_ids.edit_value(ids => { _ = ids.remove(bar) })
       @notes[id % group_count].edit_value(group => { _ = group.swap_remove(id) })
     }
     :insert_note(NewNote { at, .. }) =>
-      @edit_notes(at.bar, gaps => split_gap(edit gaps, at.note, deleted_after))
+      @edit_notes(at.bar, gaps => split_gap(edit gaps, at.note, trailing_tombstones))
     :delete_note(AtNote { at }) =>
-      @edit_notes(at.bar, gaps => { deleted_after = join_gaps(edit gaps, at.note) })
+      @edit_notes(at.bar, gaps => { trailing_tombstones = join_gaps(edit gaps, at.note) })
     :set_meter(_) | :set_pitch(_) | :set_length(_) | :add_slur(_) | :remove_slur(_) => {}
   }
 
-  PlacedStep { ..applied, deleted_after }
+  PlacedStep { ..applied, trailing_tombstones }
 }
 
 // Frees all the counts, and then makes them again side by side in memory.
@@ -87,14 +88,14 @@ fn Tombstones.edit_notes(edit self, bar: Size, change: nonblocking fn(edit Count
   })
 }
 
-fn split_gap(edit gaps: Counts, inserted: Size, deleted_after: Size) {
-  gaps[inserted] -= deleted_after
-  gaps.insert(inserted + 1, deleted_after)
+fn split_gap(edit gaps: Counts, inserted: Size, trailing_tombstones: Size) {
+  gaps[inserted] -= trailing_tombstones
+  gaps.insert(inserted + 1, trailing_tombstones)
 }
 
 // Returns how many were in the second gap.
 fn join_gaps(edit gaps: Counts, deleted: Size) -> Size {
-  deleted_after = gaps.remove(deleted + 1)
-  gaps[deleted] += 1 + deleted_after
-  deleted_after
+  trailing_tombstones = gaps.remove(deleted + 1)
+  gaps[deleted] += 1 + trailing_tombstones
+  trailing_tombstones
 }

@@ -1,13 +1,13 @@
-// Adjusts an edit for one that was applied before it, which its author hadn't seen.
+// Adjusts a step for one that was applied before it, which its author hadn't seen.
 import ./edits { AtBar, AtNote, BarMeter, NewLength, NewNote, NewPitch, Place, Split, Step }
 import ./origins { voids_single_edit, is_meant_single_edit }
 import ./positions { Gap, follow_bar, follow_bar_gap, follow_ends, follow_note, follow_note_gap }
 import ./tombstones { PlacedStep }
 
-// Returns the edit that does the same thing to the same notes and bars, now that `applied` may have
+// Returns the step that does the same thing to the same notes and bars, now that `applied` may have
 // moved them. Returns none if `applied` deleted one of them, or split a bar that has to be whole.
 pub fn transform(pending: PlacedStep, applied: PlacedStep) -> PlacedStep? {
-  // **An edit keeps its aim,** and is lost only if something that it names was deleted or split.
+  // **A step keeps its aim,** and is lost only if something that it names was deleted or split.
   claim if result is some(moved) {
     is_meant_single_edit(pending.action, moved.action, [applied.action])
   }
@@ -16,7 +16,7 @@ pub fn transform(pending: PlacedStep, applied: PlacedStep) -> PlacedStep? {
 
   // Insertions at one position go in order of arrival, unless the later one was put before a
   // deleted bar or note that the earlier one is after.
-  spec shift = if pending.deleted_after > applied.deleted_after { 0 } else { 1 }
+  spec shift = if pending.trailing_tombstones > applied.trailing_tombstones { 0 } else { 1 }
   claim if (pending.action, applied.action) is (:insert_bar(later), :insert_bar(earlier))
       and later.bar == earlier.bar {
     result?.action is some(:insert_bar(moved)) and moved.bar == earlier.bar + shift
@@ -28,19 +28,20 @@ pub fn transform(pending: PlacedStep, applied: PlacedStep) -> PlacedStep? {
   }
 
   missed = applied.action
-  var deleted_after = pending.deleted_after
+  var trailing_tombstones = pending.trailing_tombstones
   action: Step = match pending.action {
     :insert_bar(BarMeter { bar, meter }) => {
-      gap = follow_bar_gap(Gap { position: bar, deleted_after }, applied)
-      deleted_after = gap.deleted_after
+      gap = follow_bar_gap(Gap { position: bar, trailing_tombstones }, applied)
+      trailing_tombstones = gap.trailing_tombstones
       :insert_bar(BarMeter { bar: gap.position, meter })
     }
     :delete_bar(AtBar { bar }) => :delete_bar(AtBar { bar: try follow_bar(bar, missed) })
     :set_meter(BarMeter { bar, meter }) =>
       :set_meter(BarMeter { bar: try follow_bar(bar, missed), meter })
     :insert_note(NewNote { at, pitch, ticks }) => {
-      (bar, gap) = try follow_note_gap(at.bar, Gap { position: at.note, deleted_after }, applied)
-      deleted_after = gap.deleted_after
+      (bar, gap) =
+        try follow_note_gap(at.bar, Gap { position: at.note, trailing_tombstones }, applied)
+      trailing_tombstones = gap.trailing_tombstones
       :insert_note(NewNote { at: Place { bar, note: gap.position }, pitch, ticks })
     }
     :delete_note(AtNote { at }) => :delete_note(AtNote { at: try follow_note(at, missed) })
@@ -56,5 +57,5 @@ pub fn transform(pending: PlacedStep, applied: PlacedStep) -> PlacedStep? {
     :remove_slur(slur) => :remove_slur(try follow_ends(slur, missed))
   }
 
-  PlacedStep { action, deleted_after }
+  PlacedStep { action, trailing_tombstones }
 }

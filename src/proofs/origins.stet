@@ -2,19 +2,19 @@ part of origins
 
 // No two notes have one origin, and no two bars are the same part of one. So only one can be the
 // one that an author was looking at.
-pub proof fn origins_are_unique(one: Spot, other: Spot, edits: [Step]) {
-  claim if bar_origin(one.bar, edits) is some(was)
-      and bar_origin(other.bar, edits) == was
-      and bar_part(one.bar, edits) == bar_part(other.bar, edits) {
+pub proof fn origins_are_unique(one: Spot, other: Spot, steps: [Step]) {
+  claim if bar_origin(one.bar, steps) is some(was)
+      and bar_origin(other.bar, steps) == was
+      and bar_part(one.bar, steps) == bar_part(other.bar, steps) {
     one.bar == other.bar
   }
 
-  claim if note_origin(one, edits) is some(was) and note_origin(other, edits) == was {
+  claim if note_origin(one, steps) is some(was) and note_origin(other, steps) == was {
     one == other
   }
 
-  last = edits.last() else return
-  earlier = edits[..edits.size - 1]
+  last = steps.last() else return
+  earlier = steps[..steps.size - 1]
   if (bar_before(one.bar, last), bar_before(other.bar, last)) is (some(first), some(second)) {
     origins_are_unique(Spot { ..one, bar: first }, Spot { ..other, bar: second }, earlier)
   }

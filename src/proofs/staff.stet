@@ -1,6 +1,6 @@
 part of staff
 
-// No edit moves two notes to one place, so it can't make two slurs the same.
+// No step moves two notes to one place, so it can't make two slurs the same.
 proof fn slurs_stay_distinct(slurs: [Slur], applied: Step) {
   require slurs.all_distinct(slur => slur)
   require every slur in slurs { follow_slur(slur, applied) returns _ }

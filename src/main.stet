@@ -9,7 +9,8 @@ import server/saved_state
 import ./client
 import ./protocol { Name }
 import ./session
-import ./state { Replay, Startup, database }
+import ./startup { Startup }
+import ./state { database }
 
 // Lets several engravers correct one score at once.
 type Command =
@@ -40,7 +41,7 @@ fn main() {
 fn serve(address: net.Address, folder: Path) {
   system.private_file_modes()
   with saved_state.Store = database.open_in(folder) {
-    with Startup = Replay.new() { database.upkeep().run(() => listen(address)) }
+    with Startup = startup.replay() { database.upkeep().run(() => listen(address)) }
   }
 }
 

@@ -13,7 +13,8 @@ import ./protocol {
   max_request_size,
 }
 import ./refusals { StepRefusal }
-import ./state { Outcome, State, database, load_score, saved_score }
+import ./startup
+import ./state { Outcome, State, database }
 
 // Changes are sent in batches of about this many bytes, since a stalled client keeps one in memory.
 const batch_size = 8 << 10
@@ -137,7 +138,7 @@ fn save(author: Name, submission: Submission) -> Outcome {
 
   // Near the memory limit, a task that asks for much is stopped. That mustn't be the session.
   tasks.isolated(() => {
-    load_score()
+    startup.hand_over()
     database.change(rules.no_caller(), (state, _) => state.submit(author, submission))
   }) catch e {
     Log.line("can't save an edit: {e}")
@@ -161,7 +162,7 @@ spec fn is_answer(reply: Message, id: Name, outcome: Outcome) -> Bool {
 
 // Sends the whole score, and returns its revision.
 fn send_score(edit connection: listener.Connection) -> Revision {
-  (revision, latest) = saved_score()
+  (revision, latest) = startup.saved_score()
   for bar in latest.staff.bars {
     connection.send(Message.bar(BarContents.of(bar.value)).line())
   }

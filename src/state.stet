@@ -4,7 +4,6 @@ part proofs/state
 
 import json
 import xxh
-import server/rules
 import server/saved_state
 import server/store
 import ./corrections { Tracker, actions_of, is_fair_after }
@@ -18,7 +17,7 @@ import ./staff { Staff, earlier_steps_apply, staff_after }
 import ./tombstones { PlacedStep, Tombstones }
 import ./transform { transform }
 
-const score_key = 0
+const cache_key = 0
 
 // An edit as it was applied, after it was transformed. `trailing_tombstones` is as in a PlacedStep,
 // but older servers didn't save it. For their insertions 0 is right, since each counts as made from
@@ -34,6 +33,16 @@ pub type Outcome = applied(Revision) | refused(Refusal) | refused_step(StepRefus
 // An edit as it was sent, and what became of it.
 data Receipt { base: Revision, action: Edit, outcome: Outcome }
 
+// All that's worked out from the history, and so isn't saved.
+pub data Cache {
+  score: Frozen<Score>,            // at the latest revision
+  tombstones: Frozen<Tombstones>,  // among that score's bars and notes
+
+  // The `trailing_tombstones` that an older server didn't save, indexed by revision. It has to be
+  // small, since that server's history may have all but filled the memory.
+  recounts: Frozen<List<u32>>,
+}
+
 pub type State {
   pub readonly history: store.Table<Revision, Entry> = store.Table(),
   receipts: store.Table<(Name, Name), Receipt> = store.Table(),  // by author and id
@@ -42,15 +51,9 @@ pub type State {
   // small.
   step_counts: store.Table<Revision, List<Size>> = store.Table(),
 
-  // Its one row is the latest score. It's in a table so that it's rolled back with the history.
-  cache: store.Table<Int, Frozen<Score>, store.Unsaved> = store.Table(),
-
-  // Its one row says where that score's deleted bars and notes are.
-  tombstones: store.Table<Int, Frozen<Tombstones>, store.Unsaved> = store.Table(),
-
-  // Its one row has the `trailing_tombstones` that an older server didn't save, indexed by
-  // revision. It has to be small, since that server's history may have all but filled the memory.
-  recounts: store.Table<Int, Frozen<List<u32>>, store.Unsaved> = store.Table(),
+  // This is empty until the first edit after a start, and then has one row. It's a table so that
+  // it's rolled back with the history.
+  cache: store.Table<Int, Cache, store.Unsaved> = store.Table(),
 }
 
 pub State is store.Tables
@@ -85,63 +88,27 @@ pub State is saved_state.Stored {
       proved require if before.is_valid() { after.is_valid() }
 
       // Until then the history can't change, so it's still the one that the start replayed.
-      proved require if before.cache.row(score_key) is none {
+      proved require if before.cache.row(cache_key) is none {
         identical(after.history, before.history)
       }
     }
   }
 }
 
-// Holds the replayed score until the first edit moves it into the store. A store that has no room
-// may refuse every change, so a start makes none.
-pub shared port Startup = Replay { waiting, forget }
-
-pub type Replay { replayed: Replayed? }
-
-// Call this once the store is open. A long history takes seconds to replay, which is too long for a
-// change.
-pub fn Replay.new() -> Replay {
-  replayed =
-    database.state().replay_history() else panic("each edit in the history has applied before")
-  Replay { replayed }
+// Takes the cache that a start has replayed, unless another session has already loaded that.
+pub fn State.load(edit self, replayed: Cache) {
+  if not @cache.has(cache_key) { @cache.put(cache_key, replayed) }
 }
 
-fn Replay.waiting(self) -> Replayed? { @replayed }
+// Returns none until it has been loaded.
+pub fn State.cached(self) -> Cache? { @cache.get(cache_key) }
 
-fn Replay.forget(edit self) { @replayed = none }
-
-// Call this before each change that submits an edit. Several sessions may do so at once.
-pub fn load_score() {
-  replayed = Startup.waiting() else return
-  database.change(rules.no_caller(), (state, tx) => {
-    tx.allow_when_full()  // It adds nothing, and the edit that follows may free some memory.
-    if not state.cache.has(score_key) { state.load(replayed) }
-  })
-
-  Startup.forget()  // Or else each bar that's edited would be in memory twice.
-}
-
-// Returns the latest saved revision, and its score.
-pub fn saved_score() -> (Revision, Frozen<Score>) {
-  saved = database.state()
-  if Startup.waiting() is some(replayed) and not saved.cache.has(score_key) {
-    return (saved.revision(), replayed.score)
-  }
-
-  (saved.revision(), saved.score())
-}
-
-// The rows of State's unsaved tables.
-data Replayed { score: Frozen<Score>, tombstones: Frozen<Tombstones>, recounts: Frozen<List<u32>> }
-
-fn State.load(edit self, replayed: Replayed) {
-  @cache.put(score_key, replayed.score)
-  @tombstones.put(score_key, replayed.tombstones)
-  @recounts.put(score_key, replayed.recounts)
+fn State.loaded(self) -> Cache {
+  @cached() else panic("the score was needed before it was loaded")
 }
 
 // Returns none if an edit in the history doesn't apply.
-fn State.replay_history(self) -> Replayed? {
+pub fn State.replay_history(self) -> Cache? {
   claim if is_sound(@history) { result?.score.value.staff == staff_at(@history, @revision()) }
 
   var rebuilt = Score.new(), counted = Tombstones.new(), recounts = List<u32>()
@@ -173,11 +140,7 @@ fn State.replay_history(self) -> Replayed? {
   rebuilt.pack()
   counted.pack()
   recounts.shrink_to_fit()
-  Replayed {
-    score: Frozen.of(rebuilt),
-    tombstones: Frozen.of(counted),
-    recounts: Frozen.of(recounts),
-  }
+  Cache { score: Frozen.of(rebuilt), tombstones: Frozen.of(counted), recounts: Frozen.of(recounts) }
 }
 
 // A revision's steps with their `trailing_tombstones`. It isn't a list, since making one for each
@@ -211,9 +174,7 @@ fn State.saved_steps(self, revision: Revision, take entry: Entry, recounts: [u32
   SavedSteps { action: entry.action, trailing_tombstones }
 }
 
-pub fn State.score(self) -> Frozen<Score> {
-  @cache.get(score_key) else panic("the score is loaded")
-}
+pub fn State.score(self) -> Frozen<Score> { @loaded().score }
 
 pub fn State.revision(self) -> Revision { @history.size() }
 
@@ -334,18 +295,17 @@ fn State.add_revision(edit self, author: Name, id: Name, take accepted: Accepted
   spec before = @history
   Accepted { action, score: edited, tombstones: counted, trailing_tombstones, step_counts } =
     take accepted
-  @cache.put(score_key, Frozen.of(edited))
-  @tombstones.put(score_key, Frozen.of(counted))
+  @cache.put(cache_key, Cache {
+    ..@loaded(),
+    score: Frozen.of(edited),
+    tombstones: Frozen.of(counted),
+  })
 
   digest = xxh.xxh64("{@digest(@revision())} {author} {id} {json.encode(action)}")
   @history.insert(@revision() + 1, Entry { author, id, action, digest, trailing_tombstones })
   if not step_counts.is_empty() { @step_counts.insert(@revision(), step_counts) }
   proof later_rows_are_ignored(before, @history, before.size())
   @revision()
-}
-
-fn State.copy_tombstones(self) -> Tombstones {
-  (@tombstones.get(score_key) else panic("the score is loaded")).into_owned()
 }
 
 fn State.try_step(self, sent: Step, base: Revision) -> Accepted fails Refusal {
@@ -359,7 +319,7 @@ fn State.try_step(self, sent: Step, base: Revision) -> Accepted fails Refusal {
   claim if @is_valid() and fails reason { is_fair_to_step(reason, sent, base, @history) }
 
   placed = @bring_up_to_date(sent, base)
-  var edited = @score().into_owned(), counted = @copy_tombstones()
+  var edited = @score().into_owned(), counted = @loaded().tombstones.into_owned()
   edited.apply_step(placed.action)
   PlacedStep { action, trailing_tombstones } = counted.apply(placed)
   Accepted { action: Edit.of(action), score: edited, tombstones: counted, trailing_tombstones }
@@ -374,7 +334,7 @@ fn State.bring_up_to_date(self, sent: Step, base: Revision) -> PlacedStep fails 
 
   claim if is_sound(@history) and fails reason { is_true_loss(reason, sent, base, @history) }
 
-  recounts = @recounts.get(score_key) else panic("the score is loaded")
+  recounts = @loaded().recounts
   var pending = PlacedStep { action: sent }
   spec var done: Int = base
   proof earlier_revisions_replay(@history, done, @revision())
@@ -418,7 +378,7 @@ fn State.try_correction(self, sent: Steps, base: Revision) -> Accepted fails Ste
 
   claim if @is_valid() and fails refusal { is_fair_to_correction(refusal, sent, base, @history) }
 
-  corrected = @track(sent, base).correct(sent, @score().value, @copy_tombstones())
+  corrected = @track(sent, base).correct(sent, @score().value, @loaded().tombstones.into_owned())
   Accepted {
     action: :correction(Correction { steps: Steps(corrected.steps.map(step => step.action)) }),
     step_counts: corrected.steps.map(step => step.trailing_tombstones),
@@ -435,7 +395,7 @@ fn State.track(self, sent: [Step], base: Revision) -> Tracker {
     result.revisions == revisions_between(@history, base, @revision())
   }
 
-  recounts = @recounts.get(score_key) else panic("the score is loaded")
+  recounts = @loaded().recounts
   var tracker = Tracker(sent)
   spec var done: Int = base
   for row in @history.all().after(base) {
@@ -478,8 +438,8 @@ spec fn is_sound(history: History) -> Bool {
 
 pub spec fn State.is_valid(self) -> Bool {
   is_sound(@history)
-    and @cache.row(score_key) is some(latest)
-    and staff_at(@history, @revision()) == latest.value.staff
+    and @cache.row(cache_key) is some(cache)
+    and staff_at(@history, @revision()) == cache.score.value.staff
 }
 
 spec fn is_fair_outcome(

@@ -18,6 +18,7 @@ const opening = [
 
 // Rebuilds all that isn't saved.
 fn State.restart(edit self) {
+  @cache.clear()
   @load(@replay_history() else panic("the history should replay"))
 }
 

@@ -27,7 +27,7 @@ pub fn Bar.new(meter: Meter, notes: List<Note>) -> Bar fails Refusal {
 
 pub fn Bar.is_overfull(self) -> Bool { @needed > @meter.length() }
 
-// Reads a bar that this process wrote. Its notes have no spare room.
+// Reads a bar that `Staff.pack` encoded, with no spare room. `Cache.packed` says why.
 pub fn Bar.decode(encoded: [u8]) -> Bar {
   claim every written: Bar {
     if bytes.spells(encoded, written) { result == written }

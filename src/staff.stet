@@ -117,7 +117,7 @@ pub fn Staff.apply(edit self, action: Step) fails Refusal {
   }
 }
 
-// Frees every bar, and then makes them again side by side in memory.
+// Frees every bar, and then makes them again side by side in memory. `Cache.packed` says why.
 pub fn Staff.pack(edit self) {
   claim self == old self
 
@@ -215,7 +215,7 @@ fn edit_bars(edit all: List<Frozen<Bar>>, action: Step) fails Refusal {
 fn edit_notes(edit bar: Frozen<Bar>, change: fn(edit List<Note>)) fails Refusal {
   var notes = copy bar.notes
   change(edit notes)
-  notes.shrink_to_fit()  // In a replay, a Frozen keeps its spare room.
+  notes.shrink_to_fit()  // `Cache.packed` says why.
   bar = Frozen.of(Bar(bar.meter, notes))
 }
 

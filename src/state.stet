@@ -1,6 +1,6 @@
 // What the server keeps, and the rules for every change to it. The history of edits is saved, and
 // the score is rebuilt from it at each start, so that an edit writes very little to the disk.
-part proofs/state
+part state/replay, proofs/state
 
 import json
 import xxh
@@ -105,42 +105,6 @@ pub fn State.cached(self) -> Cache? { @cache.get(cache_key) }
 
 fn State.loaded(self) -> Cache {
   @cached() else panic("the score was needed before it was loaded")
-}
-
-// Returns none if an edit in the history doesn't apply.
-pub fn State.replay_history(self) -> Cache? {
-  claim if is_sound(@history) { result?.score.value.staff == staff_at(@history, @revision()) }
-
-  var rebuilt = Score.new(), counted = Tombstones.new(), recounts = List<u32>()
-  spec var done = 0
-  for row in @history.all() {
-    invariant if is_sound(@history) {
-      0 <= done <= @revision()
-        and has_rows_after(_rest.rows_left(), @history, done)
-        and staff_at(@history, done) == rebuilt.staff
-    }
-
-    proof earlier_revisions_replay(@history, done + 1, @revision())
-    saved = @saved_steps(row.key(), row.value(), [])
-    rebuilt.apply(saved.action) catch _ { return none }
-    for index in 0..saved.size() {
-      applied = saved.at(index)
-      recount = counted.apply(applied).trailing_tombstones
-      if recount != applied.trailing_tombstones {
-        recounts.grow_to(row.key(), 0)  // The entries that this skips are old too, and rightly 0.
-        recounts.push(u32(recount))
-      }
-    }
-
-    spec done += 1
-  }
-
-  // The bars that are left are scattered among the places of those that were deleted, and all of
-  // that would count as memory in use.
-  rebuilt.pack()
-  counted.pack()
-  recounts.shrink_to_fit()
-  Cache { score: Frozen.of(rebuilt), tombstones: Frozen.of(counted), recounts: Frozen.of(recounts) }
 }
 
 // A revision's steps with their `trailing_tombstones`. It isn't a list, since making one for each

@@ -60,7 +60,7 @@ pub fn Tombstones.apply(edit self, applied: PlacedStep) -> PlacedStep {
   PlacedStep { ..applied, trailing_tombstones }
 }
 
-// Frees all the counts, and then makes them again side by side in memory.
+// Frees the counts, and then makes them again side by side in memory. `Cache.packed` says why.
 pub fn Tombstones.pack(edit self) {
   encoded = bytes.encode(self)
   self = Tombstones.new()
@@ -84,7 +84,7 @@ fn Tombstones.edit_notes(edit self, bar: Size, change: nonblocking fn(edit Count
   @notes[id % group_count].edit_value(group => {
     edit gaps = group.get(id) else panic("each bar has its counts")
     change(edit gaps)
-    gaps.shrink_to_fit()  // In a replay, a Frozen keeps its spare room.
+    gaps.shrink_to_fit()  // `Cache.packed` says why.
   })
 }
 

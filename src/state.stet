@@ -1,6 +1,6 @@
 // What the server keeps, and the rules for every change to it. The history of edits is saved, and
 // the score is rebuilt from it at each start, so that an edit writes very little to the disk.
-part state/replay, proofs/state
+part state/history, state/replay, proofs/state
 
 import json
 import xxh
@@ -19,15 +19,6 @@ import ./transform { transform }
 
 const cache_key = 0
 
-// An edit as it was applied, after it was transformed. `trailing_tombstones` is as in a PlacedStep,
-// but older servers didn't save it. For their insertions 0 is right, since each counts as made from
-// the revision just before it. For their deletions, a start works it out.
-pub data Entry { author: Name, id: Name, action: Edit, digest: u64, trailing_tombstones: Size = 0 }
-
-Entry is store.Row { trailing_tombstones as "deleted_after" }
-
-type History = store.Table<Revision, Entry>
-
 pub type Outcome = applied(Revision) | refused(Refusal) | refused_step(StepRefusal)
 
 // An edit as it was sent, and what became of it.
@@ -45,11 +36,8 @@ pub data Cache {
 
 pub type State {
   pub readonly history: store.Table<Revision, Entry> = store.Table(),
-  receipts: store.Table<(Name, Name), Receipt> = store.Table(),  // by author and id
-
-  // The `trailing_tombstones` of each step of a correction. It's apart so that single edits stay
-  // small.
-  step_counts: store.Table<Revision, List<Size>> = store.Table(),
+  receipts: store.Table<(Name, Name), Receipt> = store.Table(),    // by author and id
+  step_counts: store.Table<Revision, List<Size>> = store.Table(),  // of each correction
 
   // This is empty until the first edit after a start, and then has one row. It's a table so that
   // it's rolled back with the history.
@@ -105,37 +93,6 @@ pub fn State.cached(self) -> Cache? { @cache.get(cache_key) }
 
 fn State.loaded(self) -> Cache {
   @cached() else panic("the score was needed before it was loaded")
-}
-
-// A revision's steps with their `trailing_tombstones`. It isn't a list, since making one for each
-// single edit would slow a walk over the history by a quarter.
-data SavedSteps { action: Edit, trailing_tombstones: Size = 0, step_counts: List<Size> = [] }
-
-fn SavedSteps.size(self) -> Size {
-  claim result == steps_of(@action).size
-
-  if @action is :correction(correction) { correction.steps.size } else { 1 }
-}
-
-fn SavedSteps.at(self, index: Size) -> PlacedStep {
-  claim if index < steps_of(@action).size { result.action == steps_of(@action)[index] }
-
-  if @action is :correction(Correction { steps }) {
-    PlacedStep { action: steps[index], trailing_tombstones: @step_counts[index] }
-  } else {
-    PlacedStep { action: @action.only_step(), trailing_tombstones: @trailing_tombstones }
-  }
-}
-
-fn State.saved_steps(self, revision: Revision, take entry: Entry, recounts: [u32]) -> SavedSteps {
-  if entry.action is :correction(_) {
-    step_counts = @step_counts.get(revision) else panic("a correction is saved with its counts")
-    return SavedSteps { action: entry.action, step_counts }
-  }
-
-  trailing_tombstones =
-    recounts.get(revision).map(count => Size(count)) else entry.trailing_tombstones
-  SavedSteps { action: entry.action, trailing_tombstones }
 }
 
 pub fn State.score(self) -> Frozen<Score> { @loaded().score }
@@ -244,30 +201,21 @@ fn State.decide(edit self, author: Name, submission: Submission) -> Outcome {
 }
 
 // An edit as it applies to the latest score, and what it leaves.
-data Accepted {
-  action: Edit,
-  score: Score,
-  tombstones: Tombstones,
-  trailing_tombstones: Size = 0,
-  step_counts: List<Size> = [],
-}
+data Accepted { action: Edit, counts: List<Size>, score: Score, tombstones: Tombstones }
 
 fn State.add_revision(edit self, author: Name, id: Name, take accepted: Accepted) -> Revision {
   proved require if @is_valid() { @leads_to(accepted) }
   claim if (old self).is_valid() { @is_valid() }
 
   spec before = @history
-  Accepted { action, score: edited, tombstones: counted, trailing_tombstones, step_counts } =
-    take accepted
+  Accepted { action, counts, score: edited, tombstones: counted } = take accepted
   @cache.put(cache_key, Cache {
     ..@loaded(),
     score: Frozen.of(edited),
     tombstones: Frozen.of(counted),
   })
 
-  digest = xxh.xxh64("{@digest(@revision())} {author} {id} {json.encode(action)}")
-  @history.insert(@revision() + 1, Entry { author, id, action, digest, trailing_tombstones })
-  if not step_counts.is_empty() { @step_counts.insert(@revision(), step_counts) }
+  @append(author, id, action, counts)
   proof later_rows_are_ignored(before, @history, before.size())
   @revision()
 }
@@ -286,7 +234,12 @@ fn State.try_step(self, sent: Step, base: Revision) -> Accepted fails Refusal {
   var edited = @score().into_owned(), counted = @loaded().tombstones.into_owned()
   edited.apply_step(placed.action)
   PlacedStep { action, trailing_tombstones } = counted.apply(placed)
-  Accepted { action: Edit.of(action), score: edited, tombstones: counted, trailing_tombstones }
+  Accepted {
+    action: Edit.of(action),
+    counts: [trailing_tombstones],
+    score: edited,
+    tombstones: counted,
+  }
 }
 
 // Transforms a single edit past each step since its base.
@@ -299,7 +252,7 @@ fn State.bring_up_to_date(self, sent: Step, base: Revision) -> PlacedStep fails 
   claim if is_sound(@history) and fails reason { is_true_loss(reason, sent, base, @history) }
 
   recounts = @loaded().recounts
-  var pending = PlacedStep { action: sent }
+  var pending = PlacedStep { action: sent }, saved = List<PlacedStep>()
   spec var done: Int = base
   proof earlier_revisions_replay(@history, done, @revision())
   for row in @history.all().after(base) {
@@ -309,18 +262,17 @@ fn State.bring_up_to_date(self, sent: Step, base: Revision) -> PlacedStep fails 
         and is_up_to_date(pending.action, sent, base, @history, done, [])
     }
 
-    saved = @saved_steps(row.key(), row.value(), recounts.value)
-    spec steps = steps_of(saved.action)
+    @read_steps(row.key(), row.value(), recounts.value, edit saved)
+    spec steps = actions_of(saved)
     prove if is_sound(@history) {
       row.key() == done + 1 and done < @revision() and steps == steps_in(@history, done + 1)
     }
 
-    for index in 0..saved.size() {
+    for index, applied in saved {
       invariant if is_sound(@history) {
         is_up_to_date(pending.action, sent, base, @history, done, steps[..index])
       }
 
-      applied = saved.at(index)
       proof transforms_one_more(pending, applied, sent, base, @history, done, index)
       pending = transform(pending, applied) else fail Refusal.lost_to(applied.action, row.key())
     }
@@ -345,7 +297,7 @@ fn State.try_correction(self, sent: Steps, base: Revision) -> Accepted fails Ste
   corrected = @track(sent, base).correct(sent, @score().value, @loaded().tombstones.into_owned())
   Accepted {
     action: :correction(Correction { steps: Steps(corrected.steps.map(step => step.action)) }),
-    step_counts: corrected.steps.map(step => step.trailing_tombstones),
+    counts: corrected.steps.map(step => step.trailing_tombstones),
     score: corrected.score,
     tombstones: corrected.tombstones,
   }
@@ -360,7 +312,7 @@ fn State.track(self, sent: [Step], base: Revision) -> Tracker {
   }
 
   recounts = @loaded().recounts
-  var tracker = Tracker(sent)
+  var tracker = Tracker(sent), saved = List<PlacedStep>()
   spec var done: Int = base
   for row in @history.all().after(base) {
     invariant if is_sound(@history) {
@@ -370,13 +322,13 @@ fn State.track(self, sent: [Step], base: Revision) -> Tracker {
         and tracker.revisions == revisions_between(@history, base, done)
     }
 
-    saved = @saved_steps(row.key(), row.value(), recounts.value)
+    @read_steps(row.key(), row.value(), recounts.value, edit saved)
     spec earlier = tracker
-    for index in 0..saved.size() {
-      invariant tracker.missed == earlier.missed + steps_of(saved.action)[..index]
+    for index, applied in saved {
+      invariant tracker.missed == earlier.missed + actions_of(saved)[..index]
       invariant tracker.revisions == earlier.revisions + repeated(row.key(), index)
 
-      tracker.follow(saved.at(index), row.key())
+      tracker.follow(applied, row.key())
     }
 
     spec done += 1

@@ -6,6 +6,7 @@ pub fn State.replay_history(self) -> Cache? {
   claim if is_sound(@history) { result?.score.value.staff == staff_at(@history, @revision()) }
 
   var rebuilt = Score.new(), counted = Tombstones.new(), recounts = List<u32>()
+  var saved = List<PlacedStep>()
   spec var done = 0
   for row in @history.all() {
     invariant if is_sound(@history) {
@@ -15,10 +16,10 @@ pub fn State.replay_history(self) -> Cache? {
     }
 
     proof earlier_revisions_replay(@history, done + 1, @revision())
-    saved = @saved_steps(row.key(), row.value(), [])
-    rebuilt.apply(saved.action) catch _ { return none }
-    for index in 0..saved.size() {
-      applied = saved.at(index)
+    entry = row.value()
+    rebuilt.apply(entry.action) catch _ { return none }
+    @read_steps(row.key(), entry, [], edit saved)
+    for applied in saved {
       recount = counted.apply(applied).trailing_tombstones
       if recount != applied.trailing_tombstones {
         recounts.grow_to(row.key(), 0)  // The entries that this skips are old too, and rightly 0.

@@ -245,42 +245,19 @@ fn State.try_step(self, sent: Step, base: Revision) -> Accepted fails Refusal {
 // Transforms a single edit past each step since its base.
 fn State.bring_up_to_date(self, sent: Step, base: Revision) -> PlacedStep fails Refusal {
   proved require base <= @revision()
-  claim if is_sound(@history) and succeeds {
-    is_up_to_date(result.action, sent, base, @history, @revision(), [])
-  }
+  claim if is_sound(@history) and succeeds { is_up_to_date(result.action, sent, base, @history) }
 
   claim if is_sound(@history) and fails reason { is_true_loss(reason, sent, base, @history) }
 
-  recounts = @loaded().recounts
-  var pending = PlacedStep { action: sent }, saved = List<PlacedStep>()
-  spec var done: Int = base
-  proof earlier_revisions_replay(@history, done, @revision())
-  for row in @history.all().after(base) {
-    invariant if is_sound(@history) {
-      base <= done <= @revision()
-        and has_rows_after(_rest.rows_left(), @history, done)
-        and is_up_to_date(pending.action, sent, base, @history, done, [])
-    }
+  var pending = PlacedStep { action: sent }, passed = Passed {}
+  @each_step_since(base, edit passed, (applied, revision) => {
+    invariant keeps_aim(pending.action, sent, staff_at(@history, base), passed.steps)
 
-    @read_steps(row.key(), row.value(), recounts.value, edit saved)
-    spec steps = actions_of(saved)
-    prove if is_sound(@history) {
-      row.key() == done + 1 and done < @revision() and steps == steps_in(@history, done + 1)
-    }
+    proof transforms_one_more(pending, applied, sent, staff_at(@history, base), passed.steps)
+    pending = transform(pending, applied) else fail Refusal.lost_to(applied.action, revision)
+  })
 
-    for index, applied in saved {
-      invariant if is_sound(@history) {
-        is_up_to_date(pending.action, sent, base, @history, done, steps[..index])
-      }
-
-      proof transforms_one_more(pending, applied, sent, base, @history, done, index)
-      pending = transform(pending, applied) else fail Refusal.lost_to(applied.action, row.key())
-    }
-
-    proof finishes_revision(pending.action, sent, base, @history, done)
-    spec done += 1
-  }
-
+  proof missed_steps_replay(@history, base, @revision())
   pending
 }
 
@@ -311,28 +288,12 @@ fn State.track(self, sent: [Step], base: Revision) -> Tracker {
     result.revisions == revisions_between(@history, base, @revision())
   }
 
-  recounts = @loaded().recounts
-  var tracker = Tracker(sent), saved = List<PlacedStep>()
-  spec var done: Int = base
-  for row in @history.all().after(base) {
-    invariant if is_sound(@history) {
-      base <= done <= @revision()
-        and has_rows_after(_rest.rows_left(), @history, done)
-        and tracker.missed == steps_between(@history, base, done)
-        and tracker.revisions == revisions_between(@history, base, done)
-    }
+  var tracker = Tracker(sent), passed = Passed {}
+  @each_step_since(base, edit passed, (applied, revision) => {
+    invariant tracker.missed == passed.steps and tracker.revisions == passed.revisions
 
-    @read_steps(row.key(), row.value(), recounts.value, edit saved)
-    spec earlier = tracker
-    for index, applied in saved {
-      invariant tracker.missed == earlier.missed + actions_of(saved)[..index]
-      invariant tracker.revisions == earlier.revisions + repeated(row.key(), index)
-
-      tracker.follow(applied, row.key())
-    }
-
-    spec done += 1
-  }
+    tracker.follow(applied, revision)
+  })
 
   tracker
 }
@@ -411,25 +372,16 @@ spec fn was_in_range(sent: Step, base: Revision, history: History) -> Bool {
   staff_at(history, base) is some(seen) and is_in_range(sent, seen.bars)
 }
 
-// After that revision and `more` steps, `action` asks for just what was sent. A position that named
-// nothing still names nothing.
-spec fn is_up_to_date(
-  action: Step,
-  sent: Step,
-  base: Revision,
-  history: History,
-  revision: Revision,
-  more: [Step],
-) -> Bool {
-  is_meant_single_edit(sent, action, steps_between(history, base, revision) + more)
-    and staff_at(history, revision) is some(start)
-    and staff_after(start, more) is some(current)
-    and is_in_range(action, current.bars) == was_in_range(sent, base, history)
+// On the latest score, `action` asks for just what was sent. A position that named nothing still
+// names nothing.
+spec fn is_up_to_date(action: Step, sent: Step, base: Revision, history: History) -> Bool {
+  is_meant_single_edit(sent, action, steps_between(history, base, history.size()))
+    and staff_at(history, history.size()) is some(latest)
+    and is_in_range(action, latest.bars) == was_in_range(sent, base, history)
 }
 
 spec fn step_lands_as(action: Step, sent: Step, base: Revision, history: History) -> Bool {
-  is_up_to_date(action, sent, base, history, history.size(), [])
-    and was_in_range(sent, base, history)
+  is_up_to_date(action, sent, base, history) and was_in_range(sent, base, history)
 }
 
 spec fn lands_as(action: Edit, submission: Submission, history: History) -> Bool {
@@ -468,7 +420,7 @@ spec fn is_fair_to_correction(
 spec fn is_fair_to_step(reason: Refusal, sent: Step, base: Revision, history: History) -> Bool {
   if is_true_loss(reason, sent, base, history) { return true }
   staff_at(history, history.size()) is some(latest) and any action: Step {
-    is_up_to_date(action, sent, base, history, history.size(), [])
+    is_up_to_date(action, sent, base, history)
       and not is_allowed(action, latest.bars, latest.slurs)
       and is_true_reason(reason, action, latest.bars, latest.slurs)
   }

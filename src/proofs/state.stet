@@ -37,49 +37,57 @@ proof fn range_is_kept(pending: PlacedStep, applied: PlacedStep, before: Staff) 
   }
 }
 
+proof fn steps_chain(start: Staff, first: [Step], second: [Step]) {
+  claim if staff_after(start, first) is some(middle) {
+    staff_after(start, first + second) == staff_after(middle, second)
+  }
+
+  if not second.is_empty() { steps_chain(start, first, second[..second.size - 1]) }
+}
+
+proof fn missed_steps_replay(history: History, base: Revision, revision: Revision) {
+  claim if is_sound(history) and base <= revision <= history.size() {
+    staff_at(history, base) is some(seen)
+      and staff_at(history, revision) is some(current)
+      and staff_after(seen, steps_between(history, base, revision)) == current
+  }
+
+  if not (is_sound(history) and base <= revision <= history.size()) { return }
+  earlier_revisions_replay(history, base, history.size())
+  if revision == base { return }
+  missed_steps_replay(history, base, revision - 1)
+  revision_is_its_steps(history, revision - 1)
+  seen = staff_at(history, base) else return
+  steps_chain(seen, steps_between(history, base, revision - 1), steps_in(history, revision))
+}
+
+// After the steps in `missed`, `action` asks for what was sent, and is in range only if that was.
+spec fn keeps_aim(action: Step, sent: Step, start: Staff?, missed: [Step]) -> Bool {
+  is_meant_single_edit(sent, action, missed)
+    and if start is some(seen) and staff_after(seen, missed) is some(current) {
+      is_in_range(action, current.bars) == is_in_range(sent, seen.bars)
+    }
+}
+
 proof fn transforms_one_more(
   pending: PlacedStep,
   applied: PlacedStep,
   sent: Step,
-  base: Revision,
-  history: History,
-  done: Int,
-  index: Int,
+  start: Staff?,
+  missed: [Step],
 ) {
-  spec is_next = is_sound(history)
-    and base <= done < history.size()
-    and 0 <= index < steps_in(history, done + 1).size
-    and steps_in(history, done + 1)[index] == applied.action
-    and is_up_to_date(
-      pending.action,
-      sent,
-      base,
-      history,
-      done,
-      steps_in(history, done + 1)[..index],
-    )
-  claim if is_next and transform(pending, applied) returns outcome {
+  require keeps_aim(pending.action, sent, start, missed)
+  claim if transform(pending, applied) returns outcome {
     match outcome {
-      some(moved) => is_up_to_date(
-        moved.action,
-        sent,
-        base,
-        history,
-        done,
-        steps_in(history, done + 1)[..index + 1],
-      )
-      none => is_true_loss(Refusal.lost_to(applied.action, done + 1), sent, base, history)
+      some(moved) => keeps_aim(moved.action, sent, start, missed + [applied.action])
+      none => voids_single_edit(applied.action, sent, missed)
     }
   }
 
-  if not is_next { return }
-  revision_is_its_steps(history, done)
-  steps = steps_in(history, done + 1)
-  start = staff_at(history, done) else return
-  before = staff_after(start, steps[..index]) else return
-  missed = steps_between(history, base, done) + steps[..index]
-  earlier_steps_apply(start, steps, index + 1)
-  range_is_kept(pending, applied, before)
+  if start is some(seen) and staff_after(seen, missed) is some(before) {
+    range_is_kept(pending, applied, before)
+  }
+
   if transform(pending, applied) returns outcome {
     match outcome {
       some(moved) =>
@@ -87,14 +95,4 @@ proof fn transforms_one_more(
       none => origins.loss_chains(sent, pending.action, missed, applied.action)
     }
   }
-}
-
-proof fn finishes_revision(action: Step, sent: Step, base: Revision, history: History, done: Int) {
-  spec is_next = is_sound(history) and base <= done < history.size()
-  claim if is_next
-      and is_up_to_date(action, sent, base, history, done, steps_in(history, done + 1)) {
-    is_up_to_date(action, sent, base, history, done + 1, [])
-  }
-
-  if is_next { revision_is_its_steps(history, done) }
 }

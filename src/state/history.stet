@@ -49,3 +49,53 @@ fn State.read_steps(
     steps.push(PlacedStep { action: entry.action.only_step(), trailing_tombstones: count })
   }
 }
+
+// The steps that a walk has passed, and the revision of each, for a visitor's invariant to refer
+// to.
+type Passed {
+  steps: ProofOnly<List<Step>> = proof_only([]),
+  revisions: ProofOnly<List<Revision>> = proof_only([]),
+}
+
+// Calls `visit` with each step since the base, in order, and with the revision that it's in.
+inline fn State.each_step_since<E>(
+  self,
+  base: Revision,
+  edit passed: Passed,
+  visit: fn(PlacedStep, Revision) fails E,
+) fails E {
+  proved require base <= @revision() and passed.steps == [] and passed.revisions == []
+
+  recounts = @loaded().recounts
+  var saved = List<PlacedStep>()
+  spec var done: Int = base
+  for row in @history.all().after(base) {
+    invariant if is_sound(@history) {
+      base <= done <= @revision()
+        and has_rows_after(_rest.rows_left(), @history, done)
+        and passed.steps == steps_between(@history, base, done)
+        and passed.revisions == revisions_between(@history, base, done)
+    }
+
+    @read_steps(row.key(), row.value(), recounts.value, edit saved)
+    prove if is_sound(@history) {
+      row.key() == done + 1
+        and done < @revision()
+        and actions_of(saved) == steps_in(@history, done + 1)
+    }
+
+    spec earlier = passed
+    for index, applied in saved {
+      invariant passed.steps == earlier.steps + actions_of(saved)[..index]
+      invariant passed.revisions == earlier.revisions + repeated(row.key(), index)
+
+      visit(applied, row.key())
+      passed.steps = proof_only(passed.steps + [applied.action])
+      passed.revisions = proof_only(passed.revisions + [row.key()])
+    }
+
+    spec done += 1
+  }
+
+  prove if is_sound(@history) { done == @revision() }
+}

@@ -1,8 +1,10 @@
 // Brings a correction up to date, and tries it on the latest score.
 //
-// Each target is traced back through the correction's earlier steps, to the base revision or to the
-// step that inserted it. From there it's followed as a single edit would be: through the steps that
-// its author missed, and then through the correction's own, as they were applied.
+// Its steps can't be adjusted one at a time, as a single edit is, since their positions count the
+// earlier ones. A slur may even join a note of the base revision to one that a step inserted. So
+// each target is traced back through the earlier steps, to the base revision or to the step that
+// inserted it. From there it's followed through the steps that its author missed, and then through
+// the correction's own, as they were applied.
 part proofs/corrections
 
 import ./edits { AtBar, AtNote, BarMeter, NewLength, NewNote, Place, Split, Step }
@@ -14,7 +16,7 @@ import ./origins {
 import ./refusals { Refusal, StepRefusal }
 import ./score { Score }
 import ./staff { Staff, staff_after }
-import ./targets { Target, aimed_at, targets_of }
+import ./targets { Target, bar_target, retarget, targets_of }
 import ./tombstones { PlacedStep, Tombstones }
 
 // A target in the base revision, and where it is now, unless it has been deleted or split.
@@ -40,9 +42,9 @@ pub fn Tracker.new(sent: [Step]) -> Tracker {
 
   var found = List<Target>()
   for index, step in sent {
-    (first, last) = targets_of(step)
-    if first.origin(sent[..index]) is some(was) { found.push_unique(was) }
-    if last.origin(sent[..index]) is some(was) { found.push_unique(was) }
+    for target in targets_of(step) {
+      if target.origin(sent[..index]) is some(was) { found.push_unique(was) }
+    }
   }
 
   Tracker { followed: found.map(was => Followed { was, now: was }) }
@@ -136,12 +138,12 @@ fn Tracker.transform(self, step: Step, earlier: [Step], applied: [PlacedStep]) -
 
   claim if fails reason { is_lost_step(reason, step, earlier, @missed, @revisions) }
 
-  (first, last) = targets_of(step)
-  named = [first.origin(earlier), last.origin(earlier)]
+  named = targets_of(step).map(target => target.origin(earlier))
   if @losses.first_where(it => named.has(it.was)) is some(loss) { fail loss.reason }
 
-  Target { at, trailing_tombstones, .. } = @locate(first, earlier, applied)
-  PlacedStep { action: aimed_at(step, at, @locate(last, earlier, applied).at), trailing_tombstones }
+  var placed = PlacedStep { action: step }
+  _ = retarget(edit placed, target => @locate(target, earlier, applied))  // None is lost by now.
+  placed
 }
 
 fn Tracker.locate(self, target: Target, earlier: [Step], applied: [PlacedStep]) -> Target {
@@ -175,7 +177,7 @@ fn Tracker.locate(self, target: Target, earlier: [Step], applied: [PlacedStep]) 
 // Returns the last step that inserted a note into the bar, set a length in it or set its meter. A
 // split sets the meter of both halves.
 fn last_to_fill(overfull: Size, applied: [PlacedStep]) -> Size {
-  var target = Target { kind: :bar, at: Place { bar: overfull, note: 0 } }
+  var target = bar_target(overfull)
   for index, step in reverse applied {
     if fills(step.action, target.at.bar) { return index }
     target = target.before(step.action) else break

@@ -15,7 +15,7 @@ import ./refusals { Refusal, StepRefusal }
 import ./score { Score, after_edit }
 import ./staff { Staff, earlier_steps_apply, staff_after }
 import ./tombstones { PlacedStep, Tombstones }
-import ./transform { transform }
+import ./transform { keeps_range, transform }
 
 const cache_key = 0
 
@@ -253,8 +253,20 @@ fn State.bring_up_to_date(self, sent: Step, base: Revision) -> PlacedStep fails 
   @each_step_since(base, edit passed, (applied, revision) => {
     invariant keeps_aim(pending.action, sent, staff_at(@history, base), passed.steps)
 
-    proof transforms_one_more(pending, applied, sent, staff_at(@history, base), passed.steps)
-    pending = transform(pending, applied) else fail Refusal.lost_to(applied.action, revision)
+    spec before = pending.action
+    if not transform(edit pending, applied) {
+      proof origins.loss_chains(sent, before, passed.steps, applied.action)
+      fail Refusal.lost_to(applied.action, revision)
+    }
+
+    proof aim_chains(
+      sent,
+      before,
+      pending.action,
+      staff_at(@history, base),
+      passed.steps,
+      applied.action,
+    )
   })
 
   proof missed_steps_replay(@history, base, @revision())

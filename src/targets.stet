@@ -1,5 +1,6 @@
-// The bars, notes and gaps that steps are aimed at. A correction's targets are followed one by one,
-// since a slur may join a note of the base revision to one that an earlier step inserted.
+// The bars, notes and gaps that steps are aimed at. Every step is adjusted in the same way: each of
+// its targets is followed through the steps that its author hadn't seen, by `Target.after`, and
+// `retarget` then aims it at where they are now.
 import ./edits { AtBar, AtNote, BarMeter, NewLength, NewNote, NewPitch, Place, Slur, Split, Step }
 import ./origins { bar_origin, is_same_note, is_same_note_gap, note_origin, spot_of }
 import ./positions { Gap, follow_bar, follow_bar_gap, follow_note, follow_note_gap }
@@ -10,47 +11,67 @@ pub type Kind = bar | note | bar_gap | note_gap
 // A bar, or a gap between bars, has 0 for its note. A gap's `trailing_tombstones` is as in a Gap.
 pub data Target { kind: Kind, at: Place, trailing_tombstones: Size = 0 }
 
-// Returns a slur's two ends, a split's note and its bar, or any other step's one target twice.
-pub fn targets_of(step: Step) -> (Target, Target) {
-  only = match step {
-    :insert_bar(BarMeter { bar, .. }) => Target { kind: :bar_gap, at: Place { bar, note: 0 } }
-    :delete_bar(AtBar { bar }) | :set_meter(BarMeter { bar, .. }) => Target {
-      kind: :bar,
-      at: Place { bar, note: 0 },
-    }
-    :insert_note(NewNote { at, .. }) => Target { kind: :note_gap, at }
+pub fn bar_target(bar: Size) -> Target { Target { kind: :bar, at: Place { bar, note: 0 } } }
+
+fn note_target(at: Place) -> Target { Target { kind: :note, at } }
+
+// Returns all that the step can't do without.
+pub fn targets_of(step: Step) -> List<Target> {
+  match step {
+    :insert_bar(BarMeter { bar, .. }) => [Target { kind: :bar_gap, at: Place { bar, note: 0 } }]
+    :delete_bar(AtBar { bar }) | :set_meter(BarMeter { bar, .. }) => [bar_target(bar)]
+    :insert_note(NewNote { at, .. }) => [Target { kind: :note_gap, at }]
     :delete_note(AtNote { at })
       | :set_pitch(NewPitch { at, .. })
-      | :set_length(NewLength { at, .. }) => Target { kind: :note, at }
-    :split_bar(Split { at, .. }) =>
-      return (Target { kind: :note, at }, Target { kind: :bar, at: Place { ..at, note: 0 } })
-    :add_slur(Slur { from, to }) | :remove_slur(Slur { from, to }) =>
-      return (Target { kind: :note, at: from }, Target { kind: :note, at: to })
+      | :set_length(NewLength { at, .. }) => [note_target(at)]
+    :split_bar(Split { at, .. }) => [note_target(at), bar_target(at.bar)]
+    :add_slur(Slur { from, to }) | :remove_slur(Slur { from, to }) => [
+      note_target(from),
+      note_target(to),
+    ]
   }
-
-  (only, only)
 }
 
-// Returns the same step with its targets at those places.
-pub fn aimed_at(step: Step, at: Place, to: Place) -> Step {
-  match step {
-    :insert_bar(fields) => :insert_bar(BarMeter { ..fields, bar: at.bar })
-    :delete_bar(_) => :delete_bar(AtBar { bar: at.bar })
-    :set_meter(fields) => :set_meter(BarMeter { ..fields, bar: at.bar })
-    :insert_note(fields) => :insert_note(NewNote { ..fields, at })
-    :delete_note(_) => :delete_note(AtNote { at })
-    :set_pitch(fields) => :set_pitch(NewPitch { ..fields, at })
-    :set_length(fields) => :set_length(NewLength { ..fields, at })
-    :split_bar(fields) => {
-      if at.bar != to.bar {
-        panic("a split's note is in its bar, since nobody else has split that")
-      }
+// Aims the step at where `find` says that each of its targets is. Returns false if one is lost.
+pub inline fn retarget(edit step: PlacedStep, find: fn(Target) -> Target?) -> Bool {
+  trailing_tombstones = step.trailing_tombstones
+  match edit step.action {
+    :insert_bar(added) => {
+      gap = find(Target {
+        kind: :bar_gap,
+        at: Place { bar: added.bar, note: 0 },
+        trailing_tombstones,
+      }) else return false
 
-      :split_bar(Split { ..fields, at })
+      added.bar = gap.at.bar
+      step.trailing_tombstones = gap.trailing_tombstones
     }
-    :add_slur(_) => :add_slur(Slur { from: at, to })
-    :remove_slur(_) => :remove_slur(Slur { from: at, to })
+    :insert_note(added) => {
+      gap = find(Target { kind: :note_gap, at: added.at, trailing_tombstones }) else return false
+      added.at = gap.at
+      step.trailing_tombstones = gap.trailing_tombstones
+    }
+    :delete_bar(it) => it.bar = find(bar_target(it.bar))?.at.bar else return false
+    :set_meter(it) => it.bar = find(bar_target(it.bar))?.at.bar else return false
+    :delete_note(it) => it.at = find(note_target(it.at))?.at else return false
+    :set_pitch(it) => it.at = find(note_target(it.at))?.at else return false
+    :set_length(it) => it.at = find(note_target(it.at))?.at else return false
+    :split_bar(split) => {
+      whole_bar = find(bar_target(split.at.bar))?.at.bar else return false
+      split.at = find(note_target(split.at))?.at else return false
+
+      // A correction's proof rests on this check. For a single edit, see `whole_bars_keep_notes`.
+      if split.at.bar != whole_bar {
+        panic("a split's note has left a bar that nobody else split")
+      }
+    }
+    :add_slur(slur) | :remove_slur(slur) => {
+      slur.from = find(note_target(slur.from))?.at else return false
+      slur.to = find(note_target(slur.to))?.at else return false
+    }
   }
+
+  true
 }
 
 // Returns none if the step deleted or split the target, or deleted the bar that it's in.
@@ -70,6 +91,14 @@ pub inline fn Target.after(self, applied: PlacedStep) -> Target? {
         trailing_tombstones: gap.trailing_tombstones,
       }
     }
+  }
+}
+
+// While a bar is whole, its notes stay in it, so a single edit never fails the check in `retarget`.
+pub proof fn whole_bars_keep_notes(at: Place, applied: PlacedStep) {
+  claim if bar_target(at.bar).after(applied) returns some(bar)
+      and note_target(at).after(applied) returns some(note) {
+    note.at.bar == bar.at.bar
   }
 }
 

@@ -13,25 +13,34 @@ fn any_move() -> Step {
   })
 }
 
-test "a step that's aimed at its own targets is the same step" (step: Step) {
-  (first, last) = targets_of(step)
-  expect aimed_at(step, first.at, last.at) == step
+fn placed_targets(step: PlacedStep) -> List<Target> {
+  targets_of(step.action).map(it => Target { ..it, trailing_tombstones: step.trailing_tombstones })
 }
 
-test "a target moves as a single edit does" {
-  pending = PlacedStep { action: any_move(), trailing_tombstones: each(0, 1) }
-  applied = PlacedStep { action: any_move() }
-  (first, last) = targets_of(pending.action)
-  target = Target { ..first, trailing_tombstones: pending.trailing_tombstones }
-  followed = if last.after(applied) is none { none } else { target.after(applied) }
-  expect transform(pending, applied) == followed.map(now => PlacedStep {
-    action: aimed_at(pending.action, now.at, now.at),
-    trailing_tombstones: now.trailing_tombstones,
+test "a step that's aimed at its own targets is the same step" (action: Step) {
+  var same = PlacedStep { action }, asked = List<Target>()
+  is_kept = retarget(edit same, target => {
+    asked.push(target)
+    target
   })
+
+  expect is_kept and same == PlacedStep { action }
+  expect Set.of(asked) == Set.of(targets_of(action))
+}
+
+test "a step moves just as its targets do, and is lost with any of them" {
+  var pending = PlacedStep { action: any_move(), trailing_tombstones: each(0, 1) }
+  applied = PlacedStep { action: any_move() }
+  followed = placed_targets(pending).map(target => target.after(applied))
+  if transform(edit pending, applied) {
+    expect followed == placed_targets(pending).map(target => some(target))
+  } else {
+    expect followed.any(target => target is none)
+  }
 }
 
 test "tracing a target back and then following it finds it again" {
-  target = targets_of(any_move()).0
+  target = targets_of(any_move())[0]
   action = any_move()
   match target.before(action) {
     some(was) if target.half_of(action) is some(half) =>
@@ -43,6 +52,6 @@ test "tracing a target back and then following it finds it again" {
 
 test "a gap is traced back with the note that it's directly before" {
   own = [step_of("delete_note 0.0"), step_of("insert_note 0.0 C4 1/4")]
-  expect targets_of(step_of("insert_note 0.0 D4 1/4")).0.origin(own) is none
-  expect targets_of(step_of("insert_note 0.1 D4 1/4")).0.origin(own)?.at.note == 1
+  expect targets_of(step_of("insert_note 0.0 D4 1/4"))[0].origin(own) is none
+  expect targets_of(step_of("insert_note 0.1 D4 1/4"))[0].origin(own)?.at.note == 1
 }

@@ -30,13 +30,6 @@ proof fn revision_is_its_steps(history: History, done: Revision) {
   earlier_revisions_replay(history, done + 1, history.size())
 }
 
-proof fn range_is_kept(pending: PlacedStep, applied: PlacedStep, before: Staff) {
-  claim if before.after(applied.action) is some(after)
-      and transform(pending, applied) returns some(moved) {
-    is_in_range(moved.action, after.bars) == is_in_range(pending.action, before.bars)
-  }
-}
-
 proof fn steps_chain(start: Staff, first: [Step], second: [Step]) {
   claim if staff_after(start, first) is some(middle) {
     staff_after(start, first + second) == staff_after(middle, second)
@@ -69,30 +62,17 @@ spec fn keeps_aim(action: Step, sent: Step, start: Staff?, missed: [Step]) -> Bo
     }
 }
 
-proof fn transforms_one_more(
-  pending: PlacedStep,
-  applied: PlacedStep,
+proof fn aim_chains(
   sent: Step,
+  action: Step,
+  moved: Step,
   start: Staff?,
   missed: [Step],
+  applied: Step,
 ) {
-  require keeps_aim(pending.action, sent, start, missed)
-  claim if transform(pending, applied) returns outcome {
-    match outcome {
-      some(moved) => keeps_aim(moved.action, sent, start, missed + [applied.action])
-      none => voids_single_edit(applied.action, sent, missed)
-    }
-  }
+  require keeps_aim(action, sent, start, missed)
+  require is_meant_single_edit(action, moved, [applied]), keeps_range(action, moved, applied)
+  claim keeps_aim(moved, sent, start, missed + [applied])
 
-  if start is some(seen) and staff_after(seen, missed) is some(before) {
-    range_is_kept(pending, applied, before)
-  }
-
-  if transform(pending, applied) returns outcome {
-    match outcome {
-      some(moved) =>
-        origins.meaning_chains(sent, pending.action, moved.action, missed, applied.action)
-      none => origins.loss_chains(sent, pending.action, missed, applied.action)
-    }
-  }
+  origins.meaning_chains(sent, action, moved, missed, applied)
 }

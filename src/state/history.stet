@@ -1,5 +1,5 @@
 // How an edit is written to the history and read back. Each of its steps has a count, which is its
-// `trailing_tombstones`. Only `append` and `read_steps` know where to find that:
+// `trailing_tombstones`. Only `append` and `each_step` know where to find that:
 // - A single edit's is in its Entry.
 // - A correction's are in `step_counts`, since a list in each Entry would make single edits larger.
 // - Older servers saved none, so theirs read as 0. That's right for an insertion, which counts as
@@ -25,28 +25,26 @@ fn State.append(edit self, author: Name, id: Name, take action: Edit, take count
   }
 }
 
-// Puts a revision's steps in `steps`. A walk over the history reuses that list, since making one
-// for each single edit would slow it by a quarter.
-fn State.read_steps(
+// Calls `visit` with each of a revision's steps and its index. Making a list of them would slow a
+// walk over the history by a quarter.
+inline fn State.each_step<E>(
   self,
   revision: Revision,
-  take entry: Entry,
+  entry: Entry,
   recounts: [u32],
-  edit steps: List<PlacedStep>,
-) {
-  claim actions_of(steps) == steps_of((old entry).action)
-
-  steps.clear()
-  if entry.action is :correction(correction) {
-    counts = @step_counts.get(revision) else panic("a correction was saved without its counts")
-    for index, action in correction.steps {
-      invariant actions_of(steps) == correction.steps[..index]
-
-      steps.push(PlacedStep { action, trailing_tombstones: counts[index] })
+  visit: fn(Int, PlacedStep) fails E,
+) fails E {
+  match entry.action {
+    :correction(Correction { steps }) => {
+      counts = @step_counts.get(revision) else panic("a correction was saved without its counts")
+      for index, action in steps {
+        visit(index, PlacedStep { action, trailing_tombstones: counts[index] })
+      }
     }
-  } else {
-    count = recounts.get(revision).map(recount => Size(recount)) else entry.trailing_tombstones
-    steps.push(PlacedStep { action: entry.action.only_step(), trailing_tombstones: count })
+    single => {
+      count = recounts.get(revision).map(recount => Size(recount)) else entry.trailing_tombstones
+      visit(0, PlacedStep { action: single.only_step(), trailing_tombstones: count })
+    }
   }
 }
 
@@ -55,6 +53,11 @@ fn State.read_steps(
 type Passed {
   steps: ProofOnly<List<Step>> = proof_only([]),
   revisions: ProofOnly<List<Revision>> = proof_only([]),
+}
+
+fn Passed.add(edit self, applied: PlacedStep, revision: Revision) {
+  @steps = proof_only(@steps + [applied.action])
+  @revisions = proof_only(@revisions + [revision])
 }
 
 // Calls `visit` with each step since the base, in order, and with the revision that it's in.
@@ -67,8 +70,7 @@ inline fn State.each_step_since<E>(
   proved require base <= @revision() and passed.steps == [] and passed.revisions == []
 
   recounts = @loaded().recounts
-  var saved = List<PlacedStep>()
-  spec var done: Int = base
+  var done = base  // Counting is quicker than reading each row's key.
   for row in @history.all().after(base) {
     invariant if is_sound(@history) {
       base <= done <= @revision()
@@ -77,24 +79,27 @@ inline fn State.each_step_since<E>(
         and passed.revisions == revisions_between(@history, base, done)
     }
 
-    @read_steps(row.key(), row.value(), recounts.value, edit saved)
+    revision = Revision(done + 1)
+    entry = row.value()
+    spec steps = steps_of(entry.action)
     prove if is_sound(@history) {
-      row.key() == done + 1
-        and done < @revision()
-        and actions_of(saved) == steps_in(@history, done + 1)
+      revision <= @revision() and @history.row(revision) is not none
+    }
+
+    prove if is_sound(@history) {
+      row.key() == revision and steps == steps_in(@history, revision)
     }
 
     spec earlier = passed
-    for index, applied in saved {
-      invariant passed.steps == earlier.steps + actions_of(saved)[..index]
-      invariant passed.revisions == earlier.revisions + repeated(row.key(), index)
+    @each_step(revision, entry, recounts.value, (index, applied) => {
+      invariant passed.steps == earlier.steps + steps[..index]
+      invariant passed.revisions == earlier.revisions + repeated(revision, index)
 
-      visit(applied, row.key())
-      passed.steps = proof_only(passed.steps + [applied.action])
-      passed.revisions = proof_only(passed.revisions + [row.key()])
-    }
+      visit(applied, revision)
+      passed.add(applied, revision)
+    })
 
-    spec done += 1
+    done = revision
   }
 
   prove if is_sound(@history) { done == @revision() }

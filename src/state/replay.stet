@@ -6,7 +6,6 @@ pub fn State.replay_history(self) -> Cache? {
   claim if is_sound(@history) { result?.score.value.staff == staff_at(@history, @revision()) }
 
   var rebuilt = Score.new(), counted = Tombstones.new(), recounts = List<u32>()
-  var saved = List<PlacedStep>()
   spec var done = 0
   for row in @history.all() {
     invariant if is_sound(@history) {
@@ -18,14 +17,13 @@ pub fn State.replay_history(self) -> Cache? {
     proof earlier_revisions_replay(@history, done + 1, @revision())
     entry = row.value()
     rebuilt.apply(entry.action) catch _ { return none }
-    @read_steps(row.key(), entry, [], edit saved)
-    for applied in saved {
+    @each_step(row.key(), entry, [], (_, applied) => {
       recount = counted.apply(applied).trailing_tombstones
       if recount != applied.trailing_tombstones {
         recounts.grow_to(row.key(), 0)  // The entries that this skips are old too, and rightly 0.
         recounts.push(u32(recount))
       }
-    }
+    })
 
     spec done += 1
   }

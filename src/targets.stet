@@ -37,12 +37,8 @@ pub inline fn retarget(edit step: PlacedStep, find: fn(Target) -> Target?) -> Bo
   trailing_tombstones = step.trailing_tombstones
   match edit step.action {
     :insert_bar(added) => {
-      gap = find(Target {
-        kind: :bar_gap,
-        at: Place { bar: added.bar, note: 0 },
-        trailing_tombstones,
-      }) else return false
-
+      at = Place { bar: added.bar, note: 0 }
+      gap = find(Target { kind: :bar_gap, at, trailing_tombstones }) else return false
       added.bar = gap.at.bar
       step.trailing_tombstones = gap.trailing_tombstones
     }

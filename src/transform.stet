@@ -5,7 +5,7 @@
 // check. It can also be refused at the first step that voids it, without reading any further.
 import ./edits { Step }
 import ./meaning { is_in_range }
-import ./origins { voids_single_edit, is_meant_single_edit }
+import ./origins { is_meant_single_edit, voids_single_edit }
 import ./staff { Staff }
 import ./targets { retarget }
 import ./tombstones { PlacedStep }

@@ -48,8 +48,7 @@ inline fn State.each_step<E>(
   }
 }
 
-// The steps that a walk has passed, and the revision of each, for a visitor's invariant to refer
-// to.
+// The steps that a walk has passed, and the revision of each. It's only for a caller's invariant.
 type Passed {
   steps: ProofOnly<List<Step>> = proof_only([]),
   revisions: ProofOnly<List<Revision>> = proof_only([]),

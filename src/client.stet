@@ -2,32 +2,18 @@
 // while a command is waiting for something, so that it's easy to make edits from an old revision.
 import io
 import settings
-import ./edits { Correction, Edit, Slur, Step, Steps, max_steps }
+import ./commands { Action, CommandReader, NewEdit }
+import ./edits { Edit, Slur }
 import ./link { Disconnected, Link, Rejected }
 import ./protocol { BarContents, Change, Hello, Message, Name, Revision, Submission }
 import ./replica { Replica }
 import ./retries { Retries }
 import ./shorthand { edit_text, step_text }
-import ./staff { max_bars }
 
 const max_silence = 10s
 
-type Command =
-  | step(Step)
-  | begin
-  | end
-  | cancel
-  | resend
-  | show
-  | offline
-  | sync
-  | wait_for(Revision)
-
 // What to wait for, once each edit has been answered.
 type Goal = answered | synced | revision(Revision)
-
-// The steps since `begin`.
-data OpenCorrection { base: Revision, steps: List<Step> = [] }
 
 unique type Client {
   server: settings.Peer,
@@ -37,69 +23,25 @@ unique type Client {
   is_offline: Bool = false,
   unanswered: Deque<Submission> = Deque(),
   last_submission: Submission? = none,
-  correction: OpenCorrection? = none,
-  is_understood: Bool = true,
-
-  // A line has been rejected since the last `end` or `cancel`. It may have been meant as `begin`.
-  is_spoiled: Bool = false,
 }
 
 // Returns whether every line was understood.
 pub fn run(server: settings.Peer, name: Name) -> Bool {
-  var client = Client.join(server, name)
-  io.each_stdin_line(bytes => {
-    line = bytes.utf8_lossy()
-    if line.is_blank() { return }
-    match parse_command(line, client.is_open()) {
-      some(command) => client.run(command)
-      none => client.reject("that isn't a command: {line}")
+  var client = Client.join(server, name), reader = CommandReader()
+  io.each_stdin_line(line => {
+    if reader.read(line.utf8_lossy(), client.replica.version.revision) is some(action) {
+      client.run(action)
     }
   })
 
-  if client.correction is not none {
-    Log.line("the correction has no end, so none of it was sent")
-    client.is_understood = false
-  }
-
+  reader.finish()
   if not client.unanswered.is_empty() { client.reach(:answered) }
-  client.is_understood
+  reader.is_understood
 }
 
-// Whether there's anything for `end` or `cancel` to close.
-fn Client.is_open(self) -> Bool { @correction is not none or @is_spoiled }
-
-fn parse_command(line: Str, is_open: Bool) -> Command? {
-  match line.words().list() {
-    ["begin"] => :begin
-    ["end"] if is_open => :end
-    ["cancel"] if is_open => :cancel
-    ["resend"] => :resend
-    ["show"] => :show
-    ["offline"] => :offline
-    ["sync"] => :sync
-    ["wait", revision] => :wait_for(try shorthand.parse_number(revision))
-    else => {
-      action = try shorthand.parse_step(line)
-      if action.largest_position() <= max_bars { :step(action) } else { none }
-    }
-  }
-}
-
-fn Client.run(edit self, command: Command) {
-  match command {
-    :step(action) => @add_step(action)
-    :begin => if @correction is not none {
-      @reject("a correction has already begun")
-    } else if @is_spoiled {
-      @reject("a correction can't begin yet")
-    } else {
-      @correction = OpenCorrection { base: @replica.version.revision }
-    }
-    :end => @end_correction()
-    :cancel => {
-      @correction = none
-      @is_spoiled = false
-    }
+fn Client.run(edit self, action: Action) {
+  match action {
+    :submit(new_edit) => @submit_new(new_edit)
     :resend => match copy @last_submission {
       some(submission) => @submit(submission)
       none => Console.print("there's no edit to resend")
@@ -117,39 +59,12 @@ fn Client.run(edit self, command: Command) {
   }
 }
 
-fn Client.reject(edit self, why: LogLine) {
-  Log.line(why)
-  Log.line("dropping edits until `end` or `cancel`, so type one of those to go on")
-  @is_understood = false
-  @is_spoiled = true
-}
-
-fn Client.add_step(edit self, action: Step) {
-  if @is_spoiled { return }
-  edit open = @correction else return @submit_new(@replica.version.revision, Edit.of(action))
-  if open.steps.size == max_steps {
-    return @reject("a correction may have only {max_steps} steps")
-  }
-
-  open.steps.push(action)
-}
-
-fn Client.end_correction(edit self) {
-  was_spoiled = replace(edit @is_spoiled, false)
-  ended = @correction.take() else return
-  if was_spoiled {
-    Log.line("the correction had a mistake, so none of it was sent")
-  } else if not ended.steps.is_empty() {
-    @submit_new(ended.base, :correction(Correction { steps: Steps(ended.steps) }))
-  }
-}
-
-fn Client.submit_new(edit self, base: Revision, action: Edit) {
+fn Client.submit_new(edit self, new_edit: NewEdit) {
   // allow(slow-guard): an id is 24 bytes.
   id = Name(Random.bytes(12).map(byte => byte.hex(2)).join(""))
 
   // allow(slow-guard): a correction has at most 256 steps.
-  @submit(Submission { id, base, action })
+  @submit(Submission { id, base: new_edit.base, action: new_edit.action })
 }
 
 fn Client.submit(edit self, submission: Submission) {

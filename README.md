@@ -1,12 +1,15 @@
 # Shared Score Correction Server
-A TCP server on which several engravers correct one musical score at once. Each edit names the revision that its author last saw. The server adjusts it for what has happened since, saves it, and sends the result to everyone. The same program is also a test client.
+This is a server on which several engravers, the people who prepare sheet music for print, correct one score at the same time. Clients connect over TCP and send edits to notes, slurs and bars. Each edit names the revision that its author last saw. The server adjusts it for what has happened since, saves it, and sends the result to everyone. The same program is also a test client.
 
 ## Running it
-Build it with `stet build`, which writes tmp/main, and start a server. It keeps the score in the folder that `--data` names, or else in ./data. There's no sign-in or encryption, so keep it on a network that you trust. A crash loses no confirmed edit, but if something else cuts the saved data short after one, the server may open at an earlier revision.
+Build the program, and start a server:
 
+    stet build
     tmp/main serve --listen 127.0.0.1:7000
 
-Then run a client. Here it goes offline, so that its last three edits are all made from revision 4:
+It keeps the score in the folder that `--data` names, or else in ./data. There's no sign-in or encryption, so keep it on a network that you trust. NOTES.md gives its limits, and says how much memory it needs.
+
+While the score is still empty, run a client in another terminal. This one writes two bars, each with a note, and `1.0` means the second bar's first note. It then goes offline, so that its last three edits are all made from revision 4, as if by three people at once:
 
     tmp/main client --server 127.0.0.1:7000 --name ann <<'END'
     insert_bar 0 2/4
@@ -30,22 +33,37 @@ Its output ends with:
     revision 5
     bar 0 2/4 D4:1/4
 
-Besides the edits below, the client takes these commands. It only reads from the server when a command needs to. If it can't reach the server, at the start or later, it says so and keeps reconnecting and resending. After four or five minutes with no progress, it exits with 1. It keeps nothing on disk.
+The slur was refused because one of its notes had gone. The new length followed its note to what is now bar 0, and was refused because it didn't fit there.
 
-| Command | What it does |
-|-|-|
-| `show` | Prints the score as the client last saw it |
-| `offline` | Disconnects, and keeps later edits until `sync`, `wait` or the end of the input |
-| `sync` | Sends those edits, and catches up |
-| `wait 9` | Sends those edits, and prints each change until revision 9 |
-| `resend` | Sends the last edit again, with the same id |
-| `begin` | Keeps the edits that follow, as the steps of a correction. Other commands work as usual |
-| `end` | Submits those steps, if there are any, as one edit from the revision that it had seen at `begin` |
-| `cancel` | Drops them |
+## What's proved, and what's only tested
+"Proved" means that `stet prove` has shown it for every score and every edit. "Tested" means that `stet test --scripts` tries it on examples, on random edits or under simulated faults.
 
-After a line that isn't a command, which may be a mistyped `begin`, the client drops each edit until the next `end` or `cancel`, or the end of the input. It says so, still runs other commands, still sends the edits that it had kept offline, and exits with 2. If a correction has such a line, a second `begin`, too many steps or no end, none of it is sent.
+**Everyone ends with the same score.** It's proved that the test client's copy equals the server's score once it has been given a snapshot, or the changes that it missed, in order. It's also proved to reject a change that's repeated or early. That a connection really delivers the right snapshot and every change is only tested.
 
-The client reads a line's positions against the latest revision that it has heard of, which each answer moves on. To make several edits from one `show`, use `begin` or `offline`. A correction's steps keep the positions from `begin`, whatever a later `show` prints.
+**A resent edit never applies twice.** It's proved that once an edit has been answered, sending its id again under the same name changes nothing, and that the same edit gets the same answer. No revision or answer is ever changed or removed. That the test client resends when it should is only tested.
+
+**No bar overflows.** It's proved that no bar holds more than its length, in any revision. So when two edits fit alone but not together, the later is refused, and it's proved that the answer has the right figures. The wording of its message is only tested.
+
+**No slur hangs from a deleted note.** It's proved that every slur joins a note that's in the score to a later one, and that neither is a rest. A slur stays on the same two notes until it's removed, or one of them is deleted or becomes a rest.
+
+**An edit lands where it was aimed.** It's proved that an edit which applies names the very notes and bars that its author was looking at. It does what it asked, and changes no other bar or note. An insertion keeps the notes and bars of its base revision on the sides where its author saw them. The rest of where it goes is only tested, against a separate model of the score. That covers its order among other insertions, and its place beside a deleted note or a new barline.
+
+**An edit is refused only for a true reason.** It's proved that an edit is refused only if its id was used for another, its base doesn't exist, something that it needs was deleted or split, or it breaks a rule or a limit on the latest score. A refused edit leaves the score as it was. Which reason is given when several are true is only tested.
+
+**A correction applies whole or not at all.** It's proved that a correction, which is an edit of several steps, makes one revision with all of them or else none, and that a refusal names the first step that fails. Which step is blamed for an overflow is only tested.
+
+**Splitting a bar leaves the music alone.** It's proved that a split keeps the same notes in the same order, and loses no slur. It's also proved that an edit which needs a whole bar never lands on just a part of the one that its author saw. For a split in a correction, and for later steps on its halves, that rests on a check that's made on every call.
+
+**A confirmed edit isn't lost.** It's proved that an answer is sent only after the store has saved it, and that replaying the saved edits gives the right score. The store itself is trusted, so surviving a crash is only tested. If something else cuts the saved data short after a crash, the server may open at an earlier revision.
+
+The proofs don't promise that the server starts or answers, since they don't rule out a panic, a hang, or running out of memory or disk. Each start checks that the saved edits still apply, and stops if they don't. These are only tested too:
+- Reading and writing JSON, the order in which slurs are listed, and that digests tell histories apart.
+- That a start sends and edits the score that it replayed, and that an edit is made to the stored score and not to a copy.
+- That an older server's data opens unchanged, and that a server still starts and answers when its memory or its disk is full, or its clients stop reading. The full disk is simulated.
+- How the test client reads its commands, what it prints, and how it outlasts an outage.
+- Speed and memory at full size. The scripts for those are in slow/, and have to be run by hand.
+
+The exact claims are beside the code. src/meaning.stet, src/origins.stet and src/state/terms.stet define their terms.
 
 ## Edits
 Bars count from 0, and so do the notes in a bar, so `1.0` is the second bar's first note. On the wire that's `{"bar":1,"note":0}`, a meter is `{"beats":3,"unit":4}`, and a length is in ticks, of which a whole note has 80,640. A pitch is text such as `C4`, `F#5`, `Bbb3` or `rest`.
@@ -116,62 +134,38 @@ Each message is one line of JSON. A request may take 32,768 bytes, and needn't w
 
 - **`hello`** comes first. A new client gets a `bar` (`meter`, `notes`) for each bar, a `slur` (`from`, `to`) for each slur, and then `snapshot`. A returning one adds `"seen":{"revision":…,"digest":…}` from the last `snapshot` or `change` that it got, and is sent the changes that it missed instead. Both then get `synced`.
 - **`change`** goes to every client, including its author, once and in order. Apply these, and nothing else, to your copy of the score.
-- **`submit`** has an edit whose positions are those of revision `base`. They don't include your own unanswered edits. The answer is `applied` or `refused`, and comes after any change that it refers to. If you get none, send the same request again under the same name. Names and ids are 1 to 64 letters, digits, dashes or underscores. src/refusals.stet lists the reasons' codes.
+- **`submit`** has an edit whose positions are those of revision `base`. They don't include your own unanswered edits. The answer is `applied` or `refused`, and comes after any change that it refers to. If you get none, send the same request again under the same name. Names and ids are 1 to 64 letters, digits, dashes or underscores. src/refusals.stet lists the reasons' codes, and NOTES.md says which is given when several are true.
 - **`sync`** is answered by `synced`, after all the changes so far.
 - **`error`** (`code`, `message`) ends the connection. The code is `bad_request`, `unknown_version` if `seen` isn't in this server's history, or `unavailable`, after which you can reconnect and resend.
 
-## What's proved
-**For every score,** on the server and in the test client:
-- No bar holds more than its length, and no score passes its limits on bars, notes or slurs.
-- Every slur joins a note that's in the score to a later one, and neither is a rest. No two join the same pair.
-- Every valid edit is accepted, and any other changes nothing. A correction is valid if each step keeps the other rules in turn, and no bar is overfull after the last.
-- Each step of an accepted edit does what it asked, and changes no other bar, meter or note.
-- A step leaves each slur on the same two notes. It loses a slur only if it removes it, or one of its notes is deleted or becomes a rest.
-- A split leaves the same notes in the same order, and loses no slur.
+## The test client
+Besides the edits above, the client takes these commands. It only reads from the server when a command needs to. If it can't reach the server, at the start or later, it says so and keeps reconnecting and resending. After four or five minutes with no progress, it exits with 1. It keeps nothing on disk.
 
-**For every edit that's submitted,** from any revision:
-- If it's applied, it makes one revision with all of its steps, in order. If it's refused, the score and the history stay as they were.
-- Each applied step names the very bars and notes that its author was looking at, or that their earlier steps made, and has the pitch, length or meters that they sent. A `delete_bar`, `set_meter` or `split_bar` never lands on just a part of the bar that they saw.
-- The base revision's bars and notes that are still there stay on the side of an insertion that its author saw them on.
-- It's refused only if its id was used for another edit, its base doesn't exist, something that it names was deleted or split in the revision that the refusal gives, or it isn't valid on the latest score.
-- An overflow has the right figures, which for a correction are the first overfull bar's. For any other reason, a correction's `step` is one that fails after all those before it have applied.
-- Once it has been answered, sending its id again under the same name changes nothing, and the same edit gets the same answer.
-- Its answer has the revision or the reason that was decided, and is only sent once that has been saved.
+| Command | What it does |
+|-|-|
+| `show` | Prints the score as the client last saw it |
+| `offline` | Disconnects, and keeps later edits until `sync`, `wait` or the end of the input |
+| `sync` | Sends those edits, and catches up |
+| `wait 9` | Sends those edits, and prints each change until revision 9 |
+| `resend` | Sends the last edit again, with the same id |
+| `begin` | Keeps the edits that follow, as the steps of a correction. Other commands work as usual |
+| `end` | Submits those steps, if there are any, as one edit from the revision that it had seen at `begin` |
+| `cancel` | Drops them |
 
-**For the server and the test client:**
-- From the first edit after a start, the server's score stays the one that its saved edits make, in order.
-- No revision or answer is ever changed or removed, and no edit has two revisions. Each save checks these as well.
-- A client that's given a snapshot has the server's score. So does one that's given the changes since its own revision, in order. It accepts each of those, and refuses one that's repeated or early.
+After a line that isn't a command, which may be a mistyped `begin`, the client drops each edit until the next `end` or `cancel`, or the end of the input. It says so, still runs other commands, still sends the edits that it had kept offline, and exits with 2. If a correction has such a line, a second `begin`, too many steps or no end, none of it is sent.
 
-src/meaning.stet and src/origins.stet define "valid", "what it asked" and "the same note". They're part of these claims, as are the spec functions beside the code.
-
-### Where the proofs stop
-- They don't promise an answer, since they don't rule out a panic, a hang, or running out of memory or disk. Only the code that changes a score's bars and slurs is proved never to panic. That leaves out the server's transforming of an edit, and its handling of a correction.
-- They begin once a request has been read, and end before a message is written. Reading and writing JSON is only tested. So is that a connection sends the right snapshot, and then every change in order.
-- They don't promise that the server starts. Each start checks that the saved edits still apply, and stops if they don't. Replaying them is proved to give the right score, but that the server then sends that score, and makes its first edit to it, is only tested.
-- They trust Stet's store to keep what it has saved, even through a crash. That an edit is made to the stored score, and not to a copy that's thrown away, is only tested.
-- For a split in a correction, the server finds the note and the whole bar separately, and the proof needs that note to be in that bar. That's checked on every call, and again if a later step deletes a half, sets its meter or splits it.
-
-### What's only tested
-- That clients converge and catch up over a network, that the test client resends, that confirmed edits survive a crash, and that a crash leaves all of a correction or none. These are tried under simulated faults, and by a second client in test/.
-- That digests tell histories apart, and the wording of refusals.
-- The order of the slurs after bars or notes have been edited, and which reason and revision are given when several are true. A model that gives each note an id checks these, along with every score and answer.
-- Where an insertion goes among deleted neighbors and insertions that its author hadn't seen, and so that one put before a note or bar comes out before one put after it. Which of two insertions at one position goes first is proved only for a single edit that missed one step, and only if their deleted neighbors were counted rightly. The model checks the whole order, across restarts, and another test checks it against what each author saw.
-- Which side of a new barline an insertion takes when no note of its base revision lies between them. The model checks that too.
-- Which step of a correction is blamed for an overflow, and the order of its own insertions among themselves. The model checks both.
-- How the test client reads its commands, including `begin`, `end` and `cancel`, which edits it drops after a mistake, which base it gives an edit, and what it prints.
-- That an older server's data opens unchanged, and where later insertions go in it.
-- That a server starts again and sends the score when its disk or its memory is full, that a restart leaves it room for edits, and that an edit with no room gets `unavailable`. The disk is simulated, and scripts fill the real memory.
-- That the test client outlasts an outage or gives up in time, and that clients which stop reading leave memory for edits.
-- Speed at full size and after many deletions, and memory with 10,000 bars, by the scripts in slow/, which the gate doesn't run.
+The client reads a line's positions against the latest revision that it has heard of, which each answer moves on. To make several edits from one `show`, use `begin` or `offline`. A correction's steps keep the positions from `begin`, whatever a later `show` prints.
 
 ## The code
 | In src/ | |
 |-|-|
 | notation, bars, edits, refusals, staff, score | A score, and what each edit does to it |
-| positions, transform | How a single edit is adjusted for a step that it missed |
-| targets, corrections | How a correction is adjusted, and which step is refused |
-| tombstones | Where the deleted bars and notes are |
-| protocol, state, session | The messages, the saved history and one client's connection |
-| shorthand, replica, link, retries, client | The test client |
-| meaning, origins, convergence, proofs/ | The claims' terms and lemmas, which aren't part of the built program |
+| positions, tombstones, targets | Where a bar, a note or a gap is after another step |
+| transform, corrections | How a single edit and a correction are adjusted, and which step is refused |
+| state, state/ | What's saved, how it's replayed, and how an edit is decided |
+| protocol, session, startup | The messages, one client's connection, and the score until the first edit after a start |
+| shorthand, commands, replica, link, retries, client | The test client |
+| meaning, origins, convergence, state/terms, proofs/ | The claims' terms and lemmas, which aren't part of the built program |
+| scenes/ | Tests of the whole program, with a file for each subject |
+
+The scripts in test/ and slow/ run the built program, and test/wire.py is a second client that shares no code with it.

@@ -10,8 +10,8 @@ part proofs/corrections
 import ./edits { AtBar, AtNote, BarMeter, NewLength, NewNote, Place, Split, Step }
 import ./meaning { is_first_overflow, is_possible, is_true_obstacle }
 import ./origins {
-  bar_origin, voids_correction_step, holds_gap, holds_note, is_meant_bar, is_meant_bar_gap,
-  is_meant_note, is_meant_note_gap, is_meant_correction_step, is_meant_correction, is_same_note,
+  bar_origin, holds_gap, holds_note, is_meant_bar, is_meant_bar_gap, is_meant_correction,
+  is_meant_correction_step, is_meant_note, is_meant_note_gap, is_same_note, voids_correction_step,
 }
 import ./refusals { Refusal, StepRefusal }
 import ./score { Score }

@@ -1,8 +1,8 @@
 // Adjusts a single edit for a step that was applied before it, which its author hadn't seen.
 //
-// It could be treated as a correction of one step, but more is proved of it this way: that it's out
-// of range only if it was sent so, where it goes among other insertions, and that a split needs no
-// check. It can also be refused at the first step that voids it, without reading any further.
+// It could be treated as a correction of one step, but this way more is proved of it: where it goes
+// among other insertions, that it's out of range only if it was sent so, and that a split's note
+// stays in its bar. It's also refused at the first step that voids it, without reading any further.
 import ./edits { Step }
 import ./meaning { is_in_range }
 import ./origins { is_meant_single_edit, voids_single_edit }

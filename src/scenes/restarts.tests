@@ -2,9 +2,9 @@
 import tasks
 import server/scenarios { set_disk_fault, start }
 import ../main {
-  shown_to_newcomer, two_full_bars, apply_all, expect_everyone_shows, rejoin, start_offline_client,
-  hello, join, latest_version, receive, restart, send, submit, with_server, write_every_kind,
-  write_opening, Stop,
+  Stop, apply_all, expect_everyone_shows, hello, join, latest_version, receive, rejoin, restart,
+  send, shown_to_newcomer, start_offline_client, submit, two_full_bars, with_server,
+  write_every_kind, write_opening,
 }
 import ../protocol { Version }
 

@@ -46,7 +46,6 @@ proof fn missed_steps_replay(history: History, base: Revision, revision: Revisio
   }
 
   if not (is_sound(history) and base <= revision <= history.size()) { return }
-  earlier_revisions_replay(history, base, history.size())
   if revision == base { return }
   missed_steps_replay(history, base, revision - 1)
   revision_is_its_steps(history, revision - 1)
@@ -74,5 +73,6 @@ proof fn aim_chains(
   require is_meant_single_edit(action, moved, [applied]), keeps_range(action, moved, applied)
   claim keeps_aim(moved, sent, start, missed + [applied])
 
+  // That's the first half, and the second follows from the staff before this step.
   origins.meaning_chains(sent, action, moved, missed, applied)
 }

@@ -138,8 +138,10 @@ fn Tracker.transform(self, step: Step, earlier: [Step], applied: [PlacedStep]) -
 
   claim if fails reason { is_lost_step(reason, step, earlier, @missed, @revisions) }
 
-  named = targets_of(step).map(target => target.origin(earlier))
-  if @losses.first_where(it => named.has(it.was)) is some(loss) { fail loss.reason }
+  if not @losses.is_empty() {
+    named = targets_of(step).map(target => target.origin(earlier))
+    if @losses.first_where(it => named.has(it.was)) is some(loss) { fail loss.reason }
+  }
 
   var placed = PlacedStep { action: step }
   _ = retarget(edit placed, target => @locate(target, earlier, applied))  // None is lost by now.

@@ -53,7 +53,7 @@ pub inline fn follow_ends(slur: Slur, applied: Step) -> Slur? {
 // `trailing_tombstones` of the tombstones that lead up to it.
 pub data Gap { position: Size, trailing_tombstones: Size }
 
-pub inline fn follow_bar_gap(gap: Gap, applied: PlacedStep) -> Gap {
+pub fn follow_bar_gap(gap: Gap, applied: PlacedStep) -> Gap {
   match applied.action {
     :insert_bar(BarMeter { bar, .. }) => gap.past_insertion(bar, applied.trailing_tombstones)
     :delete_bar(AtBar { bar }) => gap.past_deletion(bar, applied.trailing_tombstones)
